@@ -1,26 +1,25 @@
 // The agency's list of clients.
 import ../../src/clients
-import ./layout { Field, Layout }
+import ./layout { Field, Shell }
 
-view ClientsScreen() at "/" in Layout {
+view ClientsScreen() at "/" in Shell {
   live listed = await Server.clients.list()
 
   <title>"Clients"</title>
-  <header>
+  <main class="flow">
     <h1>"Clients"</h1>
-    <button on.click={Server.sign_out("/")}>"Sign out"</button>
-  </header>
-  if @listed.is_empty() { <p class="empty">"No clients yet"</p> }
-  <ul>
-    for client in @listed { <li class="client-card"><h2>{client.name}</h2></li> }
-  </ul>
-  <form
-    on.submit={
-      _ = await Server.clients.add(form)
-      form.reset()
-    }
-  >
-    <Field label="Client's name" name="name" required autocomplete="off"/>
-    <button class="primary">"Add client"</button>
-  </form>
+    if @listed.is_empty() { <p class="empty">"No clients yet"</p> }
+    <ul>
+      for client in @listed { <li class="client-card"><h2>{client.name}</h2></li> }
+    </ul>
+    <form
+      on.submit={
+        _ = await Server.clients.add(form)
+        form.reset()
+      }
+    >
+      <Field label="Client's name" name="name" required autocomplete="off"/>
+      <button class="primary">"Add client"</button>
+    </form>
+  </main>
 }

@@ -1,19 +1,75 @@
 // What the screens share.
+import avatar { Avatar }
+import icons { Icon }
+import router
+import widgets/dialog
+import widgets/menus
+import widgets/toasts
+import ../../src/account { Me }
 import ./sign_in { SignInAgain }
 
-// Goes around every screen.
+pub const app_name = "Approved Unless You Object"
+
+// Goes around every screen, including the sign-in form.
 pub view Layout(children: view()) {
-  <title>"Approved Unless You Object"</title>
+  <title>{app_name}</title>
   if Server.session_ended { <SignInAgain/> }
 
-  // Put any header in here too. An invisible screen keeps its typing and its scroll position.
+  // An invisible screen keeps its typing and its scroll position.
   <div class.signed-out={Server.session_ended}>
-    <main class="flow narrow">children()</main>
+    children()
+    <dialog.ConfirmDialog/>
+    <toasts.ToastList/>
   </div>
 
   // The last title wins, and the screen's may be private.
   if Server.session_ended { <title>"Sign in again"</title> }
 }
+
+// Goes around the screens that need an account.
+pub view Shell(children: view()) in Layout {
+  live me = await Server.account.me()
+
+  task live { await Server.follow_changes() }
+
+  <div class="shell">
+    <header>
+      <a class="brand" href="/"><Icon name={icons.calendar_check}/>{app_name}</a>
+      <nav>
+        if @me.is_agency {
+          <NavLink section="" icon={icons.building_2} label="Clients"/>
+          <NavLink section="team" icon={icons.users} label="Team"/>
+        }
+      </nav>
+      <AccountMenu me={@me}/>
+    </header>
+    children()
+  </div>
+}
+
+view NavLink(section: Str, icon: icons.Drawing, label: Str) {
+  live is_current = (router.segments().first() else "") == section
+
+  <a href="/{section}" aria-current={if @is_current { "page" }}>
+    <Icon name={icon}/>{label}
+  </a>
+}
+
+view AccountMenu(me: Me) {
+  <div class="row">
+    <menus.Menu class="ghost" aria-label="Account of {me.name}">
+      view label() {
+        <Avatar name={me.name}/>
+        <span class="wide-only">{me.name}</span>
+      }
+      <menus.MenuLink href="/account">"Change password"</menus.MenuLink>
+      <menus.MenuItem on.click={Server.sign_out("/")}>"Sign out"</menus.MenuItem>
+    </menus.Menu>
+  </div>
+}
+
+// Goes around the small forms that a visitor can open.
+pub view VisitorFrame(children: view()) in Layout { <main class="flow narrow">children()</main> }
 
 // An input and its label. If what's typed is refused, Stet puts the reason after the label, inside
 // the div.
