@@ -2,15 +2,42 @@
 // test the user themselves.
 import calls
 import server/backend { User }
-import ./roles { Role }
+import ./roles
 import ./state { Client, State }
 
+// What someone wants with a client's rows. The agency and the client can both read them, but
+// neither can do the other's part.
+pub type Purpose = read | act_as_agency | act_as_client
+
+pub fn is_agency(user: User) -> Bool { roles.is_agency(user.role) }
+
 pub fn check_agency(user: User) {
-  if user.role < Role.staff.rank() { fail calls.forbidden("Only the agency can do that.") }
+  if not is_agency(user) { fail calls.forbidden("Only the agency can do that.") }
 }
+
+// The id of the client that this user reviews for, if any.
+pub fn own_client(db: State, user: User) -> Text? { db.reviewers.get(user.id)?.client_id }
+
+// Someone from another client is told that there's no such thing, whatever they wanted with it.
+fn permit(db: State, user: User, client_id: Str, purpose: Purpose) {
+  if is_agency(user) {
+    if purpose is :act_as_client { fail calls.forbidden("Only the client can do that.") }
+  } else {
+    if own_client(db, user) != client_id { fail calls.not_found() }
+    if purpose is :act_as_agency { check_agency(user) }
+  }
+}
+
+// ## Clients
 
 // The clients that this user may see, by id.
 pub fn clients(db: State, user: User) -> Map<Text, Client> {
-  check_agency(user)
-  db.clients.all().to_map()
+  if is_agency(user) { return db.clients.all().to_map() }
+  id = own_client(db, user) else return Map()
+  db.clients.all().from(id).through(id).to_map()
+}
+
+pub fn client(db: State, user: User, id: Str, purpose: Purpose) -> Client {
+  permit(db, user, id, purpose)
+  db.clients.get(id) else fail calls.not_found()
 }

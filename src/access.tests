@@ -2,51 +2,59 @@ import server/access_test { Customer }
 import server/scenarios { anonymous }
 import server/two_worlds
 import ./account { signed_in }
+import ./cast { Cast, reviewer_for, reviewer_id }
+import ./clients
+import ./reviewers
 import ./main { play }
 import ./people { invited }
 
-// This fails if a user can see or change what's another's, or use what's only for staff. It finds
-// each export by itself, so keep it when you replace the example. If the app is meant to share
-// something, list that here.
-test "each route keeps users apart" with scenarios {
+// This fails if one client's reviewer can see or change what's another's, or use what's only for
+// the agency. It finds each export by itself.
+test "each route keeps clients apart" with scenarios {
   set_time_limit(5m)
-  access_test.run(play, set_up_users, [:shared("/_calls/reset/*")])
+  access_test.run(play, set_up_client, [:shared("/_calls/reset/*")])
 }
 
-// The test above lets a `:shared` route send anything. This one plays a scene twice, changing only
-// a secret, and fails if any route then sends an outsider something different. Copy it for each
-// thing that your app hides, such as a private title or a bid.
-test "only staff can tell what a member's email address is" with scenarios {
+// This plays a scene twice, changing only a secret, and fails if any route then sends an outsider
+// something different.
+test "a client can't tell who reviews for another" with scenarios {
   set_time_limit(5m)
   two_worlds.run(play, worlds => {
-    (admin, (bo, _)) = (signed_in("admin"), invited("bo"))
+    Cast { agency, ann, .. } = Cast()
+    tern = agency.send(Server.clients.add("Tern Cycles"))
     _ = worlds.secretly_either(
-      owner: admin,
-      outsiders: [bo, anonymous()],
-      () => admin.post_call(Server.people.invite("Ann", "ann@example.com", :member)),
-      () => admin.post_call(Server.people.invite("Ann", "amy@example.com", :member)),
+      owner: agency,
+      outsiders: [ann, anonymous()],
+      () => agency.post_call(Server.reviewers.invite(tern, "Tom", "tom@example.com")),
+      () => agency.post_call(Server.reviewers.invite(tern, "Tia", "tia@example.com")),
     )
   })
 }
 
-// List what a lower role may use after `except`, so that a route that's added later is refused too.
-const only_for_admins = """
-  /_calls/people/* except /_calls/people/list /_calls/people/invite /_calls/people/withdraw
-  /_calls/people/set_disabled
-  """
-
-// This is called for each of two users, on one server. If the test can't make an export work, it
-// prints a line to add here, and a release waits for that.
-fn set_up_users(name: Str) -> Customer {
-  (user, signed_out, admin) = (invited(name).0, invited("old-{name}").0, signed_in("admin"))
+// This is called for each of two clients, on one server. If the test can't make an export work, it
+// prints a line to add here.
+fn set_up_client(name: Str) -> Customer {
+  (admin, (writer, _)) = (signed_in("admin"), invited("writer-{name}"))
+  id = admin.send(Server.clients.add("{name} Ltd"))
+  (reviewer, leaver) = (reviewer_for(admin, id, name), reviewer_for(admin, id, "left-{name}"))
+  signed_out = signed_in(name)
   expect signed_out.post("/_calls/sign_out", "").status() == 204
-  ((clerk, _), (leaver, leaver_id)) =
-    (invited("clerk-{name}", :staff), invited("left-{name}", :staff))
+  dismissal = Server.reviewers.set_disabled(reviewer_id(admin, id, "left-{name}"), true)
   Customer {
-    people: [user],
-    staff: [copy admin, copy clerk],  // They may see every user's data.
-    staff_only: ["/_calls/people/*", "/_calls/clients/*"],
-    refused: [(signed_out, "/_calls/account/me"), (clerk, only_for_admins)],
-    leavers: [(leaver, admin.new_call(Server.people.set_disabled(leaver_id, true)))],
+    people: [reviewer],
+    staff: [copy admin, copy writer],
+    staff_only: only_for_agency,
+    refused: [
+      (signed_out, "/_calls/account/me"),
+      (writer, "/_calls/people/* except /_calls/people/list"),
+    ],
+    leavers: [(leaver, admin.new_call(dismissal))],
   }
 }
+
+const only_for_agency: List<Text> = [
+  "/_calls/people/*",
+  "/_calls/clients/add",
+  "/_calls/reviewers/invite",
+  "/_calls/reviewers/set_disabled",
+]

@@ -1,5 +1,6 @@
 // Signing in, and a user's own account. Everyone joins by invitation.
 import server/backend { Password, Session, User }
+import ./access
 import ./roles { Role }
 import ./state { database, State }
 
@@ -7,12 +8,14 @@ pub type UserName = state.UserName
 
 pub fn name_of(db: State, user_id: Str) -> Text { db.names.get(user_id) else "" }
 
-pub data Me { name: Text, is_agency: Bool, is_admin: Bool }
+// `client_id` is the client that a reviewer answers for.
+pub data Me { name: Text, client_id: Text?, is_agency: Bool, is_admin: Bool }
 
 export query me(user: User, db: State) -> Me {
   Me {
     name: name_of(db, user.id),
-    is_agency: user.role >= Role.staff.rank(),
+    client_id: access.own_client(db, user),
+    is_agency: access.is_agency(user),
     is_admin: user.role >= Role.admin.rank(),
   }
 }

@@ -15,6 +15,10 @@ export query list(user: User, db: State) -> List<ListedClient> {
   listed.sorted_by(client => unicode.name_key(client.name))
 }
 
+export query one(user: User, db: State, id: Text) -> ListedClient {
+  ListedClient { id, name: access.client(db, user, id, :read).name }
+}
+
 export mutation add(user: User, edit db: State, edit tx: Tx, name: ClientName) -> Text {
   access.check_agency(user)
   if db.clients.find(it => it.name, unicode.name_key(name)) is not none {

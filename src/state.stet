@@ -5,6 +5,7 @@ import server/members
 import server/saved_state
 import server/store
 import ./roles { Role }
+import ./signature { Signature }
 
 // A form shows the message that follows each `where`.
 pub type UserName = Text
@@ -23,10 +24,22 @@ pub ClientIndexes is store.Indexes<Text, Client> {
   }
 }
 
+// Someone who answers for a client.
+pub data Reviewer { client_id: Text, invited: Signature }
+
+pub data ReviewerIndexes { client: store.Index<Text> }
+
+pub ReviewerIndexes is store.Indexes<Text, Reviewer> {
+  fn add_keys(edit self, _id: Text, reviewer: Reviewer) { @client.add(reviewer.client_id) }
+}
+
 pub type State {
   // By user id. Show these to others, and not email addresses.
   pub names: store.Table<Text, UserName> = store.Table(),
   pub clients: store.Table<Text, Client, store.InMemory, ClientIndexes> = store.Table(),  // by id
+
+  // By user id.
+  pub reviewers: store.Table<Text, Reviewer, store.InMemory, ReviewerIndexes> = store.Table(),
 }
 
 pub State is store.Tables
@@ -53,15 +66,20 @@ pub State is saved_state.Stored {
   // nothing is saved. To add a rule, copy one of these, and test it in state.tests.
   fn rules(before: State, after: State, edit tx: saved_state.Tx) {
     // A new table won't compile until it's listed here. Give it a rule, or write `name: _`.
-    State { names, clients } = after
+    State { names, clients, reviewers } = after
 
-    only_own_name = names.all_changes(before.names, (member_id, _, _) => member_id == tx.user_id)
-    tx.guard_rule(
-      "only staff can set someone else's name",
-      only_own_name or tx.role >= Role.staff.rank(),
-    )
+    is_agency = roles.is_agency(tx.role)
 
-    by_agency = clients.all_changes(before.clients, (_, _, _) => tx.role >= Role.staff.rank())
-    tx.guard_rule("only the agency changes its list of clients", by_agency)
+    only_agency_adds = names.all_changes(before.names, (id, _, _) => is_agency or id == tx.user_id)
+      and clients.all_changes(before.clients, (_, _, _) => is_agency)
+      and reviewers.all_changes(before.reviewers, (_, _, _) => is_agency)
+    kept_only_agency_adds =
+      tx.keeps_rule("only the agency adds clients and people", only_agency_adds)
+    proved require kept_only_agency_adds
+
+    reviewers_stay = reviewers.all_old_rows(before.reviewers, _ => false)
+    kept_reviewers_stay =
+      tx.keeps_rule("a reviewer is never moved or struck off the list", reviewers_stay)
+    proved require kept_reviewers_stay
   }
 }

@@ -21,3 +21,13 @@ test "only the agency changes its list of clients" {
   expect is_allowed("sam", Role.staff.rank(), current => current.clients.put("fern", fern))
   expect not is_allowed("ann", current => current.clients.put("fern", fern))
 }
+
+test "only the agency adds a reviewer" {
+  reviewer = Reviewer {
+    client_id: "fern",
+    invited: Signature { user_id: "sam", at: Moment.epoch() },
+  }
+
+  expect is_allowed("sam", Role.staff.rank(), current => current.reviewers.put("bo", reviewer))
+  expect not is_allowed("bo", current => current.reviewers.put("bo", reviewer))
+}

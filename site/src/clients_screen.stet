@@ -10,7 +10,9 @@ view ClientsScreen() at "/" in Shell {
     <h1>"Clients"</h1>
     if @listed.is_empty() { <p class="empty">"No clients yet"</p> }
     <ul>
-      for client in @listed { <li class="client-card"><h2>{client.name}</h2></li> }
+      for client in @listed {
+        <li class="client-card"><a href="/clients/{client.id}"><h2>{client.name}</h2></a></li>
+      }
     </ul>
     <form
       on.submit={

@@ -1,47 +1,58 @@
-// The staff's list of accounts. For anyone else the query is refused, and they get the error page.
+// The agency's team. For a reviewer the query is refused, and they get the error page.
+import avatar { Avatar }
 import ../../src/account
 import ../../src/people { Person }
 import ../../src/roles { Role }
 import ./layout { Field, Shell }
 
+const team_roles: List<Role> = [:staff, :admin]
+
 view PeopleScreen() at "/team" in Shell {
   live everyone = await Server.people.list()
   live me = await Server.account.me()
 
-  <title>"People"</title>
+  <title>"Team"</title>
   <main class="flow">
-    <h1>"People"</h1>
-    <ul class="list">
-      for person in @everyone { <PersonRow person={person} is_admin={@me.is_admin}/> }
-    </ul>
-    <h2>"Invite someone"</h2>
-    <form
-      class="card"
-      on.submit={
-        await Server.people.invite(form)
-        form.reset()
-      }
-    >
-      <Field label="Their name" name="name" required autocomplete="off"/>
-      <Field label="Their email" name="email" type="email" required autocomplete="off"/>
-      <label>
-        "Their role"
-        <select name="role">
-          for role in Role.all.filter(it => @me.is_admin or it is :member) key role {
-            <option value={role}>{role.name}</option>
-          }
-        </select>
-      </label>
-      if @me.is_admin {
-        <p class="muted">"An admin can demote or disable any other admin, including you."</p>
-      }
-      <button class="primary">"Invite"</button>
-    </form>
+    <hgroup>
+      <h1>"Team"</h1>
+      <p>"Everyone here can write and publish for every client, and nobody here can approve."</p>
+    </hgroup>
+    <div class="columns">
+      <section class="wide">
+        <ul class="list">
+          for person in @everyone { <PersonRow person={person}/> }
+        </ul>
+      </section>
+      if @me.is_admin { <section><InviteForm/></section> }
+    </div>
   </main>
 }
 
-view PersonRow(person: Person, is_admin: Bool) {
+view InviteForm() {
+  <form
+    class="card"
+    on.submit={
+      await Server.people.invite(form)
+      form.reset()
+    }
+  >
+    <h2>"Invite a colleague"</h2>
+    <Field label="Their name" name="name" required autocomplete="off"/>
+    <Field label="Their email" name="email" type="email" required autocomplete="off"/>
+    <label>
+      "Their role"
+      <select name="role">
+        for role in team_roles key role { <option value={role}>{role.name}</option> }
+      </select>
+    </label>
+    <p class="muted">"An admin can demote or disable any other admin, including you."</p>
+    <footer><button class="primary">"Invite"</button></footer>
+  </form>
+}
+
+view PersonRow(person: Person) {
   <li tabindex="-1">
+    <Avatar name={person.name}/>
     <div>
       "{person.name} ({person.email})"
       <small>
@@ -50,8 +61,9 @@ view PersonRow(person: Person, is_admin: Bool) {
       </small>
     </div>
     if person.may_change {
-      for role in Role.all.filter(it => is_admin and it != person.role) key role {
+      for role in team_roles.filter(it => it != person.role) key role {
         <button
+          class="ghost small"
           aria-label="Make {person.email} {role.name}"
           on.click={await Server.people.set_role(person.id, role)}
         >
@@ -60,6 +72,7 @@ view PersonRow(person: Person, is_admin: Bool) {
       }
       verb = if person.is_disabled { "Enable" } else { "Disable" }
       <button
+        class="ghost small"
         aria-label="{verb} {person.email}"
         on.click={await Server.people.set_disabled(person.id, not person.is_disabled)}
       >
@@ -67,6 +80,7 @@ view PersonRow(person: Person, is_admin: Bool) {
       </button>
       if person.is_invited {
         <button
+          class="ghost small"
           aria-label="Delete {person.email}"
           on.click={await Server.people.withdraw(person.id)}
         >

@@ -1,0 +1,20 @@
+// One client's rules and reviewers, as both sides see them.
+import ../../src/account
+import ../../src/clients
+import ../../src/reviewers
+import ./layout { Shell }
+import ./reviewers_section { ReviewersSection }
+
+view ClientScreen(id: Text) at "/clients/{id}" in Shell {
+  live me = await Server.account.me()
+  live client = await Server.clients.one(id)
+  live listed = await Server.reviewers.list(id)
+
+  <title>{@client.name}</title>
+  <main class="flow">
+    <h1>{@client.name}</h1>
+    <div class="columns">
+      <ReviewersSection client_id={id} listed={@listed} is_agency={@me.is_agency}/>
+    </div>
+  </main>
+}

@@ -1,0 +1,96 @@
+// The people who answer for a client. The agency invites them, and the client can see who they are.
+import calls
+import server/backend { After, Staff, Tx, User }
+import server/members { Member }
+import server/password_reset
+import ./access
+import ./account { UserName, name_of }
+import ./account_mail
+import ./roles
+import ./signature { Signature }
+import ./state { database, Reviewer, State }
+
+pub type Standing = invited | active | disabled
+
+pub data ListedReviewer {
+  key id: Text,
+  name: Text,
+  email: Text,
+  standing: Standing,
+  invited_by: Text,
+  invited_at: Moment,
+}
+
+fn standing_of(member: Member) -> Standing {
+  if member.disabled { :disabled } else if member.invited { :invited } else { :active }
+}
+
+export query list(user: User, client_id: Text) -> List<ListedReviewer> {
+  db = database.state()
+  _ = access.client(db, user, client_id, :read)
+  db.reviewers
+    .all_with_key(it => it.client, client_id)
+    .to_list()
+    .filter_map(((id, reviewer)) => {
+      member = try database.members().get(id)
+      ListedReviewer {
+        id,
+        name: name_of(db, id),
+        email: member.name,
+        standing: standing_of(member),
+        invited_by: name_of(db, reviewer.invited.user_id),
+        invited_at: reviewer.invited.at,
+      }
+    })
+    .sorted_by(listed => listed.invited_at)
+}
+
+// Mails someone a link to choose a password. Until they've used it, this sends a new one.
+export mutation invite(
+  _: Staff,
+  client_id: Text,
+  name: UserName,
+  email: Text,
+) -> After<Invitation, ()> {
+  account_mail.check_can_send()
+  After(Invitation { client_id, name, email })
+}
+
+data Invitation { client_id: Text, name: UserName, email: Text }
+
+Invitation is backend.Change {
+  fn save(self, staff: Staff, edit db: State, edit tx: Tx) {
+    if not db.clients.has(@client_id) { fail calls.not_found() }
+    member = password_reset.invite(edit tx, @email, members.as_staff(staff), database)
+    if roles.is_agency(member.role) {
+      fail calls.invalid("That address belongs to the agency's team.", field: "email")
+    }
+
+    if db.reviewers.get(member.id) is some(earlier) {
+      if earlier.client_id != @client_id {
+        fail calls.invalid("That address was invited for another client.", field: "email")
+      }
+    } else {
+      db.reviewers.insert(member.id, Reviewer { client_id: @client_id, invited: Signature.of(tx) })
+    }
+
+    db.names.put(member.id, @name)
+  }
+}
+
+// For someone who has left, or was invited by mistake. Their answers stay, and so does their place
+// in the list, so that the client can always see who has been able to answer for them.
+export mutation set_disabled(
+  staff: Staff,
+  edit db: State,
+  edit tx: Tx,
+  id: Text,
+  is_disabled: Bool,
+) {
+  if not db.reviewers.has(id) { fail calls.not_found() }
+  if is_disabled {
+    members.disable(edit tx, id, members.as_staff(staff), database)
+  } else {
+    members.enable(edit tx, id, members.as_staff(staff), database)
+  }
+}

@@ -1,0 +1,80 @@
+import test_tabs { css }
+import server/scenarios { anonymous, checkpoint }
+import ./account { mailed_code }
+import ./cast { Cast, reviewer_for, reviewer_id }
+import ./clients
+import ./main { play }
+import ./people { invited }
+import ./reset
+
+with scenarios
+
+test "the agency invites and disables reviewers, and the client sees who they are" with test_tabs {
+  play(() => {
+    Cast { agency, ann, fern } = Cast()
+    _ = reviewer_for(agency, agency.send(Server.clients.add("Tern Cycles")), "Tom")
+    office = agency.open_tab("/clients/{fern}")
+    office.type("Their name", "Bo")
+    office.type("Their email", "bo@example.com")
+    office.click("Invite reviewer")
+    expect office.texts(css(".reviewers .badge")) == ["Invited"]
+    office.click("Disable Bo")
+    office.click(css("dialog button", text: "Disable"))
+
+    tab = ann.open_tab("/clients/{fern}")
+    expect tab.texts(css(".reviewers li small")) == [
+      "ann@example.com", "Invited by Admin on Mar 1, 2027",
+      "bo@example.com", "Invited by Admin on Mar 1, 2027",
+    ]
+    expect tab.texts(css(".reviewers .badge")) == ["Disabled"]
+    expect not tab.is_visible("Invite reviewer") and not tab.is_visible("Enable Bo")
+  })
+}
+
+test "a reviewer can't manage people, or see another client's" {
+  play(() => {
+    Cast { agency, ann, fern } = Cast()
+    tern = agency.send(Server.clients.add("Tern Cycles"))
+    expect ann.send(Server.reviewers.invite(fern, "Bo", "bo@example.com")) fails e
+      and e.kind is :forbidden
+    expect ann.send(Server.clients.add("Mine")) fails e and e.kind is :forbidden
+    expect ann.send(Server.reviewers.list(tern)) fails e and e.kind is :not_found
+    expect ann.send(Server.clients.list()).map(client => client.name) == ["Fern Bakery"]
+  })
+}
+
+test "no account is ever on both sides, or with two clients" {
+  play(() => {
+    Cast { agency, fern, .. } = Cast()
+    (_, sam_id) = invited("sam")
+    expect agency.send(Server.people.set_role(sam_id, :reviewer)) fails e and e.kind is :invalid
+    expect agency.send(Server.people.set_role(reviewer_id(agency, fern, "Ann"), :staff)) fails e
+      and e.kind is :invalid
+    expect agency.send(Server.reviewers.invite(fern, "Sam", "sam@example.com")) fails e
+      and e.kind is :invalid
+
+    // An invitation that hasn't been accepted can be sent again, but only for the same place.
+    agency.send(Server.people.invite("Cy", "cy@example.com", :staff))
+    expect agency.send(Server.reviewers.invite(fern, "Cy", "cy@example.com")) fails e
+      and e.message == "That address belongs to the agency's team."
+    for _ in 0..2 {
+      agency.send(Server.reviewers.invite(fern, "Bo", "bo@example.com"))
+    }
+
+    expect agency.send(Server.people.invite("Bo", "bo@example.com", :staff)) fails e
+      and e.message == "That person reviews for a client, so they can't be on the agency's team."
+    tern = agency.send(Server.clients.add("Tern Cycles"))
+    expect agency.send(Server.reviewers.invite(tern, "Bo", "bo@example.com")) fails e
+      and e.message == "That address was invited for another client."
+  })
+}
+
+test "someone who was invited by mistake can't use their link once they're disabled" {
+  play(() => {
+    (Cast { agency, fern, .. }, since) = (Cast(), checkpoint())
+    agency.send(Server.reviewers.invite(fern, "Bo", "bo@example.com"))
+    code = mailed_code("bo", since)
+    agency.send(Server.reviewers.set_disabled(reviewer_id(agency, fern, "Bo"), true))
+    expect anonymous().send(Server.reset.set_password(code, "a-password")) fails _
+  })
+}
