@@ -4,9 +4,10 @@ import server/two_worlds
 import ./account { signed_in }
 import ./cast { Cast, reviewer_for, reviewer_id }
 import ./clients
-import ./reviewers
 import ./main { play }
 import ./people { invited }
+import ./policies { set_wait }
+import ./reviewers
 
 // This fails if one client's reviewer can see or change what's another's, or use what's only for
 // the agency. It finds each export by itself.
@@ -20,7 +21,8 @@ test "each route keeps clients apart" with scenarios {
 test "a client can't tell who reviews for another" with scenarios {
   set_time_limit(5m)
   two_worlds.run(play, worlds => {
-    Cast { agency, ann, .. } = Cast()
+    Cast { agency, ann, fern } = Cast()
+    set_wait(ann, fern, :tip, :silence(3))
     tern = agency.send(Server.clients.add("Tern Cycles"))
     _ = worlds.secretly_either(
       owner: agency,
@@ -37,6 +39,7 @@ fn set_up_client(name: Str) -> Customer {
   (admin, (writer, _)) = (signed_in("admin"), invited("writer-{name}"))
   id = admin.send(Server.clients.add("{name} Ltd"))
   (reviewer, leaver) = (reviewer_for(admin, id, name), reviewer_for(admin, id, "left-{name}"))
+  set_wait(reviewer, id, :tip, :silence(3))
   signed_out = signed_in(name)
   expect signed_out.post("/_calls/sign_out", "").status() == 204
   dismissal = Server.reviewers.set_disabled(reviewer_id(admin, id, "left-{name}"), true)

@@ -2,11 +2,19 @@
 import server/backend { Password, Session, User }
 import ./access
 import ./roles { Role }
+import ./signature { Signature }
 import ./state { database, State }
 
 pub type UserName = state.UserName
 
 pub fn name_of(db: State, user_id: Str) -> Text { db.names.get(user_id) else "" }
+
+// A Signature as the page shows it.
+pub data Byline { name: Text, at: Moment }
+
+pub fn Byline.of(db: State, signed: Signature) -> Byline {
+  Byline { name: name_of(db, signed.user_id), at: signed.at }
+}
 
 // `client_id` is the client that a reviewer answers for.
 pub data Me { name: Text, client_id: Text?, is_agency: Bool, is_admin: Bool }

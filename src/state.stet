@@ -4,6 +4,8 @@ import unicode
 import server/members
 import server/saved_state
 import server/store
+import ../share/content { Kind }
+import ../share/wait { Wait }
 import ./roles { Role }
 import ./signature { Signature }
 
@@ -33,6 +35,9 @@ pub ReviewerIndexes is store.Indexes<Text, Reviewer> {
   fn add_keys(edit self, _id: Text, reviewer: Reviewer) { @client.add(reviewer.client_id) }
 }
 
+// A client's rule for one kind of post.
+pub data Policy { wait: Wait, chosen: Signature }
+
 pub type State {
   // By user id. Show these to others, and not email addresses.
   pub names: store.Table<Text, UserName> = store.Table(),
@@ -40,9 +45,29 @@ pub type State {
 
   // By user id.
   pub reviewers: store.Table<Text, Reviewer, store.InMemory, ReviewerIndexes> = store.Table(),
+
+  // By the client's id and the kind's name.
+  pub policies: store.Table<(Text, Text), Policy> = store.Table(),
 }
 
 pub State is store.Tables
+
+// Silence counts for nothing until the client says that it does.
+pub fn State.wait_for(self, client_id: Str, kind: Kind) -> Wait {
+  // The rules and the code both call this, so only this claim would notice a mistake in it.
+  claim if @policies.row((client_id, kind.name)) is some(policy) {
+    result == policy.wait
+  } else {
+    result is :needs_yes
+  }
+
+  @policies.get((client_id, kind.name))?.wait else :needs_yes
+}
+
+// Whether this change is being made by one of the client's own reviewers.
+fn State.is_by_client(self, tx: saved_state.Tx, client_id: Str) -> Bool {
+  not roles.is_agency(tx.role) and @reviewers.get(tx.user_id)?.client_id == client_id
+}
 
 pub const database = saved_state.Database<State>.new()
 
@@ -66,7 +91,7 @@ pub State is saved_state.Stored {
   // nothing is saved. To add a rule, copy one of these, and test it in state.tests.
   fn rules(before: State, after: State, edit tx: saved_state.Tx) {
     // A new table won't compile until it's listed here. Give it a rule, or write `name: _`.
-    State { names, clients, reviewers } = after
+    State { names, clients, reviewers, policies } = after
 
     is_agency = roles.is_agency(tx.role)
 
@@ -81,5 +106,11 @@ pub State is saved_state.Stored {
     kept_reviewers_stay =
       tx.keeps_rule("a reviewer is never moved or struck off the list", reviewers_stay)
     proved require kept_reviewers_stay
+
+    client_chooses =
+      policies.all_changes(before.policies, (key, _, _) => before.is_by_client(tx, key.0))
+    kept_client_chooses =
+      tx.keeps_rule("only a client sets its own waiting periods", client_chooses)
+    proved require kept_client_chooses
   }
 }

@@ -37,8 +37,15 @@ pub view Shell(children: view()) in Layout {
       <a class="brand" href="/"><Icon name={icons.calendar_check}/>{app_name}</a>
       <nav>
         if @me.is_agency {
-          <NavLink section="" icon={icons.building_2} label="Clients"/>
-          <NavLink section="team" icon={icons.users} label="Team"/>
+          <NavLink section="" href="/" icon={icons.building_2} label="Clients"/>
+          <NavLink section="team" href="/team" icon={icons.users} label="Team"/>
+        } else if @me.client_id is some(id) {
+          <NavLink
+            section="clients"
+            href="/clients/{id}"
+            icon={icons.sliders_horizontal}
+            label="Your rules"
+          />
         }
       </nav>
       <AccountMenu me={@me}/>
@@ -47,10 +54,10 @@ pub view Shell(children: view()) in Layout {
   </div>
 }
 
-view NavLink(section: Str, icon: icons.Drawing, label: Str) {
+view NavLink(section: Str, icon: icons.Drawing, label: Str, ...a) {
   live is_current = (router.segments().first() else "") == section
 
-  <a href="/{section}" aria-current={if @is_current { "page" }}>
+  <a aria-current={if @is_current { "page" }} ...>
     <Icon name={icon}/>{label}
   </a>
 }

@@ -1,0 +1,54 @@
+import test_tabs { css }
+import server/scenarios { TestClient }
+import ./cast { Cast, reviewer_for }
+import ./clients
+import ./main { play }
+
+with scenarios
+
+pub fn set_wait(reviewer: TestClient, client_id: Str, kind: Kind, chosen: Wait) {
+  listed = reviewer.send(Server.policies.list(client_id))
+  _ = reviewer.send(
+    Server.policies.change(client_id, kind, Edit.of(listed[Int(kind)].wait, chosen))
+  )
+}
+
+test "a client chooses a period for one kind, and the agency can only read it" with test_tabs {
+  play(() => {
+    Cast { agency, ann, fern } = Cast()
+    tab = ann.open_tab("/clients/{fern}")
+    tab.type("Rule for Stories", "silence")
+    tab.type("Days for Stories", each("0", "91"))
+    tab.click("Save Stories")
+    expect tab.is_visible("Choose from 1 to 90 days.")
+    tab.type("Days for Stories", "4")
+    tab.click("Save Stories")
+    expect not tab.is_visible("Save Stories")
+
+    office = agency.open_tab("/clients/{fern}")
+    yes = "Needs a yes"
+    expect office.texts(css(".policies .badge")) == [yes, "4 days of silence", yes, yes, yes, yes]
+    expect office.texts(css(".policies .chosen")) == ["Set by Ann on Mar 1, 2027"]
+    expect not office.is_visible("Rule for Stories")
+  })
+}
+
+test "neither the agency nor another client can change a client's rule" {
+  play(() => {
+    Cast { agency, fern, .. } = Cast()
+    tom = reviewer_for(agency, agency.send(Server.clients.add("Tern Cycles")), "Tom")
+    shortening = Server.policies.change(fern, :offer, Edit.of(Wait.needs_yes, :silence(1)))
+    expect agency.send(shortening) fails e and e.message == "Only the client can do that."
+    expect tom.send(shortening) fails e and e.kind is :not_found
+  })
+}
+
+test "an old screen can't undo a colleague's stricter rule" {
+  play(() => {
+    Cast { agency, ann, fern } = Cast()
+    set_wait(ann, fern, :tip, :silence(3))
+    set_wait(reviewer_for(agency, fern, "Bo"), fern, :tip, :needs_yes)
+    stale = Server.policies.change(fern, :tip, Edit.of(Wait.silence(3), :silence(4)))
+    expect ann.send(stale) fails e and e.code == "changed_elsewhere"
+  })
+}
