@@ -1,0 +1,133 @@
+// A post that has been sent to its client, and each step that it can take. These functions don't
+// know who is asking, which is for access.stet to check.
+import calls
+import ../share/content { Content, Remark }
+import ../share/wait { Days, Wait, longer }
+import ./signature { Signature }
+
+// `version` is the one that the reviewer was looking at.
+pub data Objection { id: Text, reason: Remark, version: Int, raised: Signature }
+
+pub type Stage = open | published(Signature) | withdrawn(Signature)
+
+// Nothing is saved when a wait runs out. `clearance` works that out from the time, so it doesn't
+// depend on a job having run.
+pub data Post {
+  content: Content,
+  wait: Wait,       // This is the post's own, so a shorter rule of the client's doesn't reach it.
+  sent: Signature,  // of this version, whose wait began then
+  version: Int = 1,
+  approval: Signature? = none,
+  objections: List<Objection> = [],  // those that still stand
+  stage: Stage = :open,
+}
+
+// The grounds on which a post may be published, and from when.
+pub type Clearance = yes(Signature) | silence(days: Days, ended: Moment)
+
+pub fn Post.clearance(self, now: Moment) -> Clearance? {
+  claim (result is not none)
+    == (@objections.is_empty()
+      and (@approval is not none or (@wait is :silence(days) and now >= @sent.at + 24h * days)))
+
+  if not @objections.is_empty() { return none }
+  if @approval is some(signed) { return :yes(signed) }
+  :silence(days) = @wait else return none
+  end = try @wait.end_from(@sent.at)
+  if end <= now { :silence(days, end) } else { none }
+}
+
+// When silence will clear this post, or none if it isn't counting down.
+pub fn Post.deadline(self, now: Moment) -> Moment? {
+  if @stage is not :open or @approval is not none or not @objections.is_empty() { return none }
+  end = try @wait.end_from(@sent.at)
+  if now < end { end } else { none }
+}
+
+pub fn Post.check_open(self) {
+  match @stage {
+    :open => {}
+    :published(_) => fail calls.invalid("This post has already been published.")
+    :withdrawn(_) => fail calls.invalid("The agency has withdrawn this post.")
+  }
+}
+
+// ## The agency's steps
+
+// `policy` is what the client now asks for the new content's kind.
+pub fn Post.revise(edit self, content: Content, policy: Wait, signed: Signature) {
+  @check_open()
+  @content = content
+  @version += 1
+  @approval = none
+  @sent = signed
+  @wait = longer(@wait, policy)
+}
+
+pub fn Post.publish(edit self, signed: Signature) {
+  claim succeeds == (old @stage is :open and (old self).clearance(signed.at) is not none)
+
+  @check_open()
+  if not @objections.is_empty() {
+    fail calls.invalid("The client has objected to this post, so it can't be published.")
+  }
+
+  if @clearance(signed.at) is none {
+    fail calls.invalid(match @wait {
+      :needs_yes => "This post needs the client's yes before it can be published."
+      :silence(_) => "This post's waiting period hasn't ended, and the client hasn't said yes."
+    })
+  }
+
+  @stage = :published(signed)
+}
+
+pub fn Post.withdraw(edit self, signed: Signature) {
+  @check_open()
+  @stage = :withdrawn(signed)
+}
+
+// ## The client's steps
+
+pub fn Post.approve(edit self, signed: Signature) {
+  @check_open()
+  if @approval is not none { fail calls.invalid("This post has already been approved.") }
+  @approval = signed
+  @objections = []
+}
+
+pub fn Post.object(edit self, objection: Objection) {
+  // Neither a yes nor the end of the wait takes away the client's right to object.
+  claim succeeds == (old @stage is :open)
+  claim if succeeds {
+    every now: Moment { @clearance(now) is none }
+  }
+
+  @check_open()
+  @approval = none
+  @objections.push(objection)
+}
+
+// ## What must never happen to a client
+
+// Whatever the agency changes, and whatever the rules say by then, an edit never gets a post
+// cleared at a time when it otherwise wouldn't have been.
+pub fn an_edit_is_no_shortcut(
+  post: Post,
+  content: Content,
+  policy: Wait,
+  signed: Signature,
+  now: Moment,
+) -> Bool fails nothing {
+  claim result
+
+  if signed.at < post.sent.at { return true }
+  var edited = copy post
+  edited.revise(content, policy, signed) catch _ { return true }
+  edited.clearance(now) is none or post.clearance(now) is not none
+}
+
+// A client who is shown a deadline has until then.
+pub proof fn the_deadline_is_true(post: Post, now: Moment, later: Moment) {
+  claim if post.deadline(now) is some(end) { (post.clearance(later) is none) == (later < end) }
+}

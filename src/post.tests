@@ -1,0 +1,72 @@
+import time
+import ../share/content { Kind }
+
+const monday = Moment.epoch() + 96h
+
+pub fn content_for(title: Str, kind: Kind = :tip, day: Str = "2027-03-10") -> Content {
+  planned = time.Date.parse(day) else panic("not a date")
+  Content { title, body: "All about {title}.", kind, channel: :instagram, day: planned }
+}
+
+fn after(time_passed: Duration) -> Signature {
+  Signature { user_id: "someone", at: monday + time_passed }
+}
+
+fn sent_with(period: Wait) -> Post {
+  Post { content: content_for("Rye"), wait: period, sent: after(0s) }
+}
+
+fn too_salty() -> Objection {
+  Objection { id: "1", reason: "Too salty", version: 1, raised: after(1h) }
+}
+
+test "silence clears a post at the very end of its wait, and not before" {
+  post = sent_with(:silence(3))
+  end = monday + 72h
+  expect post.clearance(end - 1ms) is none and post.deadline(end - 1ms) == end
+  later = end + each(0s, 900h)
+  expect post.clearance(later) == :silence(3, end) and post.deadline(later) is none
+}
+
+test "silence never clears a post that needs a yes" (now: Moment) {
+  expect sent_with(:needs_yes).clearance(now) is none
+}
+
+test "an edit cancels a yes, and restarts the wait" {
+  var post = sent_with(:silence(3))
+  post.approve(after(1h))
+  expect post.clearance(monday + 1h) == :yes(after(1h))
+  post.revise(content_for("Spelt"), :silence(3), after(50h))
+  expect post.clearance(monday + 121h) is none and post.deadline(monday + 50h) == monday + 122h
+}
+
+test "an edit takes the longer of the post's wait and the client's rule" {
+  (policy, expected) = each(
+    (Wait.silence(1), Wait.silence(3)),
+    (Wait.silence(5), Wait.silence(5)),
+    (Wait.needs_yes, Wait.needs_yes),
+  )
+  var post = sent_with(:silence(3))
+  post.revise(content_for("Spelt"), policy, after(1h))
+  expect post.wait == expected
+}
+
+test "an objection outlasts edits and silence, until the client says yes" {
+  var post = sent_with(:silence(1))
+  post.object(too_salty())
+  post.revise(content_for("Spelt"), :silence(1), after(2h))
+  expect post.publish(after(900h)) fails e and e.message.contains("has objected")
+  post.approve(after(901h))
+  post.publish(after(902h))
+  expect post.stage == :published(after(902h))
+}
+
+test "a post that's published or withdrawn takes no more steps" {
+  var post = sent_with(:silence(1))
+  if each(true, false) { post.publish(after(24h)) } else { post.withdraw(after(24h)) }
+  expect post.object(too_salty()) fails _
+  expect post.approve(after(25h)) fails _
+  expect post.revise(content_for("Spelt"), :silence(1), after(25h)) fails _
+  expect post.publish(after(25h)) fails _
+  expect post.withdraw(after(25h)) fails _
+}
