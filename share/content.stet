@@ -11,12 +11,12 @@ pub table Kind | label: Str     | plural: Str     | example: Str {
 }
 
 pub table Channel | label: Str {
-  instagram | "Instagram"
-  facebook | "Facebook"
-  linkedin | "LinkedIn"
-  x | "X"
-  newsletter | "Newsletter"
-  blog | "Blog"
+  instagram       | "Instagram"
+  facebook        | "Facebook"
+  linkedin        | "LinkedIn"
+  x               | "X"
+  newsletter      | "Newsletter"
+  blog            | "Blog"
 }
 
 // A form shows the message that follows each `where`.

@@ -2,8 +2,10 @@
 // test the user themselves.
 import calls
 import server/backend { User }
-import ./roles
-import ./state { Client, State }
+import server/private_rows { Private }
+import ./history { Entry }
+import ./roles { Role }
+import ./state { Client, PostRow, State }
 
 // What someone wants with a client's rows. The agency and the client can both read them, but
 // neither can do the other's part.
@@ -40,4 +42,28 @@ pub fn clients(db: State, user: User) -> Map<Text, Client> {
 pub fn client(db: State, user: User, id: Str, purpose: Purpose) -> Client {
   permit(db, user, id, purpose)
   db.clients.get(id) else fail calls.not_found()
+}
+
+// ## Posts
+
+// Returns none unless the row is this user's client's, or they work for the agency.
+pub fn open<T>(db: State, user: User, stored: Private<T>) -> read T? {
+  from stored
+
+  claim (result is not none)
+    == (user.role >= Role.staff.rank() or db.reviewers.row(user.id)?.client_id == stored.owner)
+
+  if not is_agency(user) and own_client(db, user) != stored.owner { return none }
+  stored.read(private_rows.read_as(stored.owner))
+}
+
+pub fn post(db: State, user: User, id: Str, purpose: Purpose) -> PostRow {
+  stored = db.posts.get(id) else fail calls.not_found()
+  permit(db, user, stored.owner, purpose)
+  saved = open(db, user, stored) else fail calls.not_found()
+  PostRow { id, client_id: stored.owner, post: saved }
+}
+
+pub fn history(db: State, user: User, post_id: Str) -> List<Entry> {
+  db.history.all().under(post_id).values().filter_map(stored => open(db, user, stored))
 }

@@ -1,13 +1,16 @@
 import server/access_test { Customer }
 import server/scenarios { anonymous }
 import server/two_worlds
+import ../share/content { Kind }
 import ./account { signed_in }
 import ./cast { Cast, reviewer_for, reviewer_id }
 import ./clients
 import ./main { play }
 import ./people { invited }
 import ./policies { set_wait }
+import ./post { content_for }
 import ./reviewers
+import ./writing
 
 // This fails if one client's reviewer can see or change what's another's, or use what's only for
 // the agency. It finds each export by itself.
@@ -39,7 +42,8 @@ fn set_up_client(name: Str) -> Customer {
   (admin, (writer, _)) = (signed_in("admin"), invited("writer-{name}"))
   id = admin.send(Server.clients.add("{name} Ltd"))
   (reviewer, leaver) = (reviewer_for(admin, id, name), reviewer_for(admin, id, "left-{name}"))
-  set_wait(reviewer, id, :tip, :silence(3))
+  for kind in Kind.all { set_wait(reviewer, id, kind, :silence(3)) }
+  _ = admin.send(Server.writing.send(id, content_for("{name} post")))
   signed_out = signed_in(name)
   expect signed_out.post("/_calls/sign_out", "").status() == 204
   dismissal = Server.reviewers.set_disabled(reviewer_id(admin, id, "left-{name}"), true)
@@ -57,6 +61,7 @@ fn set_up_client(name: Str) -> Customer {
 
 const only_for_agency: List<Text> = [
   "/_calls/people/*",
+  "/_calls/writing/*",
   "/_calls/clients/add",
   "/_calls/reviewers/invite",
   "/_calls/reviewers/set_disabled",

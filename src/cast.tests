@@ -1,9 +1,16 @@
 // The people that most scenes start with.
 import server/scenarios { TestClient, anonymous, checkpoint }
+import ../share/content { Kind }
+import ../share/wait { Days }
 import ./account { mailed_code, signed_in }
+import ./cards { Card }
 import ./clients
+import ./policies { set_wait }
+import ./post { content_for }
+import ./posts
 import ./reset
 import ./reviewers
+import ./writing
 
 // `fern` is the id of the client Fern Bakery, for which Ann reviews.
 pub data Cast { agency: TestClient, ann: TestClient, fern: Text }
@@ -13,6 +20,20 @@ pub fn Cast.new() -> Cast {
   fern = agency.send(Server.clients.add("Fern Bakery"))
   Cast { ann: reviewer_for(agency, fern, "Ann"), agency, fern }
 }
+
+// Ann lets tips go ahead on silence, and every other kind needs her yes.
+pub fn Cast.with_tips_after(days: Days) -> Cast {
+  cast = Cast()
+  set_wait(cast.ann, cast.fern, :tip, :silence(days))
+  cast
+}
+
+// Sends Fern Bakery a post, and returns its id.
+pub fn Cast.send(self, title: Str, kind: Kind = :tip, day: Str = "2027-03-10") -> Text {
+  @agency.send(Server.writing.send(@fern, content_for(title, kind, day)))
+}
+
+pub fn Cast.card(self, id: Str) -> Card { @agency.send(Server.posts.one(id)).card }
 
 // Returns someone who has accepted an invitation to review for this client.
 pub fn reviewer_for(agency: TestClient, client_id: Str, name: Str) -> TestClient {

@@ -25,6 +25,12 @@ fn standing_of(member: Member) -> Standing {
   if member.disabled { :disabled } else if member.invited { :invited } else { :active }
 }
 
+// The ids of the client's reviewers who can sign in.
+pub fn active(db: State, tx: Tx, client_id: Str) -> List<Text> {
+  ids = db.reviewers.all_with_key(it => it.client, client_id).keys()
+  ids.filter(id => tx.members.get(id) is some(member) and standing_of(member) is :active)
+}
+
 export query list(user: User, client_id: Text) -> List<ListedReviewer> {
   db = database.state()
   _ = access.client(db, user, client_id, :read)

@@ -6,9 +6,11 @@ import ./account_mail
 import ./clients
 import ./people
 import ./policies
+import ./posts
 import ./reset
 import ./reviewers
 import ./state { database }
+import ./writing
 
 // To keep one user from filling the server, add `calls_per_tenant` (`stet doc OVERLOAD`).
 pub fn config() -> http.Config {
@@ -23,8 +25,10 @@ pub fn add(edit router: backend.Router) {
   clients.add_routes(edit router)
   people.add_routes(edit router)
   policies.add_routes(edit router)
+  posts.add_routes(edit router)
   reset.add_routes(edit router)
   reviewers.add_routes(edit router)
+  writing.add_routes(edit router)
   backend.add_sign_out(edit router, database)
   router.background(() => account_mail.send_links(database))
 }

@@ -1,11 +1,16 @@
-// What the server saves, and the rules that it follows. Rows are held in memory, and each change is
-// synced to a log on disk before the reply is sent.
+// What the server saves. Rows are held in memory, and each change is synced to a log on disk before
+// the reply is sent. rules.stet says how they may change, and access.stet who may see them.
+part rules
+
 import unicode
 import server/members
-import server/saved_state
+import server/private_rows { Private }
+import server/saved_state { Tx }
 import server/store
 import ../share/content { Kind }
 import ../share/wait { Wait }
+import ./history { Entry, Event }
+import ./post { Post }
 import ./roles { Role }
 import ./signature { Signature }
 
@@ -48,6 +53,10 @@ pub type State {
 
   // By the client's id and the kind's name.
   pub policies: store.Table<(Text, Text), Policy> = store.Table(),
+
+  // Each of these rows is owned by a client. The history's keys begin with the post's id.
+  pub posts: store.Table<Text, Private<Post>> = store.Table(),
+  pub history: store.Table<(Text, Text), Private<Entry>> = store.Table(),
 }
 
 pub State is store.Tables
@@ -64,9 +73,27 @@ pub fn State.wait_for(self, client_id: Str, kind: Kind) -> Wait {
   @policies.get((client_id, kind.name))?.wait else :needs_yes
 }
 
-// Whether this change is being made by one of the client's own reviewers.
-fn State.is_by_client(self, tx: saved_state.Tx, client_id: Str) -> Bool {
-  not roles.is_agency(tx.role) and @reviewers.get(tx.user_id)?.client_id == client_id
+pub fn State.client_name(self, id: Str) -> Text {
+  @clients.get(id)?.name else panic("clients are never removed")
+}
+
+// A post that access.stet has opened for someone.
+pub data PostRow { id: Text, client_id: Text, post: Post }
+
+pub fn State.add_post(edit self, edit tx: Tx, row: PostRow) {
+  @posts.insert(row.id, Private(row.client_id, row.post))
+  @record(edit tx, row, :sent(row.post.content, row.post.wait))
+}
+
+// Saves a post along with the line of history that says why it changed.
+pub fn State.save(edit self, edit tx: Tx, row: PostRow, event: Event) {
+  @posts.put(row.id, Private(row.client_id, row.post))
+  @record(edit tx, row, event)
+}
+
+pub fn State.record(edit self, edit tx: Tx, row: PostRow, event: Event) {
+  entry = Entry { event, signed: Signature.of(tx) }
+  @history.insert((row.id, tx.new_id()), Private(row.client_id, entry))
 }
 
 pub const database = saved_state.Database<State>.new()
@@ -80,37 +107,4 @@ pub const store_options: saved_state.Options = saved_state.Options {
     // the rest, so say that in your README.
     top_role: Role.admin.rank(),
   },
-}
-
-pub State is saved_state.Stored {
-  keeps_members = true
-  keeps_jobs = true
-  staff_role = Role.staff.rank()  // The lowest rank for an export that takes `Staff`.
-
-  // This runs after every change, whichever mutation, job or sign-up made it. If a rule is broken,
-  // nothing is saved. To add a rule, copy one of these, and test it in state.tests.
-  fn rules(before: State, after: State, edit tx: saved_state.Tx) {
-    // A new table won't compile until it's listed here. Give it a rule, or write `name: _`.
-    State { names, clients, reviewers, policies } = after
-
-    is_agency = roles.is_agency(tx.role)
-
-    only_agency_adds = names.all_changes(before.names, (id, _, _) => is_agency or id == tx.user_id)
-      and clients.all_changes(before.clients, (_, _, _) => is_agency)
-      and reviewers.all_changes(before.reviewers, (_, _, _) => is_agency)
-    kept_only_agency_adds =
-      tx.keeps_rule("only the agency adds clients and people", only_agency_adds)
-    proved require kept_only_agency_adds
-
-    reviewers_stay = reviewers.all_old_rows(before.reviewers, _ => false)
-    kept_reviewers_stay =
-      tx.keeps_rule("a reviewer is never moved or struck off the list", reviewers_stay)
-    proved require kept_reviewers_stay
-
-    client_chooses =
-      policies.all_changes(before.policies, (key, _, _) => before.is_by_client(tx, key.0))
-    kept_client_chooses =
-      tx.keeps_rule("only a client sets its own waiting periods", client_chooses)
-    proved require kept_client_chooses
-  }
 }

@@ -1,5 +1,6 @@
 // These tests break each rule in `State.rules` on purpose. The mutations never do, so nothing else
 // would notice if a rule were weakened or removed.
+import ./post { content_for }
 
 // Sam works for the agency. Ann reviews for Fern, and Tom for Tern.
 fn sample_state() -> State {
@@ -45,4 +46,61 @@ test "only a client sets its own waiting periods" {
   one_day = Policy { wait: :silence(1), chosen: by(user_id) }
   expect broken_rule(user_id, db => db.policies.put(("fern", each("tip", "offer")), one_day))
     == expected
+}
+
+// ## Posts
+
+// A tip that Sam sent to Fern this long ago, and which needs three days of silence.
+fn tip(age: Duration) -> Post {
+  Post {
+    content: content_for("Rye"),
+    wait: :silence(3),
+    sent: Signature { user_id: "sam", at: now - age },
+  }
+}
+
+fn with_post(saved: Post?) -> State {
+  var sample = sample_state()
+  if saved is some(existing) { sample.posts.insert("1", Private("fern", existing)) }
+  sample
+}
+
+fn add_to_history(edit db: State) {
+  db.history.insert(("1", "a"), Private("fern", Entry { event: :published, signed: by("sam") }))
+}
+
+// Like `broken_rule`, for a change from `was` to `saved` that's duly put in the history.
+fn broken_by_saving(user_id: Str, was: Post?, saved: Post) -> Text {
+  broken_rule(user_id, with_post(was), db => {
+    db.posts.put("1", Private("fern", saved))
+    add_to_history(edit db)
+  })
+}
+
+test "each version starts unapproved, with its whole wait ahead" {
+  rule = "each version starts unapproved, with its whole wait ahead"
+  expect broken_by_saving("sam", none, tip(0s)) == ""
+  expect broken_by_saving("sam", none, tip(1ms)) == rule
+  expect broken_by_saving("sam", none, Post { ..tip(0s), wait: :silence(2) }) == rule
+  expect broken_by_saving("ann", none, Post { ..tip(0s), sent: by("ann") }) == rule
+
+  approved = Post { ..tip(5h), approval: by("ann") }
+  edited = Post { ..tip(0s), content: content_for("Spelt"), version: 2 }
+  expect broken_by_saving("sam", approved, edited) == ""
+  expect broken_by_saving("sam", approved, Post { ..edited, approval: by("ann") }) == rule
+  expect broken_by_saving("sam", approved, Post { ..edited, sent: approved.sent }) == rule
+  expect broken_by_saving("sam", approved, Post { ..edited, version: 1 }) == rule
+  expect broken_by_saving("sam", approved, Post { ..approved, content: edited.content }) == rule
+  expect broken_by_saving("sam", approved, Post { ..edited, content: content_for("Rye", :offer) })
+    == rule
+}
+
+test "every change to a post is in its history, which is never rewritten" {
+  expect broken_rule("sam", db => db.posts.put("1", Private("fern", tip(0s))))
+    == "every change to a post is in its history"
+
+  var recorded = with_post(tip(0s))
+  add_to_history(edit recorded)
+  expect broken_rule("sam", recorded, db => db.history.remove(("1", "a")))
+    == "the history is never rewritten"
 }

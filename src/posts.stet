@@ -1,0 +1,20 @@
+// One post and its history, for either side.
+import server/backend { Now, User }
+import ./access
+import ./account { Byline }
+import ./cards { Card }
+import ./history { Event }
+import ./state { State }
+
+pub data ShownEntry { event: Event, by: Byline }
+
+// The history is oldest first.
+pub data PostDetails { card: Card, history: List<ShownEntry> }
+
+export query one(user: User, now: Now, db: State, id: Text) -> PostDetails {
+  PostDetails {
+    card: Card.of(db, access.post(db, user, id, :read), now),
+    history: access.history(db, user, id)
+      .map(entry => ShownEntry { event: entry.event, by: Byline.of(db, entry.signed) }),
+  }
+}

@@ -1,0 +1,86 @@
+// The rules that every change has to follow, whichever mutation or job made it. Each is tested
+// before anything is saved, and `stet prove` shows that no change can break one.
+part of state
+
+pub State is saved_state.Stored {
+  keeps_members = true
+  keeps_jobs = true
+  staff_role = Role.staff.rank()  // The lowest rank for an export that takes `Staff`.
+
+  fn rules(before: State, after: State, edit tx: Tx) {
+    // A new table won't compile until it's listed here.
+    State { names: _, clients: _, reviewers: _, policies: _, posts: _, history: _ } = after
+
+    // ## Clients and their people
+    kept_people = tx.keeps_rule(
+      "only the agency adds clients and people",
+      agency_adds_people(before, after, tx),
+    )
+    proved require kept_people
+
+    reviewers_stay = after.reviewers.all_old_rows(before.reviewers, _ => false)
+    kept_reviewers =
+      tx.keeps_rule("a reviewer is never moved or struck off the list", reviewers_stay)
+    proved require kept_reviewers
+
+    client_chooses =
+      after.policies.all_changes(before.policies, (key, _, _) => before.is_by_client(tx, key.0))
+    kept_policies = tx.keeps_rule("only a client sets its own waiting periods", client_chooses)
+    proved require kept_policies
+
+    // ## Posts
+    kept_versions = tx.keeps_rule(
+      "each version starts unapproved, with its whole wait ahead",
+      versions_start_afresh(before, after, tx),
+    )
+    proved require kept_versions
+
+    // ## History
+    is_recorded = after.posts.all_changes(
+      before.posts,
+      (id, _, _) => after.history.count_under(id) > before.history.count_under(id),
+    )
+    kept_record = tx.keeps_rule("every change to a post is in its history", is_recorded)
+    proved require kept_record
+
+    history_stays = after.history.all_old_rows(before.history, _ => false)
+    kept_history = tx.keeps_rule("the history is never rewritten", history_stays)
+    proved require kept_history
+  }
+}
+
+// The first admin's name is saved as their own, before they have a role.
+fn agency_adds_people(before: State, after: State, tx: Tx) -> Bool {
+  is_agency = roles.is_agency(tx.role)
+  after.names.all_changes(before.names, (id, _, _) => is_agency or id == tx.user_id)
+    and after.clients.all_changes(before.clients, (_, _, _) => is_agency)
+    and after.reviewers.all_changes(before.reviewers, (_, _, _) => is_agency)
+}
+
+// This covers a new post as well as an edit.
+fn versions_start_afresh(before: State, after: State, tx: Tx) -> Bool {
+  after.posts.all_changes(before.posts, (_, old_row, new_row) => {
+    (some(row), some(saved)) = (new_row, opened(new_row)) else return true
+    if opened(old_row) is some(was) and is_same_version(was, saved) { return true }
+    roles.is_agency(tx.role)
+      and saved.approval is none
+      and saved.sent == Signature { user_id: tx.user_id, at: tx.now }
+      and saved.version > (opened(old_row)?.version else 0)
+      and saved.wait.is_at_least(before.wait_for(row.owner, saved.content.kind))
+  })
+}
+
+// Whether this change is being made by one of the client's own reviewers.
+fn State.is_by_client(self, tx: Tx, client_id: Str) -> Bool {
+  not roles.is_agency(tx.role) and @reviewers.get(tx.user_id)?.client_id == client_id
+}
+
+// The rules read every client's posts. The claim in main.stet keeps other code from calling this.
+fn opened(row: Private<Post>?) -> Post? {
+  stored = try row
+  stored.read(private_rows.read_as(stored.owner))
+}
+
+fn is_same_version(was: Post, saved: Post) -> Bool {
+  saved.content == was.content and saved.version == was.version and saved.sent == was.sent
+}

@@ -1,0 +1,41 @@
+// What the agency does with a post.
+import calls
+import time
+import server/backend { Tx, User }
+import ../share/content { Content }
+import ./access
+import ./post { Post }
+import ./reviewers
+import ./signature { Signature }
+import ./state { PostRow, State }
+
+export mutation send(
+  user: User,
+  edit db: State,
+  edit tx: Tx,
+  client_id: Text,
+  content: Content,
+) -> Text {
+  _ = access.client(db, user, client_id, :act_as_agency)
+  check_day(content.day, tx.now)
+  check_can_be_answered(db, tx, client_id)
+
+  id = tx.new_id()
+  sent = Post { content, wait: db.wait_for(client_id, content.kind), sent: Signature.of(tx) }
+  db.add_post(edit tx, PostRow { id, client_id, post: sent })
+  id
+}
+
+// The server doesn't know the writer's time zone, so it goes by the one that's furthest behind.
+fn check_day(day: time.Date, now: Moment) {
+  if day < time.date(now - 12h) { fail calls.invalid("That day has passed.", field: "day") }
+}
+
+// Silence means nothing if there's nobody who could have spoken.
+fn check_can_be_answered(db: State, tx: Tx, client_id: Str) {
+  if reviewers.active(db, tx, client_id).is_empty() {
+    fail calls.invalid(
+      "{db.client_name(client_id)} has no reviewer who can sign in, so nobody could answer."
+    )
+  }
+}
