@@ -8,9 +8,7 @@ import ./clients
 import ./main { play }
 import ./people { invited }
 import ./policies { set_wait }
-import ./post { content_for }
 import ./reviewers
-import ./writing
 
 // This fails if one client's reviewer can see or change what's another's, or use what's only for
 // the agency. It finds each export by itself.
@@ -43,7 +41,10 @@ fn set_up_client(name: Str) -> Customer {
   id = admin.send(Server.clients.add("{name} Ltd"))
   (reviewer, leaver) = (reviewer_for(admin, id, name), reviewer_for(admin, id, "left-{name}"))
   for kind in Kind.all { set_wait(reviewer, id, kind, :silence(3)) }
-  _ = admin.send(Server.writing.send(id, content_for("{name} post")))
+  cast = Cast { agency: admin, ann: reviewer, fern: id }
+  cast.object(cast.send("{name} objected"), "{name} reason")
+  cast.approve(cast.send("{name} approved"))
+  _ = cast.send("{name} waiting")
   signed_out = signed_in(name)
   expect signed_out.post("/_calls/sign_out", "").status() == 204
   dismissal = Server.reviewers.set_disabled(reviewer_id(admin, id, "left-{name}"), true)
@@ -61,6 +62,7 @@ fn set_up_client(name: Str) -> Customer {
 
 const only_for_agency: List<Text> = [
   "/_calls/people/*",
+  "/_calls/publishing/*",
   "/_calls/writing/*",
   "/_calls/clients/add",
   "/_calls/reviewers/invite",

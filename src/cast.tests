@@ -1,13 +1,16 @@
 // The people that most scenes start with.
+import calls { Seen }
 import server/scenarios { TestClient, anonymous, checkpoint }
 import ../share/content { Kind }
 import ../share/wait { Days }
 import ./account { mailed_code, signed_in }
-import ./cards { Card }
+import ./answers
+import ./cards { Card, Stamp }
 import ./clients
 import ./policies { set_wait }
 import ./post { content_for }
 import ./posts
+import ./publishing
 import ./reset
 import ./reviewers
 import ./writing
@@ -34,6 +37,18 @@ pub fn Cast.send(self, title: Str, kind: Kind = :tip, day: Str = "2027-03-10") -
 }
 
 pub fn Cast.card(self, id: Str) -> Card { @agency.send(Server.posts.one(id)).card }
+
+// What a screen that was drawn just now would send with a decision.
+pub fn Cast.seen(self, id: Str) -> Seen<Stamp> { Seen.of(@card(id).stamp) }
+
+pub fn Cast.approve(self, id: Str) { @ann.send(Server.answers.approve(@seen(id))) }
+
+pub fn Cast.object(self, id: Str, reason: Str) {
+  @ann.send(Server.answers.object(id, @card(id).stamp.version, reason))
+}
+
+pub fn Cast.publish(self, id: Str) { @agency.send(Server.publishing.mark_published(@seen(id))) }
+pub fn Cast.withdraw(self, id: Str) { @agency.send(Server.publishing.withdraw(@seen(id))) }
 
 // Returns someone who has accepted an invitation to review for this client.
 pub fn reviewer_for(agency: TestClient, client_id: Str, name: Str) -> TestClient {

@@ -3,10 +3,12 @@ import server/backend
 import server/http
 import ./account
 import ./account_mail
+import ./answers
 import ./clients
 import ./people
 import ./policies
 import ./posts
+import ./publishing
 import ./reset
 import ./reviewers
 import ./state { database }
@@ -22,10 +24,12 @@ pub fn config() -> http.Config {
 // A file's add_routes serves its queries and mutations.
 pub fn add(edit router: backend.Router) {
   account.add_routes(edit router)
+  answers.add_routes(edit router)
   clients.add_routes(edit router)
   people.add_routes(edit router)
   policies.add_routes(edit router)
   posts.add_routes(edit router)
+  publishing.add_routes(edit router)
   reset.add_routes(edit router)
   reviewers.add_routes(edit router)
   writing.add_routes(edit router)

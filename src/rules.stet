@@ -35,6 +35,30 @@ pub State is saved_state.Stored {
     )
     proved require kept_versions
 
+    kept_answers = tx.keeps_rule(
+      "only the client approves, objects or lifts an objection",
+      only_client_answers(before, after, tx),
+    )
+    proved require kept_answers
+
+    kept_objections = tx.keeps_rule(
+      "a post with a standing objection is never published",
+      objections_stop_posts(before, after),
+    )
+    proved require kept_objections
+
+    kept_closing = tx.keeps_rule(
+      "only the agency closes a post, and only a cleared one is published",
+      only_cleared_is_published(before, after, tx),
+    )
+    proved require kept_closing
+
+    kept_posts = tx.keeps_rule(
+      "a post stays with its client, and a closed one never changes",
+      posts_stay(before, after),
+    )
+    proved require kept_posts
+
     // ## History
     is_recorded = after.posts.all_changes(
       before.posts,
@@ -64,9 +88,55 @@ fn versions_start_afresh(before: State, after: State, tx: Tx) -> Bool {
     if opened(old_row) is some(was) and is_same_version(was, saved) { return true }
     roles.is_agency(tx.role)
       and saved.approval is none
-      and saved.sent == Signature { user_id: tx.user_id, at: tx.now }
+      and saved.sent == Signature.of(tx)
       and saved.version > (opened(old_row)?.version else 0)
       and saved.wait.is_at_least(before.wait_for(row.owner, saved.content.kind))
+  })
+}
+
+fn only_client_answers(before: State, after: State, tx: Tx) -> Bool {
+  after.posts.all_changes(before.posts, (_, old_row, new_row) => {
+    (some(row), some(saved)) = (new_row, opened(new_row)) else return true
+    was = opened(old_row) else return saved.approval is none and saved.objections.is_empty()
+    is_by_client = before.is_by_client(tx, row.owner)
+    is_newly_approved = saved.approval is not none and saved.approval != was.approval
+    if is_newly_approved { return is_by_client and saved.approval == Signature.of(tx) }
+    is_by_client or saved.objections == was.objections
+  })
+}
+
+fn objections_stop_posts(before: State, after: State) -> Bool {
+  after.posts.all_changes(before.posts, (_, old_row, new_row) => {
+    saved = opened(new_row) else return true
+    had_objection = opened(old_row) is some(was) and not was.objections.is_empty()
+    saved.stage is not :published(_) or (saved.objections.is_empty() and not had_objection)
+  })
+}
+
+fn only_cleared_is_published(before: State, after: State, tx: Tx) -> Bool {
+  after.posts.all_changes(before.posts, (_, old_row, new_row) => {
+    saved = opened(new_row) else return true
+    match saved.stage {
+      :open => true
+      :withdrawn(signed) => roles.is_agency(tx.role) and signed == Signature.of(tx)
+      :published(signed) => roles.is_agency(tx.role)
+        and signed == Signature.of(tx)
+        and opened(old_row) is some(was)
+        and is_same_version(was, saved)
+        and has_consent(was, tx.now)
+    }
+  })
+}
+
+// This doesn't call `Post.clearance`, so that a mistake there can't be in the rule too.
+fn has_consent(saved: Post, at: Moment) -> Bool {
+  saved.approval is not none or (saved.wait is :silence(days) and at >= saved.sent.at + 24h * days)
+}
+
+fn posts_stay(before: State, after: State) -> Bool {
+  after.posts.all_changes(before.posts, (_, old_row, new_row) => {
+    was = opened(old_row) else return true
+    was.stage is :open and new_row?.owner == old_row?.owner
   })
 }
 

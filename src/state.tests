@@ -1,6 +1,6 @@
 // These tests break each rule in `State.rules` on purpose. The mutations never do, so nothing else
 // would notice if a rule were weakened or removed.
-import ./post { content_for }
+import ./post { Objection, content_for }
 
 // Sam works for the agency. Ann reviews for Fern, and Tom for Tern.
 fn sample_state() -> State {
@@ -103,4 +103,67 @@ test "every change to a post is in its history, which is never rewritten" {
   add_to_history(edit recorded)
   expect broken_rule("sam", recorded, db => db.history.remove(("1", "a")))
     == "the history is never rewritten"
+}
+
+fn objected_tip() -> Post {
+  Post {
+    ..tip(100h),
+    objections: [Objection { id: "o", reason: "No", version: 1, raised: by("ann") }],
+  }
+}
+
+test "only the client approves, objects or lifts an objection" {
+  rule = "only the client approves, objects or lifts an objection"
+  (user_id, expected) = each(("ann", ""), ("sam", rule), ("tom", rule))
+  expect broken_by_saving(user_id, tip(1h), Post { ..tip(1h), approval: by(user_id) }) == expected
+  expect broken_by_saving(user_id, tip(100h), objected_tip()) == expected
+  expect broken_by_saving(user_id, objected_tip(), tip(100h)) == expected
+  expect broken_by_saving(user_id, tip(1h), Post { ..tip(1h), approval: by("bo") }) == rule
+}
+
+test "a post with a standing objection is never published" {
+  rule = "a post with a standing objection is never published"
+  expect broken_by_saving("sam", objected_tip(), Post {
+    ..objected_tip(),
+    stage: :published(by("sam")),
+  }) == rule
+
+  expect broken_by_saving("ann", objected_tip(), Post { ..tip(100h), stage: :published(by("ann")) })
+    == rule
+}
+
+fn broken_by_publishing(user_id: Str, was: Post) -> Text {
+  broken_by_saving(user_id, was, Post { ..was, stage: :published(by(user_id)) })
+}
+
+test "only the agency closes a post, and only a cleared one is published" {
+  rule = "only the agency closes a post, and only a cleared one is published"
+  expect broken_by_publishing("sam", tip(72h)) == ""
+  expect broken_by_publishing("sam", Post { ..tip(1h), approval: by("ann") }) == ""
+  expect broken_by_publishing("sam", tip(72h - 1ms)) == rule
+  expect broken_by_publishing("sam", Post { ..tip(900h), wait: :needs_yes }) == rule
+  expect broken_by_publishing("ann", tip(72h)) == rule
+  expect broken_by_saving("ann", tip(1h), Post { ..tip(1h), stage: :withdrawn(by("ann")) }) == rule
+
+  swapped = Post {
+    ..tip(0s),
+    content: content_for("Spelt"),
+    version: 2,
+    stage: :published(by("sam")),
+  }
+
+  expect broken_by_saving("sam", each(none, some(tip(72h))), swapped) == rule
+}
+
+test "a post stays with its client, and a closed one never changes" {
+  rule = "a post stays with its client, and a closed one never changes"
+  expect broken_by_saving("sam", Post { ..tip(80h), stage: :published(by("sam")) }, tip(80h))
+    == rule
+  is_moved = each(true, false)
+  broken = broken_rule("sam", with_post(tip(1h)), db => {
+    if is_moved { db.posts.put("1", Private("tern", tip(1h))) } else { db.posts.remove("1") }
+    add_to_history(edit db)
+  })
+
+  expect broken == rule
 }

@@ -1,0 +1,36 @@
+// What a client says about a post.
+import calls { Seen }
+import server/backend { Tx, User }
+import ../share/content { Remark }
+import ./access
+import ./cards { Stamp }
+import ./post { Objection }
+import ./signature { Signature }
+import ./state { State }
+
+// A yes is only for the version that was on the screen, and only lifts the objections that were.
+export mutation approve(user: User, edit db: State, edit tx: Tx, seen: Seen<Stamp>) {
+  var row = access.post(db, user, seen.value.id, :act_as_client)
+  seen.check_unchanged(
+    Stamp.of(row),
+    "This post has been edited or objected to since you saw it. Please read it again.",
+  )
+  row.post.approve(Signature.of(tx))
+  db.save(edit tx, row, :approved(row.post.version))
+}
+
+// This takes no Seen. If an objection were refused for being out of date, the post might clear
+// before the reviewer noticed.
+export mutation object(
+  user: User,
+  edit db: State,
+  edit tx: Tx,
+  id: Text,
+  version: Int,
+  reason: Remark,
+) {
+  var row = access.post(db, user, id, :act_as_client)
+  if not (1 <= version <= row.post.version) { fail calls.invalid("This post has no such version.") }
+  row.post.object(Objection { id: tx.new_id(), reason, version, raised: Signature.of(tx) })
+  db.save(edit tx, row, :objected(reason, version))
+}
