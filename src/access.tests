@@ -63,6 +63,7 @@ fn set_up_client(name: Str) -> Customer {
 const only_for_agency: List<Text> = [
   "/_calls/people/*",
   "/_calls/publishing/*",
+  "/_calls/waits/*",
   "/_calls/writing/*",
   "/_calls/clients/add",
   "/_calls/reviewers/invite",

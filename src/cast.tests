@@ -1,7 +1,7 @@
 // The people that most scenes start with.
-import calls { Seen }
+import calls { Edit, Seen }
 import server/scenarios { TestClient, anonymous, checkpoint }
-import ../share/content { Kind }
+import ../share/content { Content, Kind }
 import ../share/wait { Days }
 import ./account { mailed_code, signed_in }
 import ./answers
@@ -34,6 +34,10 @@ pub fn Cast.with_tips_after(days: Days) -> Cast {
 // Sends Fern Bakery a post, and returns its id.
 pub fn Cast.send(self, title: Str, kind: Kind = :tip, day: Str = "2027-03-10") -> Text {
   @agency.send(Server.writing.send(@fern, content_for(title, kind, day)))
+}
+
+pub fn Cast.revise(self, id: Str, content: Content) {
+  _ = @agency.send(Server.writing.revise(id, Edit.of(@card(id).content, content)))
 }
 
 pub fn Cast.card(self, id: Str) -> Card { @agency.send(Server.posts.one(id)).card }

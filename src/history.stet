@@ -3,10 +3,14 @@ import ../share/content { Content, Remark }
 import ../share/wait { Wait }
 import ./signature { Signature }
 
+// Why a wait was made longer.
+pub type Cause = rule_changed | agency_asked | no_reviewer_left
+
 pub type Event =
   | sent(content: Content, wait: Wait)  // a version, whether it's the first or an edit
   | approved(version: Int)
   | objected(reason: Remark, version: Int)
+  | lengthened(wait: Wait, cause: Cause)
   | published
   | withdrawn
 

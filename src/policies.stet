@@ -8,6 +8,7 @@ import ./access
 import ./account { Byline }
 import ./signature { Signature }
 import ./state { Policy, State }
+import ./waits
 
 // `chosen` is none until the client first changes it.
 pub data ListedPolicy { key kind: Kind, wait: Wait, chosen: Byline? }
@@ -34,6 +35,7 @@ export mutation change(
   chosen = choice.over(current)
   if chosen != current {
     db.policies.put((client_id, kind.name), Policy { wait: chosen, chosen: Signature.of(tx) })
+    waits.lengthen_countdowns(user, edit db, edit tx, client_id, [kind], chosen, :rule_changed)
   }
 
   chosen

@@ -3,12 +3,14 @@ import calls
 import server/backend { After, Staff, Tx, User }
 import server/members { Member }
 import server/password_reset
+import ../share/content { Kind }
 import ./access
 import ./account { UserName, name_of }
 import ./account_mail
 import ./roles
 import ./signature { Signature }
 import ./state { database, Reviewer, State }
+import ./waits { lengthen_countdowns }
 
 pub type Standing = invited | active | disabled
 
@@ -93,10 +95,14 @@ export mutation set_disabled(
   id: Text,
   is_disabled: Bool,
 ) {
-  if not db.reviewers.has(id) { fail calls.not_found() }
-  if is_disabled {
-    members.disable(edit tx, id, members.as_staff(staff), database)
-  } else {
-    members.enable(edit tx, id, members.as_staff(staff), database)
+  Reviewer { client_id, .. } = db.reviewers.get(id) else fail calls.not_found()
+  if not is_disabled {
+    return members.enable(edit tx, id, members.as_staff(staff), database)
+  }
+
+  members.disable(edit tx, id, members.as_staff(staff), database)
+  if active(db, tx, client_id).is_empty() {
+    user = User.of_staff(staff)
+    lengthen_countdowns(user, edit db, edit tx, client_id, Kind.all, :needs_yes, :no_reviewer_left)
   }
 }

@@ -12,6 +12,7 @@ import ./publishing
 import ./reset
 import ./reviewers
 import ./state { database }
+import ./waits
 import ./writing
 
 // To keep one user from filling the server, add `calls_per_tenant` (`stet doc OVERLOAD`).
@@ -32,6 +33,7 @@ pub fn add(edit router: backend.Router) {
   publishing.add_routes(edit router)
   reset.add_routes(edit router)
   reviewers.add_routes(edit router)
+  waits.add_routes(edit router)
   writing.add_routes(edit router)
   backend.add_sign_out(edit router, database)
   router.background(() => account_mail.send_links(database))

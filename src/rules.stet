@@ -35,6 +35,10 @@ pub State is saved_state.Stored {
     )
     proved require kept_versions
 
+    kept_waits =
+      tx.keeps_rule("a post's wait never gets shorter", waits_never_shrink(before, after))
+    proved require kept_waits
+
     kept_answers = tx.keeps_rule(
       "only the client approves, objects or lifts an objection",
       only_client_answers(before, after, tx),
@@ -91,6 +95,13 @@ fn versions_start_afresh(before: State, after: State, tx: Tx) -> Bool {
       and saved.sent == Signature.of(tx)
       and saved.version > (opened(old_row)?.version else 0)
       and saved.wait.is_at_least(before.wait_for(row.owner, saved.content.kind))
+  })
+}
+
+fn waits_never_shrink(before: State, after: State) -> Bool {
+  after.posts.all_changes(before.posts, (_, old_row, new_row) => {
+    (some(was), some(saved)) = (opened(old_row), opened(new_row)) else return true
+    saved.wait.is_at_least(was.wait)
   })
 }
 

@@ -43,6 +43,15 @@ pub ReviewerIndexes is store.Indexes<Text, Reviewer> {
 // A client's rule for one kind of post.
 pub data Policy { wait: Wait, chosen: Signature }
 
+// `open` has the client of each post that's neither published nor withdrawn.
+pub data PostIndexes { open: store.Index<Text> }
+
+pub PostIndexes is store.Indexes<Text, Private<Post>> {
+  fn add_keys(edit self, _id: Text, row: Private<Post>) {
+    if row.read_for_index(@open).stage is :open { @open.add(row.owner) }
+  }
+}
+
 pub type State {
   // By user id. Show these to others, and not email addresses.
   pub names: store.Table<Text, UserName> = store.Table(),
@@ -55,7 +64,7 @@ pub type State {
   pub policies: store.Table<(Text, Text), Policy> = store.Table(),
 
   // Each of these rows is owned by a client. The history's keys begin with the post's id.
-  pub posts: store.Table<Text, Private<Post>> = store.Table(),
+  pub posts: store.Table<Text, Private<Post>, store.InMemory, PostIndexes> = store.Table(),
   pub history: store.Table<(Text, Text), Private<Entry>> = store.Table(),
 }
 

@@ -105,6 +105,14 @@ test "every change to a post is in its history, which is never rewritten" {
     == "the history is never rewritten"
 }
 
+test "a post's wait never gets shorter" {
+  rule = "a post's wait never gets shorter"
+  patient = Post { ..tip(1h), wait: each(Wait.silence(4), Wait.needs_yes) }
+  expect broken_by_saving("ann", tip(1h), patient) == ""
+  expect broken_by_saving(each("ann", "sam"), patient, tip(1h)) == rule
+  expect broken_by_saving("sam", patient, Post { ..tip(0s), version: 2 }) == rule
+}
+
 fn objected_tip() -> Post {
   Post {
     ..tip(100h),

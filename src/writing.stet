@@ -1,5 +1,5 @@
-// What the agency does with a post.
-import calls
+// Sending a post to its client, and editing it afterwards.
+import calls { Edit }
 import time
 import server/backend { Tx, User }
 import ../share/content { Content }
@@ -24,6 +24,26 @@ export mutation send(
   sent = Post { content, wait: db.wait_for(client_id, content.kind), sent: Signature.of(tx) }
   db.add_post(edit tx, PostRow { id, client_id, post: sent })
   id
+}
+
+export mutation revise(
+  user: User,
+  edit db: State,
+  edit tx: Tx,
+  id: Text,
+  change: Edit<Content>,
+) -> Content {
+  var row = access.post(db, user, id, :act_as_agency)
+  content = change.over(row.post.content)
+
+  // Saving the form as it was mustn't cost the post its approval.
+  if content == row.post.content { return content }
+  if content.day != row.post.content.day { check_day(content.day, tx.now) }
+  check_can_be_answered(db, tx, row.client_id)
+
+  row.post.revise(content, db.wait_for(row.client_id, content.kind), Signature.of(tx))
+  db.save(edit tx, row, :sent(content, row.post.wait))
+  content
 }
 
 // The server doesn't know the writer's time zone, so it goes by the one that's furthest behind.

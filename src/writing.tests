@@ -1,8 +1,10 @@
 import server/scenarios { kill, move_clock, start }
+import ./answers
 import ./cast { Cast }
 import ./clients
 import ./main { play }
 import ./post { content_for }
+import ./publishing
 
 with scenarios
 
@@ -36,5 +38,59 @@ test "a post isn't sent to a client whose only reviewer hasn't accepted yet" {
     agency.send(Server.reviewers.invite(tern, "Tom", "tom@example.com"))
     expect agency.send(Server.writing.send(tern, content_for("Bells"))) fails e
       and e.message == "Tern Cycles has no reviewer who can sign in, so nobody could answer."
+  })
+}
+
+test "a change to any part of a post cancels its approval and restarts its wait" {
+  play(() => {
+    cast = Cast.with_tips_after(3)
+    (id, original) = (cast.send("Rye"), content_for("Rye"))
+    move_clock(80h)
+    if each(true, false) { cast.approve(id) }
+    cast.revise(id, original)
+    expect cast.card(id).status is :cleared(_)
+
+    cast.revise(
+      id,
+      each(
+        Content { ..original, title: "Spelt" },
+        Content { ..original, body: "New words" },
+        Content { ..original, channel: :blog },
+        content_for("Rye", day: "2027-03-11"),
+      ),
+    )
+    move_clock(71h)
+    expect cast.publish(id) fails e and e.message.contains("waiting period hasn't ended")
+    move_clock(1h)
+    cast.publish(id)
+  })
+}
+
+test "after an edit, an old screen can object, but can't approve, publish or overwrite" {
+  play(() => {
+    cast = Cast()
+    id = cast.send("Rye")
+    old_screen = cast.seen(id)
+    cast.revise(id, content_for("Spelt"))
+    expect cast.ann.send(Server.answers.approve(old_screen)) fails e
+      and e.code == "changed_elsewhere"
+    overwriting = Server.writing.revise(id, Edit.of(content_for("Rye"), content_for("Oats")))
+    expect cast.agency.send(overwriting) fails e and e.code == "changed_elsewhere"
+
+    cast.approve(id)
+    expect cast.agency.send(Server.publishing.mark_published(old_screen)) fails e
+      and e.code == "changed_elsewhere"
+    cast.ann.send(Server.answers.object(id, 1, "Too salty"))
+    expect cast.card(id).status is :objected([objection]) and objection.version == 1
+  })
+}
+
+test "a post that's overdue can be edited, but not moved to another day that has passed" {
+  play(() => {
+    cast = Cast()
+    id = cast.send("Rye", day: "2027-03-01")
+    move_clock(120h)
+    cast.revise(id, content_for("Spelt", day: "2027-03-01"))
+    expect cast.revise(id, content_for("Spelt", day: "2027-03-02")) fails e and e.field == "day"
   })
 }

@@ -1,0 +1,71 @@
+import server/scenarios { move_clock }
+import ./cast { Cast, reviewer_for, reviewer_id }
+import ./clients
+import ./main { play }
+import ./policies { set_wait }
+import ./post { content_for }
+import ./reviewers
+
+with scenarios
+
+test "a shorter period reaches later posts, but not an earlier one, even if it's edited" {
+  play(() => {
+    cast = Cast.with_tips_after(5)
+    (tip, offer) = (cast.send("Rye"), cast.send("Half price", :offer))
+    for kind in [Kind.tip, Kind.offer] { set_wait(cast.ann, cast.fern, kind, :silence(1)) }
+    later = cast.send("Spelt")
+    if each(false, true) {
+      cast.revise(tip, content_for("Dark rye"))
+      cast.revise(offer, content_for("Half price", :tip))
+    }
+
+    move_clock(25h)
+    expect cast.card(later).status is :cleared(:silence(1, _))
+    expect cast.card(tip).status == :counting_down(cast.card(tip).written.at + 120h)
+    expect cast.card(offer).status is :needs_yes
+  })
+}
+
+test "a longer period reaches only this client's posts of that kind that are counting down" {
+  play(() => {
+    cast = Cast.with_tips_after(2)
+    set_wait(cast.ann, cast.fern, :story, :silence(2))
+    tern = cast.agency.send(Server.clients.add("Tern Cycles"))
+    other = Cast { ..cast, ann: reviewer_for(cast.agency, tern, "Tom"), fern: tern }
+    set_wait(other.ann, tern, :tip, :silence(2))
+    cleared = cast.send("Rye")
+    move_clock(49h)
+    (tip, story, theirs) = (cast.send("Spelt"), cast.send("Dawn", :story), other.send("Bells"))
+
+    set_wait(cast.ann, cast.fern, :tip, :silence(6))
+    expect cast.card(tip).status == :counting_down(cast.card(tip).written.at + 144h)
+    set_wait(cast.ann, cast.fern, :tip, :needs_yes)
+    expect cast.card(tip).status is :needs_yes
+    expect cast.card(cleared).status is :cleared(:silence(2, _))
+    for id in [story, theirs] { expect cast.card(id).wait == :silence(2) }
+  })
+}
+
+test "the agency can make one post need a yes, which no edit undoes" {
+  play(() => {
+    cast = Cast.with_tips_after(1)
+    id = cast.send("Rye")
+    expect cast.ann.send(Server.waits.require_yes(id)) fails e and e.kind is :forbidden
+    cast.agency.send(Server.waits.require_yes(id))
+    cast.revise(id, content_for("Dark rye"))
+    expect cast.card(id).status is :needs_yes
+  })
+}
+
+test "the agency can't get silence by disabling all of a client's reviewers" {
+  play(() => {
+    cast = Cast.with_tips_after(1)
+    Cast { agency, fern, .. } = cast
+    (_, id) = (reviewer_for(agency, fern, "Bo"), cast.send("Rye"))
+    agency.send(Server.reviewers.set_disabled(reviewer_id(agency, fern, "Ann"), true))
+    expect cast.card(id).status is :counting_down(_)
+    agency.send(Server.reviewers.set_disabled(reviewer_id(agency, fern, "Bo"), true))
+    expect cast.card(id).status is :needs_yes
+    expect cast.revise(id, content_for("Dark rye")) fails e and e.message.contains("no reviewer")
+  })
+}
