@@ -13,6 +13,16 @@ h2 { font-size: 1.25rem }
 h1, h2, h3 { overflow-wrap: anywhere }
 .brand { font-family: var(--font-heading); font-size: 1.15rem }
 
+/* Each phase of a post has a color, and a soft one to go behind it. */
+.objected { --phase: var(--destructive); --phase-soft: var(--destructive-soft) }
+.needs_yes { --phase: var(--primary-text); --phase-soft: var(--selected) }
+.counting_down { --phase: var(--warning); --phase-soft: var(--warning-soft) }
+.cleared { --phase: var(--success); --phase-soft: var(--success-soft) }
+.published, .withdrawn { --phase: var(--muted-foreground); --phase-soft: var(--secondary) }
+
+.typed { white-space: pre-wrap; overflow-wrap: anywhere }
+.late { display: flex; align-items: center; gap: 0.35rem; color: var(--destructive) }
+
 /* Signing in */
 .welcome {
   display: flex; flex-wrap: wrap; align-content: center; align-items: center; justify-content: center;

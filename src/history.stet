@@ -7,7 +7,8 @@ import ./signature { Signature }
 pub type Cause = rule_changed | agency_asked | no_reviewer_left
 
 pub type Event =
-  | sent(content: Content, wait: Wait)  // a version, whether it's the first or an edit
+  | sent(content: Content, wait: Wait)
+  | edited(content: Content, wait: Wait)
   | approved(version: Int)
   | objected(reason: Remark, version: Int)
   | lengthened(wait: Wait, cause: Cause)

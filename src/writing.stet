@@ -42,7 +42,7 @@ export mutation revise(
   check_can_be_answered(db, tx, row.client_id)
 
   row.post.revise(content, db.wait_for(row.client_id, content.kind), Signature.of(tx))
-  db.save(edit tx, row, :sent(content, row.post.wait))
+  db.save(edit tx, row, :edited(content, row.post.wait))
   content
 }
 

@@ -1,7 +1,10 @@
 // The words and pictures that several screens use for the same things.
 import icons { Icon }
+import locale
+import time
 import ../../share/content { Kind }
 import ../../share/wait { Wait }
+import ./clock
 
 pub fn days_text(days: Int) -> Text { days.with_noun("day", "days") }
 
@@ -11,6 +14,27 @@ pub fn wait_text(period: Wait) -> Text {
     :needs_yes => "Needs a yes"
   }
 }
+
+pub fn day_text(day: time.Date) -> Text {
+  "{locale.date(day, :short_weekday)}, {locale.date(day, :month_and_day)}"
+}
+
+pub fn moment_text(at: Moment) -> Text { "{day_text(clock.day_of(at))}, {locale.moment_time(at)}" }
+
+// This rounds down, so that nobody thinks they have longer than they do.
+pub fn time_left(deadline: Moment, now: Moment) -> Text {
+  hours = (deadline - now).ms() / 1h.ms()
+  if hours < 1 { return "Under an hour left" }
+  if hours < 48 {
+    "{hours.with_noun("hour", "hours")} left"
+  } else {
+    "{days_text(hours / 24)} left"
+  }
+}
+
+expect time_left(Moment.epoch() + 59m, Moment.epoch()) == "Under an hour left"
+expect time_left(Moment.epoch() + 47h, Moment.epoch()) == "47 hours left"
+expect time_left(Moment.epoch() + 71h, Moment.epoch()) == "2 days left"
 
 pub view KindIcon(kind: Kind) {
   match kind {

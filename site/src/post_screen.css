@@ -1,0 +1,5 @@
+.post { display: flex; flex-wrap: wrap; align-items: start; gap: 1.5rem 3rem }
+hgroup { width: 100% }
+hgroup p { display: flex; align-items: center; gap: 0.4rem }
+.words { flex: 3 1 26rem; min-width: 0 }
+.history { flex: 2 1 20rem; min-width: 0 }

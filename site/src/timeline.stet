@@ -1,0 +1,65 @@
+// A post's history, newest first, with what each edit changed.
+import locale
+import extra/diff_view
+import extra/prose_diff
+import ../../share/content { Content }
+import ../../src/history { Cause }
+import ../../src/posts { ShownEntry }
+import ./labels { day_text, wait_text }
+
+pub view Timeline(entries: List<ShownEntry>) {
+  <ol class="timeline">
+    for i, entry in reverse entries key i {
+      <li>
+        <p class="what">{summary(entry)}</p>
+        <small class="muted">{locale.date_time(entry.by.at)}</small>
+        <Details entry={entry} previous={last_content(entries[..i])}/>
+      </li>
+    }
+  </ol>
+}
+
+fn summary(entry: ShownEntry) -> Text {
+  name = entry.by.name
+  match entry.event {
+    :sent(_, period) => "{name} sent it for approval ({wait_text(period).lower_ascii()})"
+    :edited(_, period) =>
+      "{name} edited it, and the wait began again ({wait_text(period).lower_ascii()})"
+    :approved(version) => "{name} approved version {version}"
+    :objected(_, version) => "{name} objected to version {version}"
+    :lengthened(period, cause) => "{name} {cause_text(cause)} ({wait_text(period).lower_ascii()})"
+    :published => "{name} marked it published"
+    :withdrawn => "{name} withdrew it"
+  }
+}
+
+table cause_text(cause: Cause) -> Str {
+  :rule_changed     => "made the rule for this kind stricter"
+  :agency_asked     => "chose not to rely on silence"
+  :no_reviewer_left => "disabled the last reviewer"
+}
+
+fn last_content(entries: [ShownEntry]) -> Content? {
+  for entry in reverse entries {
+    if entry.event is :sent(content, _) | :edited(content, _) { return content }
+  }
+
+  none
+}
+
+view Details(entry: ShownEntry, previous: Content?) {
+  if entry.event is :objected(text, _) { <p class="typed detail">{text}</p> }
+  if entry.event is :edited(content, _) and previous is some(was) {
+    <div class="detail">
+      <diff_view.Prose
+        before={prose_diff.from_text(as_text(was))}
+        after={prose_diff.from_text(as_text(content))}
+      />
+    </div>
+  }
+}
+
+fn as_text(content: Content) -> Text {
+  Content { title, body, kind, channel, day } = content
+  "{title}\n{kind.label} for {channel.label} on {locale.date(day)}\n{body}"
+}

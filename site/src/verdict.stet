@@ -1,0 +1,64 @@
+// The box that says where a post stands, why, and since when.
+import icons { Icon }
+import ../../src/cards { Card, ShownObjection }
+import ./clock
+import ./labels { moment_text, time_left }
+import ./status { PhaseIcon, cleared_since, grounds_text, lateness, phase_of }
+
+pub view Verdict(card: Card, children: view()) {
+  <section class="verdict {phase_of(card).name}" aria-label="Status">
+    <h2><PhaseIcon phase={phase_of(card)}/>{phase_of(card).label}</h2>
+    <Explanation card={card}/>
+    if lateness(card, clock.today) is some(warning) {
+      <p class="late"><Icon name={icons.triangle_alert}/>"{warning}."</p>
+    }
+    children()
+  </section>
+}
+
+view Explanation(card: Card) {
+  match card.status {
+    :needs_yes => <p>"This post waits for a yes from {card.client}, however long that takes."</p>
+    :counting_down(deadline) => <Countdown card={card} deadline={deadline}/>
+    :objected(objections) => {
+      for objection in objections {
+        <Quote objection={objection} version={card.stamp.version}/>
+      }
+      <p>"It can't be published until {card.client} approves it."</p>
+    }
+    :cleared(grounds) => {
+      <p>
+        "{grounds_text(grounds)}. Cleared since "
+        <strong>{moment_text(cleared_since(grounds))}</strong> "."
+      </p>
+      <p>"{card.client} can still object until it's published."</p>
+    }
+    :published(marked, grounds) => {
+      <p>"{marked.name} marked it published on {moment_text(marked.at)}."</p>
+      <p>"{grounds_text(grounds)}. Cleared since {moment_text(cleared_since(grounds))}."</p>
+    }
+    :withdrawn(by) => <p>"{by.name} withdrew it on {moment_text(by.at)}."</p>
+  }
+}
+
+view Countdown(card: Card, deadline: Moment) {
+  <p>"Approved on " <strong>{moment_text(deadline)}</strong> ", unless {card.client} objects."</p>
+  <div class="countdown">
+    <progress
+      aria-label="Waiting period"
+      max={(deadline - card.written.at).ms()}
+      value={(clock.now - card.written.at).ms()}
+    ></progress>
+    <small>{time_left(deadline, clock.now)}</small>
+  </div>
+}
+
+view Quote(objection: ShownObjection, version: Int) {
+  <blockquote>
+    <span class="typed">{objection.reason}</span>
+    <small>
+      "{objection.raised.name}, {moment_text(objection.raised.at)}"
+      if objection.version < version { ". The post has been edited since they read it." }
+    </small>
+  </blockquote>
+}

@@ -1,0 +1,66 @@
+import test_tabs { BrowserTab, css }
+import server/scenarios { move_clock, wait }
+import ./cast { Cast }
+import ./main { play }
+import ./policies { set_wait }
+import ./post { content_for }
+
+with scenarios
+
+pub fn verdict(tab: BrowserTab) -> List<Text> { tab.texts(css(".verdict > :is(h2, p)")) }
+
+test "an open screen counts down, and then says that silence has cleared the post" with test_tabs {
+  play(() => {
+    cast = Cast.with_tips_after(3)
+    tab = cast.ann.open_tab("/posts/{cast.send("Rye", day: "2027-03-03")}")
+    expect tab.is_visible("All about Rye.") and tab.is_visible("Instagram · Wed, Mar 3")
+    expect verdict(tab) == [
+      "Counting down",
+      "Approved on Thu, Mar 4, 9:00 AM, unless Fern Bakery objects.",
+      "Silence won't clear it by its planned day.",
+    ]
+
+    wait(66h + 30m)
+    expect tab.is_visible("5 hours left")
+    wait(6h)
+    expect verdict(tab) == [
+      "Cleared",
+      "3 days of silence. Cleared since Thu, Mar 4, 9:00 AM.",
+      "Fern Bakery can still object until it's published.",
+      "Its planned day has passed.",
+    ]
+  })
+}
+
+test "the history has every step, and shows what an edit changed" with test_tabs {
+  play(() => {
+    cast = Cast.with_tips_after(3)
+    id = cast.send("Rye")
+    set_wait(cast.ann, cast.fern, :tip, :silence(4))
+    cast.object(id, "Too salty")
+    for title in ["Spelt", "Oats"] { cast.revise(id, content_for(title)) }
+    move_clock(2h)
+    cast.approve(id)
+    move_clock(24h)
+    cast.publish(id)
+
+    tab = cast.ann.open_tab("/posts/{id}")
+    expect verdict(tab) == [
+      "Published",
+      "Admin marked it published on Tue, Mar 2, 11:00 AM.",
+      "Yes from Ann. Cleared since Mon, Mar 1, 11:00 AM.",
+    ]
+    expect tab.texts(css(".timeline .what")) == [
+      "Admin marked it published",
+      "Ann approved version 3",
+      "Admin edited it, and the wait began again (4 days of silence)",
+      "Admin edited it, and the wait began again (4 days of silence)",
+      "Ann objected to version 1",
+      "Ann made the rule for this kind stricter (4 days of silence)",
+      "Admin sent it for approval (3 days of silence)",
+    ]
+    expect tab.is_visible("Too salty")
+    expect tab.texts(css(".timeline del")) == ["Spelt", "Spelt", "Rye", "Rye"]
+    expect tab.texts(css(".timeline ins")) == ["Oats", "Oats", "Spelt", "Spelt"]
+  })
+}
