@@ -20,6 +20,7 @@ h1, h2, h3 { overflow-wrap: anywhere }
 .cleared { --phase: var(--success); --phase-soft: var(--success-soft) }
 .published, .withdrawn { --phase: var(--muted-foreground); --phase-soft: var(--secondary) }
 
+.actions { margin-top: 0.4rem }
 .typed { white-space: pre-wrap; overflow-wrap: anywhere }
 .late { display: flex; align-items: center; gap: 0.35rem; color: var(--destructive) }
 

@@ -1,8 +1,10 @@
-import server/scenarios { anonymous }
+import test_tabs { css }
+import server/scenarios { anonymous, wait }
 import ./cast { Cast, reviewer_for }
 import ./clients
 import ./main { play }
-import ./posts
+import ./post { content_for }
+import ./posts { verdict }
 
 with scenarios
 
@@ -34,5 +36,60 @@ test "a yes doesn't lift a colleague's objection unless it was on the screen" {
     bo.send(Server.answers.approve(cast.seen(id)))
     expect cast.card(id).status is :cleared(:yes(by)) and by.name == "Bo"
     expect cast.approve(id) fails e and e.message == "This post has already been approved."
+  })
+}
+
+// ## Through the page
+
+test "a client objects, reads the edit, and then lifts the objection" with test_tabs {
+  play(() => {
+    cast = Cast()
+    id = cast.send("Rye")
+    tab = cast.ann.open_tab("/posts/{id}")
+    expect tab.texts(css(".verdict button")) == ["Approve", "Object"]
+    tab.click("Object")
+    tab.type("What should change?", " ")
+    tab.click("Send objection")
+    expect tab.is_visible("Write a few words, up to 1,000 characters.")
+    tab.type("What should change?", "Too salty")
+    tab.click("Send objection")
+    expect verdict(tab) == ["Objection", "It can't be published until Fern Bakery approves it."]
+    expect tab.texts(css("blockquote > *")) == ["Too salty", "Ann, Mon, Mar 1, 9:00 AM"]
+
+    cast.revise(id, content_for("Spelt"))
+    tab.reload()
+    expect tab.has_text(css("blockquote"), "The post has been edited since they read it.")
+    tab.click("Approve")
+    tab.click("Lift and approve")
+    expect verdict(tab)[1] == "Yes from Ann. Cleared since Mon, Mar 1, 9:00 AM."
+    expect tab.texts(css(".verdict button")) == ["Object"]
+  })
+}
+
+test "Approve is stopped once if the post changes while the client is looking" with test_tabs {
+  play(() => {
+    cast = Cast()
+    id = cast.send("Rye")
+    tab = cast.ann.open_tab("/posts/{id}")
+    cast.revise(id, content_for("Spelt"))
+    wait(3s)
+    tab.click("Approve")
+    expect tab.has_text(css("body"), "has changed since") and cast.card(id).status is :needs_yes
+    tab.click("Approve")
+    expect cast.card(id).status is :cleared(_)
+  })
+}
+
+test "an objection arrives once, whatever the network does" with test_tabs {
+  play(() => {
+    cast = Cast()
+    id = cast.send("Rye")
+    tab = cast.ann.open_tab("/posts/{id}")
+    tab.click("Object")
+    tab.type("What should change?", "Too salty")
+    tab.set_network(each(:lost_request(1), :lost_reply(1), :repeat(5s)))
+    tab.click("Send objection")
+    wait(45s)
+    expect cast.card(id).status is :objected([_]) and not tab.is_visible("Send objection")
   })
 }

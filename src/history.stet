@@ -12,6 +12,7 @@ pub type Event =
   | approved(version: Int)
   | objected(reason: Remark, version: Int)
   | lengthened(wait: Wait, cause: Cause)
+  | commented(Remark)
   | published
   | withdrawn
 

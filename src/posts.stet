@@ -1,5 +1,6 @@
 // One post and its history, for either side.
-import server/backend { Now, User }
+import server/backend { Now, Tx, User }
+import ../share/content { Remark }
 import ./access
 import ./account { Byline }
 import ./cards { Card }
@@ -17,4 +18,9 @@ export query one(user: User, now: Now, db: State, id: Text) -> PostDetails {
     history: access.history(db, user, id)
       .map(entry => ShownEntry { event: entry.event, by: Byline.of(db, entry.signed) }),
   }
+}
+
+export mutation comment(user: User, edit db: State, edit tx: Tx, id: Text, text: Remark) {
+  row = access.post(db, user, id, :read)
+  db.record(edit tx, row, :commented(text))
 }

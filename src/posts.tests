@@ -64,3 +64,17 @@ test "the history has every step, and shows what an edit changed" with test_tabs
     expect tab.texts(css(".timeline ins")) == ["Oats", "Oats", "Spelt", "Spelt"]
   })
 }
+
+test "a comment reaches the other side, and doesn't stop the clock" with test_tabs {
+  play(() => {
+    cast = Cast.with_tips_after(3)
+    id = cast.send("Rye")
+    before = cast.card(id)
+    (tab, office) = (cast.ann.open_tab("/posts/{id}"), cast.agency.open_tab("/posts/{id}"))
+    tab.type("Comment", "Which photo goes with it?")
+    tab.click("Add comment")
+    wait(3s)
+    expect office.is_visible("Ann commented") and office.is_visible("Which photo goes with it?")
+    expect cast.card(id) == before
+  })
+}

@@ -1,9 +1,10 @@
 import tasks
-import server/scenarios { move_clock }
+import test_tabs { css }
+import server/scenarios { move_clock, wait }
 import ./answers
 import ./cast { Cast }
 import ./main { play }
-import ./posts
+import ./posts { verdict }
 
 with scenarios
 
@@ -76,5 +77,72 @@ test "an objection is saved once, even if the server crashes or its disk fails" 
     ann.send(objecting)
     expect cast.card(id).status is :objected([_])
     expect cast.agency.send(Server.posts.one(id)).history.size == 2
+  })
+}
+
+// ## Through the page
+
+test "the agency copies a cleared post, and marks it published" with test_tabs {
+  play(() => {
+    cast = Cast()
+    id = cast.send("Rye")
+    tab = cast.agency.open_tab("/posts/{id}")
+    expect tab.texts(css(".words button")) == ["Withdraw"]
+    cast.approve(id)
+    wait(3s)
+    tab.click("Copy text")
+    expect tab.copied() == "All about Rye."
+    tab.click("Mark published: Rye")
+    tab.click("It's published")
+    expect verdict(tab)[0] == "Published" and tab.count(css(".words button")) == 0
+  })
+}
+
+test "an objection that comes while the agency is confirming takes the question away"
+    with test_tabs {
+  play(() => {
+    cast = Cast()
+    id = cast.send("Rye")
+    cast.approve(id)
+    tab = cast.agency.open_tab("/posts/{id}")
+    tab.click("Mark published: Rye")
+    cast.object(id, "Wait!")
+    wait(3s)
+    expect not tab.is_visible("It's published") and verdict(tab)[0] == "Objection"
+  })
+}
+
+test "an objection that overtakes the agency's click stops it, and the page says why"
+    with test_tabs {
+  play(() => {
+    cast = Cast()
+    id = cast.send("Rye")
+    cast.approve(id)
+    tab = cast.agency.open_tab("/posts/{id}")
+    tab.click("Mark published: Rye")
+    tab.set_network(:late_request(5s))
+    tab.click("It's published")
+    cast.object(id, "Wait!")
+    wait(6s)
+    expect tab.has_text(
+      css("body"),
+      "The client has objected to this post, so it can't be published.",
+    )
+    expect verdict(tab)[0] == "Objection"
+  })
+}
+
+test "the agency asks for a yes, and then withdraws the post" with test_tabs {
+  play(() => {
+    cast = Cast.with_tips_after(3)
+    id = cast.send("Rye")
+    tab = cast.agency.open_tab("/posts/{id}")
+    tab.click("Ask for a yes")
+    tab.click("Wait for a yes")
+    expect verdict(tab)[0] == "Needs a yes"
+    tab.click("Withdraw")
+    tab.click("Withdraw it")
+    expect verdict(tab) == ["Withdrawn", "Admin withdrew it on Mon, Mar 1, 9:00 AM."]
+    expect cast.approve(id) fails e and e.message == "The agency has withdrawn this post."
   })
 }

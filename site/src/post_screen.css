@@ -3,3 +3,5 @@ hgroup { width: 100% }
 hgroup p { display: flex; align-items: center; gap: 0.4rem }
 .words { flex: 3 1 26rem; min-width: 0 }
 .history { flex: 2 1 20rem; min-width: 0 }
+form { gap: 0.5rem }
+textarea { width: 100%; min-height: 3.5rem }

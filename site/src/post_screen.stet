@@ -1,19 +1,26 @@
 // One post: what it says, where it stands, and what has happened to it.
+import icons { Icon }
+import widgets/toasts
+import ../../src/account
 import ../../src/posts { PostDetails }
+import ./agency_actions { AgencyActions }
+import ./client_actions { ClientActions }
 import ./labels { KindIcon, day_text }
 import ./layout { Shell }
 import ./preview { Preview }
+import ./status { is_open }
 import ./timeline { Timeline }
 import ./verdict { Verdict }
 
 view PostScreen(id: Text) at "/posts/{id}" in Shell {
+  live me = await Server.account.me()
   live details = await Server.posts.one(id)
 
   <title>{@details.card.content.title}</title>
-  <main class="flow"><PostPanel details={@details}/></main>
+  <main class="flow"><PostPanel details={@details} is_agency={@me.is_agency}/></main>
 }
 
-view PostPanel(details: PostDetails) {
+view PostPanel(details: PostDetails, is_agency: Bool) {
   live card = details.card
   live shown = @card.content
 
@@ -30,12 +37,60 @@ view PostPanel(details: PostDetails) {
         client={@card.client}
         caption="{@shown.channel.label} · {day_text(@shown.day)}"
         body={@shown.body}
-      />
-      <Verdict card={@card}/>
+      >
+        if is_agency and @card.status is :cleared(_) { <CopyButton text={@shown.body}/> }
+      </Preview>
+      <Verdict card={@card}>
+        if is_open(@card) {
+          if is_agency {
+            <AgencyActions card={@card}/>
+          } else {
+            <ClientActions card={@card} key={@card.id}/>
+          }
+        }
+      </Verdict>
     </div>
     <div class="stack history">
       <h2>"History"</h2>
+      <CommentForm id={@card.id}/>
       <Timeline entries={details.history}/>
     </div>
   </div>
+}
+
+// Publishing is done by hand, so this gives the agency exactly the words that were cleared.
+view CopyButton(text: Str) {
+  action copy_text() {
+    restart if running
+
+    if await Clipboard.write(text) {
+      toasts.show("Copied.")
+    } else {
+      toasts.show("Your browser wouldn't copy that.", kind: :error)
+    }
+  }
+
+  <button class="small" on.click={copy_text()}><Icon name={icons.copy_icon}/>"Copy text"</button>
+}
+
+view CommentForm(id: Text) {
+  <form
+    on.submit={
+      await Server.posts.comment(id, form)
+      form.reset()
+    }
+  >
+    <div>
+      <textarea
+        name="text"
+        aria-label="Comment"
+        placeholder="Ask a question, or leave a note"
+        required
+      ></textarea>
+    </div>
+    <div class="row">
+      <small class="muted">"A comment doesn't stop a post."</small>
+      <button class="small end">"Add comment"</button>
+    </div>
+  </form>
 }

@@ -5,7 +5,7 @@ import extra/prose_diff
 import ../../share/content { Content }
 import ../../src/history { Cause }
 import ../../src/posts { ShownEntry }
-import ./labels { day_text, wait_text }
+import ./labels { wait_text }
 
 pub view Timeline(entries: List<ShownEntry>) {
   <ol class="timeline">
@@ -28,6 +28,7 @@ fn summary(entry: ShownEntry) -> Text {
     :approved(version) => "{name} approved version {version}"
     :objected(_, version) => "{name} objected to version {version}"
     :lengthened(period, cause) => "{name} {cause_text(cause)} ({wait_text(period).lower_ascii()})"
+    :commented(_) => "{name} commented"
     :published => "{name} marked it published"
     :withdrawn => "{name} withdrew it"
   }
@@ -48,7 +49,7 @@ fn last_content(entries: [ShownEntry]) -> Content? {
 }
 
 view Details(entry: ShownEntry, previous: Content?) {
-  if entry.event is :objected(text, _) { <p class="typed detail">{text}</p> }
+  if entry.event is :objected(text, _) | :commented(text) { <p class="typed detail">{text}</p> }
   if entry.event is :edited(content, _) and previous is some(was) {
     <div class="detail">
       <diff_view.Prose
