@@ -39,6 +39,7 @@ pub view AgencyActions(card: Card) {
 
   <div class="row actions">
     if card.status is :cleared(_) { <PublishButton card={card} class="primary"/> }
+    <a class="button" href="/posts/{card.id}/edit"><Icon name={icons.pencil}/>"Edit"</a>
     if card.status is :counting_down(_) | :cleared(:silence(_, _)) {
       <button class="ghost" on.click={require_yes()}>"Ask for a yes"</button>
     }

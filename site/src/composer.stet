@@ -1,0 +1,87 @@
+// The fields of a post, beside a preview and what will happen once it's sent.
+import editing { Draft }
+import icons { Icon }
+import time
+import ../../share/content { Channel, Content, Kind }
+import ../../share/wait { Wait }
+import ../../src/policies { ListedPolicy }
+import ./clock
+import ./labels { KindIcon, day_text, moment_text, wait_text }
+import ./layout { Field }
+import ./preview { Preview }
+
+// `at_least` is the wait of a post that has already been sent, which no edit can shorten. The
+// children are the form's buttons.
+pub view Composer(
+  edit draft: Draft<Content>,
+  client: Str,
+  rules: List<ListedPolicy>,
+  at_least: Wait? = none,
+  children: view(),
+) {
+  live waits = Map.of(rules, rule => (rule.kind, wait.longer(rule.wait, at_least else rule.wait)))
+
+  <div class="composer">
+    <div class="stack fields">
+      <Field label="Title" value={edit @draft.title} required autocomplete="off"/>
+      <div>
+        <label>"Text" <textarea value={edit @draft.body} required></textarea></label>
+        <small class="muted">
+          {@draft.body.text().char_count().with_noun("character", "characters")}
+        </small>
+      </div>
+      <KindPicker kind={edit @draft.kind} waits={@waits}/>
+      <div class="pair">
+        <label>
+          "Channel"
+          <select value={edit @draft.channel}>
+            for channel in Channel.all { <option value={channel.name}>{channel.label}</option> }
+          </select>
+        </label>
+        <Field label="Planned day" type="date" value={edit @draft.day} required/>
+      </div>
+    </div>
+    <div class="stack outcome">
+      <Preview client={client} caption={caption_of(@draft)} body={@draft.body.text()}/>
+      if @draft.kind.value() is some(kind) and @waits.get(kind) is some(period) {
+        <Forecast client={client} period={period} day={@draft.day.value()}/>
+      }
+      children()
+    </div>
+  </div>
+}
+
+fn caption_of(draft: Draft<Content>) -> Text {
+  channel = draft.channel.value()?.label else ""
+  if draft.day.value() is some(day) { "{channel} · {day_text(day)}" } else { channel }
+}
+
+view KindPicker(edit kind: Draft<Kind>, waits: Map<Kind, Wait>) {
+  <fieldset name="kind">
+    <legend>"Kind"</legend>
+    <div class="kinds">
+      for choice in Kind.all {
+        <label>
+          <input type="radio" aria-label={choice.label} value={choice.name} checked={edit @kind}/>
+          <span><KindIcon kind={choice}/>{choice.label}</span>
+          <small>
+            if waits.get(choice) is some(period) { {wait_text(period)} }
+          </small>
+        </label>
+      }
+    </div>
+  </fieldset>
+}
+
+view Forecast(client: Str, period: Wait, day: time.Date?) {
+  if period.end_from(clock.now) is some(end) {
+    <div class="forecast counting_down">
+      <p>"If you send it now, silence clears it on " <strong>{moment_text(end)}</strong> "."</p>
+      if day is some(planned) and planned < clock.day_of(end) {
+        <p class="late"><Icon name={icons.triangle_alert}/>"That's after its planned day."</p>
+      }
+    </div>
+  } else {
+    <div class="forecast needs_yes"><p>"This post will need a yes from {client}."</p></div>
+  }
+}

@@ -1,0 +1,93 @@
+// Writing a post, and editing one that has been sent.
+import editing { Draft }
+import router
+import time
+import ../../share/content { Content }
+import ../../src/clients { ListedClient }
+import ../../src/policies
+import ../../src/writing
+import ./composer { Composer }
+import ./layout { Shell }
+
+view NewPostScreen(edit client: Text = "", day: time.Date? = none) at "/new" in Shell {
+  live choices = await Server.writing.recipients()
+
+  <title>"New post"</title>
+  <main class="flow">
+    if (@choices.first_where(it => it.id == @client) else @choices.first()) is some(chosen) {
+      <header>
+        <h1>"New post"</h1>
+        <select aria-label="Client" value={chosen.id} on.change={@client = value}>
+          for choice in @choices { <option value={choice.id}>"For {choice.name}"</option> }
+        </select>
+      </header>
+      <NewPostForm key={1} client={chosen} day={day}/>
+    } else {
+      <h1>"New post"</h1>
+      <p class="empty"><a href="/clients">"Add a client first."</a></p>
+    }
+  </main>
+}
+
+view NewPostForm(client: ListedClient, day: time.Date?) {
+  live rules = Server.policies.list(client.id)
+  var draft = Draft<Content>.blank().preset((edit blank) => {
+    blank.channel.set(:instagram)
+    if day is some(planned) { blank.day.set(planned) }
+  })
+
+  <form
+    edits={edit @draft}
+    key={1}
+    on.submit={
+      id = await Server.writing.send(client.id, form)
+      router.push("/posts/{id}")
+    }
+  >
+    <Composer draft={edit @draft} client={client.name} rules={@rules else []}>
+      <div class="row">
+        <button class="primary">"Send to {client.name}"</button>
+      </div>
+    </Composer>
+  </form>
+}
+
+view EditPostScreen(id: Text) at "/posts/{id}/edit" in Shell {
+  live card = await Server.writing.editable(id)
+  live rules = Server.policies.list(@card.client_id)
+  live is_objected = @card.status is :objected(_)
+  var draft = Draft.of(@card.content)
+
+  <title>"Edit post"</title>
+  <main class="flow">
+    <hgroup>
+      <h1>"Edit post"</h1>
+      <p>"Any change cancels the post's approval, and restarts its waiting period."</p>
+    </hgroup>
+    if @card.status is :objected(objections) {
+      for objection in objections {
+        <p class="alert danger typed">"{objection.raised.name} objected: {objection.reason}"</p>
+      }
+    }
+    <form
+      edits={edit @draft}
+      key={id}
+      on.submit={
+        await Server.writing.revise(id, form)
+        router.push("/posts/{id}")
+      }
+    >
+      <Composer
+        draft={edit @draft}
+        client={@card.client}
+        rules={@rules else []}
+        at_least={if @is_objected { :needs_yes } else { @card.wait }}
+      >
+        <div class="row">
+          <button class="primary">"Send new version"</button>
+          <button type="button" on.click={router.push("/posts/{id}")}>"Cancel"</button>
+        </div>
+      </Composer>
+    </form>
+  </main>
+}
