@@ -18,7 +18,7 @@ h1, h2, h3 { overflow-wrap: anywhere }
 .needs_yes { --phase: var(--primary-text); --phase-soft: var(--selected) }
 .counting_down { --phase: var(--warning); --phase-soft: var(--warning-soft) }
 .cleared { --phase: var(--success); --phase-soft: var(--success-soft) }
-.published, .withdrawn { --phase: var(--muted-foreground); --phase-soft: var(--secondary) }
+.draft, .published, .withdrawn { --phase: var(--muted-foreground); --phase-soft: var(--secondary) }
 
 .actions { margin-top: 0.4rem }
 .typed { white-space: pre-wrap; overflow-wrap: anywhere }

@@ -5,7 +5,7 @@ import server/backend { User }
 import server/private_rows { Private }
 import ./history { Entry }
 import ./roles { Role }
-import ./state { Client, PostRow, State }
+import ./state { Client, PostRow, State, Unsent }
 
 // What someone wants with a client's rows. The agency and the client can both read them, but
 // neither can do the other's part.
@@ -66,4 +66,12 @@ pub fn post(db: State, user: User, id: Str, purpose: Purpose) -> PostRow {
 
 pub fn history(db: State, user: User, post_id: Str) -> List<Entry> {
   db.history.all().under(post_id).values().filter_map(stored => open(db, user, stored))
+}
+
+// ## Drafts
+
+pub fn draft(db: State, user: User, id: Str) -> Unsent {
+  check_agency(user)
+  stored = db.drafts.get(id) else fail calls.not_found("That draft has been sent or deleted.")
+  open(db, user, stored) else fail calls.not_found()
 }

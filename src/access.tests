@@ -1,3 +1,4 @@
+import calls { Edit }
 import server/access_test { Customer }
 import server/scenarios { anonymous }
 import server/two_worlds
@@ -5,9 +6,11 @@ import ../share/content { Kind }
 import ./account { signed_in }
 import ./cast { Cast, reviewer_for, reviewer_id }
 import ./clients
+import ./drafts
 import ./main { play }
 import ./people { invited }
 import ./policies { set_wait }
+import ./post { content_for }
 import ./reviewers
 
 // This fails if one client's reviewer can see or change what's another's, or use what's only for
@@ -34,6 +37,28 @@ test "a client can't tell who reviews for another" with scenarios {
   })
 }
 
+test "a client can't tell that the agency has a draft for them" with scenarios {
+  set_time_limit(5m)
+  two_worlds.run(play, worlds => {
+    cast = Cast.with_tips_after(3)
+    id = cast.send("Rye")
+    surprise = content_for("Surprise")
+    _ = worlds.secretly(
+      owner: cast.agency,
+      outsiders: [cast.ann, anonymous()],
+      () => cast.agency.post_call(Server.drafts.add(cast.fern, surprise)),
+    )
+
+    // The test can't make up these calls by itself.
+    for outsider in [copy cast.ann, anonymous()] {
+      expect outsider.send(Server.drafts.send(id, Edit.of(surprise, surprise))) fails _
+    }
+
+    cast.approve(id)
+    cast.object(id, "Too salty")
+  })
+}
+
 // This is called for each of two clients, on one server. If the test can't make an export work, it
 // prints a line to add here.
 fn set_up_client(name: Str) -> Customer {
@@ -45,6 +70,7 @@ fn set_up_client(name: Str) -> Customer {
   cast.object(cast.send("{name} objected"), "{name} reason")
   cast.approve(cast.send("{name} approved"))
   _ = cast.send("{name} waiting")
+  _ = admin.send(Server.drafts.add(id, content_for("{name} draft")))
   signed_out = signed_in(name)
   expect signed_out.post("/_calls/sign_out", "").status() == 204
   dismissal = Server.reviewers.set_disabled(reviewer_id(admin, id, "left-{name}"), true)
@@ -62,6 +88,7 @@ fn set_up_client(name: Str) -> Customer {
 
 const only_for_agency: List<Text> = [
   "/_calls/people/*",
+  "/_calls/drafts/*",
   "/_calls/publishing/*",
   "/_calls/waits/*",
   "/_calls/writing/*",

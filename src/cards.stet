@@ -4,13 +4,14 @@ import ../share/content { Content }
 import ../share/wait { Wait }
 import ./account { Byline }
 import ./post { Clearance, Post }
-import ./state { PostRow, State }
+import ./state { PostRow, State, Unsent }
 
 pub type Grounds = yes(Byline) | silence(days: Int, ended: Moment)
 
 pub data ShownObjection { key id: Text, reason: Text, version: Int, raised: Byline }
 
 pub type Status =
+  | draft
   | needs_yes
   | counting_down(deadline: Moment)
   | objected(List<ShownObjection>)
@@ -51,6 +52,19 @@ pub fn Card.of(db: State, row: PostRow, now: Moment) -> Card {
     written: Byline.of(db, row.post.sent),
     status: status_of(db, row.post, now),
     stamp: Stamp.of(row),
+  }
+}
+
+pub fn Card.of_draft(db: State, id: Str, draft: Unsent) -> Card {
+  Card {
+    id,
+    client_id: draft.client_id,
+    client: db.client_name(draft.client_id),
+    content: draft.content,
+    wait: db.wait_for(draft.client_id, draft.content.kind),
+    written: Byline.of(db, draft.written),
+    status: :draft,
+    stamp: Stamp { id, version: 0, objection_ids: [] },
   }
 }
 

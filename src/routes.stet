@@ -5,6 +5,7 @@ import ./account
 import ./account_mail
 import ./answers
 import ./clients
+import ./drafts
 import ./people
 import ./policies
 import ./posts
@@ -27,6 +28,7 @@ pub fn add(edit router: backend.Router) {
   account.add_routes(edit router)
   answers.add_routes(edit router)
   clients.add_routes(edit router)
+  drafts.add_routes(edit router)
   people.add_routes(edit router)
   policies.add_routes(edit router)
   posts.add_routes(edit router)

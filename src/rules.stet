@@ -9,7 +9,8 @@ pub State is saved_state.Stored {
 
   fn rules(before: State, after: State, edit tx: Tx) {
     // A new table won't compile until it's listed here.
-    State { names: _, clients: _, reviewers: _, policies: _, posts: _, history: _ } = after
+    State { names: _, clients: _, reviewers: _, policies: _, posts: _, history: _, drafts: _ } =
+      after
 
     // ## Clients and their people
     kept_people = tx.keeps_rule(
@@ -29,6 +30,10 @@ pub State is saved_state.Stored {
     proved require kept_policies
 
     // ## Posts
+    agency_drafts = after.drafts.all_changes(before.drafts, (_, _, _) => roles.is_agency(tx.role))
+    kept_drafts = tx.keeps_rule("only the agency changes a draft", agency_drafts)
+    proved require kept_drafts
+
     kept_versions = tx.keeps_rule(
       "each version starts unapproved, with its whole wait ahead",
       versions_start_afresh(before, after, tx),

@@ -7,7 +7,7 @@ import server/members
 import server/private_rows { Private }
 import server/saved_state { Tx }
 import server/store
-import ../share/content { Kind }
+import ../share/content { Content, Kind }
 import ../share/wait { Wait }
 import ./history { Entry, Event }
 import ./post { Post }
@@ -43,6 +43,9 @@ pub ReviewerIndexes is store.Indexes<Text, Reviewer> {
 // A client's rule for one kind of post.
 pub data Policy { wait: Wait, chosen: Signature }
 
+// A draft.
+pub data Unsent { client_id: Text, content: Content, written: Signature }
+
 // `open` has the client of each post that's neither published nor withdrawn.
 pub data PostIndexes { open: store.Index<Text> }
 
@@ -66,6 +69,9 @@ pub type State {
   // Each of these rows is owned by a client. The history's keys begin with the post's id.
   pub posts: store.Table<Text, Private<Post>, store.InMemory, PostIndexes> = store.Table(),
   pub history: store.Table<(Text, Text), Private<Entry>> = store.Table(),
+
+  // These are owned by "agency", which is no client's id.
+  pub drafts: store.Table<Text, Private<Unsent>> = store.Table(),
 }
 
 pub State is store.Tables
@@ -84,6 +90,10 @@ pub fn State.wait_for(self, client_id: Str, kind: Kind) -> Wait {
 
 pub fn State.client_name(self, id: Str) -> Text {
   @clients.get(id)?.name else panic("clients are never removed")
+}
+
+pub fn State.put_draft(edit self, id: Str, draft: Unsent) {
+  @drafts.put(id, Private("agency", draft))
 }
 
 // A post that access.stet has opened for someone.

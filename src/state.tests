@@ -50,6 +50,12 @@ test "only a client sets its own waiting periods" {
 
 // ## Posts
 
+test "only the agency changes a draft" {
+  draft = Unsent { client_id: "fern", content: content_for("Rye"), written: by("sam") }
+  expect broken_rule("sam", db => db.put_draft("1", draft)) == ""
+  expect broken_rule("ann", db => db.put_draft("1", draft)) == "only the agency changes a draft"
+}
+
 // A tip that Sam sent to Fern this long ago, and which needs three days of silence.
 fn tip(age: Duration) -> Post {
   Post {

@@ -31,13 +31,16 @@ export mutation send(
   content: Content,
 ) -> Text {
   _ = access.client(db, user, client_id, :act_as_agency)
+  id = tx.new_id()
+  start_post(edit db, edit tx, id, client_id, content)
+  id
+}
+
+pub fn start_post(edit db: State, edit tx: Tx, id: Str, client_id: Str, content: Content) {
   check_day(content.day, tx.now)
   check_can_be_answered(db, tx, client_id)
-
-  id = tx.new_id()
   sent = Post { content, wait: db.wait_for(client_id, content.kind), sent: Signature.of(tx) }
   db.add_post(edit tx, PostRow { id, client_id, post: sent })
-  id
 }
 
 export mutation revise(
@@ -61,7 +64,7 @@ export mutation revise(
 }
 
 // The server doesn't know the writer's time zone, so it goes by the one that's furthest behind.
-fn check_day(day: time.Date, now: Moment) {
+pub fn check_day(day: time.Date, now: Moment) {
   if day < time.date(now - 12h) { fail calls.invalid("That day has passed.", field: "day") }
 }
 

@@ -6,6 +6,7 @@ import ./layout { Layout }
 import ./account_screen
 import ./client_screen
 import ./clients_screen
+import ./draft_screen
 import ./people_screen
 import ./post_screen
 import ./reset_screens

@@ -11,12 +11,14 @@ pub table Phase | label: Str {
   needs_yes     | "Needs a yes"
   counting_down | "Counting down"
   cleared       | "Cleared"
+  draft         | "Draft"
   published     | "Published"
   withdrawn     | "Withdrawn"
 }
 
 pub fn phase_of(card: Card) -> Phase {
   match card.status {
+    :draft => :draft
     :needs_yes => :needs_yes
     :counting_down(_) => :counting_down
     :objected(_) => :objected
@@ -58,6 +60,7 @@ pub view PhaseIcon(phase: Phase) {
     :needs_yes => <Icon name={icons.signature}/>
     :counting_down => <Icon name={icons.hourglass}/>
     :cleared => <Icon name={icons.circle_check}/>
+    :draft => <Icon name={icons.pencil}/>
     :published => <Icon name={icons.send}/>
     :withdrawn => <Icon name={icons.ban}/>
   }

@@ -18,6 +18,7 @@ pub view Verdict(card: Card, children: view()) {
 
 view Explanation(card: Card) {
   match card.status {
+    :draft => <p>"This hasn't been sent yet."</p>
     :needs_yes => <p>"This post waits for a yes from {card.client}, however long that takes."</p>
     :counting_down(deadline) => <Countdown card={card} deadline={deadline}/>
     :objected(objections) => {

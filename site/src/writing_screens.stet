@@ -4,6 +4,7 @@ import router
 import time
 import ../../share/content { Content }
 import ../../src/clients { ListedClient }
+import ../../src/drafts
 import ../../src/policies
 import ../../src/writing
 import ./composer { Composer }
@@ -31,6 +32,7 @@ view NewPostScreen(edit client: Text = "", day: time.Date? = none) at "/new" in 
 
 view NewPostForm(client: ListedClient, day: time.Date?) {
   live rules = Server.policies.list(client.id)
+  var is_sending = false
   var draft = Draft<Content>.blank().preset((edit blank) => {
     blank.channel.set(:instagram)
     if day is some(planned) { blank.day.set(planned) }
@@ -40,13 +42,20 @@ view NewPostForm(client: ListedClient, day: time.Date?) {
     edits={edit @draft}
     key={1}
     on.submit={
-      id = await Server.writing.send(client.id, form)
-      router.push("/posts/{id}")
+      if @is_sending {
+        id = await Server.writing.send(client.id, form)
+        router.replace("/posts/{id}")
+      } else {
+        id = await Server.drafts.add(client.id, form)
+        router.replace("/drafts/{id}")
+      }
     }
   >
     <Composer draft={edit @draft} client={client.name} rules={@rules else []}>
       <div class="row">
-        <button class="primary">"Send to {client.name}"</button>
+        // Enter presses the first button, so that's the one that sends nothing to the client.
+        <button on.click={@is_sending = false}>"Save draft"</button>
+        <button class="primary" on.click={@is_sending = true}>"Send to {client.name}"</button>
       </div>
     </Composer>
   </form>
