@@ -1,6 +1,7 @@
 // Who may see and do what. Queries and mutations get their rows from these functions, and don't
 // test the user themselves.
 import calls
+import time { Date }
 import server/backend { User }
 import server/private_rows { Private }
 import ./history { Entry }
@@ -64,6 +65,21 @@ pub fn post(db: State, user: User, id: Str, purpose: Purpose) -> PostRow {
   PostRow { id, client_id: stored.owner, post: saved }
 }
 
+pub fn open_posts(db: State, user: User) -> List<PostRow> {
+  clients(db, user).keys().flat_map(client_id => {
+    db.posts.all_with_key(it => it.open, client_id).keys().map(id => post(db, user, id, :read))
+  })
+}
+
+// The posts that are planned for these days, including the last.
+pub fn posts_between(db: State, user: User, first: Date, last: Date) -> List<PostRow> {
+  clients(db, user).keys().flat_map(client_id => {
+    by_day = db.posts.all_by(it => it.client_and_day)
+    ids = by_day.from((client_id, first)).through((client_id, last)).keys()
+    ids.map(id => post(db, user, id, :read))
+  })
+}
+
 pub fn history(db: State, user: User, post_id: Str) -> List<Entry> {
   db.history.all().under(post_id).values().filter_map(stored => open(db, user, stored))
 }
@@ -74,4 +90,10 @@ pub fn draft(db: State, user: User, id: Str) -> Unsent {
   check_agency(user)
   stored = db.drafts.get(id) else fail calls.not_found("That draft has been sent or deleted.")
   open(db, user, stored) else fail calls.not_found()
+}
+
+// A reviewer gets none.
+pub fn drafts(db: State, user: User) -> List<(Text, Unsent)> {
+  if not is_agency(user) { return [] }
+  db.drafts.all().keys().map(id => (id, draft(db, user, id)))
 }

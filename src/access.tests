@@ -1,4 +1,5 @@
 import calls { Edit }
+import time
 import server/access_test { Customer }
 import server/scenarios { anonymous }
 import server/two_worlds
@@ -7,6 +8,7 @@ import ./account { signed_in }
 import ./cast { Cast, reviewer_for, reviewer_id }
 import ./clients
 import ./drafts
+import ./lists
 import ./main { play }
 import ./people { invited }
 import ./policies { set_wait }
@@ -71,6 +73,7 @@ fn set_up_client(name: Str) -> Customer {
   cast.approve(cast.send("{name} approved"))
   _ = cast.send("{name} waiting")
   _ = admin.send(Server.drafts.add(id, content_for("{name} draft")))
+  _ = reviewer.send(Server.lists.calendar(time.YearMonth { year: 2027, month: 3 }))
   signed_out = signed_in(name)
   expect signed_out.post("/_calls/sign_out", "").status() == 204
   dismissal = Server.reviewers.set_disabled(reviewer_id(admin, id, "left-{name}"), true)

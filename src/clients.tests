@@ -7,7 +7,7 @@ with scenarios
 
 test "the agency adds clients, which are listed by name and can't share one" with test_tabs {
   play(() => {
-    tab = signed_in("admin").open_tab("/")
+    tab = signed_in("admin").open_tab("/clients")
     expect tab.is_visible("No clients yet")
     for name in ["Tern Cycles", "fern Bakery", " TERN cycles"] {
       tab.type("Client's name", name)

@@ -6,6 +6,7 @@ import ./account_mail
 import ./answers
 import ./clients
 import ./drafts
+import ./lists
 import ./people
 import ./policies
 import ./posts
@@ -29,6 +30,7 @@ pub fn add(edit router: backend.Router) {
   answers.add_routes(edit router)
   clients.add_routes(edit router)
   drafts.add_routes(edit router)
+  lists.add_routes(edit router)
   people.add_routes(edit router)
   policies.add_routes(edit router)
   posts.add_routes(edit router)

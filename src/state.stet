@@ -2,6 +2,7 @@
 // the reply is sent. rules.stet says how they may change, and access.stet who may see them.
 part rules
 
+import time
 import unicode
 import server/members
 import server/private_rows { Private }
@@ -47,11 +48,12 @@ pub data Policy { wait: Wait, chosen: Signature }
 pub data Unsent { client_id: Text, content: Content, written: Signature }
 
 // `open` has the client of each post that's neither published nor withdrawn.
-pub data PostIndexes { open: store.Index<Text> }
+pub data PostIndexes { open: store.Index<Text>, client_and_day: store.Index<(Text, time.Date)> }
 
 pub PostIndexes is store.Indexes<Text, Private<Post>> {
   fn add_keys(edit self, _id: Text, row: Private<Post>) {
     if row.read_for_index(@open).stage is :open { @open.add(row.owner) }
+    @client_and_day.add((row.owner, row.read_for_index(@client_and_day).content.day))
   }
 }
 

@@ -2,7 +2,7 @@
 import ../../src/clients
 import ./layout { Field, Shell }
 
-view ClientsScreen() at "/" in Shell {
+view ClientsScreen() at "/clients" in Shell {
   live listed = await Server.clients.list()
 
   <title>"Clients"</title>

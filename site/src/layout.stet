@@ -5,6 +5,7 @@ import router
 import widgets/dialog
 import widgets/menus
 import widgets/toasts
+import widgets/tooltips
 import ../../src/account { Me }
 import ./sign_in { SignInAgain }
 
@@ -20,6 +21,7 @@ pub view Layout(children: view()) {
     children()
     <dialog.ConfirmDialog/>
     <toasts.ToastList/>
+    <tooltips.Tooltips/>
   </div>
 
   // The last title wins, and the screen's may be private.
@@ -36,8 +38,9 @@ pub view Shell(children: view()) in Layout {
     <header>
       <a class="brand" href="/"><Icon name={icons.calendar_check}/>{app_name}</a>
       <nav>
+        <NavLink section="" href="/" icon={icons.calendar} label="Calendar"/>
         if @me.is_agency {
-          <NavLink section="" href="/" icon={icons.building_2} label="Clients"/>
+          <NavLink section="clients" href="/clients" icon={icons.building_2} label="Clients"/>
           <NavLink section="team" href="/team" icon={icons.users} label="Team"/>
         } else if @me.client_id is some(id) {
           <NavLink

@@ -5,3 +5,6 @@ hgroup p { display: flex; align-items: center; gap: 0.4rem }
 .history { flex: 2 1 20rem; min-width: 0 }
 form { gap: 0.5rem }
 textarea { width: 100%; min-height: 3.5rem }
+.post-sheet { width: min(36rem, 100vw); max-width: none }
+.post-sheet h1 { padding-inline-end: 2.5rem; font-size: 1.6rem }
+.close { position: absolute; top: 1rem; inset-inline-end: 1rem }

@@ -1,5 +1,6 @@
 // One post: what it says, where it stands, and what has happened to it.
 import icons { Icon }
+import widgets/dialog
 import widgets/toasts
 import ../../src/account
 import ../../src/posts { PostDetails }
@@ -18,6 +19,22 @@ view PostScreen(id: Text) at "/posts/{id}" in Shell {
 
   <title>{@details.card.content.title}</title>
   <main class="flow"><PostPanel details={@details} is_agency={@me.is_agency}/></main>
+}
+
+// The same, over the calendar.
+pub view PostSheet(id: Text, is_agency: Bool, on.close) {
+  live details = Server.posts.one(id)
+
+  <dialog.Sheet side={:right} class="post-sheet" aria-label="Post" on.close={on.close()}>
+    <button class="ghost icon close" aria-label="Close" on.click={on.close()}>
+      <Icon name={icons.x}/>
+    </button>
+    if @details is some(found) {
+      <PostPanel details={found} is_agency={is_agency}/>
+    } else if @details.failure is some(error) {
+      <p>{error.message}</p>
+    }
+  </dialog.Sheet>
 }
 
 view PostPanel(details: PostDetails, is_agency: Bool) {

@@ -1,0 +1,126 @@
+import test_tabs { BrowserTab, css, open_blank_tab }
+import server/scenarios { move_clock, wait }
+import ./account { sign_in_by_form }
+import ./cast { Cast, reviewer_for }
+import ./clients
+import ./drafts
+import ./main { play }
+import ./policies { set_wait }
+import ./post { content_for }
+
+with scenarios
+
+// It's Thursday, March 4, at 10. Fern has a post in every phase, and Tern has one that's cleared.
+fn busy_month() -> Cast {
+  cast = Cast.with_tips_after(3)
+  set_wait(cast.ann, cast.fern, :story, :silence(1))
+  tern = cast.agency.send(Server.clients.add("Tern Cycles"))
+  other = Cast { ..cast, ann: reviewer_for(cast.agency, tern, "Tom"), fern: tern }
+  other.approve(other.send("Bells", day: "2027-03-05"))
+  _ = cast.send("Rye", day: "2027-03-03")
+  (done, dropped) = (cast.send("Done", day: "2027-03-04"), cast.send("Dropped", day: "2027-03-05"))
+  move_clock(73h)
+
+  cast.publish(done)
+  cast.withdraw(dropped)
+  _ = cast.send("Spelt", day: "2027-03-10")
+  _ = cast.send("Dawn", :story, day: "2027-04-04")
+  _ = cast.send("Half price", :offer, day: "2027-04-05")
+  (salt, oats) = (cast.send("Salt", day: "2027-03-12"), cast.send("Oat", day: "2027-03-12"))
+  for id in [salt, copy oats] { cast.object(id, "Not true") }
+  cast.revise(oats, content_for("Oats", day: "2027-03-15"))
+  _ = cast.agency.send(Server.drafts.add(cast.fern, content_for("Idea", day: "2027-03-20")))
+  cast
+}
+
+fn entries_on(tab: BrowserTab, day: Str) -> List<Text> {
+  tab.texts(css("li[aria-label='{day}'] .title"))
+}
+
+test "the agency's calendar has each post on its day, and narrows to one client" with test_tabs {
+  play(() => {
+    tab = busy_month().agency.open_tab("/")
+    expect tab.is_visible("March 2027") and tab.count(css(".days > li")) == 35
+    expect tab.name_of(css("[aria-current=date]")) == "Thu, Mar 4"
+    expect tab.texts(css(".entry .title"))
+      == ["Rye", "Done", "Bells", "Dropped", "Spelt", "Salt", "Oats", "Idea", "Dawn"]
+    expect entries_on(tab, "Fri, Mar 5") == ["Bells", "Dropped"]
+    expect entries_on(tab, "Mon, Mar 15") == ["Oats"]
+    for label in [
+      "Rye: Cleared",
+      "Done: Published",
+      "Dropped: Withdrawn",
+      "Spelt: Counting down",
+      "Salt: Objection",
+      "Idea: Draft",
+    ] {
+      expect tab.is_visible(label)
+    }
+
+    expect tab.texts(css(".inbox :is(h3, strong, .reason)")) == [
+      "Objections to answer (1)", "Salt", "“Not true”",
+      "Ready to publish (2)", "Rye", "3 days of silence", "Bells", "Yes from Tom",
+    ]
+
+    tab.click("Next month")
+    expect tab.texts(css(".entry .title")) == ["Dawn", "Half price"]
+    tab.type("Client", "Tern Cycles")
+    expect tab.is_visible("Nothing is planned for this month.")
+    tab.click("Previous month")
+    expect tab.texts(css(".entry .title")) == ["Bells"]
+      and tab.texts(css(".inbox strong")) == ["Bells"]
+  })
+}
+
+test "a client's calendar has only their own sent posts, with the most urgent first"
+    with test_tabs {
+  play(() => {
+    tab = busy_month().ann.open_tab("/")
+    expect tab.texts(css(".entry .title"))
+      == ["Rye", "Done", "Dropped", "Spelt", "Salt", "Oats", "Dawn"]
+    expect tab.texts(css(".inbox :is(h3, strong, .reason)")) == [
+      "Approved unless you object (2)", "Dawn", "23 hours left", "Spelt", "2 days left",
+      "Edited since your objection (1)", "Oats", "“Not true”",
+      "Waiting for your yes (1)", "Half price", "Needs a yes",
+    ]
+    for secret in ["Bells", "Tern Cycles", "All about Idea"] {
+      expect not tab.received_text().contains(secret)
+    }
+
+    expect not tab.is_visible("New post")
+  })
+}
+
+test "a client answers from their calendar, and the agency's follows" with test_tabs {
+  play(() => {
+    cast = Cast.with_tips_after(3)
+    _ = (cast.send("Rye"), cast.send("Half price", :offer))
+    (tab, office) = (cast.ann.open_tab("/"), cast.agency.open_tab("/"))
+    tab.click("Half price: Needs a yes")
+    tab.click("Approve")
+    tab.click("Close")
+    tab.click("Rye: Counting down")
+    tab.click("Object")
+    tab.type("What should change?", "Too salty")
+    tab.click("Send objection")
+    tab.back()
+    expect tab.is_visible("Nothing is waiting for you.") and not tab.is_visible("Close")
+
+    wait(3s)
+    expect office.is_visible("Half price: Cleared") and office.is_visible("Rye: Objection")
+  })
+}
+
+test "the calendar opens on the reader's own month, and gives deadlines in their time"
+    with test_tabs {
+  play(() => {
+    _ = Cast.with_tips_after(3).send("Rye", day: "2027-02-28")
+    tab = open_blank_tab()
+    tab.set_time_zone("Pacific/Honolulu")
+    tab.visit("/")
+    sign_in_by_form(tab, "ann", "a-password")
+    expect tab.is_visible("February 2027") and entries_on(tab, "Sun, Feb 28") == ["Rye"]
+    tab.click("Rye: Counting down")
+    expect tab.is_visible("Wed, Mar 3, 11:00 PM")
+  })
+}
