@@ -5,22 +5,26 @@
 
 :root {
   --font-heading: "Iowan Old Style", Charter, Georgia, "Liberation Serif", serif;
+  --primary-soft: color-mix(in srgb, var(--primary-text) 13%, var(--card));
   --radius: 0.6rem;
 }
 
 h1 { font-size: 2rem; letter-spacing: -0.01em }
 h2 { font-size: 1.25rem }
 h1, h2, h3 { overflow-wrap: anywhere }
+.shell > header { padding-inline: clamp(1rem, 2vw, 1.5rem) }
+form:has(> .composer) { max-width: none }
 .brand { font-family: var(--font-heading); font-size: 1.15rem }
 
 /* Each phase of a post has a color, and a soft one to go behind it. */
 .objected { --phase: var(--destructive); --phase-soft: var(--destructive-soft) }
-.needs_yes { --phase: var(--primary-text); --phase-soft: var(--selected) }
+.needs_yes { --phase: var(--primary-text); --phase-soft: var(--primary-soft) }
 .counting_down { --phase: var(--warning); --phase-soft: var(--warning-soft) }
 .cleared { --phase: var(--success); --phase-soft: var(--success-soft) }
 .draft, .published, .withdrawn { --phase: var(--muted-foreground); --phase-soft: var(--secondary) }
 
 .actions { margin-top: 0.4rem }
+.actions :is(button, .button):not(.primary, .ghost, .danger, :hover) { background: var(--card); box-shadow: 0 0 0 1px var(--border) }
 .typed { white-space: pre-wrap; overflow-wrap: anywhere }
 .late { display: flex; align-items: center; gap: 0.35rem; color: var(--destructive) }
 
@@ -28,7 +32,7 @@ h1, h2, h3 { overflow-wrap: anywhere }
 .welcome {
   display: flex; flex-wrap: wrap; align-content: center; align-items: center; justify-content: center;
   gap: 2.5rem 6rem; min-height: 100dvh; padding: 2rem 1.5rem;
-  background: radial-gradient(70rem 40rem at 10% 0%, var(--selected), var(--background));
+  background: radial-gradient(70rem 40rem at 10% 0%, var(--primary-soft), var(--background));
 }
 .pitch { max-width: 28rem; font-size: 1.05rem }
 .pitch h1 { font-size: clamp(2.4rem, 6vw, 3.6rem); line-height: 1.05 }

@@ -28,7 +28,8 @@ test "a draft's wait begins when it's sent, under the rule of that day" with tes
     colleague.type("Title", "Dark rye")
     colleague.click("Send to Fern Bakery")
     expect colleague.is_visible("Dark rye") and colleague.is_visible("Second try")
-    expect verdict(colleague)[1] == "Approved on Sat, Mar 6, 9:00 AM, unless Fern Bakery objects."
+    expect verdict(colleague)[1]
+      == "Counts as approved from Sat, Mar 6, 9:00 AM, unless Fern Bakery objects."
   })
 }
 

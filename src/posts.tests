@@ -16,7 +16,7 @@ test "an open screen counts down, and then says that silence has cleared the pos
     expect tab.is_visible("All about Rye.") and tab.is_visible("Instagram · Wed, Mar 3")
     expect verdict(tab) == [
       "Counting down",
-      "Approved on Thu, Mar 4, 9:00 AM, unless Fern Bakery objects.",
+      "Counts as approved from Thu, Mar 4, 9:00 AM, unless Fern Bakery objects.",
       "Silence won't clear it by its planned day.",
     ]
 

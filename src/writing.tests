@@ -123,8 +123,10 @@ test "a writer sees when a post will clear, and sends it to the client they chos
     tab.type("Planned day", "2027-03-04")
     expect tab.count(css(".late")) == 0
     tab.click("Send to Fern Bakery")
-    expect verdict(tab)
-      == ["Counting down", "Approved on Thu, Mar 4, 9:00 AM, unless Fern Bakery objects."]
+    expect verdict(tab) == [
+      "Counting down",
+      "Counts as approved from Thu, Mar 4, 9:00 AM, unless Fern Bakery objects.",
+    ]
   })
 }
 
@@ -145,6 +147,7 @@ test "the editor offers no kind a shorter wait than the post already has" with t
     tab.click("Story")
     tab.click("Send new version")
     expect tab.is_visible("Story · Version 2, by Admin")
-    expect verdict(tab)[1] == "Approved on Thu, Mar 4, 9:00 AM, unless Fern Bakery objects."
+    expect verdict(tab)[1]
+      == "Counts as approved from Thu, Mar 4, 9:00 AM, unless Fern Bakery objects."
   })
 }

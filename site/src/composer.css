@@ -9,7 +9,7 @@ textarea { min-height: 8rem }
   border: 1px solid var(--border); border-radius: var(--radius);
 }
 .kinds input { position: absolute; inset: 0; width: 100%; height: 100%; margin: 0; opacity: 0; cursor: pointer }
-.kinds label:has(:checked) { border-color: var(--ring); background: var(--selected) }
+.kinds label:has(:checked) { border-color: var(--ring); background: var(--primary-soft) }
 .kinds label:has(:focus-visible) { outline: 2px solid var(--ring) }
 .kinds span { display: flex; align-items: center; gap: 0.4rem; font-weight: 500 }
 .kinds span, .kinds small { grid-column: 1 / -1 }

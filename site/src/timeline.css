@@ -6,3 +6,4 @@ li::before {
   border-radius: 50%; background: var(--input); box-shadow: 0 -4px 0 3px var(--background);
 }
 .detail { margin-top: 0.4rem; padding: 0.6rem 0.8rem; border-radius: var(--radius); background: var(--muted) }
+.what { margin: 0; overflow-wrap: anywhere }

@@ -43,7 +43,11 @@ view Explanation(card: Card) {
 }
 
 view Countdown(card: Card, deadline: Moment) {
-  <p>"Approved on " <strong>{moment_text(deadline)}</strong> ", unless {card.client} objects."</p>
+  <p>
+    "Counts as approved from "
+    <strong>{moment_text(deadline)}</strong>
+    ", unless {card.client} objects."
+  </p>
   <div class="countdown">
     <progress
       aria-label="Waiting period"
