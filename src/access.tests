@@ -72,6 +72,7 @@ fn set_up_client(name: Str) -> Customer {
   cast.object(cast.send("{name} objected"), "{name} reason")
   cast.approve(cast.send("{name} approved"))
   _ = cast.send("{name} waiting")
+  cast.withdraw(cast.send("{name} withdrawn"))
   _ = admin.send(Server.drafts.add(id, content_for("{name} draft")))
   _ = reviewer.send(Server.lists.calendar(time.YearMonth { year: 2027, month: 3 }))
   signed_out = signed_in(name)

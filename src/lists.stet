@@ -19,6 +19,17 @@ export query in_progress(user: User, now: Now, db: State) -> List<Card> {
   by_day(access.open_posts(db, user).map(row => Card.of(db, row, now)) + draft_cards(db, user))
 }
 
+pub data Record { year: Int, cards: List<Card> }
+
+// The published and withdrawn posts that were planned for a year, latest first.
+export query record(user: User, now: Now, db: State, year: time.Year?) -> Record {
+  chosen = year else time.date(now).year
+  first = YearMonth { year: chosen, month: 1 }.first_day()
+  last = YearMonth { year: chosen, month: 12 }.last_day()
+  closed = access.posts_between(db, user, first, last).filter(row => row.post.stage is not :open)
+  Record { year: chosen, cards: by_day(closed.map(row => Card.of(db, row, now))).reversed() }
+}
+
 fn draft_cards(db: State, user: User) -> List<Card> {
   access.drafts(db, user).map(((id, draft)) => Card.of_draft(db, id, draft))
 }

@@ -124,3 +124,53 @@ test "the calendar opens on the reader's own month, and gives deadlines in their
     expect tab.is_visible("Wed, Mar 3, 11:00 PM")
   })
 }
+
+test "the agency's table says what's cleared, on what grounds and from when" with test_tabs {
+  play(() => {
+    tab = busy_month().agency.open_tab("/posts")
+    expect tab.texts(css(".stats > div"))
+      == ["Cleared 2", "Counting down 2", "Needs a yes 1", "Objection 2", "Draft 1"]
+    expect column(tab, 1, "a")
+      == ["Rye", "Bells", "Spelt", "Salt", "Oats", "Idea", "Dawn", "Half price"]
+    expect column(tab, 2)[..2] == ["Fern Bakery", "Tern Cycles"]
+    expect column(tab, 3, ".late") == ["Mar 3, 2027"]
+    expect column(tab, 4)[..4] == ["Cleared", "Cleared", "Counting down", "Objection"]
+    expect column(tab, 5)
+      == ["3 days of silence", "Yes from Tom", "After 3 days of silence", "After 1 day of silence"]
+    expect column(tab, 6) == [
+      "Mar 4, 2027, 9:00 AM",
+      "Mar 1, 2027, 9:00 AM",
+      "Mar 7, 2027, 10:00 AM",
+      "Mar 5, 2027, 10:00 AM",
+    ]
+    expect column(tab, 7) == ["Mark published", "Mark published"]
+  })
+}
+
+test "a post that's marked published moves to the record, with its grounds" with test_tabs {
+  play(() => {
+    cast = busy_month()
+    tab = cast.agency.open_tab("/posts")
+    tab.click("Mark published: Bells")
+    tab.click("It's published")
+    expect not column(tab, 1, "a").has("Bells")
+    tab.click("Record")
+    expect column(tab, 1, "a") == ["Dropped", "Bells", "Done"]
+    expect column(tab, 5) == ["Yes from Tom", "3 days of silence"]
+    expect column(tab, 6) == ["Mar 1, 2027, 9:00 AM", "Mar 4, 2027, 9:00 AM"]
+    expect column(tab, 7) == ["Mar 4, 2027, 10:00 AM", "Mar 4, 2027, 10:00 AM"]
+    tab.click("2026")
+    expect tab.is_visible("Nothing that was planned for this year has been published.")
+
+    theirs = cast.ann.open_tab("/record")
+    expect column(theirs, 1, "a") == ["Dropped", "Done"]
+    theirs.click("Posts")
+    expect column(theirs, 1, "a") == ["Rye", "Spelt", "Salt", "Oats", "Dawn", "Half price"]
+    expect not theirs.is_visible("Mark published: Rye")
+  })
+}
+
+// The texts in a table's column, counting from 1, without those that are blank.
+fn column(tab: BrowserTab, number: Int, inside: Str = "") -> List<Text> {
+  tab.texts(css("tbody tr > :nth-child({number}) {inside}")).filter(text => not text.is_empty())
+}

@@ -8,6 +8,7 @@ import ./calendar_screen
 import ./client_screen
 import ./clients_screen
 import ./draft_screen
+import ./list_screens
 import ./people_screen
 import ./post_screen
 import ./reset_screens

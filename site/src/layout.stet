@@ -39,6 +39,8 @@ pub view Shell(children: view()) in Layout {
       <a class="brand" href="/"><Icon name={icons.calendar_check}/>{app_name}</a>
       <nav>
         <NavLink section="" href="/" icon={icons.calendar} label="Calendar"/>
+        <NavLink section="posts" href="/posts" icon={icons.list_checks} label="Posts"/>
+        <NavLink section="record" href="/record" icon={icons.archive} label="Record"/>
         if @me.is_agency {
           <NavLink section="clients" href="/clients" icon={icons.building_2} label="Clients"/>
           <NavLink section="team" href="/team" icon={icons.users} label="Team"/>
