@@ -4,6 +4,7 @@ import server/backend { Tx, User }
 import ../share/content { Remark }
 import ./access
 import ./cards { Stamp }
+import ./notifications
 import ./post { Objection }
 import ./signature { Signature }
 import ./state { State }
@@ -33,4 +34,5 @@ export mutation object(
   if not (1 <= version <= row.post.version) { fail calls.invalid("This post has no such version.") }
   row.post.object(Objection { id: tx.new_id(), reason, version, raised: Signature.of(tx) })
   db.save(edit tx, row, :objected(reason, version))
+  notifications.objected(db, edit tx, row, reason)
 }

@@ -5,6 +5,7 @@ import ./access
 import ./account { Byline }
 import ./cards { Card }
 import ./history { Event }
+import ./notifications
 import ./state { State }
 
 pub data ShownEntry { event: Event, by: Byline }
@@ -23,4 +24,5 @@ export query one(user: User, now: Now, db: State, id: Text) -> PostDetails {
 export mutation comment(user: User, edit db: State, edit tx: Tx, id: Text, text: Remark) {
   row = access.post(db, user, id, :read)
   db.record(edit tx, row, :commented(text))
+  notifications.commented(db, edit tx, row, text)
 }

@@ -7,6 +7,7 @@ import ../share/content { Kind }
 import ./access
 import ./account { UserName, name_of }
 import ./account_mail
+import ./notifications
 import ./roles
 import ./signature { Signature }
 import ./state { database, Reviewer, State }
@@ -80,6 +81,7 @@ Invitation is backend.Change {
       }
     } else {
       db.reviewers.insert(member.id, Reviewer { client_id: @client_id, invited: Signature.of(tx) })
+      notifications.reviewer_invited(db, edit tx, @client_id, member.name)
     }
 
     db.names.put(member.id, @name)

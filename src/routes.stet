@@ -7,6 +7,7 @@ import ./answers
 import ./clients
 import ./drafts
 import ./lists
+import ./notifications
 import ./people
 import ./policies
 import ./posts
@@ -41,6 +42,7 @@ pub fn add(edit router: backend.Router) {
   writing.add_routes(edit router)
   backend.add_sign_out(edit router, database)
   router.background(() => account_mail.send_links(database))
+  router.background(() => notifications.send_all())
 }
 
 // Says who sent each request.

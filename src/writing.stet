@@ -6,6 +6,7 @@ import ../share/content { Content }
 import ./access
 import ./cards { Card }
 import ./clients { ListedClient }
+import ./notifications
 import ./post { Post }
 import ./reviewers
 import ./signature { Signature }
@@ -40,7 +41,9 @@ pub fn start_post(edit db: State, edit tx: Tx, id: Str, client_id: Str, content:
   check_day(content.day, tx.now)
   check_can_be_answered(db, tx, client_id)
   sent = Post { content, wait: db.wait_for(client_id, content.kind), sent: Signature.of(tx) }
-  db.add_post(edit tx, PostRow { id, client_id, post: sent })
+  row = PostRow { id, client_id, post: sent }
+  db.add_post(edit tx, row)
+  notifications.version_sent(db, edit tx, row)
 }
 
 export mutation revise(
@@ -60,6 +63,7 @@ export mutation revise(
 
   row.post.revise(content, db.wait_for(row.client_id, content.kind), Signature.of(tx))
   db.save(edit tx, row, :edited(content, row.post.wait))
+  notifications.version_sent(db, edit tx, row)
   content
 }
 

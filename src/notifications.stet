@@ -1,0 +1,100 @@
+// The mail that tells one side what the other has done. Each is queued in the change that causes
+// it, so no clock starts without one.
+import error
+import json { Json }
+import smtp
+import zone
+import server/jobs
+import server/mail
+import server/saved_state { Tx }
+import ./account { name_of }
+import ./mail_settings
+import ./reviewers
+import ./state { database, PostRow, State }
+
+// The mail links to the screen at /SECTION/ID.
+data Notice { subject: Text, text: Text, section: Text, id: Text }
+data Letter { recipient_id: Text, notice: Notice }
+
+Notice is Json { is_saved = true }
+Letter is Json { is_saved = true }
+
+data Outbox {}
+
+Outbox is jobs.Queue {
+  name = "notices"
+  Value = Letter
+}
+
+pub fn version_sent(db: State, edit tx: Tx, row: PostRow) {
+  content = row.post.content
+  (heading, terms) = if row.post.deadline(tx.now) is some(deadline) {
+    when = zone.format("%a %-d %b at %H:%M UTC", deadline)
+    ("Approved unless you object", "Unless you object by {when}, this counts as approved.")
+  } else {
+    ("Needs your yes", "This won't be published unless you approve it.")
+  }
+
+  plan = "{content.kind.label} for {content.channel.label} on {content.day}"
+  text = "{terms}\n\n{plan}, version {row.post.version}:\n\n{content.body}"
+  tell_client(db, edit tx, row.client_id, about(row, heading, text))
+}
+
+pub fn objected(db: State, edit tx: Tx, row: PostRow, reason: Str) {
+  text = "Don't publish this post. {name_of(db, tx.user_id)} has objected:\n\n{reason}"
+  tell(edit tx, row.post.sent.user_id, about(row, "Objection", text))
+}
+
+pub fn commented(db: State, edit tx: Tx, row: PostRow, comment: Str) {
+  notice = about(row, "Comment", "{name_of(db, tx.user_id)} wrote:\n\n{comment}")
+  tell(edit tx, row.post.sent.user_id, notice)
+  tell_client(db, edit tx, row.client_id, notice)
+}
+
+pub fn reviewer_invited(db: State, edit tx: Tx, client_id: Str, email: Str) {
+  text = "{name_of(db, tx.user_id)} has invited {email} to approve posts and set the rules for {db.client_name(client_id)}."
+  tell_client(db, edit tx, client_id, Notice {
+    subject: "A new reviewer",
+    text,
+    section: "clients",
+    id: client_id,
+  })
+}
+
+fn about(row: PostRow, heading: Str, text: Str) -> Notice {
+  Notice { subject: "{heading}: {row.post.content.title}", text, section: "posts", id: row.id }
+}
+
+fn tell_client(db: State, edit tx: Tx, client_id: Str, notice: Notice) {
+  for id in reviewers.active(db, tx, client_id) { tell(edit tx, id, notice) }
+}
+
+// Nobody is told of what they did themselves.
+fn tell(edit tx: Tx, recipient_id: Str, notice: Notice) {
+  if recipient_id != tx.user_id {
+    Outbox {}.add(edit tx, recipient_id, Letter { recipient_id, notice })
+  }
+}
+
+// Sends the queued mail until the server stops.
+pub fn send_all() { Outbox {}.run_calls(database, :one_peer, send) }
+
+// If this fails, it's called again later.
+fn send(job: jobs.Job<Letter>) {
+  Letter { recipient_id, notice } = job.value
+  member = database.members().get(recipient_id) else return
+  if member.disabled { return }
+
+  address =
+    smtp.Address.parse_international(member.name) else fail jobs.give_up(error.other("bad address"))
+  mailer = mail_settings.mailer()
+  link: Href = "{mail_settings.site_url()}/{notice.section}/{notice.id}"
+  message = smtp.Mail {
+    sender: smtp.Mailbox { name: "", address: mailer.sender },
+    to: [smtp.Mailbox { name: "", address }],
+    subject: notice.subject,
+    text: "{notice.text}\n\n{link}\n",
+  }
+
+  jobs.require_sent(mail.try_send_smtp(mailer.relay, job.idempotency_key, message))
+}

@@ -1,0 +1,75 @@
+import server/scenarios {
+  Checkpoint, Reply, checkpoint, kill, last_as_reply, set_peer, start, wait,
+}
+import ./cast { Cast, reviewer_for, reviewer_id }
+import ./clients
+import ./main { play }
+import ./post { content_for }
+import ./posts
+
+with scenarios
+
+fn latest_mail(since: Checkpoint, name: Str) -> Reply {
+  wait(5s)
+  last_as_reply(since.outgoing_calls("MAIL {name}@example.com"))
+}
+
+test "each of a client's reviewers is told of a post and its deadline, and nobody else is" {
+  play(() => {
+    cast = Cast.with_tips_after(3)
+    _ = reviewer_for(cast.agency, cast.fern, "Bo")
+    _ = reviewer_for(cast.agency, cast.agency.send(Server.clients.add("Tern Cycles")), "Tom")
+    (since, id) = (checkpoint(), cast.send("Rye"))
+    for name in ["ann", "bo"] {
+      sent = latest_mail(since, name)
+      expect sent.header("subject") == "Approved unless you object: Rye"
+      expect sent.contains("Unless you object by Thu 4 Mar at 09:00 UTC")
+      expect sent.contains("All about Rye.") and sent.contains("https://app.example/posts/{id}")
+    }
+
+    expect since.outgoing_calls("MAIL").size == 2
+  })
+}
+
+test "each side hears of the other's objections, edits, comments and invitations" {
+  play(() => {
+    cast = Cast.with_tips_after(3)
+    (since, id) = (checkpoint(), cast.send("Rye"))
+    cast.object(id, "Too salty")
+    expect latest_mail(since, "admin").contains("Too salty")
+    cast.revise(id, content_for("Spelt"))
+    expect latest_mail(since, "ann").header("subject") == "Needs your yes: Spelt"
+    cast.agency.send(Server.posts.comment(id, "Better?"))
+    cast.ann.send(Server.posts.comment(id, "Much."))
+    expect latest_mail(since, "ann").contains("Better?")
+      and latest_mail(since, "admin").contains("Much.")
+    _ = reviewer_for(cast.agency, cast.fern, "Bo")
+    expect latest_mail(since, "ann").contains("Admin has invited bo@example.com")
+  })
+}
+
+test "a notice outlasts an outage and a restart, but doesn't go to someone who has left" {
+  play(() => {
+    cast = Cast()
+    _ = reviewer_for(cast.agency, cast.fern, "Bo")
+    set_peer("smtp", :down)
+    _ = cast.send("Rye")
+    cast.agency.send(Server.reviewers.set_disabled(reviewer_id(cast.agency, cast.fern, "Bo"), true))
+    kill()
+    since = checkpoint()
+    set_peer("smtp", :ok)
+    start([])
+    wait(2m)
+    expect latest_mail(since, "ann").contains("All about Rye.")
+    expect since.outgoing_calls("MAIL").size == 1
+  })
+}
+
+test "no title can keep a client from being told" {
+  play(() => {
+    (cast, since) = (Cast(), checkpoint())
+    _ = cast.send(each("Rye\r\nBcc: mal@example.com", "Rye\u{0}\u{7f}", "Rågbröd 🍞"))
+    expect latest_mail(since, "ann").header("subject").starts_with("Needs your yes: R")
+    expect since.outgoing_calls("MAIL").size == 1
+  })
+}
