@@ -96,7 +96,7 @@ const only_for_agency: List<Text> = [
   "/_calls/publishing/*",
   "/_calls/waits/*",
   "/_calls/writing/*",
-  "/_calls/clients/add",
+  "/_calls/clients/* except /_calls/clients/list /_calls/clients/one",
   "/_calls/reviewers/invite",
   "/_calls/reviewers/set_disabled",
 ]

@@ -1,13 +1,16 @@
 import test_tabs { css }
 import server/scenarios
 import ./account { signed_in }
+import ./cast { Cast }
 import ./main { play }
+import ./policies { set_wait }
 
 with scenarios
 
 test "the agency adds clients, which are listed by name and can't share one" with test_tabs {
   play(() => {
-    tab = signed_in("admin").open_tab("/clients")
+    tab = signed_in("admin").open_tab("/")
+    tab.click("Add your first client")
     expect tab.is_visible("No clients yet")
     for name in ["Tern Cycles", "fern Bakery", " TERN cycles"] {
       tab.type("Client's name", name)
@@ -16,5 +19,41 @@ test "the agency adds clients, which are listed by name and can't share one" wit
 
     expect tab.is_visible("There's already a client with that name.")
     expect tab.texts(css(".client-card h2")) == ["fern Bakery", "Tern Cycles"]
+  })
+}
+
+test "each client's card counts its own posts that are in progress" with test_tabs {
+  play(() => {
+    cast = Cast.with_tips_after(3)
+    _ = cast.agency.send(Server.clients.add("Tern Cycles"))
+    _ = (cast.send("Rye"), cast.send("Spelt"))
+    cast.approve(cast.send("Oats"))
+    cast.withdraw(cast.send("Salt"))
+    expect cast.agency.open_tab("/clients").texts(css(".client-card :is(h2, p)"))
+      == ["Fern Bakery", "Counting down 2", "Cleared 1", "Tern Cycles", "No posts in progress"]
+  })
+}
+
+test "the agency renames a client, but not to another's name" with test_tabs {
+  play(() => {
+    Cast { agency, fern, .. } = Cast()
+    _ = agency.send(Server.clients.add("Tern Cycles"))
+    tab = agency.open_tab("/clients/{fern}")
+    tab.click("Rename")
+    tab.type("Client's name", "tern cycles")
+    tab.click("Save")
+    expect tab.is_visible("There's already a client with that name.")
+    tab.type("Client's name", "FERN Bakery")
+    tab.click("Save")
+    expect tab.texts(css("h1")) == ["FERN Bakery"]
+  })
+}
+
+test "a new client is pointed to their rules, until they've chosen one" with test_tabs {
+  play(() => {
+    Cast { ann, fern, .. } = Cast()
+    expect ann.open_tab("/").is_visible("Choose which may go ahead on silence")
+    set_wait(ann, fern, :tip, :silence(3))
+    expect ann.open_tab("/").count(css(".first-step")) == 0
   })
 }

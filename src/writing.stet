@@ -5,19 +5,13 @@ import server/backend { Now, Tx, User }
 import ../share/content { Content }
 import ./access
 import ./cards { Card }
-import ./clients { ListedClient }
 import ./notifications
 import ./post { Post }
 import ./reviewers
 import ./signature { Signature }
 import ./state { PostRow, State }
 
-// The screens for writing await these two, so a reviewer who opens one is told why they can't.
-export query recipients(user: User, db: State) -> List<ListedClient> {
-  access.check_agency(user)
-  clients.list(user, db)
-}
-
+// The editor awaits this, so whoever can't edit the post is told why before they begin.
 export query editable(user: User, now: Now, db: State, id: Text) -> Card {
   row = access.post(db, user, id, :act_as_agency)
   row.post.check_open()

@@ -8,6 +8,7 @@ import ../../src/cards { Card }
 import ../../src/clients
 import ../../src/lists
 import ./clock
+import ./first_steps { AgencyFirstStep, ClientFirstStep }
 import ./inbox { Inbox }
 import ./layout { Shell }
 import ./month { Month }
@@ -47,6 +48,8 @@ view CalendarScreen(
       } else if @choices.first() is some(own) {
         <p class="muted">"The calendar of {own.name}"</p>
       }
+      if @me.is_agency and @choices.is_empty() { <AgencyFirstStep/> }
+      if @me.client_id is some(id) { <ClientFirstStep client_id={id}/> }
     </header>
     <Inbox
       cards={of_client(@in_progress, @client)}

@@ -11,7 +11,7 @@ import ./composer { Composer }
 import ./layout { Shell }
 
 view NewPostScreen(edit client: Text = "", day: time.Date? = none) at "/new" in Shell {
-  live choices = await Server.writing.recipients()
+  live choices = await Server.clients.all()
 
   <title>"New post"</title>
   <main class="flow">

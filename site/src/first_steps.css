@@ -1,0 +1,1 @@
+.first-step { width: 100%; max-width: none }
