@@ -22,6 +22,7 @@ form:has(> .composer) { max-width: none }
 .counting_down { --phase: var(--warning); --phase-soft: var(--warning-soft) }
 .cleared { --phase: var(--success); --phase-soft: var(--success-soft) }
 .draft, .published, .withdrawn { --phase: var(--muted-foreground); --phase-soft: var(--secondary) }
+.badge.phase { color: var(--phase); background: var(--phase-soft) }
 
 .actions { margin-top: 0.4rem }
 .actions :is(button, .button):not(.primary, .ghost, .danger, :hover) { background: var(--card); box-shadow: 0 0 0 1px var(--border) }

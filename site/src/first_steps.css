@@ -1,1 +1,1 @@
-.first-step { width: 100%; max-width: none }
+.first-step { width: 100%; max-width: none; background: var(--primary-soft) }

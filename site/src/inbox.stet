@@ -13,7 +13,7 @@ pub view Inbox(cards: List<Card>, is_agency: Bool, on.open: Card) {
 
   <aside class="inbox" aria-label="Your turn">
     <h2>"Your turn"</h2>
-    if @groups.is_empty() { <p class="empty">"Nothing is waiting for you."</p> }
+    if @groups.is_empty() { <p class="muted">"Nothing is waiting for you."</p> }
     for group in @groups {
       <h3>"{group.title} ({group.cards.size})"</h3>
       for card in group.cards {

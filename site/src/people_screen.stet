@@ -30,7 +30,6 @@ view PeopleScreen() at "/team" in Shell {
 
 view InviteForm() {
   <form
-    class="card"
     on.submit={
       await Server.people.invite(form)
       form.reset()
@@ -46,7 +45,7 @@ view InviteForm() {
       </select>
     </label>
     <p class="muted">"An admin can demote or disable any other admin, including you."</p>
-    <footer><button class="primary">"Invite"</button></footer>
+    <button class="primary">"Invite"</button>
   </form>
 }
 
@@ -58,6 +57,7 @@ view PersonRow(person: Person) {
       <small>
         {person.role.name}
         if person.is_invited { ", invited" }
+        if person.is_disabled { ", disabled" }
       </small>
     </div>
     if person.may_change {

@@ -31,9 +31,9 @@ pub view PoliciesSection(client_id: Text, listed: List<ListedPolicy>, is_agency:
           </div>
           if is_agency {
             <span
-              class="badge"
-              class.primary={policy.wait is :needs_yes}
-              class.warning={policy.wait is :silence(_)}
+              class="badge phase"
+              class.needs_yes={policy.wait is :needs_yes}
+              class.counting_down={policy.wait is :silence(_)}
             >
               {wait_text(policy.wait)}
             </span>

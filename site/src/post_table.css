@@ -1,4 +1,3 @@
-.badge { color: var(--phase); background: var(--phase-soft) }
 .title { display: grid; padding-block: 0.25rem; overflow-wrap: anywhere }
 .title a { color: inherit; font-weight: 600; text-decoration: none }
 .title a:hover { text-decoration: underline }

@@ -76,7 +76,7 @@ pub view PostTable(cards: List<Card>, phases: List<Phase>, is_agency: Bool, empt
       match field {
         "title" => <TitleCell line={line}/>
         "day" => <DayCell card={card}/>
-        "phase" => <span class="badge {line.phase.name}">
+        "phase" => <span class="badge phase {line.phase.name}">
           <PhaseIcon phase={line.phase}/>{line.phase.label}
         </span>
         "cleared_from" => <MomentCell at={line.cleared_from}/>

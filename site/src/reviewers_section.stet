@@ -74,6 +74,6 @@ view InviteForm(client_id: Text) {
   >
     <Field label="Their name" name="name" required autocomplete="off"/>
     <Field label="Their email" name="email" type="email" required autocomplete="off"/>
-    <footer><button class="primary">"Invite reviewer"</button></footer>
+    <button class="primary">"Invite reviewer"</button>
   </form>
 }
