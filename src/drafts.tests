@@ -11,7 +11,7 @@ with scenarios
 test "a draft's wait begins when it's sent, under the rule of that day" with test_tabs {
   play(() => {
     cast = Cast.with_tips_after(1)
-    tab = cast.agency.open_tab("/new?day=2027-03-20")
+    tab = cast.agency.open_tab("/new?client={cast.fern}&day=2027-03-20")
     tab.type("Title", "Rye")
     tab.type("Text", "First try")
     tab.click("Tip")

@@ -105,10 +105,13 @@ test "a writer sees when a post will clear, and sends it to the client they chos
     cast = Cast.with_tips_after(3)
     _ = cast.agency.send(Server.clients.add("Acme"))
     tab = cast.agency.open_tab("/new?day=2027-03-03")
+    tab.click("Acme")
     tab.type("Title", "Rye")
     tab.type("Client", "For Fern Bakery")
     tab.type("Text", "Café rye")
     expect tab.is_visible("8 characters") and tab.texts(css(".preview p")) == ["Café rye"]
+    tab.click("Send to Fern Bakery")
+    expect tab.texts(css("fieldset .field-error")) == ["This is required."]
     tab.click("Offer")
     expect tab.texts(css(".forecast p")) == ["This post will need a yes from Fern Bakery."]
     tab.click("Tip")

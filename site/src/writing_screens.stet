@@ -1,4 +1,5 @@
 // Writing a post, and editing one that has been sent.
+import avatar { Avatar }
 import editing { Draft }
 import router
 import time
@@ -15,7 +16,7 @@ view NewPostScreen(edit client: Text = "", day: time.Date? = none) at "/new" in 
 
   <title>"New post"</title>
   <main class="flow">
-    if (@choices.first_where(it => it.id == @client) else @choices.first()) is some(chosen) {
+    if @choices.first_where(it => it.id == @client) is some(chosen) {
       <header>
         <h1>"New post"</h1>
         <select aria-label="Client" value={chosen.id} on.change={@client = value}>
@@ -24,8 +25,16 @@ view NewPostScreen(edit client: Text = "", day: time.Date? = none) at "/new" in 
       </header>
       <NewPostForm key={1} client={chosen} day={day}/>
     } else {
-      <h1>"New post"</h1>
-      <p class="empty"><a href="/clients">"Add a client first."</a></p>
+      // There's no default, since a post that goes to the wrong client can't be taken back.
+      <h1>"Who is this post for?"</h1>
+      if @choices.is_empty() { <p><a href="/clients">"Add a client first."</a></p> }
+      <div class="choices">
+        for choice in @choices {
+          <button aria-label={choice.name} on.click={@client = choice.id}>
+            <Avatar name={choice.name}/>{choice.name}
+          </button>
+        }
+      </div>
     }
   </main>
 }
