@@ -1,6 +1,7 @@
 import calls { Edit }
 import time
 import server/access_test { Customer }
+import server/request_search
 import server/scenarios { anonymous }
 import server/two_worlds
 import ../share/content { Kind }
@@ -14,12 +15,24 @@ import ./people { invited }
 import ./policies { set_wait }
 import ./post { content_for }
 import ./reviewers
+import ./roles { Role }
+import ./waits
 
 // This fails if one client's reviewer can see or change what's another's, or use what's only for
 // the agency. It finds each export by itself.
 test "each route keeps clients apart" with scenarios {
   set_time_limit(5m)
   access_test.run(play, set_up_client, [:shared("/_calls/reset/*")])
+}
+
+// A search takes half a minute, so all 128 seeds would take over an hour of one core.
+type FirstSeeds = u8 where it < 16
+
+// This sends generated requests, moves the clock and restarts the server. It fails at a 500, which
+// would mean that a route lacks a refusal.
+test "no request breaks a rule or panics" (seed: FirstSeeds) with scenarios {
+  set_time_limit(10m)
+  request_search.run(play, seed, set_up_client)
 }
 
 // This plays a scene twice, changing only a secret, and fails if any route then sends an outsider
@@ -64,16 +77,13 @@ test "a client can't tell that the agency has a draft for them" with scenarios {
 // This is called for each of two clients, on one server. If the test can't make an export work, it
 // prints a line to add here.
 fn set_up_client(name: Str) -> Customer {
-  (admin, (writer, _)) = (signed_in("admin"), invited("writer-{name}"))
-  id = admin.send(Server.clients.add("{name} Ltd"))
+  (admin, (writer, writer_id)) = (signed_in("admin"), invited("writer-{name}"))
+  for role in [Role.admin, Role.staff] { admin.send(Server.people.set_role(writer_id, role)) }
+  id = admin.send(Server.clients.add("{name} & Co"))
+  _ = admin.send(Server.clients.rename(id, Edit.of("{name} & Co", "{name} Ltd")))
   (reviewer, leaver) = (reviewer_for(admin, id, name), reviewer_for(admin, id, "left-{name}"))
   for kind in Kind.all { set_wait(reviewer, id, kind, :silence(3)) }
-  cast = Cast { agency: admin, ann: reviewer, fern: id }
-  cast.object(cast.send("{name} objected"), "{name} reason")
-  cast.approve(cast.send("{name} approved"))
-  _ = cast.send("{name} waiting")
-  cast.withdraw(cast.send("{name} withdrawn"))
-  _ = admin.send(Server.drafts.add(id, content_for("{name} draft")))
+  add_posts(Cast { agency: admin, ann: reviewer, fern: id }, name)
   _ = reviewer.send(Server.lists.calendar(time.YearMonth { year: 2027, month: 3 }))
   signed_out = signed_in(name)
   expect signed_out.post("/_calls/sign_out", "").status() == 204
@@ -88,6 +98,18 @@ fn set_up_client(name: Str) -> Customer {
     ],
     leavers: [(leaver, admin.new_call(dismissal))],
   }
+}
+
+fn add_posts(cast: Cast, name: Str) {
+  edited = cast.send("{name} first try")
+  cast.revise(edited, content_for("{name} approved"))
+  cast.agency.send(Server.waits.require_yes(edited))
+  cast.approve(edited)
+
+  cast.object(cast.send("{name} objected"), "{name} reason")
+  cast.withdraw(cast.send("{name} withdrawn"))
+  _ = cast.send("{name} waiting")
+  _ = cast.agency.send(Server.drafts.add(cast.fern, content_for("{name} draft")))
 }
 
 const only_for_agency: List<Text> = [
