@@ -8,7 +8,7 @@ Each has the answer that the app gives today. Where the spec is silent, it's the
 3. **Does a longer period reach posts that were already sent?** Yes, if they're still counting down. Those that silence has already cleared stay cleared, and the client can still object to them.
 4. **May the agency lengthen a period?** It can't change a client's rules at all. It can make one post need a yes.
 5. **Who speaks for a client with several people?** Any of its reviewers. One's yes lifts a colleague's objection, but only if that objection was on their screen.
-6. **Who chooses the reviewers?** The agency invites them, so it could invite an address of its own. The app can't tell, so it makes that visible: the client sees every reviewer and who invited them, and is emailed about each new one.
+6. **Who chooses the reviewers?** The agency invites them, so it could invite an address of its own. The app can't tell, so it makes that visible: the client sees every reviewer and who invited them, and those who can sign in are emailed about each new one.
 7. **What stops the agency from calling an offer a tip, or sending an objected text again as a new post?** Only the client, who is emailed each post with its kind and its deadline.
 
 ## Rules that must always hold
@@ -23,18 +23,19 @@ Posts:
 - Silence never clears a post that needs a yes.
 - A post with a standing objection is never marked published, even from an old screen.
 - Editing a post cancels its approval and restarts its waiting period.
-- A post waits at least as long as the client's rule said when it was sent or last edited.
+- Without a yes, a post waits at least as long as the client's rule said when it was sent or last edited.
 - Only the client can shorten a waiting period, and that affects only later posts. The period of a post that has been sent never gets shorter.
 - Nobody approves or publishes a version that wasn't on their screen.
 - A post that has been sent is never deleted or moved to another client. Once it's published or withdrawn, it never changes.
 - Every change to a post is in its history, and the history is never rewritten.
 
 ## Other rules that a user would notice
-- Every kind needs a yes until the client says otherwise.
-- A waiting period is 1 to 90 days. A day is 24 hours, and weekends count. Times are shown in the reader's time zone.
+- The kinds are tip, story, testimonial, event, offer and announcement. Each needs a yes until the client says otherwise.
+- A waiting period is 1 to 90 days. A day is 24 hours, and weekends count. Times are shown in the reader's time zone, and mail gives them in UTC.
 - A client can object until the post is marked published, even after a yes or after the period has run out. An objection needs a reason, and counts even if it comes from an old screen.
 - A change to the title, text, kind, channel or planned day is an edit. Saving a post unchanged isn't.
 - A comment is neither a yes nor an objection, and doesn't stop the clock.
 - Silence needs someone who could speak. A post can't be sent or edited while its client has no reviewer who can sign in. If the last one is disabled, the posts that are counting down need a yes from then on.
 - A post can't be planned for a day that has passed everywhere on Earth. Otherwise the planned day is only a plan: it doesn't clear a post, or keep a cleared one from being published.
 - Reviewers are emailed when a post is sent or edited, whoever sent its latest version when the client objects, and all of them about a comment. The clock runs even if a mail is late or the server is down.
+- The record goes by the year that a post was planned for.
