@@ -174,3 +174,41 @@ test "a post that's marked published moves to the record, with its grounds" with
 fn column(tab: BrowserTab, number: Int, inside: Str = "") -> List<Text> {
   tab.texts(css("tbody tr > :nth-child({number}) {inside}")).filter(text => not text.is_empty())
 }
+
+test "the calendar labels its posts, explains its colors, and starts a post on a day"
+    with test_tabs {
+  play(() => {
+    tab = busy_month().agency.open_tab("/")
+    expect tab.texts(css("li[aria-label='Fri, Mar 5'] small")) == ["Tern Cycles", "Fern Bakery"]
+    tab.type("Client", "Tern Cycles")
+    expect tab.texts(css(".entry small")) == ["Tip"] and tab.texts(css(".legend li")) == ["Cleared"]
+
+    expect not tab.is_visible("New post on Mar 3, 2027")
+    tab.click("New post on Mar 4, 2027")
+    expect tab.value("Planned day") == "2027-03-04" and tab.is_visible("Send to Tern Cycles")
+  })
+}
+
+test "a new objection to an edited post makes it the agency's turn again" with test_tabs {
+  play(() => {
+    cast = Cast()
+    id = cast.send("Rye")
+    cast.object(id, "Too salty")
+    cast.revise(id, content_for("Spelt"))
+    cast.object(id, "Too sweet")
+    expect cast.agency.open_tab("/").texts(css(".inbox .reason")) == ["“Too sweet”"]
+    expect cast.ann.open_tab("/").is_visible("Nothing is waiting for you.")
+  })
+}
+
+test "the table filters by status, and a draft's row opens the draft" with test_tabs {
+  play(() => {
+    tab = busy_month().agency.open_tab("/posts")
+    tab.click("Filter by Status")
+    tab.click("Draft")
+    tab.press("escape")
+    expect column(tab, 1, "a") == ["Idea"]
+    tab.click("Idea")
+    expect tab.is_visible("Draft for Fern Bakery")
+  })
+}

@@ -9,6 +9,11 @@ with scenarios
 
 pub fn verdict(tab: BrowserTab) -> List<Text> { tab.texts(css(".verdict > :is(h2, p)")) }
 
+fn hours_on_bar(tab: BrowserTab, attribute: Str) -> Int? {
+  milliseconds = try tab.attribute(css("progress"), attribute)?.to_int()
+  milliseconds / 1h.ms()
+}
+
 test "an open screen counts down, and then says that silence has cleared the post" with test_tabs {
   play(() => {
     cast = Cast.with_tips_after(3)
@@ -22,6 +27,7 @@ test "an open screen counts down, and then says that silence has cleared the pos
 
     wait(66h + 30m)
     expect tab.is_visible("5 hours left")
+    expect hours_on_bar(tab, "value") == 66 and hours_on_bar(tab, "max") == 72
     wait(6h)
     expect verdict(tab) == [
       "Cleared",
@@ -76,5 +82,17 @@ test "a comment reaches the other side, and doesn't stop the clock" with test_ta
     wait(3s)
     expect office.is_visible("Ann commented") and office.is_visible("Which photo goes with it?")
     expect cast.card(id) == before
+  })
+}
+
+test "a post is late from the day after its planned one, until it's published" with test_tabs {
+  play(() => {
+    cast = Cast.with_tips_after(1)
+    (yesterday, today) = (cast.send("Rye", day: "2027-03-01"), cast.send("Oats", day: "2027-03-02"))
+    move_clock(25h)
+    expect cast.ann.open_tab("/posts/{today}").count(css(".late")) == 0
+    expect cast.ann.open_tab("/posts/{yesterday}").is_visible("Its planned day has passed.")
+    cast.publish(yesterday)
+    expect cast.ann.open_tab("/posts/{yesterday}").count(css(".late")) == 0
   })
 }
