@@ -14,7 +14,7 @@ h2 { font-size: 1.25rem }
 h1, h2, h3 { overflow-wrap: anywhere }
 .shell > header { padding-inline: clamp(1rem, 2vw, 1.5rem) }
 form:has(> .composer) { max-width: none }
-.brand { font-family: var(--font-heading); font-size: 1.15rem }
+.brand { font-family: var(--font-heading); font-size: 1.15rem; line-height: 1.05 }
 
 /* Each phase of a post has a color, and a soft one to go behind it. */
 .objected { --phase: var(--destructive); --phase-soft: var(--destructive-soft) }

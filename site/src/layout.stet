@@ -9,7 +9,7 @@ import widgets/tooltips
 import ../../src/account { Me }
 import ./sign_in { SignInAgain }
 
-pub const app_name = "Approved Unless You Object"
+const app_name = "Approved Unless You Object"
 
 // Goes around every screen, including the sign-in form.
 pub view Layout(children: view()) {
