@@ -56,6 +56,9 @@ pub State is saved_state.Stored {
     )
     proved require kept_objections
 
+    kept_standing = tx.keeps_rule("only a yes lifts an objection", objections_stand(before, after))
+    proved require kept_standing
+
     kept_closing = tx.keeps_rule(
       "only the agency closes a post, and only a cleared one is published",
       only_cleared_is_published(before, after, tx),
@@ -115,8 +118,7 @@ fn only_client_answers(before: State, after: State, tx: Tx) -> Bool {
     (some(row), some(saved)) = (new_row, opened(new_row)) else return true
     was = opened(old_row) else return saved.approval is none and saved.objections.is_empty()
     is_by_client = before.is_by_client(tx, row.owner)
-    is_newly_approved = saved.approval is not none and saved.approval != was.approval
-    if is_newly_approved { return is_by_client and saved.approval == Signature.of(tx) }
+    if is_newly_approved(was, saved) { return is_by_client and saved.approval == Signature.of(tx) }
     is_by_client or saved.objections == was.objections
   })
 }
@@ -126,6 +128,14 @@ fn objections_stop_posts(before: State, after: State) -> Bool {
     saved = opened(new_row) else return true
     had_objection = opened(old_row) is some(was) and not was.objections.is_empty()
     saved.stage is not :published(_) or (saved.objections.is_empty() and not had_objection)
+  })
+}
+
+// Otherwise silence could clear a post that the client had objected to.
+fn objections_stand(before: State, after: State) -> Bool {
+  after.posts.all_changes(before.posts, (_, old_row, new_row) => {
+    (some(was), some(saved)) = (opened(old_row), opened(new_row)) else return true
+    is_newly_approved(was, saved) or was.objections.all(it => saved.objections.has(it))
   })
 }
 
@@ -169,4 +179,8 @@ fn opened(row: Private<Post>?) -> Post? {
 
 fn is_same_version(was: Post, saved: Post) -> Bool {
   saved.content == was.content and saved.version == was.version and saved.sent == was.sent
+}
+
+fn is_newly_approved(was: Post, saved: Post) -> Bool {
+  saved.approval is not none and saved.approval != was.approval
 }

@@ -131,8 +131,24 @@ test "only the client approves, objects or lifts an objection" {
   (user_id, expected) = each(("ann", ""), ("sam", rule), ("tom", rule))
   expect broken_by_saving(user_id, tip(1h), Post { ..tip(1h), approval: by(user_id) }) == expected
   expect broken_by_saving(user_id, tip(100h), objected_tip()) == expected
-  expect broken_by_saving(user_id, objected_tip(), tip(100h)) == expected
+  expect broken_by_saving(user_id, objected_tip(), Post { ..tip(100h), approval: by(user_id) })
+    == expected
+  expect broken_by_saving(each("sam", "tom"), objected_tip(), tip(100h)) == rule
   expect broken_by_saving(user_id, tip(1h), Post { ..tip(1h), approval: by("bo") }) == rule
+}
+
+test "only a yes lifts an objection" {
+  rule = "only a yes lifts an objection"
+  first = objected_tip().objections[0]
+  second = Objection { ..first, id: "p", reason: "Still no" }
+  twice = Post { ..tip(100h), objections: [first, second] }
+  expect broken_by_saving("ann", objected_tip(), twice) == ""
+  expect broken_by_saving("ann", twice, Post { ..tip(100h), approval: by("ann") }) == ""
+  expect broken_by_saving("ann", twice, tip(100h)) == rule
+  expect broken_by_saving("ann", twice, Post { ..twice, objections: [each(first, second)] }) == rule
+
+  reworded = Objection { ..second, reason: "Lovely" }
+  expect broken_by_saving("ann", twice, Post { ..twice, objections: [first, reworded] }) == rule
 }
 
 test "a post with a standing objection is never published" {
