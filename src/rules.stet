@@ -59,6 +59,10 @@ pub State is saved_state.Stored {
     kept_standing = tx.keeps_rule("only a yes lifts an objection", objections_stand(before, after))
     proved require kept_standing
 
+    kept_approvals =
+      tx.keeps_rule("only an edit or an objection cancels a yes", approvals_stand(before, after))
+    proved require kept_approvals
+
     kept_closing = tx.keeps_rule(
       "only the agency closes a post, and only a cleared one is published",
       only_cleared_is_published(before, after, tx),
@@ -136,6 +140,16 @@ fn objections_stand(before: State, after: State) -> Bool {
   after.posts.all_changes(before.posts, (_, old_row, new_row) => {
     (some(was), some(saved)) = (opened(old_row), opened(new_row)) else return true
     is_newly_approved(was, saved) or was.objections.all(it => saved.objections.has(it))
+  })
+}
+
+// A second yes can't replace the first either, since the record says who gave it and when.
+fn approvals_stand(before: State, after: State) -> Bool {
+  after.posts.all_changes(before.posts, (_, old_row, new_row) => {
+    (some(was), some(saved)) = (opened(old_row), opened(new_row)) else return true
+    if was.approval is none or saved.approval == was.approval { return true }
+    saved.approval is none
+      and (not is_same_version(was, saved) or saved.objections.size > was.objections.size)
   })
 }
 

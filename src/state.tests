@@ -151,6 +151,21 @@ test "only a yes lifts an objection" {
   expect broken_by_saving("ann", twice, Post { ..twice, objections: [first, reworded] }) == rule
 }
 
+test "only an edit or an objection cancels a yes" {
+  rule = "only an edit or an objection cancels a yes"
+  approved = Post { ..tip(100h), approval: by("ann") }
+  expect broken_by_saving("sam", approved, Post { ..tip(0s), version: 2 }) == ""
+  expect broken_by_saving("ann", approved, objected_tip()) == ""
+  expect broken_by_saving(each("sam", "ann", "tom"), approved, tip(100h)) == rule
+
+  from_bo = Post { ..tip(100h), approval: by("bo") }
+  expect broken_by_saving("ann", from_bo, approved) == rule
+
+  // The record would then say that the post went out on silence.
+  expect broken_by_saving("sam", approved, Post { ..tip(100h), stage: :published(by("sam")) })
+    == rule
+}
+
 test "a post with a standing objection is never published" {
   rule = "a post with a standing objection is never published"
   expect broken_by_saving("sam", objected_tip(), Post {
