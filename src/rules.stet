@@ -75,7 +75,13 @@ pub State is saved_state.Stored {
     )
     proved require kept_posts
 
-    // ## History
+    // ## Who did what
+    kept_signatures = tx.keeps_rule(
+      "nobody signs in another's name, or for another time",
+      signatures_are_true(before, after, tx),
+    )
+    proved require kept_signatures
+
     is_recorded = after.posts.all_changes(
       before.posts,
       (id, _, _) => after.history.count_under(id) > before.history.count_under(id),
@@ -180,13 +186,34 @@ fn posts_stay(before: State, after: State) -> Bool {
   })
 }
 
+// The rules above cover the signatures on a version, a yes and the closing of a post.
+fn signatures_are_true(before: State, after: State, tx: Tx) -> Bool {
+  own = Signature.of(tx)
+  objections_are_own = after.posts.all_changes(before.posts, (_, old_row, new_row) => {
+    (some(was), some(saved)) = (opened(old_row), opened(new_row)) else return true
+    saved.objections.all(it => was.objections.has(it) or it.raised == own)
+  })
+
+  objections_are_own
+    and after.policies.all_changes(before.policies, (_, _, policy) => policy?.chosen == own)
+    and after.reviewers.all_changes(before.reviewers, (_, _, reviewer) => reviewer?.invited == own)
+    and after.drafts.all_changes(
+      before.drafts,
+      (_, _, row) => row is none or opened(row)?.written == own,
+    )
+    and after.history.all_changes(
+      before.history,
+      (_, _, row) => row is none or opened(row)?.signed == own,
+    )
+}
+
 // Whether this change is being made by one of the client's own reviewers.
 fn State.is_by_client(self, tx: Tx, client_id: Str) -> Bool {
   not roles.is_agency(tx.role) and @reviewers.get(tx.user_id)?.client_id == client_id
 }
 
-// The rules read every client's posts. The claim in main.stet keeps other code from calling this.
-fn opened(row: Private<Post>?) -> Post? {
+// The rules read every private row. The claim in main.stet keeps other code from calling this.
+fn opened<T: Copy>(row: Private<T>?) -> T? {
   stored = try row
   stored.read(private_rows.read_as(stored.owner))
 }

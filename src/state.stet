@@ -78,6 +78,12 @@ pub type State {
 
 pub State is store.Tables
 
+// What a private row holds, for claims, which never run.
+pub spec fn inside<T: Copy>(row: Private<T>?) -> T? {
+  stored = try row
+  stored.read(private_rows.read_as(stored.owner))
+}
+
 // Silence counts for nothing until the client says that it does.
 pub fn State.wait_for(self, client_id: Str, kind: Kind) -> Wait {
   // The rules and the code both call this, so only this claim would notice a mistake in it.

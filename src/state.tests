@@ -71,15 +71,15 @@ fn with_post(saved: Post?) -> State {
   sample
 }
 
-fn add_to_history(edit db: State) {
-  db.history.insert(("1", "a"), Private("fern", Entry { event: :published, signed: by("sam") }))
+fn add_to_history(edit db: State, signed: Signature = by("sam")) {
+  db.history.insert(("1", "a"), Private("fern", Entry { event: :published, signed }))
 }
 
 // Like `broken_rule`, for a change from `was` to `saved` that's duly put in the history.
 fn broken_by_saving(user_id: Str, was: Post?, saved: Post) -> Text {
   broken_rule(user_id, with_post(was), db => {
     db.posts.put("1", Private("fern", saved))
-    add_to_history(edit db)
+    add_to_history(edit db, by(user_id))
   })
 }
 
@@ -211,4 +211,40 @@ test "a post stays with its client, and a closed one never changes" {
   })
 
   expect broken == rule
+}
+
+// ## Signatures
+
+test "nobody signs in another's name, or for another time" {
+  rule = "nobody signs in another's name, or for another time"
+  (as_ann, as_sam, expected) = each(
+    (by("ann"), by("sam"), ""),
+    (by("bo"), by("bo"), rule),
+    (
+      Signature { user_id: "ann", at: now - 1ms },
+      Signature { user_id: "sam", at: now - 1ms },
+      rule,
+    ),
+  )
+
+  objection = Objection { id: "p", reason: "Still no", version: 1, raised: as_ann }
+  objected_twice = Post { ..objected_tip(), objections: objected_tip().objections + [objection] }
+  expect broken_by_saving("ann", objected_tip(), objected_twice) == expected
+
+  policy = Policy { wait: :silence(1), chosen: as_ann }
+  for kind in ["tip", "offer"] {
+    expect broken_rule("ann", db => db.policies.put(("fern", kind), policy)) == expected
+  }
+
+  invited = Reviewer { client_id: "fern", invited: as_sam }
+  expect broken_rule("sam", db => db.reviewers.put("cy", invited)) == expected
+
+  draft = Unsent { client_id: "fern", content: content_for("Rye"), written: as_sam }
+  expect broken_rule("sam", db => db.put_draft("1", draft)) == expected
+  expect broken_rule("ann", with_post(tip(1h)), db => add_to_history(edit db, as_ann)) == expected
+}
+
+test "a client's rule can't be removed, since nobody would have signed for that" {
+  expect broken_rule("ann", db => db.policies.remove(("fern", "tip")))
+    == "nobody signs in another's name, or for another time"
 }
