@@ -92,6 +92,12 @@ pub State is saved_state.Stored {
     history_stays = after.history.all_old_rows(before.history, _ => false)
     kept_history = tx.keeps_rule("the history is never rewritten", history_stays)
     proved require kept_history
+
+    kept_authors = tx.keeps_rule(
+      "only the agency and a post's own client add to its history",
+      no_stranger_records(before, after, tx),
+    )
+    proved require kept_authors
   }
 }
 
@@ -205,6 +211,15 @@ fn signatures_are_true(before: State, after: State, tx: Tx) -> Bool {
       before.history,
       (_, _, row) => row is none or opened(row)?.signed == own,
     )
+}
+
+// An entry's owner decides who can read it, so that has to be the post's client too.
+fn no_stranger_records(before: State, after: State, tx: Tx) -> Bool {
+  after.history.all_changes(before.history, (key, _, new_row) => {
+    row = new_row else return true
+    after.posts.get(key.0)?.owner == row.owner
+      and (roles.is_agency(tx.role) or before.is_by_client(tx, row.owner))
+  })
 }
 
 // Whether this change is being made by one of the client's own reviewers.

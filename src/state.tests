@@ -111,6 +111,19 @@ test "every change to a post is in its history, which is never rewritten" {
     == "the history is never rewritten"
 }
 
+fn broken_by_commenting(user_id: Str, post_id: Str, owner: Str) -> Text {
+  entry = Private(owner, Entry { event: :commented("Hello"), signed: by(user_id) })
+  broken_rule(user_id, with_post(tip(1h)), db => db.history.insert((post_id, "a"), entry))
+}
+
+test "only the agency and a post's own client add to its history" {
+  rule = "only the agency and a post's own client add to its history"
+  for user_id in ["sam", "ann"] { expect broken_by_commenting(user_id, "1", "fern") == "" }
+  for user_id in ["tom", ""] { expect broken_by_commenting(user_id, "1", "fern") == rule }
+  for user_id in ["sam", "tom"] { expect broken_by_commenting(user_id, "1", "tern") == rule }
+  expect broken_by_commenting("sam", "no such post", "fern") == rule
+}
+
 test "a post's wait never gets shorter" {
   rule = "a post's wait never gets shorter"
   patient = Post { ..tip(1h), wait: each(Wait.silence(4), Wait.needs_yes) }

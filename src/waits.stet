@@ -25,10 +25,10 @@ pub fn lengthen_countdowns(
   period: Wait,
   cause: Cause,
 ) {
-  claim if succeeds { only_lengthens(old db, db, Signature.of(old tx)) }
+  claim if succeeds { only_lengthens(old db, db, client_id, Signature.of(old tx)) }
 
   for id in db.posts.all_with_key(it => it.open, client_id).keys() {
-    invariant only_lengthens(old db, db, Signature.of(old tx))
+    invariant only_lengthens(old db, db, client_id, Signature.of(old tx))
 
     row = access.post(db, user, id, :read)
     if kinds.has(row.post.content.kind) and row.post.deadline(tx.now) is not none {
@@ -39,7 +39,7 @@ pub fn lengthen_countdowns(
 
 fn lengthen(edit db: State, edit tx: Tx, take row: PostRow, period: Wait, cause: Cause) {
   proved require identical(db.posts.row(row.id), some(Private(row.client_id, row.post)))
-  claim if succeeds { only_lengthens(old db, db, Signature.of(old tx)) }
+  claim if succeeds { only_lengthens(old db, db, old row.client_id, Signature.of(old tx)) }
 
   row.post.check_open()
   if row.post.wait.is_at_least(period) { return }
@@ -49,7 +49,7 @@ fn lengthen(edit db: State, edit tx: Tx, take row: PostRow, period: Wait, cause:
 
 // ## What the proofs of the rules need to know about the loop above
 
-spec fn only_lengthens(before: State, after: State, signed: Signature) -> Bool {
+spec fn only_lengthens(before: State, after: State, client_id: Str, signed: Signature) -> Bool {
   after.posts.has_same_origin(before.posts)
     and after.history.has_same_origin(before.history)
     and (every id: Text {
@@ -58,7 +58,8 @@ spec fn only_lengthens(before: State, after: State, signed: Signature) -> Bool {
     and (every id: Text { is_recorded(before, after, id) })
     and (every key: (Text, Text) {
       identical(before.history.row(key), after.history.row(key))
-        or (before.history.row(key) is none and inside(after.history.row(key))?.signed == signed)
+        or (before.history.row(key) is none and inside(after.history.row(key))?.signed == signed
+          and after.history.row(key)?.owner == client_id and after.posts.row(key.0)?.owner == client_id)
     })
 }
 
