@@ -69,7 +69,7 @@ Invitation is backend.Change {
     member = password_reset.invite(edit tx, @email, members.as_staff(staff), database)
     check_not_reviewer(db, member.id)
     members.set_role(edit tx, member.id, @role.rank(), members.as_staff(staff), database)
-    db.names.put(member.id, @name)
+    account.name_invitee(edit db, tx, member.id, @name)
   }
 }
 
@@ -78,6 +78,7 @@ export mutation withdraw(staff: Staff, edit db: State, edit tx: Tx, id: Text) {
   roles.check_at_least(staff.role, :admin)
   check_not_reviewer(db, id)
   members.withdraw_invitation(edit tx, id, members.as_staff(staff), database)
+  if tx.members.get(id) is not none { panic("withdrawing an invitation removes its account") }
   db.names.remove(id)
 }
 

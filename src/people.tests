@@ -59,3 +59,17 @@ test "an admin can disable another, even the first, but not themselves" with sce
     expect ann.send(Server.people.set_disabled(ann_id, true)) fails e and e.kind is :forbidden
   })
 }
+
+test "an admin can withdraw an invitation, but only until it's accepted" with scenarios {
+  play(() => {
+    (admin, since) = (signed_in("admin"), checkpoint())
+    admin.send(Server.people.invite("cy", "cy@example.com", :staff))
+    code = mailed_code("cy", since)
+    admin.send(Server.people.withdraw(id_of(admin, "cy")))
+    expect anonymous().send(Server.reset.set_password(code, "a-password")) fails _
+
+    (_, ann_id) = invited("ann")
+    expect admin.send(Server.people.withdraw(ann_id)) fails e and e.code == "in_use"
+    expect admin.send(Server.people.list()).map(it => it.name).sorted() == ["Admin", "ann"]
+  })
+}

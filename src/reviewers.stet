@@ -84,7 +84,7 @@ Invitation is backend.Change {
       notifications.reviewer_invited(db, edit tx, @client_id, member.name)
     }
 
-    db.names.put(member.id, @name)
+    account.name_invitee(edit db, tx, member.id, @name)
   }
 }
 

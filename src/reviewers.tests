@@ -1,10 +1,12 @@
 import test_tabs { css }
 import server/scenarios { anonymous, checkpoint }
 import ./account { mailed_code }
+import ./answers
 import ./cast { Cast, reviewer_for, reviewer_id }
 import ./clients
 import ./main { play }
 import ./people { invited }
+import ./posts
 import ./reset
 
 with scenarios
@@ -76,5 +78,27 @@ test "someone who was invited by mistake can't use their link once they're disab
     code = mailed_code("bo", since)
     agency.send(Server.reviewers.set_disabled(reviewer_id(agency, fern, "Bo"), true))
     expect anonymous().send(Server.reset.set_password(code, "a-password")) fails _
+  })
+}
+
+test "a second invitation can correct a name, but not once it could be on an answer" {
+  play(() => {
+    cast = Cast()
+    Cast { agency, fern, .. } = cast
+    agency.send(Server.reviewers.invite(fern, "Boo", "bo@example.com"))
+    (bo, id) = (reviewer_for(agency, fern, "Bo"), cast.send("Rye"))
+    bo.send(Server.answers.approve(cast.seen(id)))
+    if each(false, true) {
+      agency.send(Server.reviewers.set_disabled(reviewer_id(agency, fern, "Bo"), true))
+    }
+
+    for email in ["bo@example.com", "Bo@Example.com"] {
+      expect agency.send(Server.reviewers.invite(fern, "Ann", email)) fails e and e.code == "taken"
+      expect agency.send(Server.people.invite("Ann", email, :staff)) fails e and e.code == "taken"
+    }
+
+    details = agency.send(Server.posts.one(id))
+    expect details.card.status is :cleared(:yes(by)) and by.name == "Bo"
+    expect details.history.map(entry => entry.by.name) == ["Admin", "Bo"]
   })
 }

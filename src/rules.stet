@@ -24,6 +24,12 @@ pub State is saved_state.Stored {
       tx.keeps_rule("a reviewer is never moved or struck off the list", reviewers_stay)
     proved require kept_reviewers
 
+    kept_names = tx.keeps_rule(
+      "nobody is renamed once they've accepted their invitation",
+      names_stay(before, after, tx),
+    )
+    proved require kept_names
+
     client_chooses =
       after.policies.all_changes(before.policies, (key, _, _) => before.is_by_client(tx, key.0))
     kept_policies = tx.keeps_rule("only a client sets its own waiting periods", client_chooses)
@@ -107,6 +113,17 @@ fn agency_adds_people(before: State, after: State, tx: Tx) -> Bool {
   after.names.all_changes(before.names, (id, _, _) => is_agency or id == tx.user_id)
     and after.clients.all_changes(before.clients, (_, _, _) => is_agency)
     and after.reviewers.all_changes(before.reviewers, (_, _, _) => is_agency)
+}
+
+// Names are looked up as they're shown, so a new one would change who the record says did what.
+// Someone who hasn't accepted can't have done anything yet.
+fn names_stay(before: State, after: State, tx: Tx) -> Bool {
+  after.names.all_changes(before.names, (id, old_name, new_name) => {
+    is_reviewer = before.reviewers.has(id)
+    if old_name is none and (id == tx.user_id or not is_reviewer) { return true }
+    member = tx.members.get(id) else return new_name is none and not is_reviewer
+    member.invited
+  })
 }
 
 // This covers a new post as well as an edit.

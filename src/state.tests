@@ -1,5 +1,6 @@
 // These tests break each rule in `State.rules` on purpose. The mutations never do, so nothing else
 // would notice if a rule were weakened or removed.
+import system { FakeDisk, FakeEnv }
 import ./post { Objection, content_for }
 
 // Sam works for the agency. Ann reviews for Fern, and Tom for Tern.
@@ -20,7 +21,11 @@ fn reviewer_for(client_id: Str) -> Reviewer { Reviewer { client_id, invited: by(
 // allowed.
 fn broken_rule(user_id: Str, before: State = sample_state(), make_edit: fn(edit State)) -> Text {
   role = if user_id == "sam" { Role.staff } else { Role.reviewer }
-  var after = copy before, tx = saved_state.fake_tx(user_id, now, role.rank())
+  broken_rule_in(saved_state.fake_tx(user_id, now, role.rank()), before, make_edit)
+}
+
+fn broken_rule_in(take tx: Tx, before: State, make_edit: fn(edit State)) -> Text {
+  var after = copy before
   make_edit(edit after)
   saved_state.run_rules(before, after, edit tx)
   if tx.broken_rule is some(broken) { "{broken.text()}" } else { "" }
@@ -38,6 +43,40 @@ test "a reviewer is never moved or struck off the list" {
   rule = "a reviewer is never moved or struck off the list"
   expect broken_rule("sam", db => db.reviewers.put("tom", reviewer_for("fern"))) == rule
   expect broken_rule("sam", db => db.reviewers.remove("ann")) == rule
+}
+
+// Like `broken_rule`, for Sam changing or removing the name of Bo, who has an account.
+fn broken_by_renaming(password: members.PasswordHash, is_reviewer: Bool, name: UserName?) -> Text {
+  var tx = saved_state.fake_tx("sam", now, Role.staff.rank()), before = sample_state()
+  id = members.add_account(edit tx, "bo@example.com", password, database).to_member().id
+  before.names.insert(id, "Bo")
+  if is_reviewer { before.reviewers.insert(id, reviewer_for("fern")) }
+  broken_rule_in(tx, before, db => {
+    if name is some(new_name) { db.names.put(id, new_name) } else { db.names.remove(id) }
+  })
+}
+
+test "nobody is renamed once they've accepted their invitation"
+    with Fs, Disk, FileInfo, FileControl = FakeDisk(), Env = FakeEnv {} {
+  rule = "nobody is renamed once they've accepted their invitation"
+  is_reviewer = each(true, false)
+  expect broken_by_renaming(members.no_password(), is_reviewer, "Ann") == ""
+
+  // To accept is to choose a password, and only an open store can hash one.
+  with saved_state.Store = database.open(store_options) {
+    password = members.hash_password("a-password", database)
+    expect broken_by_renaming(password, is_reviewer, "Ann") == rule
+    expect broken_by_renaming(password, is_reviewer, none) == rule
+  }
+}
+
+test "a reviewer's name stays on their answers, even if they have no account" {
+  rule = "nobody is renamed once they've accepted their invitation"
+  var answered = with_post(Post { ..tip(1h), approval: by("ann") })
+  answered.names.insert("ann", "Ann")
+  user_id = each("sam", "ann")
+  expect broken_rule(user_id, answered, db => db.names.put("ann", "Bo")) == rule
+  expect broken_rule(user_id, answered, db => db.names.remove("ann")) == rule
 }
 
 test "only a client sets its own waiting periods" {
