@@ -59,6 +59,8 @@ pub fn open<T>(db: State, user: User, stored: Private<T>) -> read T? {
 }
 
 pub fn post(db: State, user: User, id: Str, purpose: Purpose) -> PostRow {
+  claim if succeeds { db.has_saved(result) }
+
   stored = db.posts.get(id) else fail calls.not_found()
   permit(db, user, stored.owner, purpose)
   saved = open(db, user, stored) else fail calls.not_found()
@@ -66,18 +68,29 @@ pub fn post(db: State, user: User, id: Str, purpose: Purpose) -> PostRow {
 }
 
 pub fn open_posts(db: State, user: User) -> List<PostRow> {
-  clients(db, user).keys().flat_map(client_id => {
-    db.posts.all_with_key(it => it.open, client_id).keys().map(id => post(db, user, id, :read))
-  })
+  claim if succeeds {
+    every row in result { db.has_saved(row) }
+  }
+
+  ids = clients(db, user)
+    .keys()
+    .flat_map(client_id => { db.posts.all_with_key(it => it.open, client_id).keys() })
+
+  ids.map(id => post(db, user, id, :read))
 }
 
 // The posts that are planned for these days, including the last.
 pub fn posts_between(db: State, user: User, first: Date, last: Date) -> List<PostRow> {
-  clients(db, user).keys().flat_map(client_id => {
+  claim if succeeds {
+    every row in result { db.has_saved(row) }
+  }
+
+  ids = clients(db, user).keys().flat_map(client_id => {
     by_day = db.posts.all_by(it => it.client_and_day)
-    ids = by_day.from((client_id, first)).through((client_id, last)).keys()
-    ids.map(id => post(db, user, id, :read))
+    by_day.from((client_id, first)).through((client_id, last)).keys()
   })
+
+  ids.map(id => post(db, user, id, :read))
 }
 
 pub fn history(db: State, user: User, post_id: Str) -> List<Entry> {

@@ -4,7 +4,8 @@ import ../share/content { Content }
 import ../share/wait { Wait }
 import ./account { Byline }
 import ./post { Clearance, Post }
-import ./state { PostRow, State, Unsent }
+import ./signature { Signature }
+import ./state { PostRow, State, Unsent, inside }
 
 pub type Grounds = yes(Byline) | silence(days: Int, ended: Moment)
 
@@ -43,6 +44,9 @@ pub fn Stamp.of(row: PostRow) -> Stamp {
 }
 
 pub fn Card.of(db: State, row: PostRow, now: Moment) -> Card {
+  claim result.id == row.id and result.client_id == row.client_id
+  claim result.shows(db, row.post, now)
+
   Card {
     id: row.id,
     client_id: row.client_id,
@@ -97,4 +101,67 @@ fn grounds_of(db: State, clearance: Clearance) -> Grounds {
     :yes(signed) => :yes(Byline.of(db, signed))
     :silence(days, ended) => :silence(days, ended)
   }
+}
+
+// ## What it means for a card to be true
+// These call none of the functions that make a card, so that a mistake can't be in both.
+
+// The card shows the post that's saved under its id.
+pub spec fn Card.is_true(self, db: State, now: Moment) -> Bool {
+  db.posts.row(@id)?.owner == @client_id
+    and inside(db.posts.row(@id)) is some(saved)
+    and @shows(db, saved, now)
+}
+
+spec fn Card.shows(self, db: State, saved: Post, now: Moment) -> Bool {
+  @content == saved.content
+    and @wait == saved.wait
+    and is_byline_of(db, @written, saved.sent)
+    and is_status_of(db, @status, saved, now)
+}
+
+// No post fits two of these arms, so a post that's cleared can only be shown as cleared.
+spec fn is_status_of(db: State, status: Status, saved: Post, now: Moment) -> Bool {
+  is_open = saved.stage is :open
+  is_unanswered = is_open and saved.approval is none and saved.objections.is_empty()
+  match status {
+    :draft => false
+    :needs_yes => is_unanswered and saved.wait is :needs_yes
+    :counting_down(deadline) => is_unanswered
+      and saved.wait is :silence(days)
+      and deadline == saved.sent.at + 24h * days
+      and now < deadline
+    :objected(shown) => is_open and not shown.is_empty() and are_objections_to(db, shown, saved)
+    :cleared(grounds) => is_open and are_grounds_for(db, grounds, saved, now)
+    :published(marked, grounds) => saved.stage is :published(signed)
+      and is_byline_of(db, marked, signed)
+      and are_grounds_for(db, grounds, saved, signed.at)
+    :withdrawn(by) => saved.stage is :withdrawn(signed) and is_byline_of(db, by, signed)
+  }
+}
+
+spec fn are_grounds_for(db: State, grounds: Grounds, saved: Post, at: Moment) -> Bool {
+  if not saved.objections.is_empty() { return false }
+  match grounds {
+    :yes(by) => saved.approval is some(signed) and is_byline_of(db, by, signed)
+    :silence(days, ended) => saved.approval is none
+      and saved.wait is :silence(period)
+      and days == period
+      and ended == saved.sent.at + 24h * period
+      and ended <= at
+  }
+}
+
+spec fn are_objections_to(db: State, shown: [ShownObjection], saved: Post) -> Bool {
+  shown.size == saved.objections.size and every i, objection in saved.objections {
+    shown[i].id == objection.id
+      and shown[i].reason == objection.reason
+      and shown[i].version == objection.version
+      and is_byline_of(db, shown[i].raised, objection.raised)
+  }
+}
+
+spec fn is_byline_of(db: State, by: Byline, signed: Signature) -> Bool {
+  by.at == signed.at
+    and if db.names.row(signed.user_id) is some(name) { by.name == name } else { by.name == "" }
 }

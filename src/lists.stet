@@ -4,33 +4,56 @@ import server/backend { Now, User }
 import ../share/month_grid
 import ./access
 import ./cards { Card }
-import ./state { State }
+import ./state { PostRow, State }
 
 // With no month, this covers the current one in every time zone, since the reader's isn't known.
 export query calendar(user: User, now: Now, db: State, month: YearMonth?) -> List<Card> {
+  claim if succeeds {
+    every card in result { card.status is :draft or card.is_true(db, now) }
+  }
+
   (first, _) = month_grid.bounds(month else time.date(now - 24h).year_month())
   (_, last) = month_grid.bounds(month else time.date(now + 24h).year_month())
-  sent = access.posts_between(db, user, first, last).map(row => Card.of(db, row, now))
+  sent = cards_of(db, access.posts_between(db, user, first, last), now)
   by_day(sent + draft_cards(db, user).filter(card => first <= card.content.day <= last))
 }
 
 // Everything that's neither published nor withdrawn, whenever it's planned for.
 export query in_progress(user: User, now: Now, db: State) -> List<Card> {
-  by_day(access.open_posts(db, user).map(row => Card.of(db, row, now)) + draft_cards(db, user))
+  claim if succeeds {
+    every card in result { card.status is :draft or card.is_true(db, now) }
+  }
+
+  by_day(cards_of(db, access.open_posts(db, user), now) + draft_cards(db, user))
 }
 
 pub data Record { year: Int, cards: List<Card> }
 
 // The published and withdrawn posts that were planned for a year, latest first.
 export query record(user: User, now: Now, db: State, year: time.Year?) -> Record {
+  claim if succeeds {
+    every card in result.cards { card.is_true(db, now) }
+  }
+
   chosen = year else time.date(now).year
   first = YearMonth { year: chosen, month: 1 }.first_day()
   last = YearMonth { year: chosen, month: 12 }.last_day()
   closed = access.posts_between(db, user, first, last).filter(row => row.post.stage is not :open)
-  Record { year: chosen, cards: by_day(closed.map(row => Card.of(db, row, now))).reversed() }
+  Record { year: chosen, cards: by_day(cards_of(db, closed, now)).reversed() }
+}
+
+fn cards_of(db: State, rows: [PostRow], now: Moment) -> List<Card> {
+  proved require every row in rows { db.has_saved(row) }
+  claim every card in result { card.is_true(db, now) }
+
+  rows.map(row => Card.of(db, row, now))
 }
 
 fn draft_cards(db: State, user: User) -> List<Card> {
+  claim if succeeds {
+    every card in result { card.status is :draft }
+  }
+
   access.drafts(db, user).map(((id, draft)) => Card.of_draft(db, id, draft))
 }
 

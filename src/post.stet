@@ -30,6 +30,12 @@ pub fn Post.clearance(self, now: Moment) -> Clearance? {
     == (@objections.is_empty()
       and (@approval is not none or (@wait is :silence(days) and now >= @sent.at + 24h * days)))
 
+  // A yes counts from when it was given. Only without one are the grounds silence.
+  claim if result is some(:yes(signed)) { @approval == signed }
+  claim if result is some(:silence(days, ended)) {
+    @approval is none and @wait == :silence(days) and ended == @sent.at + 24h * days
+  }
+
   if not @objections.is_empty() { return none }
   if @approval is some(signed) { return :yes(signed) }
   :silence(days) = @wait else return none

@@ -14,6 +14,8 @@ pub data ShownEntry { event: Event, by: Byline }
 pub data PostDetails { card: Card, history: List<ShownEntry> }
 
 export query one(user: User, now: Now, db: State, id: Text) -> PostDetails {
+  claim if succeeds { result.card.id == id and result.card.is_true(db, now) }
+
   PostDetails {
     card: Card.of(db, access.post(db, user, id, :read), now),
     history: access.history(db, user, id)

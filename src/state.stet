@@ -107,6 +107,10 @@ pub fn State.put_draft(edit self, id: Str, draft: Unsent) {
 // A post that access.stet has opened for someone.
 pub data PostRow { id: Text, client_id: Text, post: Post }
 
+pub spec fn State.has_saved(self, row: PostRow) -> Bool {
+  identical(@posts.row(row.id), some(Private(row.client_id, row.post)))
+}
+
 pub fn State.add_post(edit self, edit tx: Tx, row: PostRow) {
   @posts.insert(row.id, Private(row.client_id, row.post))
   @record(edit tx, row, :sent(row.post.content, row.post.wait))

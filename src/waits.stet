@@ -38,8 +38,10 @@ pub fn lengthen_countdowns(
 }
 
 fn lengthen(edit db: State, edit tx: Tx, take row: PostRow, period: Wait, cause: Cause) {
-  proved require identical(db.posts.row(row.id), some(Private(row.client_id, row.post)))
-  claim if succeeds { only_lengthens(old db, db, old row.client_id, Signature.of(old tx)) }
+  proved require db.has_saved(row)
+  claim if succeeds {
+    only_lengthens(old db, db, old row.client_id, Signature.of(old tx))
+  }
 
   row.post.check_open()
   if row.post.wait.is_at_least(period) { return }
@@ -58,8 +60,10 @@ spec fn only_lengthens(before: State, after: State, client_id: Str, signed: Sign
     and (every id: Text { is_recorded(before, after, id) })
     and (every key: (Text, Text) {
       identical(before.history.row(key), after.history.row(key))
-        or (before.history.row(key) is none and inside(after.history.row(key))?.signed == signed
-          and after.history.row(key)?.owner == client_id and after.posts.row(key.0)?.owner == client_id)
+        or (before.history.row(key) is none
+          and inside(after.history.row(key))?.signed == signed
+          and after.history.row(key)?.owner == client_id
+          and after.posts.row(key.0)?.owner == client_id)
     })
 }
 
