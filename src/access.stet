@@ -59,7 +59,7 @@ pub fn open<T>(db: State, user: User, stored: Private<T>) -> read T? {
 }
 
 pub fn post(db: State, user: User, id: Str, purpose: Purpose) -> PostRow {
-  claim if succeeds { db.has_saved(result) }
+  claim if succeeds { result.id == id and db.has_saved(result) }
 
   stored = db.posts.get(id) else fail calls.not_found()
   permit(db, user, stored.owner, purpose)
@@ -68,15 +68,29 @@ pub fn post(db: State, user: User, id: Str, purpose: Purpose) -> PostRow {
 }
 
 pub fn open_posts(db: State, user: User) -> List<PostRow> {
+  claim if succeeds and is_agency(user) {
+    every id: Text {
+      if db.open_for(id) is some(client_id) and db.clients.has(client_id) {
+        any row in result { row.id == id }
+      }
+    }
+  }
+
   claim if succeeds {
     every row in result { db.has_saved(row) }
   }
 
-  ids = clients(db, user)
-    .keys()
-    .flat_map(client_id => { db.posts.all_with_key(it => it.open, client_id).keys() })
+  client_ids = clients(db, user).keys()
+  var ids = List<Text>()
+  for done, client_id in client_ids {
+    invariant every id: Text {
+      if db.open_for(id) is some(owner) and client_ids[..done].has(owner) { ids.has(id) }
+    }
 
-  ids.map(id => post(db, user, id, :read))
+    ids.append(db.open_post_ids(client_id))
+  }
+
+  posts_with(db, user, ids)
 }
 
 // The posts that are planned for these days, including the last.
@@ -89,6 +103,14 @@ pub fn posts_between(db: State, user: User, first: Date, last: Date) -> List<Pos
     by_day = db.posts.all_by(it => it.client_and_day)
     by_day.from((client_id, first)).through((client_id, last)).keys()
   })
+
+  posts_with(db, user, ids)
+}
+
+fn posts_with(db: State, user: User, ids: [Text]) -> List<PostRow> {
+  claim if succeeds {
+    result.size == ids.size and every i, row in result { row.id == ids[i] and db.has_saved(row) }
+  }
 
   ids.map(id => post(db, user, id, :read))
 }

@@ -20,6 +20,15 @@ export query calendar(user: User, now: Now, db: State, month: YearMonth?) -> Lis
 
 // Everything that's neither published nor withdrawn, whenever it's planned for.
 export query in_progress(user: User, now: Now, db: State) -> List<Card> {
+  // The agency misses no post that's cleared.
+  claim if succeeds and access.is_agency(user) {
+    every id: Text {
+      if db.open_for(id) is some(client_id) and db.clients.has(client_id) {
+        any card in result { card.id == id and card.is_true(db, now) }
+      }
+    }
+  }
+
   claim if succeeds {
     every card in result { card.status is :draft or card.is_true(db, now) }
   }
@@ -45,6 +54,9 @@ export query record(user: User, now: Now, db: State, year: time.Year?) -> Record
 fn cards_of(db: State, rows: [PostRow], now: Moment) -> List<Card> {
   proved require every row in rows { db.has_saved(row) }
   claim every card in result { card.is_true(db, now) }
+  claim every row in rows {
+    any card in result { card.id == row.id }
+  }
 
   rows.map(row => Card.of(db, row, now))
 }

@@ -111,6 +111,17 @@ pub spec fn State.has_saved(self, row: PostRow) -> Bool {
   identical(@posts.row(row.id), some(Private(row.client_id, row.post)))
 }
 
+// The id of this post's client, if it's neither published nor withdrawn.
+pub spec fn State.open_for(self, id: Text) -> Text? {
+  if inside(@posts.row(id))?.stage is some(:open) { @posts.row(id)?.owner } else { none }
+}
+
+pub fn State.open_post_ids(self, client_id: Str) -> List<Text> {
+  claim every id: Text { result.has(id) == (@open_for(id) == client_id) }
+
+  @posts.all_with_key(it => it.open, client_id).keys()
+}
+
 pub fn State.add_post(edit self, edit tx: Tx, row: PostRow) {
   @posts.insert(row.id, Private(row.client_id, row.post))
   @record(edit tx, row, :sent(row.post.content, row.post.wait))
