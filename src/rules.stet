@@ -193,6 +193,7 @@ fn only_cleared_is_published(before: State, after: State, tx: Tx) -> Bool {
         and opened(old_row) is some(was)
         and is_same_version(was, saved)
         and has_consent(was, tx.now)
+        and has_consent(saved, tx.now)
     }
   })
 }

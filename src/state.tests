@@ -242,6 +242,10 @@ test "only the agency closes a post, and only a cleared one is published" {
   expect broken_by_publishing("ann", tip(72h)) == rule
   expect broken_by_saving("ann", tip(1h), Post { ..tip(1h), stage: :withdrawn(by("ann")) }) == rule
 
+  // Its card would have no grounds to show, and every list with it would panic.
+  groundless = Post { ..tip(72h), wait: :needs_yes, stage: :published(by("sam")) }
+  expect broken_by_saving("sam", tip(72h), groundless) == rule
+
   swapped = Post {
     ..tip(0s),
     content: content_for("Spelt"),
