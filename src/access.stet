@@ -21,6 +21,12 @@ pub fn check_agency(user: User) {
 // The id of the client that this user reviews for, if any.
 pub fn own_client(db: State, user: User) -> Text? { db.reviewers.get(user.id)?.client_id }
 
+pub spec fn reviews_post(db: State, user: User, id: Text) -> Bool {
+  user.role < Role.staff.rank()
+    and db.posts.row(id) is some(stored)
+    and db.reviewers.row(user.id)?.client_id == stored.owner
+}
+
 // Someone from another client is told that there's no such thing, whatever they wanted with it.
 fn permit(db: State, user: User, client_id: Str, purpose: Purpose) {
   if is_agency(user) {

@@ -5,12 +5,24 @@ import ../share/content { Remark }
 import ./access
 import ./cards { Stamp }
 import ./notifications
-import ./post { Objection }
+import ./post { Objection, Post }
 import ./signature { Signature }
 import ./state { State }
 
 // A yes is only for the version that was on the screen, and only lifts the objections that were.
 export mutation approve(user: User, edit db: State, edit tx: Tx, seen: Seen<Stamp>) {
+  spec id = seen.value.id
+  claim succeeds
+    == (access.reviews_post(old db, user, id)
+      and (old db).saved_post(id) is some(was)
+      and seen.value.fits(was)
+      and was.stage is :open
+      and was.approval is none)
+
+  claim if succeeds and (old db).saved_post(id) is some(was) {
+    db.has_only_changed(old db, id, Post { ..was, approval: Signature.of(old tx), objections: [] })
+  }
+
   var row = access.post(db, user, seen.value.id, :act_as_client)
   seen.check_unchanged(
     Stamp.of(row),
@@ -30,6 +42,18 @@ export mutation object(
   version: Int,
   reason: Remark,
 ) {
+  claim succeeds
+    == (access.reviews_post(old db, user, id)
+      and (old db).saved_post(id) is some(was)
+      and was.stage is :open
+      and 1 <= version <= was.version)
+
+  claim if succeeds {
+    db.saved_post(id) is some(saved) and any objection in saved.objections {
+      objection.reason == reason and objection.version == version
+    }
+  }
+
   var row = access.post(db, user, id, :act_as_client)
   if not (1 <= version <= row.post.version) { fail calls.invalid("This post has no such version.") }
   row.post.object(Objection { id: tx.new_id(), reason, version, raised: Signature.of(tx) })

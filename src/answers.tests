@@ -1,3 +1,5 @@
+import calls { Edit }
+import tasks
 import test_tabs { css }
 import server/scenarios { anonymous, wait }
 import ./cast { Cast, reviewer_for }
@@ -5,6 +7,7 @@ import ./clients
 import ./main { play }
 import ./post { content_for }
 import ./posts { verdict }
+import ./writing
 
 with scenarios
 
@@ -36,6 +39,31 @@ test "a yes doesn't lift a colleague's objection unless it was on the screen" {
     bo.send(Server.answers.approve(cast.seen(id)))
     expect cast.card(id).status is :cleared(:yes(by)) and by.name == "Bo"
     expect cast.approve(id) fails e and e.message == "This post has already been approved."
+  })
+}
+
+test "a yes that races an edit or an objection doesn't cover it" {
+  play(() => {
+    cast = Cast()
+    (bo, id) = (reviewer_for(cast.agency, cast.fern, "Bo"), cast.send("Rye"))
+    (seen, change) = (cast.seen(id), Edit.of(content_for("Rye"), content_for("Spelt")))
+    is_edit = each(true, false)
+    (approving, other) = simulate(
+      only: [],
+      () => tasks.all(
+        () => cast.ann.post_call(Server.answers.approve(seen)),
+        () => if is_edit {
+          cast.agency.post_call(Server.writing.revise(id, change))
+        } else {
+          bo.post_call(Server.answers.object(id, 1, "Wait!"))
+        },
+      ),
+    )
+
+    expect other.status() == 200
+    expect approving.status() == 200 or approving.contains("since you saw it")
+    status = cast.card(id).status
+    expect if is_edit { status is :needs_yes } else { status is :objected([_]) }
   })
 }
 

@@ -5,7 +5,7 @@ import ../share/wait { Wait }
 import ./account { Byline }
 import ./post { Clearance, Post }
 import ./signature { Signature }
-import ./state { PostRow, State, Unsent, inside }
+import ./state { PostRow, State, Unsent }
 
 pub type Grounds = yes(Byline) | silence(days: Int, ended: Moment)
 
@@ -109,15 +109,23 @@ fn grounds_of(db: State, clearance: Clearance) -> Grounds {
 // The card shows the post that's saved under its id.
 pub spec fn Card.is_true(self, db: State, now: Moment) -> Bool {
   db.posts.row(@id)?.owner == @client_id
-    and inside(db.posts.row(@id)) is some(saved)
+    and db.saved_post(@id) is some(saved)
     and @shows(db, saved, now)
 }
 
 spec fn Card.shows(self, db: State, saved: Post, now: Moment) -> Bool {
   @content == saved.content
     and @wait == saved.wait
+    and @stamp.id == @id
+    and @stamp.fits(saved)
     and is_byline_of(db, @written, saved.sent)
     and is_status_of(db, @status, saved, now)
+}
+
+// The rules give each new wording a higher version, and let nobody reword an objection. So a stamp
+// stops fitting once its card's words are out of date.
+pub spec fn Stamp.fits(self, saved: Post) -> Bool {
+  @version == saved.version and @objection_ids == saved.objections.map(it => it.id)
 }
 
 // No post fits two of these arms, so a post that's cleared can only be shown as cleared.

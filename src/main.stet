@@ -13,12 +13,19 @@ import server/http
 import server/private_rows
 import server/saved_state
 import ./access
+import ./answers
 import ./people
+import ./post
+import ./publishing
 import ./routes
 import ./state { database }
 
 // Only access.open and the rules can look inside a private row. This doesn't cover a copy of one.
 claim never uses private_rows.read_as except [access.open, state.State.rules]
+
+// These two exports are proved to act only on what was on the screen, so no other may do their job.
+claim never uses post.Post.approve except [answers.approve]
+claim never uses post.Post.publish except [publishing.mark_published]
 
 fn main() {
   system.private_file_modes()  // so that this machine's other users can't read what it saves

@@ -3,10 +3,23 @@ import calls { Seen }
 import server/backend { Tx, User }
 import ./access
 import ./cards { Stamp }
+import ./post { Post }
 import ./signature { Signature }
 import ./state { State }
 
 export mutation mark_published(user: User, edit db: State, edit tx: Tx, seen: Seen<Stamp>) {
+  spec id = seen.value.id
+  claim succeeds
+    == (access.is_agency(user)
+      and (old db).saved_post(id) is some(was)
+      and seen.value.fits(was)
+      and was.stage is :open
+      and was.clearance(old tx.now) is not none)
+
+  claim if succeeds and (old db).saved_post(id) is some(was) {
+    db.has_only_changed(old db, id, Post { ..was, stage: :published(Signature.of(old tx)) })
+  }
+
   var row = access.post(db, user, seen.value.id, :act_as_agency)
 
   // This comes first, so that an old screen is told of an objection, and not just of a change.

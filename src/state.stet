@@ -107,13 +107,19 @@ pub fn State.put_draft(edit self, id: Str, draft: Unsent) {
 // A post that access.stet has opened for someone.
 pub data PostRow { id: Text, client_id: Text, post: Post }
 
+pub spec fn State.saved_post(self, id: Text) -> Post? { inside(@posts.row(id)) }
+
 pub spec fn State.has_saved(self, row: PostRow) -> Bool {
   identical(@posts.row(row.id), some(Private(row.client_id, row.post)))
 }
 
+pub spec fn State.has_only_changed(self, before: State, id: Text, to: Post) -> Bool {
+  @posts.differs_only_at(before.posts, id) and @saved_post(id) == to
+}
+
 // The id of this post's client, if it's neither published nor withdrawn.
 pub spec fn State.open_for(self, id: Text) -> Text? {
-  if inside(@posts.row(id))?.stage is some(:open) { @posts.row(id)?.owner } else { none }
+  if @saved_post(id)?.stage is some(:open) { @posts.row(id)?.owner } else { none }
 }
 
 pub fn State.open_post_ids(self, client_id: Str) -> List<Text> {

@@ -13,6 +13,8 @@ import ./state { PostRow, State }
 
 // The editor awaits this, so whoever can't edit the post is told why before they begin.
 export query editable(user: User, now: Now, db: State, id: Text) -> Card {
+  claim if succeeds { result.id == id and result.is_true(db, now) }
+
   row = access.post(db, user, id, :act_as_agency)
   row.post.check_open()
   Card.of(db, row, now)
