@@ -10,6 +10,7 @@ import server/compression
 import server/config
 import server/earlier_pages
 import server/http
+import server/members
 import server/private_rows
 import server/saved_state
 import ./access
@@ -17,6 +18,7 @@ import ./answers
 import ./people
 import ./post
 import ./publishing
+import ./reviewers
 import ./routes
 import ./state { database }
 
@@ -26,6 +28,9 @@ claim never uses private_rows.read_as except [access.open, state.State.rules]
 // These two exports are proved to act only on what was on the screen, so no other may do their job.
 claim never uses post.Post.approve except [answers.approve]
 claim never uses post.Post.publish except [publishing.mark_published]
+
+// The first of these refuses a reviewer, and the second ends silence when the last one goes.
+claim never uses members.disable except [people.set_disabled, reviewers.set_disabled]
 
 fn main() {
   system.private_file_modes()  // so that this machine's other users can't read what it saves

@@ -96,6 +96,8 @@ export mutation set_disabled(
   id: Text,
   is_disabled: Bool,
 ) {
+  claim if succeeds { not db.reviewers.has(id) }
+
   roles.check_at_least(staff.role, :admin)
   check_not_reviewer(db, id)
   if is_disabled {

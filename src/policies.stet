@@ -30,6 +30,11 @@ export mutation change(
   kind: Kind,
   choice: Edit<Wait>,
 ) -> Wait {
+  claim if succeeds { db.wait_for(client_id, kind) == result }
+  claim if succeeds and result != (old db).wait_for(client_id, kind) {
+    waits.reaches_countdowns(old db, db, client_id, [kind], result, old tx.now)
+  }
+
   _ = access.client(db, user, client_id, :act_as_client)
   current = db.wait_for(client_id, kind)
   chosen = choice.over(current)

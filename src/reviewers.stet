@@ -30,8 +30,19 @@ fn standing_of(member: Member) -> Standing {
 
 // The ids of the client's reviewers who can sign in.
 pub fn active(db: State, tx: Tx, client_id: Str) -> List<Text> {
+  claim result.is_empty() != has_active_reviewer(db, tx, client_id)
+
   ids = db.reviewers.all_with_key(it => it.client, client_id).keys()
   ids.filter(id => tx.members.get(id) is some(member) and standing_of(member) is :active)
+}
+
+spec fn has_active_reviewer(db: State, tx: Tx, client_id: Str) -> Bool {
+  any id: Text {
+    db.reviewers.row(id)?.client_id == client_id
+      and tx.members.get(id) is some(member)
+      and not member.disabled
+      and not member.invited
+  }
 }
 
 export query list(user: User, client_id: Text) -> List<ListedReviewer> {
@@ -107,4 +118,27 @@ export mutation set_disabled(
     user = User.of_staff(staff)
     lengthen_countdowns(user, edit db, edit tx, client_id, Kind.all, :needs_yes, :no_reviewer_left)
   }
+}
+
+// Nothing calls this. It proves that once a client's last reviewer is disabled, each post that was
+// counting down needs a yes, and that `set_disabled` changes no other.
+pub fn silence_ends_with_the_last_reviewer(
+  staff: Staff,
+  edit db: State,
+  edit tx: Tx,
+  id: Text,
+  is_disabled: Bool,
+) -> ProofOnly<Bool> fails nothing {
+  claim result
+
+  before = copy db
+  set_disabled(staff, edit db, edit tx, id, is_disabled) catch _ { return proof_only(true) }
+  Reviewer { client_id, .. } = before.reviewers.get(id) else return proof_only(false)
+  proof_only(
+    if is_disabled and not has_active_reviewer(db, tx, client_id) {
+      waits.reaches_countdowns(before, db, client_id, Kind.all, :needs_yes, tx.now)
+    } else {
+      identical(db, before)
+    }
+  )
 }

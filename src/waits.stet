@@ -4,10 +4,10 @@ import server/private_rows { Private }
 import ../share/content { Kind }
 import ../share/wait { Wait }
 import ./access
-import ./history { Cause }
+import ./history { Cause, Entry }
 import ./post { Post }
 import ./signature { Signature }
-import ./state { PostRow, State, inside }
+import ./state { PostRow, State }
 
 // For a post that the agency doesn't want to rest on silence.
 export mutation require_yes(user: User, edit db: State, edit tx: Tx, id: Text) {
@@ -25,12 +25,29 @@ pub fn lengthen_countdowns(
   period: Wait,
   cause: Cause,
 ) {
-  claim if succeeds { only_lengthens(old db, db, client_id, Signature.of(old tx)) }
+  spec entry = Entry { event: :lengthened(period, cause), signed: Signature.of(old tx) }
+  claim if succeeds {
+    reaches_countdowns(old db, db, client_id, kinds, period, old tx.now)
+  }
 
-  for id in db.posts.all_with_key(it => it.open, client_id).keys() {
-    invariant only_lengthens(old db, db, client_id, Signature.of(old tx))
+  claim if succeeds { only_records(old db, db, client_id, entry) }
+
+  ids = db.open_post_ids(client_id)
+  for done, id in ids {
+    invariant every any_id: Text {
+      if ids[..done].has(any_id)
+          and is_reached(old db, any_id, client_id, kinds, period, old tx.now) {
+        is_lengthened(old db, db, any_id, period)
+      } else {
+        identical(db.posts.row(any_id), (old db).posts.row(any_id))
+      }
+    }
+
+    invariant only_records(old db, db, client_id, entry)
 
     row = access.post(db, user, id, :read)
+    prove not ids[..done].has(id)
+    prove identical(db.posts.row(id), (old db).posts.row(id))
     if kinds.has(row.post.content.kind) and row.post.deadline(tx.now) is not none {
       lengthen(edit db, edit tx, row, period, cause)
     }
@@ -40,7 +57,10 @@ pub fn lengthen_countdowns(
 fn lengthen(edit db: State, edit tx: Tx, take row: PostRow, period: Wait, cause: Cause) {
   proved require db.has_saved(row)
   claim if succeeds {
-    only_lengthens(old db, db, old row.client_id, Signature.of(old tx))
+    only_records(old db, db, old row.client_id, Entry {
+      event: :lengthened(period, cause),
+      signed: Signature.of(old tx),
+    })
   }
 
   row.post.check_open()
@@ -49,32 +69,61 @@ fn lengthen(edit db: State, edit tx: Tx, take row: PostRow, period: Wait, cause:
   db.save(edit tx, row, :lengthened(period, cause))
 }
 
-// ## What the proofs of the rules need to know about the loop above
+// ## What the claims above mean
 
-spec fn only_lengthens(before: State, after: State, client_id: Str, signed: Signature) -> Bool {
+// Each post that a longer period should reach now has it, and every other is as it was.
+pub spec fn reaches_countdowns(
+  before: State,
+  after: State,
+  client_id: Str,
+  kinds: [Kind],
+  period: Wait,
+  now: Moment,
+) -> Bool {
+  every id: Text {
+    if is_reached(before, id, client_id, kinds, period, now) {
+      is_lengthened(before, after, id, period)
+    } else {
+      identical(after.posts.row(id), before.posts.row(id))
+    }
+  }
+}
+
+// This doesn't call `Post.deadline` or `is_at_least`, so that a mistake there can't be here too.
+spec fn is_reached(
+  db: State,
+  id: Text,
+  client_id: Str,
+  kinds: [Kind],
+  period: Wait,
+  now: Moment,
+) -> Bool {
+  saved = db.saved_post(id) else return false
+  :silence(days) = saved.wait else return false
+  db.open_for(id) == client_id
+    and kinds.has(saved.content.kind)
+    and saved.approval is none
+    and saved.objections.is_empty()
+    and now < saved.sent.at + 24h * days
+    and if period is :silence(new_days) { new_days > days }
+}
+
+spec fn is_lengthened(before: State, after: State, id: Text, period: Wait) -> Bool {
+  (some(row), some(was)) = (before.posts.row(id), before.saved_post(id)) else return false
+  identical(after.posts.row(id), some(Private(row.owner, Post { ..was, wait: period })))
+}
+
+// The history has only gained `entry`, under each post that changed. The rules' proofs need this.
+spec fn only_records(before: State, after: State, client_id: Str, entry: Entry) -> Bool {
   after.posts.has_same_origin(before.posts)
     and after.history.has_same_origin(before.history)
-    and (every id: Text {
-      is_at_most_lengthened(before.posts.row(id), after.posts.row(id))
-    })
     and (every id: Text { is_recorded(before, after, id) })
     and (every key: (Text, Text) {
       identical(before.history.row(key), after.history.row(key))
         or (before.history.row(key) is none
-          and inside(after.history.row(key))?.signed == signed
-          and after.history.row(key)?.owner == client_id
-          and after.posts.row(key.0)?.owner == client_id)
+          and identical(after.history.row(key), some(Private(client_id, entry)))
+          and not identical(before.posts.row(key.0), after.posts.row(key.0)))
     })
-}
-
-spec fn is_at_most_lengthened(old_row: Private<Post>?, new_row: Private<Post>?) -> Bool {
-  if identical(old_row, new_row) { return true }
-  (some(earlier), some(later)) = (old_row, new_row) else return false
-  reader = private_rows.read_as(earlier.owner)
-  (some(was), some(saved)) = (earlier.read(reader), later.read(reader)) else return false
-  was.stage is :open
-    and saved.wait.is_at_least(was.wait)
-    and identical(saved, Post { ..was, wait: saved.wait })
 }
 
 spec fn is_recorded(before: State, after: State, id: Text) -> Bool {

@@ -1,10 +1,15 @@
+import calls { Edit }
+import tasks
 import server/scenarios { move_clock }
 import ./cast { Cast, reviewer_for, reviewer_id }
 import ./clients
+import ./lists
 import ./main { play }
+import ./people
 import ./policies { set_wait }
 import ./post { content_for }
 import ./reviewers
+import ./writing
 
 with scenarios
 
@@ -67,5 +72,39 @@ test "the agency can't get silence by disabling all of a client's reviewers" {
     agency.send(Server.reviewers.set_disabled(reviewer_id(agency, fern, "Bo"), true))
     expect cast.card(id).status is :needs_yes
     expect cast.revise(id, content_for("Dark rye")) fails e and e.message.contains("no reviewer")
+  })
+}
+
+test "an invitation that nobody has accepted doesn't keep silence going" {
+  play(() => {
+    cast = Cast.with_tips_after(1)
+    Cast { agency, fern, .. } = cast
+    (ann_id, cleared) = (reviewer_id(agency, fern, "Ann"), cast.send("Rye"))
+    move_clock(24h)
+    waiting = cast.send("Spelt")
+    agency.send(Server.reviewers.invite(fern, "Bo", "bo@example.com"))
+    expect agency.send(Server.people.set_disabled(ann_id, true)) fails e and e.kind is :invalid
+    for is_disabled in [true, false] {
+      agency.send(Server.reviewers.set_disabled(ann_id, is_disabled))
+      expect cast.card(waiting).status is :needs_yes
+      expect cast.card(cleared).status is :cleared(:silence(1, _))
+    }
+  })
+}
+
+test "a stricter rule reaches a post that's sent at the same time" {
+  play(() => {
+    Cast { agency, ann, fern } = Cast.with_tips_after(1)
+    stricter = Edit.of(Wait.silence(1), :silence(5))
+    (changing, sending) = simulate(
+      only: [],
+      () => tasks.all(
+        () => ann.post_call(Server.policies.change(fern, :tip, stricter)),
+        () => agency.post_call(Server.writing.send(fern, content_for("Rye"))),
+      ),
+    )
+
+    expect changing.status() == 200 and sending.status() == 200
+    expect ann.send(Server.lists.in_progress()).map(card => card.wait) == [Wait.silence(5)]
   })
 }
