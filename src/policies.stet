@@ -30,11 +30,6 @@ export mutation change(
   kind: Kind,
   choice: Edit<Wait>,
 ) -> Wait {
-  claim if succeeds { db.wait_for(client_id, kind) == result }
-  claim if succeeds and result != (old db).wait_for(client_id, kind) {
-    waits.reaches_countdowns(old db, db, client_id, [kind], result, old tx.now)
-  }
-
   _ = access.client(db, user, client_id, :act_as_client)
   current = db.wait_for(client_id, kind)
   chosen = choice.over(current)
@@ -44,4 +39,27 @@ export mutation change(
   }
 
   chosen
+}
+
+// Nothing calls this. It proves that `change` saves what was chosen, and lengthens just the posts
+// that it should. With these claims on `change` itself, the proofs of the rules don't go through.
+pub fn a_change_reaches_just_its_countdowns(
+  user: User,
+  edit db: State,
+  edit tx: Tx,
+  client_id: Text,
+  kind: Kind,
+  choice: Edit<Wait>,
+) -> ProofOnly<Bool> fails nothing {
+  claim result
+
+  before = copy db
+  was = before.wait_for(client_id, kind)
+  _ = change(user, edit db, edit tx, client_id, kind, choice) catch _ { return proof_only(true) }
+  chosen = choice.over(was) catch _ { return proof_only(false) }
+  if chosen == was { return proof_only(identical(db, before)) }
+  proof_only(
+    db.wait_for(client_id, kind) == chosen
+      and waits.reaches_countdowns(before, db, client_id, [kind], chosen, tx.now)
+  )
 }

@@ -50,6 +50,12 @@ pub State is saved_state.Stored {
       tx.keeps_rule("a post's wait never gets shorter", waits_never_shrink(before, after))
     proved require kept_waits
 
+    kept_reach = tx.keeps_rule(
+      "a client's new rule reaches each post that's counting down",
+      policies_reach_countdowns(before, after, tx),
+    )
+    proved require kept_reach
+
     kept_answers = tx.keeps_rule(
       "only the client approves, objects or lifts an objection",
       only_client_answers(before, after, tx),
@@ -144,6 +150,22 @@ fn waits_never_shrink(before: State, after: State) -> Bool {
     (some(was), some(saved)) = (opened(old_row), opened(new_row)) else return true
     saved.wait.is_at_least(was.wait)
   })
+}
+
+fn policies_reach_countdowns(before: State, after: State, tx: Tx) -> Bool {
+  after.policies.all_changes(before.policies, (key, _, new_policy) => {
+    policy = new_policy else return true
+    after.open_post_ids(key.0).all(id => {
+      saved = opened(after.posts.get(id)) else return true
+      saved.content.kind.name != key.1
+        or not is_counting_down(saved, tx.now)
+        or saved.wait.is_at_least(policy.wait)
+    })
+  })
+}
+
+fn is_counting_down(saved: Post, at: Moment) -> Bool {
+  saved.wait is :silence(_) and saved.objections.is_empty() and not has_consent(saved, at)
 }
 
 fn only_client_answers(before: State, after: State, tx: Tx) -> Bool {

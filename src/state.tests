@@ -171,6 +171,26 @@ test "a post's wait never gets shorter" {
   expect broken_by_saving("sam", patient, Post { ..tip(0s), version: 2 }) == rule
 }
 
+// Like `broken_by_saving`, if Ann asks for five days for this kind in the same change.
+fn broken_by_new_rule(kind: Kind, was: Post, saved: Post) -> Text {
+  broken_rule("ann", with_post(was), db => {
+    db.policies.put(("fern", kind.name), Policy { wait: :silence(5), chosen: by("ann") })
+    if saved == was { return }
+    db.posts.put("1", Private("fern", saved))
+    add_to_history(edit db, by("ann"))
+  })
+}
+
+test "a client's new rule reaches each post that's counting down" {
+  rule = "a client's new rule reaches each post that's counting down"
+  nearly = tip(72h - 1ms)
+  expect broken_by_new_rule(:tip, nearly, Post { ..nearly, wait: :silence(5) }) == ""
+  expect broken_by_new_rule(:tip, nearly, Post { ..nearly, wait: :silence(4) }) == rule
+  expect broken_by_new_rule(:tip, nearly, nearly) == rule
+  expect broken_by_new_rule(:story, nearly, nearly) == ""
+  expect broken_by_new_rule(:tip, tip(72h), tip(72h)) == ""
+}
+
 fn objected_tip() -> Post {
   Post {
     ..tip(100h),
