@@ -110,6 +110,10 @@ pub State is saved_state.Stored {
       no_stranger_records(before, after, tx),
     )
     proved require kept_authors
+
+    kept_entries =
+      tx.keeps_rule("each entry in the history says what happened", entries_are_true(before, after))
+    proved require kept_entries
   }
 }
 
@@ -260,6 +264,36 @@ fn no_stranger_records(before: State, after: State, tx: Tx) -> Bool {
     after.posts.get(key.0)?.owner == row.owner
       and (roles.is_agency(tx.role) or before.is_by_client(tx, row.owner))
   })
+}
+
+fn entries_are_true(before: State, after: State) -> Bool {
+  after.history.all_changes(before.history, (key, _, new_row) => {
+    entry = opened(new_row) else return true
+    saved = opened(after.posts.get(key.0)) else return false
+    was = opened(before.posts.get(key.0))
+      else return entry.event == :sent(saved.content, saved.wait) and saved.stage is :open
+    if saved == was { entry.event is :commented(_) } else { describes(entry.event, was, saved) }
+  })
+}
+
+// Whether the event accounts for all that has changed in the post.
+fn describes(event: Event, was: Post, saved: Post) -> Bool {
+  match event {
+    :sent(_, _) | :commented(_) => false
+    :edited(content, wait) => saved.version > was.version
+      and saved
+        == Post { ..was, content, wait, version: saved.version, sent: saved.sent, approval: none }
+    :approved(version) => version == was.version
+      and is_newly_approved(was, saved)
+      and saved == Post { ..was, approval: saved.approval, objections: [] }
+    :objected(reason, version) => saved.objections.last() is some(added)
+      and added.reason == reason
+      and added.version == version
+      and saved == Post { ..was, approval: none, objections: was.objections + [added] }
+    :lengthened(wait, _) => saved == Post { ..was, wait }
+    :published => saved.stage is :published(_) and saved == Post { ..was, stage: saved.stage }
+    :withdrawn => saved.stage is :withdrawn(_) and saved == Post { ..was, stage: saved.stage }
+  }
 }
 
 // Whether this change is being made by one of the client's own reviewers.

@@ -110,15 +110,33 @@ fn with_post(saved: Post?) -> State {
   sample
 }
 
-fn add_to_history(edit db: State, signed: Signature = by("sam")) {
-  db.history.insert(("1", "a"), Private("fern", Entry { event: :published, signed }))
+fn add_to_history(
+  edit db: State,
+  signed: Signature = by("sam"),
+  event: Event = :commented("Hello"),
+) {
+  db.history.insert(("1", "a"), Private("fern", Entry { event, signed }))
+}
+
+fn event_for(old_post: Post?, saved: Post) -> Event {
+  was = old_post else return :sent(saved.content, saved.wait)
+  if saved.stage is :published(_) { return :published }
+  if saved.stage is :withdrawn(_) { return :withdrawn }
+  if saved.version != was.version { return :edited(saved.content, saved.wait) }
+  if saved.wait != was.wait { return :lengthened(saved.wait, :rule_changed) }
+  objection = saved.objections.last() else return :approved(saved.version)
+  :objected(objection.reason, objection.version)
 }
 
 // Like `broken_rule`, for a change from `was` to `saved` that's duly put in the history.
 fn broken_by_saving(user_id: Str, was: Post?, saved: Post) -> Text {
+  broken_by_recording(user_id, was, saved, event_for(was, saved))
+}
+
+fn broken_by_recording(user_id: Str, was: Post?, saved: Post, event: Event) -> Text {
   broken_rule(user_id, with_post(was), db => {
     db.posts.put("1", Private("fern", saved))
-    add_to_history(edit db, by(user_id))
+    add_to_history(edit db, by(user_id), event)
   })
 }
 
@@ -150,6 +168,39 @@ test "every change to a post is in its history, which is never rewritten" {
     == "the history is never rewritten"
 }
 
+test "each entry in the history says what happened" {
+  rule = "each entry in the history says what happened"
+  (was, spelt) = (tip(100h), content_for("Spelt"))
+  steps: List<(Text, Post, Event)> = [
+    ("sam", Post { ..tip(0s), content: spelt, version: 2 }, :edited(spelt, :silence(3))),
+    ("ann", Post { ..was, approval: by("ann") }, :approved(1)),
+    ("ann", objected_tip(), :objected("No", 1)),
+    ("sam", Post { ..was, wait: :needs_yes }, :lengthened(:needs_yes, :agency_asked)),
+    ("sam", was, :commented("Hello")),
+    ("sam", Post { ..was, stage: :published(by("sam")) }, :published),
+    ("sam", Post { ..was, stage: :withdrawn(by("sam")) }, :withdrawn),
+  ]
+
+  near_misses: List<Event> = [
+    :sent(spelt, :silence(3)),
+    :sent(was.content, :silence(4)),
+    :edited(was.content, :silence(3)),
+    :edited(spelt, :silence(4)),
+    :approved(2),
+    :objected("Lovely", 1),
+    :objected("No", 2),
+    :lengthened(:silence(9), :agency_asked),
+  ]
+
+  for event in steps.map(step => step.2) + near_misses {
+    expect broken_by_recording("sam", none, tip(0s), event) == rule
+    for (user_id, saved, truth) in steps {
+      expect broken_by_recording(user_id, was, saved, event)
+        == if event == truth { "" } else { rule }
+    }
+  }
+}
+
 fn broken_by_commenting(user_id: Str, post_id: Str, owner: Str) -> Text {
   entry = Private(owner, Entry { event: :commented("Hello"), signed: by(user_id) })
   broken_rule(user_id, with_post(tip(1h)), db => db.history.insert((post_id, "a"), entry))
@@ -177,7 +228,7 @@ fn broken_by_new_rule(kind: Kind, was: Post, saved: Post) -> Text {
     db.policies.put(("fern", kind.name), Policy { wait: :silence(5), chosen: by("ann") })
     if saved == was { return }
     db.posts.put("1", Private("fern", saved))
-    add_to_history(edit db, by("ann"))
+    add_to_history(edit db, by("ann"), event_for(was, saved))
   })
 }
 
