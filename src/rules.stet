@@ -1,5 +1,5 @@
 // The rules that every change has to follow, whichever mutation or job made it. Each is tested
-// before anything is saved, and `stet prove` shows that no change can break one.
+// before anything is saved, and `stet prove` shows that no change can break a `keeps_rule`.
 part of state
 
 pub State is saved_state.Stored {
@@ -114,6 +114,9 @@ pub State is saved_state.Stored {
     kept_entries =
       tx.keeps_rule("each entry in the history says what happened", entries_are_true(before, after))
     proved require kept_entries
+
+    // This one isn't proved, since the prover can't tell which roles the library has set.
+    tx.guard_rule("no account is on both sides", sides_stay_apart(before, after, tx))
   }
 }
 
@@ -134,6 +137,14 @@ fn names_stay(before: State, after: State, tx: Tx) -> Bool {
     member = tx.members.get(id) else return new_name is none and not is_reviewer
     member.invited
   })
+}
+
+fn sides_stay_apart(before: State, after: State, tx: Tx) -> Bool {
+  tx.members.new_roles()
+      .all(given => not (roles.is_agency(given.role) and after.reviewers.has(given.id)))
+    and after.reviewers.all_changes(before.reviewers, (id, _, _) => {
+      not (tx.members.get(id) is some(member) and roles.is_agency(member.role))
+    })
 }
 
 // This covers a new post as well as an edit.

@@ -79,6 +79,17 @@ test "a reviewer's name stays on their answers, even if they have no account" {
   expect broken_rule(user_id, answered, db => db.names.remove("ann")) == rule
 }
 
+test "no account is on both sides" {
+  (role, expected) = each((Role.reviewer, ""), (Role.staff, "no account is on both sides"))
+  var tx = saved_state.fake_tx("sam", now, Role.admin.rank()), before = sample_state()
+  id = members.add_account(edit tx, "bo@example.com", members.no_password(), database)
+    .to_member().id
+  members.set_role(edit tx, id, role.rank(), members.allowed_by_app(), database)
+  was_reviewer = each(true, false)
+  if was_reviewer { before.reviewers.insert(id, reviewer_for("fern")) }
+  expect broken_rule_in(tx, before, db => db.reviewers.put(id, reviewer_for("fern"))) == expected
+}
+
 test "only a client sets its own waiting periods" {
   rule = "only a client sets its own waiting periods"
   (user_id, expected) = each(("ann", ""), ("sam", rule), ("tom", rule))
