@@ -6,6 +6,7 @@ import server/scenarios { anonymous }
 import server/two_worlds
 import ../share/content { Kind }
 import ./account { signed_in }
+import ./answers
 import ./cast { Cast, reviewer_for, reviewer_id }
 import ./clients
 import ./drafts
@@ -17,6 +18,7 @@ import ./post { content_for }
 import ./reviewers
 import ./roles { Role }
 import ./waits
+import ./writing
 
 // This fails if one client's reviewer can see or change what's another's, or use what's only for
 // the agency. It finds each export by itself.
@@ -71,6 +73,30 @@ test "a client can't tell that the agency has a draft for them" with scenarios {
 
     cast.approve(id)
     cast.object(id, "Too salty")
+  })
+}
+
+test "a client can't tell what another is sent, or how it answers" with scenarios {
+  set_time_limit(5m)
+  two_worlds.run(play, worlds => {
+    cast = Cast.with_tips_after(3)
+    tern = cast.agency.send(Server.clients.add("Tern Cycles"))
+    tom = reviewer_for(cast.agency, tern, "Tom")
+    (own, theirs) = (cast.send("Rye"), Cast { ..cast, ann: tom, fern: tern }.send("Bells"))
+    (surprise, outsiders) = (content_for("Surprise"), [copy cast.ann, anonymous()])
+    _ = worlds.secretly(owner: tom, outsiders: outsiders, () => {
+      _ = cast.agency.send(Server.writing.send(tern, surprise))
+      set_wait(tom, tern, :offer, :silence(7))
+      tom.post_call(Server.answers.object(theirs, 1, "Too loud"))
+    })
+
+    // The test can't make up these calls by itself.
+    for outsider in outsiders {
+      expect outsider.send(Server.drafts.send(theirs, Edit.of(surprise, surprise))) fails _
+    }
+
+    cast.approve(own)
+    cast.object(own, "Too salty")
   })
 }
 

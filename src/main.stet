@@ -20,6 +20,7 @@ import ./post
 import ./publishing
 import ./reviewers
 import ./routes
+import ./secrets  // so that its claims are proved
 import ./state { database }
 
 // Only access.open and the rules can look inside a private row. This doesn't cover a copy of one.
