@@ -108,6 +108,22 @@ test "Approve is stopped once if the post changes while the client is looking" w
   })
 }
 
+test "a yes doesn't lift an objection that comes while the client is confirming" with test_tabs {
+  play(() => {
+    cast = Cast()
+    (bo, id) = (reviewer_for(cast.agency, cast.fern, "Bo"), cast.send("Rye"))
+    cast.object(id, "Too salty")
+    tab = bo.open_tab("/posts/{id}")
+    tab.click("Approve")
+    expect tab.is_visible("Lift 1 objection?")
+    cast.object(id, "Wrong price")
+    wait(each(3s, 10m))
+    tab.click("Lift and approve")
+    expect tab.has_text(css("body"), "has changed since")
+    expect cast.card(id).status is :objected([_, _])
+  })
+}
+
 test "an objection arrives once, whatever the network does" with test_tabs {
   play(() => {
     cast = Cast()

@@ -4,6 +4,7 @@ import server/scenarios { move_clock, wait }
 import ./answers
 import ./cast { Cast }
 import ./main { play }
+import ./post { content_for }
 import ./posts { verdict }
 
 with scenarios
@@ -129,6 +130,23 @@ test "an objection that overtakes the agency's click stops it, and the page says
       "The client has objected to this post, so it can't be published.",
     )
     expect verdict(tab)[0] == "Objection"
+  })
+}
+
+test "a click that's overtaken by an edit and a new yes publishes nothing" with test_tabs {
+  play(() => {
+    cast = Cast()
+    id = cast.send("Rye")
+    cast.approve(id)
+    tab = cast.agency.open_tab("/posts/{id}")
+    tab.click("Mark published: Rye")
+    tab.set_network(:late_request(5s))
+    tab.click("It's published")
+    cast.revise(id, content_for("Spelt"))
+    cast.approve(id)
+    wait(6s)
+    expect tab.has_text(css("body"), "has been edited since you saw it")
+    expect cast.card(id).status is :cleared(:yes(_))
   })
 }
 
