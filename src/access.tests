@@ -1,8 +1,8 @@
-import calls { Edit }
+import calls { Edit, Seen }
 import time
 import server/access_test { Customer }
 import server/request_search
-import server/scenarios { anonymous }
+import server/scenarios { TestClient, anonymous }
 import server/two_worlds
 import ../share/content { Kind }
 import ./account { signed_in }
@@ -114,6 +114,7 @@ fn set_up_client(name: Str) -> Customer {
   signed_out = signed_in(name)
   expect signed_out.post("/_calls/sign_out", "").status() == 204
   dismissal = Server.reviewers.set_disabled(reviewer_id(admin, id, "left-{name}"), true)
+  add_drafts(admin, id, name)  // This is last, since a draft can only be sent once.
   Customer {
     people: [reviewer],
     staff: [copy admin, copy writer],
@@ -135,7 +136,14 @@ fn add_posts(cast: Cast, name: Str) {
   cast.object(cast.send("{name} objected"), "{name} reason")
   cast.withdraw(cast.send("{name} withdrawn"))
   _ = cast.send("{name} waiting")
-  _ = cast.agency.send(Server.drafts.add(cast.fern, content_for("{name} draft")))
+}
+
+fn add_drafts(agency: TestClient, client_id: Str, name: Str) {
+  (rough, polished) = (content_for("{name} draft"), content_for("{name} polished"))
+  ids = List.filled_by(3, _ => agency.send(Server.drafts.add(client_id, rough)))
+  _ = agency.send(Server.drafts.save(ids[0], Edit.of(rough, polished)))
+  _ = agency.send(Server.drafts.send(ids[1], Edit.of(rough, content_for("{name} sent"))))
+  agency.send(Server.drafts.delete(ids[2], Seen.of(rough)))
 }
 
 const only_for_agency: List<Text> = [
