@@ -19,6 +19,11 @@ pub State is saved_state.Stored {
     )
     proved require kept_people
 
+    // Lists find posts by their client, so removing one would take its posts out of the record.
+    clients_stay = after.clients.all_changes(before.clients, (_, _, client) => client is not none)
+    kept_clients = tx.keeps_rule("a client is never removed", clients_stay)
+    proved require kept_clients
+
     reviewers_stay = after.reviewers.all_old_rows(before.reviewers, _ => false)
     kept_reviewers =
       tx.keeps_rule("a reviewer is never moved or struck off the list", reviewers_stay)

@@ -39,6 +39,13 @@ test "only the agency adds clients and people" {
   expect broken_rule(user_id, db => db.reviewers.put("bo", reviewer_for("fern"))) == expected
 }
 
+test "a client is never removed" {
+  var listed = sample_state()
+  listed.clients.insert("fern", Client { name: "Fern" })
+  expect broken_rule("sam", listed, db => db.clients.put("fern", Client { name: "Ferns" })) == ""
+  expect broken_rule("sam", listed, db => db.clients.remove("fern")) == "a client is never removed"
+}
+
 test "a reviewer is never moved or struck off the list" {
   rule = "a reviewer is never moved or struck off the list"
   expect broken_rule("sam", db => db.reviewers.put("tom", reviewer_for("fern"))) == rule
