@@ -10,6 +10,7 @@ Each has the answer that the app gives today. Where the spec is silent, it's the
 5. **Who speaks for a client with several people?** Any of its reviewers. One's yes lifts a colleague's objection, but only if that objection was on their screen.
 6. **Who chooses the reviewers?** The agency invites them, so it could invite an address of its own. The app can't tell, so it makes that visible: the client sees every reviewer and who invited them, and those who can sign in are emailed about each new one.
 7. **What stops the agency from calling an offer a tip, or sending an objected text again as a new post?** Only the client, who is emailed each post with its kind and its deadline.
+8. **May a name be corrected?** Only until its owner accepts their invitation, by inviting them again. Names are looked up as they're shown, so a later change would rewrite who gave a yes. Two reviewers can still be given the same name, and the history doesn't tell them apart.
 
 ## Rules that must always hold
 Who may see and do what:
@@ -17,17 +18,21 @@ Who may see and do what:
 - **A reviewer** belongs to one client, and sees only that client's posts, rules and reviewers. They never see a draft.
 - Only a client's own reviewers set its rules, approve its posts, object to them, or lift an objection. No account is ever on both sides.
 - A visitor sees nothing. Everyone joins by invitation.
+- Whatever is signed carries the name of whoever really did it, and the time when they did. Nobody is renamed once they've accepted their invitation.
+- No client or reviewer is ever removed.
 
 Posts:
 - A post is marked published only while it's cleared: the client said yes to this version, or stayed silent for its whole waiting period.
 - Silence never clears a post that needs a yes.
 - A post with a standing objection is never marked published, even from an old screen.
-- Editing a post cancels its approval and restarts its waiting period.
+- Only the client's yes lifts an objection, and only one that was on their screen.
+- Editing a post cancels its approval and restarts its waiting period. Nothing else cancels a yes, apart from an objection.
 - Without a yes, a post waits at least as long as the client's rule said when it was sent or last edited.
 - Only the client can shorten a waiting period, and that affects only later posts. The period of a post that has been sent never gets shorter.
+- A stricter rule, or the loss of a client's last reviewer, reaches each post that's counting down, and none that's already cleared.
 - Nobody approves or publishes a version that wasn't on their screen.
 - A post that has been sent is never deleted or moved to another client. Once it's published or withdrawn, it never changes.
-- Every change to a post is in its history, and the history is never rewritten.
+- Every change to a post is in its history, which says only what happened, and is never rewritten. Only the agency and the post's own client add to it.
 
 ## Other rules that a user would notice
 - The kinds are tip, story, testimonial, event, offer and announcement. Each needs a yes until the client says otherwise.

@@ -15,27 +15,38 @@ That needs Node 22.15 or later. Open http://127.0.0.1:8081, sign in, add a clien
 
 ## What's proved
 These hold for every change that the server can save, and are checked again as it saves (src/rules.stet):
-- A post with a standing objection is never marked published.
+- A post with a standing objection is never marked published. Only the client's yes lifts an objection, and nobody can reword one.
 - Only the agency marks a post published, and only once that version has the client's yes, or its whole waiting period has passed.
-- A new or edited post has no approval. Its wait starts then, and is at least what the client's rule for its kind says.
-- The waiting period of a post that has been sent never gets shorter.
-- Only a client's own reviewers change its rules, approve, object or lift an objection. Only the agency adds clients and reviewers, and writes drafts and posts.
-- A post that has been sent is never deleted or moved to another client, and never changes once it's published or withdrawn.
-- Every change to a post adds to its history, and no entry is changed or removed. That the entry says the right thing is only tested.
+- A new or edited post has no approval, and a higher version. Its wait starts then, and is at least what the client's rule for its kind says.
+- Only an edit or an objection cancels a yes.
+- The waiting period of a post that has been sent never gets shorter. When a client changes a rule, no post of that kind is left counting down a shorter period.
+- Only a client's own reviewers change its rules, approve or object. Only the agency adds clients and reviewers, and writes drafts and posts.
+- An objection, a yes, a rule, a reviewer's invitation, a draft, a version, a publication, a withdrawal and an entry in the history are each signed with who really made them, and when.
+- Nobody is renamed once they've accepted their invitation. Whether they have is asked of the sign-in library on every call that changes a name.
+- A post that has been sent is never deleted or moved to another client, and never changes once it's published or withdrawn. No client or reviewer is removed.
+- Every change to a post adds an entry to its history that says what changed, and no entry tells of a change that wasn't made. Only the agency and the post's own client add entries, and none is changed or removed.
 
-These are proved of the functions that decide (src/post.stet and src/access.stet). That the exports call them and save the result is only tested:
-- Until a post is published or withdrawn, it can always be objected to, and can be published whenever it's cleared.
-- If nobody acts, a post clears at its deadline and no sooner. An edit never makes it clear sooner, unless the server's clock is set back.
-- A client's saved post or history can be opened only for the agency or that client's reviewers. This doesn't cover copies, such as mail.
+These are proved of today's queries and mutations, from their arguments to what they save or reply, unless the call panics:
+- **Status** (src/cards.stet). On a post's screen, the calendar, the lists and the record, each post that has been sent comes with its saved text and its true status. A cleared or published one has its grounds: who said yes and when, or else how many days of silence and when they ended. The agency's list of what's in progress has every open post of every client that it lists.
+- **Old screens** (src/answers.stet and src/publishing.stet). A yes or a publication is accepted only if the version and the objections that the page sends back are still the post's own, so a yes lifts no others. No other route can call those two steps, though one that set a post's fields itself would need its own claim.
+- **Fair requests succeed.** Until a post is published or withdrawn, its client's reviewers can always object to it. From a fresh screen they can approve it if nobody has, and the agency can publish it if it's cleared.
+- **Longer waits** (src/waits.stet). A stricter rule lengthens just that client's posts of that kind which are counting down a shorter period. Disabling the last reviewer who can sign in makes each of their posts that's counting down need a yes, and no other route can disable a reviewer. Neither touches any other post, such as one that silence has cleared.
+- **Deadlines** (src/post.stet). If nobody acts, a post clears at its deadline and no sooner. The step that edits a post never makes it clear sooner, unless the server's clock is set back.
+- **Privacy** (src/access.stet and src/secrets.stet). A client's saved post or history can be opened only for the agency or that client's reviewers. A reviewer who asks to read another client's post, or a draft, gets the same refusal as if it didn't exist. This doesn't cover copies, such as mail.
 
-The proofs trust Stet's store, its sign-in and the server's clock. They can't tell whether a reviewer really works for the client.
+The proofs trust Stet's store, its sign-in, the server's clock, and that no two objections get the same id. They can't tell whether a reviewer really works for the client. The rules are about changes, so rows that another release saved aren't checked again.
+
+## What's checked as it saves, but not proved
+- No account is on both sides.
 
 ## What's only tested
-- Nobody approves or publishes a version that they haven't seen.
-- No reply gives away a draft or another client's data, and no account is on both sides.
-- A stricter rule, or the loss of the last reviewer, reaches the posts that are counting down.
+- That the page sends back the version and the objections that it showed, and all that it shows.
+- Which posts a month's calendar, a year's record and a reviewer's list have, their order, and a draft's card.
+- That sending, editing, withdrawing, commenting and asking for a yes succeed, and save what was asked for. Changing a rule and disabling a reviewer are proved to save the right thing, but only tested to succeed.
+- The reason that the history gives for a longer wait, and that a post's screen lists its whole history.
+- That no other reply gives away a draft or another client's data.
 - Races, lost replies, crashes and restarts.
-- The mail, and all that the page shows.
+- The mail.
 
 ## Reading the code
 Start with src/post.stet, which has a post's life as plain functions. src/state.stet is what's saved, src/rules.stet how that may change, and src/access.stet who may see it. Most other files in src/ export what the screens in site/src/ call, and share/ has what both need.
