@@ -109,12 +109,18 @@ fn set_up_client(name: Str) -> Customer {
   _ = admin.send(Server.clients.rename(id, Edit.of("{name} & Co", "{name} Ltd")))
   (reviewer, leaver) = (reviewer_for(admin, id, name), reviewer_for(admin, id, "left-{name}"))
   for kind in Kind.all { set_wait(reviewer, id, kind, :silence(3)) }
-  add_posts(Cast { agency: admin, ann: reviewer, fern: id }, name)
+  cast = Cast { agency: admin, ann: reviewer, fern: id }
+  add_posts(cast, name)
   _ = reviewer.send(Server.lists.calendar(time.YearMonth { year: 2027, month: 3 }))
   signed_out = signed_in(name)
   expect signed_out.post("/_calls/sign_out", "").status() == 204
   dismissal = Server.reviewers.set_disabled(reviewer_id(admin, id, "left-{name}"), true)
-  add_drafts(admin, id, name)  // This is last, since a draft can only be sent once.
+
+  // These come last, since a draft can only be sent once, and a post published once.
+  add_drafts(admin, id, name)
+  published = cast.send("{name} published")
+  cast.approve(published)
+  cast.publish(published)
   Customer {
     people: [reviewer],
     staff: [copy admin, copy writer],
