@@ -73,3 +73,16 @@ test "no title can keep a client from being told" {
     expect since.outgoing_calls("MAIL").size == 1
   })
 }
+
+test "a client is told of a post even if mail was down for over three days" {
+  play(() => {
+    cast = Cast.with_tips_after(30)
+    set_peer("smtp", :down)
+    _ = cast.send("Rye")
+    wait(80h)
+    since = checkpoint()
+    set_peer("smtp", :ok)
+    wait(15m)
+    expect since.outgoing_calls("MAIL ann@example.com").size == 1
+  })
+}
