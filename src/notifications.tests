@@ -1,5 +1,5 @@
 import server/scenarios {
-  Checkpoint, Reply, checkpoint, kill, last_as_reply, set_peer, start, wait,
+  Checkpoint, Reply, checkpoint, kill, last_as_reply, move_clock, set_peer, start, wait,
 }
 import ./cast { Cast, reviewer_for, reviewer_id }
 import ./clients
@@ -80,6 +80,22 @@ test "a client is told of a post even if mail was down for over three days" {
     set_peer("smtp", :down)
     _ = cast.send("Rye")
     wait(80h)
+    since = checkpoint()
+    set_peer("smtp", :ok)
+    wait(15m)
+    expect since.outgoing_calls("MAIL ann@example.com").size == 1
+  })
+}
+
+test "a notice is tried for the whole of the longest wait, however the relay fails" {
+  set_time_limit(2m)
+  play(() => {
+    cast = Cast.with_tips_after(90)
+    set_peer("smtp", each(:down, :drop, :stall, :status(451), :status(550), :status(554)))
+    _ = cast.send("Rye")
+    wait(5m)
+    move_clock(24h * 89)
+    wait(15m)
     since = checkpoint()
     set_peer("smtp", :ok)
     wait(15m)
