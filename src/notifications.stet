@@ -76,8 +76,11 @@ fn tell(edit tx: Tx, recipient_id: Str, notice: Notice) {
   }
 }
 
-// Sends the queued mail until the server stops.
-pub fn send_all() { Outbox {}.run_calls(database, :one_peer, send) }
+// Sends the queued mail until the server stops. A clock may be running, and a relay's refusal may
+// only be a sending limit or a full mailbox, so this never gives up.
+pub fn send_all() {
+  Outbox {}.run_calls(database, :one_peer, send, jobs.Options { give_up: :not_ever })
+}
 
 // If this fails, it's called again later.
 fn send(job: jobs.Job<Letter>) {
