@@ -4,8 +4,10 @@ import server/scenarios {
 import ./cast { Cast, reviewer_for, reviewer_id }
 import ./clients
 import ./main { play }
+import ./people { invited }
 import ./post { content_for }
 import ./posts
+import ./writing
 
 with scenarios
 
@@ -100,5 +102,16 @@ test "a notice is tried for the whole of the longest wait, however the relay fai
     set_peer("smtp", :ok)
     wait(15m)
     expect since.outgoing_calls("MAIL ann@example.com").size == 1
+  })
+}
+
+test "the agency hears of an objection to a post whose writer has left" {
+  play(() => {
+    (cast, (sam, sam_id)) = (Cast(), invited("sam"))
+    id = sam.send(Server.writing.send(cast.fern, content_for("Rye")))
+    cast.agency.send(Server.people.set_disabled(sam_id, true))
+    since = checkpoint()
+    cast.object(id, "Too salty")
+    expect latest_mail(since, "admin").contains("Too salty")
   })
 }
