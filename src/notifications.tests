@@ -7,7 +7,9 @@ import ./main { play }
 import ./people { invited }
 import ./post { content_for }
 import ./posts
+import ./roles { Role }
 import ./writing
+import ./answers
 
 with scenarios
 
@@ -113,5 +115,28 @@ test "the agency hears of an objection to a post whose writer has left" {
     since = checkpoint()
     cast.object(id, "Too salty")
     expect latest_mail(since, "admin").contains("Too salty")
+  })
+}
+
+test "what a client says reaches the writer, or else the admins, and no outsider" {
+  play(() => {
+    (cast, (sam, sam_id)) = (Cast(), invited("sam", each(Role.staff, Role.admin)))
+    (_, _, (_, gone_id)) = (invited("kim", :admin), invited("lee"), invited("gone", :admin))
+    cast.agency.send(Server.people.set_disabled(gone_id, true))
+    cast.agency.send(Server.people.invite("Typo", "typo@example.com", :admin))
+    id = sam.send(Server.writing.send(cast.fern, content_for("Rye")))
+    wait(5s)
+
+    leaves = each("never", "first", "before the mail goes")
+    set_peer("smtp", :down)
+    if leaves == "first" { cast.agency.send(Server.people.set_disabled(sam_id, true)) }
+    cast.ann.send(each(Server.answers.object(id, 1, "No"), Server.posts.comment(id, "Hm")))
+    wait(5s)
+    if leaves != "never" { cast.agency.send(Server.people.set_disabled(sam_id, true)) }
+    since = checkpoint()
+    set_peer("smtp", :ok)
+    wait(2m)
+    told = if leaves == "never" { "sam@example.com" } else { "admin@example.com, kim@example.com" }
+    expect since.outgoing_calls("MAIL").map(it => it.header("to")) == [told]
   })
 }
