@@ -6,10 +6,12 @@ import smtp
 import zone
 import server/jobs
 import server/mail
+import server/members { Member }
 import server/saved_state { Tx }
 import ./account { name_of }
 import ./mail_settings
 import ./reviewers
+import ./roles { Role }
 import ./state { database, PostRow, State }
 
 // The mail links to the screen at /SECTION/ID.
@@ -85,19 +87,32 @@ pub fn send_all() {
 // If this fails, it's called again later.
 fn send(job: jobs.Job<Letter>) {
   Letter { recipient_id, notice } = job.value
-  member = database.members().get(recipient_id) else return
-  if member.disabled { return }
+  to = readers_for(recipient_id).map(member => mailbox_of(member))
+  if to.is_empty() { return }
 
-  address =
-    smtp.Address.parse_international(member.name) else fail jobs.give_up(error.other("bad address"))
   mailer = mail_settings.mailer()
   link: Href = "{mail_settings.site_url()}/{notice.section}/{notice.id}"
   message = smtp.Mail {
     sender: smtp.Mailbox { name: "", address: mailer.sender },
-    to: [smtp.Mailbox { name: "", address }],
+    to,
     subject: notice.subject,
     text: "{notice.text}\n\n{link}\n",
   }
 
   jobs.require_sent(mail.try_send_smtp(mailer.relay, job.idempotency_key, message))
+}
+
+// Mail for someone who has left the agency goes to its admins, since it may be an objection.
+fn readers_for(recipient_id: Str) -> List<Member> {
+  member = database.members().get(recipient_id) else return []
+  if not member.disabled { return [member] }
+  if not roles.is_agency(member.role) { return [] }
+  everyone = database.members().list().items
+  everyone.filter(it => it.role >= Role.admin.rank() and not it.disabled and not it.invited)
+}
+
+fn mailbox_of(member: Member) -> smtp.Mailbox {
+  address =
+    smtp.Address.parse_international(member.name) else fail jobs.give_up(error.other("bad address"))
+  smtp.Mailbox { name: "", address }
 }

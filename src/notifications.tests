@@ -136,7 +136,11 @@ test "what a client says reaches the writer, or else the admins, and no outsider
     since = checkpoint()
     set_peer("smtp", :ok)
     wait(2m)
-    told = if leaves == "never" { "sam@example.com" } else { "admin@example.com, kim@example.com" }
-    expect since.outgoing_calls("MAIL").map(it => it.header("to")) == [told]
+    told: List<Text> = if leaves == "never" { ["sam"] } else { ["admin", "kim"] }
+    for name in told {
+      expect since.outgoing_calls("MAIL {name}@example.com").size == 1
+    }
+
+    expect since.outgoing_calls("MAIL").size == told.size
   })
 }
