@@ -144,3 +144,14 @@ test "what a client says reaches the writer, or else the admins, and no outsider
     expect since.outgoing_calls("MAIL").size == told.size
   })
 }
+
+test "the agency can't add a reviewer unannounced by disabling the others meanwhile" {
+  play(() => {
+    Cast { agency, fern, .. } = Cast()
+    (ann_id, since) = (reviewer_id(agency, fern, "Ann"), checkpoint())
+    agency.send(Server.reviewers.set_disabled(ann_id, true))
+    _ = reviewer_for(agency, fern, "Mal")
+    agency.send(Server.reviewers.set_disabled(ann_id, false))
+    expect latest_mail(since, "ann").contains("mal@example.com")
+  })
+}
