@@ -155,3 +155,29 @@ test "the agency can't add a reviewer unannounced by disabling the others meanwh
     expect latest_mail(since, "ann").contains("mal@example.com")
   })
 }
+
+test "a reviewer hears of each countdown and colleague, whenever they were disabled" {
+  play(() => {
+    cast = Cast.with_tips_after(3)
+    Cast { agency, fern, .. } = cast
+    (_, ann_id) = (reviewer_for(agency, fern, "Bo"), reviewer_id(agency, fern, "Ann"))
+    tern = agency.send(Server.clients.add("Tern Cycles"))
+    agency.send(Server.reviewers.invite(tern, "Tom", "tom@example.com"))
+    since = checkpoint()
+    if each(false, true) { set_peer("smtp", :down) }
+
+    var news = List<Text>()
+    for i, is_disabled in [each(false, true), each(false, true), each(false, true), false] {
+      agency.send(Server.reviewers.set_disabled(ann_id, is_disabled))
+      agency.send(Server.reviewers.invite(fern, "New", "new{i}@example.com"))
+      news += [cast.send("Rye"), "new{i}@example.com"]
+      wait(5s)
+    }
+
+    set_peer("smtp", :ok)
+    wait(5m)
+    heard = since.outgoing_calls("MAIL ann@example.com")
+    for item in news { expect heard.any(it => it.contains(item)) }
+    expect not heard.any(it => it.contains("tom@example.com"))
+  })
+}
