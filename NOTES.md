@@ -43,5 +43,6 @@ Posts:
 - Silence needs someone who could speak. A post can't be sent or edited while its client has no reviewer who can sign in. If the last one is disabled, the posts that are counting down need a yes from then on.
 - A post can't be planned for a day that has passed everywhere on Earth. Otherwise the planned day is only a plan: it doesn't clear a post, or keep a cleared one from being published.
 - Reviewers are emailed when a post is sent or edited, whoever sent its latest version when the client objects, and all of them about a comment. The clock runs even if a mail is late or the server is down.
+- A reviewer who is enabled again is emailed the address of every reviewer, and each post that's counting down. One who has just joined finds the earlier posts on their calendar.
 - A notice is tried until the relay takes it. One for a disabled reviewer is dropped, and one for someone who has left the agency goes to its admins.
 - The record goes by the year that a post was planned for.

@@ -4,10 +4,12 @@ import error
 import json { Json }
 import smtp
 import zone
+import server/backend { User }
 import server/jobs
 import server/mail
 import server/members { Member }
 import server/saved_state { Tx }
+import ./access
 import ./account { name_of }
 import ./mail_settings
 import ./reviewers
@@ -29,8 +31,12 @@ Outbox is jobs.Queue {
 }
 
 pub fn version_sent(db: State, edit tx: Tx, row: PostRow) {
+  tell_client(db, edit tx, row.client_id, version_notice(row, tx.now))
+}
+
+fn version_notice(row: PostRow, now: Moment) -> Notice {
   content = row.post.content
-  (heading, terms) = if row.post.deadline(tx.now) is some(deadline) {
+  (heading, terms) = if row.post.deadline(now) is some(deadline) {
     when = zone.format("%a %-d %b at %H:%M UTC", deadline)
     ("Approved unless you object", "Unless you object by {when}, this counts as approved.")
   } else {
@@ -39,7 +45,7 @@ pub fn version_sent(db: State, edit tx: Tx, row: PostRow) {
 
   plan = "{content.kind.label} for {content.channel.label} on {content.day}"
   text = "{terms}\n\n{plan}, version {row.post.version}:\n\n{content.body}"
-  tell_client(db, edit tx, row.client_id, about(row, heading, text))
+  about(row, heading, text)
 }
 
 pub fn objected(db: State, edit tx: Tx, row: PostRow, reason: Str) {
@@ -55,12 +61,24 @@ pub fn commented(db: State, edit tx: Tx, row: PostRow, comment: Str) {
 
 pub fn reviewer_invited(db: State, edit tx: Tx, client_id: Str, email: Str) {
   text = "{name_of(db, tx.user_id)} has invited {email} to approve posts and set the rules for {db.client_name(client_id)}."
-  tell_client(db, edit tx, client_id, Notice {
-    subject: "A new reviewer",
-    text,
-    section: "clients",
-    id: client_id,
-  })
+  tell_client(db, edit tx, client_id, about_client(client_id, "A new reviewer", text))
+}
+
+// A disabled reviewer gets no mail, so this tells them what they may have missed.
+pub fn reviewer_enabled(db: State, edit tx: Tx, user: User, client_id: Str, reviewer_id: Str) {
+  emails = db.reviewer_ids(client_id).filter_map(id => tx.members.get(id)?.name).join("\n")
+  text = "{name_of(db, tx.user_id)} has enabled your account again. These are all who have been invited to review for {db.client_name(client_id)}:\n\n{emails}"
+  tell(edit tx, reviewer_id, about_client(client_id, "You can review again", text))
+  for id in db.open_post_ids(client_id) {
+    row = access.post(db, user, id, :read)
+    if row.post.deadline(tx.now) is not none {
+      tell(edit tx, reviewer_id, version_notice(row, tx.now))
+    }
+  }
+}
+
+fn about_client(client_id: Str, subject: Str, text: Str) -> Notice {
+  Notice { subject, text, section: "clients", id: client_id }
 }
 
 fn about(row: PostRow, heading: Str, text: Str) -> Notice {

@@ -181,3 +181,21 @@ test "a reviewer hears of each countdown and colleague, whenever they were disab
     expect not heard.any(it => it.contains("tom@example.com"))
   })
 }
+
+test "enabling sends nothing to someone who wasn't disabled, or never accepted" {
+  play(() => {
+    cast = Cast.with_tips_after(3)
+    Cast { agency, fern, .. } = cast
+    _ = cast.send("Rye")
+    agency.send(Server.reviewers.invite(fern, "Typo", "typo@example.com"))
+    agency.send(Server.reviewers.set_disabled(reviewer_id(agency, fern, "Typo"), true))
+    wait(5s)
+    since = checkpoint()
+    for name in ["Ann", "Typo"] {
+      agency.send(Server.reviewers.set_disabled(reviewer_id(agency, fern, name), false))
+    }
+
+    wait(5s)
+    expect since.outgoing_calls("MAIL").is_empty()
+  })
+}

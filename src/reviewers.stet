@@ -32,7 +32,7 @@ fn standing_of(member: Member) -> Standing {
 pub fn active(db: State, tx: Tx, client_id: Str) -> List<Text> {
   claim result.is_empty() != has_active_reviewer(db, tx, client_id)
 
-  ids = db.reviewers.all_with_key(it => it.client, client_id).keys()
+  ids = db.reviewer_ids(client_id)
   ids.filter(id => tx.members.get(id) is some(member) and standing_of(member) is :active)
 }
 
@@ -109,13 +109,19 @@ export mutation set_disabled(
   is_disabled: Bool,
 ) {
   Reviewer { client_id, .. } = db.reviewers.get(id) else fail calls.not_found()
+  user = User.of_staff(staff)
   if not is_disabled {
-    return members.enable(edit tx, id, members.as_staff(staff), database)
+    is_back = tx.members.get(id) is some(member) and member.disabled and not member.invited
+    members.enable(edit tx, id, members.as_staff(staff), database)
+    if is_back {
+      notifications.reviewer_enabled(db, edit tx, user, client_id, id)
+    }
+
+    return
   }
 
   members.disable(edit tx, id, members.as_staff(staff), database)
   if active(db, tx, client_id).is_empty() {
-    user = User.of_staff(staff)
     lengthen_countdowns(user, edit db, edit tx, client_id, Kind.all, :needs_yes, :no_reviewer_left)
   }
 }

@@ -100,6 +100,10 @@ pub fn State.client_name(self, id: Str) -> Text {
   @clients.get(id)?.name else panic("clients are never removed")
 }
 
+pub fn State.reviewer_ids(self, client_id: Str) -> List<Text> {
+  @reviewers.all_with_key(it => it.client, client_id).keys()
+}
+
 pub fn State.put_draft(edit self, id: Str, draft: Unsent) {
   @drafts.put(id, Private("agency", draft))
 }
