@@ -1,9 +1,13 @@
 import test_tabs { BrowserTab, css }
-import server/scenarios { move_clock, wait }
+import server/scenarios { TestClient, anonymous, checkpoint, move_clock, wait }
+import ./account { mailed_code, signed_in }
+import ./answers
 import ./cast { Cast }
 import ./main { play }
 import ./policies { set_wait }
 import ./post { content_for }
+import ./reset
+import ./reviewers
 
 with scenarios
 
@@ -94,5 +98,22 @@ test "a post is late from the day after its planned one, until it's published" w
     expect cast.ann.open_tab("/posts/{yesterday}").is_visible("Its planned day has passed.")
     cast.publish(yesterday)
     expect cast.ann.open_tab("/posts/{yesterday}").count(css(".late")) == 0
+  })
+}
+
+// Returns a reviewer for Fern who is called `name`, and whose address is other@example.com.
+fn reviewer_called(cast: Cast, name: Str) -> TestClient {
+  since = checkpoint()
+  cast.agency.send(Server.reviewers.invite(cast.fern, name, "other@example.com"))
+  anonymous().send(Server.reset.set_password(mailed_code("other", since), "a-password"))
+  signed_in("other")
+}
+
+test "a yes from a namesake can't pass for Ann's" with test_tabs {
+  play(() => {
+    cast = Cast()
+    id = cast.send("Rye")
+    reviewer_called(cast, "Ann").send(Server.answers.approve(cast.seen(id)))
+    expect cast.ann.open_tab("/posts/{id}").has_text(css(".timeline"), "other@example.com")
   })
 }
