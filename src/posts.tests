@@ -117,3 +117,24 @@ test "a yes from a namesake can't pass for Ann's" with test_tabs {
     expect cast.ann.open_tab("/posts/{id}").has_text(css(".timeline"), "other@example.com")
   })
 }
+
+test "all that a reviewer signs shows their address, whatever they're called" with test_tabs {
+  play(() => {
+    cast = Cast.with_tips_after(3)
+    (id, other) = (cast.send("Rye"), reviewer_called(cast, each("Ann", "\u{410}nn", "Admin", "Bo")))
+    set_wait(other, cast.fern, :tip, :silence(4))
+    set_wait(cast.ann, cast.fern, :story, :silence(4))
+    other.send(Server.answers.object(id, 1, "No"))
+    cast.object(id, "Never")
+    other.send(Server.answers.approve(cast.seen(id)))
+    other.send(Server.posts.comment(id, "Lovely"))
+    other_id = cast.agency.send(Server.reviewers.list(cast.fern))[1].id
+    cast.agency.send(Server.reviewers.set_disabled(other_id, true))
+
+    tab = (if each(true, false) { cast.ann } else { cast.agency }).open_tab("/posts/{id}")
+    (anns, theirs) = ("ann@example.com", "other@example.com")
+    expect tab.texts(css(".timeline .address")) == [theirs, theirs, anns, theirs, theirs]
+    tab.visit("/clients/{cast.fern}")
+    expect tab.texts(css(".chosen .address")) == [theirs, anns]
+  })
+}
