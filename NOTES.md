@@ -10,7 +10,7 @@ Each has the answer that the app gives today. Where the spec is silent, it's the
 5. **Who speaks for a client with several people?** Any of its reviewers. One's yes lifts a colleague's objection, but only if that objection was on their screen.
 6. **Who chooses the reviewers?** The agency invites them, so it could invite an address of its own. The app can't tell, so it makes that visible: the client sees every reviewer and who invited them, and those who can sign in are emailed about each new one.
 7. **What stops the agency from calling an offer a tip, or sending an objected text again as a new post?** Only the client, who is emailed each post with its kind and its deadline.
-8. **May a name be corrected?** Only until its owner accepts their invitation, by inviting them again. Names are looked up as they're shown, so a later change would rewrite who gave a yes. Two reviewers can still be given the same name, and the history doesn't tell them apart.
+8. **May a name be corrected?** Only until its owner accepts their invitation, by inviting them again. Names are looked up as they're shown, so a later change would rewrite who gave a yes. Two people can be given the same name, so a post's history and a client's rules show each reviewer's address too. Clients aren't shown the agency's addresses.
 
 ## Rules that must always hold
 Who may see and do what:

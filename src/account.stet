@@ -17,10 +17,10 @@ pub fn name_invitee(edit db: State, tx: Tx, user_id: Str, name: UserName) {
 }
 
 // A Signature as the page shows it.
-pub data Byline { name: Text, at: Moment }
+pub data Byline { user_id: Text, name: Text, at: Moment }
 
 pub fn Byline.of(db: State, signed: Signature) -> Byline {
-  Byline { name: name_of(db, signed.user_id), at: signed.at }
+  Byline { user_id: signed.user_id, name: name_of(db, signed.user_id), at: signed.at }
 }
 
 // `client_id` is the client that a reviewer answers for.

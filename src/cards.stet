@@ -170,6 +170,7 @@ spec fn are_objections_to(db: State, shown: [ShownObjection], saved: Post) -> Bo
 }
 
 spec fn is_byline_of(db: State, by: Byline, signed: Signature) -> Bool {
-  by.at == signed.at
+  by.user_id == signed.user_id
+    and by.at == signed.at
     and if db.names.row(signed.user_id) is some(name) { by.name == name } else { by.name == "" }
 }

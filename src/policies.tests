@@ -28,7 +28,7 @@ test "a client chooses a period for one kind, and the agency can only read it" w
     office = agency.open_tab("/clients/{fern}")
     yes = "Needs a yes"
     expect office.texts(css(".policies .badge")) == [yes, "4 days of silence", yes, yes, yes, yes]
-    expect office.texts(css(".policies .chosen")) == ["Set by Ann on Mar 1, 2027"]
+    expect office.texts(css(".policies .chosen")) == ["Set by Ann on Mar 1, 2027 · ann@example.com"]
     expect not office.is_visible("Rule for Stories")
   })
 }

@@ -29,7 +29,7 @@ view ClientScreen(id: Text) at "/clients/{id}" in Shell {
       <RenameDialog client={@client} on.close={@is_renaming = false}/>
     }
     <div class="columns">
-      <PoliciesSection client_id={id} listed={@rules} is_agency={@me.is_agency}/>
+      <PoliciesSection client_id={id} listed={@rules} people={@people} is_agency={@me.is_agency}/>
       <ReviewersSection client_id={id} listed={@people} is_agency={@me.is_agency}/>
     </div>
   </main>

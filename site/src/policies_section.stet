@@ -3,11 +3,13 @@ import editing { Draft }
 import locale
 import widgets/toasts
 import ../../src/policies { ListedPolicy }
+import ../../src/reviewers { ListedReviewer }
+import ./address { Address }
 import ./labels { KindIcon, wait_text }
 
 const suggested_days = 3
 
-pub view PoliciesSection(client_id: Text, listed: List<ListedPolicy>, is_agency: Bool) {
+pub view PoliciesSection(client_id: Text, listed: List<ListedPolicy>, people: List<ListedReviewer>, is_agency: Bool) {
   <section class="wide stack policies">
     <hgroup>
       <h2>"What may go ahead on silence"</h2>
@@ -26,6 +28,7 @@ pub view PoliciesSection(client_id: Text, listed: List<ListedPolicy>, is_agency:
             if policy.chosen is some(chosen) {
               <small class="chosen">
                 "Set by {chosen.name} on {locale.moment_date(chosen.at)}"
+                <Address by={chosen} people={people}/>
               </small>
             }
           </div>

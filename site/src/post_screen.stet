@@ -70,7 +70,7 @@ view PostPanel(details: PostDetails, is_agency: Bool) {
     <div class="stack history">
       <h2>"History"</h2>
       <CommentForm id={@card.id}/>
-      <Timeline entries={details.history}/>
+      <Timeline client_id={@card.client_id} entries={details.history}/>
     </div>
   </div>
 }

@@ -5,14 +5,20 @@ import extra/prose_diff
 import ../../share/content { Content }
 import ../../src/history { Cause }
 import ../../src/posts { ShownEntry }
+import ../../src/reviewers
+import ./address { Address }
 import ./labels { wait_text }
 
-pub view Timeline(entries: List<ShownEntry>) {
+pub view Timeline(client_id: Text, entries: List<ShownEntry>) {
+  live people = Server.reviewers.list(client_id)
+
   <ol class="timeline">
     for i, entry in reverse entries key i {
       <li>
         <p class="what">{summary(entry)}</p>
-        <small class="muted">{locale.date_time(entry.by.at)}</small>
+        <small class="muted">
+          {locale.date_time(entry.by.at)}<Address by={entry.by} people={@people else []}/>
+        </small>
         <Details entry={entry} previous={last_content(entries[..i])}/>
       </li>
     }
