@@ -138,3 +138,11 @@ test "all that a reviewer signs shows their address, whatever they're called" wi
     expect tab.texts(css(".chosen .address")) == [theirs, anns]
   })
 }
+
+test "a client can see that a post is planned for another year" with test_tabs {
+  play(() => {
+    cast = Cast()
+    tab = cast.ann.open_tab("/posts/{cast.send("Rye", day: "2028-03-10")}")
+    expect tab.is_visible("Instagram · Fri, Mar 10, 2028")
+  })
+}
