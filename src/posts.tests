@@ -146,3 +146,22 @@ test "a client can see that a post is planned for another year" with test_tabs {
     expect tab.is_visible("Instagram · Fri, Mar 10, 2028")
   })
 }
+
+test "each day and time has its year, unless that's this one" with test_tabs {
+  play(() => {
+    cast = Cast.with_tips_after(3)
+    (id, done) = (cast.send("Rye", day: "2028-01-03"), cast.send("Oats"))
+    cast.approve(done)
+    cast.publish(done)
+    expect cast.ann.open_tab("/").is_visible("Tip · Mon, Jan 3, 2028")
+    expect cast.agency.open_tab("/posts/{id}/edit").is_visible("Instagram · Mon, Jan 3, 2028")
+
+    move_clock(24h * 306)  // to New Year's Day
+    tab = signed_in("ann").open_tab("/posts/{id}", browser: "laptop")
+    expect tab.is_visible("Instagram · Mon, Jan 3")
+    expect verdict(tab)[1] == "3 days of silence. Cleared since Thu, Mar 4, 2027, 9:00 AM."
+    tab.visit("/posts/{done}")
+    expect tab.is_visible("Instagram · Wed, Mar 10, 2027")
+    expect verdict(tab)[1] == "Admin marked it published on Mon, Mar 1, 2027, 9:00 AM."
+  })
+}
