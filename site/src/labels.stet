@@ -16,7 +16,8 @@ pub fn wait_text(period: Wait) -> Text {
 }
 
 pub fn day_text(day: time.Date) -> Text {
-  "{locale.date(day, :short_weekday)}, {locale.date(day, :month_and_day)}"
+  date = locale.date(day, if day.year == clock.today.year { :month_and_day } else { :medium })
+  "{locale.date(day, :short_weekday)}, {date}"
 }
 
 pub fn moment_text(at: Moment) -> Text { "{day_text(clock.day_of(at))}, {locale.moment_time(at)}" }
