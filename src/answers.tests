@@ -137,3 +137,16 @@ test "an objection arrives once, whatever the network does" with test_tabs {
     expect cast.card(id).status is :objected([_]) and not tab.is_visible("Send objection")
   })
 }
+
+test "a press that's meant for Object doesn't approve an edit that has just come" with test_tabs {
+  play(() => {
+    cast = Cast()
+    id = cast.send("Rye")
+    cast.approve(id)
+    tab = cast.ann.open_tab("/posts/{id}")
+    cast.revise(id, content_for("Spelt"))
+    wait(3s)
+    tab.click("Approve")  // It's where Object was.
+    expect cast.card(id).status is :needs_yes
+  })
+}
