@@ -1,7 +1,7 @@
 import calls { Edit }
 import tasks
-import test_tabs { css }
-import server/scenarios { anonymous, wait }
+import test_tabs { BrowserTab, css }
+import server/scenarios { anonymous, move_clock, wait }
 import ./cast { Cast, reviewer_for }
 import ./clients
 import ./main { play }
@@ -94,17 +94,26 @@ test "a client objects, reads the edit, and then lifts the objection" with test_
   })
 }
 
+fn press_approve(tab: BrowserTab) {
+  tab.click("Approve")
+  if tab.is_visible("Lift and approve") { tab.click("Lift and approve") }
+}
+
 test "Approve is stopped once if the post changes while the client is looking" with test_tabs {
   play(() => {
-    cast = Cast()
-    id = cast.send("Rye")
-    tab = cast.ann.open_tab("/posts/{id}")
+    cast = Cast.with_tips_after(1)
+    id = cast.send("Rye", each(:offer, :tip))
+    if each(false, true) { move_clock(25h) }
+    if each(false, true) { cast.approve(id) }
+    if each(false, true) { cast.object(id, "Too salty") }
+    tab = cast.ann.open_tab(each("/posts/{id}", "/?post={id}"))
     cast.revise(id, content_for("Spelt"))
+    edited = cast.card(id)
     wait(3s)
-    tab.click("Approve")
-    expect tab.has_text(css("body"), "has changed since") and cast.card(id).status is :needs_yes
-    tab.click("Approve")
-    expect cast.card(id).status is :cleared(_)
+    press_approve(tab)
+    expect tab.has_text(css("body"), "has changed since") and cast.card(id) == edited
+    press_approve(tab)
+    expect cast.card(id).status is :cleared(:yes(_))
   })
 }
 
