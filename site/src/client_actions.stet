@@ -25,9 +25,10 @@ pub view ClientActions(card: Card) {
     <ObjectionForm card={card} on.close={@is_objecting = false}/>
   } else {
     <div class="row actions">
-      if card.status is not :cleared(:yes(_)) {
-        <button class="primary" on.click={approve()}><Icon name={icons.check}/>"Approve"</button>
-      }
+      // If an edit added this button, and didn't just show it, its first press wouldn't be stopped.
+      <button class="primary" hidden={card.status is :cleared(:yes(_))} on.click={approve()}>
+        <Icon name={icons.check}/>"Approve"
+      </button>
       <button on.click={@is_objecting = true}>
         <Icon name={icons.hand}/>
         if card.status is :objected(_) { "Add an objection" } else { "Object" }
