@@ -1,0 +1,22 @@
+// No one account can make a screen too large for others to load.
+import server/scenarios
+import ./answers
+import ./cast { Cast }
+import ./lists
+import ./main { play }
+
+with scenarios
+
+test "one reviewer can't swell the agency's calendar with objections" {
+  play(() => {
+    cast = Cast()
+    id = cast.send("Rye")
+    for _ in 0..100 {
+      _ = cast.ann.post_call(Server.answers.object(id, 1, "No".repeat(500)))
+    }
+
+    listed = cast.agency.post_call(Server.lists.in_progress())
+    expect listed.status() == 200 and listed.body.size < 20_000
+    expect cast.card(id).status is :objected(_)
+  })
+}
