@@ -8,6 +8,9 @@ import ./signature { Signature }
 // `version` is the one that the reviewer was looking at.
 pub data Objection { id: Text, reason: Remark, version: Int, raised: Signature }
 
+// How many of one reviewer's objections may stand against a post. They're all on its card.
+pub const max_objections_each = 10
+
 pub type Stage = open | published(Signature) | withdrawn(Signature)
 
 // Nothing is saved when a wait runs out. `clearance` works that out from the time, so it doesn't

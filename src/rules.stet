@@ -120,6 +120,10 @@ pub State is saved_state.Stored {
       tx.keeps_rule("each entry in the history says what happened", entries_are_true(before, after))
     proved require kept_entries
 
+    // ## Sizes
+    kept_few = tx.keeps_rule("nobody piles up objections", objections_stay_few(before, after, tx))
+    proved require kept_few
+
     // This one isn't proved, since the prover can't tell which roles the library has set.
     tx.guard_rule("no account is on both sides", sides_stay_apart(before, after, tx))
   }
@@ -310,6 +314,15 @@ fn describes(event: Event, was: Post, saved: Post) -> Bool {
     :published => saved.stage is :published(_) and saved == Post { ..was, stage: saved.stage }
     :withdrawn => saved.stage is :withdrawn(_) and saved == Post { ..was, stage: saved.stage }
   }
+}
+
+// A change adds at most one objection, as `describes` says.
+fn objections_stay_few(before: State, after: State, tx: Tx) -> Bool {
+  after.posts.all_changes(before.posts, (_, old_row, new_row) => {
+    (some(was), some(saved)) = (opened(old_row), opened(new_row)) else return true
+    saved.objections.size <= was.objections.size
+      or was.objections.count(it => it.raised.user_id == tx.user_id) < max_objections_each
+  })
 }
 
 // Whether this change is being made by one of the client's own reviewers.

@@ -11,7 +11,7 @@ import server/store
 import ../share/content { Content, Kind }
 import ../share/wait { Wait }
 import ./history { Entry, Event }
-import ./post { Post }
+import ./post { Post, max_objections_each }
 import ./roles { Role }
 import ./signature { Signature }
 

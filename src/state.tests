@@ -393,3 +393,14 @@ test "a client's rule can't be removed, since nobody would have signed for that"
   expect broken_rule("ann", db => db.policies.remove(("fern", "tip")))
     == "nobody signs in another's name, or for another time"
 }
+
+// ## Sizes
+
+test "nobody piles up objections" {
+  (earlier, user_id, expected) =
+    each((9, "ann", ""), (10, "ann", "nobody piles up objections"), (10, "bo", ""))
+  own = objected_tip().objections[0]
+  standing = List.filled_by(earlier, i => Objection { ..own, id: "{i}", raised: by(user_id) })
+  was = Post { ..tip(100h), objections: standing }
+  expect broken_by_saving("ann", was, Post { ..was, objections: standing + [own] }) == expected
+}
