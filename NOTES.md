@@ -37,7 +37,7 @@ Posts:
 ## Other rules that a user would notice
 - The kinds are tip, story, testimonial, event, offer and announcement. Each needs a yes until the client says otherwise.
 - A waiting period is 1 to 90 days. A day is 24 hours, and weekends count. Times are shown in the reader's time zone, and mail gives them in UTC.
-- A client can object until the post is marked published, even after a yes or after the period has run out. An objection needs a reason, and counts even if it comes from an old screen.
+- A client can object until the post is marked published, even after a yes or after the period has run out. An objection needs a reason, and counts even if it comes from an old screen. Each reviewer may have ten standing against a post.
 - A change to the title, text, kind, channel or planned day is an edit. Saving a post unchanged isn't.
 - A comment is neither a yes nor an objection, and doesn't stop the clock.
 - Silence needs someone who could speak. A post can't be sent or edited while its client has no reviewer who can sign in. If the last one is disabled, the posts that are counting down need a yes from then on.

@@ -46,7 +46,8 @@ export mutation object(
     == (access.reviews_post(old db, user, id)
       and (old db).saved_post(id) is some(was)
       and was.stage is :open
-      and 1 <= version <= was.version)
+      and 1 <= version <= was.version
+      and was.objections.count(it => it.raised.user_id == old tx.user_id) < 10)
 
   claim if succeeds {
     db.saved_post(id) is some(saved) and any objection in saved.objections {

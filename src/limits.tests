@@ -1,7 +1,7 @@
 // No one account can make a screen too large for others to load.
 import server/scenarios
 import ./answers
-import ./cast { Cast }
+import ./cast { Cast, reviewer_for }
 import ./lists
 import ./main { play }
 
@@ -18,5 +18,18 @@ test "one reviewer can't swell the agency's calendar with objections" {
     listed = cast.agency.post_call(Server.lists.in_progress())
     expect listed.status() == 200 and listed.body.size < 20_000
     expect cast.card(id).status is :objected(_)
+  })
+}
+
+test "ten objections from one reviewer don't silence another, or count once they're lifted" {
+  play(() => {
+    cast = Cast()
+    (bo, id) = (reviewer_for(cast.agency, cast.fern, "Bo"), cast.send("Rye"))
+    for _ in 0..10 { cast.object(id, "No") }
+    expect cast.object(id, "No") fails e and e.message.contains("already stop this post")
+    bo.send(Server.answers.object(id, 1, "Nor me"))
+    cast.approve(id)
+    cast.object(id, "On second thoughts")
+    expect cast.card(id).status is :objected([_])
   })
 }

@@ -107,14 +107,22 @@ pub fn Post.approve(edit self, signed: Signature) {
 
 pub fn Post.object(edit self, objection: Objection) {
   // Neither a yes nor the end of the wait takes away the client's right to object.
-  claim succeeds == (old @stage is :open)
-  claim if succeeds {
+  claim succeeds == (old @stage is :open and (old self).has_room_for(objection.raised.user_id))
+  claim if old @stage is :open {
     every now: Moment { @clearance(now) is none }
   }
 
   @check_open()
+  if not @has_room_for(objection.raised.user_id) {
+    fail calls.invalid("Your objections already stop this post. To say more, add a comment.")
+  }
+
   @approval = none
   @objections.push(objection)
+}
+
+fn Post.has_room_for(self, user_id: Str) -> Bool {
+  @objections.count(it => it.raised.user_id == user_id) < max_objections_each
 }
 
 // ## What must never happen to a client
