@@ -4,6 +4,7 @@ import ./answers
 import ./cast { Cast, reviewer_for }
 import ./lists
 import ./main { play }
+import ./posts
 
 with scenarios
 
@@ -31,5 +32,14 @@ test "ten objections from one reviewer don't silence another, or count once they
     cast.approve(id)
     cast.object(id, "On second thoughts")
     expect cast.card(id).status is :objected([_])
+  })
+}
+
+test "comments can't swell the screen that has the Object button" {
+  play(() => {
+    cast = Cast.with_tips_after(3)
+    id = cast.send("Rye")
+    for _ in 0..400 { _ = cast.agency.post_call(Server.posts.comment(id, "Hm")) }
+    expect cast.ann.send(Server.posts.one(id)).history.size == 300
   })
 }
