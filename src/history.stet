@@ -17,3 +17,8 @@ pub type Event =
   | withdrawn
 
 pub data Entry { event: Event, signed: Signature }
+
+// A post's screen loads all of its history, and a client needs that screen to object. So once there
+// are this many entries, the post takes no more comments, edits or approvals. Without those, every
+// other event can only happen so many times.
+pub const max_entries = 300

@@ -124,6 +124,9 @@ pub State is saved_state.Stored {
     kept_few = tx.keeps_rule("nobody piles up objections", objections_stay_few(before, after, tx))
     proved require kept_few
 
+    kept_short = tx.keeps_rule("no history grows without end", histories_stay_short(before, after))
+    proved require kept_short
+
     // This one isn't proved, since the prover can't tell which roles the library has set.
     tx.guard_rule("no account is on both sides", sides_stay_apart(before, after, tx))
   }
@@ -322,6 +325,17 @@ fn objections_stay_few(before: State, after: State, tx: Tx) -> Bool {
     (some(was), some(saved)) = (opened(old_row), opened(new_row)) else return true
     saved.objections.size <= was.objections.size
       or was.objections.count(it => it.raised.user_id == tx.user_id) < max_objections_each
+  })
+}
+
+fn histories_stay_short(before: State, after: State) -> Bool {
+  after.history.all_changes(before.history, (key, _, new_row) => {
+    entry = opened(new_row) else return true
+    match entry.event {
+      :commented(_) | :edited(_, _) | :approved(_) =>
+        after.history.count_under(key.0) <= max_entries
+      :sent(_, _) | :objected(_, _) | :lengthened(_, _) | :published | :withdrawn => true
+    }
   })
 }
 

@@ -10,7 +10,7 @@ import server/saved_state { Tx }
 import server/store
 import ../share/content { Content, Kind }
 import ../share/wait { Wait }
-import ./history { Entry, Event }
+import ./history { Entry, Event, max_entries }
 import ./post { Post, max_objections_each }
 import ./roles { Role }
 import ./signature { Signature }

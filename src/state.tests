@@ -404,3 +404,28 @@ test "nobody piles up objections" {
   was = Post { ..tip(100h), objections: standing }
   expect broken_by_saving("ann", was, Post { ..was, objections: standing + [own] }) == expected
 }
+
+test "no history grows without end" {
+  (was, rule) = (tip(100h), "no history grows without end")
+  (user_id, saved, when_full) = each(
+    ("sam", was, rule),
+    ("sam", Post { ..tip(0s), version: 2 }, rule),
+    ("ann", Post { ..was, approval: by("ann") }, rule),
+    ("ann", objected_tip(), ""),
+  )
+
+  size = each(299, 300)
+  var long = with_post(was)
+  comment = Entry { event: :commented("Hello"), signed: by("sam") }
+  for i in 0..size { long.history.insert(("1", "{i}"), Private("fern", comment)) }
+  broken = broken_rule(user_id, long, db => {
+    db.posts.put("1", Private("fern", saved))
+    add_to_history(
+      edit db,
+      by(user_id),
+      if saved == was { comment.event } else { event_for(was, saved) },
+    )
+  })
+
+  expect broken == if size == 300 { when_full } else { "" }
+}
