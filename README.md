@@ -25,11 +25,12 @@ These hold for every change that the server can save, and are checked again as i
 - Nobody is renamed once they've accepted their invitation. Whether they have is asked of the sign-in library on every call that changes a name.
 - A post that has been sent is never deleted or moved to another client, and never changes once it's published or withdrawn. No client or reviewer is removed.
 - Every change to a post adds an entry to its history that says what changed, and no entry tells of a change that wasn't made. Only the agency and the post's own client add entries, and none is changed or removed.
+- No comment, edit or yes takes a post's history past 300 entries, and no reviewer adds to ten standing objections of their own.
 
 These are proved of today's queries and mutations, from their arguments to what they save or reply, unless the call panics:
 - **Status** (src/cards.stet). On a post's screen, the calendar, the lists and the record, each post that has been sent comes with its saved text and its true status. A cleared or published one has its grounds: who said yes and when, or else how many days of silence and when they ended. The agency's list of what's in progress has every open post of every client that it lists.
 - **Old screens** (src/answers.stet and src/publishing.stet). A yes or a publication is accepted only if the version and the objections that the page sends back are still the post's own, so a yes lifts no others. No other route can call those two steps, though one that set a post's fields itself would need its own claim.
-- **Fair requests succeed.** Until a post is published or withdrawn, each of its client's reviewers can object to it, unless ten of their own objections already stand. From a fresh screen they can approve it if nobody has, and the agency can publish it if it's cleared.
+- **Fair requests succeed.** Until a post is published or withdrawn, each of its client's reviewers can object to it, unless ten of their own objections already stand. From a fresh screen they can approve it if nobody has and its history isn't full, and the agency can publish it if it's cleared.
 - **Longer waits** (src/waits.stet). A stricter rule lengthens just that client's posts of that kind which are counting down a shorter period. Disabling the last reviewer who can sign in makes each of their posts that's counting down need a yes, and no other route can disable a reviewer. Neither touches any other post, such as one that silence has cleared.
 - **Deadlines** (src/post.stet). If nobody acts, a post clears at its deadline and no sooner. The step that edits a post never makes it clear sooner, unless the server's clock is set back.
 - **Privacy** (src/access.stet and src/secrets.stet). A client's saved post or history can be opened only for the agency or that client's reviewers. A reviewer who asks to read another client's post, or a draft, gets the same refusal as if it didn't exist. This doesn't cover copies, such as mail.

@@ -17,7 +17,8 @@ export mutation approve(user: User, edit db: State, edit tx: Tx, seen: Seen<Stam
       and (old db).saved_post(id) is some(was)
       and seen.value.fits(was)
       and was.stage is :open
-      and was.approval is none)
+      and was.approval is none
+      and (old db).history.count_under(id) < 300)
 
   claim if succeeds and (old db).saved_post(id) is some(was) {
     db.has_only_changed(old db, id, Post { ..was, approval: Signature.of(old tx), objections: [] })
@@ -29,6 +30,7 @@ export mutation approve(user: User, edit db: State, edit tx: Tx, seen: Seen<Stam
     "This post has been edited or objected to since you saw it. Please read it again.",
   )
   row.post.approve(Signature.of(tx))
+  db.check_history_has_room(row.id)
   db.save(edit tx, row, :approved(row.post.version))
 }
 

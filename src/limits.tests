@@ -1,9 +1,11 @@
 // No one account can make a screen too large for others to load.
-import server/scenarios
+import test_tabs
+import server/scenarios { move_clock }
 import ./answers
 import ./cast { Cast, reviewer_for }
 import ./lists
 import ./main { play }
+import ./post { content_for }
 import ./posts
 
 with scenarios
@@ -41,5 +43,28 @@ test "comments can't swell the screen that has the Object button" {
     id = cast.send("Rye")
     for _ in 0..400 { _ = cast.agency.post_call(Server.posts.comment(id, "Hm")) }
     expect cast.ann.send(Server.posts.one(id)).history.size == 300
+  })
+}
+
+test "a post whose history is full can still be stopped or published" with test_tabs {
+  play(() => {
+    cast = Cast.with_tips_after(1)
+    id = cast.send("Rye")
+    for round in 0..100 {
+      cast.object(id, "No")
+      cast.approve(id)
+      if round > 0 { cast.revise(id, content_for("Rye {round}")) }
+    }
+
+    expect cast.approve(id) fails e and e.message.contains("history is full")
+    expect cast.revise(id, content_for("Oats")) fails e and e.message.contains("history is full")
+    move_clock(25h)
+    if each(true, false) { return cast.publish(id) }
+    tab = cast.ann.open_tab("/posts/{id}")
+    tab.click("Object")
+    tab.type("What should change?", "Too salty")
+    tab.click("Send objection")
+    expect cast.publish(id) fails e and e.message.contains("has objected")
+    cast.withdraw(id)
   })
 }

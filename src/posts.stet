@@ -25,6 +25,7 @@ export query one(user: User, now: Now, db: State, id: Text) -> PostDetails {
 
 export mutation comment(user: User, edit db: State, edit tx: Tx, id: Text, text: Remark) {
   row = access.post(db, user, id, :read)
+  db.check_history_has_room(row.id)
   db.record(edit tx, row, :commented(text))
   notifications.commented(db, edit tx, row, text)
 }

@@ -2,6 +2,7 @@
 // the reply is sent. rules.stet says how they may change, and access.stet who may see them.
 part rules
 
+import calls
 import time
 import unicode
 import server/members
@@ -141,6 +142,12 @@ pub fn State.add_post(edit self, edit tx: Tx, row: PostRow) {
 pub fn State.save(edit self, edit tx: Tx, row: PostRow, event: Event) {
   @posts.put(row.id, Private(row.client_id, row.post))
   @record(edit tx, row, event)
+}
+
+pub fn State.check_history_has_room(self, post_id: Text) {
+  if @history.count_under(post_id) >= max_entries {
+    fail calls.invalid("This post's history is full. The agency can send it again as a new post.")
+  }
 }
 
 pub fn State.record(edit self, edit tx: Tx, row: PostRow, event: Event) {

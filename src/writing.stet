@@ -58,6 +58,7 @@ export mutation revise(
   check_can_be_answered(db, tx, row.client_id)
 
   row.post.revise(content, db.wait_for(row.client_id, content.kind), Signature.of(tx))
+  db.check_history_has_room(row.id)
   db.save(edit tx, row, :edited(content, row.post.wait))
   notifications.version_sent(db, edit tx, row)
   content
