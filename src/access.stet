@@ -39,8 +39,15 @@ fn permit(db: State, user: User, client_id: Str, purpose: Purpose) {
 
 // ## Clients
 
+pub spec fn sees_client(db: State, user: User, id: Text) -> Bool {
+  db.clients.has(id)
+    and (user.role >= Role.staff.rank() or db.reviewers.row(user.id)?.client_id == id)
+}
+
 // The clients that this user may see, by id.
 pub fn clients(db: State, user: User) -> Map<Text, Client> {
+  claim every id: Text { result.has(id) == sees_client(db, user, id) }
+
   if is_agency(user) { return db.clients.all().to_map() }
   id = own_client(db, user) else return Map()
   db.clients.all().from(id).through(id).to_map()
@@ -74,9 +81,9 @@ pub fn post(db: State, user: User, id: Str, purpose: Purpose) -> PostRow {
 }
 
 pub fn open_posts(db: State, user: User) -> List<PostRow> {
-  claim if succeeds and is_agency(user) {
+  claim if succeeds {
     every id: Text {
-      if db.open_for(id) is some(client_id) and db.clients.has(client_id) {
+      if db.open_for(id) is some(client_id) and sees_client(db, user, client_id) {
         any row in result { row.id == id }
       }
     }
@@ -135,6 +142,10 @@ pub fn draft(db: State, user: User, id: Str) -> Unsent {
 
 // A reviewer gets none.
 pub fn drafts(db: State, user: User) -> List<(Text, Unsent)> {
+  claim if succeeds {
+    every found in result { is_agency(user) and state.inside(db.drafts.row(found.0)) == found.1 }
+  }
+
   if not is_agency(user) { return [] }
   db.drafts.all().keys().map(id => (id, draft(db, user, id)))
 }

@@ -1,9 +1,11 @@
 // Posts as the page shows them, with names in place of ids. The server works out each one's status,
 // so that it doesn't depend on the clock of anyone's device.
+import server/backend { User }
 import ../share/content { Content }
 import ../share/wait { Wait }
 import ./account { Byline }
 import ./post { Clearance, Post }
+import ./roles { Role }
 import ./signature { Signature }
 import ./state { PostRow, State, Unsent }
 
@@ -111,6 +113,15 @@ pub spec fn Card.is_true(self, db: State, now: Moment) -> Bool {
   db.posts.row(@id)?.owner == @client_id
     and db.saved_post(@id) is some(saved)
     and @shows(db, saved, now)
+}
+
+// The card shows the agency a saved draft. A post that has been sent can't pass for one.
+pub spec fn Card.is_true_draft(self, db: State, user: User) -> Bool {
+  user.role >= Role.staff.rank()
+    and @status is :draft
+    and state.inside(db.drafts.row(@id)) is some(draft)
+    and @client_id == draft.client_id
+    and @content == draft.content
 }
 
 spec fn Card.shows(self, db: State, saved: Post, now: Moment) -> Bool {

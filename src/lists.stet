@@ -9,7 +9,7 @@ import ./state { PostRow, State }
 // With no month, this covers the current one in every time zone, since the reader's isn't known.
 export query calendar(user: User, now: Now, db: State, month: YearMonth?) -> List<Card> {
   claim if succeeds {
-    every card in result { card.status is :draft or card.is_true(db, now) }
+    every card in result { card.is_true_draft(db, user) or card.is_true(db, now) }
   }
 
   (first, _) = month_grid.bounds(month else time.date(now - 24h).year_month())
@@ -20,17 +20,17 @@ export query calendar(user: User, now: Now, db: State, month: YearMonth?) -> Lis
 
 // Everything that's neither published nor withdrawn, whenever it's planned for.
 export query in_progress(user: User, now: Now, db: State) -> List<Card> {
-  // The agency misses no post that's cleared.
-  claim if succeeds and access.is_agency(user) {
+  // The agency misses no post that's cleared, and a client none that silence will clear.
+  claim if succeeds {
     every id: Text {
-      if db.open_for(id) is some(client_id) and db.clients.has(client_id) {
+      if db.open_for(id) is some(client_id) and access.sees_client(db, user, client_id) {
         any card in result { card.id == id and card.is_true(db, now) }
       }
     }
   }
 
   claim if succeeds {
-    every card in result { card.status is :draft or card.is_true(db, now) }
+    every card in result { card.is_true_draft(db, user) or card.is_true(db, now) }
   }
 
   by_day(cards_of(db, access.open_posts(db, user), now) + draft_cards(db, user))
@@ -63,7 +63,7 @@ fn cards_of(db: State, rows: [PostRow], now: Moment) -> List<Card> {
 
 fn draft_cards(db: State, user: User) -> List<Card> {
   claim if succeeds {
-    every card in result { card.status is :draft }
+    every card in result { card.is_true_draft(db, user) }
   }
 
   access.drafts(db, user).map(((id, draft)) => Card.of_draft(db, id, draft))
