@@ -143,7 +143,9 @@ pub fn draft(db: State, user: User, id: Str) -> Unsent {
 // A reviewer gets none.
 pub fn drafts(db: State, user: User) -> List<(Text, Unsent)> {
   claim if succeeds {
-    every found in result { is_agency(user) and state.inside(db.drafts.row(found.0)) == found.1 }
+    every found in result {
+      is_agency(user) and state.inside(db.drafts.row(found.0)) == found.1
+    }
   }
 
   if not is_agency(user) { return [] }

@@ -11,6 +11,7 @@ import server/config
 import server/earlier_pages
 import server/http
 import server/members
+import server/password_reset
 import server/private_rows
 import server/saved_state
 import ./access
@@ -32,6 +33,15 @@ claim never uses post.Post.publish except [publishing.mark_published]
 
 // The first of these refuses a reviewer, and the second ends silence when the last one goes.
 claim never uses members.disable except [people.set_disabled, reviewers.set_disabled]
+
+// A signature only means something if nobody else can get into that account.
+claim never uses members.set_name
+claim never uses members.set_password
+claim never uses password_reset.invite_by_hand
+
+// Removing an account would silence a reviewer too, and this export refuses to remove one.
+claim never uses members.remove_account except [people.withdraw]
+claim never uses members.withdraw_invitation except [people.withdraw]
 
 fn main() {
   system.private_file_modes()  // so that this machine's other users can't read what it saves

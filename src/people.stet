@@ -75,6 +75,8 @@ Invitation is backend.Change {
 
 // Removes someone who hasn't accepted, which ends their link and frees their address.
 export mutation withdraw(staff: Staff, edit db: State, edit tx: Tx, id: Text) {
+  claim if succeeds { not db.reviewers.has(id) }
+
   roles.check_at_least(staff.role, :admin)
   check_not_reviewer(db, id)
   members.withdraw_invitation(edit tx, id, members.as_staff(staff), database)

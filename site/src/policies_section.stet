@@ -9,7 +9,12 @@ import ./labels { KindIcon, wait_text }
 
 const suggested_days = 3
 
-pub view PoliciesSection(client_id: Text, listed: List<ListedPolicy>, people: List<ListedReviewer>, is_agency: Bool) {
+pub view PoliciesSection(
+  client_id: Text,
+  listed: List<ListedPolicy>,
+  people: List<ListedReviewer>,
+  is_agency: Bool,
+) {
   <section class="wide stack policies">
     <hgroup>
       <h2>"What may go ahead on silence"</h2>
