@@ -4,6 +4,6 @@ import ../../src/reviewers { ListedReviewer }
 
 pub view Address(by: Byline, people: List<ListedReviewer>) {
   if people.first_where(it => it.id == by.user_id) is some(reviewer) {
-    " · " <span class="address typed">{reviewer.email}</span>
+    " · " <span class="address">{reviewer.email}</span>
   }
 }

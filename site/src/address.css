@@ -1,0 +1,1 @@
+.address { display: inline-block; overflow-wrap: anywhere }
