@@ -1,5 +1,5 @@
 // No one account can make a screen too large for others to load.
-import test_tabs
+import test_tabs { css }
 import server/scenarios { move_clock }
 import ./answers
 import ./cast { Cast, reviewer_for }
@@ -66,5 +66,14 @@ test "a post whose history is full can still be stopped or published" with test_
     tab.click("Send objection")
     expect cast.publish(id) fails e and e.message.contains("has objected")
     cast.withdraw(id)
+  })
+}
+
+test "a client doesn't wait for the changes of forty edits to be drawn" with test_tabs {
+  play(() => {
+    cast = Cast()
+    id = cast.send("Rye")
+    for round in 0..40 { cast.revise(id, content_for("Rye {round}")) }
+    expect cast.ann.open_tab("/posts/{id}").count(css(".timeline .detail")) == 5
   })
 }
