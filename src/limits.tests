@@ -69,11 +69,18 @@ test "a post whose history is full can still be stopped or published" with test_
   })
 }
 
-test "a client doesn't wait for the changes of forty edits to be drawn" with test_tabs {
+test "however many edits there are, only the latest five are compared unasked" with test_tabs {
   play(() => {
     cast = Cast()
-    id = cast.send("Rye")
-    for round in 0..40 { cast.revise(id, content_for("Rye {round}")) }
-    expect cast.ann.open_tab("/posts/{id}").count(css(".timeline .detail")) == 5
+    (id, edits) = (cast.send("Rye"), each(0, 5, 6, 40))
+    for round in 0..edits { cast.revise(id, content_for("Oats{round}")) }
+    cast.agency.send(Server.posts.comment(id, "Better?"))
+    tab = cast.ann.open_tab(each("/posts/{id}", "/?post={id}"))
+    expect tab.count(css(".timeline div.detail")) == min(edits, 5)
+    expect tab.count(css(".timeline button", text: "Show what changed")) == max(edits - 5, 0)
+    if edits == 6 {
+      tab.click("Show what changed")
+      expect tab.texts(css(".timeline del")).last() == "Rye"
+    }
   })
 }
