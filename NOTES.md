@@ -41,6 +41,7 @@ Posts:
 - A change to the title, text, kind, channel or planned day is an edit. Saving a post unchanged isn't.
 - A comment is neither a yes nor an objection, and doesn't stop the clock.
 - Once a post's history has 300 entries, it takes no more comments, edits or approvals. It can still be objected to, withdrawn, or published if it's cleared.
+- The history shows what the latest five edits changed, and an earlier one's changes on request.
 - Silence needs someone who could speak. A post can't be sent or edited while its client has no reviewer who can sign in. If the last one is disabled, the posts that are counting down need a yes from then on.
 - A post can't be planned for a day that has passed everywhere on Earth. Otherwise the planned day is only a plan: it doesn't clear a post, or keep a cleared one from being published.
 - Reviewers are emailed when a post is sent or edited, whoever sent its latest version when the client objects, and all of them about a comment. The clock runs even if a mail is late or the server is down.

@@ -9,17 +9,21 @@ import ../../src/reviewers
 import ./address { Address }
 import ./labels { wait_text }
 
+// Comparing two long texts is slow, and the client's buttons wait for it.
+const edits_shown_unasked = 5
+
 pub view Timeline(client_id: Text, entries: List<ShownEntry>) {
   live people = Server.reviewers.list(client_id)
 
   <ol class="timeline">
     for i, entry in reverse entries key i {
-      <li>
+      later_edits = entries[i + 1..].count(it => it.event is :edited(_, _))
+      <li tabindex="-1">
         <p class="what">{summary(entry)}</p>
         <small class="muted">
           {locale.date_time(entry.by.at)}<Address by={entry.by} people={@people else []}/>
         </small>
-        <Details entry={entry} previous={last_content(entries[..i])}/>
+        <Details entry={entry} previous={last_content(entries[..i])} is_recent={later_edits < edits_shown_unasked}/>
       </li>
     }
   </ol>
@@ -54,15 +58,21 @@ fn last_content(entries: [ShownEntry]) -> Content? {
   none
 }
 
-view Details(entry: ShownEntry, previous: Content?) {
+view Details(entry: ShownEntry, previous: Content?, is_recent: Bool) {
+  var was_asked = false
+
   if entry.event is :objected(text, _) | :commented(text) { <p class="typed detail">{text}</p> }
   if entry.event is :edited(content, _) and previous is some(was) {
-    <div class="detail">
-      <diff_view.Prose
-        before={prose_diff.from_text(as_text(was))}
-        after={prose_diff.from_text(as_text(content))}
-      />
-    </div>
+    if is_recent or @was_asked {
+      <div class="detail">
+        <diff_view.Prose
+          before={prose_diff.from_text(as_text(was))}
+          after={prose_diff.from_text(as_text(content))}
+        />
+      </div>
+    } else {
+      <div><button class="small" on.click={@was_asked = true}>"Show what changed"</button></div>
+    }
   }
 }
 
