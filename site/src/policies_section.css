@@ -8,3 +8,4 @@ select { width: 12rem }
   display: grid; flex: none; place-items: center; width: 2.5rem; height: 2.5rem;
   border-radius: var(--radius); background: var(--secondary);
 }
+.list .chosen { white-space: normal }

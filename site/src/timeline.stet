@@ -23,7 +23,11 @@ pub view Timeline(client_id: Text, entries: List<ShownEntry>) {
         <small class="muted">
           {locale.date_time(entry.by.at)}<Address by={entry.by} people={@people else []}/>
         </small>
-        <Details entry={entry} previous={last_content(entries[..i])} is_recent={later_edits < edits_shown_unasked}/>
+        <Details
+          entry={entry}
+          previous={last_content(entries[..i])}
+          is_recent={later_edits < edits_shown_unasked}
+        />
       </li>
     }
   </ol>
