@@ -35,7 +35,9 @@ These are proved of today's queries and mutations, from their arguments to what 
 - **Deadlines** (src/post.stet). If nobody acts, a post clears at its deadline and no sooner. The step that edits a post never makes it clear sooner, unless the server's clock is set back.
 - **Privacy** (src/access.stet and src/secrets.stet). A client's saved post or history can be opened only for the agency or that client's reviewers. A reviewer who asks to read another client's post, or a draft, gets the same refusal as if it didn't exist. This doesn't cover copies, such as mail.
 
-The proofs trust Stet's store, its sign-in, the server's clock, and that no two objections get the same id. They can't tell whether a reviewer really works for the client. The rules are about changes, so rows that another release saved aren't checked again.
+The compiler also checks that no route calls the library to set someone else's password or address, or to hand out their invitation code. The one route that removes an account is proved to refuse a reviewer's (src/main.stet).
+
+The proofs trust Stet's store, its sign-in, the server's clock, and that no two objections get the same id. They can't tell whether a reviewer really works for the client, or whether a silent client had any chance to answer. The rules are about changes, so rows that another release saved aren't checked again.
 
 ## What's checked as it saves, but not proved
 - No account is on both sides.
@@ -44,6 +46,7 @@ The proofs trust Stet's store, its sign-in, the server's clock, and that no two 
 - That the page sends back the version and the objections that it showed, and all that it shows.
 - Which posts a month's calendar and a year's record have, which drafts a list has, their order, and a draft's own screen.
 - That sending, editing, withdrawing, commenting and asking for a yes succeed, and save what was asked for. Changing a rule and disabling a reviewer are proved to save the right thing, but only tested to succeed.
+- That a post can't be sent or edited while its client has no reviewer who can sign in.
 - The reason that the history gives for a longer wait, and that a post's screen lists its whole history.
 - That no other reply gives away a draft or another client's data.
 - Races, lost replies, crashes and restarts.
