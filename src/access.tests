@@ -115,12 +115,12 @@ fn set_up_client(name: Str) -> Customer {
   signed_out = signed_in(name)
   expect signed_out.post("/_calls/sign_out", "").status() == 204
   dismissal = Server.reviewers.set_disabled(reviewer_id(admin, id, "left-{name}"), true)
-
-  // These come last, since a draft can only be sent once, and a post published once.
-  add_drafts(admin, id, name)
   published = cast.send("{name} published")
   cast.approve(published)
+
+  // These come last, since a post can only be published once, and a draft sent once.
   cast.publish(published)
+  add_drafts(admin, id, name)
   Customer {
     people: [reviewer],
     staff: [copy admin, copy writer],
