@@ -1,20 +1,7 @@
 # Notes
 
 ## Open questions about the spec
-Each has the answer that the app gives today. **Please settle 6, 7, 9 and 10 before a release,** since each lets a post go out that the client may not want.
-
-1. **Does an edit lift an objection?** No. Otherwise the agency could move a comma and wait for silence. An objection stands, through any number of edits, until the client approves the post.
-2. **Is an edited post a "later post"?** No. An edit restarts the longer of the post's own waiting period and the client's current one for its kind. So neither an edit nor a change of kind can shorten it. A draft counts from the moment it's sent.
-3. **Does a longer period reach posts that were already sent?** Yes, if they're still counting down. Those that silence has already cleared stay cleared, and the client can still object to them.
-4. **May the agency lengthen a period?** It can't change a client's rules at all. It can make one post need a yes.
-5. **Who speaks for a client with several people?** Any of its reviewers. One's yes lifts a colleague's objection, but only if that objection was on their screen.
-6. **Who chooses the reviewers?** The agency invites them, so it could invite an address of its own. The app can't tell, so it makes that visible: the client sees every reviewer and who invited them, and those who can sign in are emailed about each new one. Such an account can still approve, lift an objection and shorten a rule at once. The alternative is for an existing reviewer to confirm each new one.
-7. **What stops the agency from calling an offer a tip, or sending an objected text again as a new post?** Only the client, who is emailed each post with its kind and its deadline. A text that's the same as one with an objection could be made to need a yes, though a changed comma would get past that.
-8. **May a name be corrected?** Only until its owner accepts their invitation, by inviting them again. Names are looked up as they're shown, so a later change would rewrite who gave a yes. Two people can be given the same name, so a post's history and a client's rules show each reviewer's address too. Clients aren't shown the agency's addresses.
-9. **Does silence count while the client couldn't have answered?** Yes. The clock runs while the server or the mail is down, even for the whole period. The alternative is to start it once the mail has gone, and add any time that the server was down.
-10. **May a cleared post be published once the client's last reviewer is disabled?** Yes, though nobody could object any more. Nor is anyone emailed when a reviewer is disabled. The alternative is for those posts to wait until someone can sign in.
-11. **Is the client emailed when the agency asks for a yes?** No. Their calendar shows it, but their last mail said that silence would do, so the post may stall.
-12. **Can a mistake about a client be put right?** A client can be renamed, which renames it in the record too, and leaves no trace. An address that was invited for the wrong client can be disabled, but never invited for the right one.
+None.
 
 ## Rules that must always hold
 Who may see and do what:
@@ -40,13 +27,21 @@ Posts:
 
 ## Other rules that a user would notice
 - The kinds are tip, story, testimonial, event, offer and announcement. Each needs a yes until the client says otherwise.
+- The agency chooses a post's kind. Only the client can catch an offer that's called a tip, so each mail about a post gives its kind.
+- The agency can't change a client's rules at all. It can make one post need a yes.
 - A waiting period is 1 to 90 days. A day is 24 hours, and weekends count. Times are shown in the reader's time zone, and mail gives them in UTC.
 - A client can object until the post is marked published, even after a yes or after the period has run out. An objection needs a reason, and counts even if it comes from an old screen. Each reviewer may have ten standing against a post.
+- An objection stands, through any number of edits, until the client approves the post.
+- Any of a client's reviewers speaks for it, so one's yes lifts a colleague's objection.
 - A change to the title, text, kind, channel or planned day is an edit. Saving a post unchanged isn't.
+- An edited post isn't a "later post". An edit restarts the longer of the post's own waiting period and the client's current one for its kind. A draft counts from the moment it's sent.
 - A comment is neither a yes nor an objection, and doesn't stop the clock.
 - Once a post's history has 300 entries, it takes no more comments, edits or approvals. It can still be objected to, withdrawn, or published if it's cleared.
 - The history shows what the latest five edits changed, and an earlier one's changes on request.
-- Silence needs someone who could speak. A post can't be sent or edited while its client has no reviewer who can sign in. If the last one is disabled, the posts that are counting down need a yes from then on.
+- The agency invites the reviewers, and no colleague confirms one, since that would lock out a client whose only reviewer has left. So the agency could invite an address of its own, which can approve, lift an objection and shorten a rule at once. The client sees every reviewer and who invited them, and those who can sign in are emailed about each new one.
+- A name can be corrected until its owner accepts their invitation, by inviting them again. Two people can have the same name, so a post's history and a client's rules show each reviewer's address too. Clients aren't shown the agency's addresses.
+- A client can be renamed, which renames it in the record too, and leaves no trace. An address that was invited for the wrong client can be disabled, but never invited for the right one.
+- Silence needs someone who could speak. A post can't be sent or edited while its client has no reviewer who can sign in. If the last one is disabled, the posts that are counting down need a yes from then on. One that's already cleared can still be published, and nobody is emailed when a reviewer is disabled.
 - A post can't be planned for a day that has passed everywhere on Earth. Otherwise the planned day is only a plan: it doesn't clear a post, or keep a cleared one from being published.
 - Reviewers are emailed when a post is sent or edited, whoever sent its latest version when the client objects, and all of them about a comment.
 - A reviewer who is enabled again is emailed the address of every reviewer, and each post that's counting down. One who has just joined finds the earlier posts on their calendar.
