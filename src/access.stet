@@ -80,6 +80,19 @@ pub fn post(db: State, user: User, id: Str, purpose: Purpose) -> PostRow {
   PostRow { id, client_id: stored.owner, post: saved }
 }
 
+// Nobody is signed in when mail is sent, so it reads a post as the reviewer that it's for.
+pub fn post_for_mail(db: State, recipient_id: Str, id: Str) -> PostRow? {
+  claim if result is some(row) {
+    row.id == id
+      and db.has_saved(row)
+      and db.reviewers.row(recipient_id)?.client_id == row.client_id
+  }
+
+  stored = try db.posts.get(id)
+  saved = try stored.read(private_rows.read_as(try db.reviewers.get(recipient_id)?.client_id))
+  PostRow { id, client_id: stored.owner, post: saved }
+}
+
 pub fn open_posts(db: State, user: User) -> List<PostRow> {
   claim if succeeds {
     every id: Text {

@@ -16,6 +16,7 @@ import server/private_rows
 import server/saved_state
 import ./access
 import ./answers
+import ./notifications
 import ./people
 import ./post
 import ./publishing
@@ -24,8 +25,12 @@ import ./routes
 import ./secrets  // so that its claims are proved
 import ./state { database }
 
-// Only access.open and the rules can look inside a private row. This doesn't cover a copy of one.
-claim never uses private_rows.read_as except [access.open, state.State.rules]
+// Only access.stet and the rules can look inside a private row. This doesn't cover a copy of one.
+claim never uses private_rows.read_as except [access.open, access.post_for_mail, state.State.rules]
+
+// Only the mail queue reads a post with nobody signed in, or says that a client was told.
+claim never uses access.post_for_mail except [notifications.send_all]
+claim never uses state.State.mark_told except [notifications.send_all]
 
 // These two exports are proved to act only on what was on the screen, so no other may do their job.
 claim never uses post.Post.approve except [answers.approve]

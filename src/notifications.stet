@@ -16,8 +16,10 @@ import ./reviewers
 import ./roles { Role }
 import ./state { database, PostRow, State }
 
-// The mail links to the screen at /SECTION/ID.
-data Notice { subject: Text, text: Text, section: Text, id: Text }
+// The mail links to the screen at /SECTION/ID. If it says that silence will clear a post,
+// `silent_version` is the version that it's about.
+data Notice { subject: Text, text: Text, section: Text, id: Text, silent_version: Int? = none }
+
 data Letter { recipient_id: Text, notice: Notice }
 
 Notice is Json { is_saved = true }
@@ -36,8 +38,9 @@ pub fn version_sent(db: State, edit tx: Tx, row: PostRow) {
 
 fn version_notice(row: PostRow, now: Moment) -> Notice {
   content = row.post.content
-  (heading, terms) = if row.post.deadline(now) is some(deadline) {
-    when = zone.format("%a %-d %b at %H:%M UTC", deadline)
+  deadline = row.post.deadline(now)
+  (heading, terms) = if deadline is some(end) {
+    when = zone.format("%a %-d %b at %H:%M UTC", end)
     ("Approved unless you object", "Unless you object by {when}, this counts as approved.")
   } else {
     ("Needs your yes", "This won't be published unless you approve it.")
@@ -45,7 +48,7 @@ fn version_notice(row: PostRow, now: Moment) -> Notice {
 
   plan = "{content.kind.label} for {content.channel.label} on {content.day}"
   text = "{terms}\n\n{plan}, version {row.post.version}:\n\n{content.body}"
-  about(row, heading, text)
+  Notice { ..about(row, heading, text), silent_version: deadline.map(_ => row.post.version) }
 }
 
 pub fn objected(db: State, edit tx: Tx, row: PostRow, reason: Str) {
@@ -99,14 +102,16 @@ fn tell(edit tx: Tx, recipient_id: Str, notice: Notice) {
 // Sends the queued mail until the server stops. A clock may be running, and a relay's refusal may
 // only be a sending limit or a full mailbox, so this never gives up.
 pub fn send_all() {
-  Outbox {}.run_calls(database, :one_peer, send, jobs.Options { give_up: :not_ever })
+  Outbox {}.run(database, :one_peer, send, record_sent, jobs.Options { give_up: :not_ever })
 }
 
-// If this fails, it's called again later.
-fn send(job: jobs.Job<Letter>) {
+// Returns false if there's nobody to send it to. If this fails, it's called again later.
+fn send(job: jobs.Job<Letter>) -> Bool {
+  claim if succeeds and result { jobs.require_sent returned _ }
+
   Letter { recipient_id, notice } = job.value
   to = readers_for(recipient_id).map(member => mailbox_of(member))
-  if to.is_empty() { return }
+  if to.is_empty() { return false }
 
   mailer = mail_settings.mailer()
   link: Href = "{mail_settings.site_url()}/{notice.section}/{notice.id}"
@@ -118,6 +123,16 @@ fn send(job: jobs.Job<Letter>) {
   }
 
   jobs.require_sent(mail.try_send_smtp(mailer.relay, job.idempotency_key, message))
+  true
+}
+
+fn record_sent(edit db: State, edit tx: Tx, letter: Letter, was_sent: Bool) {
+  claim if not was_sent { identical(db, old db) }
+
+  if not was_sent { return }
+  version = letter.notice.silent_version else return
+  row = access.post_for_mail(db, letter.recipient_id, letter.notice.id) else return
+  if row.post.awaits_notice(version, tx.now) { db.mark_told(row) }
 }
 
 // Mail for someone who has left the agency goes to its admins, since it may be an objection.

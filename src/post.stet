@@ -11,6 +11,9 @@ pub data Objection { id: Text, reason: Remark, version: Int, raised: Signature }
 // How many of one reviewer's objections may stand against a post. They're all on its card.
 pub const max_objections_each = 10
 
+// How long the relay has to take a version's notice.
+pub const time_to_tell = 12h
+
 pub type Stage = open | published(Signature) | withdrawn(Signature)
 
 // Nothing is saved when a wait runs out. `clearance` works that out from the time, so it doesn't
@@ -23,6 +26,10 @@ pub data Post {
   approval: Signature? = none,
   objections: List<Objection> = [],  // those that still stand
   stage: Stage = :open,
+
+  // Whether the relay took this version's notice in time, for at least one reviewer. The default is
+  // for versions that were saved before this was recorded.
+  is_told: Bool = true,
 }
 
 // The grounds on which a post may be published, and from when.
@@ -53,6 +60,11 @@ pub fn Post.deadline(self, now: Moment) -> Moment? {
   if now < end { end } else { none }
 }
 
+// Whether a notice of `version` that the relay takes now is the one that this post is waiting for.
+pub fn Post.awaits_notice(self, version: Int, now: Moment) -> Bool {
+  @stage is :open and not @is_told and version == @version and now < @sent.at + time_to_tell
+}
+
 pub fn Post.check_open(self) {
   match @stage {
     :open => {}
@@ -70,6 +82,7 @@ pub fn Post.revise(edit self, content: Content, policy: Wait, signed: Signature)
   @version += 1
   @approval = none
   @sent = signed
+  @is_told = false
   @wait = longer(@wait, policy)
 }
 

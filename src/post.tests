@@ -61,6 +61,16 @@ test "an objection outlasts edits and silence, until the client says yes" {
   expect post.stage == :published(after(902h))
 }
 
+test "a post only awaits the notice of its own version, for 12 hours" {
+  var post = sent_with(:silence(3))
+  expect not post.awaits_notice(1, monday)
+  post.revise(content_for("Spelt"), :silence(3), after(1h))
+  expect post.awaits_notice(2, monday + 13h - 1ms)
+  expect not post.awaits_notice(2, monday + 13h) and not post.awaits_notice(1, monday + 2h)
+  post.withdraw(after(2h))
+  expect not post.awaits_notice(2, monday + 2h)
+}
+
 test "a post that's published or withdrawn takes no more steps" {
   var post = sent_with(:silence(1))
   if each(true, false) { post.publish(after(24h)) } else { post.withdraw(after(24h)) }

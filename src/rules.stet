@@ -99,11 +99,14 @@ pub State is saved_state.Stored {
     )
     proved require kept_signatures
 
-    is_recorded = after.posts.all_changes(
-      before.posts,
-      (id, _, _) => after.history.count_under(id) > before.history.count_under(id),
+    kept_notices = tx.keeps_rule(
+      "a version only counts as told once its notice has gone, within 12 hours",
+      told_in_time(before, after, tx),
     )
-    kept_record = tx.keeps_rule("every change to a post is in its history", is_recorded)
+    proved require kept_notices
+
+    kept_record =
+      tx.keeps_rule("every change to a post is in its history", changes_are_recorded(before, after))
     proved require kept_record
 
     history_stays = after.history.all_old_rows(before.history, _ => false)
@@ -280,6 +283,31 @@ fn signatures_are_true(before: State, after: State, tx: Tx) -> Bool {
     )
 }
 
+// Only a change with no user, as the mail queue's is, can say that a notice has gone.
+fn told_in_time(before: State, after: State, tx: Tx) -> Bool {
+  after.posts.all_changes(before.posts, (_, old_row, new_row) => {
+    saved = opened(new_row) else return true
+    was = opened(old_row) else return not saved.is_told
+    if not is_same_version(was, saved) { return not saved.is_told }
+    saved.is_told == was.is_told
+      or (is_receipt(was, saved) and tx.user_id == "" and tx.now < was.sent.at + 12h)
+  })
+}
+
+fn changes_are_recorded(before: State, after: State) -> Bool {
+  after.posts.all_changes(before.posts, (id, old_row, new_row) => {
+    after.history.count_under(id) > before.history.count_under(id)
+      or (opened(old_row) is some(was)
+        and opened(new_row) is some(saved)
+        and is_receipt(was, saved))
+  })
+}
+
+// Whether the post is as it was, except that its notice has now gone.
+fn is_receipt(was: Post, saved: Post) -> Bool {
+  not was.is_told and saved == Post { ..was, is_told: true }
+}
+
 // An entry's owner decides who can read it, so that has to be the post's client too.
 fn no_stranger_records(before: State, after: State, tx: Tx) -> Bool {
   after.history.all_changes(before.history, (key, _, new_row) => {
@@ -304,8 +332,15 @@ fn describes(event: Event, was: Post, saved: Post) -> Bool {
   match event {
     :sent(_, _) | :commented(_) => false
     :edited(content, wait) => saved.version > was.version
-      and saved
-        == Post { ..was, content, wait, version: saved.version, sent: saved.sent, approval: none }
+      and saved == Post {
+        ..was,
+        content,
+        wait,
+        version: saved.version,
+        sent: saved.sent,
+        approval: none,
+        is_told: false,
+      }
     :approved(version) => version == was.version
       and is_newly_approved(was, saved)
       and saved == Post { ..was, approval: saved.approval, objections: [] }

@@ -144,6 +144,11 @@ pub fn State.save(edit self, edit tx: Tx, row: PostRow, event: Event) {
   @record(edit tx, row, event)
 }
 
+// This alone adds nothing to the history, since it changes nothing that anyone wrote or chose.
+pub fn State.mark_told(edit self, row: PostRow) {
+  @posts.put(row.id, Private(row.client_id, Post { ..row.post, is_told: true }))
+}
+
 pub fn State.check_history_has_room(self, post_id: Text) {
   if @history.count_under(post_id) >= max_entries {
     fail calls.invalid("This post's history is full. The agency can send it again as a new post.")

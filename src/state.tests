@@ -113,12 +113,14 @@ test "only the agency changes a draft" {
   expect broken_rule("ann", db => db.put_draft("1", draft)) == "only the agency changes a draft"
 }
 
-// A tip that Sam sent to Fern this long ago, and which needs three days of silence.
+// A tip that Sam sent to Fern this long ago, and which needs three days of silence. Its notice has
+// gone, unless it's new.
 fn tip(age: Duration) -> Post {
   Post {
     content: content_for("Rye"),
     wait: :silence(3),
     sent: Signature { user_id: "sam", at: now - age },
+    is_told: age > 0s,
   }
 }
 
@@ -184,6 +186,27 @@ test "every change to a post is in its history, which is never rewritten" {
   add_to_history(edit recorded)
   expect broken_rule("sam", recorded, db => db.history.remove(("1", "a")))
     == "the history is never rewritten"
+}
+
+// Like `broken_rule`, for a change from `was` to `saved` that adds nothing to the history.
+fn broken_by_marking(user_id: Str, was: Post, saved: Post) -> Text {
+  broken_rule(user_id, with_post(was), db => db.posts.put("1", Private("fern", saved)))
+}
+
+fn untold_tip(age: Duration) -> Post { Post { ..tip(age), is_told: false } }
+
+test "a version only counts as told once its notice has gone, within 12 hours" {
+  rule = "a version only counts as told once its notice has gone, within 12 hours"
+  expect broken_by_marking("", untold_tip(12h - 1ms), tip(12h - 1ms)) == ""
+  expect broken_by_marking("", untold_tip(12h), tip(12h)) == rule
+  expect broken_by_marking(each("sam", "ann"), untold_tip(1h), tip(1h)) == rule
+  expect broken_by_marking("", tip(1h), untold_tip(1h)) == rule
+  expect broken_by_marking("", untold_tip(1h), Post { ..tip(1h), wait: :silence(4) }) == rule
+  expect broken_by_saving("sam", none, Post { ..tip(0s), is_told: true }) == rule
+  expect broken_by_saving("sam", tip(1h), Post { ..tip(0s), version: 2, is_told: true }) == rule
+
+  approved = Post { ..untold_tip(12h), approval: by("ann") }
+  expect broken_by_marking("", approved, Post { ..approved, is_told: true }) == rule
 }
 
 test "each entry in the history says what happened" {

@@ -36,7 +36,8 @@ export mutation send(
 pub fn start_post(edit db: State, edit tx: Tx, id: Str, client_id: Str, content: Content) {
   check_day(content.day, tx.now)
   check_can_be_answered(db, tx, client_id)
-  sent = Post { content, wait: db.wait_for(client_id, content.kind), sent: Signature.of(tx) }
+  policy = db.wait_for(client_id, content.kind)
+  sent = Post { content, wait: policy, sent: Signature.of(tx), is_told: false }
   row = PostRow { id, client_id, post: sent }
   db.add_post(edit tx, row)
   notifications.version_sent(db, edit tx, row)
