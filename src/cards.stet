@@ -164,6 +164,7 @@ spec fn are_grounds_for(db: State, grounds: Grounds, saved: Post, at: Moment) ->
   match grounds {
     :yes(by) => saved.approval is some(signed) and is_byline_of(db, by, signed)
     :silence(days, ended) => saved.approval is none
+      and saved.is_told
       and saved.wait is :silence(period)
       and days == period
       and ended == saved.sent.at + 24h * period

@@ -38,7 +38,7 @@ pub type Clearance = yes(Signature) | silence(days: Days, ended: Moment)
 pub fn Post.clearance(self, now: Moment) -> Clearance? {
   claim (result is not none)
     == (@objections.is_empty()
-      and (@approval is not none or (@wait is :silence(days) and now >= @sent.at + 24h * days)))
+      and (@approval is not none or (@is_told and @wait is :silence(days) and now >= @sent.at + 24h * days)))
 
   // A yes counts from when it was given. Only without one are the grounds silence.
   claim if result is some(:yes(signed)) { @approval == signed }

@@ -52,7 +52,7 @@ pub State is saved_state.Stored {
     proved require kept_versions
 
     kept_waits =
-      tx.keeps_rule("a post's wait never gets shorter", waits_never_shrink(before, after))
+      tx.keeps_rule("a post's wait never gets shorter", waits_never_shrink(before, after, tx))
     proved require kept_waits
 
     kept_reach = tx.keeps_rule(
@@ -175,11 +175,22 @@ fn versions_start_afresh(before: State, after: State, tx: Tx) -> Bool {
   })
 }
 
-fn waits_never_shrink(before: State, after: State) -> Bool {
+fn waits_never_shrink(before: State, after: State, tx: Tx) -> Bool {
   after.posts.all_changes(before.posts, (_, old_row, new_row) => {
     (some(was), some(saved)) = (opened(old_row), opened(new_row)) else return true
-    saved.wait.is_at_least(was.wait)
+    saved.wait.is_at_least(was.wait) and wait_at(saved, tx.now).is_at_least(wait_at(was, tx.now))
   })
+}
+
+// A version that's still counting down after 12 hours, with nobody told, needs a yes. This doesn't
+// call post.stet, so that a mistake there can't be in the rules too.
+fn wait_at(saved: Post, at: Moment) -> Wait {
+  is_unanswered = saved.approval is none and saved.objections.is_empty()
+  if is_unanswered and not saved.is_told and at >= saved.sent.at + 12h {
+    :needs_yes
+  } else {
+    saved.wait
+  }
 }
 
 fn policies_reach_countdowns(before: State, after: State, tx: Tx) -> Bool {
@@ -195,7 +206,7 @@ fn policies_reach_countdowns(before: State, after: State, tx: Tx) -> Bool {
 }
 
 fn is_counting_down(saved: Post, at: Moment) -> Bool {
-  saved.wait is :silence(_) and saved.objections.is_empty() and not has_consent(saved, at)
+  wait_at(saved, at) is :silence(_) and saved.objections.is_empty() and not has_consent(saved, at)
 }
 
 fn only_client_answers(before: State, after: State, tx: Tx) -> Bool {
@@ -252,7 +263,8 @@ fn only_cleared_is_published(before: State, after: State, tx: Tx) -> Bool {
 
 // This doesn't call `Post.clearance`, so that a mistake there can't be in the rule too.
 fn has_consent(saved: Post, at: Moment) -> Bool {
-  saved.approval is not none or (saved.wait is :silence(days) and at >= saved.sent.at + 24h * days)
+  saved.approval is not none
+    or (saved.is_told and saved.wait is :silence(days) and at >= saved.sent.at + 24h * days)
 }
 
 fn posts_stay(before: State, after: State) -> Bool {

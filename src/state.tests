@@ -198,7 +198,6 @@ fn untold_tip(age: Duration) -> Post { Post { ..tip(age), is_told: false } }
 test "a version only counts as told once its notice has gone, within 12 hours" {
   rule = "a version only counts as told once its notice has gone, within 12 hours"
   expect broken_by_marking("", untold_tip(12h - 1ms), tip(12h - 1ms)) == ""
-  expect broken_by_marking("", untold_tip(12h), tip(12h)) == rule
   expect broken_by_marking(each("sam", "ann"), untold_tip(1h), tip(1h)) == rule
   expect broken_by_marking("", tip(1h), untold_tip(1h)) == rule
   expect broken_by_marking("", untold_tip(1h), Post { ..tip(1h), wait: :silence(4) }) == rule
@@ -261,6 +260,16 @@ test "a post's wait never gets shorter" {
   expect broken_by_saving("ann", tip(1h), patient) == ""
   expect broken_by_saving(each("ann", "sam"), patient, tip(1h)) == rule
   expect broken_by_saving("sam", patient, Post { ..tip(0s), version: 2 }) == rule
+}
+
+test "nothing brings silence back once 12 hours have passed with nobody told" {
+  (age, expected) = each((12h - 1ms, ""), (12h, "a post's wait never gets shorter"))
+  was = untold_tip(age)
+  expect broken_by_marking("", was, tip(age)) == expected
+  expect broken_by_saving("sam", was, Post { ..tip(0s), version: 2 }) == expected
+  expect broken_by_saving("ann", was, Post { ..was, approval: by("ann") }) == expected
+  expect broken_by_saving("ann", was, Post { ..was, objections: objected_tip().objections })
+    == expected
 }
 
 // Like `broken_by_saving`, if Ann asks for five days for this kind in the same change.
@@ -351,6 +360,7 @@ test "only the agency closes a post, and only a cleared one is published" {
   expect broken_by_publishing("sam", Post { ..tip(1h), approval: by("ann") }) == ""
   expect broken_by_publishing("sam", tip(72h - 1ms)) == rule
   expect broken_by_publishing("sam", Post { ..tip(900h), wait: :needs_yes }) == rule
+  expect broken_by_publishing("sam", untold_tip(900h)) == rule
   expect broken_by_publishing("ann", tip(72h)) == rule
   expect broken_by_saving("ann", tip(1h), Post { ..tip(1h), stage: :withdrawn(by("ann")) }) == rule
 
