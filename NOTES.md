@@ -15,6 +15,7 @@ Who may see and do what:
 Posts:
 - A post is marked published only while it's cleared: the client said yes to this version, or stayed silent for its whole waiting period.
 - Silence never clears a post that needs a yes.
+- Silence never clears a version whose notice went to no reviewer within 12 hours.
 - A post with a standing objection is never marked published, even from an old screen.
 - Only the client's yes lifts an objection, and only one that was on their screen.
 - Editing a post cancels its approval and restarts its waiting period. Nothing else cancels a yes, apart from an objection.
@@ -23,7 +24,7 @@ Posts:
 - A stricter rule, or the loss of a client's last reviewer, reaches each post that's counting down, and none that's already cleared.
 - Nobody approves or publishes a version that wasn't on their screen.
 - A post that has been sent is never deleted or moved to another client. Once it's published or withdrawn, it never changes.
-- Every change to a post is in its history, which says only what happened, and is never rewritten. Only the agency and the post's own client add to it.
+- Every change to a post is in its history, which says only what happened, and is never rewritten. Only the agency and the post's own client add to it. What happens by itself has no entry: a notice going, or time running out.
 
 ## Other rules that a user would notice
 - The kinds are tip, story, testimonial, event, offer and announcement. Each needs a yes until the client says otherwise.
@@ -42,6 +43,8 @@ Posts:
 - A name can be corrected until its owner accepts their invitation, by inviting them again. Two people can have the same name, so a post's history and a client's rules show each reviewer's address too. Clients aren't shown the agency's addresses.
 - A client can be renamed, which renames it in the record too, and leaves no trace. An address that was invited for the wrong client can be disabled, but never invited for the right one.
 - Silence needs someone who could speak. A post can't be sent or edited while its client has no reviewer who can sign in. If the last one is disabled, the posts that are counting down need a yes from then on. One that's already cleared can still be published, and nobody is emailed when a reviewer is disabled.
+- A version that's still counting down 12 hours after it was sent or edited needs a yes, unless the relay has taken its notice for at least one reviewer, even if the server was down at that moment. No later mail, edit or answer brings silence back, and the post's screen says why. A version that was approved or objected to by then wasn't counting down, so the next edit gets its own 12 hours.
+- If a post has come to need a yes by the time that a delayed notice goes, that notice says so, and has the latest version.
 - A post can't be planned for a day that has passed everywhere on Earth. Otherwise the planned day is only a plan: it doesn't clear a post, or keep a cleared one from being published.
 - Reviewers are emailed when a post is sent or edited, whoever sent its latest version when the client objects, and all of them about a comment.
 - A reviewer who is enabled again is emailed the address of every reviewer, and each post that's counting down. One who has just joined finds the earlier posts on their calendar.

@@ -13,6 +13,13 @@ That needs Node 22.15 or later. Open http://127.0.0.1:8081, sign in, add a clien
     stet prove    # proves the rules
     stet test     # runs the tests, and with --scripts also opens the built page in Chromium
 
+## When silence doesn't count
+**The client wasn't told.** A version that's still counting down after 12 hours needs a yes, unless the relay has taken its notice for at least one reviewer.
+- Once a notice has gone in time, no outage of the server or the mail stops the clock.
+- A mail that bounces after the relay took it still counts.
+- Versions that were saved before this rule count as notified.
+- A notice counts from when the server saves that it went. If the server stops just before that, and stays down past the 12 hours, the post needs a yes.
+
 ## What's proved
 These hold for every change that the server can save, and are checked again as it saves (src/rules.stet):
 - A post with a standing objection is never marked published. Only the client's yes lifts an objection, and nobody can reword one.

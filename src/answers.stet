@@ -21,7 +21,13 @@ export mutation approve(user: User, edit db: State, edit tx: Tx, seen: Seen<Stam
       and (old db).history.count_under(id) < 300)
 
   claim if succeeds and (old db).saved_post(id) is some(was) {
-    db.has_only_changed(old db, id, Post { ..was, approval: Signature.of(old tx), objections: [] })
+    db.has_only_changed(old db, id, Post {
+      ..was,
+      approval: Signature.of(old tx),
+      objections: [],
+      wait: was.wait_at(old tx.now),
+      why_yes: was.why_yes_at(old tx.now),
+    })
   }
 
   var row = access.post(db, user, seen.value.id, :act_as_client)

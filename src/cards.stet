@@ -4,7 +4,7 @@ import server/backend { User }
 import ../share/content { Content }
 import ../share/wait { Wait }
 import ./account { Byline }
-import ./post { Clearance, Post }
+import ./post { Clearance, Post, Reason }
 import ./roles { Role }
 import ./signature { Signature }
 import ./state { PostRow, State, Unsent }
@@ -32,6 +32,7 @@ pub data Card {
   client: Text,
   content: Content,
   wait: Wait,
+  why_yes: Reason?,
   written: Byline,
   status: Status,
   stamp: Stamp,
@@ -54,7 +55,8 @@ pub fn Card.of(db: State, row: PostRow, now: Moment) -> Card {
     client_id: row.client_id,
     client: db.client_name(row.client_id),
     content: row.post.content,
-    wait: row.post.wait,
+    wait: row.post.wait_at(now),
+    why_yes: row.post.why_yes_at(now),
     written: Byline.of(db, row.post.sent),
     status: status_of(db, row.post, now),
     stamp: Stamp.of(row),
@@ -68,6 +70,7 @@ pub fn Card.of_draft(db: State, id: Str, draft: Unsent) -> Card {
     client: db.client_name(draft.client_id),
     content: draft.content,
     wait: db.wait_for(draft.client_id, draft.content.kind),
+    why_yes: none,
     written: Byline.of(db, draft.written),
     status: :draft,
     stamp: Stamp { id, version: 0, objection_ids: [] },
@@ -126,11 +129,24 @@ pub spec fn Card.is_true_draft(self, db: State, user: User) -> Bool {
 
 spec fn Card.shows(self, db: State, saved: Post, now: Moment) -> Bool {
   @content == saved.content
-    and @wait == saved.wait
+    and (if is_unheard(saved, now) {
+      @wait is :needs_yes and @why_yes is some(:nobody_told)
+    } else {
+      @wait == saved.wait and @why_yes == saved.why_yes
+    })
     and @stamp.id == @id
     and @stamp.fits(saved)
     and is_byline_of(db, @written, saved.sent)
     and is_status_of(db, @status, saved, now)
+}
+
+// The post would be waiting on silence, but its notice went to nobody within 12 hours.
+spec fn is_unheard(saved: Post, now: Moment) -> Bool {
+  saved.wait is :silence(_)
+    and saved.approval is none
+    and saved.objections.is_empty()
+    and not saved.is_told
+    and now >= saved.sent.at + 12h
 }
 
 // The rules give each new wording a higher version, and let nobody reword an objection. So a stamp
@@ -145,11 +161,12 @@ spec fn is_status_of(db: State, status: Status, saved: Post, now: Moment) -> Boo
   is_unanswered = is_open and saved.approval is none and saved.objections.is_empty()
   match status {
     :draft => false
-    :needs_yes => is_unanswered and saved.wait is :needs_yes
+    :needs_yes => is_unanswered and (saved.wait is :needs_yes or is_unheard(saved, now))
     :counting_down(deadline) => is_unanswered
       and saved.wait is :silence(days)
       and deadline == saved.sent.at + 24h * days
       and now < deadline
+      and not is_unheard(saved, now)
     :objected(shown) => is_open and not shown.is_empty() and are_objections_to(db, shown, saved)
     :cleared(grounds) => is_open and are_grounds_for(db, grounds, saved, now)
     :published(marked, grounds) => saved.stage is :published(signed)

@@ -31,13 +31,17 @@ pub fn Cast.with_tips_after(days: Days) -> Cast {
   cast
 }
 
-// Sends Fern Bakery a post, and returns its id.
+// Sends Fern Bakery a post, and returns its id. This and `revise` give the notice time to go, which
+// it otherwise wouldn't before a scene moves the clock.
 pub fn Cast.send(self, title: Str, kind: Kind = :tip, day: Str = "2027-03-10") -> Text {
-  @agency.send(Server.writing.send(@fern, content_for(title, kind, day)))
+  id = @agency.send(Server.writing.send(@fern, content_for(title, kind, day)))
+  scenarios.wait(500ms)
+  id
 }
 
 pub fn Cast.revise(self, id: Str, content: Content) {
   _ = @agency.send(Server.writing.revise(id, Edit.of(@card(id).content, content)))
+  scenarios.wait(500ms)
 }
 
 pub fn Cast.card(self, id: Str) -> Card { @agency.send(Server.posts.one(id)).card }

@@ -105,14 +105,32 @@ pub fn send_all() {
   Outbox {}.run(database, :one_peer, send, record_sent, jobs.Options { give_up: :not_ever })
 }
 
-// Returns false if there's nobody to send it to. If this fails, it's called again later.
+// Returns whether the relay took the notice as it was written. If this fails, it's called again
+// later.
 fn send(job: jobs.Job<Letter>) -> Bool {
   claim if succeeds and result { jobs.require_sent returned _ }
 
-  Letter { recipient_id, notice } = job.value
-  to = readers_for(recipient_id).map(member => mailbox_of(member))
+  to = readers_for(job.value.recipient_id).map(member => mailbox_of(member))
   if to.is_empty() { return false }
 
+  // A mailbox may hide a second mail with the same key, so a correction has none.
+  if correction(database.state(), job.value, Clock.now()) is some(corrected) {
+    send_mail(to, corrected, "")
+    return false
+  }
+
+  send_mail(to, job.value.notice, job.idempotency_key)
+  true
+}
+
+// What to send in place of a notice that says silence will do, if the post has come to need a yes.
+fn correction(db: State, letter: Letter, now: Moment) -> Notice? {
+  if letter.notice.silent_version is none { return none }
+  row = try access.post_for_mail(db, letter.recipient_id, letter.notice.id)
+  if row.post.wait_at(now) is :needs_yes { version_notice(row, now) } else { none }
+}
+
+fn send_mail(take to: List<smtp.Mailbox>, notice: Notice, key: Str) {
   mailer = mail_settings.mailer()
   link: Href = "{mail_settings.site_url()}/{notice.section}/{notice.id}"
   message = smtp.Mail {
@@ -122,8 +140,7 @@ fn send(job: jobs.Job<Letter>) -> Bool {
     text: "{notice.text}\n\n{link}\n",
   }
 
-  jobs.require_sent(mail.try_send_smtp(mailer.relay, job.idempotency_key, message))
-  true
+  jobs.require_sent(mail.try_send_smtp(mailer.relay, key, message))
 }
 
 fn record_sent(edit db: State, edit tx: Tx, letter: Letter, was_sent: Bool) {
@@ -133,6 +150,11 @@ fn record_sent(edit db: State, edit tx: Tx, letter: Letter, was_sent: Bool) {
   version = letter.notice.silent_version else return
   row = access.post_for_mail(db, letter.recipient_id, letter.notice.id) else return
   if row.post.awaits_notice(version, tx.now) { db.mark_told(row) }
+
+  // The time may have run out while the relay was taking the mail.
+  if row.post.has_missed_notice(tx.now) {
+    tell(edit tx, letter.recipient_id, version_notice(row, tx.now))
+  }
 }
 
 // Mail for someone who has left the agency goes to its admins, since it may be an objection.

@@ -14,10 +14,13 @@ pub const max_objections_each = 10
 // How long the relay has to take a version's notice.
 pub const time_to_tell = 12h
 
+// Why a post needs a yes, though nobody asked for one.
+pub type Reason = nobody_told
+
 pub type Stage = open | published(Signature) | withdrawn(Signature)
 
-// Nothing is saved when a wait runs out. `clearance` works that out from the time, so it doesn't
-// depend on a job having run.
+// Nothing is saved when a wait runs out, or the time to tell the client. `clearance` and `wait_at`
+// work that out from the time, so it doesn't depend on a job having run.
 pub data Post {
   content: Content,
   wait: Wait,       // This is the post's own, so a shorter rule of the client's doesn't reach it.
@@ -30,6 +33,30 @@ pub data Post {
   // Whether the relay took this version's notice in time, for at least one reviewer. The default is
   // for versions that were saved before this was recorded.
   is_told: Bool = true,
+  why_yes: Reason? = none,
+}
+
+// Whether this version was still counting down when the time to tell the client ran out.
+pub fn Post.has_missed_notice(self, now: Moment) -> Bool {
+  @wait is :silence(_)
+    and @approval is none
+    and @objections.is_empty()
+    and not @is_told
+    and now >= @sent.at + time_to_tell
+}
+
+pub fn Post.wait_at(self, now: Moment) -> Wait {
+  if @has_missed_notice(now) { :needs_yes } else { @wait }
+}
+
+pub fn Post.why_yes_at(self, now: Moment) -> Reason? {
+  if @has_missed_notice(now) { :nobody_told } else { @why_yes }
+}
+
+// An answer or an edit would hide that a notice was missed, so each step writes that down first.
+fn Post.begin_step(edit self, now: Moment) {
+  @check_open()
+  (@wait, @why_yes) = (@wait_at(now), @why_yes_at(now))
 }
 
 // The grounds on which a post may be published, and from when.
@@ -38,7 +65,8 @@ pub type Clearance = yes(Signature) | silence(days: Days, ended: Moment)
 pub fn Post.clearance(self, now: Moment) -> Clearance? {
   claim (result is not none)
     == (@objections.is_empty()
-      and (@approval is not none or (@is_told and @wait is :silence(days) and now >= @sent.at + 24h * days)))
+      and (@approval is not none
+        or (@is_told and @wait is :silence(days) and now >= @sent.at + 24h * days)))
 
   // A yes counts from when it was given. Only without one are the grounds silence.
   claim if result is some(:yes(signed)) { @approval == signed }
@@ -48,7 +76,7 @@ pub fn Post.clearance(self, now: Moment) -> Clearance? {
 
   if not @objections.is_empty() { return none }
   if @approval is some(signed) { return :yes(signed) }
-  :silence(days) = @wait else return none
+  :silence(days) = @wait_at(now) else return none
   end = try @wait.end_from(@sent.at)
   if end <= now { :silence(days, end) } else { none }
 }
@@ -56,7 +84,7 @@ pub fn Post.clearance(self, now: Moment) -> Clearance? {
 // When silence will clear this post, or none if it isn't counting down.
 pub fn Post.deadline(self, now: Moment) -> Moment? {
   if @stage is not :open or @approval is not none or not @objections.is_empty() { return none }
-  end = try @wait.end_from(@sent.at)
+  end = try @wait_at(now).end_from(@sent.at)
   if now < end { end } else { none }
 }
 
@@ -77,7 +105,7 @@ pub fn Post.check_open(self) {
 
 // `policy` is what the client now asks for the new content's kind.
 pub fn Post.revise(edit self, content: Content, policy: Wait, signed: Signature) {
-  @check_open()
+  @begin_step(signed.at)
   @content = content
   @version += 1
   @approval = none
@@ -95,7 +123,7 @@ pub fn Post.publish(edit self, signed: Signature) {
   }
 
   if @clearance(signed.at) is none {
-    fail calls.invalid(match @wait {
+    fail calls.invalid(match @wait_at(signed.at) {
       :needs_yes => "This post needs the client's yes before it can be published."
       :silence(_) => "This post's waiting period hasn't ended, and the client hasn't said yes."
     })
@@ -105,14 +133,14 @@ pub fn Post.publish(edit self, signed: Signature) {
 }
 
 pub fn Post.withdraw(edit self, signed: Signature) {
-  @check_open()
+  @begin_step(signed.at)
   @stage = :withdrawn(signed)
 }
 
 // ## The client's steps
 
 pub fn Post.approve(edit self, signed: Signature) {
-  @check_open()
+  @begin_step(signed.at)
   if @approval is not none { fail calls.invalid("This post has already been approved.") }
   @approval = signed
   @objections = []
@@ -125,7 +153,7 @@ pub fn Post.object(edit self, objection: Objection) {
     every now: Moment { @clearance(now) is none }
   }
 
-  @check_open()
+  @begin_step(objection.raised.at)
   if not @has_room_for(objection.raised.user_id) {
     fail calls.invalid("Your objections already stop this post. To say more, add a comment.")
   }
@@ -141,7 +169,7 @@ fn Post.has_room_for(self, user_id: Str) -> Bool {
 // ## What must never happen to a client
 
 // Whatever the agency changes, and whatever the rules say by then, an edit never gets a post
-// cleared at a time when it otherwise wouldn't have been.
+// cleared at a time when it otherwise wouldn't have been, if each notice goes as soon as it can.
 pub fn an_edit_is_no_shortcut(
   post: Post,
   content: Content,
@@ -154,10 +182,14 @@ pub fn an_edit_is_no_shortcut(
   if signed.at < post.sent.at { return true }
   var edited = copy post
   edited.revise(content, policy, signed) catch _ { return true }
-  edited.clearance(now) is none or post.clearance(now) is not none
+  edited.is_told = true
+  unedited = Post { ..post, is_told: post.is_told or signed.at < post.sent.at + 12h }
+  edited.clearance(now) is none or unedited.clearance(now) is not none
 }
 
-// A client who is shown a deadline has until then.
+// A client who is shown a deadline has until then. If they were told, it clears just then.
 pub proof fn the_deadline_is_true(post: Post, now: Moment, later: Moment) {
-  claim if post.deadline(now) is some(end) { (post.clearance(later) is none) == (later < end) }
+  claim if post.deadline(now) is some(end) {
+    (post.clearance(later) is none) == (later < end or not post.is_told)
+  }
 }

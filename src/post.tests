@@ -80,3 +80,56 @@ test "a post that's published or withdrawn takes no more steps" {
   expect post.publish(after(25h)) fails _
   expect post.withdraw(after(25h)) fails _
 }
+
+// ## A model, which does by the hour what a Post works out from the time
+
+type Step = hour_passes | eleven_hours_pass | notice_goes | edited | approved | objected
+
+data Model {
+  hours: Int = 0,  // since this version was sent
+  is_told: Bool = false,
+  needs_yes: Bool = false,
+  is_approved: Bool = false,
+  is_objected: Bool = false,
+}
+
+fn Model.pass_hour(edit self) {
+  @hours += 1
+  if @hours == 12 and not (@is_told or @is_approved or @is_objected) { @needs_yes = true }
+}
+
+test "silence counts just when each version was told or answered in time" (steps: List<Step>) {
+  var post = Post { ..sent_with(:silence(1)), is_told: false }, model = Model {}, passed = 0s
+  for step in steps {
+    match step {
+      :hour_passes | :eleven_hours_pass => for _ in 0..if step is :hour_passes { 1 } else { 11 } {
+        passed += 1h
+        model.pass_hour()
+      }
+      :notice_goes => {
+        if post.awaits_notice(post.version, monday + passed) { post.is_told = true }
+        model.is_told = true
+      }
+      :edited => {
+        post.revise(content_for("Spelt"), :silence(1), after(passed))
+        model = Model { needs_yes: model.needs_yes, is_objected: model.is_objected }
+      }
+      :approved => if not model.is_approved {
+        post.approve(after(passed))
+        (model.is_approved, model.is_objected) = (true, false)
+      }
+      :objected => if not model.is_objected {
+        post.object(Objection { ..too_salty(), raised: after(passed) })
+        (model.is_approved, model.is_objected) = (false, true)
+      }
+    }
+
+    now = monday + passed
+    is_waiting = not (model.needs_yes or model.is_approved or model.is_objected)
+    expect (post.wait_at(now) is :needs_yes) == model.needs_yes
+    expect (post.why_yes_at(now) is some(:nobody_told)) == model.needs_yes
+    expect (post.deadline(now) is not none) == (is_waiting and model.hours < 24)
+    expect (post.clearance(now) is not none)
+      == (model.is_approved or (is_waiting and model.hours >= 24))
+  }
+}

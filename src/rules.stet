@@ -119,8 +119,10 @@ pub State is saved_state.Stored {
     )
     proved require kept_authors
 
-    kept_entries =
-      tx.keeps_rule("each entry in the history says what happened", entries_are_true(before, after))
+    kept_entries = tx.keeps_rule(
+      "each entry in the history says what happened",
+      entries_are_true(before, after, tx),
+    )
     proved require kept_entries
 
     // ## Sizes
@@ -178,18 +180,19 @@ fn versions_start_afresh(before: State, after: State, tx: Tx) -> Bool {
 fn waits_never_shrink(before: State, after: State, tx: Tx) -> Bool {
   after.posts.all_changes(before.posts, (_, old_row, new_row) => {
     (some(was), some(saved)) = (opened(old_row), opened(new_row)) else return true
-    saved.wait.is_at_least(was.wait) and wait_at(saved, tx.now).is_at_least(wait_at(was, tx.now))
+    saved.wait.is_at_least(was.wait)
+      and as_of(saved, tx.now).wait.is_at_least(as_of(was, tx.now).wait)
   })
 }
 
 // A version that's still counting down after 12 hours, with nobody told, needs a yes. This doesn't
 // call post.stet, so that a mistake there can't be in the rules too.
-fn wait_at(saved: Post, at: Moment) -> Wait {
-  is_unanswered = saved.approval is none and saved.objections.is_empty()
-  if is_unanswered and not saved.is_told and at >= saved.sent.at + 12h {
-    :needs_yes
+fn as_of(saved: Post, at: Moment) -> Post {
+  is_waiting = saved.wait is :silence(_) and saved.approval is none and saved.objections.is_empty()
+  if is_waiting and not saved.is_told and at >= saved.sent.at + 12h {
+    Post { ..saved, wait: :needs_yes, why_yes: :nobody_told }
   } else {
-    saved.wait
+    saved
   }
 }
 
@@ -206,7 +209,9 @@ fn policies_reach_countdowns(before: State, after: State, tx: Tx) -> Bool {
 }
 
 fn is_counting_down(saved: Post, at: Moment) -> Bool {
-  wait_at(saved, at) is :silence(_) and saved.objections.is_empty() and not has_consent(saved, at)
+  as_of(saved, at).wait is :silence(_)
+    and saved.objections.is_empty()
+    and not has_consent(saved, at)
 }
 
 fn only_client_answers(before: State, after: State, tx: Tx) -> Bool {
@@ -329,13 +334,14 @@ fn no_stranger_records(before: State, after: State, tx: Tx) -> Bool {
   })
 }
 
-fn entries_are_true(before: State, after: State) -> Bool {
+fn entries_are_true(before: State, after: State, tx: Tx) -> Bool {
   after.history.all_changes(before.history, (key, _, new_row) => {
     entry = opened(new_row) else return true
     saved = opened(after.posts.get(key.0)) else return false
     was = opened(before.posts.get(key.0))
       else return entry.event == :sent(saved.content, saved.wait) and saved.stage is :open
-    if saved == was { entry.event is :commented(_) } else { describes(entry.event, was, saved) }
+    if saved == was { return entry.event is :commented(_) }
+    describes(entry.event, as_of(was, tx.now), saved)
   })
 }
 

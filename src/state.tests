@@ -272,6 +272,13 @@ test "nothing brings silence back once 12 hours have passed with nobody told" {
     == expected
 }
 
+test "an answer writes down a missed notice, but can't make one up" {
+  (age, expected) = each((12h, ""), (12h - 1ms, "each entry in the history says what happened"))
+  was = untold_tip(age)
+  saved = Post { ..was, approval: by("ann"), wait: :needs_yes, why_yes: :nobody_told }
+  expect broken_by_recording("ann", was, saved, :approved(1)) == expected
+}
+
 // Like `broken_by_saving`, if Ann asks for five days for this kind in the same change.
 fn broken_by_new_rule(kind: Kind, was: Post, saved: Post) -> Text {
   broken_rule("ann", with_post(was), db => {

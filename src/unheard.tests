@@ -1,9 +1,13 @@
 // Silence only counts from a client who was told.
+import test_tabs
 import server/scenarios { checkpoint, kill, move_clock, set_peer, start, wait }
-import ./cast { Cast }
+import ./cast { Cast, reviewer_for, reviewer_id }
 import ./main { play }
 import ./post { content_for }
+import ./posts { verdict }
 import ./publishing
+import ./reviewers
+import ./writing
 
 with scenarios
 
@@ -76,5 +80,109 @@ test "a tip needs a yes if the server stopped before its notice went" {
     expect since.outgoing_calls("MAIL ann@example.com").map(it => it.header("subject"))
       == ["Needs your yes: Rye"]
     expect cast.publish(id) fails e and e.message.contains("needs the client's yes")
+  })
+}
+
+test "open screens tell both sides why a tip has come to need a yes" with test_tabs {
+  play(() => {
+    cast = Cast.with_tips_after(3)
+    set_peer("smtp", :down)
+    id = cast.send("Rye")
+    tabs = [cast.ann.open_tab("/posts/{id}"), cast.agency.open_tab("/posts/{id}")]
+    wait(11h + 59m)
+    for tab in tabs { expect verdict(tab)[0] == "Counting down" }
+    wait(2m)
+    explained: List<Text> = [
+      "Needs a yes",
+      "This post waits for a yes from Fern Bakery, however long that takes.",
+      "Silence doesn't count, since no reviewer was emailed a version of this post within 12 hours.",
+    ]
+
+    for tab in tabs { expect verdict(tab) == explained }
+    cast.revise(id, content_for("Spelt"))
+    wait(3s)
+    for tab in tabs { expect verdict(tab) == explained }
+  })
+}
+
+test "a notice only counts if the relay takes it" {
+  play(() => {
+    cast = Cast.with_tips_after(1)
+    set_peer("smtp", each(:drop, :stall, :status(451), :status(550)))
+    id = cast.send("Rye")
+    wait(5m)
+    move_clock(24h)
+    expect cast.card(id).status is :needs_yes
+  })
+}
+
+test "one reviewer's notice is enough, and one that's dropped for a disabled reviewer isn't" {
+  play(() => {
+    cast = Cast.with_tips_after(1)
+    Cast { agency, fern, .. } = cast
+    _ = reviewer_for(agency, fern, "Bo")
+    (ann_id, bo_id) = (reviewer_id(agency, fern, "Ann"), reviewer_id(agency, fern, "Bo"))
+    agency.send(Server.reviewers.set_disabled(bo_id, true))
+    set_peer("smtp", :down)
+    id = cast.send("Rye")
+    agency.send(Server.reviewers.set_disabled(bo_id, false))
+
+    // Ann's notice is dropped while Bo's is still failing.
+    agency.send(Server.reviewers.set_disabled(ann_id, true))
+    wait(15m)
+    is_bo_told = each(true, false)
+    if is_bo_told { set_peer("smtp", :ok) }
+    wait(15m)
+    move_clock(24h)
+    expect (cast.card(id).status is :cleared(_)) == is_bo_told
+  })
+}
+
+test "each version needs a notice of its own" {
+  play(() => {
+    cast = Cast.with_tips_after(1)
+    (is_first_told, is_second_told) = (each(true, false), each(true, false))
+    set_peer("smtp", if is_first_told { :ok } else { :down })
+    id = cast.send("Rye")
+    move_clock(11h)
+    wait(5s)
+    set_peer("smtp", :down)
+    cast.revise(id, content_for("Spelt"))
+    move_clock(11h)
+    if is_second_told { set_peer("smtp", :ok) }
+    wait(15m)
+    move_clock(13h)
+    expect (cast.card(id).status is :cleared(_)) == is_second_told
+  })
+}
+
+test "a notice that the relay is still taking at 12 hours is put right" {
+  play(() => {
+    cast = Cast.with_tips_after(3)
+    set_peer("smtp", :slow(20s))
+    (since, id) = (checkpoint(), cast.send("Rye"))
+    move_clock(12h)
+    wait(5m)
+    expect cast.card(id).status is :needs_yes
+    expect since.outgoing_calls("MAIL ann@example.com").map(it => it.header("subject"))
+      == ["Approved unless you object: Rye", "Needs your yes: Rye"]
+  })
+}
+
+test "whatever fails as a notice goes, it's tried again and counts" {
+  play(() => {
+    cast = Cast.with_tips_after(1)
+    agency = cast.agency.with_header("idempotency-key", "k1")
+    (since, sending) = (checkpoint(), Server.writing.send(cast.fern, content_for("Rye")))
+    simulate(() => {
+      _ = agency.post_call(sending)
+      wait(1s)
+    })
+
+    id = agency.send(sending)
+    wait(30m)
+    expect not since.outgoing_calls("MAIL ann@example.com").is_empty()
+    move_clock(24h)
+    expect cast.card(id).status is :cleared(:silence(1, _))
   })
 }

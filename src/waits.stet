@@ -64,7 +64,7 @@ fn lengthen(edit db: State, edit tx: Tx, take row: PostRow, period: Wait, cause:
   }
 
   row.post.check_open()
-  if row.post.wait.is_at_least(period) { return }
+  if row.post.wait_at(tx.now).is_at_least(period) { return }
   row.post.wait = period
   db.save(edit tx, row, :lengthened(period, cause))
 }
@@ -104,7 +104,7 @@ spec fn is_reached(
     and kinds.has(saved.content.kind)
     and saved.approval is none
     and saved.objections.is_empty()
-    and now < saved.sent.at + 24h * days
+    and now < saved.sent.at + if saved.is_told { 24h * days } else { 12h }
     and if period is :silence(new_days) { new_days > days }
 }
 

@@ -1,6 +1,7 @@
 // The box that says where a post stands, why, and since when.
 import icons { Icon }
 import ../../src/cards { Card, ShownObjection }
+import ../../src/post { Reason }
 import ./clock
 import ./labels { moment_text, time_left }
 import ./status { PhaseIcon, cleared_since, grounds_text, lateness, phase_of }
@@ -19,7 +20,12 @@ pub view Verdict(card: Card, children: view()) {
 view Explanation(card: Card) {
   match card.status {
     :draft => <p>"This hasn't been sent yet."</p>
-    :needs_yes => <p>"This post waits for a yes from {card.client}, however long that takes."</p>
+    :needs_yes => {
+      <p>"This post waits for a yes from {card.client}, however long that takes."</p>
+      if card.why_yes is some(reason) {
+        <p>"Silence doesn't count, since {reason_text(reason)}."</p>
+      }
+    }
     :counting_down(deadline) => <Countdown card={card} deadline={deadline}/>
     :objected(objections) => {
       for objection in objections {
@@ -40,6 +46,10 @@ view Explanation(card: Card) {
     }
     :withdrawn(by) => <p>"{by.name} withdrew it on {moment_text(by.at)}."</p>
   }
+}
+
+table reason_text(reason: Reason) -> Str {
+  :nobody_told => "no reviewer was emailed a version of this post within 12 hours"
 }
 
 view Countdown(card: Card, deadline: Moment) {
