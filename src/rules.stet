@@ -76,6 +76,10 @@ pub State is saved_state.Stored {
     kept_standing = tx.keeps_rule("only a yes lifts an objection", objections_stand(before, after))
     proved require kept_standing
 
+    kept_texts =
+      tx.keeps_rule("a text that's been objected to needs a yes", repeats_need_yes(before, after))
+    proved require kept_texts
+
     kept_approvals =
       tx.keeps_rule("only an edit or an objection cancels a yes", approvals_stand(before, after))
     proved require kept_approvals
@@ -237,6 +241,19 @@ fn objections_stand(before: State, after: State) -> Bool {
   after.posts.all_changes(before.posts, (_, old_row, new_row) => {
     (some(was), some(saved)) = (opened(old_row), opened(new_row)) else return true
     is_newly_approved(was, saved) or was.objections.all(it => saved.objections.has(it))
+  })
+}
+
+// Since no wait gets shorter, it goes on needing one. A post's own objections are only lifted by a
+// yes, so this is about the others'.
+fn repeats_need_yes(before: State, after: State) -> Bool {
+  after.posts.all_changes(before.posts, (id, old_row, new_row) => {
+    (some(row), some(saved)) = (new_row, opened(new_row)) else return true
+    if opened(old_row) is some(was) and is_same_version(was, saved) { return true }
+    saved.wait is :needs_yes or before.versions_saying(row.owner, saved.content.body).all(key => {
+      other = opened(before.posts.get(key.0)) else return true
+      key.0 == id or other.objections.is_empty()
+    })
   })
 }
 

@@ -15,6 +15,7 @@ import ./history { Entry, Event, max_entries }
 import ./post { Post, max_objections_each }
 import ./roles { Role }
 import ./signature { Signature }
+import ./wording { Fingerprint, fingerprint }
 
 // A form shows the message that follows each `where`.
 pub type UserName = Text
@@ -58,6 +59,17 @@ pub PostIndexes is store.Indexes<Text, Private<Post>> {
   }
 }
 
+// `version` has the client and the text of each version that has been sent.
+pub data HistoryIndexes { version: store.Index<(Text, Fingerprint)> }
+
+pub HistoryIndexes is store.Indexes<(Text, Text), Private<Entry>> {
+  fn add_keys(edit self, _key: (Text, Text), row: Private<Entry>) {
+    if row.read_for_index(@version).event is :sent(content, _) | :edited(content, _) {
+      @version.add((row.owner, fingerprint(content.body)))
+    }
+  }
+}
+
 pub type State {
   // By user id. Show these to others, and not email addresses.
   pub names: store.Table<Text, UserName> = store.Table(),
@@ -71,7 +83,8 @@ pub type State {
 
   // Each of these rows is owned by a client. The history's keys begin with the post's id.
   pub posts: store.Table<Text, Private<Post>, store.InMemory, PostIndexes> = store.Table(),
-  pub history: store.Table<(Text, Text), Private<Entry>> = store.Table(),
+  pub history: store.Table<(Text, Text), Private<Entry>, store.InMemory, HistoryIndexes> =
+    store.Table(),
 
   // These are owned by "agency", which is no client's id.
   pub drafts: store.Table<Text, Private<Unsent>> = store.Table(),
@@ -131,6 +144,20 @@ pub fn State.open_post_ids(self, client_id: Str) -> List<Text> {
   claim every id: Text { result.has(id) == (@open_for(id) == client_id) }
 
   @posts.all_with_key(it => it.open, client_id).keys()
+}
+
+// The history's keys for each version that this client has been sent with this text.
+pub fn State.versions_saying(self, client_id: Str, text: Str) -> List<(Text, Text)> {
+  // The rules and the code both call this, so only this claim would notice a mistake in it.
+  claim every key: (Text, Text) { result.has(key) == @is_version_saying(key, client_id, text) }
+
+  @history.all_with_key(it => it.version, (client_id, fingerprint(text))).keys()
+}
+
+pub spec fn State.is_version_saying(self, key: (Text, Text), client_id: Str, text: Str) -> Bool {
+  @history.row(key)?.owner == client_id
+    and inside(@history.row(key))?.event is some(:sent(content, _) | :edited(content, _))
+    and fingerprint(content.body) == fingerprint(text)
 }
 
 pub fn State.add_post(edit self, edit tx: Tx, row: PostRow) {

@@ -1,7 +1,7 @@
 // These tests break each rule in `State.rules` on purpose. The mutations never do, so nothing else
 // would notice if a rule were weakened or removed.
 import system { FakeDisk, FakeEnv }
-import ./post { Objection, content_for }
+import ./post { Objection, Stage, content_for }
 
 // Sam works for the agency. Ann reviews for Fern, and Tom for Tern.
 fn sample_state() -> State {
@@ -329,6 +329,34 @@ test "only a yes lifts an objection" {
 
   reworded = Objection { ..second, reason: "Lovely" }
   expect broken_by_saving("ann", twice, Post { ..twice, objections: [first, reworded] }) == rule
+}
+
+test "a text that's been objected to needs a yes" {
+  rule = "a text that's been objected to needs a yes"
+  (rye, withdrawn) = (content_for("Rye"), Stage.withdrawn(by("sam")))
+  (owner, other, said, expected) = each(
+    ("fern", objected_tip(), rye, rule),
+    ("fern", Post { ..objected_tip(), stage: withdrawn }, rye, rule),
+    ("fern", Post { ..objected_tip(), content: content_for("Oats") }, content_for("RYE"), rule),
+    ("fern", objected_tip(), content_for("Oats"), ""),
+    ("fern", tip(100h), rye, ""),
+    ("tern", objected_tip(), rye, ""),
+  )
+
+  was = each(none, some(Post { ..tip(1h), content: content_for("Spelt") }))
+  var before = with_post(was)
+  before.posts.insert("2", Private(owner, other))
+  version = each(Event.sent(said, :silence(3)), Event.edited(said, :silence(3)))
+  before.history.insert(("2", "a"), Private(owner, Entry { event: version, signed: by("sam") }))
+  for period in [Wait.silence(3), Wait.needs_yes] {
+    saved = Post { ..tip(0s), wait: period, version: 2 }
+    broken = broken_rule("sam", before, db => {
+      db.posts.put("1", Private("fern", saved))
+      add_to_history(edit db, by("sam"), event_for(was, saved))
+    })
+
+    expect broken == if period is :needs_yes { "" } else { expected }
+  }
 }
 
 test "only an edit or an objection cancels a yes" {
