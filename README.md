@@ -20,6 +20,10 @@ That needs Node 22.15 or later. Open http://127.0.0.1:8081, sign in, add a clien
 - Versions that were saved before this rule count as notified.
 - A notice counts from when the server saves that it went. If the server stops just before that, and stays down past the 12 hours, the post needs a yes.
 
+**The client already said no.** A post that's sent or edited needs a yes if its text matches any version of another of that client's posts that has a standing objection, even a withdrawn post. Case and white space are ignored.
+- A reworded text isn't caught, even if only a comma has changed.
+- Nor is a copy that was sent before the objection, and hasn't been edited since.
+
 ## What's proved
 These hold for every change that the server can save, and are checked again as it saves (src/rules.stet):
 - A post with a standing objection is never marked published. Only the client's yes lifts an objection, and nobody can reword one.

@@ -51,7 +51,7 @@ export mutation send(
   saved = access.draft(db, user, id)
   content = change.over(saved.content)
   db.drafts.remove(id)
-  writing.start_post(edit db, edit tx, id, saved.client_id, content)
+  writing.start_post(user, edit db, edit tx, id, saved.client_id, content)
   content
 }
 

@@ -1,13 +1,18 @@
 // A text that the client has objected to can't clear on silence as another post.
 import calls { Edit }
+import tasks
+import test_tabs
 import server/scenarios { checkpoint, move_clock, wait }
 import ../share/content { Body, Content }
+import ./answers
 import ./cast { Cast, reviewer_for }
 import ./clients
 import ./drafts
+import ./lists
 import ./main { play }
 import ./policies { set_wait }
 import ./post { content_for }
+import ./posts { verdict }
 import ./writing
 
 with scenarios
@@ -76,5 +81,56 @@ test "any version of an objected post is caught, and lifting the objection undoe
     cast.approve(a)
     for id in [b, c] { expect cast.card(id).status is :needs_yes }
     for body in [month, week] { expect counts_down(cast, send_tip(cast, body)) }
+  })
+}
+
+test "a copy that was sent before the objection is only caught once it's edited" with test_tabs {
+  play(() => {
+    cast = Cast.with_tips_after(3)
+    (first, second) = (send_tip(cast, month), send_tip(cast, month))
+    cast.object(first, "Not true")
+    expect counts_down(cast, second)
+    cast.revise(second, Content { ..tip_saying(month), title: "Loaves" })
+
+    // A later text of its own doesn't bring silence back, or take away the reason.
+    if each(false, true) { cast.revise(second, tip_saying(week)) }
+    for reader in [copy cast.ann, copy cast.agency] {
+      expect verdict(reader.open_tab("/posts/{second}")) == [
+        "Needs a yes",
+        "This post waits for a yes from Fern Bakery, however long that takes.",
+        "Silence doesn't count, since this post has repeated the text of another that was objected to.",
+      ]
+    }
+  })
+}
+
+test "a post doesn't repeat itself, so silence counts again once its objection is lifted" {
+  play(() => {
+    cast = Cast.with_tips_after(3)
+    id = send_tip(cast, month)
+    cast.object(id, "Wrong title")
+    cast.revise(id, Content { ..tip_saying(month), title: "Loaves" })
+    cast.approve(id)
+    cast.revise(id, tip_saying(month))
+    expect counts_down(cast, id)
+  })
+}
+
+test "a copy that races an objection needs a yes just if it came second" {
+  play(() => {
+    cast = Cast.with_tips_after(3)
+    first = send_tip(cast, month)
+    (objecting, sending) = simulate(
+      only: [],
+      () => tasks.all(
+        () => cast.ann.post_call(Server.answers.object(first, 1, "Not true")),
+        () => cast.agency.post_call(Server.writing.send(cast.fern, tip_saying(month))),
+      ),
+    )
+
+    expect objecting.status() == 200 and sending.status() == 200
+    expect cast.ann.send(Server.lists.in_progress()) is [original, second]
+      and original.status is :objected([objection])
+      and (second.status is :needs_yes) == (objection.id < second.id)
   })
 }

@@ -367,6 +367,7 @@ fn describes(event: Event, was: Post, saved: Post) -> Bool {
   match event {
     :sent(_, _) | :commented(_) => false
     :edited(content, wait) => saved.version > was.version
+      and (saved.why_yes == was.why_yes or saved.why_yes is some(:repeats_objected_text))
       and saved == Post {
         ..was,
         content,
@@ -375,6 +376,7 @@ fn describes(event: Event, was: Post, saved: Post) -> Bool {
         sent: saved.sent,
         approval: none,
         is_told: false,
+        why_yes: saved.why_yes,
       }
     :approved(version) => version == was.version
       and is_newly_approved(was, saved)

@@ -29,16 +29,24 @@ export mutation send(
 ) -> Text {
   _ = access.client(db, user, client_id, :act_as_agency)
   id = tx.new_id()
-  start_post(edit db, edit tx, id, client_id, content)
+  start_post(user, edit db, edit tx, id, client_id, content)
   id
 }
 
-pub fn start_post(edit db: State, edit tx: Tx, id: Str, client_id: Str, content: Content) {
+pub fn start_post(
+  user: User,
+  edit db: State,
+  edit tx: Tx,
+  id: Str,
+  client_id: Str,
+  content: Content,
+) {
   check_day(content.day, tx.now)
   check_can_be_answered(db, tx, client_id)
   policy = db.wait_for(client_id, content.kind)
   sent = Post { content, wait: policy, sent: Signature.of(tx), is_told: false }
-  row = PostRow { id, client_id, post: sent }
+  var row = PostRow { id, client_id, post: sent }
+  hold_if_repeated(db, user, edit row)
   db.add_post(edit tx, row)
   notifications.version_sent(db, edit tx, row)
 }
@@ -59,10 +67,35 @@ export mutation revise(
   check_can_be_answered(db, tx, row.client_id)
 
   row.post.revise(content, db.wait_for(row.client_id, content.kind), Signature.of(tx))
+  hold_if_repeated(db, user, edit row)
   db.check_history_has_room(row.id)
   db.save(edit tx, row, :edited(content, row.post.wait))
   notifications.version_sent(db, edit tx, row)
   content
+}
+
+// Otherwise the agency could get round an objection by sending its text as another post.
+fn hold_if_repeated(db: State, user: User, edit row: PostRow) {
+  if repeats_objected_text(db, user, row.client_id, row.id, row.post.content.body) {
+    row.post.wait = :needs_yes
+    row.post.why_yes = :repeats_objected_text
+  }
+}
+
+// Whether a post of this client's, other than `id`, has had this text and has a standing objection.
+fn repeats_objected_text(db: State, user: User, client_id: Str, id: Str, text: Str) -> Bool {
+  claim if succeeds {
+    result == any key: (Text, Text) {
+      db.is_version_saying(key, client_id, text)
+        and key.0 != id
+        and db.saved_post(key.0) is some(other)
+        and not other.objections.is_empty()
+    }
+  }
+
+  db.versions_saying(client_id, text).any(key => {
+    key.0 != id and not access.post(db, user, key.0, :read).post.objections.is_empty()
+  })
 }
 
 // The server doesn't know the writer's time zone, so it goes by the one that's furthest behind.
