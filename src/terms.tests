@@ -1,9 +1,14 @@
 // Reviewers are told when someone else changes their terms.
-import server/scenarios { Checkpoint, checkpoint, wait }
+import server/scenarios {
+  Checkpoint, TestClient, checkpoint, kill, move_clock, set_peer, start, wait,
+}
+import ../share/wait as waiting { Wait }
 import ./answers
-import ./cast { Cast, reviewer_for }
+import ./cast { Cast, reviewer_for, reviewer_id }
+import ./clients
 import ./main { play }
 import ./policies { set_wait }
+import ./reviewers
 import ./waits
 
 with scenarios
@@ -55,16 +60,112 @@ test "each reviewer hears once when the agency asks for a yes, unless they've gi
   play(() => {
     cast = Cast.with_tips_after(3)
     _ = reviewer_for(cast.agency, cast.fern, "Bo")
-    (waiting, approved) = (cast.send("Rye"), cast.send("Spelt"))
+    (counting, approved) = (cast.send("Rye"), cast.send("Spelt"))
     cast.approve(approved)
 
     var since = from_now()
-    cast.agency.send(Server.waits.require_yes(waiting))
+    cast.agency.send(Server.waits.require_yes(counting))
     expect mail_since(since) == ["ann: Needs your yes: Rye", "bo: Needs your yes: Rye"]
 
     since = from_now()
-    for id in [waiting, copy approved] { cast.agency.send(Server.waits.require_yes(id)) }
+    for id in [counting, copy approved] { cast.agency.send(Server.waits.require_yes(id)) }
     expect mail_since(since).is_empty()
     expect cast.card(approved).status is :cleared(:yes(_))
+  })
+}
+
+// ## Every case
+
+// Ann, Bo and Cy review for Fern, and Typo never accepted. Tom reviews for another client.
+data Team { cast: Cast, bo: TestClient, cy: TestClient }
+
+fn Team.new() -> Team {
+  cast = Cast.with_tips_after(3)
+  Cast { agency, fern, .. } = cast
+  _ = reviewer_for(agency, agency.send(Server.clients.add("Tern Cycles")), "Tom")
+  agency.send(Server.reviewers.invite(fern, "Typo", "typo@example.com"))
+  Team { bo: reviewer_for(agency, fern, "Bo"), cy: reviewer_for(agency, fern, "Cy"), cast }
+}
+
+fn Team.disable_cy(self) {
+  Cast { agency, fern, .. } = @cast
+  agency.send(Server.reviewers.set_disabled(reviewer_id(agency, fern, "Cy"), true))
+}
+
+// The mail that `step` causes. It may have to outlast an outage and a restart.
+fn mail_from(step: fn()) -> List<Text> {
+  var since = from_now()
+  is_delayed = each(false, true)
+  if is_delayed { set_peer("smtp", :down, optional: true) }
+  step()
+  if is_delayed {
+    wait(5s)
+    kill()
+    since = checkpoint()
+    set_peer("smtp", :ok)
+    start([])
+    wait(2m)
+  }
+
+  mail_since(since)
+}
+
+test "a yes mails each other reviewer whose objection it lifts, if they can sign in" {
+  play(() => {
+    team = Team()
+    (anns, has_cy_objected, is_cy_disabled) = (each(0, 1, 3), each(true, false), each(true, false))
+    id = team.cast.send("Rye")
+    team.bo.send(Server.answers.object(id, 1, "No"))
+    if has_cy_objected { team.cy.send(Server.answers.object(id, 1, "No")) }
+    for _ in 0..anns { team.cast.object(id, "No") }
+    if is_cy_disabled { team.disable_cy() }
+
+    var told = List<Text>()
+    if anns > 0 { told.push("ann: Objection lifted: Rye") }
+    if has_cy_objected and not is_cy_disabled { told.push("cy: Objection lifted: Rye") }
+    expect mail_from(() => team.bo.send(Server.answers.approve(team.cast.seen(id)))) == told
+  })
+}
+
+test "a new rule mails each other reviewer who can sign in, just if it's shorter" {
+  play(() => {
+    team = Team()
+    team.disable_cy()
+    shortest_first: List<Wait> = [:silence(2), :silence(3), :needs_yes]
+    (from, to) = (each(0..3), each(0..3))
+    set_wait(team.cast.ann, team.cast.fern, :story, shortest_first[from])
+    told: List<Text> = if to < from { ["ann: A shorter wait: Stories"] } else { [] }
+    expect mail_from(() => set_wait(team.bo, team.cast.fern, :story, shortest_first[to])) == told
+  })
+}
+
+type Standing = counting_down | cleared_by_silence | approved | objected | an_offer | never_told
+
+test "asking for a yes mails each reviewer who can sign in, just if the post rested on silence" {
+  play(() => {
+    team = Team()
+    (cast, standing) = (team.cast, each(Standing.all))
+    team.disable_cy()
+    if standing is :never_told { set_peer("smtp", :down) }
+    id = cast.send("Rye", if standing is :an_offer { :offer } else { :tip })
+    match standing {
+      :counting_down | :an_offer => {}
+      :cleared_by_silence => move_clock(72h)
+      :approved => cast.approve(id)
+      :objected => cast.object(id, "No")
+      :never_told => {
+        move_clock(12h)
+        set_peer("smtp", :ok)
+        wait(15m)
+      }
+    }
+
+    told: List<Text> = if standing is :counting_down | :cleared_by_silence {
+      ["ann: Needs your yes: Rye", "bo: Needs your yes: Rye"]
+    } else {
+      []
+    }
+
+    expect mail_from(() => cast.agency.send(Server.waits.require_yes(id))) == told
   })
 }
