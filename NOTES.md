@@ -49,6 +49,9 @@ Posts:
 - A post that's sent or edited needs a yes if its text matches any version of another of that client's posts that has a standing objection, even a withdrawn one, whose objection can never be lifted. Only the text is compared, ignoring case and all white space. Lifting the objection later doesn't bring silence back. The post's screen says why, but the editor doesn't warn beforehand.
 - A post can't be planned for a day that has passed everywhere on Earth. Otherwise the planned day is only a plan: it doesn't clear a post, or keep a cleared one from being published.
 - Reviewers are emailed when a post is sent or edited, whoever sent its latest version when the client objects, and all of them about a comment.
-- A reviewer who is enabled again is emailed the address of every reviewer, and each post that's counting down. One who has just joined finds the earlier posts on their calendar.
+- When a yes lifts other reviewers' objections, each of them gets one mail, with the post and the approver's name and address.
+- When a reviewer shortens a rule, or stops requiring a yes, each other reviewer gets one mail, with their name and address, the kind, and the old and new rule.
+- When the agency asks for a yes on a post that's counting down or cleared by silence, each reviewer gets one "Needs your yes" mail.
+- Only reviewers who can sign in are mailed. One who is enabled again is emailed the address of every reviewer, and each post that's counting down. One who has just joined finds the earlier posts on their calendar.
 - A notice is tried until the relay takes it. One for a disabled reviewer is dropped, and one for someone who has left the agency goes to its admins.
 - The record goes by the year that a post was planned for.

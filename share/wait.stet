@@ -26,6 +26,13 @@ pub fn longer(first: Wait, second: Wait) -> Wait {
   if first.is_at_least(second) { first } else { second }
 }
 
+pub fn wait_text(period: Wait) -> Text {
+  match period {
+    :silence(days) => "{days.with_noun("day", "days")} of silence"
+    :needs_yes => "Needs a yes"
+  }
+}
+
 // The code and the rules both call `is_at_least`, so this checks it against the clock.
 pub proof fn a_longer_wait_never_ends_sooner(long: Wait, short: Wait, start: Moment) {
   claim if long.is_at_least(short) and long.end_from(start) is some(late) {

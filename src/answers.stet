@@ -35,9 +35,11 @@ export mutation approve(user: User, edit db: State, edit tx: Tx, seen: Seen<Stam
     Stamp.of(row),
     "This post has been edited or objected to since you saw it. Please read it again.",
   )
+  lifted = copy row.post.objections
   row.post.approve(Signature.of(tx))
   db.check_history_has_room(row.id)
   db.save(edit tx, row, :approved(row.post.version))
+  notifications.objections_lifted(db, edit tx, row, lifted)
 }
 
 // This takes no Seen. If an objection were refused for being out of date, the post might clear

@@ -9,9 +9,12 @@ import server/jobs
 import server/mail
 import server/members { Member }
 import server/saved_state { Tx }
+import ../share/content { Kind }
+import ../share/wait { Wait, wait_text }
 import ./access
 import ./account { name_of }
 import ./mail_settings
+import ./post { Objection }
 import ./reviewers
 import ./roles { Role }
 import ./state { database, PostRow, State }
@@ -32,12 +35,12 @@ Outbox is jobs.Queue {
   Value = Letter
 }
 
-pub fn version_sent(db: State, edit tx: Tx, row: PostRow) {
+// Tells the client of a post's latest version, and on what terms it will clear.
+pub fn announce(db: State, edit tx: Tx, row: PostRow) {
   tell_client(db, edit tx, row.client_id, version_notice(row, tx.now))
 }
 
 fn version_notice(row: PostRow, now: Moment) -> Notice {
-  content = row.post.content
   deadline = row.post.deadline(now)
   (heading, terms) = if deadline is some(end) {
     when = zone.format("%a %-d %b at %H:%M UTC", end)
@@ -46,9 +49,40 @@ fn version_notice(row: PostRow, now: Moment) -> Notice {
     ("Needs your yes", "This won't be published unless you approve it.")
   }
 
-  plan = "{content.kind.label} for {content.channel.label} on {content.day}"
-  text = "{terms}\n\n{plan}, version {row.post.version}:\n\n{content.body}"
+  text = "{terms}\n\n{quoted(row)}"
   Notice { ..about(row, heading, text), silent_version: deadline.map(_ => row.post.version) }
+}
+
+fn quoted(row: PostRow) -> Text {
+  content = row.post.content
+  plan = "{content.kind.label} for {content.channel.label} on {content.day}"
+  "{plan}, version {row.post.version}:\n\n{content.body}"
+}
+
+pub fn objections_lifted(db: State, edit tx: Tx, row: PostRow, lifted: [Objection]) {
+  text = "{who(db, tx)} has approved this post, which lifts your objection.\n\n{quoted(row)}"
+  for id in reviewers.active(db, tx, row.client_id) {
+    if lifted.any(it => it.raised.user_id == id) {
+      tell(edit tx, id, about(row, "Objection lifted", text))
+    }
+  }
+}
+
+pub fn rule_shortened(db: State, edit tx: Tx, client_id: Str, kind: Kind, was: Wait, chosen: Wait) {
+  news = "{who(db, tx)} has shortened {db.client_name(client_id)}'s rule for {kind.plural.lower_ascii()}."
+  text = "{news}\n\nOld rule: {wait_text(was)}\nNew rule: {wait_text(chosen)}"
+  tell_client(
+    db,
+    edit tx,
+    client_id,
+    about_client(client_id, "A shorter wait: {kind.plural}", text),
+  )
+}
+
+// The reviewer who is making this change. Two people can have the same name.
+fn who(db: State, tx: Tx) -> Text {
+  email = tx.members.get(tx.user_id)?.name else panic("a reviewer's account is never removed")
+  "{name_of(db, tx.user_id)} ({email})"
 }
 
 pub fn objected(db: State, edit tx: Tx, row: PostRow, reason: Str) {

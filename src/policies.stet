@@ -6,6 +6,7 @@ import ../share/content { Kind }
 import ../share/wait { Wait }
 import ./access
 import ./account { Byline }
+import ./notifications
 import ./signature { Signature }
 import ./state { Policy, State }
 import ./waits
@@ -36,6 +37,10 @@ export mutation change(
   if chosen != current {
     db.policies.put((client_id, kind.name), Policy { wait: chosen, chosen: Signature.of(tx) })
     waits.lengthen_countdowns(user, edit db, edit tx, client_id, [kind], chosen, :rule_changed)
+  }
+
+  if not chosen.is_at_least(current) {
+    notifications.rule_shortened(db, edit tx, client_id, kind, current, chosen)
   }
 
   chosen

@@ -5,13 +5,20 @@ import ../share/content { Kind }
 import ../share/wait { Wait }
 import ./access
 import ./history { Cause, Entry }
+import ./notifications
 import ./post { Post }
 import ./signature { Signature }
 import ./state { PostRow, State }
 
 // For a post that the agency doesn't want to rest on silence.
 export mutation require_yes(user: User, edit db: State, edit tx: Tx, id: Text) {
-  lengthen(edit db, edit tx, access.post(db, user, id, :act_as_agency), :needs_yes, :agency_asked)
+  row = access.post(db, user, id, :act_as_agency)
+  rested_on_silence =
+    row.post.deadline(tx.now) is not none or row.post.clearance(tx.now) is some(:silence(_, _))
+  lengthen(edit db, edit tx, row, :needs_yes, :agency_asked)
+  if rested_on_silence {
+    notifications.announce(db, edit tx, access.post(db, user, id, :read))
+  }
 }
 
 // Lengthens the wait of each of a client's posts that's counting down, and is of one of these

@@ -48,7 +48,7 @@ pub fn start_post(
   var row = PostRow { id, client_id, post: sent }
   hold_if_repeated(db, user, edit row)
   db.add_post(edit tx, row)
-  notifications.version_sent(db, edit tx, row)
+  notifications.announce(db, edit tx, row)
 }
 
 export mutation revise(
@@ -70,7 +70,7 @@ export mutation revise(
   hold_if_repeated(db, user, edit row)
   db.check_history_has_room(row.id)
   db.save(edit tx, row, :edited(content, row.post.wait))
-  notifications.version_sent(db, edit tx, row)
+  notifications.announce(db, edit tx, row)
   content
 }
 

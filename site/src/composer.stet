@@ -3,10 +3,10 @@ import editing { Draft }
 import icons { Icon }
 import time
 import ../../share/content { Channel, Content, Kind }
-import ../../share/wait { Wait }
+import ../../share/wait { Wait, wait_text }
 import ../../src/policies { ListedPolicy }
 import ./clock
-import ./labels { KindIcon, day_text, moment_text, wait_text }
+import ./labels { KindIcon, day_text, moment_text }
 import ./layout { Field }
 import ./preview { Preview }
 

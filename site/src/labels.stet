@@ -3,17 +3,9 @@ import icons { Icon }
 import locale
 import time
 import ../../share/content { Kind }
-import ../../share/wait { Wait }
 import ./clock
 
 pub fn days_text(days: Int) -> Text { days.with_noun("day", "days") }
-
-pub fn wait_text(period: Wait) -> Text {
-  match period {
-    :silence(days) => "{days_text(days)} of silence"
-    :needs_yes => "Needs a yes"
-  }
-}
 
 pub fn day_text(day: time.Date) -> Text {
   date = locale.date(day, if day.year == clock.today.year { :month_and_day } else { :medium })

@@ -2,10 +2,11 @@
 import editing { Draft }
 import locale
 import widgets/toasts
+import ../../share/wait { wait_text }
 import ../../src/policies { ListedPolicy }
 import ../../src/reviewers { ListedReviewer }
 import ./address { Address }
-import ./labels { KindIcon, wait_text }
+import ./labels { KindIcon }
 
 const suggested_days = 3
 

@@ -4,10 +4,10 @@ import icons { Icon }
 import locale
 import time
 import extra/data_table { DataTable, column }
+import ../../share/wait { wait_text }
 import ../../src/cards { Card }
 import ./agency_actions { PublishButton }
 import ./clock
-import ./labels { wait_text }
 import ./status { Phase, PhaseIcon, cleared_since, grounds_text, lateness, phase_of }
 
 // `cleared_from` is in the future for a post that's counting down.

@@ -3,11 +3,11 @@ import locale
 import extra/diff_view
 import extra/prose_diff
 import ../../share/content { Content }
+import ../../share/wait { wait_text }
 import ../../src/history { Cause }
 import ../../src/posts { ShownEntry }
 import ../../src/reviewers
 import ./address { Address }
-import ./labels { wait_text }
 
 // Comparing two long texts is slow, and the client's buttons wait for it.
 const edits_shown_unasked = 5
