@@ -161,6 +161,12 @@ pub fn drafts(db: State, user: User) -> List<(Text, Unsent)> {
     }
   }
 
+  claim if succeeds and is_agency(user) {
+    every id: Text {
+      if db.drafts.has(id) { any found in result { found.0 == id } }
+    }
+  }
+
   if not is_agency(user) { return [] }
   db.drafts.all().keys().map(id => (id, draft(db, user, id)))
 }

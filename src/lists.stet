@@ -12,10 +12,26 @@ export query calendar(user: User, now: Now, db: State, month: YearMonth?) -> Lis
     every card in result { card.is_true_draft(db, user) or card.is_true(db, now) }
   }
 
+  claim if succeeds and access.is_agency(user) {
+    every id: Text {
+      if state.inside(db.drafts.row(id)) is some(draft)
+          and is_drawn(draft.content.day, month, now) {
+        any card in result { card.id == id and card.is_true_draft(db, user) }
+      }
+    }
+  }
+
   (first, _) = month_grid.bounds(month else time.date(now - 24h).year_month())
   (_, last) = month_grid.bounds(month else time.date(now + 24h).year_month())
   sent = cards_of(db, access.posts_between(db, user, first, last), now)
   by_day(sent + draft_cards(db, user).filter(card => first <= card.content.day <= last))
+}
+
+// Whether the page may draw this day, when it asks for this month.
+spec fn is_drawn(day: time.Date, month: YearMonth?, now: Moment) -> Bool {
+  earliest = month else time.date(now - 24h).year_month()
+  latest = month else time.date(now + 24h).year_month()
+  month_grid.bounds(earliest).0 <= day <= month_grid.bounds(latest).1
 }
 
 // Everything that's neither published nor withdrawn, whenever it's planned for.
@@ -31,6 +47,14 @@ export query in_progress(user: User, now: Now, db: State) -> List<Card> {
 
   claim if succeeds {
     every card in result { card.is_true_draft(db, user) or card.is_true(db, now) }
+  }
+
+  claim if succeeds and access.is_agency(user) {
+    every id: Text {
+      if db.drafts.has(id) {
+        any card in result { card.id == id and card.is_true_draft(db, user) }
+      }
+    }
   }
 
   by_day(cards_of(db, access.open_posts(db, user), now) + draft_cards(db, user))
@@ -64,6 +88,14 @@ fn cards_of(db: State, rows: [PostRow], now: Moment) -> List<Card> {
 fn draft_cards(db: State, user: User) -> List<Card> {
   claim if succeeds {
     every card in result { card.is_true_draft(db, user) }
+  }
+
+  claim if succeeds and access.is_agency(user) {
+    every id: Text {
+      if db.drafts.has(id) {
+        any card in result { card.id == id }
+      }
+    }
   }
 
   access.drafts(db, user).map(((id, draft)) => Card.of_draft(db, id, draft))

@@ -170,6 +170,88 @@ test "a post that's marked published moves to the record, with its grounds" with
   })
 }
 
+test "the record parts two years at New Year, and April's calendar has its outermost days" {
+  play(() => {
+    cast = Cast()
+    for day in ["2027-12-31", "2028-01-01"] {
+      id = cast.send(day, day: day)
+      cast.approve(id)
+      cast.publish(id)
+    }
+
+    expect titles(cast.agency.send(Server.lists.record(2027)).cards) == ["2027-12-31"]
+    expect titles(cast.agency.send(Server.lists.record(2028)).cards) == ["2028-01-01"]
+
+    for day in ["2027-03-28", "2027-03-29", "2027-05-02", "2027-05-03"] {
+      _ = cast.agency.send(Server.drafts.add(cast.fern, content_for(day, day: day)))
+    }
+
+    april = cast.agency.send(Server.lists.calendar(YearMonth { year: 2027, month: 4 }))
+    expect titles(april) == ["2027-03-29", "2027-05-02"]
+  })
+}
+
+// Each day from the end of February 2027 to the start of 2029, so all of a leap year is among them.
+fn many_days() -> List<time.Date> {
+  time.Date { year: 2027, month: 2, day: 28 }.through(time.Date { year: 2029, month: 1, day: 7 })
+}
+
+// A grid is whole weeks, so it has a day just if that week's Monday or Sunday is in its month.
+fn is_on_grid(day: time.Date, month: YearMonth) -> Bool {
+  [1, 7].any(weekday => day.plus_days(weekday - day.weekday())?.year_month() == month)
+}
+
+fn each_month() -> List<YearMonth> {
+  many_days().filter(day => day.day == 1).map(day => day.year_month())
+}
+
+test "whatever day a post is planned for, it's in just that year's record and those calendars" {
+  set_time_limit(2m)
+  play(() => {
+    (cast, days) = (Cast(), many_days())
+    is_published = each(true, false)
+    _ = cast.send("Still open", day: "2029-06-15")
+    for day in days {
+      id = cast.send("{day}", day: "{day}")
+      if is_published { cast.approve(id) }
+      if is_published { cast.publish(id) } else { cast.withdraw(id) }
+    }
+
+    for reader in [copy cast.agency, copy cast.ann] {
+      for year in [2026, 2027, 2028, 2029, 2030] {
+        expect titles(reader.send(Server.lists.record(time.Year(year))).cards)
+          == days.filter(day => day.year == year).reversed().map(day => Text("{day}"))
+      }
+
+      for month in each_month() {
+        expect titles(reader.send(Server.lists.calendar(month)))
+          == days.filter(day => is_on_grid(day, month)).map(day => Text("{day}"))
+      }
+    }
+  })
+}
+
+test "whatever day a draft is planned for, it's on just the calendars that show that day" {
+  set_time_limit(2m)
+  play(() => {
+    (cast, days) = (Cast(), many_days())
+    for day in days {
+      _ = cast.agency.send(Server.drafts.add(cast.fern, content_for("{day}", day: "{day}")))
+    }
+
+    for month in each_month() {
+      expect titles(cast.agency.send(Server.lists.calendar(month)))
+        == days.filter(day => is_on_grid(day, month)).map(day => Text("{day}"))
+    }
+
+    // It's March 1, but still February in Samoa.
+    current = titles(cast.agency.send(Server.lists.calendar(none)))
+    expect current.first() == "2027-02-28" and current.last() == "2027-04-04" and current.size == 36
+  })
+}
+
+fn titles(cards: [Card]) -> List<Text> { cards.map(card => Text(card.content.title)) }
+
 // The texts in a table's column, counting from 1, without those that are blank.
 fn column(tab: BrowserTab, number: Int, inside: Str = "") -> List<Text> {
   tab.texts(css("tbody tr > :nth-child({number}) {inside}")).filter(text => not text.is_empty())
