@@ -163,7 +163,9 @@ pub fn drafts(db: State, user: User) -> List<(Text, Unsent)> {
 
   claim if succeeds and is_agency(user) {
     every id: Text {
-      if db.drafts.has(id) { any found in result { found.0 == id } }
+      if db.drafts.has(id) {
+        any found in result { found.0 == id }
+      }
     }
   }
 

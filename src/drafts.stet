@@ -50,8 +50,8 @@ export mutation send(
 ) -> Content {
   saved = access.draft(db, user, id)
   content = change.over(saved.content)
-  db.drafts.remove(id)
   writing.start_post(user, edit db, edit tx, id, saved.client_id, content)
+  db.drafts.remove(id)
   content
 }
 

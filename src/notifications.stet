@@ -35,22 +35,19 @@ Outbox is jobs.Queue {
   Value = Letter
 }
 
-// Tells the client of a post's latest version, and on what terms it will clear.
-pub fn announce(db: State, edit tx: Tx, row: PostRow) {
+pub fn version_sent(db: State, edit tx: Tx, row: PostRow) {
   tell_client(db, edit tx, row.client_id, version_notice(row, tx.now))
 }
 
 fn version_notice(row: PostRow, now: Moment) -> Notice {
-  deadline = row.post.deadline(now)
-  (heading, terms) = if deadline is some(end) {
-    when = zone.format("%a %-d %b at %H:%M UTC", end)
-    ("Approved unless you object", "Unless you object by {when}, this counts as approved.")
-  } else {
-    ("Needs your yes", "This won't be published unless you approve it.")
-  }
+  deadline = row.post.deadline(now) else return yes_notice(row)
+  when = zone.format("%a %-d %b at %H:%M UTC", deadline)
+  text = "Unless you object by {when}, this counts as approved.\n\n{quoted(row)}"
+  Notice { ..about(row, "Approved unless you object", text), silent_version: row.post.version }
+}
 
-  text = "{terms}\n\n{quoted(row)}"
-  Notice { ..about(row, heading, text), silent_version: deadline.map(_ => row.post.version) }
+fn yes_notice(row: PostRow) -> Notice {
+  about(row, "Needs your yes", "This won't be published unless you approve it.\n\n{quoted(row)}")
 }
 
 fn quoted(row: PostRow) -> Text {
@@ -68,15 +65,22 @@ pub fn objections_lifted(db: State, edit tx: Tx, row: PostRow, lifted: [Objectio
   }
 }
 
-pub fn rule_shortened(db: State, edit tx: Tx, client_id: Str, kind: Kind, was: Wait, chosen: Wait) {
-  news = "{who(db, tx)} has shortened {db.client_name(client_id)}'s rule for {kind.plural.lower_ascii()}."
-  text = "{news}\n\nOld rule: {wait_text(was)}\nNew rule: {wait_text(chosen)}"
-  tell_client(
-    db,
-    edit tx,
-    client_id,
-    about_client(client_id, "A shorter wait: {kind.plural}", text),
-  )
+// Only a shorter rule is news, since a longer one lets nothing go ahead sooner.
+pub fn rule_changed(db: State, edit tx: Tx, client_id: Str, kind: Kind, was: Wait, chosen: Wait) {
+  for id in reviewers.active(db, tx, client_id) {
+    if chosen.is_at_least(was) { continue }
+    rule = "{db.client_name(client_id)}'s rule for {kind.plural.lower_ascii()}"
+    change = "Old rule: {wait_text(was)}\nNew rule: {wait_text(chosen)}"
+    text = "{who(db, tx)} has shortened {rule}.\n\n{change}"
+    tell(edit tx, id, about_client(client_id, "A shorter wait: {kind.plural}", text))
+  }
+}
+
+// It's only news if the post was resting on silence, and not on an answer.
+pub fn yes_asked(db: State, edit tx: Tx, row: PostRow) {
+  if row.post.approval is none and row.post.objections.is_empty() {
+    tell_client(db, edit tx, row.client_id, yes_notice(row))
+  }
 }
 
 // The reviewer who is making this change. Two people can have the same name.
@@ -161,7 +165,7 @@ fn send(job: jobs.Job<Letter>) -> Bool {
 fn correction(db: State, letter: Letter, now: Moment) -> Notice? {
   if letter.notice.silent_version is none { return none }
   row = try access.post_for_mail(db, letter.recipient_id, letter.notice.id)
-  if row.post.wait_at(now) is :needs_yes { version_notice(row, now) } else { none }
+  if row.post.wait_at(now) is :needs_yes { yes_notice(row) } else { none }
 }
 
 fn send_mail(take to: List<smtp.Mailbox>, notice: Notice, key: Str) {
@@ -186,9 +190,7 @@ fn record_sent(edit db: State, edit tx: Tx, letter: Letter, was_sent: Bool) {
   if row.post.awaits_notice(version, tx.now) { db.mark_told(row) }
 
   // The time may have run out while the relay was taking the mail.
-  if row.post.has_missed_notice(tx.now) {
-    tell(edit tx, letter.recipient_id, version_notice(row, tx.now))
-  }
+  if row.post.has_missed_notice(tx.now) { tell(edit tx, letter.recipient_id, yes_notice(row)) }
 }
 
 // Mail for someone who has left the agency goes to its admins, since it may be an objection.

@@ -37,10 +37,7 @@ export mutation change(
   if chosen != current {
     db.policies.put((client_id, kind.name), Policy { wait: chosen, chosen: Signature.of(tx) })
     waits.lengthen_countdowns(user, edit db, edit tx, client_id, [kind], chosen, :rule_changed)
-  }
-
-  if not chosen.is_at_least(current) {
-    notifications.rule_shortened(db, edit tx, client_id, kind, current, chosen)
+    notifications.rule_changed(db, edit tx, client_id, kind, current, chosen)
   }
 
   chosen

@@ -56,7 +56,7 @@ pub fn Post.why_yes_at(self, now: Moment) -> Reason? {
 // An answer or an edit would hide that a notice was missed, so each step writes that down first.
 fn Post.begin_step(edit self, now: Moment) {
   @check_open()
-  (@wait, @why_yes) = (@wait_at(now), @why_yes_at(now))
+  if @has_missed_notice(now) { (@wait, @why_yes) = (:needs_yes, :nobody_told) }
 }
 
 // The grounds on which a post may be published, and from when.

@@ -76,10 +76,6 @@ pub State is saved_state.Stored {
     kept_standing = tx.keeps_rule("only a yes lifts an objection", objections_stand(before, after))
     proved require kept_standing
 
-    kept_texts =
-      tx.keeps_rule("a text that's been objected to needs a yes", repeats_need_yes(before, after))
-    proved require kept_texts
-
     kept_approvals =
       tx.keeps_rule("only an edit or an objection cancels a yes", approvals_stand(before, after))
     proved require kept_approvals
@@ -135,6 +131,13 @@ pub State is saved_state.Stored {
 
     kept_short = tx.keeps_rule("no history grows without end", histories_stay_short(before, after))
     proved require kept_short
+
+    // ## Texts that were objected to
+    kept_texts = tx.keeps_rule(
+      "a text that's been objected to needs a yes",
+      repeats_need_yes(before, after, tx),
+    )
+    proved require kept_texts
 
     // This one isn't proved, since the prover can't tell which roles the library has set.
     tx.guard_rule("no account is on both sides", sides_stay_apart(before, after, tx))
@@ -213,9 +216,10 @@ fn policies_reach_countdowns(before: State, after: State, tx: Tx) -> Bool {
 }
 
 fn is_counting_down(saved: Post, at: Moment) -> Bool {
-  as_of(saved, at).wait is :silence(_)
+  saved.wait is :silence(days)
+    and saved.approval is none
     and saved.objections.is_empty()
-    and not has_consent(saved, at)
+    and at < saved.sent.at + if saved.is_told { 24h * days } else { 12h }
 }
 
 fn only_client_answers(before: State, after: State, tx: Tx) -> Bool {
@@ -246,15 +250,37 @@ fn objections_stand(before: State, after: State) -> Bool {
 
 // Since no wait gets shorter, it goes on needing one. A post's own objections are only lifted by a
 // yes, so this is about the others'.
-fn repeats_need_yes(before: State, after: State) -> Bool {
+fn repeats_need_yes(before: State, after: State, tx: Tx) -> Bool {
+  // Nobody else can send a version, as `versions_start_afresh` says.
+  if not roles.is_agency(tx.role) { return true }
+
   after.posts.all_changes(before.posts, (id, old_row, new_row) => {
     (some(row), some(saved)) = (new_row, opened(new_row)) else return true
     if opened(old_row) is some(was) and is_same_version(was, saved) { return true }
-    saved.wait is :needs_yes or before.versions_saying(row.owner, saved.content.body).all(key => {
-      other = opened(before.posts.get(key.0)) else return true
-      key.0 == id or other.objections.is_empty()
-    })
+    saved.wait is :needs_yes or not is_objected_text(before, row.owner, id, saved.content.body)
   })
+}
+
+// With `any` in place of this loop, the proofs of every route get lost in how texts are compared.
+fn is_objected_text(db: State, client_id: Str, id: Str, text: Str) -> Bool {
+  claim result == db.has_objection_to(client_id, id, text)
+
+  keys = db.versions_saying(client_id, text)
+  for done, key in keys {
+    invariant every earlier in keys[..done] {
+      not (earlier.0 != id
+        and db.saved_post(earlier.0) is some(other)
+        and not other.objections.is_empty())
+    }
+
+    if key.0 != id
+        and opened(db.posts.get(key.0)) is some(other)
+        and not other.objections.is_empty() {
+      return true
+    }
+  }
+
+  false
 }
 
 // A second yes can't replace the first either, since the record says who gave it and when.
@@ -358,6 +384,9 @@ fn entries_are_true(before: State, after: State, tx: Tx) -> Bool {
     was = opened(before.posts.get(key.0))
       else return entry.event == :sent(saved.content, saved.wait) and saved.stage is :open
     if saved == was { return entry.event is :commented(_) }
+    if entry.event is :lengthened(_, _) { return describes(entry.event, was, saved) }
+
+    // Any other step also writes down a missed notice.
     describes(entry.event, as_of(was, tx.now), saved)
   })
 }

@@ -154,7 +154,19 @@ pub fn State.versions_saying(self, client_id: Str, text: Str) -> List<(Text, Tex
   @history.all_with_key(it => it.version, (client_id, fingerprint(text))).keys()
 }
 
-pub spec fn State.is_version_saying(self, key: (Text, Text), client_id: Str, text: Str) -> Bool {
+// Whether a post of this client's, other than `id`, has had this text and has a standing objection.
+pub spec fn State.has_objection_to(self, client_id: Str, id: Str, text: Str) -> Bool {
+  opaque
+
+  any key: (Text, Text) {
+    @is_version_saying(key, client_id, text)
+      and key.0 != id
+      and @saved_post(key.0) is some(other)
+      and not other.objections.is_empty()
+  }
+}
+
+spec fn State.is_version_saying(self, key: (Text, Text), client_id: Str, text: Str) -> Bool {
   @history.row(key)?.owner == client_id
     and inside(@history.row(key))?.event is some(:sent(content, _) | :edited(content, _))
     and fingerprint(content.body) == fingerprint(text)

@@ -12,13 +12,12 @@ import ./state { PostRow, State }
 
 // For a post that the agency doesn't want to rest on silence.
 export mutation require_yes(user: User, edit db: State, edit tx: Tx, id: Text) {
-  row = access.post(db, user, id, :act_as_agency)
-  rested_on_silence =
-    row.post.deadline(tx.now) is not none or row.post.clearance(tx.now) is some(:silence(_, _))
-  lengthen(edit db, edit tx, row, :needs_yes, :agency_asked)
-  if rested_on_silence {
-    notifications.announce(db, edit tx, access.post(db, user, id, :read))
-  }
+  var row = access.post(db, user, id, :act_as_agency)
+  row.post.check_open()
+  if row.post.wait_at(tx.now) is :needs_yes { return }
+  row.post.wait = :needs_yes
+  db.save(edit tx, row, :lengthened(:needs_yes, :agency_asked))
+  notifications.yes_asked(db, edit tx, row)
 }
 
 // Lengthens the wait of each of a client's posts that's counting down, and is of one of these
@@ -71,7 +70,7 @@ fn lengthen(edit db: State, edit tx: Tx, take row: PostRow, period: Wait, cause:
   }
 
   row.post.check_open()
-  if row.post.wait_at(tx.now).is_at_least(period) { return }
+  if row.post.wait.is_at_least(period) { return }
   row.post.wait = period
   db.save(edit tx, row, :lengthened(period, cause))
 }

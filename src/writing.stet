@@ -48,7 +48,7 @@ pub fn start_post(
   var row = PostRow { id, client_id, post: sent }
   hold_if_repeated(db, user, edit row)
   db.add_post(edit tx, row)
-  notifications.announce(db, edit tx, row)
+  notifications.version_sent(db, edit tx, row)
 }
 
 export mutation revise(
@@ -70,7 +70,7 @@ export mutation revise(
   hold_if_repeated(db, user, edit row)
   db.check_history_has_room(row.id)
   db.save(edit tx, row, :edited(content, row.post.wait))
-  notifications.announce(db, edit tx, row)
+  notifications.version_sent(db, edit tx, row)
   content
 }
 
@@ -82,16 +82,8 @@ fn hold_if_repeated(db: State, user: User, edit row: PostRow) {
   }
 }
 
-// Whether a post of this client's, other than `id`, has had this text and has a standing objection.
 fn repeats_objected_text(db: State, user: User, client_id: Str, id: Str, text: Str) -> Bool {
-  claim if succeeds {
-    result == any key: (Text, Text) {
-      db.is_version_saying(key, client_id, text)
-        and key.0 != id
-        and db.saved_post(key.0) is some(other)
-        and not other.objections.is_empty()
-    }
-  }
+  claim if succeeds { result == db.has_objection_to(client_id, id, text) }
 
   db.versions_saying(client_id, text).any(key => {
     key.0 != id and not access.post(db, user, key.0, :read).post.objections.is_empty()
