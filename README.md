@@ -27,7 +27,9 @@ That needs Node 22.15 or later. Open http://127.0.0.1:8081, sign in, add a clien
 ## What's proved
 These hold for every change that the server can save, and are checked again as it saves (src/rules.stet):
 - A post with a standing objection is never marked published. Only the client's yes lifts an objection, and nobody can reword one.
-- Only the agency marks a post published, and only once that version has the client's yes, or its whole waiting period has passed.
+- Only the agency marks a post published, and only once that version has the client's yes, or its whole waiting period has passed and it's marked as told.
+- Each version starts as untold. No signed-in user can mark one as told, and nothing can after 12 hours. If one is still counting down untold by then, its post needs a yes for good.
+- A post that's sent or edited needs a yes if its text matches any version of another of that client's posts that has a standing objection. What counts as a match is only tested.
 - A new or edited post has no approval, and a higher version. Its wait starts then, and is at least what the client's rule for its kind says.
 - Only an edit or an objection cancels a yes.
 - The waiting period of a post that has been sent never gets shorter. When a client changes a rule, no post of that kind is left counting down a shorter period.
@@ -35,33 +37,36 @@ These hold for every change that the server can save, and are checked again as i
 - An objection, a yes, a rule, a reviewer's invitation, a draft, a version, a publication, a withdrawal and an entry in the history are each signed with who really made them, and when.
 - Nobody is renamed once they've accepted their invitation. Whether they have is asked of the sign-in library on every call that changes a name.
 - A post that has been sent is never deleted or moved to another client, and never changes once it's published or withdrawn. No client or reviewer is removed.
-- Every change to a post adds an entry to its history that says what changed, and no entry tells of a change that wasn't made. Only the agency and the post's own client add entries, and none is changed or removed.
+- Every change to a post, apart from marking it as told, adds an entry to its history that says what changed, and no entry tells of a change that wasn't made. Only the agency and the post's own client add entries, and none is changed or removed.
 - No comment, edit or yes takes a post's history past 300 entries, and no reviewer adds to ten standing objections of their own.
 
 These are proved of today's queries and mutations, from their arguments to what they save or reply, unless the call panics:
-- **Status** (src/cards.stet). On a post's screen, the calendar, the lists and the record, each post that has been sent comes with its saved text and its true status. A cleared or published one has its grounds: who said yes and when, or else how many days of silence and when they ended. Any other card in those lists is a saved draft, with its own text, and only the agency gets one. The list of what's in progress has every open post of each client that the reader may see.
+- **Status** (src/cards.stet). On a post's screen, the calendar, the lists and the record, each post that has been sent comes with its saved text and its true status. A cleared or published one has its grounds: who said yes and when, or else how many days of silence and when they ended. Any other card in those lists is a saved draft, with its own text, and only the agency gets one. One that needs a yes because nobody was told is shown with that reason. The list of what's in progress has every open post of each client that the reader may see, and for the agency every draft. The agency's calendar has every draft on the days of its grid.
 - **Old screens** (src/answers.stet and src/publishing.stet). A yes or a publication is accepted only if the version and the objections that the page sends back are still the post's own, so a yes lifts no others. No other route can call those two steps, though one that set a post's fields itself would need its own claim.
 - **Fair requests succeed.** Until a post is published or withdrawn, each of its client's reviewers can object to it, unless ten of their own objections already stand. From a fresh screen they can approve it if nobody has and its history isn't full, and the agency can publish it if it's cleared.
 - **Longer waits** (src/waits.stet). A stricter rule lengthens just that client's posts of that kind which are counting down a shorter period. Disabling the last reviewer who can sign in makes each of their posts that's counting down need a yes, and no other route can disable a reviewer. Neither touches any other post, such as one that silence has cleared.
-- **Deadlines** (src/post.stet). If nobody acts, a post clears at its deadline and no sooner. The step that edits a post never makes it clear sooner, unless the server's clock is set back.
-- **Privacy** (src/access.stet and src/secrets.stet). A client's saved post or history can be opened only for the agency or that client's reviewers. A reviewer who asks to read another client's post, or a draft, gets the same refusal as if it didn't exist. This doesn't cover copies, such as mail.
+- **Deadlines** (src/post.stet). If nobody acts, a post that's marked as told clears at its deadline and no sooner, and silence clears no other. The step that edits a post never makes it clear sooner than it would have with its notice sent in time, unless the server's clock is set back.
+- **Being told** (src/notifications.stet). Only the mail queue calls the step that marks a version as told, and only after a try in which the relay took the mail. That it's the right version's mail is only tested.
+- **Privacy** (src/access.stet and src/secrets.stet). A client's saved post or history can be opened only for the agency or that client's reviewers, or by the mail queue for one of those reviewers. A reviewer who asks to read another client's post, or a draft, gets the same refusal as if it didn't exist. This doesn't cover copies, such as mail.
 
 The compiler also checks that no route calls the library to set someone else's password or address, or to hand out their invitation code. The one route that removes an account is proved to refuse a reviewer's (src/main.stet).
 
-The proofs trust Stet's store, its sign-in, the server's clock, and that no two objections get the same id. They can't tell whether a reviewer really works for the client, or whether a silent client had any chance to answer. The rules are about changes, so rows that another release saved aren't checked again.
+The proofs trust Stet's store, its sign-in, the server's clock, and that no two objections get the same id. They can't tell whether a reviewer really works for the client, or whether a mail that the relay took was ever read. The rules are about changes, so rows that another release saved aren't checked again.
 
 ## What's checked as it saves, but not proved
 - No account is on both sides.
 
 ## What's only tested
 - That the page sends back the version and the objections that it showed, and all that it shows.
-- Which posts a month's calendar and a year's record have, which drafts a list has, their order, and a draft's own screen.
+- Which sent posts a month's calendar and a year's record have, which days a month's grid has, and that the calendar has no other drafts. The tests plan one for every day of 22 months.
+- The order of the lists, and a draft's own screen.
+- That a notice which goes in time gets its version marked as told, and that a text which matches none keeps its usual wait.
 - That sending, editing, withdrawing, commenting and asking for a yes succeed, and save what was asked for. Changing a rule and disabling a reviewer are proved to save the right thing, but only tested to succeed.
 - That a post can't be sent or edited while its client has no reviewer who can sign in.
 - The reason that the history gives for a longer wait, and that a post's screen lists its whole history.
 - That no other reply gives away a draft or another client's data.
 - Races, lost replies, crashes and restarts.
-- The mail.
+- The mail: who gets it, what it says, and that it's retried.
 
 ## Reading the code
 Start with src/post.stet, which has a post's life as plain functions. src/state.stet is what's saved, src/rules.stet how that may change, and src/access.stet who may see it. Most other files in src/ export what the screens in site/src/ call, and share/ has what both need.
