@@ -29,7 +29,7 @@ Posts:
 
 ## Other rules that a user would notice
 - The kinds are tip, story, testimonial, event, offer and announcement. Each needs a yes until the client says otherwise.
-- The agency chooses a post's kind. Only the client can catch an offer that's called a tip, so each mail about a post gives its kind.
+- The agency chooses a post's kind. Only the client can catch an offer that's called a tip, so the mail about each version gives its kind.
 - The agency can't change a client's rules at all. It can make one post need a yes.
 - A waiting period is 1 to 90 days. A day is 24 hours, and weekends count. Times are shown in the reader's time zone, and mail gives them in UTC.
 - A client can object until the post is marked published, even after a yes or after the period has run out. An objection needs a reason, and counts even if it comes from an old screen. Each reviewer may have ten standing against a post.

@@ -41,7 +41,7 @@ These hold for every change that the server can save, and are checked again as i
 - No comment, edit or yes takes a post's history past 300 entries, and no reviewer adds to ten standing objections of their own.
 
 These are proved of today's queries and mutations, from their arguments to what they save or reply, unless the call panics:
-- **Status** (src/cards.stet). On a post's screen, the calendar, the lists and the record, each post that has been sent comes with its saved text and its true status. A cleared or published one has its grounds: who said yes and when, or else how many days of silence and when they ended. Any other card in those lists is a saved draft, with its own text, and only the agency gets one. One that needs a yes because nobody was told is shown with that reason. The list of what's in progress has every open post of each client that the reader may see, and for the agency every draft. The agency's calendar has every draft on the days of its grid.
+- **Status** (src/cards.stet). On a post's screen, the calendar, the lists and the record, each post that has been sent comes with its saved text and its true status. A cleared or published one has its grounds: who said yes and when, or else how many days of silence and when they ended. One that needs a yes because nobody was told has that reason. Any other card in those lists is a saved draft, with its own text, and only the agency gets one. The list of what's in progress has every open post of each client that the reader may see, and for the agency every draft. The agency's calendar has every draft on the days of its grid.
 - **Old screens** (src/answers.stet and src/publishing.stet). A yes or a publication is accepted only if the version and the objections that the page sends back are still the post's own, so a yes lifts no others. No other route can call those two steps, though one that set a post's fields itself would need its own claim.
 - **Fair requests succeed.** Until a post is published or withdrawn, each of its client's reviewers can object to it, unless ten of their own objections already stand. From a fresh screen they can approve it if nobody has and its history isn't full, and the agency can publish it if it's cleared.
 - **Longer waits** (src/waits.stet). A stricter rule lengthens just that client's posts of that kind which are counting down a shorter period. Disabling the last reviewer who can sign in makes each of their posts that's counting down need a yes, and no other route can disable a reviewer. Neither touches any other post, such as one that silence has cleared.
