@@ -8,6 +8,7 @@ Who may see and do what:
 - **Agency staff** see every client. Only they add clients, invite and disable reviewers, and write, edit, withdraw and publish posts. An **admin** is staff who also manages the agency's team.
 - **A reviewer** belongs to one client, and sees only that client's posts, rules and reviewers. They never see a draft.
 - Only a client's own reviewers set its rules, approve its posts, object to them, or lift an objection. No account is ever on both sides.
+- Only the agency adds pictures. Nobody outside it gets a picture that wasn't sent to their own client, and is refused as if it didn't exist.
 - A visitor sees nothing. Everyone joins by invitation.
 - Whatever is signed carries the name of whoever really did it, and the time when they did. Nobody is renamed once they've accepted their invitation.
 - No client or reviewer is ever removed.
@@ -16,7 +17,7 @@ Posts:
 - A post is marked published only while it's cleared: the client said yes to this version, or stayed silent for its whole waiting period.
 - Silence never clears a post that needs a yes.
 - Silence never clears a version whose notice went to no reviewer within 12 hours.
-- Silence never clears a text that was sent while that client's objection to it stood.
+- Silence never clears a text or a picture that was sent while that client's objection to it stood.
 - A post with a standing objection is never marked published, even from an old screen.
 - Only the client's yes lifts an objection, and only one that was on their screen.
 - Editing a post cancels its approval and restarts its waiting period. Nothing else cancels a yes, apart from an objection.
@@ -24,6 +25,7 @@ Posts:
 - Only the client can shorten a waiting period, and that affects only later posts. The period of a post that has been sent never gets shorter.
 - A stricter rule, or the loss of a client's last reviewer, reaches each post that's counting down, and none that's already cleared.
 - Nobody approves or publishes a version that wasn't on their screen.
+- A sent version's pictures never change, and are kept for good. What the agency downloads for a cleared or published post is exactly what the client was sent in that version.
 - A post that has been sent is never deleted or moved to another client. Once it's published or withdrawn, it never changes.
 - Every change to a post is in its history, which says only what happened, and is never rewritten. Only the agency and the post's own client add to it. What happens by itself has no entry: a notice going, or time running out.
 
@@ -35,18 +37,23 @@ Posts:
 - A client can object until the post is marked published, even after a yes or after the period has run out. An objection needs a reason, and counts even if it comes from an old screen. Each reviewer may have ten standing against a post.
 - An objection stands, through any number of edits, until the client approves the post.
 - Any of a client's reviewers speaks for it, so one's yes lifts a colleague's objection.
-- A change to the title, text, kind, channel or planned day is an edit. Saving a post unchanged isn't.
+- A change to the title, text, kind, channel, planned day or pictures is an edit, including their order and descriptions. Saving a post unchanged isn't, nor is uploading the same bytes again. File names aren't kept.
+- A draft or a post may have up to ten pictures, and the same one twice. Each is a JPEG or a PNG of up to 5,000,000 bytes, with a description of up to 300 characters or none.
+- The editor doesn't save or send while a picture is uploading, has failed or was refused, until it arrives or the writer removes it.
+- A picture that no draft or version uses is deleted within two days. An upload is kept for at least 36 hours, and an editor that's saved after it has gone is told which picture to upload again.
+- A post's screen shows its pictures whole and in order, ahead of the buttons, and says so in the place of one that doesn't load. That doesn't stop a yes, or the clock. The agency can download them at any stage.
+- The calendar, "Your turn", the lists, the record and each mail that quotes a post say how many pictures it has, if it has any. None of them loads or attaches one.
 - An edited post isn't a "later post". An edit restarts the longer of the post's own waiting period and the client's current one for its kind. A draft counts from the moment it's sent.
 - A comment is neither a yes nor an objection, and doesn't stop the clock.
 - Once a post's history has 300 entries, it takes no more comments, edits or approvals. It can still be objected to, withdrawn, or published if it's cleared.
-- The history shows what the latest five edits changed, and an earlier one's changes on request.
+- The history shows what the latest five edits changed, and an earlier one's changes on request. It shows the pictures before and after an edit that changed them, and otherwise says that they stayed the same.
 - The agency invites the reviewers, and no colleague confirms one, since that would lock out a client whose only reviewer has left. So the agency could invite an address of its own, which can approve, lift an objection and shorten a rule at once. The client sees every reviewer and who invited them, and those who can sign in are emailed about each new one.
 - A name can be corrected until its owner accepts their invitation, by inviting them again. Two people can have the same name, so a post's history and a client's rules show each reviewer's address too. Clients aren't shown the agency's addresses.
 - A client can be renamed, which renames it in the record too, and leaves no trace. An address that was invited for the wrong client can be disabled, but never invited for the right one.
 - Silence needs someone who could speak. A post can't be sent or edited while its client has no reviewer who can sign in. If the last one is disabled, the posts that are counting down need a yes from then on. One that's already cleared can still be published, and nobody is emailed when a reviewer is disabled.
 - A version that's still counting down 12 hours after it was sent or edited needs a yes, unless the relay has taken its notice for at least one reviewer, even if the server was down at that moment. No later mail, edit or answer brings silence back, and the post's screen says why. A version that was approved or objected to by then wasn't counting down, so the next edit gets its own 12 hours.
 - If a post has come to need a yes by the time that a delayed notice goes, that notice says so, and has the latest version.
-- A post that's sent or edited needs a yes if its text matches any version of another of that client's posts that has a standing objection, even a withdrawn one, whose objection can never be lifted. Only the text is compared, ignoring case and all white space. Lifting the objection later doesn't bring silence back. The post's screen says why, but the editor doesn't warn beforehand.
+- A post that's sent or edited needs a yes if its text or any of its pictures matches any version of another of that client's posts that has a standing objection, even a withdrawn one, whose objection can never be lifted. Texts are compared ignoring case and all white space, and pictures by their bytes. Lifting the objection later doesn't bring silence back. The post's screen says why, and the editor warns beforehand, in place of forecasting a deadline. If both match, they name the text.
 - A post can't be planned for a day that has passed everywhere on Earth. Otherwise the planned day is only a plan: it doesn't clear a post, or keep a cleared one from being published.
 - Reviewers are emailed when a post is sent or edited, whoever sent its latest version when the client objects, and all of them about a comment.
 - When a yes lifts other reviewers' objections, each of them gets one mail, with the post and the approver's name and address.
