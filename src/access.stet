@@ -3,6 +3,7 @@
 import calls
 import time { Date }
 import server/backend { User }
+import server/backend_uploads { SavedFile }
 import server/private_rows { Private }
 import ./history { Entry }
 import ./roles { Role }
@@ -171,4 +172,11 @@ pub fn drafts(db: State, user: User) -> List<(Text, Unsent)> {
 
   if not is_agency(user) { return [] }
   db.drafts.all().keys().map(id => (id, draft(db, user, id)))
+}
+
+// ## Pictures
+
+pub fn picture(db: State, user: User, id: Str) -> SavedFile {
+  if not is_agency(user) { fail calls.not_found() }
+  db.pictures.get(id)?.saved else fail calls.not_found()
 }

@@ -13,6 +13,7 @@ import ./drafts
 import ./lists
 import ./main { play }
 import ./people { invited }
+import ./pictures { file_b, upload_as }
 import ./policies { set_wait }
 import ./post { content_for }
 import ./reviewers
@@ -134,6 +135,7 @@ fn set_up_client(name: Str) -> Customer {
 }
 
 fn add_posts(cast: Cast, name: Str) {
+  _ = upload_as(cast.agency, concat([file_b, name]))
   edited = cast.send("{name} first try")
   cast.revise(edited, content_for("{name} approved"))
   cast.agency.send(Server.waits.require_yes(edited))
@@ -155,6 +157,7 @@ fn add_drafts(agency: TestClient, client_id: Str, name: Str) {
 const only_for_agency: List<Text> = [
   "/_calls/people/*",
   "/_calls/drafts/*",
+  "/_calls/pictures/*",
   "/_calls/publishing/*",
   "/_calls/waits/*",
   "/_calls/writing/*",

@@ -1,6 +1,7 @@
 // The server's routes.
 import server/backend
 import server/http
+import server/verbs { Verbs }
 import ./account
 import ./account_mail
 import ./answers
@@ -9,6 +10,7 @@ import ./drafts
 import ./lists
 import ./notifications
 import ./people
+import ./pictures
 import ./policies
 import ./posts
 import ./publishing
@@ -33,6 +35,7 @@ pub fn add(edit router: backend.Router) {
   drafts.add_routes(edit router)
   lists.add_routes(edit router)
   people.add_routes(edit router)
+  pictures.add_routes(edit router)
   policies.add_routes(edit router)
   posts.add_routes(edit router)
   publishing.add_routes(edit router)
@@ -40,6 +43,7 @@ pub fn add(edit router: backend.Router) {
   reviewers.add_routes(edit router)
   waits.add_routes(edit router)
   writing.add_routes(edit router)
+  router.stream("GET /pictures/:id", pictures.send)
   backend.add_sign_out(edit router, database)
   router.background(() => account_mail.send_links(database))
   router.background(() => notifications.send_all())

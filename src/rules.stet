@@ -5,12 +5,21 @@ part of state
 pub State is saved_state.Stored {
   keeps_members = true
   keeps_jobs = true
+  keeps_files = true
   staff_role = Role.staff.rank()  // The lowest rank for an export that takes `Staff`.
 
   fn rules(before: State, after: State, edit tx: Tx) {
     // A new table won't compile until it's listed here.
-    State { names: _, clients: _, reviewers: _, policies: _, posts: _, history: _, drafts: _ } =
-      after
+    State {
+      names: _,
+      clients: _,
+      reviewers: _,
+      policies: _,
+      posts: _,
+      history: _,
+      drafts: _,
+      pictures: _,
+    } = after
 
     // ## Clients and their people
     kept_people = tx.keeps_rule(
@@ -138,6 +147,13 @@ pub State is saved_state.Stored {
       repeats_need_yes(before, after, tx),
     )
     proved require kept_texts
+
+    // ## Pictures
+    kept_files = tx.keeps_rule(
+      "only the agency adds a picture, and its bytes never change",
+      pictures_are_fixed(before, after, tx),
+    )
+    proved require kept_files
 
     // This one isn't proved, since the prover can't tell which roles the library has set.
     tx.guard_rule("no account is on both sides", sides_stay_apart(before, after, tx))
@@ -437,6 +453,15 @@ fn histories_stay_short(before: State, after: State) -> Bool {
         after.history.count_under(key.0) <= max_entries
       :sent(_, _) | :objected(_, _) | :lengthened(_, _) | :published | :withdrawn => true
     }
+  })
+}
+
+// Since a picture's id is its hash, even one that's deleted can only come back as the same bytes.
+fn pictures_are_fixed(before: State, after: State, tx: Tx) -> Bool {
+  after.pictures.all_changes(before.pictures, (id, old_picture, new_picture) => {
+    picture = new_picture else return true
+    if old_picture is some(was) { return picture.saved == was.saved }
+    roles.is_agency(tx.role) and picture.saved.file.sha256 == id
   })
 }
 

@@ -5,6 +5,7 @@ part rules
 import calls
 import time
 import unicode
+import server/backend_uploads { SavedFile }
 import server/members
 import server/private_rows { Private }
 import server/saved_state { Tx }
@@ -70,6 +71,8 @@ pub HistoryIndexes is store.Indexes<(Text, Text), Private<Entry>> {
   }
 }
 
+pub data StoredPicture { saved: SavedFile }
+
 pub type State {
   // By user id. Show these to others, and not email addresses.
   pub names: store.Table<Text, UserName> = store.Table(),
@@ -88,6 +91,9 @@ pub type State {
 
   // These are owned by "agency", which is no client's id.
   pub drafts: store.Table<Text, Private<Unsent>> = store.Table(),
+
+  // By PictureId. Several clients may be sent the same one, so these have no owner.
+  pub pictures: store.Table<Text, StoredPicture> = store.Table(),
 }
 
 pub State is store.Tables

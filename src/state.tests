@@ -1,6 +1,7 @@
 // These tests break each rule in `State.rules` on purpose. The mutations never do, so nothing else
 // would notice if a rule were weakened or removed.
 import system { FakeDisk, FakeEnv }
+import server/attachments { fake_file }
 import ./post { Objection, Stage, content_for }
 
 // Sam works for the agency. Ann reviews for Fern, and Tom for Tern.
@@ -424,6 +425,26 @@ test "a post stays with its client, and a closed one never changes" {
   })
 
   expect broken == rule
+}
+
+// ## Pictures
+
+fn stored_picture(contents: Str) -> StoredPicture {
+  StoredPicture {
+    saved: SavedFile { file: fake_file(contents), name: "", media_type: "image/png" },
+  }
+}
+
+test "only the agency adds a picture, and its bytes never change" {
+  rule = "only the agency adds a picture, and its bytes never change"
+  (loaf, bun, id) = (stored_picture("loaf"), stored_picture("bun"), fake_file("loaf").sha256)
+  expect broken_rule("sam", db => db.pictures.put(id, loaf)) == ""
+  expect broken_rule("ann", db => db.pictures.put(id, loaf)) == rule
+  expect broken_rule("sam", db => db.pictures.put(id, bun)) == rule
+
+  var stored = sample_state()
+  stored.pictures.insert(id, loaf)
+  expect broken_rule("sam", stored, db => db.pictures.put(id, bun)) == rule
 }
 
 // ## Signatures
