@@ -1,5 +1,6 @@
 // What a post is made of.
 import time
+import ./picture { Pictures }
 
 pub table Kind | label: Str     | plural: Str     | example: Str {
   tip          | "Tip"          | "Tips"          | "Advice, how-tos and everyday know-how"
@@ -31,4 +32,11 @@ pub type Remark = Text
   where not it.is_blank() and it.char_count() <= 1_000, "Write a few words, up to 1,000 characters."
 
 // All that a client approves, so a change to any of it is an edit.
-pub data Content { title: Title, body: Body, kind: Kind, channel: Channel, day: time.Date }
+pub data Content {
+  title: Title,
+  body: Body,
+  kind: Kind,
+  channel: Channel,
+  day: time.Date,
+  pictures: Pictures = [],
+}

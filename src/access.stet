@@ -176,7 +176,21 @@ pub fn drafts(db: State, user: User) -> List<(Text, Unsent)> {
 
 // ## Pictures
 
+// A reviewer gets only those that their client has been sent, in any version of any post.
 pub fn picture(db: State, user: User, id: Str) -> SavedFile {
-  if not is_agency(user) { fail calls.not_found() }
+  claim succeeds
+    == (db.pictures.has(id) and (user.role >= Role.staff.rank() or was_sent(db, user, id)))
+  claim if succeeds { db.pictures.row(id)?.saved == result }
+
+  if not is_agency(user) {
+    client_id = own_client(db, user) else fail calls.not_found()
+    if db.versions_showing(client_id, id).is_empty() { fail calls.not_found() }
+  }
+
   db.pictures.get(id)?.saved else fail calls.not_found()
+}
+
+spec fn was_sent(db: State, user: User, picture_id: Str) -> Bool {
+  db.reviewers.row(user.id) is some(reviewer)
+    and any key: (Text, Text) { db.is_version_showing(key, reviewer.client_id, picture_id) }
 }

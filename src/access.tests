@@ -13,7 +13,7 @@ import ./drafts
 import ./lists
 import ./main { play }
 import ./people { invited }
-import ./pictures { file_b, upload_as }
+import ./pictures { fetch, file_b }
 import ./policies { set_wait }
 import ./post { content_for }
 import ./reviewers
@@ -135,7 +135,6 @@ fn set_up_client(name: Str) -> Customer {
 }
 
 fn add_posts(cast: Cast, name: Str) {
-  _ = upload_as(cast.agency, concat([file_b, name]))
   edited = cast.send("{name} first try")
   cast.revise(edited, content_for("{name} approved"))
   cast.agency.send(Server.waits.require_yes(edited))
@@ -143,7 +142,9 @@ fn add_posts(cast: Cast, name: Str) {
 
   cast.object(cast.send("{name} objected"), "{name} reason")
   cast.withdraw(cast.send("{name} withdrawn"))
-  _ = cast.send("{name} waiting")
+  picture = cast.upload(concat([file_b, name]), "{name} described")
+  _ = cast.send_with("{name} waiting", [picture])
+  expect fetch(cast.ann, picture.id).status() == 200
 }
 
 fn add_drafts(agency: TestClient, client_id: Str, name: Str) {

@@ -2,11 +2,13 @@
 import calls { Edit, Seen }
 import server/scenarios { TestClient, anonymous, checkpoint }
 import ../share/content { Content, Kind }
+import ../share/picture { Picture, Pictures }
 import ../share/wait { Days }
 import ./account { mailed_code, signed_in }
 import ./answers
 import ./cards { Card, Stamp }
 import ./clients
+import ./pictures { upload_as }
 import ./policies { set_wait }
 import ./post { content_for }
 import ./posts
@@ -34,7 +36,15 @@ pub fn Cast.with_tips_after(days: Days) -> Cast {
 // Sends Fern Bakery a post, and returns its id. This and `revise` give the notice time to go, which
 // it otherwise wouldn't before a scene moves the clock.
 pub fn Cast.send(self, title: Str, kind: Kind = :tip, day: Str = "2027-03-10") -> Text {
-  id = @agency.send(Server.writing.send(@fern, content_for(title, kind, day)))
+  @send_content(content_for(title, kind, day))
+}
+
+pub fn Cast.send_with(self, title: Str, pictures: Pictures, kind: Kind = :tip) -> Text {
+  @send_content(Content { ..content_for(title, kind), pictures })
+}
+
+fn Cast.send_content(self, content: Content) -> Text {
+  id = @agency.send(Server.writing.send(@fern, content))
   scenarios.wait(500ms)
   id
 }
@@ -42,6 +52,23 @@ pub fn Cast.send(self, title: Str, kind: Kind = :tip, day: Str = "2027-03-10") -
 pub fn Cast.revise(self, id: Str, content: Content) {
   _ = @agency.send(Server.writing.revise(id, Edit.of(@card(id).content, content)))
   scenarios.wait(500ms)
+}
+
+pub fn Cast.set_pictures(self, id: Str, pictures: Pictures) {
+  @revise(id, Content { ..@card(id).content, pictures })
+}
+
+pub fn Cast.upload(self, bytes: [u8], description: picture.Description = "") -> Picture {
+  Picture { id: upload_as(@agency, bytes), description }
+}
+
+// The same agency with another client, Tern Cycles, whose tips clear after three days and whose
+// reviewer is Tom.
+pub fn Cast.for_tern(self) -> Cast {
+  tern = @agency.send(Server.clients.add("Tern Cycles"))
+  tom = reviewer_for(@agency, tern, "Tom")
+  set_wait(tom, tern, :tip, :silence(3))
+  Cast { agency: @agency, ann: tom, fern: tern }
 }
 
 pub fn Cast.card(self, id: Str) -> Card { @agency.send(Server.posts.one(id)).card }

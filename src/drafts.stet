@@ -4,6 +4,7 @@ import server/backend { Tx, User }
 import ../share/content { Content }
 import ./access
 import ./cards { Card }
+import ./pictures
 import ./signature { Signature }
 import ./state { State, Unsent }
 import ./writing
@@ -21,6 +22,7 @@ export mutation add(
 ) -> Text {
   _ = access.client(db, user, client_id, :act_as_agency)
   writing.check_day(content.day, tx.now)
+  pictures.check_stored(db, content.pictures)
   id = tx.new_id()
   db.put_draft(id, Unsent { client_id, content, written: Signature.of(tx) })
   id
@@ -36,6 +38,7 @@ export mutation save(
   saved = access.draft(db, user, id)
   content = change.over(saved.content)
   if content.day != saved.content.day { writing.check_day(content.day, tx.now) }
+  pictures.check_stored(db, content.pictures)
   db.put_draft(id, Unsent { ..saved, content, written: Signature.of(tx) })
   content
 }

@@ -10,6 +10,7 @@ import server/mail
 import server/members { Member }
 import server/saved_state { Tx }
 import ../share/content { Kind }
+import ../share/picture { pictures_text }
 import ../share/wait { Wait, wait_text }
 import ./access
 import ./account { name_of }
@@ -53,7 +54,9 @@ fn yes_notice(row: PostRow) -> Notice {
 fn quoted(row: PostRow) -> Text {
   content = row.post.content
   plan = "{content.kind.label} for {content.channel.label} on {content.day}"
-  "{plan}, version {row.post.version}:\n\n{content.body}"
+  words = "{plan}, version {row.post.version}:\n\n{content.body}"
+  if content.pictures.is_empty() { return words }
+  "{words}\n\nThis version has {pictures_text(content.pictures.size)}, which the link below shows."
 }
 
 pub fn objections_lifted(db: State, edit tx: Tx, row: PostRow, lifted: [Objection]) {

@@ -3,7 +3,7 @@ import calls
 import server/backend { After, Request, Staff, Tx }
 import server/backend_uploads { SavedFile }
 import server/http
-import ../share/picture { PictureId, max_bytes }
+import ../share/picture { Picture, PictureId, max_bytes }
 import ./access
 import ./state { database, State, StoredPicture }
 
@@ -29,6 +29,13 @@ NewPicture is backend_uploads.Change {
     }
 
     id
+  }
+}
+
+// An editor may stay open for longer than an upload is kept.
+pub fn check_stored(db: State, pictures: [Picture]) {
+  if pictures.find_where(it => not db.pictures.has(it.id)) is some(at) {
+    fail calls.invalid("Picture {at + 1} is no longer stored. Upload it again, or remove it.")
   }
 }
 

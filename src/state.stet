@@ -60,13 +60,18 @@ pub PostIndexes is store.Indexes<Text, Private<Post>> {
   }
 }
 
-// `version` has the client and the text of each version that has been sent.
-pub data HistoryIndexes { version: store.Index<(Text, Fingerprint)> }
+// `version` has the client and the text of each version that has been sent, and
+// `client_and_picture` has its client with each of its pictures.
+pub data HistoryIndexes {
+  version: store.Index<(Text, Fingerprint)>,
+  client_and_picture: store.Index<(Text, Text)>,
+}
 
 pub HistoryIndexes is store.Indexes<(Text, Text), Private<Entry>> {
   fn add_keys(edit self, _key: (Text, Text), row: Private<Entry>) {
     if row.read_for_index(@version).event is :sent(content, _) | :edited(content, _) {
       @version.add((row.owner, fingerprint(content.body)))
+      for picture in content.pictures { @client_and_picture.add((row.owner, picture.id)) }
     }
   }
 }
@@ -176,6 +181,26 @@ spec fn State.is_version_saying(self, key: (Text, Text), client_id: Str, text: S
   @history.row(key)?.owner == client_id
     and inside(@history.row(key))?.event is some(:sent(content, _) | :edited(content, _))
     and fingerprint(content.body) == fingerprint(text)
+}
+
+// The history's keys for each version that this client has been sent with this picture.
+pub fn State.versions_showing(self, client_id: Str, picture_id: Str) -> List<(Text, Text)> {
+  claim every key: (Text, Text) {
+    result.has(key) == @is_version_showing(key, client_id, picture_id)
+  }
+
+  @history.all_with_key(it => it.client_and_picture, (client_id, picture_id)).keys()
+}
+
+pub spec fn State.is_version_showing(
+  self,
+  key: (Text, Text),
+  client_id: Str,
+  picture_id: Str,
+) -> Bool {
+  @history.row(key)?.owner == client_id
+    and inside(@history.row(key))?.event is some(:sent(content, _) | :edited(content, _))
+    and content.pictures.any(it => it.id == picture_id)
 }
 
 pub fn State.add_post(edit self, edit tx: Tx, row: PostRow) {

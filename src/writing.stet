@@ -6,6 +6,7 @@ import ../share/content { Content }
 import ./access
 import ./cards { Card }
 import ./notifications
+import ./pictures
 import ./post { Post }
 import ./reviewers
 import ./signature { Signature }
@@ -42,6 +43,7 @@ pub fn start_post(
   content: Content,
 ) {
   check_day(content.day, tx.now)
+  pictures.check_stored(db, content.pictures)
   check_can_be_answered(db, tx, client_id)
   policy = db.wait_for(client_id, content.kind)
   sent = Post { content, wait: policy, sent: Signature.of(tx), is_told: false }
@@ -64,6 +66,7 @@ export mutation revise(
   // Saving the form as it was mustn't cost the post its approval.
   if content == row.post.content { return content }
   if content.day != row.post.content.day { check_day(content.day, tx.now) }
+  pictures.check_stored(db, content.pictures)
   check_can_be_answered(db, tx, row.client_id)
 
   row.post.revise(content, db.wait_for(row.client_id, content.kind), Signature.of(tx))

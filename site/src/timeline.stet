@@ -81,6 +81,6 @@ view Details(entry: ShownEntry, previous: Content?, is_recent: Bool) {
 }
 
 fn as_text(content: Content) -> Text {
-  Content { title, body, kind, channel, day } = content
+  Content { title, body, kind, channel, day, pictures: _ } = content
   "{title}\n{kind.label} for {channel.label} on {locale.date(day)}\n{body}"
 }
