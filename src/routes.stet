@@ -47,6 +47,7 @@ pub fn add(edit router: backend.Router) {
   backend.add_sign_out(edit router, database)
   router.background(() => account_mail.send_links(database))
   router.background(() => notifications.send_all())
+  router.background(() => pictures.delete_unused())
 }
 
 // Says who sent each request.

@@ -155,6 +155,12 @@ pub State is saved_state.Stored {
     )
     proved require kept_files
 
+    kept_stored = tx.keeps_rule(
+      "each picture of a draft or a version is stored",
+      used_pictures_are_stored(before, after),
+    )
+    proved require kept_stored
+
     // This one isn't proved, since the prover can't tell which roles the library has set.
     tx.guard_rule("no account is on both sides", sides_stay_apart(before, after, tx))
   }
@@ -463,6 +469,29 @@ fn pictures_are_fixed(before: State, after: State, tx: Tx) -> Bool {
     if old_picture is some(was) { return picture.saved == was.saved }
     roles.is_agency(tx.role) and picture.saved.file.sha256 == id
   })
+}
+
+// The history is never rewritten, so a version keeps its pictures for good.
+fn used_pictures_are_stored(before: State, after: State) -> Bool {
+  after.history.all_changes(before.history, (_, _, new_row) => {
+    entry = opened(new_row) else return true
+    if entry.event is :sent(content, _) | :edited(content, _) {
+      after.has_pictures(content)
+    } else {
+      true
+    }
+  })
+    and after.drafts.all_changes(before.drafts, (_, _, new_row) => {
+      draft = opened(new_row) else return true
+      after.has_pictures(draft.content)
+    })
+    and after.pictures.all_changes(before.pictures, (id, _, picture) => {
+      picture is not none or not (after.is_in_a_version(id) or after.is_in_a_draft(id))
+    })
+}
+
+fn State.has_pictures(self, content: Content) -> Bool {
+  content.pictures.all(it => @pictures.has(it.id))
 }
 
 // Whether this change is being made by one of the client's own reviewers.

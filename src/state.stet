@@ -50,6 +50,14 @@ pub data Policy { wait: Wait, chosen: Signature }
 // A draft.
 pub data Unsent { client_id: Text, content: Content, written: Signature }
 
+pub data DraftIndexes { picture: store.Index<Text> }
+
+pub DraftIndexes is store.Indexes<Text, Private<Unsent>> {
+  fn add_keys(edit self, _id: Text, row: Private<Unsent>) {
+    for picture in row.read_for_index(@picture).content.pictures { @picture.add(picture.id) }
+  }
+}
+
 // `open` has the client of each post that's neither published nor withdrawn.
 pub data PostIndexes { open: store.Index<Text>, client_and_day: store.Index<(Text, time.Date)> }
 
@@ -60,10 +68,11 @@ pub PostIndexes is store.Indexes<Text, Private<Post>> {
   }
 }
 
-// `version` has the client and the text of each version that has been sent, and
-// `client_and_picture` has its client with each of its pictures.
+// `version` has the client and the text of each version that has been sent. The others have each of
+// its pictures.
 pub data HistoryIndexes {
   version: store.Index<(Text, Fingerprint)>,
+  picture: store.Index<Text>,
   client_and_picture: store.Index<(Text, Text)>,
 }
 
@@ -71,12 +80,22 @@ pub HistoryIndexes is store.Indexes<(Text, Text), Private<Entry>> {
   fn add_keys(edit self, _key: (Text, Text), row: Private<Entry>) {
     if row.read_for_index(@version).event is :sent(content, _) | :edited(content, _) {
       @version.add((row.owner, fingerprint(content.body)))
-      for picture in content.pictures { @client_and_picture.add((row.owner, picture.id)) }
+      for picture in content.pictures {
+        @picture.add(picture.id)
+        @client_and_picture.add((row.owner, picture.id))
+      }
     }
   }
 }
 
-pub data StoredPicture { saved: SavedFile }
+// `next_check` is when to see whether anything uses it. It's none once a version is known to.
+pub data StoredPicture { saved: SavedFile, next_check: Moment? }
+
+pub data PictureIndexes { checks: store.Due }
+
+pub PictureIndexes is store.Indexes<Text, StoredPicture> {
+  fn add_keys(edit self, _id: Text, picture: StoredPicture) { @checks.add(picture.next_check) }
+}
 
 pub type State {
   // By user id. Show these to others, and not email addresses.
@@ -95,10 +114,10 @@ pub type State {
     store.Table(),
 
   // These are owned by "agency", which is no client's id.
-  pub drafts: store.Table<Text, Private<Unsent>> = store.Table(),
+  pub drafts: store.Table<Text, Private<Unsent>, store.InMemory, DraftIndexes> = store.Table(),
 
   // By PictureId. Several clients may be sent the same one, so these have no owner.
-  pub pictures: store.Table<Text, StoredPicture> = store.Table(),
+  pub pictures: store.Table<Text, StoredPicture, store.InMemory, PictureIndexes> = store.Table(),
 }
 
 pub State is store.Tables
@@ -201,6 +220,14 @@ pub spec fn State.is_version_showing(
   @history.row(key)?.owner == client_id
     and inside(@history.row(key))?.event is some(:sent(content, _) | :edited(content, _))
     and content.pictures.any(it => it.id == picture_id)
+}
+
+pub fn State.is_in_a_version(self, picture_id: Str) -> Bool {
+  @history.count_by(it => it.picture, picture_id) > 0
+}
+
+pub fn State.is_in_a_draft(self, picture_id: Str) -> Bool {
+  @drafts.count_by(it => it.picture, picture_id) > 0
 }
 
 pub fn State.add_post(edit self, edit tx: Tx, row: PostRow) {

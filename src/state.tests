@@ -2,6 +2,7 @@
 // would notice if a rule were weakened or removed.
 import system { FakeDisk, FakeEnv }
 import server/attachments { fake_file }
+import ../share/picture { Picture }
 import ./post { Objection, Stage, content_for }
 
 // Sam works for the agency. Ann reviews for Fern, and Tom for Tern.
@@ -432,6 +433,7 @@ test "a post stays with its client, and a closed one never changes" {
 fn stored_picture(contents: Str) -> StoredPicture {
   StoredPicture {
     saved: SavedFile { file: fake_file(contents), name: "", media_type: "image/png" },
+    next_check: none,
   }
 }
 
@@ -445,6 +447,36 @@ test "only the agency adds a picture, and its bytes never change" {
   var stored = sample_state()
   stored.pictures.insert(id, loaf)
   expect broken_rule("sam", stored, db => db.pictures.put(id, bun)) == rule
+}
+
+// The content of a post with one picture, which has these bytes.
+fn showing(title: Str, contents: Str) -> Content {
+  Content { ..content_for(title), pictures: [Picture { id: fake_file(contents).sha256 }] }
+}
+
+test "each picture of a draft or a version is stored" {
+  rule = "each picture of a draft or a version is stored"
+  (content, id) = (showing("Rye", "loaf"), fake_file("loaf").sha256)
+  (was, is_draft) = each<(Post?, Bool)>((none, true), (none, false), (some(tip(1h)), false))
+  var db = with_post(was)
+  expect broken_rule("sam", db, after => use_content(edit after, was, is_draft, content)) == rule
+
+  db.pictures.insert(id, stored_picture("loaf"))
+  expect broken_rule("sam", db, after => use_content(edit after, was, is_draft, content)) == ""
+  expect broken_rule("", db, after => after.pictures.remove(id)) == ""
+
+  use_content(edit db, was, is_draft, content)
+  expect broken_rule(each("", "sam"), db, after => after.pictures.remove(id)) == rule
+}
+
+fn use_content(edit db: State, was: Post?, is_draft: Bool, content: Content) {
+  if is_draft {
+    return db.put_draft("1", Unsent { client_id: "fern", content, written: by("sam") })
+  }
+
+  saved = Post { ..tip(0s), content, version: 2 }
+  db.posts.put("1", Private("fern", saved))
+  add_to_history(edit db, by("sam"), event_for(was, saved))
 }
 
 // ## Signatures
