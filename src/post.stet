@@ -15,7 +15,7 @@ pub const max_objections_each = 10
 pub const time_to_tell = 12h
 
 // Why a post needs a yes, though nobody asked for one.
-pub type Reason = nobody_told | repeats_objected_text
+pub type Reason = nobody_told | repeats_objected_text | repeats_objected_picture
 
 pub type Stage = open | published(Signature) | withdrawn(Signature)
 

@@ -1,4 +1,4 @@
-// A text that the client has objected to can't clear on silence as another post.
+// A text or a picture that the client has objected to can't clear on silence as another post.
 import calls { Edit }
 import tasks
 import test_tabs
@@ -10,6 +10,7 @@ import ./clients
 import ./drafts
 import ./lists
 import ./main { play }
+import ./pictures { file_a, file_b, file_c }
 import ./policies { set_wait }
 import ./post { content_for }
 import ./posts { verdict }
@@ -132,5 +133,59 @@ test "a copy that races an objection needs a yes just if it came second" {
     expect cast.ann.send(Server.lists.in_progress()) is [original, second]
       and original.status is :objected([objection])
       and (second.status is :needs_yes) == (objection.id < second.id)
+  })
+}
+
+// ## Pictures
+
+test "any picture of a withdrawn post that was objected to needs a yes, from that client alone"
+    with test_tabs {
+  play(() => {
+    cast = Cast.with_tips_after(3)
+    (a, b, c) = (cast.upload(file_a), cast.upload(file_b), cast.upload(file_c))
+    first = cast.send_with("Rye", [a])
+    cast.object(first, "Not our loaf")
+    cast.set_pictures(first, [b])
+    cast.withdraw(first)
+
+    again = cast.send_with("Spelt", [c, cast.upload(file_a, "Described afresh")])
+    for reader in [copy cast.ann, copy cast.agency] {
+      expect verdict(reader.open_tab("/posts/{again}")) == [
+        "Needs a yes",
+        "This post waits for a yes from Fern Bakery, however long that takes.",
+        "Silence doesn't count, since this post has repeated a picture from another that was objected to.",
+      ]
+    }
+
+    with_b = Content { ..content_for("Oats"), pictures: [b] }
+    drafted = cast.agency.send(Server.drafts.add(cast.fern, with_b))
+    _ = cast.agency.send(Server.drafts.send(drafted, Edit.of(with_b, with_b)))
+    expect cast.card(drafted).status is :needs_yes
+    expect counts_down(cast, cast.send_with("Barley", [c]))
+    tern = cast.for_tern()
+    expect counts_down(tern, tern.send_with("Bells", [a]))
+
+    move_clock(73h)
+    expect cast.publish(again) fails e and e.message.contains("needs the client's yes")
+  })
+}
+
+test "an edit that repeats a picture needs a yes, even once the objection is lifted" {
+  play(() => {
+    cast = Cast.with_tips_after(3)
+    a = cast.upload(file_a)
+    (first, earlier, edited) =
+      (cast.send_with("Rye", [a]), cast.send_with("Oats", [a]), cast.send("Spelt"))
+    cast.object(first, "Not our loaf")
+    cast.set_pictures(edited, [a])
+    cast.set_pictures(first, [a, a])
+    cast.approve(first)
+    expect cast.card(edited).status is :needs_yes
+    cast.set_pictures(edited, [])
+    expect cast.card(edited).status is :needs_yes
+
+    // None of these was sent while another post's objection stood.
+    cast.set_pictures(first, [a])
+    for id in [first, earlier, cast.send_with("Barley", [a])] { expect counts_down(cast, id) }
   })
 }

@@ -161,6 +161,12 @@ pub State is saved_state.Stored {
     )
     proved require kept_stored
 
+    kept_repeats = tx.keeps_rule(
+      "a picture that's been objected to needs a yes",
+      repeated_pictures_need_yes(before, after, tx),
+    )
+    proved require kept_repeats
+
     // This one isn't proved, since the prover can't tell which roles the library has set.
     tx.guard_rule("no account is on both sides", sides_stay_apart(before, after, tx))
   }
@@ -418,7 +424,8 @@ fn describes(event: Event, was: Post, saved: Post) -> Bool {
   match event {
     :sent(_, _) | :commented(_) => false
     :edited(content, wait) => saved.version > was.version
-      and (saved.why_yes == was.why_yes or saved.why_yes is some(:repeats_objected_text))
+      and (saved.why_yes == was.why_yes
+        or saved.why_yes is some(:repeats_objected_text | :repeats_objected_picture))
       and saved == Post {
         ..was,
         content,
@@ -492,6 +499,26 @@ fn used_pictures_are_stored(before: State, after: State) -> Bool {
 
 fn State.has_pictures(self, content: Content) -> Bool {
   content.pictures.all(it => @pictures.has(it.id))
+}
+
+// This is `repeats_need_yes` for pictures.
+fn repeated_pictures_need_yes(before: State, after: State, tx: Tx) -> Bool {
+  if not roles.is_agency(tx.role) { return true }
+
+  after.posts.all_changes(before.posts, (id, old_row, new_row) => {
+    (some(row), some(saved)) = (new_row, opened(new_row)) else return true
+    if opened(old_row) is some(was) and is_same_version(was, saved) { return true }
+    saved.wait is :needs_yes
+      or not saved.content.pictures.any(it => is_objected_picture(before, row.owner, id, it.id))
+  })
+}
+
+fn is_objected_picture(db: State, client_id: Str, id: Str, picture_id: Str) -> Bool {
+  claim result == db.has_objection_to_picture(client_id, id, picture_id)
+
+  db.versions_showing(client_id, picture_id).any(key => {
+    key.0 != id and opened(db.posts.get(key.0)) is some(other) and not other.objections.is_empty()
+  })
 }
 
 // Whether this change is being made by one of the client's own reviewers.

@@ -211,6 +211,18 @@ pub fn State.versions_showing(self, client_id: Str, picture_id: Str) -> List<(Te
   @history.all_with_key(it => it.client_and_picture, (client_id, picture_id)).keys()
 }
 
+// The same as `has_objection_to`, for a picture.
+pub spec fn State.has_objection_to_picture(self, client_id: Str, id: Str, picture_id: Str) -> Bool {
+  opaque
+
+  any key: (Text, Text) {
+    @is_version_showing(key, client_id, picture_id)
+      and key.0 != id
+      and @saved_post(key.0) is some(other)
+      and not other.objections.is_empty()
+  }
+}
+
 pub spec fn State.is_version_showing(
   self,
   key: (Text, Text),

@@ -469,6 +469,39 @@ test "each picture of a draft or a version is stored" {
   expect broken_rule(each("", "sam"), db, after => after.pictures.remove(id)) == rule
 }
 
+test "a picture that's been objected to needs a yes" {
+  rule = "a picture that's been objected to needs a yes"
+  (owner, other, shown, expected) = each(
+    ("fern", objected_tip(), "loaf", rule),
+    ("fern", Post { ..objected_tip(), stage: :withdrawn(by("sam")) }, "loaf", rule),
+    ("fern", objected_tip(), "cake", ""),
+    ("fern", tip(100h), "loaf", ""),
+    ("tern", objected_tip(), "loaf", ""),
+  )
+
+  was = each(none, some(tip(1h)))
+  var before = with_post(was)
+  for name in ["bun", "loaf"] {
+    before.pictures.insert(fake_file(name).sha256, stored_picture(name))
+  }
+
+  before.posts.insert("2", Private(owner, other))
+  earlier = showing("Oats", shown)
+  version = each(Event.sent(earlier, :silence(3)), Event.edited(earlier, :silence(3)))
+  before.history.insert(("2", "a"), Private(owner, Entry { event: version, signed: by("sam") }))
+  var content = showing("Spelt", "bun")
+  content.pictures.append(showing("Spelt", "loaf").pictures)
+  for period in [Wait.silence(3), Wait.needs_yes] {
+    saved = Post { ..tip(0s), content, wait: period, version: 2 }
+    broken = broken_rule("sam", before, db => {
+      db.posts.put("1", Private("fern", saved))
+      add_to_history(edit db, by("sam"), event_for(was, saved))
+    })
+
+    expect broken == if period is :needs_yes { "" } else { expected }
+  }
+}
+
 fn use_content(edit db: State, was: Post?, is_draft: Bool, content: Content) {
   if is_draft {
     return db.put_draft("1", Unsent { client_id: "fern", content, written: by("sam") })

@@ -7,7 +7,7 @@ import ./access
 import ./cards { Card }
 import ./notifications
 import ./pictures
-import ./post { Post }
+import ./post { Post, Reason }
 import ./reviewers
 import ./signature { Signature }
 import ./state { PostRow, State }
@@ -77,18 +77,63 @@ export mutation revise(
   content
 }
 
-// Otherwise the agency could get round an objection by sending its text as another post.
+// Otherwise the agency could get round an objection by sending its text or a picture in another
+// post.
 fn hold_if_repeated(db: State, user: User, edit row: PostRow) {
-  if repeats_objected_text(db, user, row.client_id, row.id, row.post.content.body) {
+  picture_ids = row.post.content.pictures.map(it => Text(it.id))
+  if find_repeat(db, user, row.client_id, row.id, row.post.content.body, picture_ids)
+      is some(reason) {
     row.post.wait = :needs_yes
-    row.post.why_yes = :repeats_objected_text
+    row.post.why_yes = reason
   }
+}
+
+fn find_repeat(
+  db: State,
+  user: User,
+  client_id: Str,
+  id: Str,
+  text: Str,
+  picture_ids: [Text],
+) -> Reason? {
+  claim if succeeds {
+    if db.has_objection_to(client_id, id, text) {
+      result is some(:repeats_objected_text)
+    } else if picture_ids.any(it => db.has_objection_to_picture(client_id, id, it)) {
+      result is some(:repeats_objected_picture)
+    } else {
+      result is none
+    }
+  }
+
+  if repeats_objected_text(db, user, client_id, id, text) { return :repeats_objected_text }
+  if picture_ids.any(it => repeats_objected_picture(db, user, client_id, id, it)) {
+    return :repeats_objected_picture
+  }
+
+  none
 }
 
 fn repeats_objected_text(db: State, user: User, client_id: Str, id: Str, text: Str) -> Bool {
   claim if succeeds { result == db.has_objection_to(client_id, id, text) }
 
   db.versions_saying(client_id, text).any(key => {
+    key.0 != id and not access.post(db, user, key.0, :read).post.objections.is_empty()
+  })
+}
+
+fn repeats_objected_picture(
+  db: State,
+  user: User,
+  client_id: Str,
+  id: Str,
+  picture_id: Str,
+) -> Bool {
+  claim if succeeds {
+    result == db.has_objection_to_picture(client_id, id, picture_id)
+  }
+
+  db.versions_showing(client_id, picture_id).any(key => {
     key.0 != id and not access.post(db, user, key.0, :read).post.objections.is_empty()
   })
 }
