@@ -54,6 +54,8 @@ view PostPanel(details: PostDetails, is_agency: Bool) {
         client={@card.client}
         caption="{@shown.channel.label} · {day_text(@shown.day)}"
         body={@shown.body}
+        pictures={@shown.pictures}
+        download_name={if is_agency { some(@shown.title) } else { none }}
       >
         if is_agency and @card.status is :cleared(_) { <CopyButton text={@shown.body}/> }
       </Preview>

@@ -7,3 +7,4 @@ li::before {
 }
 .detail { margin-top: 0.4rem; padding: 0.6rem 0.8rem; border-radius: var(--radius); background: var(--muted) }
 .what { margin: 0; overflow-wrap: anywhere }
+.picture-set { display: grid; gap: 0.3rem; margin: 0.6rem 0 0; font-size: 0.85rem }

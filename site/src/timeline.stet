@@ -3,11 +3,13 @@ import locale
 import extra/diff_view
 import extra/prose_diff
 import ../../share/content { Content }
+import ../../share/picture { Picture, pictures_text }
 import ../../share/wait { wait_text }
 import ../../src/history { Cause }
 import ../../src/posts { ShownEntry }
 import ../../src/reviewers
 import ./address { Address }
+import ./gallery { Gallery }
 
 // Comparing two long texts is slow, and the client's buttons wait for it.
 const edits_shown_unasked = 5
@@ -73,11 +75,28 @@ view Details(entry: ShownEntry, previous: Content?, is_recent: Bool) {
           before={prose_diff.from_text(as_text(was))}
           after={prose_diff.from_text(as_text(content))}
         />
+        <PictureChanges before={was.pictures} after={content.pictures}/>
       </div>
     } else {
       <div><button class="small" on.click={@was_asked = true}>"Show what changed"</button></div>
     }
   }
+}
+
+view PictureChanges(before: List<Picture>, after: List<Picture>) {
+  if before != after {
+    <PictureSet label="Before" pictures={before}/>
+    <PictureSet label="After" pictures={after}/>
+  } else if not after.is_empty() {
+    <p class="picture-set muted">"Its {pictures_text(after.size)} stayed the same."</p>
+  }
+}
+
+view PictureSet(label: Str, pictures: List<Picture>) {
+  <div class="picture-set" role="group" aria-label="Pictures {label.lower_ascii()}">
+    <strong>"{label}: {pictures_text(pictures.size)}"</strong>
+    <Gallery pictures={pictures} is_small={true}/>
+  </div>
 }
 
 fn as_text(content: Content) -> Text {

@@ -1,0 +1,77 @@
+// What each screen shows of a post's pictures. A scene's <img> can't reach the server, so
+// test/pictures.mjs checks how they load.
+import test_tabs { BrowserTab, css }
+import server/scenarios { move_clock }
+import ../share/content { Content }
+import ../share/picture { Picture }
+import ./cast { Cast }
+import ./main { play }
+import ./pictures { fetch, file_a, file_b, file_c }
+
+with scenarios, test_tabs
+
+// The address of each picture that's shown inside this element, in order.
+pub fn shown(tab: BrowserTab, within: Str = ".preview") -> List<Text> {
+  List.filled_by(tab.count(css("{within} figure")), i => {
+    tab.attribute(css("{within} figure:nth-child({i + 1}) .frame"), "href") else ""
+  })
+}
+
+pub fn addresses(pictures: [Picture]) -> List<Text> { pictures.map(it => "/pictures/{it.id}") }
+
+test "a post's screen shows each picture and its description, and the agency can download them" {
+  play(() => {
+    cast = Cast.with_tips_after(3)
+    (a, b) = (cast.upload(file_a, "A rye loaf"), cast.upload(file_b))
+    id = cast.send_with("Rye", [a, b])
+    path = each("/posts/{id}", "/?post={id}")
+    tab = cast.ann.open_tab(path)
+    expect shown(tab) == addresses([a, b]) and tab.texts(css("figcaption"))[0] == "A rye loaf"
+    expect not tab.is_visible("Download picture 1")
+
+    tab.click("Approve")
+    cast.publish(id)
+    agency = cast.agency.open_tab(path)
+    for i, file in [file_a, file_b] {
+      link = "Download picture {i + 1}"
+      expect agency.attribute(link, "download") == "Rye {i + 1}"
+      expect cast.agency.get(agency.attribute(link, "href") else "").bytes() == file
+    }
+  })
+}
+
+test "a yes from a screen whose picture has been replaced is refused" {
+  play(() => {
+    cast = Cast()
+    (a, b) = (cast.upload(file_a), cast.upload(file_b))
+    id = cast.send_with("Half price", [a], :offer)
+    tab = cast.ann.open_tab("/posts/{id}")
+    is_cut_off = each(true, false)
+    if is_cut_off { tab.set_network(:offline) }
+    cast.set_pictures(id, [b])
+    expect shown(tab) == addresses(if is_cut_off { [a] } else { [b] })
+    tab.set_network(:ok)
+    tab.click("Approve")
+    expect cast.card(id).status is :needs_yes and shown(tab) == addresses([b])
+    tab.click("Approve")
+    expect cast.card(id).status is :cleared(_)
+  })
+}
+
+test "the history shows both sides an edit's pictures before and after" {
+  play(() => {
+    cast = Cast.with_tips_after(3)
+    (a, b, c) = (cast.upload(file_a), cast.upload(file_b, "A bun"), cast.upload(file_c))
+    id = cast.send_with("Rye", [a, b])
+    cast.set_pictures(id, [a, c])
+    cast.revise(id, Content { ..cast.card(id).content, title: "Spelt" })
+    move_clock(216h)
+    for reader in [copy cast.ann, copy cast.agency] {
+      tab = reader.open_tab("/posts/{id}")
+      expect shown(tab, "[aria-label='Pictures before']") == addresses([a, b])
+      expect shown(tab, "[aria-label='Pictures after']") == addresses([a, c])
+      expect tab.is_visible("A bun") and tab.is_visible("Its 2 pictures stayed the same.")
+      expect fetch(reader, b.id).bytes() == file_b
+    }
+  })
+}
