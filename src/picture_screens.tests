@@ -75,3 +75,27 @@ test "the history shows both sides an edit's pictures before and after" {
     }
   })
 }
+
+test "the calendar, the lists and the record count a post's pictures, and load none" {
+  play(() => {
+    cast = Cast.with_tips_after(3)
+    id = cast.send_with("Rye", [cast.upload(file_a), cast.upload(file_b)])
+    _ = (cast.send_with("Spelt", [cast.upload(file_c)]), cast.send("Oats"))
+    tab = cast.ann.open_tab("/")
+    expect tab.texts(css(".entry small span")) == ["Tip", "2 pictures", "Tip", "1 picture", "Tip"]
+    expect tab.is_visible("Rye: Counting down · 2 pictures")
+    expect tab.texts(css(".inbox .muted"))
+      == ["Tip · Wed, Mar 10 · 2 pictures", "Tip · Wed, Mar 10 · 1 picture", "Tip · Wed, Mar 10"]
+    expect tab.count(css("img, .frame")) == 0
+
+    tab.click("Posts")
+    expect tab.texts(css(".title small"))
+      == ["Tip · Instagram · 2 pictures", "Tip · Instagram · 1 picture", "Tip · Instagram"]
+    expect tab.count(css("img, .frame")) == 0
+
+    cast.withdraw(id)
+    tab.click("Record")
+    expect tab.texts(css(".title small")) == ["Tip · Instagram · 2 pictures"]
+    expect tab.count(css("img, .frame")) == 0
+  })
+}

@@ -1,7 +1,7 @@
 // The posts on which it's the reader's turn, whichever month they're in.
 import ../../src/cards { Card }
 import ./clock
-import ./labels { day_text, time_left }
+import ./labels { day_text, picture_note, time_left }
 import ./status { PhaseIcon, grounds_text, phase_of }
 
 data Group { key title: Text, cards: List<Card> }
@@ -22,6 +22,7 @@ pub view Inbox(cards: List<Card>, is_agency: Bool, on.open: Card) {
           <small class="muted">
             if is_agency { "{card.client} · " } else { "{card.content.kind.label} · " }
             {day_text(card.content.day)}
+            {picture_note(card.content)}
           </small>
           <small class="reason">
             <PhaseIcon phase={phase_of(card)}/><span>{reason(card, clock.now)}</span>

@@ -2,7 +2,8 @@
 import icons { Icon }
 import locale
 import time
-import ../../share/content { Kind }
+import ../../share/content { Content, Kind }
+import ../../share/picture { pictures_text }
 import ./clock
 
 pub fn days_text(days: Int) -> Text { days.with_noun("day", "days") }
@@ -13,6 +14,11 @@ pub fn day_text(day: time.Date) -> Text {
 }
 
 pub fn moment_text(at: Moment) -> Text { "{day_text(clock.day_of(at))}, {locale.moment_time(at)}" }
+
+// The end of a line about a post, which says how many pictures it has, if it has any.
+pub fn picture_note(content: Content) -> Text {
+  if content.pictures.is_empty() { "" } else { " · {pictures_text(content.pictures.size)}" }
+}
 
 // This rounds down, so that nobody thinks they have longer than they do.
 pub fn time_left(deadline: Moment, now: Moment) -> Text {

@@ -1,10 +1,12 @@
 // A month's grid of days. On a phone it becomes a list of the days that have posts.
+import icons { Icon }
 import locale
 import time { Date, YearMonth }
 import ../../share/month_grid
+import ../../share/picture { pictures_text }
 import ../../src/cards { Card }
 import ./clock
-import ./labels { day_text }
+import ./labels { day_text, picture_note }
 import ./status { Phase, PhaseIcon, phase_of }
 
 // `corner` is drawn beside each day's number.
@@ -49,7 +51,7 @@ view Entry(card: Card, names_client: Bool, ...button) {
 
   <button
     class="plain entry {@phase.name}"
-    aria-label="{card.content.title}: {@phase.label}"
+    aria-label="{card.content.title}: {@phase.label}{picture_note(card.content)}"
     data-tip="{card.content.title}: {@phase.label}"
     ...
   >
@@ -60,5 +62,10 @@ view Entry(card: Card, names_client: Bool, ...button) {
         if names_client { {card.client} } else { {card.content.kind.label} }
       </span>
     </small>
+    if not card.content.pictures.is_empty() {
+      <small>
+        <Icon name={icons.image}/><span>{pictures_text(card.content.pictures.size)}</span>
+      </small>
+    }
   </button>
 }

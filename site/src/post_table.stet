@@ -8,6 +8,7 @@ import ../../share/wait { wait_text }
 import ../../src/cards { Card }
 import ./agency_actions { PublishButton }
 import ./clock
+import ./labels { picture_note }
 import ./status { Phase, PhaseIcon, cleared_since, grounds_text, lateness, phase_of }
 
 // `cleared_from` is in the future for a post that's counting down.
@@ -35,7 +36,7 @@ fn Line.of(card: Card) -> Line {
   Line {
     id: card.id,
     title: card.content.title,
-    kind: "{card.content.kind.label} · {card.content.channel.label}",
+    kind: "{card.content.kind.label} · {card.content.channel.label}{picture_note(card.content)}",
     client: card.client,
     day: card.content.day,
     phase: phase_of(card),
