@@ -1,6 +1,6 @@
 .composer { display: flex; flex-wrap: wrap; align-items: start; gap: 1.5rem 3rem }
 .fields { flex: 3 1 26rem; min-width: 0 }
-.outcome { flex: 2 1 20rem; min-width: 0 }
+.outcome { --picture-height: 16rem; flex: 2 1 20rem; min-width: 0 }
 textarea { min-height: 8rem }
 .pair { display: grid; grid-template-columns: 1fr 1fr; align-items: start; gap: 1rem }
 .kinds { display: grid; grid-template-columns: repeat(auto-fill, minmax(max(9.5rem, 30%), 1fr)); gap: 0.5rem; width: 100% }

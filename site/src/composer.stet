@@ -3,11 +3,13 @@ import editing { Draft }
 import icons { Icon }
 import time
 import ../../share/content { Channel, Content, Kind }
+import ../../share/picture { Picture }
 import ../../share/wait { Wait, wait_text }
 import ../../src/policies { ListedPolicy }
 import ./clock
 import ./labels { KindIcon, day_text, moment_text }
 import ./layout { Field }
+import ./picture_picker { PicturePicker }
 import ./preview { Preview }
 
 // `at_least` is the wait of a post that has already been sent, which no edit can shorten. The
@@ -30,6 +32,7 @@ pub view Composer(
           {@draft.body.text().char_count().with_noun("character", "characters")}
         </small>
       </div>
+      <PicturePicker chosen={edit @draft.pictures}/>
       <KindPicker kind={edit @draft.kind} waits={@waits}/>
       <div class="pair">
         <label>
@@ -42,7 +45,12 @@ pub view Composer(
       </div>
     </div>
     <div class="stack outcome">
-      <Preview client={client} caption={caption_of(@draft)} body={@draft.body.text()}/>
+      <Preview
+        client={client}
+        caption={caption_of(@draft)}
+        body={@draft.body.text()}
+        pictures={uploaded_in(@draft)}
+      />
       if @draft.kind.value() is some(kind) and @waits.get(kind) is some(period) {
         <Forecast client={client} period={period} day={@draft.day.value()}/>
       }
@@ -54,6 +62,14 @@ pub view Composer(
 fn caption_of(draft: Draft<Content>) -> Text {
   channel = draft.channel.value()?.label else ""
   if draft.day.value() is some(day) { "{channel} · {day_text(day)}" } else { channel }
+}
+
+// The pictures that have arrived. A description that's too long is left out until it's shortened.
+fn uploaded_in(draft: Draft<Content>) -> List<Picture> {
+  draft.pictures.filter_map(picture => Picture {
+    id: try picture.id.value(),
+    description: picture.description.value() else "",
+  })
 }
 
 view KindPicker(edit kind: Draft<Kind>, waits: Map<Kind, Wait>) {

@@ -7,7 +7,7 @@ pub view Preview(
   client: Str,
   caption: Str,
   body: Str,
-  pictures: List<Picture> = [],
+  pictures: List<Picture>,
   download_name: Str? = none,
   children: view(),
 ) {

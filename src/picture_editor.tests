@@ -1,0 +1,235 @@
+// Adding and changing pictures in the editor.
+import test_tabs { BrowserTab, css }
+import server/scenarios { checkpoint, move_clock, wait }
+import ../share/picture { Picture }
+import ./cast { Cast, reviewer_for }
+import ./drafts
+import ./lists
+import ./main { play }
+import ./picture_screens { shown }
+import ./pictures { file_a, file_b, file_c, padded }
+import ./post { content_for }
+import ./posts { verdict }
+
+with scenarios, test_tabs
+
+// Opens an editor on a device that has the files A, B and C.
+fn editor_at(cast: Cast, path: Str) -> BrowserTab {
+  tab = cast.agency.open_tab(path)
+  for (name, bytes) in [("A", file_a), ("B", file_b), ("C", file_c)] {
+    tab.add_file(name, "image/png", bytes)
+  }
+
+  tab
+}
+
+fn new_tip(cast: Cast) -> BrowserTab {
+  tab = editor_at(cast, "/new?client={cast.fern}&day=2027-03-10")
+  tab.type("Title", "Rye")
+  tab.type("Text", "Fresh today")
+  tab.click("Tip")
+  tab
+}
+
+fn add(tab: BrowserTab, names: [Str]) { tab.drop_files(css(".drop-zone"), names) }
+
+// The bytes of each picture in the editor's preview.
+fn previewed(cast: Cast, tab: BrowserTab) -> List<List<u8>> {
+  shown(tab).map(address => cast.agency.get(address).bytes())
+}
+
+fn move_up(tab: BrowserTab, number: Int) {
+  tab.press_in("Move picture {number}", "space")
+  for key in ["up", "space"] { tab.press(key) }
+}
+
+// The pictures of each post that Ann has been sent.
+fn sent_pictures(cast: Cast) -> List<List<Picture>> {
+  cast.ann.send(Server.lists.in_progress()).map(card => card.content.pictures)
+}
+
+fn errors(tab: BrowserTab) -> List<Text> { tab.texts(css(".field-error, .form-error")) }
+
+test "a writer adds, describes and orders pictures, and sends them from a draft" {
+  play(() => {
+    cast = Cast.with_tips_after(3)
+    tab = new_tip(cast)
+    add(tab, ["B", "C"])
+    tab.type("Add pictures", "A")
+    tab.type("Description of picture 3", "A rye loaf")
+    tab.click("Save draft")
+    expect previewed(cast, tab) == [file_b, file_c, file_a]
+
+    tab.click("Remove picture 2")
+    move_up(tab, 2)
+    expect tab.value("Description of picture 1") == "A rye loaf"
+    expect previewed(cast, tab) == [file_a, file_b]
+    tab.click("Send to Fern Bakery")
+    expect sent_pictures(cast) == [[cast.upload(file_a, "A rye loaf"), cast.upload(file_b)]]
+  })
+}
+
+test "a replaced picture changes nothing for the client until it's saved" {
+  play(() => {
+    cast = Cast.with_tips_after(3)
+    _ = reviewer_for(cast.agency, cast.fern, "Bo")
+    (a, b) = (cast.upload(file_a), cast.upload(file_b))
+    id = cast.send_with("Rye", [a, b])
+    cast.approve(id)
+    move_clock(24h)
+    (since, tab) = (checkpoint(), editor_at(cast, "/posts/{id}/edit"))
+    tab.type("Replace picture 2", "C")
+    expect previewed(cast, tab) == [file_a, file_c]
+    expect cast.card(id).status is :cleared(_) and sent_pictures(cast) == [[a, b]]
+    expect cast.ann.get(shown(tab)[1]).status() == 404
+
+    tab.click("Send new version")
+    expect tab.is_visible("Tip · Version 2, by Admin")
+    expect verdict(tab)[1]
+      == "Counts as approved from Fri, Mar 5, 9:00 AM, unless Fern Bakery objects."
+    expect cast.ann.get(shown(tab)[1]).bytes() == file_c
+    wait(5s)
+    for name in ["ann", "bo"] {
+      expect since.outgoing_calls("MAIL {name}@example.com").size == 1
+    }
+  })
+}
+
+test "the same bytes in the same place are no edit, however they got there" {
+  play(() => {
+    cast = Cast.with_tips_after(3)
+    id = cast.send_with("Rye", [cast.upload(file_b), cast.upload(file_a, "A rye loaf")])
+    cast.approve(id)
+    tab = editor_at(cast, "/posts/{id}/edit")
+    if each(true, false) {
+      tab.type("Replace picture 2", "A")
+    } else {
+      add(tab, ["A"])
+      tab.type("Description of picture 3", "A rye loaf")
+      tab.click("Remove picture 2")
+    }
+
+    tab.click("Send new version")
+    expect tab.is_visible("Tip · Version 1, by Admin") and verdict(tab)[0] == "Cleared"
+  })
+}
+
+const unfinished = "Wait for this picture to upload, or remove it."
+
+test "a file that's refused says why, and the editor keeps the rest" {
+  set_time_limit(5m)
+  play(() => {
+    cast = Cast()
+    tab = new_tip(cast)
+    add(tab, ["A"])
+    (bytes, reason) = each<(List<u8>, Str)>(
+      (padded(5_000_001), "a.png is too large. A file can be up to 5 MB."),
+      ([], "That file isn't a JPEG or a PNG."),
+      ("<svg></svg>".bytes, "That file isn't a JPEG or a PNG."),
+      ("<!doctype html>".bytes, "That file isn't a JPEG or a PNG."),
+    )
+
+    tab.add_file("a.png", "image/png", bytes)
+    tab.add_file("a.txt", "text/plain", file_b)
+    if each(true, false) { add(tab, ["a.png"]) } else { tab.type("Replace picture 1", "a.png") }
+    add(tab, ["a.txt"])
+    expect tab.has_text(css(".uploads"), reason)
+    tab.click("Send to Fern Bakery")
+    expect errors(tab) == [unfinished] and sent_pictures(cast).is_empty()
+
+    tab.click("Remove")
+    expect tab.value("Text") == "Fresh today" and errors(tab).is_empty()
+    tab.click("Send to Fern Bakery")
+    expect sent_pictures(cast) == [[cast.upload(file_a), cast.upload(file_b)]]
+  })
+}
+
+test "an eleventh picture, or a description of 301 characters, is refused" {
+  play(() => {
+    cast = Cast()
+    tab = new_tip(cast)
+    files = List.filled_by(11, i => padded(2_000, u8(i)))
+    for i, file in files { tab.add_file("{i + 1}.png", "image/png", file) }
+    add(tab, [
+      "1.png", "2.png", "3.png", "4.png", "5.png", "6.png", "7.png", "8.png", "9.png", "10.png",
+      "11.png",
+    ])
+    expect tab.has_text(css(".uploads"), "A post can have up to 10 pictures.")
+    tab.click("Remove")
+    expect previewed(cast, tab) == files[..10]
+
+    tab.type("Replace picture 10", "11.png")
+    tab.paste("Description of picture 2", "é".repeat(301))
+    tab.click("Send to Fern Bakery")
+    expect errors(tab) == ["Use up to 300 characters."] and sent_pictures(cast).is_empty()
+    tab.press_in("Description of picture 2", "backspace")
+    tab.click("Send to Fern Bakery")
+    expect previewed(cast, tab) == files[..9] + files[10..] and tab.is_visible("é".repeat(300))
+  })
+}
+
+test "nothing is sent without a picture whose upload failed, which keeps its place" {
+  set_time_limit(5m)
+  play(() => {
+    cast = Cast.with_tips_after(3)
+    (since, tab) = (checkpoint(), new_tip(cast))
+    add(tab, ["A"])
+    tab.set_network(:offline)
+    add(tab, ["B"])
+    wait(2m)
+    tab.set_network(:ok)
+    add(tab, ["C"])
+    for button in ["Send to Fern Bakery", "Save draft"] { tab.click(button) }
+    wait(5s)
+    expect errors(tab) == [unfinished] and since.outgoing_calls("MAIL").is_empty()
+    expect cast.agency.send(Server.lists.in_progress()).is_empty()
+
+    is_retried = each(true, false)
+    tab.click(if is_retried { "Try again" } else { "Remove" })
+    tab.click("Send to Fern Bakery")
+    expect tab.is_visible("Tip · Version 1, by Admin") and sent_pictures(cast).size == 1
+    expect previewed(cast, tab)
+      == if is_retried { [file_a, file_b, file_c] } else { [file_a, file_c] }
+  })
+}
+
+test "no editor saves while an upload is unfinished" {
+  play(() => {
+    cast = Cast()
+    (id, draft_id) =
+      (cast.send("Rye"), cast.agency.send(Server.drafts.add(cast.fern, content_for("Oats"))))
+    (path, button) = each(
+      ("/posts/{id}/edit", "Send new version"),
+      ("/drafts/{draft_id}", "Save draft"),
+      ("/drafts/{draft_id}", "Send to Fern Bakery"),
+    )
+
+    (before, tab) = (cast.agency.send(Server.lists.in_progress()), editor_at(cast, path))
+    tab.type("Text", "New words")
+    tab.set_network(:late_reply(5s))
+    add(tab, ["A"])
+    tab.click(button)
+    expect errors(tab) == [unfinished] and cast.agency.send(Server.lists.in_progress()) == before
+
+    wait(6s)
+    tab.click(button)
+    expect cast.agency.send(Server.lists.in_progress()).count(it => it.content.pictures.size == 1)
+      == 1
+  })
+}
+
+test "a writer is asked before their pictures take the place of a colleague's" {
+  play(() => {
+    cast = Cast()
+    (a, c) = (cast.upload(file_a), cast.upload(file_c))
+    id = cast.send_with("Rye", [a])
+    tab = editor_at(cast, "/posts/{id}/edit")
+    add(tab, ["B"])
+    cast.set_pictures(id, [c])
+    tab.click("Send new version")
+    expect sent_pictures(cast) == [[c]]
+    tab.click("Keep mine")
+    tab.click("Send new version")
+    expect sent_pictures(cast) == [[a, cast.upload(file_b)]]
+  })
+}
