@@ -233,3 +233,75 @@ test "a writer is asked before their pictures take the place of a colleague's" {
     expect sent_pictures(cast) == [[a, cast.upload(file_b)]]
   })
 }
+
+// ## Warning of a repeat
+
+fn forecast(tab: BrowserTab) -> List<Text> { tab.texts(css(".forecast p")) }
+
+const counts_down: List<Text> = ["If you send it now, silence clears it on Thu, Mar 4, 9:00 AM."]
+
+fn warning_of(repeated: Str) -> List<Text> {
+  [
+    "This post will need a yes from Fern Bakery.",
+    "It repeats {repeated} of another post that they've objected to.",
+  ]
+}
+
+test "the editor warns of a repeated picture or text, in place of a deadline" {
+  play(() => {
+    cast = Cast.with_tips_after(3)
+    _ = cast.for_tern()
+    first = cast.send_with("Oats", [cast.upload(file_a)])
+    cast.object(first, "Not our loaf")
+    cast.set_pictures(first, [cast.upload(file_b)])
+    cast.withdraw(first)
+
+    tab = new_tip(cast)
+    add(tab, ["C"])
+    expect forecast(tab) == counts_down
+    add(tab, ["A"])
+    expect forecast(tab) == warning_of("a picture")
+      and tab.texts(css(".kinds small"))[0] == "Needs a yes"
+    tab.type("Client", "For Tern Cycles")
+    expect forecast(tab) == counts_down
+    tab.type("Client", "For Fern Bakery")
+    tab.click("Save draft")
+    expect forecast(tab) == warning_of("a picture")
+
+    for number in [2, 1] { tab.click("Remove picture {number}") }
+    expect forecast(tab) == counts_down
+    tab.type("Text", "all about  OATS.")
+    expect forecast(tab) == warning_of("the text")
+  })
+}
+
+test "the editor of a sent post warns of other posts' objections, and not of its own" {
+  play(() => {
+    cast = Cast.with_tips_after(3)
+    (first, second) = (cast.send_with("Oats", [cast.upload(file_a)]), cast.send("Rye"))
+    cast.object(first, "Not our loaf")
+    expect forecast(editor_at(cast, "/posts/{first}/edit"))
+      == ["This post will need a yes from Fern Bakery."]
+
+    tab = editor_at(cast, "/posts/{second}/edit")
+    expect forecast(tab) == counts_down
+    add(tab, ["A"])
+    expect forecast(tab) == warning_of("a picture")
+  })
+}
+
+test "the editor forecasts no deadline for a text that it couldn't check" {
+  play(() => {
+    cast = Cast.with_tips_after(3)
+    cast.object(cast.send("Oats"), "Not true")
+    tab = new_tip(cast)
+    tab.set_network(:offline)
+    tab.type("Text", "All about Oats.")
+    wait(10s)
+    expect forecast(tab).is_empty()
+    expect tab.is_visible("Can't check just now whether this repeats a post that was objected to.")
+    tab.set_network(:ok)
+    wait(30s)
+    expect forecast(tab) == warning_of("the text")
+  })
+}

@@ -21,6 +21,23 @@ export query editable(user: User, now: Now, db: State, id: Text) -> Card {
   Card.of(db, row, now)
 }
 
+// Why a post that the editor is about to send would need a yes, if it repeats one that was objected
+// to.
+pub data Repeat { reason: Reason? }
+
+// `id` is the post that's being edited, or "" for one that hasn't been sent.
+export query check_repeat(
+  user: User,
+  db: State,
+  client_id: Text,
+  id: Text,
+  text: Text,
+  picture_ids: List<Text>,
+) -> Repeat {
+  _ = access.client(db, user, client_id, :act_as_agency)
+  Repeat { reason: find_repeat(db, user, client_id, id, text, picture_ids) }
+}
+
 export mutation send(
   user: User,
   edit db: State,

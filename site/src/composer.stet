@@ -1,4 +1,5 @@
 // The fields of a post, beside a preview and what will happen once it's sent.
+import calls
 import editing { Draft }
 import icons { Icon }
 import time
@@ -6,22 +7,35 @@ import ../../share/content { Channel, Content, Kind }
 import ../../share/picture { Picture }
 import ../../share/wait { Wait, wait_text }
 import ../../src/policies { ListedPolicy }
+import ../../src/post { Reason }
+import ../../src/writing
 import ./clock
 import ./labels { KindIcon, day_text, moment_text }
 import ./layout { Field }
 import ./picture_picker { PicturePicker }
 import ./preview { Preview }
 
-// `at_least` is the wait of a post that has already been sent, which no edit can shorten. The
-// children are the form's buttons.
+// `post_id` and `at_least` are the id and the wait of a post that has already been sent. No edit
+// can shorten that wait. The children are the form's buttons.
 pub view Composer(
   edit draft: Draft<Content>,
+  client_id: Text,
   client: Str,
   rules: List<ListedPolicy>,
+  post_id: Text = "",
   at_least: Wait? = none,
   children: view(),
 ) {
-  live waits = Map.of(rules, rule => (rule.kind, wait.longer(rule.wait, at_least else rule.wait)))
+  live uploaded = uploaded_in(@draft)
+  live asked = Server.writing.check_repeat(
+    client_id,
+    post_id,
+    @draft.body.text(),
+    @uploaded.map(it => Text(it.id)),
+  )
+  live repeat = calls.keep_previous(@asked)
+  live shortest: Wait? = if @repeat.value?.reason is none { at_least } else { :needs_yes }
+  live waits = Map.of(rules, rule => (rule.kind, wait.longer(rule.wait, @shortest else rule.wait)))
 
   <div class="composer">
     <div class="stack fields">
@@ -49,9 +63,17 @@ pub view Composer(
         client={client}
         caption={caption_of(@draft)}
         body={@draft.body.text()}
-        pictures={uploaded_in(@draft)}
+        pictures={@uploaded}
       />
-      if @draft.kind.value() is some(kind) and @waits.get(kind) is some(period) {
+      if @asked.failure is not none {
+        <p class="muted">
+          "Can't check just now whether this repeats a post that was objected to."
+        </p>
+      } else if @repeat.value?.reason is some(reason) {
+        <RepeatWarning client={client} reason={reason}/>
+      } else if @repeat.value is not none
+          and @draft.kind.value() is some(kind)
+          and @waits.get(kind) is some(period) {
         <Forecast client={client} period={period} day={@draft.day.value()}/>
       }
       children()
@@ -87,6 +109,15 @@ view KindPicker(edit kind: Draft<Kind>, waits: Map<Kind, Wait>) {
       }
     </div>
   </fieldset>
+}
+
+view RepeatWarning(client: Str, reason: Reason) {
+  repeated = if reason is :repeats_objected_picture { "a picture" } else { "the text" }
+
+  <div class="forecast needs_yes" role="status">
+    <p>"This post will need a yes from {client}."</p>
+    <p>"It repeats {repeated} of another post that they've objected to."</p>
+  </div>
 }
 
 view Forecast(client: Str, period: Wait, day: time.Date?) {

@@ -44,7 +44,12 @@ view DraftScreen(id: Text) at "/drafts/{id}" in Shell {
         }
       }
     >
-      <Composer draft={edit @draft} client={@card.client} rules={@rules else []}>
+      <Composer
+        draft={edit @draft}
+        client_id={@card.client_id}
+        client={@card.client}
+        rules={@rules else []}
+      >
         <div class="row">
           <button on.click={@is_sending = false}>"Save draft"</button>
           <button class="primary" on.click={@is_sending = true}>"Send to {@card.client}"</button>

@@ -60,7 +60,7 @@ view NewPostForm(client: ListedClient, day: time.Date?) {
       }
     }
   >
-    <Composer draft={edit @draft} client={client.name} rules={@rules else []}>
+    <Composer draft={edit @draft} client_id={client.id} client={client.name} rules={@rules else []}>
       <div class="row">
         // Enter presses the first button, so that's the one that sends nothing to the client.
         <button on.click={@is_sending = false}>"Save draft"</button>
@@ -97,8 +97,10 @@ view EditPostScreen(id: Text) at "/posts/{id}/edit" in Shell {
     >
       <Composer
         draft={edit @draft}
+        client_id={@card.client_id}
         client={@card.client}
         rules={@rules else []}
+        post_id={id}
         at_least={if @is_objected { :needs_yes } else { @card.wait }}
       >
         <div class="row">
