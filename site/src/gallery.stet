@@ -20,10 +20,11 @@ pub view Gallery(pictures: List<Picture>, download_name: Str? = none, is_small: 
         <figcaption>
           <span class="typed">{picture.description}</span>
           if download_name is some(name) {
+            // A browser only adds the right extension to a name that has no dot.
             <a
               class="button small"
               href="/pictures/{picture.id}"
-              download="{name} {i + 1}"
+              download="{name.replace(".", "_")} {i + 1}"
               aria-label="Download picture {i + 1}"
             >
               <Icon name={icons.download}/>"Download"
