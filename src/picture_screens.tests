@@ -71,6 +71,8 @@ test "the history shows both sides an edit's pictures before and after" {
       expect shown(tab, "[aria-label='Pictures before']") == addresses([a, b])
       expect shown(tab, "[aria-label='Pictures after']") == addresses([a, c])
       expect tab.is_visible("A bun") and tab.is_visible("Its 2 pictures stayed the same.")
+      expect tab.count(css("p", text: "Only its pictures changed.")) == 1
+      expect not tab.is_visible("No changes")
       expect fetch(reader, b.id).bytes() == file_b
     }
   })

@@ -71,10 +71,14 @@ view Details(entry: ShownEntry, previous: Content?, is_recent: Bool) {
   if entry.event is :edited(content, _) and previous is some(was) {
     if is_recent or @was_asked {
       <div class="detail">
-        <diff_view.Prose
-          before={prose_diff.from_text(as_text(was))}
-          after={prose_diff.from_text(as_text(content))}
-        />
+        if as_text(was) == as_text(content) {
+          <p class="what muted">"Only its pictures changed."</p>
+        } else {
+          <diff_view.Prose
+            before={prose_diff.from_text(as_text(was))}
+            after={prose_diff.from_text(as_text(content))}
+          />
+        }
         <PictureChanges before={was.pictures} after={content.pictures}/>
       </div>
     } else {
