@@ -23,8 +23,9 @@ pub type Status =
   | withdrawn(Byline)
 
 // What a decision about a post depends on. The page passes this back in place of an id, and the
-// server refuses if it has changed.
-pub data Stamp { id: Text, version: Int, objection_ids: List<Text> }
+// server refuses if it has changed. A page from a release that showed no pictures has no
+// `picture_count` to pass back, so it has to reload before it can approve or publish.
+pub data Stamp { id: Text, version: Int, picture_count: Int, objection_ids: List<Text> }
 
 pub data Card {
   key id: Text,
@@ -42,6 +43,7 @@ pub fn Stamp.of(row: PostRow) -> Stamp {
   Stamp {
     id: row.id,
     version: row.post.version,
+    picture_count: row.post.content.pictures.size,
     objection_ids: row.post.objections.map(it => it.id),
   }
 }
@@ -73,7 +75,7 @@ pub fn Card.of_draft(db: State, id: Str, draft: Unsent) -> Card {
     why_yes: none,
     written: Byline.of(db, draft.written),
     status: :draft,
-    stamp: Stamp { id, version: 0, objection_ids: [] },
+    stamp: Stamp { id, version: 0, picture_count: draft.content.pictures.size, objection_ids: [] },
   }
 }
 
@@ -152,7 +154,9 @@ spec fn is_unheard(saved: Post, now: Moment) -> Bool {
 // The rules give each new wording a higher version, and let nobody reword an objection. So a stamp
 // stops fitting once its card's words are out of date.
 pub spec fn Stamp.fits(self, saved: Post) -> Bool {
-  @version == saved.version and @objection_ids == saved.objections.map(it => it.id)
+  @version == saved.version
+    and @picture_count == saved.content.pictures.size
+    and @objection_ids == saved.objections.map(it => it.id)
 }
 
 // No post fits two of these arms, so a post that's cleared can only be shown as cleared.

@@ -12,6 +12,7 @@ import ./drafts
 import ./main { play }
 import ./pictures { fetch, file_a, file_b, file_c, padded, upload_as }
 import ./post { content_for }
+import ./publishing
 import ./reviewers
 import ./writing
 import ./waits
@@ -116,6 +117,20 @@ test "a yes to a picture that has been replaced is refused, and its address stil
     expect fetch(cast.ann, a.id).bytes() == file_a
     cast.approve(id)
     expect downloads(cast, cast.agency, id) == [file_b]
+  })
+}
+
+test "a page from before there were pictures can't approve or publish them unseen" {
+  play(() => {
+    cast = Cast()
+    id = cast.send_with("Rye", [cast.upload(file_a)])
+    for call in [
+      cast.ann.new_call(Server.answers.approve(cast.seen(id))),
+      cast.agency.new_call(Server.publishing.mark_published(cast.seen(id))),
+    ] {
+      uncounted = scenarios.Call { ..call, body: call.body.replace("\"picture_count\":1,", "") }
+      expect uncounted.send().status() == 400 and call.send().status() == 200
+    }
   })
 }
 
