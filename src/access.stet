@@ -190,7 +190,7 @@ pub fn picture(db: State, user: User, id: Str) -> SavedFile {
   db.pictures.get(id)?.saved else fail calls.not_found()
 }
 
-spec fn was_sent(db: State, user: User, picture_id: Str) -> Bool {
+pub spec fn was_sent(db: State, user: User, picture_id: Str) -> Bool {
   db.reviewers.row(user.id) is some(reviewer)
     and any key: (Text, Text) { db.is_version_showing(key, reviewer.client_id, picture_id) }
 }

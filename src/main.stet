@@ -4,7 +4,9 @@
 import cores
 import settings
 import system
+import server/attachments
 import server/backend
+import server/backend_uploads
 import server/built_page
 import server/compression
 import server/config
@@ -18,6 +20,7 @@ import ./access
 import ./answers
 import ./notifications
 import ./people
+import ./pictures
 import ./post
 import ./publishing
 import ./reviewers
@@ -31,6 +34,12 @@ claim never uses private_rows.read_as except [access.open, access.post_for_mail,
 // Only the mail queue reads a post with nobody signed in, or says that a client was told.
 claim never uses access.post_for_mail except [notifications.send_all]
 claim never uses state.State.mark_told except [notifications.send_all]
+
+// One route sends files, and it asks access.stet for each.
+claim never uses backend_uploads.send except [pictures.send]
+claim never uses backend_uploads.send_unchecked except [pictures.send]
+claim never uses attachments.send except [pictures.send]
+claim never uses attachments.show except [pictures.send]
 
 // These two exports are proved to act only on what was on the screen, so no other may do their job.
 claim never uses post.Post.approve except [answers.approve]

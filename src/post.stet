@@ -149,9 +149,7 @@ pub fn Post.approve(edit self, signed: Signature) {
 pub fn Post.object(edit self, objection: Objection) {
   // Neither a yes nor the end of the wait takes away the client's right to object.
   claim succeeds == (old @stage is :open and (old self).has_room_for(objection.raised.user_id))
-  claim if old @stage is :open {
-    every now: Moment { @clearance(now) is none }
-  }
+  claim if old @stage is :open { @is_never_cleared() }
 
   @begin_step(objection.raised.at)
   if not @has_room_for(objection.raised.user_id) {
@@ -160,6 +158,13 @@ pub fn Post.object(edit self, objection: Objection) {
 
   @approval = none
   @objections.push(objection)
+}
+
+// It's opaque, since the proofs of the rules get lost in its `every`.
+spec fn Post.is_never_cleared(self) -> Bool {
+  opaque
+
+  every now: Moment { @clearance(now) is none }
 }
 
 fn Post.has_room_for(self, user_id: Str) -> Bool {

@@ -509,8 +509,22 @@ fn repeated_pictures_need_yes(before: State, after: State, tx: Tx) -> Bool {
     (some(row), some(saved)) = (new_row, opened(new_row)) else return true
     if opened(old_row) is some(was) and is_same_version(was, saved) { return true }
     saved.wait is :needs_yes
-      or not saved.content.pictures.any(it => is_objected_picture(before, row.owner, id, it.id))
+      or not has_objected_picture(before, row.owner, id, saved.content.pictures)
   })
+}
+
+fn has_objected_picture(db: State, client_id: Str, id: Str, pictures: [Picture]) -> Bool {
+  claim result == db.has_objection_to_pictures(client_id, id, pictures)
+
+  for done, picture in pictures {
+    invariant every earlier in pictures[..done] {
+      not db.has_objection_to_picture(client_id, id, earlier.id)
+    }
+
+    if is_objected_picture(db, client_id, id, picture.id) { return true }
+  }
+
+  false
 }
 
 fn is_objected_picture(db: State, client_id: Str, id: Str, picture_id: Str) -> Bool {

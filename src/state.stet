@@ -11,6 +11,7 @@ import server/private_rows { Private }
 import server/saved_state { Tx }
 import server/store
 import ../share/content { Content, Kind }
+import ../share/picture { Picture }
 import ../share/wait { Wait }
 import ./history { Entry, Event, max_entries }
 import ./post { Post, max_objections_each }
@@ -54,6 +55,10 @@ pub data DraftIndexes { picture: store.Index<Text> }
 
 pub DraftIndexes is store.Indexes<Text, Private<Unsent>> {
   fn add_keys(edit self, _id: Text, row: Private<Unsent>) {
+    claim every id: Text {
+      @picture.has(id) == ((old @picture).has(id) or shows(inside(some(row))?.content, id))
+    }
+
     for picture in row.read_for_index(@picture).content.pictures { @picture.add(picture.id) }
   }
 }
@@ -78,9 +83,35 @@ pub data HistoryIndexes {
 
 pub HistoryIndexes is store.Indexes<(Text, Text), Private<Entry>> {
   fn add_keys(edit self, _key: (Text, Text), row: Private<Entry>) {
+    spec sent = version_in(row)
+    claim every key: (Text, Fingerprint) {
+      @version.has(key)
+        == ((old @version).has(key)
+          or (sent is some(content) and key == (row.owner, fingerprint(content.body))))
+    }
+
+    claim every id: Text {
+      @picture.has(id) == ((old @picture).has(id) or shows(sent, id))
+    }
+
+    claim every key: (Text, Text) {
+      @client_and_picture.has(key)
+        == ((old @client_and_picture).has(key) or (key.0 == row.owner and shows(sent, key.1)))
+    }
+
     if row.read_for_index(@version).event is :sent(content, _) | :edited(content, _) {
       @version.add((row.owner, fingerprint(content.body)))
-      for picture in content.pictures {
+      for done, picture in content.pictures {
+        invariant every id: Text {
+          @picture.has(id) == ((old @picture).has(id) or has_picture(content.pictures[..done], id))
+        }
+
+        invariant every key: (Text, Text) {
+          @client_and_picture.has(key)
+            == ((old @client_and_picture).has(key)
+              or (key.0 == row.owner and has_picture(content.pictures[..done], key.1)))
+        }
+
         @picture.add(picture.id)
         @client_and_picture.add((row.owner, picture.id))
       }
@@ -126,6 +157,19 @@ pub State is store.Tables
 pub spec fn inside<T: Copy>(row: Private<T>?) -> T? {
   stored = try row
   stored.read(private_rows.read_as(stored.owner))
+}
+
+// What was sent to the client, if this entry is a version.
+spec fn version_in(row: Private<Entry>?) -> Content? {
+  if inside(row)?.event is some(:sent(content, _) | :edited(content, _)) { content } else { none }
+}
+
+spec fn shows(content: Content?, picture_id: Str) -> Bool {
+  content is some(found) and has_picture(found.pictures, picture_id)
+}
+
+spec fn has_picture(pictures: [Picture], id: Str) -> Bool {
+  any picture in pictures { picture.id == id }
 }
 
 // Silence counts for nothing until the client says that it does.
@@ -211,7 +255,18 @@ pub fn State.versions_showing(self, client_id: Str, picture_id: Str) -> List<(Te
   @history.all_with_key(it => it.client_and_picture, (client_id, picture_id)).keys()
 }
 
-// The same as `has_objection_to`, for a picture.
+// The same as `has_objection_to`, for any of these pictures.
+pub spec fn State.has_objection_to_pictures(
+  self,
+  client_id: Str,
+  id: Str,
+  pictures: [Picture],
+) -> Bool {
+  opaque
+
+  any picture in pictures { @has_objection_to_picture(client_id, id, picture.id) }
+}
+
 pub spec fn State.has_objection_to_picture(self, client_id: Str, id: Str, picture_id: Str) -> Bool {
   opaque
 
@@ -229,16 +284,18 @@ pub spec fn State.is_version_showing(
   client_id: Str,
   picture_id: Str,
 ) -> Bool {
-  @history.row(key)?.owner == client_id
-    and inside(@history.row(key))?.event is some(:sent(content, _) | :edited(content, _))
-    and content.pictures.any(it => it.id == picture_id)
+  @history.row(key)?.owner == client_id and shows(version_in(@history.row(key)), picture_id)
 }
 
 pub fn State.is_in_a_version(self, picture_id: Str) -> Bool {
+  claim result == any key: (Text, Text) { shows(version_in(@history.row(key)), picture_id) }
+
   @history.count_by(it => it.picture, picture_id) > 0
 }
 
 pub fn State.is_in_a_draft(self, picture_id: Str) -> Bool {
+  claim result == any id: Text { shows(inside(@drafts.row(id))?.content, picture_id) }
+
   @drafts.count_by(it => it.picture, picture_id) > 0
 }
 

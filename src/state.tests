@@ -2,7 +2,6 @@
 // would notice if a rule were weakened or removed.
 import system { FakeDisk, FakeEnv }
 import server/attachments { fake_file }
-import ../share/picture { Picture }
 import ./post { Objection, Stage, content_for }
 
 // Sam works for the agency. Ann reviews for Fern, and Tom for Tern.

@@ -3,6 +3,7 @@ import calls { Edit }
 import time
 import server/backend { Now, Tx, User }
 import ../share/content { Content }
+import ../share/picture { Picture }
 import ./access
 import ./cards { Card }
 import ./notifications
@@ -32,10 +33,10 @@ export query check_repeat(
   client_id: Text,
   id: Text,
   text: Text,
-  picture_ids: List<Text>,
+  shown: List<Picture>,
 ) -> Repeat {
   _ = access.client(db, user, client_id, :act_as_agency)
-  Repeat { reason: find_repeat(db, user, client_id, id, text, picture_ids) }
+  Repeat { reason: find_repeat(db, user, client_id, id, text, shown) }
 }
 
 export mutation send(
@@ -97,9 +98,8 @@ export mutation revise(
 // Otherwise the agency could get round an objection by sending its text or a picture in another
 // post.
 fn hold_if_repeated(db: State, user: User, edit row: PostRow) {
-  picture_ids = row.post.content.pictures.map(it => Text(it.id))
-  if find_repeat(db, user, row.client_id, row.id, row.post.content.body, picture_ids)
-      is some(reason) {
+  content = copy row.post.content
+  if find_repeat(db, user, row.client_id, row.id, content.body, content.pictures) is some(reason) {
     row.post.wait = :needs_yes
     row.post.why_yes = reason
   }
@@ -111,12 +111,12 @@ fn find_repeat(
   client_id: Str,
   id: Str,
   text: Str,
-  picture_ids: [Text],
+  shown: [Picture],
 ) -> Reason? {
   claim if succeeds {
     if db.has_objection_to(client_id, id, text) {
       result is some(:repeats_objected_text)
-    } else if picture_ids.any(it => db.has_objection_to_picture(client_id, id, it)) {
+    } else if db.has_objection_to_pictures(client_id, id, shown) {
       result is some(:repeats_objected_picture)
     } else {
       result is none
@@ -124,7 +124,7 @@ fn find_repeat(
   }
 
   if repeats_objected_text(db, user, client_id, id, text) { return :repeats_objected_text }
-  if picture_ids.any(it => repeats_objected_picture(db, user, client_id, id, it)) {
+  if shown.any(it => repeats_objected_picture(db, user, client_id, id, it.id)) {
     return :repeats_objected_picture
   }
 

@@ -27,12 +27,7 @@ pub view Composer(
   children: view(),
 ) {
   live uploaded = uploaded_in(@draft)
-  live asked = Server.writing.check_repeat(
-    client_id,
-    post_id,
-    @draft.body.text(),
-    @uploaded.map(it => Text(it.id)),
-  )
+  live asked = Server.writing.check_repeat(client_id, post_id, @draft.body.text(), @uploaded)
   live repeat = calls.keep_previous(@asked)
   live shortest: Wait? = if @repeat.value?.reason is none { at_least } else { :needs_yes }
   live waits = Map.of(rules, rule => (rule.kind, wait.longer(rule.wait, @shortest else rule.wait)))
