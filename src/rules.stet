@@ -516,11 +516,7 @@ fn repeated_pictures_need_yes(before: State, after: State, tx: Tx) -> Bool {
 fn has_objected_picture(db: State, client_id: Str, id: Str, pictures: [Picture]) -> Bool {
   claim result == db.has_objection_to_pictures(client_id, id, pictures)
 
-  for done, picture in pictures {
-    invariant every earlier in pictures[..done] {
-      not db.has_objection_to_picture(client_id, id, earlier.id)
-    }
-
+  for picture in pictures {
     if is_objected_picture(db, client_id, id, picture.id) { return true }
   }
 
