@@ -24,7 +24,7 @@ Posts:
 - Without a yes, a post waits at least as long as the client's rule said when it was sent or last edited.
 - Only the client can shorten a waiting period, and that affects only later posts. The period of a post that has been sent never gets shorter.
 - A stricter rule, or the loss of a client's last reviewer, reaches each post that's counting down, and none that's already cleared.
-- Nobody approves or publishes a version that wasn't on their screen.
+- Nobody approves or publishes a version that wasn't on their screen. A page from before there were pictures has to be reloaded first.
 - A sent version's pictures never change, and are kept for good. What the agency downloads for a cleared or published post is exactly what the client was sent in that version.
 - A post that has been sent is never deleted or moved to another client. Once it's published or withdrawn, it never changes.
 - Every change to a post is in its history, which says only what happened, and is never rewritten. Only the agency and the post's own client add to it. What happens by itself has no entry: a notice going, or time running out.
@@ -39,7 +39,8 @@ Posts:
 - Any of a client's reviewers speaks for it, so one's yes lifts a colleague's objection.
 - A change to the title, text, kind, channel, planned day or pictures is an edit, including their order and descriptions. Saving a post unchanged isn't, nor is uploading the same bytes again. File names aren't kept.
 - A draft or a post may have up to ten pictures, and the same one twice. Each is a JPEG or a PNG of up to 5,000,000 bytes, with a description of up to 300 characters or none.
-- The editor doesn't save or send while a picture is uploading, has failed or was refused, until it arrives or the writer removes it.
+- The editor doesn't save or send while a picture is uploading, has failed or was refused, until it arrives or the writer removes it. Replacing a picture keeps its place and its description.
+- Pictures that haven't been saved don't come back after a reload or Back. The editor then quotes the unsaved text, and doesn't refill its fields.
 - A picture that no draft or version uses is deleted within two days. An upload is kept for at least 36 hours, and an editor that's saved after it has gone is told which picture to upload again.
 - A post's screen shows its pictures whole and in order, ahead of the buttons, and says so in the place of one that doesn't load. That doesn't stop a yes, or the clock. The agency can download them at any stage.
 - The calendar, "Your turn", the lists, the record and each mail that quotes a post say how many pictures it has, if it has any. None of them loads or attaches one.
@@ -53,7 +54,7 @@ Posts:
 - Silence needs someone who could speak. A post can't be sent or edited while its client has no reviewer who can sign in. If the last one is disabled, the posts that are counting down need a yes from then on. One that's already cleared can still be published, and nobody is emailed when a reviewer is disabled.
 - A version that's still counting down 12 hours after it was sent or edited needs a yes, unless the relay has taken its notice for at least one reviewer, even if the server was down at that moment. No later mail, edit or answer brings silence back, and the post's screen says why. A version that was approved or objected to by then wasn't counting down, so the next edit gets its own 12 hours.
 - If a post has come to need a yes by the time that a delayed notice goes, that notice says so, and has the latest version.
-- A post that's sent or edited needs a yes if its text or any of its pictures matches any version of another of that client's posts that has a standing objection, even a withdrawn one, whose objection can never be lifted. Texts are compared ignoring case and all white space, and pictures by their bytes. Lifting the objection later doesn't bring silence back. The post's screen says why, and the editor warns beforehand, in place of forecasting a deadline. If both match, they name the text.
+- A post that's sent or edited needs a yes if its text or any of its pictures matches any version of another of that client's posts that has a standing objection, even a withdrawn one, whose objection can never be lifted. Texts are compared ignoring case and all white space, and pictures by their bytes. Lifting the objection later doesn't bring silence back. The post's screen says why, and the editor warns beforehand, in place of forecasting a deadline. If both match, they name the text. While the editor can't reach the server to check, it says so and forecasts nothing.
 - A post can't be planned for a day that has passed everywhere on Earth. Otherwise the planned day is only a plan: it doesn't clear a post, or keep a cleared one from being published.
 - Reviewers are emailed when a post is sent or edited, whoever sent its latest version when the client objects, and all of them about a comment.
 - When a yes lifts other reviewers' objections, each of them gets one mail, with the post and the approver's name and address.
