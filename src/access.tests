@@ -4,7 +4,7 @@ import server/access_test { Customer }
 import server/request_search
 import server/scenarios { TestClient, anonymous }
 import server/two_worlds
-import ../share/content { Kind }
+import ../share/content { Content, Kind }
 import ./account { signed_in }
 import ./answers
 import ./cast { Cast, reviewer_for, reviewer_id }
@@ -13,7 +13,7 @@ import ./drafts
 import ./lists
 import ./main { play }
 import ./people { invited }
-import ./pictures { fetch, file_b }
+import ./pictures { fetch, file_b, upload_as }
 import ./policies { set_wait }
 import ./post { content_for }
 import ./reviewers
@@ -52,6 +52,8 @@ test "a client can't tell who reviews for another" with scenarios {
       () => agency.post_call(Server.reviewers.invite(tern, "Tom", "tom@example.com")),
       () => agency.post_call(Server.reviewers.invite(tern, "Tia", "tia@example.com")),
     )
+
+    for outsider in [copy ann, anonymous()] { try_pictures(outsider, tern, content_for("Bells")) }
   })
 }
 
@@ -60,7 +62,7 @@ test "a client can't tell that the agency has a draft for them" with scenarios {
   two_worlds.run(play, worlds => {
     cast = Cast.with_tips_after(3)
     id = cast.send("Rye")
-    surprise = content_for("Surprise")
+    surprise = Content { ..content_for("Surprise"), pictures: [cast.upload(file_b)] }
     _ = worlds.secretly(
       owner: cast.agency,
       outsiders: [cast.ann, anonymous()],
@@ -70,6 +72,7 @@ test "a client can't tell that the agency has a draft for them" with scenarios {
     // The test can't make up these calls by itself.
     for outsider in [copy cast.ann, anonymous()] {
       expect outsider.send(Server.drafts.send(id, Edit.of(surprise, surprise))) fails _
+      try_pictures(outsider, cast.fern, surprise)
     }
 
     cast.approve(id)
@@ -84,7 +87,8 @@ test "a client can't tell what another is sent, or how it answers" with scenario
     tern = cast.agency.send(Server.clients.add("Tern Cycles"))
     tom = reviewer_for(cast.agency, tern, "Tom")
     (own, theirs) = (cast.send("Rye"), Cast { ..cast, ann: tom, fern: tern }.send("Bells"))
-    (surprise, outsiders) = (content_for("Surprise"), [copy cast.ann, anonymous()])
+    surprise = Content { ..content_for("Surprise"), pictures: [cast.upload(file_b)] }
+    outsiders = [copy cast.ann, anonymous()]
     _ = worlds.secretly(owner: tom, outsiders: outsiders, () => {
       _ = cast.agency.send(Server.writing.send(tern, surprise))
       set_wait(tom, tern, :offer, :silence(7))
@@ -94,11 +98,24 @@ test "a client can't tell what another is sent, or how it answers" with scenario
     // The test can't make up these calls by itself.
     for outsider in outsiders {
       expect outsider.send(Server.drafts.send(theirs, Edit.of(surprise, surprise))) fails _
+      expect outsider.send(Server.drafts.add(tern, surprise)) fails _
+      expect outsider.send(Server.drafts.save(theirs, Edit.of(surprise, surprise))) fails _
+      expect outsider.send(Server.writing.revise(theirs, Edit.of(surprise, surprise))) fails _
+      try_pictures(outsider, tern, surprise)
     }
 
     cast.approve(own)
     cast.object(own, "Too salty")
   })
+}
+
+// The calls about pictures and repeats, which `two_worlds` can't make up either.
+fn try_pictures(outsider: TestClient, client_id: Str, secret: Content) {
+  expect upload_as(outsider, file_b) fails _
+  expect outsider.send(
+    Server.writing.check_repeat(client_id, "", secret.body, secret.pictures)
+  ) fails _
+  for picture in secret.pictures { expect fetch(outsider, picture.id).status() is 401 | 404 }
 }
 
 // This is called for each of two clients, on one server. If the test can't make an export work, it
@@ -145,6 +162,9 @@ fn add_posts(cast: Cast, name: Str) {
   picture = cast.upload(concat([file_b, name]), "{name} described")
   _ = cast.send_with("{name} waiting", [picture])
   expect fetch(cast.ann, picture.id).status() == 200
+  _ = cast.agency.send(Server.writing.check_repeat(cast.fern, "", "All about {name} objected.", [
+    picture,
+  ]))
 }
 
 fn add_drafts(agency: TestClient, client_id: Str, name: Str) {
