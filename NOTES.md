@@ -1,13 +1,13 @@
 # Notes
 
 ## Open questions about the spec
-None.
+- Does a title in "Your turn" count as having a version on the screen? We've taken it that it doesn't, so the question that "Approve all" asks also shows each post's text and pictures. Nobody has to scroll through them to confirm.
 
 ## Rules that must always hold
 Who may see and do what:
 - **Agency staff** see every client. Only they add clients, invite and disable reviewers, and write, edit, withdraw and publish posts. An **admin** is staff who also manages the agency's team.
 - **A reviewer** belongs to one client, and sees only that client's posts, rules and reviewers. They never see a draft.
-- Only a client's own reviewers set its rules, approve its posts, object to them, or lift an objection. No account is ever on both sides.
+- Only a client's own reviewers set its rules, approve its posts, whether one or many, object to them, or lift an objection. No account is ever on both sides.
 - Only the agency adds pictures. Nobody outside it gets a picture that wasn't sent to their own client, and is refused as if it didn't exist.
 - A visitor sees nothing. Everyone joins by invitation.
 - Whatever is signed carries the name of whoever really did it, and the time when they did. Nobody is renamed once they've accepted their invitation.
@@ -19,7 +19,7 @@ Posts:
 - Silence never clears a version whose notice went to no reviewer within 12 hours.
 - Silence never clears a text or a picture that was sent while that client's objection to it stood.
 - A post with a standing objection is never marked published, even from an old screen.
-- Only the client's yes lifts an objection, and only one that was on their screen.
+- Only the client's yes lifts an objection, and only one that was on their screen. "Approve all" lifts none.
 - Editing a post cancels its approval and restarts its waiting period. Nothing else cancels a yes, apart from an objection.
 - Without a yes, a post waits at least as long as the client's rule said when it was sent or last edited.
 - Only the client can shorten a waiting period, and that affects only later posts. The period of a post that has been sent never gets shorter.
@@ -37,11 +37,15 @@ Posts:
 - A client can object until the post is marked published, even after a yes or after the period has run out. An objection needs a reason, and counts even if it comes from an old screen. Each reviewer may have ten standing against a post.
 - An objection stands, through any number of edits, until the client approves the post.
 - Any of a client's reviewers speaks for it, so one's yes lifts a colleague's objection.
+- In a reviewer's "Your turn", "Waiting for your yes" and "Approved unless you object" each have "Approve all" while they have two or more posts. It covers that group alone, in every month. Each post gets an ordinary yes, with its own entry in its history, and nobody is emailed.
+- "Approve all" asks once, and shows the posts as they were when it was pressed, with small pictures that load as they're scrolled to. Any that have been edited come first, the latest on top, and say so. A post that arrives while it's asking isn't covered.
+- "Approve all" leaves out a post that has since been edited, objected to, approved, published or withdrawn, or whose history is full, and approves the rest. Once the server has answered, the screen says how many were approved, and names each other one with the reason. A post that silence has cleared meanwhile still gets the yes.
 - A change to the title, text, kind, channel, planned day or pictures is an edit, including their order and descriptions. Saving a post unchanged isn't, nor is uploading the same bytes again. File names aren't kept.
 - A draft or a post may have up to ten pictures, and the same one twice. Each is a JPEG or a PNG of up to 5,000,000 bytes, with a description of up to 300 characters or none.
 - The editor doesn't save or send while a picture is uploading, has failed or was refused, until it arrives or the writer removes it. Replacing a picture keeps its place and its description.
 - Pictures that haven't been saved don't come back after a reload or Back. The editor then quotes the unsaved text, and doesn't refill its fields.
 - A picture that no draft or version uses is deleted within two days. An upload is kept for at least 36 hours, and an editor that's saved after it has gone is told which picture to upload again.
+- A post's screen has its status beside its title, with the deadline if it's counting down.
 - A post's screen shows its pictures whole and in order, ahead of the buttons, and says so in the place of one that doesn't load. That doesn't stop a yes, or the clock. The agency can download them at any stage.
 - The calendar, "Your turn", the lists, the record and each mail that quotes a post say how many pictures it has, if it has any. None of them loads or attaches one.
 - An edited post isn't a "later post". An edit restarts the longer of the post's own waiting period and the client's current one for its kind. A draft counts from the moment it's sent.
