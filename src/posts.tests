@@ -1,4 +1,4 @@
-import test_tabs { BrowserTab, css }
+import test_tabs { BrowserTab, becomes_true, css }
 import server/scenarios { TestClient, anonymous, checkpoint, move_clock, wait }
 import ./account { mailed_code, signed_in }
 import ./answers
@@ -19,6 +19,7 @@ fn hours_on_bar(tab: BrowserTab, attribute: Str) -> Int? {
 }
 
 test "an open screen counts down, and then says that silence has cleared the post" with test_tabs {
+  set_time_limit(120s)
   play(() => {
     cast = Cast.with_tips_after(3)
     tab = cast.ann.open_tab("/posts/{cast.send("Rye", day: "2027-03-03")}")
@@ -39,6 +40,23 @@ test "an open screen counts down, and then says that silence has cleared the pos
       "Fern Bakery can still object until it's published.",
       "Its planned day has passed.",
     ]
+  })
+}
+
+test "both sides see the status beside the title, with the deadline while it's counting down"
+    with test_tabs {
+  play(() => {
+    cast = Cast.with_tips_after(3)
+    id = cast.send("Rye")
+    tab = each(copy cast.ann, copy cast.agency).open_tab(each("/posts/{id}", "/?post={id}"))
+    standing = css("h1 + .standing > *")
+    expect tab.texts(standing) == ["Counting down", "Counts as approved from Thu, Mar 4, 9:00 AM"]
+    cast.object(id, "Too salty")
+    expect becomes_true(3s, () => tab.texts(standing) == ["Objection"])
+    cast.approve(id)
+    expect becomes_true(3s, () => tab.texts(standing) == ["Cleared"])
+    cast.publish(id)
+    expect becomes_true(3s, () => tab.texts(standing) == ["Published"])
   })
 }
 

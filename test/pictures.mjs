@@ -60,7 +60,7 @@ const browser = spawn(
   { stdio: ["ignore", "ignore", "ignore", "pipe", "pipe"] },
 )
 const replies = new Map()
-let unread = "", sent = 0, sessionId
+let unread = "", sent = 0, sessionId, tab
 
 browser.stdio[4].on("data", text => {
   const messages = (unread + text).split("\0")
@@ -78,8 +78,19 @@ async function command(method, params = {}) {
 const inPage = async code =>
   (await command("Runtime.evaluate", { expression: `(${code})()`, returnByValue: true, userGesture: true })).result.value
 
+// A page that's left open reloads when the account changes, which can undo the next navigation.
+async function replaceTab(cookie) {
+  sessionId = undefined
+  const { targetId } = await command("Target.createTarget", { url: "about:blank" })
+  if (tab) await command("Target.closeTarget", { targetId: tab.targetId })
+  tab = { targetId, cookie }
+  ;({ sessionId } = await command("Target.attachToTarget", { targetId, flatten: true }))
+  await command("Network.enable")
+}
+
 // Opens a screen, and waits until it has loaded or given up on each picture outside its history.
 async function open(cookie, path, width, ready = ".verdict") {
+  if (tab?.cookie !== cookie) await replaceTab(cookie)
   for (const [name, value] of cookie.split("; ").map(it => it.split("="))) {
     await command("Network.setCookie", { name, value, url: site })
   }
@@ -112,6 +123,14 @@ const areWhole = () => inPage(() => {
   })
 })
 
+// Whether the deadline beside the title can be read without scrolling, with nothing over it.
+const isDeadlineInView = () => inPage(() => {
+  const deadline = document.querySelector(".standing strong")
+  const box = deadline.getBoundingClientRect()
+  return scrollY === 0 && box.top >= 0 && box.bottom <= innerHeight && box.left >= 0 && box.right <= innerWidth
+    && document.elementFromPoint(box.x + box.width / 2, box.y + box.height / 2) === deadline
+})
+
 // ## The checks
 
 async function check() {
@@ -127,10 +146,6 @@ async function check() {
     client_id,
     content: { title, body: `All about ${title}.`, kind: "tip", channel: "instagram", day, pictures },
   })
-
-  const { targetId } = await command("Target.createTarget", { url: "about:blank" })
-  ;({ sessionId } = await command("Target.attachToTarget", { targetId, flatten: true }))
-  await command("Network.enable")
 
   const [a, b] = [await upload(agency, wide, "A rye loaf"), await upload(agency, tall)]
   const id = await send("Rye at 2.50", [a, b])
@@ -152,12 +167,25 @@ async function check() {
   await screenshot("pictures-failed")
   await command("Network.setBlockedURLs", { urls: [] })
 
-  await command("Page.setDownloadBehavior", { behavior: "allow", downloadPath: folder })
   await open(agency, `/posts/${id}`, 1280)
+  await command("Page.setDownloadBehavior", { behavior: "allow", downloadPath: folder })
   for (const [i, [pattern, bytes]] of [[/^Rye at 2_50 1\.jpe?g$/, wide], [/^Rye at 2_50 2\.png$/, tall]].entries()) {
     await inPage(`() => document.querySelectorAll("a[download]")[${i}].click()`)
     await until(pattern, () => fs.readdirSync(folder)
       .some(name => pattern.test(name) && fs.readFileSync(`${folder}/${name}`).equals(bytes)))
+  }
+
+  await call(ann, "policies/change", { client_id, kind: "tip", choice: { was: "needs_yes", now: { silence: 3 } } })
+  const counting = await send("Sourdough ".repeat(8).trim(), [b, b, b])
+  for (const [side, cookie] of [["client", ann], ["agency", agency]]) {
+    for (const width of [1280, 390]) {
+      for (const [name, path] of [["post", `/posts/${counting}`], ["sheet", `/?post=${counting}`]]) {
+        await open(cookie, path, width)
+        await until(`the ${side}'s deadline in the ${name} at ${width}`, isDeadlineInView)
+        if (cookie === ann) assert.ok(await areWhole())
+        await screenshot(`status-${side}-${name}-${width}`)
+      }
+    }
   }
 
   const files = Array.from({ length: 10 }, (_, i) => Buffer.concat([tall, Buffer.alloc(5_000_000 - tall.length, i)]))

@@ -1,6 +1,8 @@
 .post { display: flex; flex-wrap: wrap; align-items: start; gap: 1.5rem 3rem }
-hgroup { width: 100% }
-hgroup p { display: flex; align-items: center; gap: 0.4rem }
+hgroup { display: flex; flex-wrap: wrap; align-items: center; gap: 0.4rem 1rem; width: 100% }
+hgroup > * { margin: 0 }
+hgroup p { display: flex; align-items: center; gap: 0.4rem; width: 100%; max-width: none }
+hgroup .standing { flex-wrap: wrap; gap: 0.25rem 0.6rem; width: auto; color: var(--phase) }
 .words { flex: 3 1 26rem; min-width: 0 }
 .history { flex: 2 1 20rem; min-width: 0 }
 form { gap: 0.5rem }

@@ -6,10 +6,10 @@ import ../../src/account
 import ../../src/posts { PostDetails }
 import ./agency_actions { AgencyActions }
 import ./client_actions { ClientActions }
-import ./labels { KindIcon, day_text }
+import ./labels { KindIcon, day_text, moment_text }
 import ./layout { Shell }
 import ./preview { Preview }
-import ./status { is_open }
+import ./status { PhaseIcon, is_open, phase_of }
 import ./timeline { Timeline }
 import ./verdict { Verdict }
 
@@ -44,6 +44,12 @@ view PostPanel(details: PostDetails, is_agency: Bool) {
   <div class="post">
     <hgroup>
       <h1>{@shown.title}</h1>
+      <p class="standing {phase_of(@card).name}">
+        <span class="badge phase"><PhaseIcon phase={phase_of(@card)}/>{phase_of(@card).label}</span>
+        if @card.status is :counting_down(deadline) {
+          <span>"Counts as approved from " <strong>{moment_text(deadline)}</strong></span>
+        }
+      </p>
       <p>
         <KindIcon kind={@shown.kind}/>
         "{@shown.kind.label} · Version {@card.stamp.version}, by {@card.written.name}"
