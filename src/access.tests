@@ -77,6 +77,7 @@ test "a client can't tell that the agency has a draft for them" with scenarios {
 
     cast.approve(id)
     cast.object(id, "Too salty")
+    _ = cast.approve_all([id])
   })
 }
 
@@ -88,7 +89,7 @@ test "a client can't tell what another is sent, or how it answers" with scenario
     tom = reviewer_for(cast.agency, tern, "Tom")
     (own, theirs) = (cast.send("Rye"), Cast { ..cast, ann: tom, fern: tern }.send("Bells"))
     surprise = Content { ..content_for("Surprise"), pictures: [cast.upload(file_b)] }
-    outsiders = [copy cast.ann, anonymous()]
+    (outsiders, their_stamps) = ([copy cast.ann, anonymous()], cast.stamps([theirs]))
     _ = worlds.secretly(owner: tom, outsiders: outsiders, () => {
       _ = cast.agency.send(Server.writing.send(tern, surprise))
       set_wait(tom, tern, :offer, :silence(7))
@@ -101,11 +102,13 @@ test "a client can't tell what another is sent, or how it answers" with scenario
       expect outsider.send(Server.drafts.add(tern, surprise)) fails _
       expect outsider.send(Server.drafts.save(theirs, Edit.of(surprise, surprise))) fails _
       expect outsider.send(Server.writing.revise(theirs, Edit.of(surprise, surprise))) fails _
+      expect outsider.send(Server.answers.approve_all(their_stamps)) fails _
       try_pictures(outsider, tern, surprise)
     }
 
     cast.approve(own)
     cast.object(own, "Too salty")
+    _ = cast.approve_all([own])
   })
 }
 
@@ -157,6 +160,7 @@ fn add_posts(cast: Cast, name: Str) {
   cast.agency.send(Server.waits.require_yes(edited))
   cast.approve(edited)
 
+  _ = cast.approve_all([cast.send("{name} in a group")])
   cast.object(cast.send("{name} objected"), "{name} reason")
   cast.withdraw(cast.send("{name} withdrawn"))
   picture = cast.upload(concat([file_b, name]), "{name} described")

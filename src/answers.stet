@@ -7,7 +7,7 @@ import ./cards { Stamp }
 import ./notifications
 import ./post { Objection, Post }
 import ./signature { Signature }
-import ./state { State }
+import ./state { PostRow, State }
 
 // A yes is only for the version that was on the screen, and only lifts the objections that were.
 export mutation approve(user: User, edit db: State, edit tx: Tx, seen: Seen<Stamp>) {
@@ -40,6 +40,42 @@ export mutation approve(user: User, edit db: State, edit tx: Tx, seen: Seen<Stam
   db.check_history_has_room(row.id)
   db.save(edit tx, row, :approved(row.post.version))
   notifications.objections_lifted(db, edit tx, row, lifted)
+}
+
+// Why "Approve all" left a post out.
+pub type Obstacle = published | withdrawn | objected | edited | already_approved | history_full
+
+// Approves each of these posts that's still as it was shown, and returns what stopped each one, if
+// anything did. It takes no Seen, since one post's change mustn't stop the others.
+export mutation approve_all(
+  user: User,
+  edit db: State,
+  edit tx: Tx,
+  shown: List<Stamp>,
+) -> List<Obstacle?> {
+  var obstacles = List<Obstacle?>()
+  for stamp in shown {
+    var row = access.post(db, user, stamp.id, :act_as_client)
+    obstacle = obstacle_to(db, row, stamp)
+    if obstacle is none {
+      row.post.approve(Signature.of(tx))
+      db.save(edit tx, row, :approved(row.post.version))
+    }
+
+    obstacles.push(obstacle)
+  }
+
+  obstacles
+}
+
+// An objection stops this even if the stamp has it, since lifting one takes a yes of its own.
+fn obstacle_to(db: State, row: PostRow, stamp: Stamp) -> Obstacle? {
+  if row.post.stage is :published(_) { return :published }
+  if row.post.stage is :withdrawn(_) { return :withdrawn }
+  if not row.post.objections.is_empty() { return :objected }
+  if row.post.approval is not none { return :already_approved }
+  if stamp != Stamp.of(row) { return :edited }
+  if db.has_full_history(row.id) { :history_full } else { none }
 }
 
 // This takes no Seen. If an objection were refused for being out of date, the post might clear

@@ -5,7 +5,7 @@ import ../share/content { Content, Kind }
 import ../share/picture { Picture, Pictures }
 import ../share/wait { Days }
 import ./account { mailed_code, signed_in }
-import ./answers
+import ./answers { Obstacle }
 import ./cards { Card, Stamp }
 import ./clients
 import ./pictures { upload_as }
@@ -77,6 +77,12 @@ pub fn Cast.card(self, id: Str) -> Card { @agency.send(Server.posts.one(id)).car
 pub fn Cast.seen(self, id: Str) -> Seen<Stamp> { Seen.of(@card(id).stamp) }
 
 pub fn Cast.approve(self, id: Str) { @ann.send(Server.answers.approve(@seen(id))) }
+
+pub fn Cast.stamps(self, ids: [Text]) -> List<Stamp> { ids.map(id => @card(id).stamp) }
+
+pub fn Cast.approve_all(self, ids: [Text]) -> List<Obstacle?> {
+  @ann.send(Server.answers.approve_all(@stamps(ids)))
+}
 
 pub fn Cast.object(self, id: Str, reason: Str) {
   @ann.send(Server.answers.object(id, @card(id).stamp.version, reason))

@@ -41,8 +41,8 @@ claim never uses backend_uploads.send_unchecked except [pictures.send]
 claim never uses attachments.send except [pictures.send]
 claim never uses attachments.show except [pictures.send]
 
-// These two exports are proved to act only on what was on the screen, so no other may do their job.
-claim never uses post.Post.approve except [answers.approve]
+// These exports are proved to act only on what was on the screen, so no other may do their job.
+claim never uses post.Post.approve except [answers.approve, answers.approve_all]
 claim never uses post.Post.publish except [publishing.mark_published]
 
 // The first of these refuses a reviewer, and the second ends silence when the last one goes.

@@ -315,8 +315,12 @@ pub fn State.mark_told(edit self, row: PostRow) {
   @posts.put(row.id, Private(row.client_id, Post { ..row.post, is_told: true }))
 }
 
+pub fn State.has_full_history(self, post_id: Text) -> Bool {
+  @history.count_under(post_id) >= max_entries
+}
+
 pub fn State.check_history_has_room(self, post_id: Text) {
-  if @history.count_under(post_id) >= max_entries {
+  if @has_full_history(post_id) {
     fail calls.invalid("This post's history is full. The agency can send it again as a new post.")
   }
 }

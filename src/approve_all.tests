@@ -1,0 +1,150 @@
+// Approving a whole group of posts at once.
+import calls { Edit }
+import tasks
+import server/scenarios { anonymous, checkpoint, move_clock, wait }
+import ./answers { Obstacle }
+import ./cards { Stamp }
+import ./cast { Cast, reviewer_for }
+import ./main { play }
+import ./post { content_for }
+import ./posts
+import ./writing
+
+with scenarios
+
+pub fn send_offers(cast: Cast, titles: [Str]) -> List<Text> {
+  titles.map(title => cast.send(title, :offer))
+}
+
+// Who gave each yes in a post's history.
+pub fn approvers(cast: Cast, id: Str) -> List<Text> {
+  history = cast.agency.send(Server.posts.one(id)).history
+  history.filter(entry => entry.event is :approved(_)).map(entry => entry.by.name)
+}
+
+pub fn fill_history(cast: Cast, id: Str, size: Int = 300) {
+  for _ in cast.agency.send(Server.posts.one(id)).history.size..size {
+    cast.agency.send(Server.posts.comment(id, "Hm"))
+  }
+}
+
+test "only the client's own reviewers approve all, and a stranger's post stops the whole call" {
+  play(() => {
+    cast = Cast()
+    tern = cast.for_tern()
+    ids = send_offers(tern, ["Bells"]) + send_offers(cast, ["Rye"])
+    approving = Server.answers.approve_all(cast.stamps(ids))
+    expect cast.agency.send(approving) fails e and e.message == "Only the client can do that."
+    expect anonymous().send(approving) fails e and e.kind is :signed_out
+    expect tern.ann.send(approving) fails e and e.kind is :not_found
+    expect cast.ann.send(approving) fails e and e.kind is :not_found
+    expect ids.all(id => cast.card(id).status is :needs_yes and approvers(cast, id).is_empty())
+  })
+}
+
+test "a post that can't be approved is left as it was, and the others are approved" {
+  play(() => {
+    cast = Cast()
+    ids = send_offers(cast, ["Rye", "Spelt", "Oats"])
+    (shown, odd) = (cast.stamps(ids), ids[1])
+    obstacle = each(0..Obstacle.all.size)
+    match Obstacle.all[obstacle] {
+      :published => {
+        cast.approve(odd)
+        cast.publish(odd)
+      }
+      :withdrawn => cast.withdraw(odd)
+      :objected => cast.object(odd, "Too salty")
+      :edited => cast.revise(odd, content_for("Barley", :offer))
+      :already_approved => cast.approve(odd)
+      :history_full => fill_history(cast, odd)
+    }
+
+    before = cast.agency.send(Server.posts.one(odd))
+    expect cast.ann.send(Server.answers.approve_all(shown)) == [none, Obstacle.all[obstacle], none]
+    expect cast.agency.send(Server.posts.one(odd)) == before
+    expect approvers(cast, ids[0]) == ["Ann"] and approvers(cast, ids[2]) == ["Ann"]
+  })
+}
+
+test "a yes can be a history's 300th entry" {
+  play(() => {
+    cast = Cast()
+    id = cast.send("Rye")
+    fill_history(cast, id, 299)
+    expect cast.approve_all([id]) == [none] and approvers(cast, id) == ["Ann"]
+  })
+}
+
+test "approving all lifts no objection, even one that the page sends back" {
+  play(() => {
+    cast = Cast()
+    id = cast.send("Rye")
+    cast.object(id, "Too salty")
+    if each(false, true) { cast.revise(id, content_for("Spelt")) }
+    expect cast.approve_all([id]) == [:objected] and cast.card(id).status is :objected([_])
+  })
+}
+
+test "a post that's listed twice, or sent again, gets one yes" {
+  play(() => {
+    cast = Cast()
+    id = cast.send("Rye")
+    again = Server.answers.approve_all(cast.stamps([id, id]))
+    expect cast.ann.send(again) == [none, :already_approved]
+    expect cast.ann.send(again) == [:already_approved, :already_approved]
+    cast.object(id, "On second thoughts")
+    expect cast.ann.send(again) == [:objected, :objected]
+    expect approvers(cast, id) == ["Ann"] and cast.approve_all([]).is_empty()
+  })
+}
+
+test "a tip that silence has just cleared still gets the yes" {
+  play(() => {
+    cast = Cast.with_tips_after(3)
+    id = cast.send("Rye")
+    shown = cast.stamps([id])
+    move_clock(73h)
+    expect cast.ann.send(Server.answers.approve_all(shown)) == [none]
+    expect cast.card(id).status is :cleared(:yes(by)) and by.name == "Ann"
+  })
+}
+
+test "when two reviewers approve all as the agency edits, no post gets two yeses or a blind one" {
+  play(() => {
+    cast = Cast()
+    (bo, ids) = (reviewer_for(cast.agency, cast.fern, "Bo"), send_offers(cast, ["Rye", "Spelt"]))
+    approving = Server.answers.approve_all(cast.stamps(ids))
+    change = Edit.of(content_for("Spelt", :offer), content_for("Oats", :offer))
+    (anns, (bos, _)) = simulate(
+      only: [],
+      () => tasks.all(
+        () => cast.ann.send(approving),
+        () => tasks.all(
+          () => bo.send(approving),
+          () => cast.agency.send(Server.writing.revise(ids[1], change)),
+        ),
+      ),
+    )
+
+    for i, id in ids {
+      told = [("Ann", anns[i]), ("Bo", bos[i])].filter(it => it.1 is none).map(it => Text(it.0))
+      expect approvers(cast, id) == told and told.size <= 1
+    }
+
+    expect cast.card(ids[0]).status is :cleared(_) and cast.card(ids[1]).status is :needs_yes
+  })
+}
+
+test "each yes is saved once, even if the server crashes or its disk fails" {
+  set_time_limit(120s)
+  play(() => {
+    cast = Cast()
+    ids = send_offers(cast, ["Rye", "Spelt"])
+    ann = cast.ann.with_header("idempotency-key", "k1")
+    approving = Server.answers.approve_all(cast.stamps(ids))
+    _ = simulate(() => ann.post_call(approving))
+    expect ann.send(approving) == [none, none]
+    expect ids.all(id => approvers(cast, id) == ["Ann"])
+  })
+}
