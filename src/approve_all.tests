@@ -1,28 +1,29 @@
 // Approving a whole group of posts at once.
 import calls { Edit }
 import tasks
+import test_tabs { BrowserTab, becomes_true, css }
 import server/scenarios { anonymous, checkpoint, move_clock, wait }
 import ./answers { Obstacle }
 import ./cards { Stamp }
 import ./cast { Cast, reviewer_for }
 import ./main { play }
 import ./post { content_for }
-import ./posts
+import ./posts { verdict }
 import ./writing
 
 with scenarios
 
-pub fn send_offers(cast: Cast, titles: [Str]) -> List<Text> {
+fn send_offers(cast: Cast, titles: [Str]) -> List<Text> {
   titles.map(title => cast.send(title, :offer))
 }
 
 // Who gave each yes in a post's history.
-pub fn approvers(cast: Cast, id: Str) -> List<Text> {
+fn approvers(cast: Cast, id: Str) -> List<Text> {
   history = cast.agency.send(Server.posts.one(id)).history
   history.filter(entry => entry.event is :approved(_)).map(entry => entry.by.name)
 }
 
-pub fn fill_history(cast: Cast, id: Str, size: Int = 300) {
+fn fill_history(cast: Cast, id: Str, size: Int = 300) {
   for _ in cast.agency.send(Server.posts.one(id)).history.size..size {
     cast.agency.send(Server.posts.comment(id, "Hm"))
   }
@@ -146,5 +147,124 @@ test "each yes is saved once, even if the server crashes or its disk fails" {
     _ = simulate(() => ann.post_call(approving))
     expect ann.send(approving) == [none, none]
     expect ids.all(id => approvers(cast, id) == ["Ann"])
+  })
+}
+
+// ## Through the page
+
+const all_waiting = "Approve all: Waiting for your yes"
+const all_counting = "Approve all: Approved unless you object"
+
+fn confirm(tab: BrowserTab, count: Int) {
+  expect tab.texts(css("dialog h2")) == ["Approve {count} posts?"]
+  tab.click("Approve {count} posts")
+}
+
+fn groups(tab: BrowserTab) -> List<Text> { tab.texts(css(".inbox header > *")) }
+
+test "Ann approves the offers that are waiting, and nothing else" with test_tabs {
+  play(() => {
+    cast = Cast.with_tips_after(3)
+    _ = reviewer_for(cast.agency, cast.fern, "Bo")
+    (offers, tips) =
+      (send_offers(cast, ["Rye", "Spelt", "Oats"]), [cast.send("Salt"), cast.send("Yeast")])
+    bells = cast.for_tern().send("Bells", :offer)
+    before = (tips[..] + [copy bells]).map(id => cast.agency.send(Server.posts.one(id)))
+    move_clock(1h)
+    (tab, since) = (cast.ann.open_tab("/"), checkpoint())
+    tab.click(all_waiting)
+    expect tab.texts(css("dialog li > strong")) == ["Rye", "Spelt", "Oats"]
+    confirm(tab, 3)
+    expect tab.is_visible("3 posts were approved.") and tab.count(css("dialog")) == 0
+    expect groups(tab) == ["Approved unless you object (2)", "Approve all"]
+    wait(1m)
+    expect since.outgoing_calls("MAIL").is_empty()
+
+    office = cast.agency.open_tab("/")
+    expect office.texts(css(".inbox :is(h3, strong)"))
+      == ["Ready to publish (3)", "Rye", "Spelt", "Oats"]
+    for id in offers {
+      expect cast.agency.send(Server.posts.one(id)).history.size == 2
+      office.visit("/posts/{id}")
+      expect verdict(office)[1] == "Yes from Ann. Cleared since Mon, Mar 1, 10:00 AM."
+    }
+
+    expect (tips[..] + [copy bells]).map(id => cast.agency.send(Server.posts.one(id))) == before
+    move_clock(71h)
+    for id in tips {
+      office.visit("/posts/{id}")
+      expect verdict(office)[1] == "3 days of silence. Cleared since Thu, Mar 4, 9:00 AM."
+    }
+
+    expect cast.card(bells).status is :needs_yes
+  })
+}
+
+test "Bo approves the tips that are counting down, and Ann can still object" with test_tabs {
+  play(() => {
+    cast = Cast.with_tips_after(3)
+    bo = reviewer_for(cast.agency, cast.fern, "Bo")
+    (rye, spelt) = (cast.send("Rye"), cast.send("Spelt"))
+    move_clock(24h)
+    tab = bo.open_tab("/")
+    tab.click(all_counting)
+    confirm(tab, 2)
+    for id in [copy rye, copy spelt] {
+      tab.visit("/posts/{id}")
+      expect verdict(tab)[1] == "Yes from Bo. Cleared since Tue, Mar 2, 9:00 AM."
+    }
+
+    cast.object(rye, "Too salty")
+    move_clock(72h)
+    expect cast.publish(rye) fails e and e.message.contains("has objected")
+    cast.publish(spelt)
+    tab.visit("/record")
+    expect tab.texts(css(".title a")) == ["Spelt"] and tab.is_visible("Yes from Bo")
+  })
+}
+
+test "cancelling changes nothing, and only a reviewer's group of two or more has the button"
+    with test_tabs {
+  play(() => {
+    cast = Cast()
+    ids = send_offers(cast, ["Rye", "Spelt"])
+    before = ids.map(id => cast.agency.send(Server.posts.one(id)))
+    tab = cast.ann.open_tab("/")
+    tab.click(all_waiting)
+    if each(true, false) { tab.click("Cancel") } else { tab.press("escape") }
+    expect tab.count(css("dialog")) == 0
+    expect ids.map(id => cast.agency.send(Server.posts.one(id))) == before
+
+    tab.click("Rye: Needs a yes")
+    tab.click("Approve")
+    tab.click("Close")
+    expect groups(tab) == ["Waiting for your yes (1)"]
+    cast.approve(ids[1])
+    expect groups(cast.agency.open_tab("/")) == ["Ready to publish (2)"]
+
+    for id in ids { cast.object(id, "Too salty") }
+    expect groups(cast.agency.open_tab("/")) == ["Objections to answer (2)"]
+    for i, id in ids { cast.revise(id, content_for("Oats {i}", :offer)) }
+    expect groups(cast.ann.open_tab("/")) == ["Edited since your objection (2)"]
+  })
+}
+
+test "a post whose history is full is named, and the others are approved" with test_tabs {
+  play(() => {
+    cast = Cast()
+    ids = send_offers(cast, ["Rye", "Half price", "Oats"])
+    fill_history(cast, ids[1])
+    tab = cast.ann.open_tab("/")
+    tab.click(all_waiting)
+    confirm(tab, 3)
+    wait(1m)
+    expect tab.texts(css("dialog :is(h2, li)")) == [
+      "2 posts were approved",
+      "“Half price” wasn't approved, since its history is full. The agency can send it again.",
+    ]
+
+    expect ids.map(id => approvers(cast, id).size) == [1, 0, 1]
+    tab.click("“Half price”")
+    expect verdict(tab)[0] == "Needs a yes" and tab.count(css("dialog")) == 0
   })
 }

@@ -1,10 +1,11 @@
 // The posts on which it's the reader's turn, whichever month they're in.
 import ../../src/cards { Card }
+import ./approve_all { ApproveAllButton }
 import ./clock
 import ./labels { day_text, picture_note, time_left }
 import ./status { PhaseIcon, grounds_text, phase_of }
 
-data Group { key title: Text, cards: List<Card> }
+data Group { key title: Text, cards: List<Card>, can_approve_all: Bool = false }
 
 pub view Inbox(cards: List<Card>, is_agency: Bool, on.open: Card) {
   live groups = (if is_agency { for_agency(cards) } else { for_client(cards) }).filter(
@@ -15,7 +16,12 @@ pub view Inbox(cards: List<Card>, is_agency: Bool, on.open: Card) {
     <h2>"Your turn"</h2>
     if @groups.is_empty() { <p class="muted">"Nothing is waiting for you."</p> }
     for group in @groups {
-      <h3>"{group.title} ({group.cards.size})"</h3>
+      <header>
+        <h3>"{group.title} ({group.cards.size})"</h3>
+        if group.can_approve_all and group.cards.size >= 2 {
+          <ApproveAllButton group={group.title} cards={group.cards}/>
+        }
+      </header>
       for card in group.cards {
         <button class="plain {phase_of(card).name}" on.click={on.open(card)}>
           <strong>{card.content.title}</strong>
@@ -54,9 +60,14 @@ fn for_client(cards: [Card]) -> List<Group> {
     Group {
       title: "Approved unless you object",
       cards: counting_down.sorted_by(it => it.0).map(it => copy it.1),
+      can_approve_all: true,
     },
     Group { title: "Edited since your objection", cards: cards.filter(is_reworked) },
-    Group { title: "Waiting for your yes", cards: cards.filter(card => card.status is :needs_yes) },
+    Group {
+      title: "Waiting for your yes",
+      cards: cards.filter(card => card.status is :needs_yes),
+      can_approve_all: true,
+    },
   ]
 }
 

@@ -7,6 +7,7 @@ import widgets/menus
 import widgets/toasts
 import widgets/tooltips
 import ../../src/account { Me }
+import ./approve_all { ApproveAllDialogs }
 import ./sign_in { SignInAgain }
 
 const app_name = "Approved Unless You Object"
@@ -57,6 +58,7 @@ pub view Shell(children: view()) in Layout {
     </header>
     children()
   </div>
+  <ApproveAllDialogs/>
 }
 
 view NavLink(section: Str, icon: icons.Drawing, label: Str, ...a) {

@@ -48,7 +48,7 @@ view Explanation(card: Card) {
   }
 }
 
-table reason_text(reason: Reason) -> Str {
+pub table reason_text(reason: Reason) -> Str {
   :nobody_told              => "no reviewer was emailed a version of this post within 12 hours"
   :repeats_objected_text    => "this post has repeated the text of another that was objected to"
   :repeats_objected_picture => "this post has repeated a picture from another that was objected to"
