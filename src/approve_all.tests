@@ -1,12 +1,17 @@
 // Approving a whole group of posts at once.
 import calls { Edit }
 import tasks
+import test_server
 import test_tabs { BrowserTab, becomes_true, css }
 import server/scenarios { anonymous, checkpoint, move_clock, wait }
+import ../share/content { Content }
+import ../share/picture { Pictures }
 import ./answers { Obstacle }
 import ./cards { Stamp }
 import ./cast { Cast, reviewer_for }
 import ./main { play }
+import ./picture_screens { addresses, shown }
+import ./pictures { file_a, file_b }
 import ./post { content_for }
 import ./posts { verdict }
 import ./writing
@@ -47,7 +52,7 @@ test "a post that can't be approved is left as it was, and the others are approv
   play(() => {
     cast = Cast()
     ids = send_offers(cast, ["Rye", "Spelt", "Oats"])
-    (shown, odd) = (cast.stamps(ids), ids[1])
+    (stamps, odd) = (cast.stamps(ids), ids[1])
     obstacle = each(0..Obstacle.all.size)
     match Obstacle.all[obstacle] {
       :published => {
@@ -62,7 +67,7 @@ test "a post that can't be approved is left as it was, and the others are approv
     }
 
     before = cast.agency.send(Server.posts.one(odd))
-    expect cast.ann.send(Server.answers.approve_all(shown)) == [none, Obstacle.all[obstacle], none]
+    expect cast.ann.send(Server.answers.approve_all(stamps)) == [none, Obstacle.all[obstacle], none]
     expect cast.agency.send(Server.posts.one(odd)) == before
     expect approvers(cast, ids[0]) == ["Ann"] and approvers(cast, ids[2]) == ["Ann"]
   })
@@ -104,9 +109,9 @@ test "a tip that silence has just cleared still gets the yes" {
   play(() => {
     cast = Cast.with_tips_after(3)
     id = cast.send("Rye")
-    shown = cast.stamps([id])
+    stamps = cast.stamps([id])
     move_clock(73h)
-    expect cast.ann.send(Server.answers.approve_all(shown)) == [none]
+    expect cast.ann.send(Server.answers.approve_all(stamps)) == [none]
     expect cast.card(id).status is :cleared(:yes(by)) and by.name == "Ann"
   })
 }
@@ -266,5 +271,183 @@ test "a post whose history is full is named, and the others are approved" with t
     expect ids.map(id => approvers(cast, id).size) == [1, 0, 1]
     tab.click("“Half price”")
     expect verdict(tab)[0] == "Needs a yes" and tab.count(css("dialog")) == 0
+  })
+}
+
+// ## Changes, and a bad connection
+
+test "a yes covers only what was asked about, whatever comes while Ann is confirming"
+    with test_tabs {
+  play(() => {
+    cast = Cast()
+    bo = reviewer_for(cast.agency, cast.fern, "Bo")
+    ids = send_offers(cast, ["Rye", "Spelt", "Oats", "Salt", "Yeast", "Bran"])
+    tab = cast.ann.open_tab("/")
+    tab.click(all_waiting)
+    if each(false, true) { tab.set_network(:offline) }
+    cast.set_pictures(ids[1], [cast.upload(file_a)])
+    bo.send(Server.answers.object(ids[2], 1, "Too salty"))
+    cast.withdraw(ids[3])
+    for id in ids[4..] { bo.send(Server.answers.approve(cast.seen(id))) }
+    cast.publish(ids[5])
+    late = cast.send("Barley", :offer)
+    wait(3s)
+    tab.set_network(:ok)
+    expect shown(tab, "dialog").is_empty()
+    confirm(tab, 6)
+    expect tab.texts(css("dialog :is(h2, li)")) == [
+      "1 post was approved",
+      "“Spelt” wasn't approved, since it was edited after you saw it. Please read it again.",
+      "“Oats” wasn't approved, since there's now an objection to it.",
+      "“Salt” wasn't approved, since the agency has withdrawn it.",
+      "“Yeast” was left out, since it already has a yes.",
+      "“Bran” wasn't approved, since it has already been published.",
+    ]
+
+    expect ids.map(id => approvers(cast, id).join("")) == ["Ann", "", "", "", "Bo", "Bo"]
+    expect cast.card(late).status is :needs_yes and cast.card(ids[2]).status is :objected([_])
+  })
+}
+
+test "the question shows each version in full, with the latest edit first" with test_tabs {
+  play(() => {
+    cast = Cast()
+    ids = send_offers(cast, ["Rye", "Spelt", "Oats"])
+    tab = cast.ann.open_tab("/")
+    pictures: Pictures = [cast.upload(file_a), cast.upload(file_b)]
+    cast.revise(ids[1], Content { ..content_for("Spelt", :offer), body: "Now free." })
+    cast.set_pictures(ids[2], pictures)
+    wait(3s)
+    tab.click(all_waiting)
+    expect tab.is_visible("2 have been edited.") and shown(tab, "dialog") == addresses(pictures)
+    expect tab.texts(css("dialog li > :is(strong, .warning, p)")) == [
+      "Oats", "Version 2, edited Mon, Mar 1, 9:00 AM", "All about Oats.",
+      "Spelt", "Version 2, edited Mon, Mar 1, 9:00 AM", "Now free.",
+      "Rye", "All about Rye.",
+    ]
+
+    confirm(tab, 3)
+    expect tab.is_visible("3 posts were approved.")
+  })
+}
+
+test "the question says if a post repeats one that was objected to" with test_tabs {
+  play(() => {
+    cast = Cast.with_tips_after(3)
+    cast.object(cast.send("Rye"), "Too salty")
+    _ = (cast.send("Rye"), cast.send("Spelt", :offer))
+    tab = cast.ann.open_tab("/")
+    tab.click(all_waiting)
+    expect tab.texts(css("dialog .warning"))
+      == ["It needs a yes, since this post has repeated the text of another that was objected to."]
+  })
+}
+
+fn claims_success(tab: BrowserTab) -> Bool { tab.has_text(css("body"), "were approved") }
+
+test "if the reply is lost, each post gets one yes, whether or not Ann tries again" with test_tabs {
+  set_time_limit(120s)
+  play(() => {
+    cast = Cast()
+    ids = send_offers(cast, ["Rye", "Spelt", "Oats"])
+    (tab, phone) = (cast.ann.open_tab("/"), cast.ann.open_tab("/"))
+    phone.click(all_waiting)
+    tab.click(all_waiting)
+    tab.set_network(:lost_reply(test_server.every_time), only: each("/_calls/answers/", "/_calls/"))
+    confirm(tab, 3)
+    expect ids.all(id => approvers(cast, id) == ["Ann"])
+    expect not becomes_true(each(5s, 2m), () => claims_success(tab))
+
+    tab.set_network(:ok)
+    wait(1m)
+    if each(false, true) {
+      confirm(phone, 3)
+      expect phone.is_visible("0 posts were approved")
+        and phone.is_visible("“Rye” was left out, since it already has a yes.")
+    }
+
+    expect ids.all(id => approvers(cast, id) == ["Ann"])
+    expect tab.is_visible("Nothing is waiting for you.")
+  })
+}
+
+test "Ann is told the true count after a hiccup, even on another screen" with test_tabs {
+  play(() => {
+    cast = Cast()
+    ids = send_offers(cast, ["Rye", "Spelt", "Oats"])
+    tab = cast.ann.open_tab("/")
+    tab.click(all_waiting)
+    cast.withdraw(ids[2])
+    tab.set_network(each(:lost_request(2), :lost_reply(2), :late_request(5s), :repeat(5s)))
+    confirm(tab, 3)
+    if tab.count(css("dialog")) == 0 and each(false, true) { tab.click("Record") }
+    wait(45s)
+    expect tab.texts(css("dialog h2")) == ["2 posts were approved"]
+    expect ids.map(id => approvers(cast, id).size) == [1, 1, 0]
+  })
+}
+
+test "after a long outage, Ann is still told which post was left out" with test_tabs {
+  play(() => {
+    cast = Cast()
+    ids = send_offers(cast, ["Rye", "Spelt"])
+    tab = cast.ann.open_tab("/")
+    tab.click(all_waiting)
+    cast.withdraw(ids[1])
+    tab.set_network(:lost_reply(test_server.every_time), only: "/_calls/")
+    confirm(tab, 2)
+    wait(2m)
+    expect tab.has_text(css("body"), "may not have been saved") and tab.is_disabled(all_waiting)
+    tab.set_network(:ok)
+    wait(20s)
+    expect tab.texts(css("dialog :is(h2, li)"))
+      == ["1 post was approved", "“Spelt” wasn't approved, since the agency has withdrawn it."]
+  })
+}
+
+test "while Ann is offline nothing is approved, and she can try again" with test_tabs {
+  play(() => {
+    cast = Cast()
+    ids = send_offers(cast, ["Rye", "Spelt"])
+    tab = cast.ann.open_tab("/")
+    tab.click(all_waiting)
+    tab.set_network(:offline)
+    confirm(tab, 2)
+    expect not becomes_true(2m, () => claims_success(tab))
+    expect tab.is_visible("The server can't be reached. Please try again.")
+    tab.set_network(:ok)
+    wait(1m)
+    expect ids.all(id => approvers(cast, id).is_empty())
+    tab.click(all_waiting)
+    confirm(tab, 2)
+    expect claims_success(tab) and ids.all(id => approvers(cast, id) == ["Ann"])
+  })
+}
+
+test "sixty offers in three months are approved at once on a phone" with test_tabs {
+  set_time_limit(120s)
+  play(() => {
+    cast = Cast()
+    ids = List.filled_by(60, i => {
+      title = if i == 0 { "W".repeat(80) } else { "Offer {i}" }
+      cast.send(title, :offer, "2027-0{3 + i / 20}-{10 + i % 20}")
+    })
+
+    tab = cast.ann.open_tab("/")
+    tab.resize(390, 800)
+    expect not tab.overflows_horizontally(css("html, .inbox"))
+    tab.screenshot("approve-all-inbox")
+    tab.click(all_waiting)
+    expect not tab.overflows_horizontally(css("html, dialog, dialog ul"))
+    for part in [css("dialog h2"), css("dialog ul"), "Cancel", "Approve 60 posts"] {
+      box = tab.bounding_box(part)
+      expect box.x >= 0.0 and box.x + box.width <= 390.0
+      expect box.y >= 0.0 and box.y + box.height <= 800.0
+    }
+
+    tab.screenshot("approve-all-question")
+    confirm(tab, 60)
+    expect tab.is_visible("60 posts were approved.")
+    expect ids.all(id => cast.card(id).status is :cleared(:yes(_)))
   })
 }
