@@ -1,6 +1,6 @@
 # Approved Unless You Object
 
-An approval calendar for a marketing agency and its clients, written in Stet. Each client decides which kinds of post may go ahead after some days of silence, and which always need a yes. They approve or object from their own calendar. The agency sees what's cleared, on what grounds and from when, and marks it published by hand. Both sides share each post's history and a record of what went out. A post is a text and up to ten pictures, which the client approves together.
+An approval calendar for a marketing agency and its clients, written in Stet. Each client decides which kinds of post may go ahead after some days of silence, and which always need a yes. They approve or object from their own calendar, and can approve a whole group of posts at once. The agency sees what's cleared, on what grounds and from when, and marks it published by hand. Both sides share each post's history and a record of what went out. A post is a text and up to ten pictures, which the client approves together.
 
 NOTES.md has the rules, and the choices that were made where SPEC.md is silent.
 
@@ -13,7 +13,7 @@ That needs Node 22.15 or later. Open http://127.0.0.1:8081, sign in, add a clien
     stet prove    # proves the rules
     stet test     # runs the tests, and with --scripts also opens the built page in Chromium
 
-The tests that show pictures need Chromium even without --scripts.
+The tests that show pictures or measure a screen need Chromium even without --scripts.
 
 ## When silence doesn't count
 **The client wasn't told.** A version that's still counting down after 12 hours needs a yes, unless the relay has taken its notice for at least one reviewer.
@@ -30,7 +30,7 @@ The tests that show pictures need Chromium even without --scripts.
 ## Pictures
 Each is a JPEG or a PNG of up to 5,000,000 bytes, and is known by the SHA-256 of its bytes.
 - Its format is judged by how the file begins. A damaged one that begins properly is accepted, and the editor's preview and the post's screen then say that it didn't load.
-- It's kept byte for byte, so the client also gets whatever the file records, such as where a photo was taken. There are no smaller copies, so a post's screen can load 50 MB.
+- It's kept byte for byte, so the client also gets whatever the file records, such as where a photo was taken. There are no smaller copies, so a post's screen can load 50 MB. The question that "Approve all" asks draws the same files small, and loads them as they're scrolled near.
 - Sent pictures are kept for good, in DATA/blobs, and nothing but the disk limits them. One that nothing uses is deleted within two days if the server is running, though earlier backups still have it.
 
 ## What's proved
@@ -55,6 +55,7 @@ These hold for every change that the server can save, and are checked again as i
 These are proved of today's queries and mutations, from their arguments to what they save or reply, unless the call panics:
 - **Status** (src/cards.stet). On a post's screen, the calendar, the lists and the record, each post that has been sent comes with its saved text, its list of pictures and its true status. A cleared or published one has its grounds: who said yes and when, or else how many days of silence and when they ended. One that needs a yes because nobody was told has that reason. Any other card in those lists is a saved draft, with its own text, and only the agency gets one. The list of what's in progress has every open post of each client that the reader may see, and for the agency every draft. The agency's calendar has every draft on the days of its grid.
 - **Old screens** (src/answers.stet and src/publishing.stet). A yes or a publication is accepted only if the version, the number of pictures and the objections that the page sends back are still the post's own, so a yes lifts no others. No other route can call those two steps, though one that set a post's fields itself would need its own claim.
+- **Approve all** (src/answers.stet). The call succeeds just when every post that it lists is the reviewer's own client's. It approves exactly those that are still the version that the page sent back, are open, have no yes and no objection, and have room in their history. Each gets that reviewer's yes and one entry that says so, even if it's listed twice, and no other post or history changes. The reply says truly which were approved. The reason that it gives for each of the others is only tested.
 - **Fair requests succeed.** Until a post is published or withdrawn, each of its client's reviewers can object to it, unless ten of their own objections already stand. From a fresh screen they can approve it if nobody has and its history isn't full, and the agency can publish it if it's cleared.
 - **Longer waits** (src/waits.stet). A stricter rule lengthens just that client's posts of that kind which are counting down a shorter period. Disabling the last reviewer who can sign in makes each of their posts that's counting down need a yes, and no other route can disable a reviewer. Neither touches any other post, such as one that silence has cleared.
 - **Deadlines** (src/post.stet). If nobody acts, a post that's marked as told clears at its deadline and no sooner, and silence clears no other. The step that edits a post never makes it clear sooner than it would have with its notice sent in time, unless the server's clock is set back.
@@ -71,6 +72,7 @@ The proofs trust Stet's store, its files, its sign-in, the server's clock, that 
 
 ## What's only tested
 - That the page sends back the version and the objections that it showed, and all that it shows.
+- Which groups have "Approve all", that it sends just the posts that its question showed, that the screen reports the reply, and that it mails nobody.
 - Which sent posts a month's calendar and a year's record have, which days a month's grid has, and that the calendar has no other drafts. The tests plan one for every day of 22 months.
 - The order of the lists, and a draft's own screen.
 - That a notice which goes in time gets its version marked as told, and that a post which repeats nothing keeps its usual wait.
@@ -79,14 +81,14 @@ The proofs trust Stet's store, its files, its sign-in, the server's clock, that 
 - The reason that the history gives for a longer wait, and that a post's screen lists its whole history.
 - That no other reply gives away a draft or another client's data.
 - Which files are accepted as pictures, that they come back byte for byte, and that unused ones are deleted in time.
-- That the editor waits for its uploads and warns of a repeat, and that a post's screen shows and downloads that version's pictures. A scene's pictures never load, so test/pictures.mjs checks loading, layout and downloads in Chromium.
+- That the editor waits for its uploads and warns of a repeat, and that a post's screen shows and downloads that version's pictures. A scene's pictures never load, so test/pictures.mjs checks loading, layout and downloads in Chromium, and that the deadline beside the title needs no scrolling.
 - Races, lost replies, crashes and restarts.
 - The mail: who gets it, what it says, and that it's retried.
 
 ## Reading the code
 Start with src/post.stet, which has a post's life as plain functions. src/state.stet is what's saved, src/rules.stet how that may change, and src/access.stet who may see it. Most other files in src/ export what the screens in site/src/ call, and share/ has what both need.
 
-The page uses Stet's look, data table, diff view, dialogs, menus, toasts, tooltips, avatars, icons and uploads, and extra/sortable for a post's pictures. It leaves out extra/zoomable, since a link opens a picture at full size in the browser's own viewer, which zooms too. The calendar doesn't use extra/sortable, since dragging a post to another day would be an edit, and a slip of the hand shouldn't cancel an approval. The month is a grid of days with nothing to sort, so it isn't a data table. A plain select is enough for an agency's clients, so there's no combobox.
+The page uses Stet's look, data table, diff view, dialogs, menus, toasts, tooltips, avatars, icons and uploads, and extra/sortable for a post's pictures. It leaves out extra/zoomable, since a link opens a picture at full size in the browser's own viewer, which zooms too. The calendar doesn't use extra/sortable, since dragging a post to another day would be an edit, and a slip of the hand shouldn't cancel an approval. The month is a grid of days with nothing to sort, so it isn't a data table. A plain select is enough for an agency's clients, so there's no combobox. "Approve all" asks in a `Dialog`, since `dialog.confirm` takes only text and can't show the posts.
 
 ## Putting it online
 For a hosting service, run `stet release --verify --target x86_64-linux-gnu` and then `stet deploy docker`, which adds a Dockerfile and out/backup. Ship everything in out/, and give it these settings. `stet doc DEPLOY BACKUPS` has the rest.
