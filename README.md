@@ -34,48 +34,66 @@ Each is a JPEG or a PNG of up to 5,000,000 bytes, and is known by the SHA-256 of
 - Sent pictures are kept for good, in DATA/blobs, and nothing but the disk limits them. One that nothing uses is deleted within two days if the server is running, though earlier backups still have it.
 
 ## What's proved
-These hold for every change that the server can save, and are checked again as it saves (src/rules.stet):
+The proofs are about the server. What the page shows and sends is only tested, and so is turning away visitors and disabled accounts.
+
+A version is *told* once the server has saved that the mail relay took its notice.
+
+### For every change that can be saved
+These are in src/rules.stet, and are checked again at each save.
+
+Publishing and answering:
 - A post with a standing objection is never marked published. Only the client's yes lifts an objection, and nobody can reword one.
-- Only the agency marks a post published, and only once that version has the client's yes, or its whole waiting period has passed and it's marked as told.
-- Each version starts as untold. No signed-in user can mark one as told, and nothing can after 12 hours. If one is still counting down untold by then, its post needs a yes for good.
-- A post that's sent or edited needs a yes if its text matches any version of another of that client's posts that has a standing objection. What counts as a match is only tested.
-- So does one with a picture whose id is in any version of such a post.
-- Only the agency adds a picture. It's stored under its file's hash, and that file is never swapped for another.
-- A draft or a version is only saved if all its pictures are stored, and no picture is deleted while a draft or any version has it.
-- A new or edited post has no approval, and a higher version, even if only its pictures changed. Its wait starts then, and is at least what the client's rule for its kind says.
-- Only an edit or an objection cancels a yes.
-- The waiting period of a post that has been sent never gets shorter. When a client changes a rule, no post of that kind is left counting down a shorter period.
+- Only the agency marks a post published. That version must have the client's yes, or else be told and have waited its whole period.
 - Only a client's own reviewers change its rules, approve or object. Only the agency adds clients and reviewers, and writes drafts and posts.
-- An objection, a yes, a rule, a reviewer's invitation, a draft, a version, a publication, a withdrawal and an entry in the history are each signed with who really made them, and when.
-- Nobody is renamed once they've accepted their invitation. Whether they have is asked of the sign-in library on every call that changes a name.
-- A post that has been sent is never deleted or moved to another client, and never changes once it's published or withdrawn. No client or reviewer is removed.
-- Every change to a post, apart from marking it as told, adds an entry to its history that says what changed, and no entry tells of a change that wasn't made. Only the agency and the post's own client add entries, and none is changed or removed.
-- No comment, edit or yes takes a post's history past 300 entries, and no reviewer adds to ten standing objections of their own.
+- Only an edit or an objection cancels a yes.
 
-These are proved of today's queries and mutations, from their arguments to what they save or reply, unless the call panics:
-- **Status** (src/cards.stet). On a post's screen, the calendar, the lists and the record, each post that has been sent comes with its saved text, its list of pictures and its true status. A cleared or published one has its grounds: who said yes and when, or else how many days of silence and when they ended. One that needs a yes because nobody was told has that reason. Any other card in those lists is a saved draft, with its own text, and only the agency gets one. The list of what's in progress has every open post of each client that the reader may see, and for the agency every draft. The agency's calendar has every draft on the days of its grid.
-- **Old screens** (src/answers.stet and src/publishing.stet). A yes or a publication is accepted only if the version, the number of pictures and the objections that the page sends back are still the post's own, so a yes lifts no others. No other route can call those two steps, though one that set a post's fields itself would need its own claim.
-- **Approve all** (src/answers.stet). The call succeeds just when every post that it lists is the reviewer's own client's. It approves exactly those that are still the version that the page sent back, are open, have no yes and no objection, and have room in their history. Each gets that reviewer's yes and one entry that says so, even if it's listed twice, and no other post or history changes. The reply says truly which were approved. The reason that it gives for each of the others is only tested.
-- **Fair requests succeed.** Until a post is published or withdrawn, each of its client's reviewers can object to it, unless ten of their own objections already stand. From a fresh screen they can approve it if nobody has and its history isn't full, and the agency can publish it if it's cleared.
-- **Longer waits** (src/waits.stet). A stricter rule lengthens just that client's posts of that kind which are counting down a shorter period. Disabling the last reviewer who can sign in makes each of their posts that's counting down need a yes, and no other route can disable a reviewer. Neither touches any other post, such as one that silence has cleared.
-- **Deadlines** (src/post.stet). If nobody acts, a post that's marked as told clears at its deadline and no sooner, and silence clears no other. The step that edits a post never makes it clear sooner than it would have with its notice sent in time, unless the server's clock is set back.
-- **Being told** (src/notifications.stet). Only the mail queue calls the step that marks a version as told, and only after a try in which the relay took the mail. That it's the right version's mail is only tested.
-- **Privacy** (src/access.stet and src/secrets.stet). A client's saved post or history can be opened only for the agency or that client's reviewers, or by the mail queue for one of those reviewers. A reviewer who asks to read another client's post, or a draft, gets the same refusal as if it didn't exist. This doesn't cover copies, such as mail.
-- **Pictures' privacy** (the same files). A stored picture is given only to the agency, or to a reviewer whose client was sent it in some version, and they always get the file that's stored under that id. Any other reviewer gets the same refusal as if it didn't exist. Only one route calls the upload libraries to send a file. That it sends what access.stet gave it, and turns away visitors and disabled accounts, is only tested.
+Waiting:
+- A new or edited post has no approval, and a higher version number, even if only its pictures changed. Its wait starts then, and is at least the client's rule for the kind that the agency gave it.
+- A sent post's waiting period never gets shorter, so a shorter rule affects only later posts. After a stricter one, no post of that kind is left counting down a shorter period.
+- Each version starts untold. No signed-in user can make it told, and nothing can after 12 hours. If it's still counting down untold by then, the post needs a yes for good.
+- A new or edited post needs a yes if it repeats a text or a picture from another of that client's posts that has a standing objection. Any version of that post counts. Which texts count as the same is only tested.
 
-The compiler also checks that no route calls the library to set someone else's password or address, or to hand out their invitation code. The one route that removes an account is proved to refuse a reviewer's (src/main.stet).
+Pictures:
+- Only the agency adds a picture. It's stored under its file's hash, and that file is never swapped for another.
+- A draft or a version is saved only if all its pictures are stored. No picture is deleted while a draft or any version has it.
 
-The proofs trust Stet's store, its files, its sign-in, the server's clock, that no two objections get the same id, and that no two pictures have the same SHA-256. They can't tell whether a reviewer really works for the client, or whether a mail that the relay took was ever read. The rules are about changes, so rows that another release saved aren't checked again.
+The record:
+- Each objection, yes, rule, reviewer's invitation, draft, version, publication, withdrawal and entry in a history is signed with the account that made it, and the time.
+- No person is renamed once they've accepted their invitation. That's checked on every call that changes a name.
+- A sent post is never deleted or moved to another client. Once it's published or withdrawn it never changes, though it can still get comments. No client or reviewer is removed.
+- Every change to a post, apart from becoming told, adds an entry to its history that says what changed. No entry tells of a change that wasn't made, and none is changed or removed. Only the agency and the post's own client add them.
+- No comment, edit or yes takes a history past 300 entries. No reviewer has more than ten objections standing against a post.
+
+### For the requests that the server has today
+These hold unless the call panics. A new route would need claims of its own.
+- **Status** (src/cards.stet). A post's screen, the calendar, the lists and the record get each sent post with its saved text, its list of pictures and its true status. If it's cleared or published, that includes who said yes and when, or how many days of silence passed and when they ended. If it needs a yes because nobody was told, that's the reason given.
+- **Nothing is missed** (src/lists.stet). The list of posts in progress has every post that's neither published nor withdrawn, for each client that the reader may see. The agency also gets every draft as it was saved, both there and in its month's calendar. No reviewer's list has a draft.
+- **Old screens** (src/answers.stet and src/publishing.stet). Approving one post, or marking it published, is refused unless the version, the number of pictures and the objections that the page sends back are still the post's own. So a yes lifts no objection that the page didn't know of.
+- **Approve all** (src/answers.stet). The whole call is refused unless the caller reviews for the client of every post that it lists. It then approves each one, except any that isn't the version that the page sent back, is published or withdrawn, has a yes or an objection, or has a full history. Each approved post gets that reviewer's yes and one entry in its history, even if it's listed twice. No other post or history changes, and the reply says truly which were approved.
+- **Fair requests succeed.** Until a post is published or withdrawn, each of its client's reviewers can object to it, unless ten of their own objections already stand. From a fresh screen, they can approve it if nobody has and its history isn't full, and the agency can publish it if it's cleared.
+- **Longer waits** (src/waits.stet). A stricter rule lengthens that client's posts of that kind which are counting down a shorter period. Disabling a client's last reviewer who can sign in makes each of its posts that's counting down need a yes. Neither touches any other post, such as one that silence has cleared.
+- **Deadlines** (src/post.stet). If nobody acts, a told post clears at its deadline and no sooner. Silence never clears an untold one. An edit never brings a deadline forward, unless the server's clock is set back.
+- **Being told** (src/notifications.stet). Only the mail queue makes a version told, and only after the relay has taken a mail. That it was this version's notice, to one of this client's reviewers, is only tested.
+- **Privacy** (src/access.stet and src/secrets.stet). A saved post or history can be read only for the agency or that client's reviewers, or to write a mail to one of those reviewers. This doesn't cover copies, such as the mail itself. A reviewer who opens another client's post, or a draft, is refused as if it didn't exist.
+- **Pictures' privacy** (the same files). The check on a picture lets in the agency, and any reviewer whose client was sent it in some version, and finds them the right file. It refuses any other reviewer as if the picture didn't exist. Only one route sends files, and that it obeys this check is only tested.
+- **Accounts** (src/main.stet). No route uses the sign-in library's ways to set someone else's password or address, or to hand out their invitation code. None removes a reviewer's account, and only one disables it.
+
+### What the proofs take on trust
+They trust Stet's store, files and sign-in, and the server's clock. They assume that no two objections get the same id, and that no two pictures have the same SHA-256. The rules are about changes, so rows that another release saved aren't checked again.
+
+They can't tell whether a reviewer really works for the client, whether a mail was ever read, or whether a reviewer read a post before approving it.
 
 ## What's checked as it saves, but not proved
 - No account is on both sides.
 
 ## What's only tested
-- That the page sends back the version and the objections that it showed, and all that it shows.
-- Which groups have "Approve all", that it sends just the posts that its question showed, that the screen reports the reply, and that it mails nobody.
+- All that the page shows, including which posts are in "Your turn", and that it sends back the version and the objections that it showed.
+- That a post's screen, the calendar, the lists and the record open for those who may see them. What's proved is that the server's reply is true if it gives one.
+- Which groups have "Approve all", that it sends just the posts that its question showed, and that it mails nobody.
+- The reason that "Approve all" gives for leaving a post out, and that the screen reports its reply.
 - Which sent posts a month's calendar and a year's record have, which days a month's grid has, and that the calendar has no other drafts. The tests plan one for every day of 22 months.
 - The order of the lists, and a draft's own screen.
-- That a notice which goes in time gets its version marked as told, and that a post which repeats nothing keeps its usual wait.
+- That a notice which goes in time makes its version told, and that a post which repeats nothing keeps its usual wait.
 - That sending, editing, withdrawing, commenting and asking for a yes succeed, and save what was asked for. Changing a rule and disabling a reviewer are proved to save the right thing, but only tested to succeed.
 - That a post can't be sent or edited while its client has no reviewer who can sign in.
 - The reason that the history gives for a longer wait, and that a post's screen lists its whole history.
