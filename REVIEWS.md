@@ -40,3 +40,42 @@ README.md or NOTES.md allows each of these. I tried each, and each could hurt a 
 5. **A picture that nobody can see doesn't stop the clock.** A PNG that was cut short was accepted, and its tip counted down while the client's screen said "Picture 1 didn't load."
 6. **A photo's hidden details go to the client,** such as where it was taken.
 7. **Comments can use up a post's right to a yes.** After 299 of them it can't be approved, and has to be sent again.
+
+## 8 January 2027, of 37765e1
+A second review of the same code, which looked where the first didn't. I found three small bugs. None lets a post be published without its clearance.
+
+### What I tried
+I ran the built server with a local mail relay and Chromium, and used scenes to move the clock.
+- **Unsaved work:** reloading, Back and Cancel in each editor, after adding, removing, moving or replacing a picture, or after a colleague's edit. Switching client, double clicks, Enter, and "Save draft" after a send whose reply was lost.
+- **Accounts:** invitations that are repeated, disabled or outlive their sender, and 150 in a row. Old reset links, a disabled reviewer's open tab, two admins disabling each other, a request from another site, and a reviewer's address as ADMIN_EMAIL.
+- **Upgrading** from fd4abbb, which is before pictures and the 12-hour rule, with mail queued and old tabs open. Going back to it is refused.
+- **Damaged data:** a journal that's cut short, altered or missing, a picture's file cut short or missing, and two servers on one folder. The server refuses to start or to send that picture, except that it drops a journal's torn end and says so in its log.
+- **Screens:** what the history shows for 14 kinds of edit. Searching, sorting and publishing in a table of 300 posts as it changes. Nine more tabs on one post, four time zones, odd addresses, odd numbers of days, and long names on a phone.
+- **Not tried:** restoring a backup, which README.md says is untested. `stet deploy docker` can't write out/backup with this copy of Stet.
+
+### Bugs
+In each, Fern Bakery's tips clear after 3 days, and Ann reviews for it.
+
+**1. After a reload or Back, the editor restores the new text but silently puts the old picture back.**
+- Input: a sent tip says "Loaves £5", and has one picture. The writer opens Edit, presses Replace and chooses another file, and changes the text to "Loaves £4". They reload, or go to the calendar and press Back. Then they press "Send new version".
+- Right answer: the editor says that the work wasn't kept, as it does if a picture was added, removed or moved. NOTES.md says: "Pictures that haven't been saved don't come back after a reload or Back. The editor then quotes the unsaved text, and doesn't refill its fields."
+- What it did: it refilled "Loaves £4" beside the old picture, with no notice, so the edit looked as if it had survived. Version 2 went to the client with the new text and the old picture, and began counting down. A draft's editor refills in the same way. The preview does show the old picture, but a corrected one may look almost the same.
+
+**2. A reviewer is told that nothing is waiting, if the calendar's address names another client.**
+- Input: a tip is counting down. Ann opens `/?client=ID` with Tern Cycles' id, as she would if the agency sent her the wrong client's "Their calendar" link.
+- Right answer: her own posts, or "There's nothing here", which another client's post gives.
+- What it did: under "The calendar of Fern Bakery", it said "Nothing is waiting for you" and "Nothing is planned for this month". "Today" kept it so, and she has no filter to see or clear. Nothing of Tern's was shown.
+
+**3. The history says "No changes" of an edit that cancelled a yes.**
+- Input: Ann approves a tip that says "Rye". The writer opens Edit, presses Enter once at the end of the text, and sends it. Removing that line break gives the same entry.
+- Right answer: the history shows the change, as it does with "Space added" for a space at the end, and "Blank line added" for two line breaks. NOTES.md says that it "shows what the latest five edits changed".
+- What it did: the yes was cancelled, and the entry read "Maya edited it, and the wait began again", followed by "No changes".
+
+### For the owner to decide
+I tried each, and each could hurt a user. README.md or NOTES.md allows 2 to 4, and neither mentions the rest.
+1. **An admin who has been disabled can get back in by an invitation that they sent earlier.** Al invited a second address of his as an admin called "Jo", and Maya then disabled him. His link still worked, Maya wasn't mailed, and "Jo" disabled her. The Team screen listed the invitation, but not who had sent it. A reviewer's invitation outlives its sender too. Should disabling someone end the invitations that they sent?
+2. **After a handover, silence can count from someone who was never told.** A tip was mailed to Ann. Bo then joined, and Ann was disabled. The tip cleared and was published, though no mail to Bo mentioned it. Should a new reviewer be mailed what's counting down, as one who is enabled again is?
+3. **"Always need a yes" doesn't stop a post that silence has cleared,** even one that's planned for weeks later. Ann chose it for tips, and a cleared tip was still published. Nor does it help that she could object, if the agency disables her first, which she isn't mailed about.
+4. **An address that's invited for the wrong client is lost for good,** even if it never accepted. It stays in that client's list of reviewers, and inviting it for the right one says only that it "already has an account".
+5. **Escape throws away an objection that's being typed** in a post that's open over the calendar. Nothing asks first or quotes the words, and the form is empty when it's opened again.
+6. **A client may not see a picture or a text as its readers will.** On a transparent PNG, dark lettering almost vanishes in dark mode, and white lettering in light mode. Hebrew is laid out from left to right, so a sentence with an English word in it has its two halves swapped.
