@@ -98,3 +98,86 @@ test "an invitation that ends while mail is down is never mailed" {
     }
   })
 }
+
+// ## Against a plain model
+
+type Sender = maya | al
+
+// Jo is invited to the team, and Cy to review.
+type Guest = jo | cy
+
+type Step =
+  | invite(Sender, Guest)
+  | disable_al(Bool)
+  | demote_al(Bool)
+  | stop_mail(Bool)
+  | ask_for_reset(Guest)
+  | try_links(Guest)
+
+type Steps = List<Step> where it.size <= 10
+
+data Model {
+  is_al_disabled: Bool = false,
+  is_al_demoted: Bool = false,
+  senders: Map<Guest, Sender> = Map(),  // of the invitations that can be accepted
+  joined: Set<Guest> = Set(),
+}
+
+fn Model.has_right(self, sender: Sender, guest: Guest) -> Bool {
+  sender is :maya or not (@is_al_disabled or (@is_al_demoted and guest is :jo))
+}
+
+test "someone gets in just if their latest link's sender has had the right ever since" (
+  is_mail_down: Bool,
+  steps: Steps,
+) {
+  set_time_limit(5m)
+  play(() => {
+    (Cast { agency: maya, fern, .. }, (first_session, al_id)) = (Cast(), invited("al", :admin))
+    since = checkpoint()
+    var al = first_session, model = Model {}
+    opening: List<Step> = [:stop_mail(is_mail_down), :invite(:al, :jo), :invite(:al, :cy)]
+    for step in opening + steps + [:try_links(:jo), :try_links(:cy)] {
+      match step {
+        :invite(sender, guest) => {
+          client = if sender is :maya { maya } else { al }
+          email = "{guest.name}@example.com"
+          reply = client.post_call(match guest {
+            :jo => Server.people.invite("Jo", email, :admin)
+            :cy => Server.reviewers.invite(fern, "Cy", email)
+          })
+
+          is_sent = model.has_right(sender, guest) and not model.joined.has(guest)
+          expect (reply.status() == 200) == is_sent
+          if is_sent { model.senders[guest] = sender }
+        }
+        :disable_al(is_disabled) => {
+          maya.send(Server.people.set_disabled(al_id, is_disabled))
+          if model.is_al_disabled and not is_disabled { al = signed_in("al") }
+          model.is_al_disabled = is_disabled
+        }
+        :demote_al(is_demoted) => {
+          maya.send(Server.people.set_role(al_id, if is_demoted { :staff } else { :admin }))
+          model.is_al_demoted = is_demoted
+        }
+        :stop_mail(is_down) => set_peer("smtp", if is_down { :down } else { :ok }, optional: true)
+        :ask_for_reset(guest) => if not model.joined.has(guest) { ask_for_reset(guest.name) }
+        :try_links(guest) => {
+          if model.joined.has(guest) { continue }
+          set_peer("smtp", :ok)
+          move_clock(1h)
+          wait(1m)
+          expect gets_in(guest.name, since) == model.senders.has(guest)
+          if model.senders.swap_remove(guest) is not none { model.joined.add(guest) }
+        }
+      }
+
+      so_far = copy model
+      model.senders.retain((guest, sender) => so_far.has_right(sender, guest))
+    }
+
+    for guest in model.joined {
+      expect signed_in(guest.name).send(Server.account.me()).is_agency == (guest is :jo)
+    }
+  })
+}
