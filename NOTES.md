@@ -1,6 +1,7 @@
 # Notes
 
 ## Open questions about the spec
+- Is the sender of an older reviewer's invitation known? Earlier releases saved who first invited them, but not who sent a later link. We've taken the first as its sender, as the client's list does, since ending a good link only costs a new invitation.
 - Does a title in "Your turn" count as having a version on the screen? We've taken it that it doesn't, so the question that "Approve all" asks also shows each post's text and pictures. Nobody has to scroll through them to confirm.
 
 ## Rules that must always hold
@@ -10,6 +11,7 @@ Who may see and do what:
 - Only a client's own reviewers set its rules, approve its posts, whether one or many, object to them, or lift an objection. No account is ever on both sides.
 - Only the agency adds pictures. Nobody outside it gets a picture that wasn't sent to their own client, and is refused as if it didn't exist.
 - A visitor sees nothing. Everyone joins by invitation.
+- Nobody gets in on an invitation whose sender has lost the right to send it.
 - Whatever is signed carries the name of whoever really did it, and the time when they did. Nobody is renamed once they've accepted their invitation.
 - No client or reviewer is ever removed.
 
@@ -53,6 +55,9 @@ Posts:
 - Once a post's history has 300 entries, it takes no more comments, edits or approvals. It can still be objected to, withdrawn, or published if it's cleared.
 - The history shows what the latest five edits changed, and an earlier one's changes on request. It shows the pictures before and after an edit that changed them, and otherwise says that they stayed the same.
 - The agency invites the reviewers, and no colleague confirms one, since that would lock out a client whose only reviewer has left. So the agency could invite an address of its own, which can approve, lift an objection and shorten a rule at once. The client sees every reviewer and who invited them, and those who can sign in are emailed about each new one.
+- Disabling someone on the agency's team ends each unaccepted invitation whose latest link they sent, and demoting an admin ends those for the team. Undoing either revives none, and nor does a password reset. Nobody is emailed, and a link that's still waiting to go is dropped.
+- When an invitation for the team ends, that person leaves the Team screen, and their address is free. A reviewer stays in the client's list as "Invited", as if the link had expired, and can be invited again for the same client.
+- An invitation for the team from before senders were saved doesn't end with its sender. Nor does any whose sender was already disabled by then. They expire within a week.
 - A name can be corrected until its owner accepts their invitation, by inviting them again. Two people can have the same name, so a post's history and a client's rules show each reviewer's address too. Clients aren't shown the agency's addresses.
 - A client can be renamed, which renames it in the record too, and leaves no trace. An address that was invited for the wrong client can be disabled, but never invited for the right one.
 - Silence needs someone who could speak. A post can't be sent or edited while its client has no reviewer who can sign in. If the last one is disabled, the posts that are counting down need a yes from then on. One that's already cleared can still be published, and nobody is emailed when a reviewer is disabled.

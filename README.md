@@ -59,6 +59,7 @@ Pictures:
 
 The record:
 - Each objection, yes, rule, reviewer's invitation, draft, version, publication, withdrawal and entry in a history is signed with the account that made it, and the time.
+- Only the agency changes who is saved as an invitation's sender, and nobody can name anyone but themselves.
 - No person is renamed once they've accepted their invitation. That's checked on every call that changes a name.
 - A sent post is never deleted or moved to another client. Once it's published or withdrawn it never changes, though it can still get comments. No client or reviewer is removed.
 - Every change to a post, apart from becoming told, adds an entry to its history that says what changed. No entry tells of a change that wasn't made, and none is changed or removed. Only the agency and the post's own client add them.
@@ -85,6 +86,7 @@ They can't tell whether a reviewer really works for the client, whether a mail w
 
 ## What's checked as it saves, but not proved
 - No account is on both sides.
+- No reviewer gets in on an invitation that's saved as ended.
 
 ## What's only tested
 - All that the page shows, including which posts are in "Your turn", and that it sends back the version and the objections that it showed.
@@ -100,6 +102,7 @@ They can't tell whether a reviewer really works for the client, whether a mail w
 - That no other reply gives away a draft or another client's data.
 - Which files are accepted as pictures, that they come back byte for byte, and that unused ones are deleted in time.
 - That the editor waits for its uploads and warns of a repeat, and that a post's screen shows and downloads that version's pictures. A scene's pictures never load, so test/pictures.mjs checks loading, layout and downloads in Chromium, and that the deadline beside the title needs no scrolling.
+- That disabling or demoting someone ends the right invitations, and no others. The tests compare drawn sequences of steps with a plain model.
 - Races, lost replies, crashes and restarts.
 - The mail: who gets it, what it says, and that it's retried.
 

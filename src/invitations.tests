@@ -1,14 +1,17 @@
 // An invitation ends when whoever sent it loses the right to.
+import tasks
 import server/scenarios {
   Checkpoint, TestClient, anonymous, checkpoint, move_clock, set_peer, wait,
 }
 import ./account { signed_in }
 import ./answers
-import ./cast { Cast }
+import ./cast { Cast, reviewer_id }
 import ./main { play }
 import ./people { invited }
 import ./reset
 import ./reviewers
+import ./signature { Signature }
+import ./state { Reviewer }
 
 with scenarios
 
@@ -97,6 +100,53 @@ test "an invitation that ends while mail is down is never mailed" {
       expect since.outgoing_calls("MAIL {name}@example.com").is_empty()
     }
   })
+}
+
+test "staff's invitations end too, even one for a reviewer who is disabled at the time" {
+  play(() => {
+    (Cast { agency: maya, fern, .. }, (sam, sam_id)) = (Cast(), invited("sam"))
+    since = checkpoint()
+    set_peer("smtp", each(:ok, :down))
+    invite_reviewer(sam, fern, "cy")
+    cy_id = reviewer_id(maya, fern, "cy")
+    maya.send(Server.reviewers.set_disabled(cy_id, true))
+    maya.send(Server.people.set_disabled(sam_id, true))
+    maya.send(Server.reviewers.set_disabled(cy_id, false))
+    set_peer("smtp", :ok)
+    ask_for_reset("cy")
+    expect not gets_in("cy", since)
+  })
+}
+
+test "an invitation that races its sender's disabling never lets anyone in" {
+  play(() => {
+    (Cast { agency: maya, fern, .. }, (al, al_id)) = (Cast(), invited("al", :admin))
+    since = checkpoint()
+    inviting = each(
+      Server.people.invite("Jo", "jo@example.com", :admin),
+      Server.reviewers.invite(fern, "Jo", "jo@example.com"),
+    )
+
+    _ = simulate(
+      only: [],
+      () => tasks.all(
+        () => al.post_call(inviting),
+        () => maya.send(Server.people.set_disabled(al_id, true)),
+      ),
+    )
+
+    ask_for_reset("jo")
+    expect not gets_in("jo", since)
+  })
+}
+
+test "an earlier release's invitation only has a sender if it's a reviewer's" {
+  var db = State {}
+  invited = Signature { user_id: "al", at: Moment.epoch() }
+  db.reviewers.insert("cy", Reviewer { client_id: "fern", invited })
+  expect sender_of(db, "cy") == "al" and sender_of(db, "jo") is none
+  db.invitations.put("cy", :sent_by("maya"))
+  expect sender_of(db, "cy") == "maya"
 }
 
 // ## Against a plain model

@@ -11,6 +11,7 @@ import server/password_reset
 import ./account
 import ./account { UserName }
 import ./account_mail
+import ./invitations
 import ./roles
 import ./roles { Role }
 import ./state { database, State }
@@ -70,6 +71,7 @@ Invitation is backend.Change {
     check_not_reviewer(db, member.id)
     members.set_role(edit tx, member.id, @role.rank(), members.as_staff(staff), database)
     account.name_invitee(edit db, tx, member.id, @name)
+    invitations.record_sender(edit db, tx, member.id)
   }
 }
 
@@ -82,15 +84,18 @@ export mutation withdraw(staff: Staff, edit db: State, edit tx: Tx, id: Text) {
   members.withdraw_invitation(edit tx, id, members.as_staff(staff), database)
   if tx.members.get(id) is not none { panic("withdrawing an invitation removes its account") }
   db.names.remove(id)
+  db.invitations.remove(id)
 }
 
 export mutation set_role(staff: Staff, edit db: State, edit tx: Tx, id: Text, role: Role) {
   check_may_give(staff, role)
   check_not_reviewer(db, id)
   members.set_role(edit tx, id, role.rank(), members.as_staff(staff), database)
+  if role is not :admin { withdraw_team_invitations(staff, edit db, edit tx, id) }
 }
 
-// For someone who has left. They're signed out and can't sign in, and their rows stay.
+// For someone who has left. They're signed out and can't sign in, and their rows stay. The
+// invitations that they sent end, and enabling them again brings none back.
 export mutation set_disabled(
   staff: Staff,
   edit db: State,
@@ -104,8 +109,22 @@ export mutation set_disabled(
   check_not_reviewer(db, id)
   if is_disabled {
     members.disable(edit tx, id, members.as_staff(staff), database)
+    end_reviewers_invitations(staff, edit db, edit tx, id)
+    withdraw_team_invitations(staff, edit db, edit tx, id)
   } else {
     members.enable(edit tx, id, members.as_staff(staff), database)
+  }
+}
+
+fn withdraw_team_invitations(staff: Staff, edit db: State, edit tx: Tx, sender_id: Str) {
+  for id in invitations.sent_by(db, tx, sender_id) {
+    if not db.reviewers.has(id) { withdraw(staff, edit db, edit tx, id) }
+  }
+}
+
+fn end_reviewers_invitations(staff: Staff, edit db: State, edit tx: Tx, sender_id: Str) {
+  for id in invitations.sent_by(db, tx, sender_id) {
+    if db.reviewers.has(id) { invitations.end_for_reviewer(staff, edit db, edit tx, id) }
   }
 }
 

@@ -7,6 +7,7 @@ import ../share/content { Kind }
 import ./access
 import ./account { UserName, name_of }
 import ./account_mail
+import ./invitations
 import ./notifications
 import ./roles
 import ./signature { Signature }
@@ -96,6 +97,7 @@ Invitation is backend.Change {
     }
 
     account.name_invitee(edit db, tx, member.id, @name)
+    invitations.record_sender(edit db, tx, member.id)
   }
 }
 

@@ -14,6 +14,7 @@ pub State is saved_state.Stored {
       names: _,
       clients: _,
       reviewers: _,
+      invitations: _,
       policies: _,
       posts: _,
       history: _,
@@ -169,6 +170,13 @@ pub State is saved_state.Stored {
 
     // This one isn't proved, since the prover can't tell which roles the library has set.
     tx.guard_rule("no account is on both sides", sides_stay_apart(before, after, tx))
+
+    // Nor is this. The library may have been making a link just as its invitation ended.
+    tx.guard_rule(
+      "nobody gets in on an invitation that has ended",
+      before.invitations.get(tx.user_id) is not some(:ended),
+      message: "That invitation has ended. Please ask for a new one.",
+    )
   }
 }
 
@@ -178,6 +186,7 @@ fn agency_adds_people(before: State, after: State, tx: Tx) -> Bool {
   after.names.all_changes(before.names, (id, _, _) => is_agency or id == tx.user_id)
     and after.clients.all_changes(before.clients, (_, _, _) => is_agency)
     and after.reviewers.all_changes(before.reviewers, (_, _, _) => is_agency)
+    and after.invitations.all_changes(before.invitations, (_, _, _) => is_agency)
 }
 
 // Names are looked up as they're shown, so a new one would change who the record says did what.
@@ -361,6 +370,10 @@ fn signatures_are_true(before: State, after: State, tx: Tx) -> Bool {
   objections_are_own
     and after.policies.all_changes(before.policies, (_, _, policy) => policy?.chosen == own)
     and after.reviewers.all_changes(before.reviewers, (_, _, reviewer) => reviewer?.invited == own)
+    and after.invitations.all_changes(
+      before.invitations,
+      (_, _, link) => link is not some(:sent_by(_)) or link == :sent_by(tx.user_id),
+    )
     and after.drafts.all_changes(
       before.drafts,
       (_, _, row) => row is none or opened(row)?.written == own,

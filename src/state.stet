@@ -45,6 +45,10 @@ pub ReviewerIndexes is store.Indexes<Text, Reviewer> {
   fn add_keys(edit self, _id: Text, reviewer: Reviewer) { @client.add(reviewer.client_id) }
 }
 
+// The latest link that invited someone. It has `ended` if its sender lost the right to send it
+// before it was used.
+pub type InvitationLink = sent_by(Text) | ended
+
 // A client's rule for one kind of post.
 pub data Policy { wait: Wait, chosen: Signature }
 
@@ -135,6 +139,9 @@ pub type State {
 
   // By user id.
   pub reviewers: store.Table<Text, Reviewer, store.InMemory, ReviewerIndexes> = store.Table(),
+
+  // By the user id of whoever was invited.
+  pub invitations: store.Table<Text, InvitationLink> = store.Table(),
 
   // By the client's id and the kind's name.
   pub policies: store.Table<(Text, Text), Policy> = store.Table(),

@@ -38,6 +38,23 @@ test "only the agency adds clients and people" {
   expect broken_rule(user_id, db => db.names.put("bo", "Bo")) == expected
   expect broken_rule(user_id, db => db.clients.put("new", Client { name: "New" })) == expected
   expect broken_rule(user_id, db => db.reviewers.put("bo", reviewer_for("fern"))) == expected
+  expect broken_rule(user_id, db => db.invitations.put("bo", :sent_by(user_id))) == expected
+}
+
+test "an invitation names its own sender" {
+  expect broken_rule("sam", db => db.invitations.put("bo", :sent_by("al")))
+    == "nobody signs in another's name, or for another time"
+}
+
+test "nobody gets in on an invitation that has ended" {
+  var invited = sample_state()
+  (link, expected) = each<(InvitationLink, Str)>(
+    (:sent_by("sam"), ""),
+    (:ended, "That invitation has ended. Please ask for a new one."),
+  )
+
+  invited.invitations.put("ann", link)
+  expect broken_rule("ann", invited, _ => {}) == expected
 }
 
 test "a client is never removed" {
