@@ -136,6 +136,24 @@ test "a copy that races an objection needs a yes just if it came second" {
   })
 }
 
+test "an objected text needs a yes in Turkish capitals" with test_tabs {
+  play(() => {
+    cast = Cast.with_tips_after(3)
+    for body in ["Büyük indirim", "Sıcak ekmek"] { cast.object(send_tip(cast, body), "No") }
+    repeats = ["BÜYÜK İNDİRİM", "SICAK EKMEK"].map(body => {
+      tab = cast.agency.open_tab("/new?client={cast.fern}")
+      tab.type("Text", body)
+      expect tab.is_visible("It repeats the text of another post that they've objected to.")
+      send_tip(cast, body)
+    })
+
+    other = send_tip(cast, "Küçük indirim")
+    move_clock(96h)
+    for id in repeats { expect cast.card(id).status is :needs_yes }
+    expect cast.card(other).status == :cleared(:silence(3, cast.card(other).written.at + 72h))
+  })
+}
+
 // ## Pictures
 
 test "any picture of a withdrawn post that was objected to needs a yes, from that client alone"
