@@ -22,10 +22,11 @@ The tests that show pictures or measure a screen need Chromium even without --sc
 - Versions that were saved before this rule count as notified.
 - A notice counts from when the server saves that it went. If the server stops just before that, and stays down past the 12 hours, the post needs a yes.
 
-**The client already said no.** A post that's sent or edited needs a yes if its text or any of its pictures matches any version of another of that client's posts that has a standing objection, even a withdrawn post. Case and white space are ignored in a text, and a picture has to have the same bytes. The editor warns of either.
+**The client already said no.** A post that's sent or edited needs a yes if its text or any of its pictures matches any version of another of that client's posts that has a standing objection, even a withdrawn post. Case and white space are ignored in a text, where I, İ, ı and i count as one letter, and a picture has to have the same bytes. The editor warns of either.
 - A reworded text isn't caught, even if only a comma has changed.
 - Nor is a picture that has been cropped or re-saved.
 - Nor is a copy that was sent before the objection, and hasn't been edited since.
+- A post is only compared as it's sent or edited, so one that an earlier release let through keeps its wait.
 
 ## Pictures
 Each is a JPEG or a PNG of up to 5,000,000 bytes, and is known by the SHA-256 of its bytes.
