@@ -343,6 +343,37 @@ test "the question says if a post repeats one that was objected to" with test_ta
   })
 }
 
+test "on a phone, what a colleague turned down is the first of twenty offers" with test_tabs {
+  set_time_limit(120s)
+  play(() => {
+    cast = Cast()
+    (bo, first) = (reviewer_for(cast.agency, cast.fern, "Bo"), cast.send("Half price", :offer))
+    bo.send(Server.answers.object(first, 1, "We can't afford it"))
+    cast.withdraw(first)
+    var ids = List.filled_by(19, i => cast.send("Offer {i}", :offer))
+    cast.revise(ids[7], content_for("Edited offer", :offer))
+    ids.push(cast.send("Half price", :offer))
+
+    tab = cast.ann.open_tab("/")
+    tab.resize(390, 667)
+    tab.click(all_waiting)
+    expect tab.texts(css("dialog li > strong"))[..3] == ["Half price", "Edited offer", "Offer 0"]
+    expect tab.texts(css("dialog > p strong"))
+      == ["1 post repeats one that was objected to.", "1 has been edited."]
+    warning = css("dialog li:first-child .warning")
+    expect tab.texts(warning)
+      == ["It needs a yes, since this post has repeated the text of another that was objected to."]
+
+    (top, list) = (tab.bounding_box(css("dialog > p")), tab.bounding_box(css("dialog ul")))
+    box = tab.bounding_box(warning)
+    expect top.y >= 0.0 and box.y >= list.y and box.y + box.height <= list.y + list.height
+    expect list.y + list.height <= 667.0
+    tab.screenshot("approve-all-repeat")
+    confirm(tab, 20)
+    expect ids.all(id => cast.card(id).status is :cleared(:yes(_)))
+  })
+}
+
 fn claims_success(tab: BrowserTab) -> Bool { tab.has_text(css("body"), "were approved") }
 
 test "if the reply is lost, each post gets one yes, whether or not Ann tries again" with test_tabs {
