@@ -3,7 +3,7 @@ import calls { Edit }
 import tasks
 import test_server
 import test_tabs { BrowserTab, becomes_true, css }
-import server/scenarios { anonymous, checkpoint, move_clock, wait }
+import server/scenarios { anonymous, checkpoint, move_clock, set_peer, wait }
 import ../share/content { Content }
 import ../share/picture { Pictures }
 import ./answers { Obstacle }
@@ -371,6 +371,58 @@ test "on a phone, what a colleague turned down is the first of twenty offers" wi
     tab.screenshot("approve-all-repeat")
     confirm(tab, 20)
     expect ids.all(id => cast.card(id).status is :cleared(:yes(_)))
+  })
+}
+
+// Why a post is waiting for a yes.
+type Cause = offer | nobody_told | objected_text | objected_picture
+
+data Waiting { cause: Cause, is_edited: Bool }
+type Group = List<Waiting> where 2 <= it.size <= 6
+
+test "the question counts repeats and edits at its top, and lists them in that order" (group: Group)
+    with test_tabs {
+  set_time_limit(5m)
+  play(() => {
+    cast = Cast.with_tips_after(3)
+    picture = cast.upload(file_a)
+    cast.object(cast.send_with("Half price", [picture]), "No")
+    set_peer("smtp", :down)
+    var repeats = Set<Text>(), edits = Set<Text>()
+    for i, waiting in group {
+      var content = content_for("Post {i}", if waiting.cause is :offer { :offer } else { :tip })
+      if waiting.cause is :objected_text { content.body = "All about half price." }
+      if waiting.cause is :objected_picture { content.pictures = [picture] }
+      if waiting.cause is :objected_text | :objected_picture { repeats.add(content.title) }
+      id = cast.agency.send(Server.writing.send(cast.fern, content))
+      if waiting.is_edited {
+        cast.revise(id, Content { ..content, channel: :blog })
+        edits.add(content.title)
+      }
+    }
+
+    move_clock(13h)
+    tab = cast.ann.open_tab("/")
+    tab.click(all_waiting)
+    titles = tab.texts(css("dialog li > strong"))
+    expect titles.sorted() == List.filled_by(group.size, i => "Post {i}")
+    expect Set.of(titles[..repeats.size]) == repeats
+    rest = titles[repeats.size..]
+    expect rest[..rest.count(it => edits.has(it))].all(it => edits.has(it))
+
+    var counts = List<Text>()
+    if repeats.size == 1 { counts.push("1 post repeats one that was objected to.") }
+    if repeats.size > 1 {
+      counts.push("{repeats.size} posts repeat ones that were objected to.")
+    }
+
+    if edits.size > 0 {
+      counts.push("{edits.size.with_noun("has", "have")} been edited.")
+    }
+
+    expect tab.texts(css("dialog > p strong")) == counts
+    confirm(tab, group.size)
+    expect tab.is_visible("{group.size} posts were approved.")
   })
 }
 
