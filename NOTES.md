@@ -2,7 +2,6 @@
 
 ## Open questions about the spec
 - Is the sender of an older reviewer's invitation known? Earlier releases saved who first invited them, but not who sent a later link. We've taken the first as its sender, as the client's list does, since ending a good link only costs a new invitation.
-- Does a title in "Your turn" count as having a version on the screen? We've taken it that it doesn't, so the question that "Approve all" asks also shows each post's text and pictures. Nobody has to scroll through them to confirm.
 
 ## Rules that must always hold
 Who may see and do what:
@@ -40,7 +39,7 @@ Posts:
 - An objection stands, through any number of edits, until the client approves the post.
 - Any of a client's reviewers speaks for it, so one's yes lifts a colleague's objection.
 - In a reviewer's "Your turn", "Waiting for your yes" and "Approved unless you object" each have "Approve all" while they have two or more posts. It covers that group alone, in every month. Each post gets an ordinary yes, with its own entry in its history, and nobody is emailed.
-- "Approve all" asks once, and shows the posts as they were when it was pressed, with small pictures that load as they're scrolled to. Any that have been edited come first, the latest on top, and say so. A post that arrives while it's asking isn't covered.
+- "Approve all" asks once, and shows the posts as they were when it was pressed, with their texts and small pictures that load as they're scrolled to. Nobody has to scroll through them to confirm. Any that need a yes for having repeated an objected text or picture come first, and then any that have been edited, the latest on top. Each says so, and the top of the question counts both sorts. A post that's both is in both counts. A post that arrives while it's asking isn't covered.
 - "Approve all" leaves out a post that has since been edited, objected to, approved, published or withdrawn, or whose history is full, and approves the rest. Once the server has answered, the screen says how many were approved, and names each other one with the reason. A post that silence has cleared meanwhile still gets the yes.
 - A change to the title, text, kind, channel, planned day or pictures is an edit, including their order and descriptions. Saving a post unchanged isn't, nor is uploading the same bytes again. File names aren't kept.
 - A draft or a post may have up to ten pictures, and the same one twice. Each is a JPEG or a PNG of up to 5,000,000 bytes, with a description of up to 300 characters or none.

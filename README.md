@@ -92,7 +92,7 @@ They can't tell whether a reviewer really works for the client, whether a mail w
 ## What's only tested
 - All that the page shows, including which posts are in "Your turn", and that it sends back the version and the objections that it showed.
 - That a post's screen, the calendar, the lists and the record open for those who may see them. What's proved is that the server's reply is true if it gives one.
-- Which groups have "Approve all", that it sends just the posts that its question showed, and that it mails nobody.
+- Which groups have "Approve all", the order and the counts in its question, that it sends just the posts that the question showed, and that it mails nobody.
 - The reason that "Approve all" gives for leaving a post out, and that the screen reports its reply.
 - Which sent posts a month's calendar and a year's record have, which days a month's grid has, and that the calendar has no other drafts. The tests plan one for every day of 22 months.
 - The order of the lists, and a draft's own screen.

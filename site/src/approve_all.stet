@@ -66,17 +66,25 @@ view Question(cards: List<Card>, on.answer: Bool) {
 
   // A reviewer may have read an earlier version of these, so they mustn't have to scroll to them.
   live edited = cards.filter(is_edited).sorted_by(card => card.written.at).reversed()
+  live by_edit = @edited + cards.filter(card => not is_edited(card))
+
+  // These come first of all, since a colleague has turned them down once.
+  live repeats = @by_edit.filter(is_repeat)
 
   <dialog.Dialog class="approve-all" aria-label={@title} on.close={on.answer(false)}>
     <h2>{@title}</h2>
     <p>
       "Each gets your yes as it reads below. You can still object until it's published."
+      if not @repeats.is_empty() {
+        counted = @repeats.size.with_noun("post repeats one that was", "posts repeat ones that were")
+        " " <strong>"{counted} objected to."</strong>
+      }
       if not @edited.is_empty() {
         " " <strong>"{@edited.size.with_noun("has", "have")} been edited."</strong>
       }
     </p>
     <ul tabindex="0" aria-label="Posts to approve">
-      for card in @edited + cards.filter(card => not is_edited(card)) { <Listed card={card}/> }
+      for card in @repeats + @by_edit.filter(card => not is_repeat(card)) { <Listed card={card}/> }
     </ul>
     <footer>
       <button autofocus on.click={on.answer(false)}>"Cancel"</button>
@@ -86,6 +94,10 @@ view Question(cards: List<Card>, on.answer: Bool) {
 }
 
 fn is_edited(card: Card) -> Bool { card.stamp.version > 1 }
+
+fn is_repeat(card: Card) -> Bool {
+  card.why_yes is some(:repeats_objected_text | :repeats_objected_picture)
+}
 
 view Listed(card: Card) {
   live shown = card.content
