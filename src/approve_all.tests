@@ -1,5 +1,6 @@
 // Approving a whole group of posts at once.
 import calls { Edit }
+import random
 import tasks
 import test_server
 import test_tabs { BrowserTab, becomes_true, css }
@@ -378,14 +379,29 @@ test "on a phone, what a colleague turned down is the first of twenty offers" wi
 type Cause = offer | nobody_told | objected_text | objected_picture
 
 data Waiting { cause: Cause, is_edited: Bool }
-type Group = List<Waiting> where 2 <= it.size <= 6
 
-test "the question counts repeats and edits at its top, and lists them in that order" (group: Group)
-    with test_tabs {
+// A group with a picture needs Chromium, which takes seconds.
+type FirstSeeds = u8 where it < 16
+
+fn draw_group(seed: FirstSeeds) -> List<Waiting> {
+  var rng = random.new(seed), group = List<Waiting>()
+  for _ in 0..2 + rng.below(7) {
+    group.push(Waiting {
+      cause: Cause.all[rng.below(Cause.all.size)],
+      is_edited: rng.below(2) == 0,
+    })
+  }
+
+  group
+}
+
+test "the question counts repeats and edits at its top, and lists them in that order" (
+  seed: FirstSeeds,
+) with test_tabs {
   set_time_limit(5m)
   play(() => {
     cast = Cast.with_tips_after(3)
-    picture = cast.upload(file_a)
+    (group, picture) = (draw_group(seed), cast.upload(file_a))
     cast.object(cast.send_with("Half price", [picture]), "No")
     set_peer("smtp", :down)
     var repeats = Set<Text>(), edits = Set<Text>()
