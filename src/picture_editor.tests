@@ -1,6 +1,7 @@
 // Adding and changing pictures in the editor.
 import test_tabs { BrowserTab, css }
 import server/scenarios { checkpoint, move_clock, wait }
+import ../share/content { Content }
 import ../share/picture { Picture }
 import ./cast { Cast, reviewer_for }
 import ./drafts
@@ -10,6 +11,7 @@ import ./picture_screens { shown }
 import ./pictures { file_a, file_b, file_c, padded }
 import ./post { content_for }
 import ./posts { verdict }
+import ./writing
 
 with scenarios, test_tabs
 
@@ -231,6 +233,41 @@ test "a writer is asked before their pictures take the place of a colleague's" {
     tab.click("Keep mine")
     tab.click("Send new version")
     expect sent_pictures(cast) == [[a, cast.upload(file_b)]]
+  })
+}
+
+// ## Unsaved work
+
+fn leave_and_return(tab: BrowserTab) {
+  if each("reload", "back") == "reload" {
+    tab.reload()
+  } else {
+    tab.click("Calendar")
+    tab.back()
+  }
+}
+
+fn notices(tab: BrowserTab) -> Text { tab.texts(css("#notices")).join("") }
+
+const not_kept = "your text may not have been saved. You had typed: “Loaves £4”"
+
+test "a new text isn't put back beside a picture that had been replaced" {
+  set_time_limit(2m)
+  play(() => {
+    cast = Cast.with_tips_after(3)
+    saved = Content { ..content_for("Rye"), body: "Loaves £5", pictures: [cast.upload(file_a)] }
+    path = if each("post", "draft") == "post" {
+      "/posts/{cast.agency.send(Server.writing.send(cast.fern, saved))}/edit"
+    } else {
+      "/drafts/{cast.agency.send(Server.drafts.add(cast.fern, saved))}"
+    }
+
+    (tab, is_replaced) = (editor_at(cast, path), each(true, false))
+    if is_replaced { tab.type("Replace picture 1", "B") }
+    tab.type("Text", "Loaves £4")
+    leave_and_return(tab)
+    expect tab.value("Text") == if is_replaced { "Loaves £5" } else { "Loaves £4" }
+    expect notices(tab).contains(not_kept) == is_replaced and previewed(cast, tab) == [file_a]
   })
 }
 
