@@ -271,6 +271,45 @@ test "a new text isn't put back beside a picture that had been replaced" {
   })
 }
 
+type PictureChange = add | remove | move | replace | begin_replacing | describe
+
+// The editor's text, and its pictures' addresses and descriptions.
+fn work_in(tab: BrowserTab) -> (Text, List<Text>, List<Text>) {
+  count = tab.count(css(".picture input[aria-label^=Description]"))
+  descriptions = List.filled_by(count, i => tab.value("Description of picture {i + 1}"))
+  (tab.value("Text"), shown(tab), descriptions)
+}
+
+test "unsaved work comes back whole, or else it's quoted and none of it does" {
+  set_time_limit(5m)
+  play(() => {
+    cast = Cast()
+    id = cast.send_with("Rye", [cast.upload(file_a, "Rye"), cast.upload(file_b, "Oats")])
+    tab = editor_at(cast, "/posts/{id}/edit")
+    (saved, is_text_first) = (work_in(tab), each(true, false))
+    if is_text_first { tab.type("Text", "Loaves £4") }
+    change = PictureChange.all[each(0..PictureChange.all.size)]
+    match change {
+      :add => add(tab, ["C"])
+      :remove => tab.click("Remove picture 2")
+      :move => move_up(tab, 2)
+      :replace => tab.type("Replace picture 2", "C")
+      :begin_replacing => {
+        tab.set_network(:late_reply(1m))
+        tab.type("Replace picture 2", "C")
+      }
+      :describe => tab.type("Description of picture 2", "Spelt")
+    }
+
+    if not is_text_first { tab.type("Text", "Loaves £4") }
+    unsaved = work_in(tab)
+    leave_and_return(tab)
+    is_typed = change is :describe
+    expect work_in(tab) == if is_typed { unsaved } else { saved }
+    expect notices(tab).contains(not_kept) != is_typed
+  })
+}
+
 // ## Warning of a repeat
 
 fn forecast(tab: BrowserTab) -> List<Text> { tab.texts(css(".forecast p")) }
