@@ -8,7 +8,6 @@ import server/scenarios { anonymous, checkpoint, move_clock, set_peer, wait }
 import ../share/content { Content }
 import ../share/picture { Pictures }
 import ./answers { Obstacle }
-import ./cards { Stamp }
 import ./cast { Cast, reviewer_for }
 import ./main { play }
 import ./picture_screens { addresses, shown }

@@ -76,7 +76,8 @@ view Question(cards: List<Card>, on.answer: Bool) {
     <p>
       "Each gets your yes as it reads below. You can still object until it's published."
       if not @repeats.is_empty() {
-        counted = @repeats.size.with_noun("post repeats one that was", "posts repeat ones that were")
+        counted =
+          @repeats.size.with_noun("post repeats one that was", "posts repeat ones that were")
         " " <strong>"{counted} objected to."</strong>
       }
       if not @edited.is_empty() {
