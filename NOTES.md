@@ -44,7 +44,7 @@ Posts:
 - A change to the title, text, kind, channel, planned day or pictures is an edit, including their order and descriptions. Saving a post unchanged isn't, nor is uploading the same bytes again. File names aren't kept.
 - A draft or a post may have up to ten pictures, and the same one twice. Each is a JPEG or a PNG of up to 5,000,000 bytes, with a description of up to 300 characters or none.
 - The editor doesn't save or send while a picture is uploading, has failed or was refused, until it arrives or the writer removes it. Replacing a picture keeps its place and its description.
-- Pictures that haven't been saved don't come back after a reload or Back. The editor then quotes the unsaved text, and doesn't refill its fields.
+- Unsaved changes to the pictures don't come back after a reload or Back. If one has been added, removed, moved or replaced since the editor opened, it quotes any unsaved text, and doesn't refill its fields. Otherwise it refills them.
 - A picture that no draft or version uses is deleted within two days. An upload is kept for at least 36 hours, and an editor that's saved after it has gone is told which picture to upload again.
 - A post's screen has its status beside its title, with the deadline if it's counting down.
 - A post's screen shows its pictures whole and in order, ahead of the buttons, and says so in the place of one that doesn't load. That doesn't stop a yes, or the clock. The agency can download them at any stage.

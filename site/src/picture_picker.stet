@@ -18,6 +18,11 @@ var uploads_begun = 0
 data Row { index: Size, id: Text, copies_before: Int }
 
 pub view PicturePicker(edit chosen: Draft<Pictures>) {
+  // After a reload or Back, Stet refills the form unless a row or one of its views' vars had
+  // changed. A replacement changes no row, so without this the new text would come back with the
+  // old picture.
+  var replacements = 0
+
   live ids = @chosen.map(picture => Text(picture.id.text()))
   live rows = List.filled_by(@ids.size, index => Row {
     index,
@@ -31,7 +36,7 @@ pub view PicturePicker(edit chosen: Draft<Pictures>) {
 
     is_full = replacing is none and @ids.count(id => not was_refused(id)) >= max_pictures
     replaced: PictureId? = if replacing is some(at) { @chosen[at].id.value() } else { none }
-    if replacing is none { _ = @chosen.add() }
+    if replacing is none { _ = @chosen.add() } else { @replacements += 1 }
     @uploads_begun += 1
     stand_in = "upload {@uploads_begun}"
     editing.enter(edit @chosen[replacing else @chosen.size - 1].id, stand_in)
