@@ -199,3 +199,59 @@ test "enabling sends nothing to someone who wasn't disabled, or never accepted" 
     expect since.outgoing_calls("MAIL").is_empty()
   })
 }
+
+// ## Notices that were delayed
+
+fn subjects(since: Checkpoint, name: Str) -> List<Text> {
+  since.outgoing_calls("MAIL {name}@example.com").map(it => it.header("subject")).sorted()
+}
+
+test "a delayed notice of a post that has an objection asks for a yes to its latest version" {
+  play(() => {
+    cast = Cast.with_tips_after(3)
+    bo = reviewer_for(cast.agency, cast.fern, "Bo")
+    wait(5s)
+    set_peer("smtp", :down)
+    (rye, oat) = (cast.send("Rye"), cast.send("Oat"))
+    for id in [copy rye, oat] { bo.send(Server.answers.object(id, 1, "No")) }
+    cast.revise(rye, content_for("Spelt"))
+    wait(1h)
+    since = checkpoint()
+    set_peer("smtp", :ok)
+    wait(15m)
+
+    // Each version had a notice of its own.
+    for name in ["ann", "bo"] {
+      expect subjects(since, name)
+        == ["Needs your yes: Oat", "Needs your yes: Spelt", "Needs your yes: Spelt"]
+    }
+
+    expect since.outgoing_calls("MAIL ann@").count(it => it.contains("version 2:")) == 2
+    expect subjects(since, "admin") == ["Objection: Oat", "Objection: Rye"]
+  })
+}
+
+test "a delayed notice of a withdrawn post or a replaced version is dropped" {
+  play(() => {
+    cast = Cast.with_tips_after(3)
+    _ = reviewer_for(cast.agency, cast.fern, "Bo")
+    wait(5s)
+    set_peer("smtp", :down)
+    (gone, id) = (cast.send("Gone"), cast.send("First"))
+    cast.withdraw(gone)
+    wait(30m)
+    cast.revise(id, content_for("Second"))
+    deadline = cast.card(id).written.at + 72h
+    wait(30m)
+    since = checkpoint()
+    set_peer("smtp", :ok)
+    wait(15m)
+    for name in ["ann", "bo"] {
+      expect subjects(since, name) == ["Approved unless you object: Second"]
+    }
+
+    expect latest_mail(since, "ann").contains("Unless you object by Thu 4 Mar at 09:30 UTC")
+    move_clock(72h)
+    expect cast.card(id).status == :cleared(:silence(3, deadline))
+  })
+}
