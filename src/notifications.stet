@@ -151,6 +151,17 @@ pub fn send_all() {
 fn send(job: jobs.Job<Letter>) -> Bool {
   claim if succeeds and result { jobs.require_sent returned _ }
 
+  // No mail says that silence will approve a version that's objected to, replaced or withdrawn.
+  claim before send_mail(_, notice, _) {
+    if notice.silent_version is some(version) {
+      last access.post_for_mail(_, _, notice.id) returned some(row)
+        and row.post.version == version
+        and row.post.objections.is_empty()
+        and row.post.stage is :open
+        and row.post.wait is :silence(_)
+    }
+  }
+
   to = readers_for(job.value.recipient_id).map(member => mailbox_of(member))
   if to.is_empty() { return false }
 

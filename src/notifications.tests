@@ -1,6 +1,8 @@
 import server/scenarios {
   Checkpoint, Reply, checkpoint, kill, last_as_reply, move_clock, set_peer, start, wait,
 }
+import ../share/content { Kind }
+import ./cards { Card }
 import ./cast { Cast, reviewer_for, reviewer_id }
 import ./clients
 import ./main { play }
@@ -8,6 +10,7 @@ import ./people { invited }
 import ./post { content_for }
 import ./posts
 import ./roles { Role }
+import ./waits
 import ./writing
 import ./answers
 
@@ -253,5 +256,73 @@ test "a delayed notice of a withdrawn post or a replaced version is dropped" {
     expect latest_mail(since, "ann").contains("Unless you object by Thu 4 Mar at 09:30 UTC")
     move_clock(72h)
     expect cast.card(id).status == :cleared(:silence(3, deadline))
+  })
+}
+
+type Step = revise | object | approve | ask_for_yes | comment | publish | withdraw
+type Steps = List<Step> where it.size <= 5
+
+// A notice that was queued while the post had this version.
+data Queued { heading: Text, version: Int }
+
+fn queued_for(card: Card) -> Queued {
+  is_silent = card.status is :counting_down(_)
+  heading = if is_silent { "Approved unless you object" } else { "Needs your yes" }
+  Queued { heading, version: card.stamp.version }
+}
+
+// The subject that a reviewer should get, if any. Each version's title is its number.
+fn expected_subject(queued: Queued, card: Card) -> Text? {
+  (as_written, latest) = ("{queued.heading}: {queued.version}", card.stamp.version)
+  if queued.heading == "Comment" { return as_written }
+  match card.status {
+    :withdrawn(_) | :published(_, _) => none
+    :counting_down(_) | :cleared(_) if latest > queued.version => none
+    :objected(_) => "Needs your yes: {latest}"
+    _ if queued.heading != "Needs your yes" and card.wait is :needs_yes =>
+      "Needs your yes: {latest}"
+    else => as_written
+  }
+}
+
+test "whatever becomes of a post while mail is down, its notices are true as they go" (
+  is_tip: Bool,
+  steps: Steps,
+) {
+  set_time_limit(5m)
+  play(() => {
+    (cast, kind) = (Cast.with_tips_after(3), if is_tip { Kind.tip } else { Kind.offer })
+    _ = reviewer_for(cast.agency, cast.fern, "Bo")
+    set_peer("smtp", :down)
+    id = cast.send("1", kind)
+    var queue: List<Queued> = [queued_for(cast.card(id))]
+    for step in steps {
+      card = cast.card(id)
+      if card.status is :withdrawn(_) | :published(_, _) { break }
+      match step {
+        :revise => {
+          cast.revise(id, content_for("{card.stamp.version + 1}", kind))
+          queue.push(queued_for(cast.card(id)))
+        }
+        :object => cast.object(id, "No")
+        :approve => if card.status is not :cleared(_) { cast.approve(id) }
+        :ask_for_yes => {
+          cast.agency.send(Server.waits.require_yes(id))
+          if card.status is :counting_down(_) { queue.push(queued_for(cast.card(id))) }
+        }
+        :comment => {
+          cast.agency.send(Server.posts.comment(id, "Hm"))
+          queue.push(Queued { heading: "Comment", version: card.stamp.version })
+        }
+        :publish => if card.status is :cleared(_) { cast.publish(id) }
+        :withdraw => cast.withdraw(id)
+      }
+    }
+
+    since = checkpoint()
+    set_peer("smtp", :ok)
+    wait(2m)
+    card = cast.card(id)
+    expect subjects(since, "bo") == queue.filter_map(it => expected_subject(it, card)).sorted()
   })
 }
