@@ -19,6 +19,7 @@ Posts:
 - Silence never clears a post that needs a yes.
 - Silence never clears a version whose notice went to no reviewer within 12 hours.
 - Silence never clears a text or a picture that was sent while that client's objection to it stood, whatever the text's capitals.
+- No mail says that silence will approve a version that's objected to, replaced or withdrawn as it goes.
 - A post with a standing objection is never marked published, even from an old screen.
 - Only the client's yes lifts an objection, and only one that was on their screen. "Approve all" lifts none.
 - Editing a post cancels its approval and restarts its waiting period. Nothing else cancels a yes, apart from an objection.
@@ -61,7 +62,7 @@ Posts:
 - A client can be renamed, which renames it in the record too, and leaves no trace. An address that was invited for the wrong client can be disabled, but never invited for the right one.
 - Silence needs someone who could speak. A post can't be sent or edited while its client has no reviewer who can sign in. If the last one is disabled, the posts that are counting down need a yes from then on. One that's already cleared can still be published, and nobody is emailed when a reviewer is disabled.
 - A version that's still counting down 12 hours after it was sent or edited needs a yes, unless the relay has taken its notice for at least one reviewer, even if the server was down at that moment. No later mail, edit or answer brings silence back, and the post's screen says why. A version that was approved or objected to by then wasn't counting down, so the next edit gets its own 12 hours.
-- If a post has come to need a yes by the time that a delayed notice goes, that notice says so, and has the latest version.
+- A delayed notice that asks for an answer is dropped if its post has been withdrawn or published, or if a newer version is counting down or cleared. Otherwise it says "Needs your yes" and has the latest version if the post has a standing objection, or if it promised silence and the post has come to need a yes. So two versions' notices can arrive as the same mail. Any other notice goes as it was written.
 - A post that's sent or edited needs a yes if its text or any of its pictures matches any version of another of that client's posts that has a standing objection, even a withdrawn one, whose objection can never be lifted. Texts are compared ignoring case and all white space, with I, İ, ı and i as one letter, and pictures by their bytes. Lifting the objection later doesn't bring silence back. The post's screen says why, and the editor warns beforehand, in place of forecasting a deadline. If both match, they name the text. While the editor can't reach the server to check, it says so and forecasts nothing.
 - A post can't be planned for a day that has passed everywhere on Earth. Otherwise the planned day is only a plan: it doesn't clear a post, or keep a cleared one from being published.
 - Reviewers are emailed when a post is sent or edited, whoever sent its latest version when the client objects, and all of them about a comment.

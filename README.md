@@ -76,6 +76,7 @@ These hold unless the call panics. A new route would need claims of its own.
 - **Longer waits** (src/waits.stet). A stricter rule lengthens that client's posts of that kind which are counting down a shorter period. Disabling a client's last reviewer who can sign in makes each of its posts that's counting down need a yes. Neither touches any other post, such as one that silence has cleared.
 - **Deadlines** (src/post.stet). If nobody acts, a told post clears at its deadline and no sooner. Silence never clears an untold one. An edit never brings a deadline forward, unless the server's clock is set back.
 - **Being told** (src/notifications.stet). Only the mail queue makes a version told, and only after the relay has taken a mail. That it was this version's notice, to one of this client's reviewers, is only tested.
+- **Delayed notices** (src/notifications.stet). A notice that's marked as promising silence is only handed to the relay if its post, read just before, is still that version, waits on silence, has no objection, and is neither withdrawn nor published. That every mail which promises silence is so marked is only tested, and so is what's sent in its place. The post can still change while the relay is taking the mail.
 - **Privacy** (src/access.stet and src/secrets.stet). A saved post or history can be read only for the agency or that client's reviewers, or to write a mail to one of those reviewers. This doesn't cover copies, such as the mail itself. A reviewer who opens another client's post, or a draft, is refused as if it didn't exist.
 - **Pictures' privacy** (the same files). The check on a picture lets in the agency, and any reviewer whose client was sent it in some version, and finds them the right file. It refuses any other reviewer as if the picture didn't exist. Only one route sends files, and that it obeys this check is only tested.
 - **Accounts** (src/main.stet). No route uses the sign-in library's ways to set someone else's password or address, or to hand out their invitation code. None removes a reviewer's account, and only one disables it.

@@ -47,8 +47,10 @@ fn version_notice(row: PostRow, now: Moment) -> Notice {
   Notice { ..about(row, "Approved unless you object", text), silent_version: row.post.version }
 }
 
+const yes_heading = "Needs your yes"
+
 fn yes_notice(row: PostRow) -> Notice {
-  about(row, "Needs your yes", "This won't be published unless you approve it.\n\n{quoted(row)}")
+  about(row, yes_heading, "This won't be published unless you approve it.\n\n{quoted(row)}")
 }
 
 fn quoted(row: PostRow) -> Text {
@@ -165,21 +167,39 @@ fn send(job: jobs.Job<Letter>) -> Bool {
   to = readers_for(job.value.recipient_id).map(member => mailbox_of(member))
   if to.is_empty() { return false }
 
-  // A mailbox may hide a second mail with the same key, so a correction has none.
-  if correction(database.state(), job.value, Clock.now()) is some(corrected) {
-    send_mail(to, corrected, "")
-    return false
-  }
+  notice = as_it_goes(database.state(), job.value, Clock.now()) else return false
+  is_as_written = notice == job.value.notice
 
-  send_mail(to, job.value.notice, job.idempotency_key)
-  true
+  // A mailbox may hide a second mail with the same key, so a correction has none.
+  send_mail(to, notice, if is_as_written { job.idempotency_key } else { "" })
+  is_as_written
 }
 
-// What to send in place of a notice that says silence will do, if the post has come to need a yes.
-fn correction(db: State, letter: Letter, now: Moment) -> Notice? {
-  if letter.notice.silent_version is none { return none }
-  row = try access.post_for_mail(db, letter.recipient_id, letter.notice.id)
-  if row.post.wait_at(now) is :needs_yes { yes_notice(row) } else { none }
+// What to send for a notice that may have been delayed, or none if there's nothing left to ask.
+fn as_it_goes(db: State, letter: Letter, now: Moment) -> Notice? {
+  notice = letter.notice
+  if not notice.asks_for_answer() { return notice }
+  row = try access.post_for_mail(db, letter.recipient_id, notice.id)
+  if row.post.stage is not :open { return none }
+  if not row.post.objections.is_empty() { return yes_notice(row) }
+
+  needs_yes = row.post.wait_at(now) is :needs_yes
+  is_counting_or_cleared = not needs_yes or row.post.approval is not none
+  if is_counting_or_cleared and not notice.is_for_latest_version(row) { return none }
+  if needs_yes and notice.silent_version is not none { yes_notice(row) } else { notice }
+}
+
+// These two go by the words of a notice that asks for a yes, since nothing else is saved with one.
+fn Notice.asks_for_answer(self) -> Bool {
+  @silent_version is not none or @subject.starts_with("{yes_heading}: ")
+}
+
+fn Notice.is_for_latest_version(self, row: PostRow) -> Bool {
+  if @silent_version is some(version) {
+    version == row.post.version
+  } else {
+    self == yes_notice(row)
+  }
 }
 
 fn send_mail(take to: List<smtp.Mailbox>, notice: Notice, key: Str) {

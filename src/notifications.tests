@@ -262,8 +262,9 @@ test "a delayed notice of a withdrawn post or a replaced version is dropped" {
 type Step = revise | object | approve | ask_for_yes | comment | publish | withdraw
 type Steps = List<Step> where it.size <= 5
 
-// A notice that was queued while the post had this version.
-data Queued { heading: Text, version: Int }
+// A notice that was queued while the post had this version. If it has ever been out of date, a try
+// during the outage may have dropped it.
+data Queued { heading: Text, version: Int, was_out_of_date: Bool = false }
 
 fn queued_for(card: Card) -> Queued {
   is_silent = card.status is :counting_down(_)
@@ -317,12 +318,21 @@ test "whatever becomes of a post while mail is down, its notices are true as the
         :publish => if card.status is :cleared(_) { cast.publish(id) }
         :withdraw => cast.withdraw(id)
       }
+
+      for edit queued in queue {
+        if expected_subject(queued, cast.card(id)) is none { queued.was_out_of_date = true }
+      }
     }
 
     since = checkpoint()
     set_peer("smtp", :ok)
     wait(2m)
-    card = cast.card(id)
-    expect subjects(since, "bo") == queue.filter_map(it => expected_subject(it, card)).sorted()
+    (card, mailed) = (cast.card(id), subjects(since, "bo"))
+    allowed = queue.filter_map(it => expected_subject(it, card))
+    owed = queue.filter(it => not it.was_out_of_date).filter_map(it => expected_subject(it, card))
+    for subject in mailed + allowed {
+      count = mailed.count(it => it == subject)
+      expect owed.count(it => it == subject) <= count <= allowed.count(it => it == subject)
+    }
   })
 }
