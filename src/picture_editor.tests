@@ -9,6 +9,7 @@ import ./lists
 import ./main { play }
 import ./picture_screens { shown }
 import ./pictures { file_a, file_b, file_c, padded }
+import ./policies { set_wait }
 import ./post { content_for }
 import ./posts { verdict }
 import ./writing
@@ -379,5 +380,61 @@ test "the editor forecasts no deadline for a text that it couldn't check" {
     tab.set_network(:ok)
     wait(30s)
     expect forecast(tab) == warning_of("the text")
+  })
+}
+
+test "an open editor hears of a new objection or rule" {
+  play(() => {
+    cast = Cast.with_tips_after(3)
+    (first, tab) = (cast.send("Oats"), new_tip(cast))
+    tab.type("Text", "All about Oats.")
+    expect forecast(tab) == counts_down
+    set_wait(cast.ann, cast.fern, :tip, :silence(4))
+    wait(3s)
+    expect forecast(tab) == ["If you send it now, silence clears it on Fri, Mar 5, 9:00 AM."]
+    cast.object(first, "Not true")
+    wait(3s)
+    expect forecast(tab) == warning_of("the text")
+  })
+}
+
+// ## A slow connection
+
+test "one press saves or sends, whatever the editor is still asking the server" {
+  set_time_limit(2m)
+  play(() => {
+    cast = Cast.with_tips_after(3)
+    tern = cast.for_tern()
+    (id, draft_id) =
+      (cast.send("Rye"), cast.agency.send(Server.drafts.add(cast.fern, content_for("Rye"))))
+    (editor, button) = each(
+      ("sent", "Send new version"),
+      ("draft", "Save draft"),
+      ("draft", "Send to Fern Bakery"),
+      ("new", "Save draft"),
+      ("new", "Send to Fern Bakery"),
+    )
+
+    tab = match editor {
+      "sent" => editor_at(cast, "/posts/{id}")
+      "draft" => editor_at(cast, "/posts")
+      else => new_tip(tern)
+    }
+
+    // The reply that's held is asked for as the editor opens or changes client, or at the last key.
+    held = each("policies/list", "check_repeat", "Baked at dawn!")
+    tab.set_network(:late_reply(1900ms), only: held)
+    match editor {
+      "sent" => tab.click("Edit")
+      "draft" => tab.click(css("a[href='/drafts/{draft_id}']"))
+      else => tab.type("Client", "For Fern Bakery")
+    }
+
+    tab.type("Text", "Baked at dawn!")
+    tab.click(button)
+    expect errors(tab).is_empty()
+    wait(5s)
+    saved = cast.agency.send(Server.lists.in_progress())
+    expect saved.count(it => it.content.body == "Baked at dawn!") == 1
   })
 }
