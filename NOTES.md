@@ -44,6 +44,7 @@ Posts:
 - "Approve all" leaves out a post that has since been edited, objected to, approved, published or withdrawn, or whose history is full, and approves the rest. Once the server has answered, the screen says how many were approved, and names each other one with the reason. A post that silence has cleared meanwhile still gets the yes.
 - A change to the title, text, kind, channel, planned day or pictures is an edit, including their order and descriptions. Saving a post unchanged isn't, nor is uploading the same bytes again. File names aren't kept.
 - A draft or a post may have up to ten pictures, and the same one twice. Each is a JPEG or a PNG of up to 5,000,000 bytes, with a description of up to 300 characters or none.
+- One press of the editor's button saves or sends, however soon it follows the last key, and even if the warning of a repeat hasn't come yet. Such a repeat still needs a yes.
 - The editor doesn't save or send while a picture is uploading, has failed or was refused, until it arrives or the writer removes it. Replacing a picture keeps its place and its description.
 - Unsaved changes to the pictures don't come back after a reload or Back. If one has been added, removed, moved or replaced since the editor opened, it quotes any unsaved text, and doesn't refill its fields. Otherwise it refills them.
 - A picture that no draft or version uses is deleted within two days. An upload is kept for at least 36 hours, and an editor that's saved after it has gone is told which picture to upload again.

@@ -105,6 +105,7 @@ They can't tell whether a reviewer really works for the client, whether a mail w
 - Which files are accepted as pictures, that they come back byte for byte, and that unused ones are deleted in time.
 - That the editor waits for its uploads, warns of a repeat and brings back all of someone's unsaved work or none, and that a post's screen shows and downloads that version's pictures. A scene's pictures never load, so test/pictures.mjs checks loading, layout and downloads in Chromium, and that the deadline beside the title needs no scrolling.
 - That disabling or demoting someone ends the right invitations, and no others. The tests compare drawn sequences of steps with a plain model.
+- That one press saves or sends on a slow connection. test/slow_connection.mjs tries that in Chromium, with 600 ms of delay.
 - Races, lost replies, crashes and restarts.
 - The mail: who gets it, what it says, and that it's retried.
 

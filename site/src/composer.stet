@@ -1,19 +1,21 @@
 // The fields of a post, beside a preview and what will happen once it's sent.
-import calls
 import editing { Draft }
 import icons { Icon }
+import tab
 import time
 import ../../share/content { Channel, Content, Kind }
 import ../../share/picture { Picture }
 import ../../share/wait { Wait, wait_text }
 import ../../src/policies { ListedPolicy }
 import ../../src/post { Reason }
-import ../../src/writing
+import ../../src/writing { Repeat }
 import ./clock
 import ./labels { KindIcon, day_text, moment_text }
 import ./layout { Field }
 import ./picture_picker { PicturePicker }
 import ./preview { Preview }
+
+const refresh_time = 2s
 
 // `post_id` and `at_least` are the id and the wait of a post that has already been sent. No edit
 // can shorten that wait. The children are the form's buttons.
@@ -21,16 +23,49 @@ pub view Composer(
   edit draft: Draft<Content>,
   client_id: Text,
   client: Str,
-  rules: List<ListedPolicy>,
   post_id: Text = "",
   at_least: Wait? = none,
   children: view(),
 ) {
+  var rules_by_client = Map<Text, List<ListedPolicy>>()
+  var repeat: Repeat? = none
+  var has_check_failed = false
+
   live uploaded = uploaded_in(@draft)
-  live asked = Server.writing.check_repeat(client_id, post_id, @draft.body.text(), @uploaded)
-  live repeat = calls.keep_previous(@asked)
-  live shortest: Wait? = if @repeat.value?.reason is none { at_least } else { :needs_yes }
-  live waits = Map.of(rules, rule => (rule.kind, wait.longer(rule.wait, @shortest else rule.wait)))
+  live rules = @rules_by_client.get(client_id) else []
+  live shortest: Wait? = if @repeat?.reason is none { at_least } else { :needs_yes }
+  live waits = Map.of(@rules, rule => (rule.kind, wait.longer(rule.wait, @shortest else rule.wait)))
+
+  // These two aren't live queries, since Stet won't send this form while one of those is loading.
+  // They only feed the forecast, and the server decides for itself as it saves.
+  task follow_rules {
+    run while tab.visible
+    restart on client_id
+
+    loop {
+      // The last answer stays, and the other task says that the server can't be reached.
+      {
+        @rules_by_client[client_id] = await Server.policies.list(client_id)
+      } catch _ {}
+
+      await sleep(refresh_time)
+    }
+  }
+
+  task follow_repeats {
+    run while tab.visible
+    restart on client_id, @draft.body.text(), @uploaded
+
+    loop {
+      {
+        text = @draft.body.text()
+        @repeat = await Server.writing.check_repeat(client_id, post_id, text, @uploaded)
+        @has_check_failed = false
+      } catch _ { @has_check_failed = true }
+
+      await sleep(refresh_time)
+    }
+  }
 
   <div class="composer">
     <div class="stack fields">
@@ -60,13 +95,13 @@ pub view Composer(
         body={@draft.body.text()}
         pictures={@uploaded}
       />
-      if @asked.failure is not none {
+      if @has_check_failed {
         <p class="muted">
           "Can't check just now whether this repeats a post that was objected to."
         </p>
-      } else if @repeat.value?.reason is some(reason) {
+      } else if @repeat?.reason is some(reason) {
         <RepeatWarning client={client} reason={reason}/>
-      } else if @repeat.value is not none
+      } else if @repeat is not none
           and @draft.kind.value() is some(kind)
           and @waits.get(kind) is some(period) {
         <Forecast client={client} period={period} day={@draft.day.value()}/>

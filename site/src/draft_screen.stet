@@ -5,13 +5,11 @@ import router
 import widgets/dialog
 import widgets/toasts
 import ../../src/drafts
-import ../../src/policies
 import ./composer { Composer }
 import ./layout { Shell }
 
 view DraftScreen(id: Text) at "/drafts/{id}" in Shell {
   live card = await Server.drafts.one(id)
-  live rules = Server.policies.list(@card.client_id)
   live decision = calls.deciding_on(@card.content)
   var draft = Draft.of(@card.content)
   var is_sending = false
@@ -44,12 +42,7 @@ view DraftScreen(id: Text) at "/drafts/{id}" in Shell {
         }
       }
     >
-      <Composer
-        draft={edit @draft}
-        client_id={@card.client_id}
-        client={@card.client}
-        rules={@rules else []}
-      >
+      <Composer draft={edit @draft} client_id={@card.client_id} client={@card.client}>
         <div class="row">
           <button on.click={@is_sending = false}>"Save draft"</button>
           <button class="primary" on.click={@is_sending = true}>"Send to {@card.client}"</button>

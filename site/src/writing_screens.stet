@@ -6,7 +6,6 @@ import time
 import ../../share/content { Content }
 import ../../src/clients { ListedClient }
 import ../../src/drafts
-import ../../src/policies
 import ../../src/writing
 import ./composer { Composer }
 import ./layout { Shell }
@@ -40,7 +39,6 @@ view NewPostScreen(edit client: Text = "", day: time.Date? = none) at "/new" in 
 }
 
 view NewPostForm(client: ListedClient, day: time.Date?) {
-  live rules = Server.policies.list(client.id)
   var is_sending = false
   var draft = Draft<Content>.blank().preset((edit blank) => {
     blank.channel.set(:instagram)
@@ -60,7 +58,7 @@ view NewPostForm(client: ListedClient, day: time.Date?) {
       }
     }
   >
-    <Composer draft={edit @draft} client_id={client.id} client={client.name} rules={@rules else []}>
+    <Composer draft={edit @draft} client_id={client.id} client={client.name}>
       <div class="row">
         // Enter presses the first button, so that's the one that sends nothing to the client.
         <button on.click={@is_sending = false}>"Save draft"</button>
@@ -72,7 +70,6 @@ view NewPostForm(client: ListedClient, day: time.Date?) {
 
 view EditPostScreen(id: Text) at "/posts/{id}/edit" in Shell {
   live card = await Server.writing.editable(id)
-  live rules = Server.policies.list(@card.client_id)
   live is_objected = @card.status is :objected(_)
   var draft = Draft.of(@card.content)
 
@@ -99,7 +96,6 @@ view EditPostScreen(id: Text) at "/posts/{id}/edit" in Shell {
         draft={edit @draft}
         client_id={@card.client_id}
         client={@card.client}
-        rules={@rules else []}
         post_id={id}
         at_least={if @is_objected { :needs_yes } else { @card.wait }}
       >
