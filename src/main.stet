@@ -53,9 +53,9 @@ claim never uses members.set_name
 claim never uses members.set_password
 claim never uses password_reset.invite_by_hand
 
-// Removing an account would silence a reviewer too, and this export refuses to remove one.
-claim never uses members.remove_account except [people.withdraw]
-claim never uses members.withdraw_invitation except [people.withdraw]
+// Removing an account would silence a reviewer too, and this function refuses to remove one.
+claim never uses members.remove_account except [people.remove_invitees]
+claim never uses members.withdraw_invitation except [people.remove_invitees]
 
 fn main() {
   system.private_file_modes()  // so that this machine's other users can't read what it saves

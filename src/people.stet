@@ -80,11 +80,25 @@ export mutation withdraw(staff: Staff, edit db: State, edit tx: Tx, id: Text) {
   claim if succeeds { not db.reviewers.has(id) }
 
   roles.check_at_least(staff.role, :admin)
-  check_not_reviewer(db, id)
-  members.withdraw_invitation(edit tx, id, members.as_staff(staff), database)
-  if tx.members.get(id) is not none { panic("withdrawing an invitation removes its account") }
-  db.names.remove(id)
-  db.invitations.remove(id)
+  remove_invitees(staff, edit db, edit tx, [id])
+}
+
+pub fn remove_invitees(staff: Staff, edit db: State, edit tx: Tx, ids: [Text]) {
+  claim if succeeds {
+    every id in ids { not db.reviewers.has(id) }
+  }
+
+  for id in ids {
+    check_not_reviewer(db, id)
+    members.withdraw_invitation(edit tx, id, members.as_staff(staff), database)
+  }
+
+  // The names go last, since a proof can't tell that the library brings no account back.
+  for id in ids {
+    if tx.members.get(id) is not none { panic("withdrawing an invitation removes its account") }
+    db.names.remove(id)
+    db.invitations.remove(id)
+  }
 }
 
 export mutation set_role(staff: Staff, edit db: State, edit tx: Tx, id: Text, role: Role) {
@@ -117,9 +131,8 @@ export mutation set_disabled(
 }
 
 fn withdraw_team_invitations(staff: Staff, edit db: State, edit tx: Tx, sender_id: Str) {
-  for id in invitations.sent_by(db, tx, sender_id) {
-    if not db.reviewers.has(id) { withdraw(staff, edit db, edit tx, id) }
-  }
+  ids = invitations.sent_by(db, tx, sender_id).filter(id => not db.reviewers.has(id))
+  remove_invitees(staff, edit db, edit tx, ids)
 }
 
 fn end_reviewers_invitations(staff: Staff, edit db: State, edit tx: Tx, sender_id: Str) {
