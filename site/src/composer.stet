@@ -61,7 +61,9 @@ pub view Composer(
         text = @draft.body.text()
         @repeat = await Server.writing.check_repeat(client_id, post_id, text, @uploaded)
         @has_check_failed = false
-      } catch _ { @has_check_failed = true }
+      } catch _ {
+        @has_check_failed = true
+      }
 
       await sleep(refresh_time)
     }
