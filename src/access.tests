@@ -5,21 +5,18 @@ import server/request_search
 import server/scenarios { TestClient, anonymous }
 import server/two_worlds
 import ../share/content { Content, Kind }
-import ./account { signed_in }
 import ./answers
-import ./cast { Cast, reviewer_for, reviewer_id }
 import ./clients
 import ./drafts
 import ./lists
 import ./main { play }
-import ./people { invited }
-import ./pictures { fetch, file_b, upload_as }
-import ./policies { set_wait }
-import ./post { content_for }
+import ./people
 import ./reviewers
-import ./roles { Role }
 import ./waits
 import ./writing
+import ./helpers/accounts { invited, reviewer_for, reviewer_id, signed_in }
+import ./helpers/cast { Cast, fetch, set_wait, upload_as }
+import ./helpers/samples { content_for, file_b }
 
 // This fails if one client's reviewer can see or change what's another's, or use what's only for
 // the agency. It finds each export by itself.

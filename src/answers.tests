@@ -2,12 +2,14 @@ import calls { Edit }
 import tasks
 import test_tabs { BrowserTab, css }
 import server/scenarios { anonymous, move_clock, wait }
-import ./cast { Cast, reviewer_for }
 import ./clients
 import ./main { play }
-import ./post { content_for }
-import ./posts { verdict }
+import ./posts
 import ./writing
+import ./helpers/accounts { reviewer_for }
+import ./helpers/cast { Cast }
+import ./helpers/samples { content_for }
+import ./helpers/screens { verdict }
 
 with scenarios
 

@@ -8,13 +8,13 @@ import server/scenarios { anonymous, checkpoint, move_clock, set_peer, wait }
 import ../share/content { Content }
 import ../share/picture { Pictures }
 import ./answers { Obstacle }
-import ./cast { Cast, reviewer_for }
 import ./main { play }
-import ./picture_screens { addresses, shown }
-import ./pictures { file_a, file_b }
-import ./post { content_for }
-import ./posts { verdict }
+import ./posts
 import ./writing
+import ./helpers/accounts { reviewer_for }
+import ./helpers/cast { Cast }
+import ./helpers/samples { content_for, file_a, file_b }
+import ./helpers/screens { addresses, shown, verdict }
 
 with scenarios
 

@@ -1,9 +1,8 @@
 import test_tabs { css }
 import server/scenarios
-import ./account { signed_in }
-import ./cast { Cast }
 import ./main { play }
-import ./policies { set_wait }
+import ./helpers/accounts { signed_in }
+import ./helpers/cast { Cast, set_wait }
 
 with scenarios
 

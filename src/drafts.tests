@@ -1,10 +1,9 @@
 import test_tabs
 import server/scenarios { move_clock }
-import ./cast { Cast }
 import ./main { play }
-import ./policies { set_wait }
-import ./post { content_for }
-import ./posts { verdict }
+import ./helpers/cast { Cast, set_wait }
+import ./helpers/samples { content_for }
+import ./helpers/screens { verdict }
 
 with scenarios
 

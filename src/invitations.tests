@@ -3,15 +3,16 @@ import tasks
 import server/scenarios {
   Checkpoint, TestClient, anonymous, checkpoint, move_clock, set_peer, wait,
 }
-import ./account { signed_in }
+import ./account
 import ./answers
-import ./cast { Cast, reviewer_id }
 import ./main { play }
-import ./people { invited }
+import ./people
 import ./reset
 import ./reviewers
 import ./signature { Signature }
 import ./state { Reviewer }
+import ./helpers/accounts { invited, reviewer_id, signed_in }
+import ./helpers/cast { Cast }
 
 with scenarios
 

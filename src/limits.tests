@@ -2,11 +2,12 @@
 import test_tabs { css }
 import server/scenarios { move_clock }
 import ./answers
-import ./cast { Cast, reviewer_for }
 import ./lists
 import ./main { play }
-import ./post { content_for }
 import ./posts
+import ./helpers/accounts { reviewer_for }
+import ./helpers/cast { Cast }
+import ./helpers/samples { content_for }
 
 with scenarios
 

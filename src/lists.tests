@@ -1,12 +1,12 @@
 import test_tabs { BrowserTab, css, open_blank_tab }
 import server/scenarios { move_clock, wait }
-import ./account { sign_in_by_form }
-import ./cast { Cast, reviewer_for }
 import ./clients
 import ./drafts
 import ./main { play }
-import ./policies { set_wait }
-import ./post { content_for }
+import ./helpers/accounts { reviewer_for }
+import ./helpers/cast { Cast, set_wait }
+import ./helpers/samples { content_for }
+import ./helpers/screens { sign_in_by_form }
 
 with scenarios
 

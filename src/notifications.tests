@@ -1,18 +1,17 @@
 import server/scenarios {
   Checkpoint, Reply, checkpoint, kill, last_as_reply, move_clock, set_peer, start, wait,
 }
-import ../share/content { Kind }
+import ./answers
 import ./cards { Card }
-import ./cast { Cast, reviewer_for, reviewer_id }
 import ./clients
 import ./main { play }
-import ./people { invited }
-import ./post { content_for }
+import ./people
 import ./posts
-import ./roles { Role }
 import ./waits
 import ./writing
-import ./answers
+import ./helpers/accounts { invited, reviewer_for, reviewer_id }
+import ./helpers/cast { Cast }
+import ./helpers/samples { content_for }
 
 with scenarios
 

@@ -3,16 +3,14 @@ import test_tabs { BrowserTab, css }
 import server/scenarios { checkpoint, move_clock, wait }
 import ../share/content { Content }
 import ../share/picture { Picture }
-import ./cast { Cast, reviewer_for }
 import ./drafts
 import ./lists
 import ./main { play }
-import ./picture_screens { shown }
-import ./pictures { file_a, file_b, file_c, padded }
-import ./policies { set_wait }
-import ./post { content_for }
-import ./posts { verdict }
 import ./writing
+import ./helpers/accounts { reviewer_for }
+import ./helpers/cast { Cast, set_wait }
+import ./helpers/samples { content_for, file_a, file_b, file_c, padded }
+import ./helpers/screens { shown, verdict }
 
 with scenarios, test_tabs
 

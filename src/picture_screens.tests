@@ -1,23 +1,14 @@
 // What each screen shows of a post's pictures. A scene's <img> can't reach the server, so
 // test/pictures.mjs checks how they load.
-import test_tabs { BrowserTab, css }
+import test_tabs { css }
 import server/scenarios { move_clock }
 import ../share/content { Content }
-import ../share/picture { Picture }
-import ./cast { Cast }
 import ./main { play }
-import ./pictures { fetch, file_a, file_b, file_c }
+import ./helpers/cast { Cast, fetch }
+import ./helpers/samples { file_a, file_b, file_c }
+import ./helpers/screens { addresses, shown }
 
 with scenarios, test_tabs
-
-// The address of each picture that's shown inside this element, in order.
-pub fn shown(tab: BrowserTab, within: Str = ".preview") -> List<Text> {
-  List.filled_by(tab.count(css("{within} figure")), i => {
-    tab.attribute(css("{within} figure:nth-child({i + 1}) .frame"), "href") else ""
-  })
-}
-
-pub fn addresses(pictures: [Picture]) -> List<Text> { pictures.map(it => "/pictures/{it.id}") }
 
 test "a post's screen shows each picture and its description, and the agency can download them" {
   play(() => {

@@ -7,15 +7,15 @@ import server/scenarios {
 import ../share/content { Content }
 import ../share/picture { Picture }
 import ./answers
-import ./cast { Cast, reviewer_for, reviewer_id }
 import ./drafts
 import ./main { play }
-import ./pictures { fetch, file_a, file_b, file_c, padded, upload_as }
-import ./post { content_for }
 import ./publishing
 import ./reviewers
-import ./writing
 import ./waits
+import ./writing
+import ./helpers/accounts { reviewer_for, reviewer_id }
+import ./helpers/cast { Cast, fetch, upload_as }
+import ./helpers/samples { content_for, file_a, file_b, file_c, padded }
 
 with scenarios
 

@@ -1,34 +1,14 @@
 import calls { Edit, Seen }
 import tasks
-import server/scenarios { Reply, TestClient, anonymous, kill, move_clock, start, wait }
+import server/scenarios { anonymous, kill, move_clock, start, wait }
 import ../share/content { Content }
-import ./cast { Cast }
 import ./drafts
 import ./main { play }
-import ./post { content_for }
 import ./writing
+import ./helpers/cast { Cast, fetch, upload_as }
+import ./helpers/samples { content_for, file_a, file_b, padded }
 
 with scenarios
-
-// As in the ticket, A is a wide JPEG, and B and C are different tall PNGs.
-pub const file_a: [u8] = embed "samples/wide.jpg"
-pub const file_b: [u8] = embed "samples/tall.png"
-pub const file_c: [u8] = embed "samples/other_tall.png"
-
-pub fn upload_as(writer: TestClient, bytes: [u8], name: Str = "secret-plan.png") -> PictureId {
-  writer.send(Server.pictures.upload(calls.Upload {
-    client_file_name: name,
-    client_content_type: "image/png",
-    bytes,
-  }))
-}
-
-pub fn fetch(reader: TestClient, id: Str) -> Reply { reader.get("/pictures/{id}") }
-
-// B, with enough after its end to make this size.
-pub fn padded(size: Int, filler: u8 = 0) -> List<u8> {
-  concat([file_b, List.filled(size - file_b.size, filler)])
-}
 
 test "a picture is judged by its contents, and kept byte for byte without its name" {
   play(() => {

@@ -1,17 +1,11 @@
 import test_tabs { css }
-import server/scenarios { TestClient }
-import ./cast { Cast, reviewer_for }
+import server/scenarios
 import ./clients
 import ./main { play }
+import ./helpers/accounts { reviewer_for }
+import ./helpers/cast { Cast, set_wait }
 
 with scenarios
-
-pub fn set_wait(reviewer: TestClient, client_id: Str, kind: Kind, chosen: Wait) {
-  listed = reviewer.send(Server.policies.list(client_id))
-  _ = reviewer.send(
-    Server.policies.change(client_id, kind, Edit.of(listed[Int(kind)].wait, chosen))
-  )
-}
 
 test "a client chooses a period for one kind, and the agency can only read it" with test_tabs {
   play(() => {

@@ -1,12 +1,6 @@
-import time
-import ../share/content { Kind }
+import ./helpers/samples { content_for }
 
 const monday = Moment.epoch() + 96h
-
-pub fn content_for(title: Str, kind: Kind = :tip, day: Str = "2027-03-10") -> Content {
-  planned = time.Date.parse(day) else panic("not a date")
-  Content { title, body: "All about {title}.", kind, channel: :instagram, day: planned }
-}
 
 fn after(time_passed: Duration) -> Signature {
   Signature { user_id: "someone", at: monday + time_passed }

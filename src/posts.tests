@@ -1,17 +1,16 @@
 import test_tabs { BrowserTab, becomes_true, css }
 import server/scenarios { TestClient, anonymous, checkpoint, move_clock, wait }
-import ./account { mailed_code, signed_in }
 import ./answers
-import ./cast { Cast }
 import ./main { play }
-import ./policies { set_wait }
-import ./post { content_for }
 import ./reset
 import ./reviewers
+import ./helpers/accounts { signed_in }
+import ./helpers/cast { Cast, set_wait }
+import ./helpers/mailbox { mailed_code }
+import ./helpers/samples { content_for }
+import ./helpers/screens { verdict }
 
 with scenarios
-
-pub fn verdict(tab: BrowserTab) -> List<Text> { tab.texts(css(".verdict > :is(h2, p)")) }
 
 fn hours_on_bar(tab: BrowserTab, attribute: Str) -> Int? {
   milliseconds = try tab.attribute(css("progress"), attribute)?.to_int()

@@ -2,10 +2,11 @@ import tasks
 import test_tabs { css }
 import server/scenarios { move_clock, wait }
 import ./answers
-import ./cast { Cast }
 import ./main { play }
-import ./post { content_for }
-import ./posts { verdict }
+import ./posts
+import ./helpers/cast { Cast }
+import ./helpers/samples { content_for }
+import ./helpers/screens { verdict }
 
 with scenarios
 

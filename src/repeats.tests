@@ -5,16 +5,15 @@ import test_tabs
 import server/scenarios { checkpoint, move_clock, wait }
 import ../share/content { Body, Content }
 import ./answers
-import ./cast { Cast, reviewer_for }
 import ./clients
 import ./drafts
 import ./lists
 import ./main { play }
-import ./pictures { file_a, file_b, file_c }
-import ./policies { set_wait }
-import ./post { content_for }
-import ./posts { verdict }
 import ./writing
+import ./helpers/accounts { reviewer_for }
+import ./helpers/cast { Cast, set_wait }
+import ./helpers/samples { content_for, file_a, file_b, file_c }
+import ./helpers/screens { verdict }
 
 with scenarios
 

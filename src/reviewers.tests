@@ -1,13 +1,14 @@
 import test_tabs { css }
 import server/scenarios { anonymous, checkpoint }
-import ./account { mailed_code }
 import ./answers
-import ./cast { Cast, reviewer_for, reviewer_id }
 import ./clients
 import ./main { play }
-import ./people { invited }
+import ./people
 import ./posts
 import ./reset
+import ./helpers/accounts { invited, reviewer_for, reviewer_id }
+import ./helpers/cast { Cast }
+import ./helpers/mailbox { mailed_code }
 
 with scenarios
 

@@ -2,7 +2,8 @@
 // would notice if a rule were weakened or removed.
 import system { FakeDisk, FakeEnv }
 import server/attachments { fake_file }
-import ./post { Objection, Stage, content_for }
+import ./post { Objection, Stage }
+import ./helpers/samples { content_for }
 
 // Sam works for the agency. Ann reviews for Fern, and Tom for Tern.
 fn sample_state() -> State {

@@ -4,12 +4,12 @@ import server/scenarios {
 }
 import ../share/wait as waiting { Wait }
 import ./answers
-import ./cast { Cast, reviewer_for, reviewer_id }
 import ./clients
 import ./main { play }
-import ./policies { set_wait }
 import ./reviewers
 import ./waits
+import ./helpers/accounts { reviewer_for, reviewer_id }
+import ./helpers/cast { Cast, set_wait }
 
 with scenarios
 

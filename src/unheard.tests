@@ -1,13 +1,14 @@
 // Silence only counts from a client who was told.
 import test_tabs
 import server/scenarios { checkpoint, kill, move_clock, set_peer, start, wait }
-import ./cast { Cast, reviewer_for, reviewer_id }
 import ./main { play }
-import ./post { content_for }
-import ./posts { verdict }
 import ./publishing
 import ./reviewers
 import ./writing
+import ./helpers/accounts { reviewer_for, reviewer_id }
+import ./helpers/cast { Cast }
+import ./helpers/samples { content_for }
+import ./helpers/screens { verdict }
 
 with scenarios
 

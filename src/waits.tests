@@ -1,15 +1,16 @@
 import calls { Edit }
 import tasks
 import server/scenarios { move_clock }
-import ./cast { Cast, reviewer_for, reviewer_id }
 import ./clients
 import ./lists
 import ./main { play }
 import ./people
-import ./policies { set_wait }
-import ./post { content_for }
+import ./policies
 import ./reviewers
 import ./writing
+import ./helpers/accounts { reviewer_for, reviewer_id }
+import ./helpers/cast { Cast, set_wait }
+import ./helpers/samples { content_for }
 
 with scenarios
 

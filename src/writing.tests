@@ -1,13 +1,12 @@
 import test_tabs { css }
 import server/scenarios { kill, move_clock, start }
 import ./answers
-import ./cast { Cast }
 import ./clients
 import ./main { play }
-import ./post { content_for }
-import ./policies { set_wait }
-import ./posts { verdict }
 import ./publishing
+import ./helpers/cast { Cast, set_wait }
+import ./helpers/samples { content_for }
+import ./helpers/screens { verdict }
 
 with scenarios
 

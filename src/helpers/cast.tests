@@ -1,21 +1,19 @@
 // The people that most scenes start with.
 import calls { Edit, Seen }
-import server/scenarios { TestClient, anonymous, checkpoint }
-import ../share/content { Content, Kind }
-import ../share/picture { Picture, Pictures }
-import ../share/wait { Days }
-import ./account { mailed_code, signed_in }
-import ./answers { Obstacle }
-import ./cards { Card, Stamp }
-import ./clients
-import ./pictures { upload_as }
-import ./policies { set_wait }
-import ./post { content_for }
-import ./posts
-import ./publishing
-import ./reset
-import ./reviewers
-import ./writing
+import server/scenarios { Reply, TestClient }
+import ../../share/content { Content, Kind }
+import ../../share/picture { Picture, PictureId, Pictures }
+import ../../share/wait { Days, Wait }
+import ../answers { Obstacle }
+import ../cards { Card, Stamp }
+import ../clients
+import ../pictures
+import ../policies
+import ../posts
+import ../publishing
+import ../writing
+import ./accounts { reviewer_for, signed_in }
+import ./samples { content_for }
 
 // `fern` is the id of the client Fern Bakery, for which Ann reviews.
 pub data Cast { agency: TestClient, ann: TestClient, fern: Text }
@@ -91,15 +89,19 @@ pub fn Cast.object(self, id: Str, reason: Str) {
 pub fn Cast.publish(self, id: Str) { @agency.send(Server.publishing.mark_published(@seen(id))) }
 pub fn Cast.withdraw(self, id: Str) { @agency.send(Server.publishing.withdraw(@seen(id))) }
 
-// Returns someone who has accepted an invitation to review for this client.
-pub fn reviewer_for(agency: TestClient, client_id: Str, name: Str) -> TestClient {
-  since = checkpoint()
-  agency.send(Server.reviewers.invite(client_id, name, "{name.lower_ascii()}@example.com"))
-  anonymous().send(Server.reset.set_password(mailed_code(name, since), "a-password"))
-  signed_in(name)
+pub fn set_wait(reviewer: TestClient, client_id: Str, kind: Kind, chosen: Wait) {
+  listed = reviewer.send(Server.policies.list(client_id))
+  _ = reviewer.send(
+    Server.policies.change(client_id, kind, Edit.of(listed[Int(kind)].wait, chosen))
+  )
 }
 
-pub fn reviewer_id(agency: TestClient, client_id: Str, name: Str) -> Text {
-  everyone = agency.send(Server.reviewers.list(client_id))
-  everyone.first_where(it => it.name == name)?.id else panic("not listed")
+pub fn upload_as(writer: TestClient, bytes: [u8], name: Str = "secret-plan.png") -> PictureId {
+  writer.send(Server.pictures.upload(calls.Upload {
+    client_file_name: name,
+    client_content_type: "image/png",
+    bytes,
+  }))
 }
+
+pub fn fetch(reader: TestClient, id: Str) -> Reply { reader.get("/pictures/{id}") }
