@@ -14,7 +14,7 @@ import ./people
 import ./reviewers
 import ./waits
 import ./writing
-import ./helpers/accounts { invited, reviewer_for, reviewer_id, signed_in }
+import ./helpers/accounts { add_reviewer, add_staff, reviewer_id, signed_in }
 import ./helpers/cast { Cast, fetch, set_wait, upload_as }
 import ./helpers/samples { content_for, file_b }
 
@@ -40,9 +40,8 @@ test "no request breaks a rule or panics" (seed: FirstSeeds) with scenarios {
 test "a client can't tell who reviews for another" with scenarios {
   set_time_limit(5m)
   two_worlds.run(play, worlds => {
-    Cast { agency, ann, fern } = Cast()
-    set_wait(ann, fern, :tip, :silence(3))
-    tern = agency.send(Server.clients.add("Tern Cycles"))
+    cast = Cast.with_tips_after(3)
+    (agency, ann, tern) = (cast.agency, cast.ann, cast.add_tern())
     _ = worlds.secretly_either(
       owner: agency,
       outsiders: [ann, anonymous()],
@@ -82,9 +81,9 @@ test "a client can't tell what another is sent, or how it answers" with scenario
   set_time_limit(5m)
   two_worlds.run(play, worlds => {
     cast = Cast.with_tips_after(3)
-    tern = cast.agency.send(Server.clients.add("Tern Cycles"))
-    tom = reviewer_for(cast.agency, tern, "Tom")
-    (own, theirs) = (cast.send("Rye"), Cast { ..cast, ann: tom, fern: tern }.send("Bells"))
+    other = cast.for_tern()
+    (tom, tern) = (other.ann, other.fern)
+    (own, theirs) = (cast.send("Rye"), other.send("Bells"))
     surprise = Content { ..content_for("Surprise"), pictures: [cast.upload(file_b)] }
     (outsiders, their_stamps) = ([copy cast.ann, anonymous()], cast.stamps([theirs]))
     _ = worlds.secretly(owner: tom, outsiders: outsiders, () => {
@@ -121,11 +120,11 @@ fn try_pictures(outsider: TestClient, client_id: Str, secret: Content) {
 // This is called for each of two clients, on one server. If the test can't make an export work, it
 // prints a line to add here.
 fn set_up_client(name: Str) -> Customer {
-  (admin, (writer, writer_id)) = (signed_in("admin"), invited("writer-{name}"))
+  (admin, (writer, writer_id)) = (signed_in("admin"), add_staff("writer-{name}"))
   for role in [Role.admin, Role.staff] { admin.send(Server.people.set_role(writer_id, role)) }
   id = admin.send(Server.clients.add("{name} & Co"))
   _ = admin.send(Server.clients.rename(id, Edit.of("{name} & Co", "{name} Ltd")))
-  (reviewer, leaver) = (reviewer_for(admin, id, name), reviewer_for(admin, id, "left-{name}"))
+  (reviewer, leaver) = (add_reviewer(admin, id, name), add_reviewer(admin, id, "left-{name}"))
   for kind in Kind.all { set_wait(reviewer, id, kind, :silence(3)) }
   cast = Cast { agency: admin, ann: reviewer, fern: id }
   add_posts(cast, name)

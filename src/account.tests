@@ -1,12 +1,12 @@
 import test_tabs { open_tab }
 import server/scenarios
 import ./main { play }
-import ./helpers/accounts { invited }
+import ./helpers/accounts { add_staff }
 import ./helpers/screens { sign_in_by_form }
 
 test "signing in takes the right password, which its owner can change" with scenarios, test_tabs {
   play(() => {
-    (_, tab) = (invited("ann", :staff), open_tab("/"))
+    (_, tab) = (add_staff("ann", :staff), open_tab("/"))
     sign_in_by_form(tab, "ann", "a-wrong-one")
     expect tab.is_visible("Those details don't match an account.")
     sign_in_by_form(tab, "ann", "a-password")

@@ -2,11 +2,10 @@ import calls { Edit }
 import tasks
 import test_tabs { BrowserTab, css }
 import server/scenarios { anonymous, move_clock, wait }
-import ./clients
 import ./main { play }
 import ./posts
 import ./writing
-import ./helpers/accounts { reviewer_for }
+import ./helpers/accounts { add_reviewer }
 import ./helpers/cast { Cast }
 import ./helpers/samples { content_for }
 import ./helpers/screens { verdict }
@@ -17,7 +16,7 @@ test "only the client's own reviewers can answer" {
   play(() => {
     cast = Cast()
     id = cast.send("Rye")
-    tom = reviewer_for(cast.agency, cast.agency.send(Server.clients.add("Tern Cycles")), "Tom")
+    tom = cast.for_tern().ann
     for answer in [Server.answers.approve(cast.seen(id)), Server.answers.object(id, 1, "No")] {
       expect cast.agency.send(answer) fails e and e.message == "Only the client can do that."
       expect tom.send(answer) fails e and e.kind is :not_found
@@ -32,7 +31,7 @@ test "only the client's own reviewers can answer" {
 test "a yes doesn't lift a colleague's objection unless it was on the screen" {
   play(() => {
     cast = Cast()
-    (bo, id) = (reviewer_for(cast.agency, cast.fern, "Bo"), cast.send("Rye"))
+    (bo, id) = (add_reviewer(cast.agency, cast.fern, "Bo"), cast.send("Rye"))
     old_screen = cast.seen(id)
     cast.object(id, "Too salty")
     expect bo.send(Server.answers.approve(old_screen)) fails e and e.code == "changed_elsewhere"
@@ -47,7 +46,7 @@ test "a yes doesn't lift a colleague's objection unless it was on the screen" {
 test "a yes that races an edit or an objection doesn't cover it" {
   play(() => {
     cast = Cast()
-    (bo, id) = (reviewer_for(cast.agency, cast.fern, "Bo"), cast.send("Rye"))
+    (bo, id) = (add_reviewer(cast.agency, cast.fern, "Bo"), cast.send("Rye"))
     (seen, change) = (cast.seen(id), Edit.of(content_for("Rye"), content_for("Spelt")))
     is_edit = each(true, false)
     (approving, other) = simulate(
@@ -122,7 +121,7 @@ test "Approve is stopped once if the post changes while the client is looking" w
 test "a yes doesn't lift an objection that comes while the client is confirming" with test_tabs {
   play(() => {
     cast = Cast()
-    (bo, id) = (reviewer_for(cast.agency, cast.fern, "Bo"), cast.send("Rye"))
+    (bo, id) = (add_reviewer(cast.agency, cast.fern, "Bo"), cast.send("Rye"))
     cast.object(id, "Too salty")
     tab = bo.open_tab("/posts/{id}")
     tab.click("Approve")

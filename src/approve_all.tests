@@ -11,7 +11,7 @@ import ./answers { Obstacle }
 import ./main { play }
 import ./posts
 import ./writing
-import ./helpers/accounts { reviewer_for }
+import ./helpers/accounts { add_reviewer }
 import ./helpers/cast { Cast }
 import ./helpers/samples { content_for, file_a, file_b }
 import ./helpers/screens { addresses, shown, verdict }
@@ -37,7 +37,7 @@ fn fill_history(cast: Cast, id: Str, size: Int = 300) {
 test "only the client's own reviewers approve all, and a stranger's post stops the whole call" {
   play(() => {
     cast = Cast()
-    tern = cast.for_tern()
+    tern = cast.for_tern(tips_after: 3)
     ids = send_offers(tern, ["Bells"]) + send_offers(cast, ["Rye"])
     approving = Server.answers.approve_all(cast.stamps(ids))
     expect cast.agency.send(approving) fails e and e.message == "Only the client can do that."
@@ -119,7 +119,7 @@ test "a tip that silence has just cleared still gets the yes" {
 test "when two reviewers approve all as the agency edits, no post gets two yeses or a blind one" {
   play(() => {
     cast = Cast()
-    (bo, ids) = (reviewer_for(cast.agency, cast.fern, "Bo"), send_offers(cast, ["Rye", "Spelt"]))
+    (bo, ids) = (add_reviewer(cast.agency, cast.fern, "Bo"), send_offers(cast, ["Rye", "Spelt"]))
     approving = Server.answers.approve_all(cast.stamps(ids))
     change = Edit.of(content_for("Spelt", :offer), content_for("Oats", :offer))
     (anns, (bos, _)) = simulate(
@@ -170,10 +170,10 @@ fn groups(tab: BrowserTab) -> List<Text> { tab.texts(css(".inbox header > *")) }
 test "Ann approves the offers that are waiting, and nothing else" with test_tabs {
   play(() => {
     cast = Cast.with_tips_after(3)
-    _ = reviewer_for(cast.agency, cast.fern, "Bo")
+    _ = add_reviewer(cast.agency, cast.fern, "Bo")
     (offers, tips) =
       (send_offers(cast, ["Rye", "Spelt", "Oats"]), [cast.send("Salt"), cast.send("Yeast")])
-    bells = cast.for_tern().send("Bells", :offer)
+    bells = cast.for_tern(tips_after: 3).send("Bells", :offer)
     before = (tips[..] + [copy bells]).map(id => cast.agency.send(Server.posts.one(id)))
     move_clock(1h)
     (tab, since) = (cast.ann.open_tab("/"), checkpoint())
@@ -208,7 +208,7 @@ test "Ann approves the offers that are waiting, and nothing else" with test_tabs
 test "Bo approves the tips that are counting down, and Ann can still object" with test_tabs {
   play(() => {
     cast = Cast.with_tips_after(3)
-    bo = reviewer_for(cast.agency, cast.fern, "Bo")
+    bo = add_reviewer(cast.agency, cast.fern, "Bo")
     (rye, spelt) = (cast.send("Rye"), cast.send("Spelt"))
     move_clock(24h)
     tab = bo.open_tab("/")
@@ -280,7 +280,7 @@ test "a yes covers only what was asked about, whatever comes while Ann is confir
     with test_tabs {
   play(() => {
     cast = Cast()
-    bo = reviewer_for(cast.agency, cast.fern, "Bo")
+    bo = add_reviewer(cast.agency, cast.fern, "Bo")
     ids = send_offers(cast, ["Rye", "Spelt", "Oats", "Salt", "Yeast", "Bran"])
     tab = cast.ann.open_tab("/")
     tab.click(all_waiting)
@@ -347,7 +347,7 @@ test "on a phone, what a colleague turned down is the first of twenty offers" wi
   set_time_limit(120s)
   play(() => {
     cast = Cast()
-    (bo, first) = (reviewer_for(cast.agency, cast.fern, "Bo"), cast.send("Half price", :offer))
+    (bo, first) = (add_reviewer(cast.agency, cast.fern, "Bo"), cast.send("Half price", :offer))
     bo.send(Server.answers.object(first, 1, "We can't afford it"))
     cast.withdraw(first)
     var ids = List.filled_by(19, i => cast.send("Offer {i}", :offer))

@@ -24,7 +24,7 @@ test "the agency adds clients, which are listed by name and can't share one" wit
 test "each client's card counts its own posts that are in progress" with test_tabs {
   play(() => {
     cast = Cast.with_tips_after(3)
-    _ = cast.agency.send(Server.clients.add("Tern Cycles"))
+    _ = cast.add_tern()
     _ = (cast.send("Rye"), cast.send("Spelt"))
     cast.approve(cast.send("Oats"))
     cast.withdraw(cast.send("Salt"))
@@ -35,9 +35,9 @@ test "each client's card counts its own posts that are in progress" with test_ta
 
 test "the agency renames a client, but not to another's name" with test_tabs {
   play(() => {
-    Cast { agency, fern, .. } = Cast()
-    _ = agency.send(Server.clients.add("Tern Cycles"))
-    tab = agency.open_tab("/clients/{fern}")
+    cast = Cast()
+    _ = cast.add_tern()
+    tab = cast.agency.open_tab("/clients/{cast.fern}")
     tab.click("Rename")
     tab.type("Client's name", "tern cycles")
     tab.click("Save")

@@ -5,7 +5,7 @@ import ./answers
 import ./lists
 import ./main { play }
 import ./posts
-import ./helpers/accounts { reviewer_for }
+import ./helpers/accounts { add_reviewer }
 import ./helpers/cast { Cast }
 import ./helpers/samples { content_for }
 
@@ -28,7 +28,7 @@ test "one reviewer can't swell the agency's calendar with objections" {
 test "ten objections from one reviewer don't silence another, or count once they're lifted" {
   play(() => {
     cast = Cast()
-    (bo, id) = (reviewer_for(cast.agency, cast.fern, "Bo"), cast.send("Rye"))
+    (bo, id) = (add_reviewer(cast.agency, cast.fern, "Bo"), cast.send("Rye"))
     for _ in 0..10 { cast.object(id, "No") }
     expect cast.object(id, "No") fails e and e.message.contains("already stop this post")
     bo.send(Server.answers.object(id, 1, "Nor me"))

@@ -1,9 +1,7 @@
 import test_tabs { BrowserTab, css, open_blank_tab }
 import server/scenarios { move_clock, wait }
-import ./clients
 import ./drafts
 import ./main { play }
-import ./helpers/accounts { reviewer_for }
 import ./helpers/cast { Cast, set_wait }
 import ./helpers/samples { content_for }
 import ./helpers/screens { sign_in_by_form }
@@ -14,9 +12,8 @@ with scenarios
 fn busy_month() -> Cast {
   cast = Cast.with_tips_after(3)
   set_wait(cast.ann, cast.fern, :story, :silence(1))
-  tern = cast.agency.send(Server.clients.add("Tern Cycles"))
-  other = Cast { ..cast, ann: reviewer_for(cast.agency, tern, "Tom"), fern: tern }
-  other.approve(other.send("Bells", day: "2027-03-05"))
+  tern = cast.for_tern()
+  tern.approve(tern.send("Bells", day: "2027-03-05"))
   _ = cast.send("Rye", day: "2027-03-03")
   (done, dropped) = (cast.send("Done", day: "2027-03-04"), cast.send("Dropped", day: "2027-03-05"))
   move_clock(73h)

@@ -3,13 +3,12 @@ import server/scenarios {
 }
 import ./answers
 import ./cards { Card }
-import ./clients
 import ./main { play }
 import ./people
 import ./posts
 import ./waits
 import ./writing
-import ./helpers/accounts { invited, reviewer_for, reviewer_id }
+import ./helpers/accounts { add_reviewer, add_staff, reviewer_id }
 import ./helpers/cast { Cast }
 import ./helpers/samples { content_for }
 
@@ -23,8 +22,8 @@ fn latest_mail(since: Checkpoint, name: Str) -> Reply {
 test "each of a client's reviewers is told of a post and its deadline, and nobody else is" {
   play(() => {
     cast = Cast.with_tips_after(3)
-    _ = reviewer_for(cast.agency, cast.fern, "Bo")
-    _ = reviewer_for(cast.agency, cast.agency.send(Server.clients.add("Tern Cycles")), "Tom")
+    _ = add_reviewer(cast.agency, cast.fern, "Bo")
+    _ = cast.for_tern()
     (since, id) = (checkpoint(), cast.send("Rye"))
     for name in ["ann", "bo"] {
       sent = latest_mail(since, name)
@@ -49,7 +48,7 @@ test "each side hears of the other's objections, edits, comments and invitations
     cast.ann.send(Server.posts.comment(id, "Much."))
     expect latest_mail(since, "ann").contains("Better?")
       and latest_mail(since, "admin").contains("Much.")
-    _ = reviewer_for(cast.agency, cast.fern, "Bo")
+    _ = add_reviewer(cast.agency, cast.fern, "Bo")
     expect latest_mail(since, "ann").contains("Admin has invited bo@example.com")
   })
 }
@@ -57,7 +56,7 @@ test "each side hears of the other's objections, edits, comments and invitations
 test "a notice outlasts an outage and a restart, but doesn't go to someone who has left" {
   play(() => {
     cast = Cast()
-    _ = reviewer_for(cast.agency, cast.fern, "Bo")
+    _ = add_reviewer(cast.agency, cast.fern, "Bo")
     set_peer("smtp", :down)
     _ = cast.send("Rye")
     cast.agency.send(Server.reviewers.set_disabled(reviewer_id(cast.agency, cast.fern, "Bo"), true))
@@ -111,7 +110,7 @@ test "a notice is tried for the whole of the longest wait, however the relay fai
 
 test "the agency hears of an objection to a post whose writer has left" {
   play(() => {
-    (cast, (sam, sam_id)) = (Cast(), invited("sam"))
+    (cast, (sam, sam_id)) = (Cast(), add_staff("sam"))
     id = sam.send(Server.writing.send(cast.fern, content_for("Rye")))
     cast.agency.send(Server.people.set_disabled(sam_id, true))
     since = checkpoint()
@@ -122,8 +121,8 @@ test "the agency hears of an objection to a post whose writer has left" {
 
 test "what a client says reaches the writer, or else the admins, and no outsider" {
   play(() => {
-    (cast, (sam, sam_id)) = (Cast(), invited("sam", each(Role.staff, Role.admin)))
-    (_, _, (_, gone_id)) = (invited("kim", :admin), invited("lee"), invited("gone", :admin))
+    (cast, (sam, sam_id)) = (Cast(), add_staff("sam", each(Role.staff, Role.admin)))
+    (_, _, (_, gone_id)) = (add_staff("kim", :admin), add_staff("lee"), add_staff("gone", :admin))
     cast.agency.send(Server.people.set_disabled(gone_id, true))
     cast.agency.send(Server.people.invite("Typo", "typo@example.com", :admin))
     id = sam.send(Server.writing.send(cast.fern, content_for("Rye")))
@@ -152,7 +151,7 @@ test "the agency can't add a reviewer unannounced by disabling the others meanwh
     Cast { agency, fern, .. } = Cast()
     (ann_id, since) = (reviewer_id(agency, fern, "Ann"), checkpoint())
     agency.send(Server.reviewers.set_disabled(ann_id, true))
-    _ = reviewer_for(agency, fern, "Mal")
+    _ = add_reviewer(agency, fern, "Mal")
     agency.send(Server.reviewers.set_disabled(ann_id, false))
     expect latest_mail(since, "ann").contains("mal@example.com")
   })
@@ -162,8 +161,8 @@ test "a reviewer hears of each countdown and colleague, whenever they were disab
   play(() => {
     cast = Cast.with_tips_after(3)
     Cast { agency, fern, .. } = cast
-    (_, ann_id) = (reviewer_for(agency, fern, "Bo"), reviewer_id(agency, fern, "Ann"))
-    tern = agency.send(Server.clients.add("Tern Cycles"))
+    (_, ann_id) = (add_reviewer(agency, fern, "Bo"), reviewer_id(agency, fern, "Ann"))
+    tern = cast.add_tern()
     agency.send(Server.reviewers.invite(tern, "Tom", "tom@example.com"))
     since = checkpoint()
     if each(false, true) { set_peer("smtp", :down) }
@@ -211,7 +210,7 @@ fn subjects(since: Checkpoint, name: Str) -> List<Text> {
 test "a delayed notice of a post that has an objection asks for a yes to its latest version" {
   play(() => {
     cast = Cast.with_tips_after(3)
-    bo = reviewer_for(cast.agency, cast.fern, "Bo")
+    bo = add_reviewer(cast.agency, cast.fern, "Bo")
     wait(5s)
     set_peer("smtp", :down)
     (rye, oat) = (cast.send("Rye"), cast.send("Oat"))
@@ -236,7 +235,7 @@ test "a delayed notice of a post that has an objection asks for a yes to its lat
 test "a delayed notice of a withdrawn post or a replaced version is dropped" {
   play(() => {
     cast = Cast.with_tips_after(3)
-    _ = reviewer_for(cast.agency, cast.fern, "Bo")
+    _ = add_reviewer(cast.agency, cast.fern, "Bo")
     wait(5s)
     set_peer("smtp", :down)
     (gone, id) = (cast.send("Gone"), cast.send("First"))
@@ -292,7 +291,7 @@ test "whatever becomes of a post while mail is down, its notices are true as the
   set_time_limit(5m)
   play(() => {
     (cast, kind) = (Cast.with_tips_after(3), if is_tip { Kind.tip } else { Kind.offer })
-    _ = reviewer_for(cast.agency, cast.fern, "Bo")
+    _ = add_reviewer(cast.agency, cast.fern, "Bo")
     set_peer("smtp", :down)
     id = cast.send("1", kind)
     var queue: List<Queued> = [queued_for(cast.card(id))]

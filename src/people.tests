@@ -2,7 +2,7 @@ import test_tabs
 import server/scenarios { anonymous, checkpoint }
 import ./main { play }
 import ./reset
-import ./helpers/accounts { id_of, invited, signed_in }
+import ./helpers/accounts { accept_invitation, add_staff, signed_in, staff_id }
 import ./helpers/mailbox { mailed_code }
 
 test "an admin invites someone as staff, promotes them, and disables them"
@@ -14,9 +14,8 @@ test "an admin invites someone as staff, promotes them, and disables them"
     office.type("Their email", "ann@example.com")
     office.type("Their role", "staff")
     office.click("Invite")
-    anonymous().send(Server.reset.set_password(mailed_code("ann", since), "a-password"))
 
-    ann = signed_in("ann")
+    ann = accept_invitation("ann", since)
     expect ann.send(Server.people.list()).size == 2
     expect not ann.send(Server.account.me()).is_admin
     office.click("Make ann@example.com admin")
@@ -28,7 +27,7 @@ test "an admin invites someone as staff, promotes them, and disables them"
 
 test "staff can't give a role, or change their equals or an admin" with scenarios {
   play(() => {
-    ((ann, _), _) = (invited("ann", :staff), invited("bo", :staff))
+    ((ann, _), _) = (add_staff("ann", :staff), add_staff("bo", :staff))
     inviting = Server.people.invite("cy", "cy@example.com", :staff)
     expect ann.send(inviting) fails e and e.kind is :forbidden
     for person in ann.send(Server.people.list()) {
@@ -39,8 +38,8 @@ test "staff can't give a role, or change their equals or an admin" with scenario
 
 test "an admin can disable another, even the first, but not themselves" with scenarios {
   play(() => {
-    ((ann, ann_id), first) = (invited("ann", :admin), signed_in("admin"))
-    ann.send(Server.people.set_disabled(id_of(ann, "admin"), true))
+    ((ann, ann_id), first) = (add_staff("ann", :admin), signed_in("admin"))
+    ann.send(Server.people.set_disabled(staff_id(ann, "admin"), true))
     expect first.send(Server.people.list()) fails e and e.kind is :signed_out
     expect ann.send(Server.people.set_disabled(ann_id, true)) fails e and e.kind is :forbidden
   })
@@ -51,10 +50,10 @@ test "an admin can withdraw an invitation, but only until it's accepted" with sc
     (admin, since) = (signed_in("admin"), checkpoint())
     admin.send(Server.people.invite("cy", "cy@example.com", :staff))
     code = mailed_code("cy", since)
-    admin.send(Server.people.withdraw(id_of(admin, "cy")))
+    admin.send(Server.people.withdraw(staff_id(admin, "cy")))
     expect anonymous().send(Server.reset.set_password(code, "a-password")) fails _
 
-    (_, ann_id) = invited("ann")
+    (_, ann_id) = add_staff("ann")
     expect admin.send(Server.people.withdraw(ann_id)) fails e and e.code == "in_use"
     expect admin.send(Server.people.list()).map(it => it.name).sorted() == ["Admin", "ann"]
   })

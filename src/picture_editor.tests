@@ -7,7 +7,7 @@ import ./drafts
 import ./lists
 import ./main { play }
 import ./writing
-import ./helpers/accounts { reviewer_for }
+import ./helpers/accounts { add_reviewer }
 import ./helpers/cast { Cast, set_wait }
 import ./helpers/samples { content_for, file_a, file_b, file_c, padded }
 import ./helpers/screens { shown, verdict }
@@ -73,7 +73,7 @@ test "a writer adds, describes and orders pictures, and sends them from a draft"
 test "a replaced picture changes nothing for the client until it's saved" {
   play(() => {
     cast = Cast.with_tips_after(3)
-    _ = reviewer_for(cast.agency, cast.fern, "Bo")
+    _ = add_reviewer(cast.agency, cast.fern, "Bo")
     (a, b) = (cast.upload(file_a), cast.upload(file_b))
     id = cast.send_with("Rye", [a, b])
     cast.approve(id)
@@ -325,7 +325,7 @@ fn warning_of(repeated: Str) -> List<Text> {
 test "the editor warns of a repeated picture or text, in place of a deadline" {
   play(() => {
     cast = Cast.with_tips_after(3)
-    _ = cast.for_tern()
+    _ = cast.for_tern(tips_after: 3)
     first = cast.send_with("Oats", [cast.upload(file_a)])
     cast.object(first, "Not our loaf")
     cast.set_pictures(first, [cast.upload(file_b)])
@@ -402,7 +402,7 @@ test "one press saves or sends, whatever the editor is still asking the server" 
   set_time_limit(2m)
   play(() => {
     cast = Cast.with_tips_after(3)
-    tern = cast.for_tern()
+    tern = cast.for_tern(tips_after: 3)
     (id, draft_id) =
       (cast.send("Rye"), cast.agency.send(Server.drafts.add(cast.fern, content_for("Rye"))))
     (editor, button) = each(

@@ -13,7 +13,7 @@ import ./publishing
 import ./reviewers
 import ./waits
 import ./writing
-import ./helpers/accounts { reviewer_for, reviewer_id }
+import ./helpers/accounts { add_reviewer, reviewer_id }
 import ./helpers/cast { Cast, fetch, upload_as }
 import ./helpers/samples { content_for, file_a, file_b, file_c, padded }
 
@@ -32,7 +32,7 @@ fn downloads(cast: Cast, reader: TestClient, id: Str) -> List<List<u8>> {
 test "a tip with two pictures clears, and after a restart the agency downloads just those" {
   play(() => {
     cast = Cast.with_tips_after(3)
-    _ = reviewer_for(cast.agency, cast.fern, "Bo")
+    _ = add_reviewer(cast.agency, cast.fern, "Bo")
     since = checkpoint()
     id = cast.send_with("Rye", [cast.upload(file_a, "A rye loaf"), cast.upload(file_b)])
     expect cast.card(id).stamp.version == 1 and mails_each(since) == [1, 1]
@@ -53,7 +53,7 @@ test "a tip with two pictures clears, and after a restart the agency downloads j
 test "each mail that quotes a post counts its pictures, if it has any" {
   play(() => {
     cast = Cast.with_tips_after(3)
-    bo = reviewer_for(cast.agency, cast.fern, "Bo")
+    bo = add_reviewer(cast.agency, cast.fern, "Bo")
     has_one = each(true, false)
     id = cast.send_with("Rye", if has_one { [cast.upload(file_a)] } else { [] })
     since = checkpoint()
@@ -76,7 +76,7 @@ test "each mail that quotes a post counts its pictures, if it has any" {
 test "any change to the pictures is one edit, which cancels the yes" {
   play(() => {
     cast = Cast.with_tips_after(3)
-    _ = reviewer_for(cast.agency, cast.fern, "Bo")
+    _ = add_reviewer(cast.agency, cast.fern, "Bo")
     (a, b, c) = (cast.upload(file_a), cast.upload(file_b), cast.upload(file_c))
     id = cast.send_with("Rye", [a, b])
     cast.approve(id)
@@ -163,7 +163,7 @@ test "a reviewer fetches only what their own client was sent, and only while the
   play(() => {
     cast = Cast.with_tips_after(3)
     Cast { agency, ann, fern } = cast
-    (bo, tom) = (reviewer_for(agency, fern, "Bo"), cast.for_tern().ann)
+    (bo, tom) = (add_reviewer(agency, fern, "Bo"), cast.for_tern(tips_after: 3).ann)
     (a, b) = (cast.upload(file_a), cast.upload(file_b))
     both = Content { ..content_for("Rye"), pictures: [a, b] }
     id = agency.send(Server.drafts.add(fern, both))

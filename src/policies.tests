@@ -1,8 +1,7 @@
 import test_tabs { css }
 import server/scenarios
-import ./clients
 import ./main { play }
-import ./helpers/accounts { reviewer_for }
+import ./helpers/accounts { add_reviewer }
 import ./helpers/cast { Cast, set_wait }
 
 with scenarios
@@ -29,10 +28,10 @@ test "a client chooses a period for one kind, and the agency can only read it" w
 
 test "neither the agency nor another client can change a client's rule" {
   play(() => {
-    Cast { agency, fern, .. } = Cast()
-    tom = reviewer_for(agency, agency.send(Server.clients.add("Tern Cycles")), "Tom")
-    shortening = Server.policies.change(fern, :offer, Edit.of(Wait.needs_yes, :silence(1)))
-    expect agency.send(shortening) fails e and e.message == "Only the client can do that."
+    cast = Cast()
+    tom = cast.for_tern().ann
+    shortening = Server.policies.change(cast.fern, :offer, Edit.of(Wait.needs_yes, :silence(1)))
+    expect cast.agency.send(shortening) fails e and e.message == "Only the client can do that."
     expect tom.send(shortening) fails e and e.kind is :not_found
   })
 }
@@ -41,7 +40,7 @@ test "an old screen can't undo a colleague's stricter rule" {
   play(() => {
     Cast { agency, ann, fern } = Cast()
     set_wait(ann, fern, :tip, :silence(3))
-    set_wait(reviewer_for(agency, fern, "Bo"), fern, :tip, :needs_yes)
+    set_wait(add_reviewer(agency, fern, "Bo"), fern, :tip, :needs_yes)
     stale = Server.policies.change(fern, :tip, Edit.of(Wait.silence(3), :silence(4)))
     expect ann.send(stale) fails e and e.code == "changed_elsewhere"
   })

@@ -1,12 +1,10 @@
 import test_tabs { BrowserTab, becomes_true, css }
-import server/scenarios { TestClient, anonymous, checkpoint, move_clock, wait }
+import server/scenarios { move_clock, wait }
 import ./answers
 import ./main { play }
-import ./reset
 import ./reviewers
-import ./helpers/accounts { signed_in }
+import ./helpers/accounts { add_reviewer, signed_in }
 import ./helpers/cast { Cast, set_wait }
-import ./helpers/mailbox { mailed_code }
 import ./helpers/samples { content_for }
 import ./helpers/screens { verdict }
 
@@ -118,19 +116,12 @@ test "a post is late from the day after its planned one, until it's published" w
   })
 }
 
-// Returns a reviewer for Fern who is called `name`, and whose address is other@example.com.
-fn reviewer_called(cast: Cast, name: Str) -> TestClient {
-  since = checkpoint()
-  cast.agency.send(Server.reviewers.invite(cast.fern, name, "other@example.com"))
-  anonymous().send(Server.reset.set_password(mailed_code("other", since), "a-password"))
-  signed_in("other")
-}
-
 test "a yes from a namesake can't pass for Ann's" with test_tabs {
   play(() => {
     cast = Cast()
     id = cast.send("Rye")
-    reviewer_called(cast, "Ann").send(Server.answers.approve(cast.seen(id)))
+    add_reviewer(cast.agency, cast.fern, "other", shown_as: "Ann")
+      .send(Server.answers.approve(cast.seen(id)))
     expect cast.ann.open_tab("/posts/{id}").has_text(css(".timeline"), "other@example.com")
   })
 }
@@ -138,7 +129,8 @@ test "a yes from a namesake can't pass for Ann's" with test_tabs {
 test "all that a reviewer signs shows their address, whatever they're called" with test_tabs {
   play(() => {
     cast = Cast.with_tips_after(3)
-    (id, other) = (cast.send("Rye"), reviewer_called(cast, each("Ann", "\u{410}nn", "Admin", "Bo")))
+    (id, name) = (cast.send("Rye"), each("Ann", "\u{410}nn", "Admin", "Bo"))
+    other = add_reviewer(cast.agency, cast.fern, "other", shown_as: name)
     set_wait(other, cast.fern, :tip, :silence(4))
     set_wait(cast.ann, cast.fern, :story, :silence(4))
     other.send(Server.answers.object(id, 1, "No"))

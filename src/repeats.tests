@@ -5,13 +5,11 @@ import test_tabs
 import server/scenarios { checkpoint, move_clock, wait }
 import ../share/content { Body, Content }
 import ./answers
-import ./clients
 import ./drafts
 import ./lists
 import ./main { play }
 import ./writing
-import ./helpers/accounts { reviewer_for }
-import ./helpers/cast { Cast, set_wait }
+import ./helpers/cast { Cast }
 import ./helpers/samples { content_for, file_a, file_b, file_c }
 import ./helpers/screens { verdict }
 
@@ -22,12 +20,6 @@ const week: Body = "Rye keeps for a week."
 
 fn tip_saying(body: Body) -> Content { Content { ..content_for("Rye"), body } }
 
-fn send_tip(cast: Cast, body: Body) -> Text {
-  id = cast.agency.send(Server.writing.send(cast.fern, tip_saying(body)))
-  wait(1s)
-  id
-}
-
 fn counts_down(cast: Cast, id: Str) -> Bool {
   card = cast.card(id)
   card.status == :counting_down(card.written.at + 72h)
@@ -37,7 +29,7 @@ test "the text of a withdrawn post that was objected to needs a yes, from that c
   play(() => {
     cast = Cast.with_tips_after(3)
     Cast { agency, fern, .. } = cast
-    first = send_tip(cast, month)
+    first = cast.send_content(tip_saying(month))
     cast.object(first, "Not true")
     cast.withdraw(first)
 
@@ -55,12 +47,10 @@ test "the text of a withdrawn post that was objected to needs a yes, from that c
     expect cast.card(id).status is :needs_yes
     expect since.outgoing_calls("MAIL ann@example.com").map(it => it.header("subject"))
       == ["Needs your yes: Loaves"]
-    expect counts_down(cast, send_tip(cast, week))
+    expect counts_down(cast, cast.send_content(tip_saying(week)))
 
-    tern = agency.send(Server.clients.add("Tern Cycles"))
-    other = Cast { ..cast, ann: reviewer_for(agency, tern, "Tom"), fern: tern }
-    set_wait(other.ann, tern, :tip, :silence(3))
-    expect counts_down(other, send_tip(other, month))
+    tern = cast.for_tern(tips_after: 3)
+    expect counts_down(tern, tern.send_content(tip_saying(month)))
 
     move_clock(73h)
     expect cast.publish(id) fails e and e.message.contains("needs the client's yes")
@@ -70,24 +60,26 @@ test "the text of a withdrawn post that was objected to needs a yes, from that c
 test "any version of an objected post is caught, and lifting the objection undoes nothing" {
   play(() => {
     cast = Cast.with_tips_after(3)
-    (a, b) = (send_tip(cast, month), cast.send("Spelt"))
+    (a, b) = (cast.send_content(tip_saying(month)), cast.send("Spelt"))
     cast.object(a, "Not true")
     cast.revise(a, tip_saying(week))
     expect counts_down(cast, b)
     cast.revise(b, tip_saying(month))
-    c = send_tip(cast, week)
+    c = cast.send_content(tip_saying(week))
     for id in [copy b, copy c] { expect cast.card(id).status is :needs_yes }
 
     cast.approve(a)
     for id in [b, c] { expect cast.card(id).status is :needs_yes }
-    for body in [month, week] { expect counts_down(cast, send_tip(cast, body)) }
+    for body in [month, week] {
+      expect counts_down(cast, cast.send_content(tip_saying(body)))
+    }
   })
 }
 
 test "a copy that was sent before the objection is only caught once it's edited" with test_tabs {
   play(() => {
     cast = Cast.with_tips_after(3)
-    (first, second) = (send_tip(cast, month), send_tip(cast, month))
+    (first, second) = (cast.send_content(tip_saying(month)), cast.send_content(tip_saying(month)))
     cast.object(first, "Not true")
     expect counts_down(cast, second)
     cast.revise(second, Content { ..tip_saying(month), title: "Loaves" })
@@ -107,7 +99,7 @@ test "a copy that was sent before the objection is only caught once it's edited"
 test "a post doesn't repeat itself, so silence counts again once its objection is lifted" {
   play(() => {
     cast = Cast.with_tips_after(3)
-    id = send_tip(cast, month)
+    id = cast.send_content(tip_saying(month))
     cast.object(id, "Wrong title")
     cast.revise(id, Content { ..tip_saying(month), title: "Loaves" })
     cast.approve(id)
@@ -119,7 +111,7 @@ test "a post doesn't repeat itself, so silence counts again once its objection i
 test "a copy that races an objection needs a yes just if it came second" {
   play(() => {
     cast = Cast.with_tips_after(3)
-    first = send_tip(cast, month)
+    first = cast.send_content(tip_saying(month))
     (objecting, sending) = simulate(
       only: [],
       () => tasks.all(
@@ -138,15 +130,18 @@ test "a copy that races an objection needs a yes just if it came second" {
 test "an objected text needs a yes in Turkish capitals" with test_tabs {
   play(() => {
     cast = Cast.with_tips_after(3)
-    for body in ["Büyük indirim", "Sıcak ekmek"] { cast.object(send_tip(cast, body), "No") }
+    for body in ["Büyük indirim", "Sıcak ekmek"] {
+      cast.object(cast.send_content(tip_saying(body)), "No")
+    }
+
     repeats = ["BÜYÜK İNDİRİM", "SICAK EKMEK"].map(body => {
       tab = cast.agency.open_tab("/new?client={cast.fern}")
       tab.type("Text", body)
       expect tab.is_visible("It repeats the text of another post that they've objected to.")
-      send_tip(cast, body)
+      cast.send_content(tip_saying(body))
     })
 
-    other = send_tip(cast, "Küçük indirim")
+    other = cast.send_content(tip_saying("Küçük indirim"))
     move_clock(96h)
     for id in repeats { expect cast.card(id).status is :needs_yes }
     expect cast.card(other).status == :cleared(:silence(3, cast.card(other).written.at + 72h))
@@ -179,7 +174,7 @@ test "any picture of a withdrawn post that was objected to needs a yes, from tha
     _ = cast.agency.send(Server.drafts.send(drafted, Edit.of(with_b, with_b)))
     expect cast.card(drafted).status is :needs_yes
     expect counts_down(cast, cast.send_with("Barley", [c]))
-    tern = cast.for_tern()
+    tern = cast.for_tern(tips_after: 3)
     expect counts_down(tern, tern.send_with("Bells", [a]))
 
     move_clock(73h)

@@ -2,13 +2,13 @@ import test_tabs { open_tab }
 import server/scenarios { anonymous, checkpoint }
 import ./account
 import ./main { play }
-import ./helpers/accounts { invited }
+import ./helpers/accounts { add_staff }
 import ./helpers/mailbox { mailed_code }
 import ./helpers/screens { sign_in_by_form }
 
 test "a mailed link replaces a forgotten password, and works once" with scenarios, test_tabs {
   play(() => {
-    (old_session, tab, since) = (invited("ann", :staff).0, open_tab("/"), checkpoint())
+    (old_session, tab, since) = (add_staff("ann", :staff).0, open_tab("/"), checkpoint())
     tab.click("Forgot your password?")
     tab.type("Email", "ann@example.com")
     tab.click("Send a link")

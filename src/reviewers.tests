@@ -6,7 +6,7 @@ import ./main { play }
 import ./people
 import ./posts
 import ./reset
-import ./helpers/accounts { invited, reviewer_for, reviewer_id }
+import ./helpers/accounts { add_reviewer, add_staff, reviewer_id }
 import ./helpers/cast { Cast }
 import ./helpers/mailbox { mailed_code }
 
@@ -14,8 +14,9 @@ with scenarios
 
 test "the agency invites and disables reviewers, and the client sees who they are" with test_tabs {
   play(() => {
-    Cast { agency, ann, fern } = Cast()
-    _ = reviewer_for(agency, agency.send(Server.clients.add("Tern Cycles")), "Tom")
+    cast = Cast()
+    Cast { agency, ann, fern } = cast
+    _ = cast.for_tern()
     office = agency.open_tab("/clients/{fern}")
     office.type("Their name", "Bo")
     office.type("Their email", "bo@example.com")
@@ -36,8 +37,8 @@ test "the agency invites and disables reviewers, and the client sees who they ar
 
 test "a reviewer can't manage people, or see another client's" {
   play(() => {
-    Cast { agency, ann, fern } = Cast()
-    tern = agency.send(Server.clients.add("Tern Cycles"))
+    cast = Cast()
+    (ann, fern, tern) = (cast.ann, cast.fern, cast.add_tern())
     expect ann.send(Server.reviewers.invite(fern, "Bo", "bo@example.com")) fails e
       and e.kind is :forbidden
     expect ann.send(Server.clients.add("Mine")) fails e and e.kind is :forbidden
@@ -48,8 +49,9 @@ test "a reviewer can't manage people, or see another client's" {
 
 test "no account is ever on both sides, or with two clients" {
   play(() => {
-    Cast { agency, fern, .. } = Cast()
-    (_, sam_id) = invited("sam")
+    cast = Cast()
+    Cast { agency, fern, .. } = cast
+    (_, sam_id) = add_staff("sam")
     expect agency.send(Server.people.set_role(sam_id, :reviewer)) fails e and e.kind is :invalid
     expect agency.send(Server.people.set_role(reviewer_id(agency, fern, "Ann"), :staff)) fails e
       and e.kind is :invalid
@@ -66,7 +68,7 @@ test "no account is ever on both sides, or with two clients" {
 
     expect agency.send(Server.people.invite("Bo", "bo@example.com", :staff)) fails e
       and e.message == "That person reviews for a client, so they can't be on the agency's team."
-    tern = agency.send(Server.clients.add("Tern Cycles"))
+    tern = cast.add_tern()
     expect agency.send(Server.reviewers.invite(tern, "Bo", "bo@example.com")) fails e
       and e.message == "That address was invited for another client."
   })
@@ -87,7 +89,7 @@ test "a second invitation can correct a name, but not once it could be on an ans
     cast = Cast()
     Cast { agency, fern, .. } = cast
     agency.send(Server.reviewers.invite(fern, "Boo", "bo@example.com"))
-    (bo, id) = (reviewer_for(agency, fern, "Bo"), cast.send("Rye"))
+    (bo, id) = (add_reviewer(agency, fern, "Bo"), cast.send("Rye"))
     bo.send(Server.answers.approve(cast.seen(id)))
     if each(false, true) {
       agency.send(Server.reviewers.set_disabled(reviewer_id(agency, fern, "Bo"), true))

@@ -4,11 +4,10 @@ import server/scenarios {
 }
 import ../share/wait as waiting { Wait }
 import ./answers
-import ./clients
 import ./main { play }
 import ./reviewers
 import ./waits
-import ./helpers/accounts { reviewer_for, reviewer_id }
+import ./helpers/accounts { add_reviewer, reviewer_id }
 import ./helpers/cast { Cast, set_wait }
 
 with scenarios
@@ -29,7 +28,7 @@ fn mail_since(since: Checkpoint) -> List<Text> {
 test "a reviewer hears when a colleague lifts their objections or shortens a rule" {
   play(() => {
     cast = Cast.with_tips_after(3)
-    (bo, id) = (reviewer_for(cast.agency, cast.fern, "Bo"), cast.send("Rye"))
+    (bo, id) = (add_reviewer(cast.agency, cast.fern, "Bo"), cast.send("Rye"))
     for reason in ["Too salty", "Too dark"] { cast.object(id, reason) }
     bo.send(Server.answers.object(id, 1, "Too dear"))
 
@@ -59,7 +58,7 @@ test "a reviewer hears when a colleague lifts their objections or shortens a rul
 test "each reviewer hears once when the agency asks for a yes, unless they've given it" {
   play(() => {
     cast = Cast.with_tips_after(3)
-    _ = reviewer_for(cast.agency, cast.fern, "Bo")
+    _ = add_reviewer(cast.agency, cast.fern, "Bo")
     (counting, approved) = (cast.send("Rye"), cast.send("Spelt"))
     cast.approve(approved)
 
@@ -82,9 +81,9 @@ data Team { cast: Cast, bo: TestClient, cy: TestClient }
 fn Team.new() -> Team {
   cast = Cast.with_tips_after(3)
   Cast { agency, fern, .. } = cast
-  _ = reviewer_for(agency, agency.send(Server.clients.add("Tern Cycles")), "Tom")
+  _ = cast.for_tern()
   agency.send(Server.reviewers.invite(fern, "Typo", "typo@example.com"))
-  Team { bo: reviewer_for(agency, fern, "Bo"), cy: reviewer_for(agency, fern, "Cy"), cast }
+  Team { bo: add_reviewer(agency, fern, "Bo"), cy: add_reviewer(agency, fern, "Cy"), cast }
 }
 
 fn Team.disable_cy(self) {

@@ -5,7 +5,7 @@ import ./main { play }
 import ./publishing
 import ./reviewers
 import ./writing
-import ./helpers/accounts { reviewer_for, reviewer_id }
+import ./helpers/accounts { add_reviewer, reviewer_id }
 import ./helpers/cast { Cast }
 import ./helpers/samples { content_for }
 import ./helpers/screens { verdict }
@@ -121,7 +121,7 @@ test "one reviewer's notice is enough, and one that's dropped for a disabled rev
   play(() => {
     cast = Cast.with_tips_after(1)
     Cast { agency, fern, .. } = cast
-    _ = reviewer_for(agency, fern, "Bo")
+    _ = add_reviewer(agency, fern, "Bo")
     (ann_id, bo_id) = (reviewer_id(agency, fern, "Ann"), reviewer_id(agency, fern, "Bo"))
     agency.send(Server.reviewers.set_disabled(bo_id, true))
     set_peer("smtp", :down)

@@ -1,14 +1,13 @@
 import calls { Edit }
 import tasks
 import server/scenarios { move_clock }
-import ./clients
 import ./lists
 import ./main { play }
 import ./people
 import ./policies
 import ./reviewers
 import ./writing
-import ./helpers/accounts { reviewer_for, reviewer_id }
+import ./helpers/accounts { add_reviewer, reviewer_id }
 import ./helpers/cast { Cast, set_wait }
 import ./helpers/samples { content_for }
 
@@ -36,12 +35,10 @@ test "a longer period reaches only this client's posts of that kind that are cou
   play(() => {
     cast = Cast.with_tips_after(2)
     set_wait(cast.ann, cast.fern, :story, :silence(2))
-    tern = cast.agency.send(Server.clients.add("Tern Cycles"))
-    other = Cast { ..cast, ann: reviewer_for(cast.agency, tern, "Tom"), fern: tern }
-    set_wait(other.ann, tern, :tip, :silence(2))
+    tern = cast.for_tern(tips_after: 2)
     cleared = cast.send("Rye")
     move_clock(49h)
-    (tip, story, theirs) = (cast.send("Spelt"), cast.send("Dawn", :story), other.send("Bells"))
+    (tip, story, theirs) = (cast.send("Spelt"), cast.send("Dawn", :story), tern.send("Bells"))
 
     set_wait(cast.ann, cast.fern, :tip, :silence(6))
     expect cast.card(tip).status == :counting_down(cast.card(tip).written.at + 144h)
@@ -67,7 +64,7 @@ test "the agency can't get silence by disabling all of a client's reviewers" {
   play(() => {
     cast = Cast.with_tips_after(1)
     Cast { agency, fern, .. } = cast
-    (_, id) = (reviewer_for(agency, fern, "Bo"), cast.send("Rye"))
+    (_, id) = (add_reviewer(agency, fern, "Bo"), cast.send("Rye"))
     agency.send(Server.reviewers.set_disabled(reviewer_id(agency, fern, "Ann"), true))
     expect cast.card(id).status is :counting_down(_)
     agency.send(Server.reviewers.set_disabled(reviewer_id(agency, fern, "Bo"), true))

@@ -35,8 +35,8 @@ test "a post can't be planned for a day that has passed everywhere" {
 
 test "a post isn't sent to a client whose only reviewer hasn't accepted yet" {
   play(() => {
-    Cast { agency, .. } = Cast()
-    tern = agency.send(Server.clients.add("Tern Cycles"))
+    cast = Cast()
+    (agency, tern) = (cast.agency, cast.add_tern())
     agency.send(Server.reviewers.invite(tern, "Tom", "tom@example.com"))
     expect agency.send(Server.writing.send(tern, content_for("Bells"))) fails e
       and e.message == "Tern Cycles has no reviewer who can sign in, so nobody could answer."

@@ -1,5 +1,5 @@
-// Getting people an account, and signing them in.
-import server/scenarios { TestClient, anonymous, as_user, checkpoint }
+// Getting people an account, and signing them in. Someone called Bo has the address bo@example.com.
+import server/scenarios { Checkpoint, TestClient, anonymous, as_user, checkpoint }
 import ../account
 import ../people
 import ../reset
@@ -13,25 +13,35 @@ pub fn signed_in(name: Str) -> TestClient {
   as_user(name).with_login(anonymous().post_call(signing_in))
 }
 
-// Returns someone whom the admin has invited, and their account's id.
-pub fn invited(name: Str, role: Role = :staff) -> (TestClient, Text) {
-  (admin, since) = (signed_in("admin"), checkpoint())
-  admin.send(Server.people.invite(name, "{name}@example.com", role))
+// Uses the newest link that they've been mailed, and signs them in.
+pub fn accept_invitation(name: Str, since: Checkpoint) -> TestClient {
   anonymous().send(Server.reset.set_password(mailed_code(name, since), "a-password"))
-  (signed_in(name), id_of(admin, name))
+  signed_in(name)
 }
 
-pub fn id_of(staff: TestClient, name: Str) -> Text {
-  everyone = staff.send(Server.people.list())
+// Returns someone who has joined the agency's team, and their account's id.
+pub fn add_staff(name: Str, role: Role = :staff) -> (TestClient, Text) {
+  (admin, since) = (signed_in("admin"), checkpoint())
+  admin.send(Server.people.invite(name, "{name}@example.com", role))
+  (accept_invitation(name, since), staff_id(admin, name))
+}
+
+pub fn staff_id(asker: TestClient, name: Str) -> Text {
+  everyone = asker.send(Server.people.list())
   copy (everyone.first_where(it => it.email == "{name}@example.com") else panic("not listed")).id
 }
 
-// Returns someone who has accepted an invitation to review for this client.
-pub fn reviewer_for(agency: TestClient, client_id: Str, name: Str) -> TestClient {
-  since = checkpoint()
-  agency.send(Server.reviewers.invite(client_id, name, "{name.lower_ascii()}@example.com"))
-  anonymous().send(Server.reset.set_password(mailed_code(name, since), "a-password"))
-  signed_in(name)
+// Returns someone who has joined as a reviewer for this client. With `shown_as`, that's their name
+// on the screen, and `name` only gives their address.
+pub fn add_reviewer(
+  agency: TestClient,
+  client_id: Str,
+  name: Str,
+  shown_as: Str? = none,
+) -> TestClient {
+  (since, email) = (checkpoint(), "{name.lower_ascii()}@example.com")
+  agency.send(Server.reviewers.invite(client_id, shown_as else name, email))
+  accept_invitation(name, since)
 }
 
 pub fn reviewer_id(agency: TestClient, client_id: Str, name: Str) -> Text {

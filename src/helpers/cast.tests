@@ -12,7 +12,7 @@ import ../policies
 import ../posts
 import ../publishing
 import ../writing
-import ./accounts { reviewer_for, signed_in }
+import ./accounts { add_reviewer, signed_in }
 import ./samples { content_for }
 
 // `fern` is the id of the client Fern Bakery, for which Ann reviews.
@@ -21,7 +21,7 @@ pub data Cast { agency: TestClient, ann: TestClient, fern: Text }
 pub fn Cast.new() -> Cast {
   agency = signed_in("admin")
   fern = agency.send(Server.clients.add("Fern Bakery"))
-  Cast { ann: reviewer_for(agency, fern, "Ann"), agency, fern }
+  Cast { ann: add_reviewer(agency, fern, "Ann"), agency, fern }
 }
 
 // Ann lets tips go ahead on silence, and every other kind needs her yes.
@@ -31,7 +31,18 @@ pub fn Cast.with_tips_after(days: Days) -> Cast {
   cast
 }
 
-// Sends Fern Bakery a post, and returns its id. This and `revise` give the notice time to go, which
+// Adds a second client, Tern Cycles, with no reviewer, and returns its id.
+pub fn Cast.add_tern(self) -> Text { @agency.send(Server.clients.add("Tern Cycles")) }
+
+// The same agency with Tern Cycles, for which Tom reviews.
+pub fn Cast.for_tern(self, tips_after: Days? = none) -> Cast {
+  tern = @add_tern()
+  tom = add_reviewer(@agency, tern, "Tom")
+  if tips_after is some(days) { set_wait(tom, tern, :tip, :silence(days)) }
+  Cast { agency: @agency, ann: tom, fern: tern }
+}
+
+// Sends the client a post, and returns its id. This and `revise` give the notice time to go, which
 // it otherwise wouldn't before a scene moves the clock.
 pub fn Cast.send(self, title: Str, kind: Kind = :tip, day: Str = "2027-03-10") -> Text {
   @send_content(content_for(title, kind, day))
@@ -41,7 +52,7 @@ pub fn Cast.send_with(self, title: Str, pictures: Pictures, kind: Kind = :tip) -
   @send_content(Content { ..content_for(title, kind), pictures })
 }
 
-fn Cast.send_content(self, content: Content) -> Text {
+pub fn Cast.send_content(self, content: Content) -> Text {
   id = @agency.send(Server.writing.send(@fern, content))
   scenarios.wait(500ms)
   id
@@ -58,15 +69,6 @@ pub fn Cast.set_pictures(self, id: Str, pictures: Pictures) {
 
 pub fn Cast.upload(self, bytes: [u8], description: picture.Description = "") -> Picture {
   Picture { id: upload_as(@agency, bytes), description }
-}
-
-// The same agency with another client, Tern Cycles, whose tips clear after three days and whose
-// reviewer is Tom.
-pub fn Cast.for_tern(self) -> Cast {
-  tern = @agency.send(Server.clients.add("Tern Cycles"))
-  tom = reviewer_for(@agency, tern, "Tom")
-  set_wait(tom, tern, :tip, :silence(3))
-  Cast { agency: @agency, ann: tom, fern: tern }
 }
 
 pub fn Cast.card(self, id: Str) -> Card { @agency.send(Server.posts.one(id)).card }
