@@ -14,8 +14,8 @@ import ./people
 import ./reviewers
 import ./waits
 import ./writing
-import ./helpers/accounts { add_reviewer, add_staff, reviewer_id, signed_in }
-import ./helpers/cast { Cast, fetch, set_wait, upload_as }
+import ./helpers/accounts { add_staff, signed_in }
+import ./helpers/cast { Cast, fetch, upload_as }
 import ./helpers/samples { content_for, file_b }
 
 // This fails if one client's reviewer can see or change what's another's, or use what's only for
@@ -41,7 +41,7 @@ test "a client can't tell who reviews for another" with scenarios {
   set_time_limit(5m)
   two_worlds.run(play, worlds => {
     cast = Cast.with_tips_after(3)
-    (agency, ann, tern) = (cast.agency, cast.ann, cast.add_tern())
+    (agency, ann, tern) = (cast.agency, cast.reviewer, cast.add_tern())
     _ = worlds.secretly_either(
       owner: agency,
       outsiders: [ann, anonymous()],
@@ -61,14 +61,14 @@ test "a client can't tell that the agency has a draft for them" with scenarios {
     surprise = Content { ..content_for("Surprise"), pictures: [cast.upload(file_b)] }
     _ = worlds.secretly(
       owner: cast.agency,
-      outsiders: [cast.ann, anonymous()],
-      () => cast.agency.post_call(Server.drafts.add(cast.fern, surprise)),
+      outsiders: [cast.reviewer, anonymous()],
+      () => cast.agency.post_call(Server.drafts.add(cast.client_id, surprise)),
     )
 
     // The test can't make up these calls by itself.
-    for outsider in [copy cast.ann, anonymous()] {
+    for outsider in [copy cast.reviewer, anonymous()] {
       expect outsider.send(Server.drafts.send(id, Edit.of(surprise, surprise))) fails _
-      try_pictures(outsider, cast.fern, surprise)
+      try_pictures(outsider, cast.client_id, surprise)
     }
 
     cast.approve(id)
@@ -82,13 +82,13 @@ test "a client can't tell what another is sent, or how it answers" with scenario
   two_worlds.run(play, worlds => {
     cast = Cast.with_tips_after(3)
     other = cast.for_tern()
-    (tom, tern) = (other.ann, other.fern)
+    (tom, tern) = (other.reviewer, other.client_id)
     (own, theirs) = (cast.send("Rye"), other.send("Bells"))
     surprise = Content { ..content_for("Surprise"), pictures: [cast.upload(file_b)] }
-    (outsiders, their_stamps) = ([copy cast.ann, anonymous()], cast.stamps([theirs]))
+    (outsiders, their_stamps) = ([copy cast.reviewer, anonymous()], cast.stamps([theirs]))
     _ = worlds.secretly(owner: tom, outsiders: outsiders, () => {
       _ = cast.agency.send(Server.writing.send(tern, surprise))
-      set_wait(tom, tern, :offer, :silence(7))
+      other.set_wait(:offer, :silence(7))
       tom.post_call(Server.answers.object(theirs, 1, "Too loud"))
     })
 
@@ -122,16 +122,16 @@ fn try_pictures(outsider: TestClient, client_id: Str, secret: Content) {
 fn set_up_client(name: Str) -> Customer {
   (admin, (writer, writer_id)) = (signed_in("admin"), add_staff("writer-{name}"))
   for role in [Role.admin, Role.staff] { admin.send(Server.people.set_role(writer_id, role)) }
-  id = admin.send(Server.clients.add("{name} & Co"))
+  cast = Cast.for_new_client(admin, "{name} & Co", name)
+  (id, reviewer) = (cast.client_id, cast.reviewer)
   _ = admin.send(Server.clients.rename(id, Edit.of("{name} & Co", "{name} Ltd")))
-  (reviewer, leaver) = (add_reviewer(admin, id, name), add_reviewer(admin, id, "left-{name}"))
-  for kind in Kind.all { set_wait(reviewer, id, kind, :silence(3)) }
-  cast = Cast { agency: admin, ann: reviewer, fern: id }
+  leaver = cast.add_reviewer("left-{name}")
+  for kind in Kind.all { cast.set_wait(kind, :silence(3)) }
   add_posts(cast, name)
   _ = reviewer.send(Server.lists.calendar(time.YearMonth { year: 2027, month: 3 }))
   signed_out = signed_in(name)
   expect signed_out.post("/_calls/sign_out", "").status() == 204
-  dismissal = Server.reviewers.set_disabled(reviewer_id(admin, id, "left-{name}"), true)
+  dismissal = Server.reviewers.set_disabled(cast.reviewer_id("left-{name}"), true)
   published = cast.send("{name} published")
   cast.approve(published)
 
@@ -161,10 +161,10 @@ fn add_posts(cast: Cast, name: Str) {
   cast.withdraw(cast.send("{name} withdrawn"))
   picture = cast.upload(concat([file_b, name]), "{name} described")
   _ = cast.send_with("{name} waiting", [picture])
-  expect fetch(cast.ann, picture.id).status() == 200
-  _ = cast.agency.send(Server.writing.check_repeat(cast.fern, "", "All about {name} objected.", [
-    picture,
-  ]))
+  expect fetch(cast.reviewer, picture.id).status() == 200
+  _ = cast.agency.send(
+    Server.writing.check_repeat(cast.client_id, "", "All about {name} objected.", [picture])
+  )
 }
 
 fn add_drafts(agency: TestClient, client_id: Str, name: Str) {

@@ -5,7 +5,6 @@ import server/scenarios { anonymous, move_clock, wait }
 import ./main { play }
 import ./posts
 import ./writing
-import ./helpers/accounts { add_reviewer }
 import ./helpers/cast { Cast }
 import ./helpers/samples { content_for }
 import ./helpers/screens { verdict }
@@ -16,7 +15,7 @@ test "only the client's own reviewers can answer" {
   play(() => {
     cast = Cast()
     id = cast.send("Rye")
-    tom = cast.for_tern().ann
+    tom = cast.for_tern().reviewer
     for answer in [Server.answers.approve(cast.seen(id)), Server.answers.object(id, 1, "No")] {
       expect cast.agency.send(answer) fails e and e.message == "Only the client can do that."
       expect tom.send(answer) fails e and e.kind is :not_found
@@ -31,7 +30,7 @@ test "only the client's own reviewers can answer" {
 test "a yes doesn't lift a colleague's objection unless it was on the screen" {
   play(() => {
     cast = Cast()
-    (bo, id) = (add_reviewer(cast.agency, cast.fern, "Bo"), cast.send("Rye"))
+    (bo, id) = (cast.add_reviewer("Bo"), cast.send("Rye"))
     old_screen = cast.seen(id)
     cast.object(id, "Too salty")
     expect bo.send(Server.answers.approve(old_screen)) fails e and e.code == "changed_elsewhere"
@@ -46,13 +45,13 @@ test "a yes doesn't lift a colleague's objection unless it was on the screen" {
 test "a yes that races an edit or an objection doesn't cover it" {
   play(() => {
     cast = Cast()
-    (bo, id) = (add_reviewer(cast.agency, cast.fern, "Bo"), cast.send("Rye"))
+    (bo, id) = (cast.add_reviewer("Bo"), cast.send("Rye"))
     (seen, change) = (cast.seen(id), Edit.of(content_for("Rye"), content_for("Spelt")))
     is_edit = each(true, false)
     (approving, other) = simulate(
       only: [],
       () => tasks.all(
-        () => cast.ann.post_call(Server.answers.approve(seen)),
+        () => cast.reviewer.post_call(Server.answers.approve(seen)),
         () => if is_edit {
           cast.agency.post_call(Server.writing.revise(id, change))
         } else {
@@ -74,7 +73,7 @@ test "a client objects, reads the edit, and then lifts the objection" with test_
   play(() => {
     cast = Cast()
     id = cast.send("Rye")
-    tab = cast.ann.open_tab("/posts/{id}")
+    tab = cast.reviewer.open_tab("/posts/{id}")
     expect tab.texts(css(".verdict button")) == ["Approve", "Object"]
     tab.click("Object")
     tab.type("What should change?", " ")
@@ -107,7 +106,7 @@ test "Approve is stopped once if the post changes while the client is looking" w
     if each(false, true) { move_clock(25h) }
     if each(false, true) { cast.approve(id) }
     if each(false, true) { cast.object(id, "Too salty") }
-    tab = cast.ann.open_tab(each("/posts/{id}", "/?post={id}"))
+    tab = cast.reviewer.open_tab(each("/posts/{id}", "/?post={id}"))
     cast.revise(id, content_for("Spelt"))
     edited = cast.card(id)
     wait(3s)
@@ -121,7 +120,7 @@ test "Approve is stopped once if the post changes while the client is looking" w
 test "a yes doesn't lift an objection that comes while the client is confirming" with test_tabs {
   play(() => {
     cast = Cast()
-    (bo, id) = (add_reviewer(cast.agency, cast.fern, "Bo"), cast.send("Rye"))
+    (bo, id) = (cast.add_reviewer("Bo"), cast.send("Rye"))
     cast.object(id, "Too salty")
     tab = bo.open_tab("/posts/{id}")
     tab.click("Approve")
@@ -138,7 +137,7 @@ test "an objection arrives once, whatever the network does" with test_tabs {
   play(() => {
     cast = Cast()
     id = cast.send("Rye")
-    tab = cast.ann.open_tab("/posts/{id}")
+    tab = cast.reviewer.open_tab("/posts/{id}")
     tab.click("Object")
     tab.type("What should change?", "Too salty")
     tab.set_network(each(:lost_request(1), :lost_reply(1), :repeat(5s)))
@@ -153,7 +152,7 @@ test "a press that's meant for Object doesn't approve an edit that has just come
     cast = Cast()
     id = cast.send("Rye")
     cast.approve(id)
-    tab = cast.ann.open_tab("/posts/{id}")
+    tab = cast.reviewer.open_tab("/posts/{id}")
     cast.revise(id, content_for("Spelt"))
     wait(3s)
     tab.click("Approve")  // It's where Object was.

@@ -11,7 +11,6 @@ import ./answers { Obstacle }
 import ./main { play }
 import ./posts
 import ./writing
-import ./helpers/accounts { add_reviewer }
 import ./helpers/cast { Cast }
 import ./helpers/samples { content_for, file_a, file_b }
 import ./helpers/screens { addresses, shown, verdict }
@@ -42,8 +41,8 @@ test "only the client's own reviewers approve all, and a stranger's post stops t
     approving = Server.answers.approve_all(cast.stamps(ids))
     expect cast.agency.send(approving) fails e and e.message == "Only the client can do that."
     expect anonymous().send(approving) fails e and e.kind is :signed_out
-    expect tern.ann.send(approving) fails e and e.kind is :not_found
-    expect cast.ann.send(approving) fails e and e.kind is :not_found
+    expect tern.reviewer.send(approving) fails e and e.kind is :not_found
+    expect cast.reviewer.send(approving) fails e and e.kind is :not_found
     expect ids.all(id => cast.card(id).status is :needs_yes and approvers(cast, id).is_empty())
   })
 }
@@ -67,7 +66,8 @@ test "a post that can't be approved is left as it was, and the others are approv
     }
 
     before = cast.agency.send(Server.posts.one(odd))
-    expect cast.ann.send(Server.answers.approve_all(stamps)) == [none, Obstacle.all[obstacle], none]
+    expect cast.reviewer.send(Server.answers.approve_all(stamps))
+      == [none, Obstacle.all[obstacle], none]
     expect cast.agency.send(Server.posts.one(odd)) == before
     expect approvers(cast, ids[0]) == ["Ann"] and approvers(cast, ids[2]) == ["Ann"]
   })
@@ -97,10 +97,10 @@ test "a post that's listed twice, or sent again, gets one yes" {
     cast = Cast()
     id = cast.send("Rye")
     again = Server.answers.approve_all(cast.stamps([id, id]))
-    expect cast.ann.send(again) == [none, :already_approved]
-    expect cast.ann.send(again) == [:already_approved, :already_approved]
+    expect cast.reviewer.send(again) == [none, :already_approved]
+    expect cast.reviewer.send(again) == [:already_approved, :already_approved]
     cast.object(id, "On second thoughts")
-    expect cast.ann.send(again) == [:objected, :objected]
+    expect cast.reviewer.send(again) == [:objected, :objected]
     expect approvers(cast, id) == ["Ann"] and cast.approve_all([]).is_empty()
   })
 }
@@ -111,7 +111,7 @@ test "a tip that silence has just cleared still gets the yes" {
     id = cast.send("Rye")
     stamps = cast.stamps([id])
     move_clock(73h)
-    expect cast.ann.send(Server.answers.approve_all(stamps)) == [none]
+    expect cast.reviewer.send(Server.answers.approve_all(stamps)) == [none]
     expect cast.card(id).status is :cleared(:yes(by)) and by.name == "Ann"
   })
 }
@@ -119,13 +119,13 @@ test "a tip that silence has just cleared still gets the yes" {
 test "when two reviewers approve all as the agency edits, no post gets two yeses or a blind one" {
   play(() => {
     cast = Cast()
-    (bo, ids) = (add_reviewer(cast.agency, cast.fern, "Bo"), send_offers(cast, ["Rye", "Spelt"]))
+    (bo, ids) = (cast.add_reviewer("Bo"), send_offers(cast, ["Rye", "Spelt"]))
     approving = Server.answers.approve_all(cast.stamps(ids))
     change = Edit.of(content_for("Spelt", :offer), content_for("Oats", :offer))
     (anns, (bos, _)) = simulate(
       only: [],
       () => tasks.all(
-        () => cast.ann.send(approving),
+        () => cast.reviewer.send(approving),
         () => tasks.all(
           () => bo.send(approving),
           () => cast.agency.send(Server.writing.revise(ids[1], change)),
@@ -147,7 +147,7 @@ test "each yes is saved once, even if the server crashes or its disk fails" {
   play(() => {
     cast = Cast()
     ids = send_offers(cast, ["Rye", "Spelt"])
-    ann = cast.ann.with_header("idempotency-key", "k1")
+    ann = cast.reviewer.with_header("idempotency-key", "k1")
     approving = Server.answers.approve_all(cast.stamps(ids))
     _ = simulate(() => ann.post_call(approving))
     expect ann.send(approving) == [none, none]
@@ -170,13 +170,13 @@ fn groups(tab: BrowserTab) -> List<Text> { tab.texts(css(".inbox header > *")) }
 test "Ann approves the offers that are waiting, and nothing else" with test_tabs {
   play(() => {
     cast = Cast.with_tips_after(3)
-    _ = add_reviewer(cast.agency, cast.fern, "Bo")
+    _ = cast.add_reviewer("Bo")
     (offers, tips) =
       (send_offers(cast, ["Rye", "Spelt", "Oats"]), [cast.send("Salt"), cast.send("Yeast")])
     bells = cast.for_tern(tips_after: 3).send("Bells", :offer)
     before = (tips[..] + [copy bells]).map(id => cast.agency.send(Server.posts.one(id)))
     move_clock(1h)
-    (tab, since) = (cast.ann.open_tab("/"), checkpoint())
+    (tab, since) = (cast.reviewer.open_tab("/"), checkpoint())
     tab.click(all_waiting)
     expect tab.texts(css("dialog li > strong")) == ["Rye", "Spelt", "Oats"]
     confirm(tab, 3)
@@ -208,7 +208,7 @@ test "Ann approves the offers that are waiting, and nothing else" with test_tabs
 test "Bo approves the tips that are counting down, and Ann can still object" with test_tabs {
   play(() => {
     cast = Cast.with_tips_after(3)
-    bo = add_reviewer(cast.agency, cast.fern, "Bo")
+    bo = cast.add_reviewer("Bo")
     (rye, spelt) = (cast.send("Rye"), cast.send("Spelt"))
     move_clock(24h)
     tab = bo.open_tab("/")
@@ -234,7 +234,7 @@ test "cancelling changes nothing, and only a reviewer's group of two or more has
     cast = Cast()
     ids = send_offers(cast, ["Rye", "Spelt"])
     before = ids.map(id => cast.agency.send(Server.posts.one(id)))
-    tab = cast.ann.open_tab("/")
+    tab = cast.reviewer.open_tab("/")
     tab.click(all_waiting)
     if each(true, false) { tab.click("Cancel") } else { tab.press("escape") }
     expect tab.count(css("dialog")) == 0
@@ -250,7 +250,7 @@ test "cancelling changes nothing, and only a reviewer's group of two or more has
     for id in ids { cast.object(id, "Too salty") }
     expect groups(cast.agency.open_tab("/")) == ["Objections to answer (2)"]
     for i, id in ids { cast.revise(id, content_for("Oats {i}", :offer)) }
-    expect groups(cast.ann.open_tab("/")) == ["Edited since your objection (2)"]
+    expect groups(cast.reviewer.open_tab("/")) == ["Edited since your objection (2)"]
   })
 }
 
@@ -259,7 +259,7 @@ test "a post whose history is full is named, and the others are approved" with t
     cast = Cast()
     ids = send_offers(cast, ["Rye", "Half price", "Oats"])
     fill_history(cast, ids[1])
-    tab = cast.ann.open_tab("/")
+    tab = cast.reviewer.open_tab("/")
     tab.click(all_waiting)
     confirm(tab, 3)
     wait(1m)
@@ -280,9 +280,9 @@ test "a yes covers only what was asked about, whatever comes while Ann is confir
     with test_tabs {
   play(() => {
     cast = Cast()
-    bo = add_reviewer(cast.agency, cast.fern, "Bo")
+    bo = cast.add_reviewer("Bo")
     ids = send_offers(cast, ["Rye", "Spelt", "Oats", "Salt", "Yeast", "Bran"])
-    tab = cast.ann.open_tab("/")
+    tab = cast.reviewer.open_tab("/")
     tab.click(all_waiting)
     if each(false, true) { tab.set_network(:offline) }
     cast.set_pictures(ids[1], [cast.upload(file_a)])
@@ -313,7 +313,7 @@ test "the question shows each version in full, with the latest edit first" with 
   play(() => {
     cast = Cast()
     ids = send_offers(cast, ["Rye", "Spelt", "Oats"])
-    tab = cast.ann.open_tab("/")
+    tab = cast.reviewer.open_tab("/")
     pictures: Pictures = [cast.upload(file_a), cast.upload(file_b)]
     cast.revise(ids[1], Content { ..content_for("Spelt", :offer), body: "Now free." })
     cast.set_pictures(ids[2], pictures)
@@ -336,7 +336,7 @@ test "the question says if a post repeats one that was objected to" with test_ta
     cast = Cast.with_tips_after(3)
     cast.object(cast.send("Rye"), "Too salty")
     _ = (cast.send("Rye"), cast.send("Spelt", :offer))
-    tab = cast.ann.open_tab("/")
+    tab = cast.reviewer.open_tab("/")
     tab.click(all_waiting)
     expect tab.texts(css("dialog .warning"))
       == ["It needs a yes, since this post has repeated the text of another that was objected to."]
@@ -347,14 +347,14 @@ test "on a phone, what a colleague turned down is the first of twenty offers" wi
   set_time_limit(120s)
   play(() => {
     cast = Cast()
-    (bo, first) = (add_reviewer(cast.agency, cast.fern, "Bo"), cast.send("Half price", :offer))
+    (bo, first) = (cast.add_reviewer("Bo"), cast.send("Half price", :offer))
     bo.send(Server.answers.object(first, 1, "We can't afford it"))
     cast.withdraw(first)
     var ids = List.filled_by(19, i => cast.send("Offer {i}", :offer))
     cast.revise(ids[7], content_for("Edited offer", :offer))
     ids.push(cast.send("Half price", :offer))
 
-    tab = cast.ann.open_tab("/")
+    tab = cast.reviewer.open_tab("/")
     tab.resize(390, 667)
     tab.click(all_waiting)
     expect tab.texts(css("dialog li > strong"))[..3] == ["Half price", "Edited offer", "Offer 0"]
@@ -409,7 +409,7 @@ test "the question counts repeats and edits at its top, and lists them in that o
       if waiting.cause is :objected_text { content.body = "All about half price." }
       if waiting.cause is :objected_picture { content.pictures = [picture] }
       if waiting.cause is :objected_text | :objected_picture { repeats.add(content.title) }
-      id = cast.agency.send(Server.writing.send(cast.fern, content))
+      id = cast.agency.send(Server.writing.send(cast.client_id, content))
       if waiting.is_edited {
         cast.revise(id, Content { ..content, channel: :blog })
         edits.add(content.title)
@@ -417,7 +417,7 @@ test "the question counts repeats and edits at its top, and lists them in that o
     }
 
     move_clock(13h)
-    tab = cast.ann.open_tab("/")
+    tab = cast.reviewer.open_tab("/")
     tab.click(all_waiting)
     titles = tab.texts(css("dialog li > strong"))
     expect titles.sorted() == List.filled_by(group.size, i => "Post {i}")
@@ -448,7 +448,7 @@ test "if the reply is lost, each post gets one yes, whether or not Ann tries aga
   play(() => {
     cast = Cast()
     ids = send_offers(cast, ["Rye", "Spelt", "Oats"])
-    (tab, phone) = (cast.ann.open_tab("/"), cast.ann.open_tab("/"))
+    (tab, phone) = (cast.reviewer.open_tab("/"), cast.reviewer.open_tab("/"))
     phone.click(all_waiting)
     tab.click(all_waiting)
     tab.set_network(:lost_reply(test_server.every_time), only: each("/_calls/answers/", "/_calls/"))
@@ -473,7 +473,7 @@ test "Ann is told the true count after a hiccup, even on another screen" with te
   play(() => {
     cast = Cast()
     ids = send_offers(cast, ["Rye", "Spelt", "Oats"])
-    tab = cast.ann.open_tab("/")
+    tab = cast.reviewer.open_tab("/")
     tab.click(all_waiting)
     cast.withdraw(ids[2])
     tab.set_network(each(:lost_request(2), :lost_reply(2), :late_request(5s), :repeat(5s)))
@@ -489,7 +489,7 @@ test "after a long outage, Ann is still told which post was left out" with test_
   play(() => {
     cast = Cast()
     ids = send_offers(cast, ["Rye", "Spelt"])
-    tab = cast.ann.open_tab("/")
+    tab = cast.reviewer.open_tab("/")
     tab.click(all_waiting)
     cast.withdraw(ids[1])
     tab.set_network(:lost_reply(test_server.every_time), only: "/_calls/")
@@ -507,7 +507,7 @@ test "while Ann is offline nothing is approved, and she can try again" with test
   play(() => {
     cast = Cast()
     ids = send_offers(cast, ["Rye", "Spelt"])
-    tab = cast.ann.open_tab("/")
+    tab = cast.reviewer.open_tab("/")
     tab.click(all_waiting)
     tab.set_network(:offline)
     confirm(tab, 2)
@@ -531,7 +531,7 @@ test "sixty offers in three months are approved at once on a phone" with test_ta
       cast.send(title, :offer, "2027-0{3 + i / 20}-{10 + i % 20}")
     })
 
-    tab = cast.ann.open_tab("/")
+    tab = cast.reviewer.open_tab("/")
     tab.resize(390, 800)
     expect not tab.overflows_horizontally(css("html, .inbox"))
     tab.screenshot("approve-all-inbox")

@@ -2,7 +2,7 @@ import test_tabs { css }
 import server/scenarios
 import ./main { play }
 import ./helpers/accounts { signed_in }
-import ./helpers/cast { Cast, set_wait }
+import ./helpers/cast { Cast }
 
 with scenarios
 
@@ -37,7 +37,7 @@ test "the agency renames a client, but not to another's name" with test_tabs {
   play(() => {
     cast = Cast()
     _ = cast.add_tern()
-    tab = cast.agency.open_tab("/clients/{cast.fern}")
+    tab = cast.agency.open_tab("/clients/{cast.client_id}")
     tab.click("Rename")
     tab.type("Client's name", "tern cycles")
     tab.click("Save")
@@ -50,9 +50,10 @@ test "the agency renames a client, but not to another's name" with test_tabs {
 
 test "a new client is pointed to their rules, until they've chosen one" with test_tabs {
   play(() => {
-    Cast { ann, fern, .. } = Cast()
+    cast = Cast()
+    Cast { reviewer: ann, .. } = cast
     expect ann.open_tab("/").is_visible("Choose which may go ahead on silence")
-    set_wait(ann, fern, :tip, :silence(3))
+    cast.set_wait(:tip, :silence(3))
     expect ann.open_tab("/").count(css(".first-step")) == 0
   })
 }

@@ -1,7 +1,7 @@
 import test_tabs
 import server/scenarios { move_clock }
 import ./main { play }
-import ./helpers/cast { Cast, set_wait }
+import ./helpers/cast { Cast }
 import ./helpers/samples { content_for }
 import ./helpers/screens { verdict }
 
@@ -10,7 +10,7 @@ with scenarios
 test "a draft's wait begins when it's sent, under the rule of that day" with test_tabs {
   play(() => {
     cast = Cast.with_tips_after(1)
-    tab = cast.agency.open_tab("/new?client={cast.fern}&day=2027-03-20")
+    tab = cast.agency.open_tab("/new?client={cast.client_id}&day=2027-03-20")
     tab.type("Title", "Rye")
     tab.type("Text", "First try")
     tab.click("Tip")
@@ -21,7 +21,7 @@ test "a draft's wait begins when it's sent, under the rule of that day" with tes
     tab.type("Text", "Second try")
     tab.click("Save draft")
 
-    set_wait(cast.ann, cast.fern, :tip, :silence(2))
+    cast.set_wait(:tip, :silence(2))
     move_clock(72h)
     colleague = cast.agency.open_tab(tab.address(), browser: "laptop")
     colleague.type("Title", "Dark rye")
@@ -34,7 +34,7 @@ test "a draft's wait begins when it's sent, under the rule of that day" with tes
 
 test "a draft is sent only once, and a client can't read it or delete it" {
   play(() => {
-    (Cast { agency, ann, fern }, rye) = (Cast(), content_for("Rye"))
+    (Cast { agency, reviewer: ann, client_id: fern }, rye) = (Cast(), content_for("Rye"))
     id = agency.send(Server.drafts.add(fern, rye))
     expect ann.send(Server.drafts.one(id)) fails e and e.kind is :forbidden
     expect ann.send(Server.drafts.delete(id, Seen.of(rye))) fails e and e.kind is :forbidden
@@ -47,7 +47,7 @@ test "a draft is sent only once, and a client can't read it or delete it" {
 
 test "the agency deletes a draft" with test_tabs {
   play(() => {
-    Cast { agency, fern, .. } = Cast()
+    Cast { agency, client_id: fern, .. } = Cast()
     id = agency.send(Server.drafts.add(fern, content_for("Rye")))
     tab = agency.open_tab("/drafts/{id}")
     tab.click("Delete")

@@ -11,7 +11,7 @@ import ./reset
 import ./reviewers
 import ./signature { Signature }
 import ./state { Reviewer }
-import ./helpers/accounts { add_staff, reviewer_id, signed_in }
+import ./helpers/accounts { add_staff, signed_in }
 import ./helpers/cast { Cast }
 
 with scenarios
@@ -46,7 +46,7 @@ fn ask_for_reset(name: Str) {
 test "disabling an admin ends the invitations that haven't been accepted, for good" {
   play(() => {
     (cast, (al, al_id), since) = (Cast(), add_staff("al", :admin), checkpoint())
-    Cast { agency: maya, fern, .. } = cast
+    Cast { agency: maya, client_id: fern, .. } = cast
     invite_admin(al, "jo")
     for name in ["cy", "di"] { invite_reviewer(al, fern, name) }
     expect gets_in("di", since)
@@ -61,7 +61,8 @@ test "disabling an admin ends the invitations that haven't been accepted, for go
       }
 
       signed_in("di").send(Server.answers.approve(cast.seen(cast.send("Rye", :offer))))
-      expect cast.ann.send(Server.reviewers.list(fern)).map(it => it.name) == ["Ann", "cy", "di"]
+      expect cast.reviewer.send(Server.reviewers.list(fern)).map(it => it.name)
+        == ["Ann", "cy", "di"]
     }
 
     invite_admin(maya, "jo")
@@ -73,7 +74,7 @@ test "disabling an admin ends the invitations that haven't been accepted, for go
 
 test "demoting an admin ends just the team's invitations whose latest link they sent" {
   play(() => {
-    (Cast { agency: maya, fern, .. }, (al, al_id)) = (Cast(), add_staff("al", :admin))
+    (Cast { agency: maya, client_id: fern, .. }, (al, al_id)) = (Cast(), add_staff("al", :admin))
     since = checkpoint()
     for name in ["jo", "kit"] { invite_admin(al, name) }
     invite_reviewer(al, fern, "cy")
@@ -86,7 +87,7 @@ test "demoting an admin ends just the team's invitations whose latest link they 
 
 test "an invitation that ends while mail is down is never mailed" {
   play(() => {
-    (Cast { agency: maya, fern, .. }, (al, al_id)) = (Cast(), add_staff("al", :admin))
+    (Cast { agency: maya, client_id: fern, .. }, (al, al_id)) = (Cast(), add_staff("al", :admin))
     set_peer("smtp", :down)
     invite_admin(al, "jo")
     invite_reviewer(al, fern, "cy")
@@ -105,11 +106,12 @@ test "an invitation that ends while mail is down is never mailed" {
 
 test "staff's invitations end too, even one for a reviewer who is disabled at the time" {
   play(() => {
-    (Cast { agency: maya, fern, .. }, (sam, sam_id)) = (Cast(), add_staff("sam"))
+    (cast, (sam, sam_id)) = (Cast(), add_staff("sam"))
+    Cast { agency: maya, client_id: fern, .. } = cast
     since = checkpoint()
     set_peer("smtp", each(:ok, :down))
     invite_reviewer(sam, fern, "cy")
-    cy_id = reviewer_id(maya, fern, "cy")
+    cy_id = cast.reviewer_id("cy")
     maya.send(Server.reviewers.set_disabled(cy_id, true))
     maya.send(Server.people.set_disabled(sam_id, true))
     maya.send(Server.reviewers.set_disabled(cy_id, false))
@@ -121,7 +123,7 @@ test "staff's invitations end too, even one for a reviewer who is disabled at th
 
 test "an invitation that races its sender's disabling never lets anyone in" {
   play(() => {
-    (Cast { agency: maya, fern, .. }, (al, al_id)) = (Cast(), add_staff("al", :admin))
+    (Cast { agency: maya, client_id: fern, .. }, (al, al_id)) = (Cast(), add_staff("al", :admin))
     since = checkpoint()
     inviting = each(
       Server.people.invite("Jo", "jo@example.com", :admin),
@@ -184,7 +186,8 @@ test "someone gets in just if their latest link's sender has had the right ever 
 ) {
   set_time_limit(5m)
   play(() => {
-    (Cast { agency: maya, fern, .. }, (first_session, al_id)) = (Cast(), add_staff("al", :admin))
+    (Cast { agency: maya, client_id: fern, .. }, (first_session, al_id)) =
+      (Cast(), add_staff("al", :admin))
     since = checkpoint()
     var al = first_session, model = Model {}
     opening: List<Step> = [:stop_mail(is_mail_down), :invite(:al, :jo), :invite(:al, :cy)]

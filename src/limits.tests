@@ -5,7 +5,6 @@ import ./answers
 import ./lists
 import ./main { play }
 import ./posts
-import ./helpers/accounts { add_reviewer }
 import ./helpers/cast { Cast }
 import ./helpers/samples { content_for }
 
@@ -16,7 +15,7 @@ test "one reviewer can't swell the agency's calendar with objections" {
     cast = Cast()
     id = cast.send("Rye")
     for _ in 0..100 {
-      _ = cast.ann.post_call(Server.answers.object(id, 1, "No".repeat(500)))
+      _ = cast.reviewer.post_call(Server.answers.object(id, 1, "No".repeat(500)))
     }
 
     listed = cast.agency.post_call(Server.lists.in_progress())
@@ -28,7 +27,7 @@ test "one reviewer can't swell the agency's calendar with objections" {
 test "ten objections from one reviewer don't silence another, or count once they're lifted" {
   play(() => {
     cast = Cast()
-    (bo, id) = (add_reviewer(cast.agency, cast.fern, "Bo"), cast.send("Rye"))
+    (bo, id) = (cast.add_reviewer("Bo"), cast.send("Rye"))
     for _ in 0..10 { cast.object(id, "No") }
     expect cast.object(id, "No") fails e and e.message.contains("already stop this post")
     bo.send(Server.answers.object(id, 1, "Nor me"))
@@ -43,7 +42,7 @@ test "comments can't swell the screen that has the Object button" {
     cast = Cast.with_tips_after(3)
     id = cast.send("Rye")
     for _ in 0..400 { _ = cast.agency.post_call(Server.posts.comment(id, "Hm")) }
-    expect cast.ann.send(Server.posts.one(id)).history.size == 300
+    expect cast.reviewer.send(Server.posts.one(id)).history.size == 300
   })
 }
 
@@ -61,7 +60,7 @@ test "a post whose history is full can still be stopped or published" with test_
     expect cast.revise(id, content_for("Oats")) fails e and e.message.contains("history is full")
     move_clock(25h)
     if each(true, false) { return cast.publish(id) }
-    tab = cast.ann.open_tab("/posts/{id}")
+    tab = cast.reviewer.open_tab("/posts/{id}")
     tab.click("Object")
     tab.type("What should change?", "Too salty")
     tab.click("Send objection")
@@ -76,7 +75,7 @@ test "however many edits there are, only the latest five are compared unasked" w
     (id, edits) = (cast.send("Rye"), each(0, 5, 6, 40))
     for round in 0..edits { cast.revise(id, content_for("Oats{round}")) }
     cast.agency.send(Server.posts.comment(id, "Better?"))
-    tab = cast.ann.open_tab(each("/posts/{id}", "/?post={id}"))
+    tab = cast.reviewer.open_tab(each("/posts/{id}", "/?post={id}"))
     expect tab.count(css(".timeline div.detail")) == min(edits, 5)
     expect tab.count(css(".timeline button", text: "Show what changed")) == max(edits - 5, 0)
     if edits == 6 {

@@ -2,7 +2,7 @@ import test_tabs { BrowserTab, css, open_blank_tab }
 import server/scenarios { move_clock, wait }
 import ./drafts
 import ./main { play }
-import ./helpers/cast { Cast, set_wait }
+import ./helpers/cast { Cast }
 import ./helpers/samples { content_for }
 import ./helpers/screens { sign_in_by_form }
 
@@ -11,7 +11,7 @@ with scenarios
 // It's Thursday, March 4, at 10. Fern has a post in every phase, and Tern has one that's cleared.
 fn busy_month() -> Cast {
   cast = Cast.with_tips_after(3)
-  set_wait(cast.ann, cast.fern, :story, :silence(1))
+  cast.set_wait(:story, :silence(1))
   tern = cast.for_tern()
   tern.approve(tern.send("Bells", day: "2027-03-05"))
   _ = cast.send("Rye", day: "2027-03-03")
@@ -26,7 +26,7 @@ fn busy_month() -> Cast {
   (salt, oats) = (cast.send("Salt", day: "2027-03-12"), cast.send("Oat", day: "2027-03-12"))
   for id in [salt, copy oats] { cast.object(id, "Not true") }
   cast.revise(oats, content_for("Oats", day: "2027-03-15"))
-  _ = cast.agency.send(Server.drafts.add(cast.fern, content_for("Idea", day: "2027-03-20")))
+  _ = cast.agency.send(Server.drafts.add(cast.client_id, content_for("Idea", day: "2027-03-20")))
   cast
 }
 
@@ -72,7 +72,7 @@ test "the agency's calendar has each post on its day, and narrows to one client"
 test "a client's calendar has only their own sent posts, with the most urgent first"
     with test_tabs {
   play(() => {
-    tab = busy_month().ann.open_tab("/")
+    tab = busy_month().reviewer.open_tab("/")
     expect tab.texts(css(".entry .title"))
       == ["Rye", "Done", "Dropped", "Spelt", "Salt", "Oats", "Dawn"]
     expect tab.texts(css(".inbox :is(h3, strong, .reason)")) == [
@@ -92,7 +92,7 @@ test "a client answers from their calendar, and the agency's follows" with test_
   play(() => {
     cast = Cast.with_tips_after(3)
     _ = (cast.send("Rye"), cast.send("Half price", :offer))
-    (tab, office) = (cast.ann.open_tab("/"), cast.agency.open_tab("/"))
+    (tab, office) = (cast.reviewer.open_tab("/"), cast.agency.open_tab("/"))
     tab.click("Half price: Needs a yes")
     tab.click("Approve")
     tab.click("Close")
@@ -159,7 +159,7 @@ test "a post that's marked published moves to the record, with its grounds" with
     tab.click("2026")
     expect tab.is_visible("Nothing that was planned for this year has been published.")
 
-    theirs = cast.ann.open_tab("/record")
+    theirs = cast.reviewer.open_tab("/record")
     expect column(theirs, 1, "a") == ["Dropped", "Done"]
     theirs.click("Posts")
     expect column(theirs, 1, "a") == ["Rye", "Spelt", "Salt", "Oats", "Dawn", "Half price"]
@@ -180,7 +180,7 @@ test "the record parts two years at New Year, and April's calendar has its outer
     expect titles(cast.agency.send(Server.lists.record(2028)).cards) == ["2028-01-01"]
 
     for day in ["2027-03-28", "2027-03-29", "2027-05-02", "2027-05-03"] {
-      _ = cast.agency.send(Server.drafts.add(cast.fern, content_for(day, day: day)))
+      _ = cast.agency.send(Server.drafts.add(cast.client_id, content_for(day, day: day)))
     }
 
     april = cast.agency.send(Server.lists.calendar(YearMonth { year: 2027, month: 4 }))
@@ -214,7 +214,7 @@ test "whatever day a post is planned for, it's in just that year's record and th
       if is_published { cast.publish(id) } else { cast.withdraw(id) }
     }
 
-    for reader in [copy cast.agency, copy cast.ann] {
+    for reader in [copy cast.agency, copy cast.reviewer] {
       for year in [2026, 2027, 2028, 2029, 2030] {
         expect titles(reader.send(Server.lists.record(time.Year(year))).cards)
           == days.filter(day => day.year == year).reversed().map(day => Text("{day}"))
@@ -233,7 +233,7 @@ test "whatever day a draft is planned for, it's on just the calendars that show 
   play(() => {
     (cast, days) = (Cast(), many_days())
     for day in days {
-      _ = cast.agency.send(Server.drafts.add(cast.fern, content_for("{day}", day: "{day}")))
+      _ = cast.agency.send(Server.drafts.add(cast.client_id, content_for("{day}", day: "{day}")))
     }
 
     for month in each_month() {
@@ -276,7 +276,7 @@ test "a new objection to an edited post makes it the agency's turn again" with t
     cast.revise(id, content_for("Spelt"))
     cast.object(id, "Too sweet")
     expect cast.agency.open_tab("/").texts(css(".inbox .reason")) == ["“Too sweet”"]
-    expect cast.ann.open_tab("/").is_visible("Nothing is waiting for you.")
+    expect cast.reviewer.open_tab("/").is_visible("Nothing is waiting for you.")
   })
 }
 

@@ -8,7 +8,7 @@ import ./people
 import ./posts
 import ./waits
 import ./writing
-import ./helpers/accounts { add_reviewer, add_staff, reviewer_id }
+import ./helpers/accounts { add_staff }
 import ./helpers/cast { Cast }
 import ./helpers/samples { content_for }
 
@@ -22,7 +22,7 @@ fn latest_mail(since: Checkpoint, name: Str) -> Reply {
 test "each of a client's reviewers is told of a post and its deadline, and nobody else is" {
   play(() => {
     cast = Cast.with_tips_after(3)
-    _ = add_reviewer(cast.agency, cast.fern, "Bo")
+    _ = cast.add_reviewer("Bo")
     _ = cast.for_tern()
     (since, id) = (checkpoint(), cast.send("Rye"))
     for name in ["ann", "bo"] {
@@ -45,10 +45,10 @@ test "each side hears of the other's objections, edits, comments and invitations
     cast.revise(id, content_for("Spelt"))
     expect latest_mail(since, "ann").header("subject") == "Needs your yes: Spelt"
     cast.agency.send(Server.posts.comment(id, "Better?"))
-    cast.ann.send(Server.posts.comment(id, "Much."))
+    cast.reviewer.send(Server.posts.comment(id, "Much."))
     expect latest_mail(since, "ann").contains("Better?")
       and latest_mail(since, "admin").contains("Much.")
-    _ = add_reviewer(cast.agency, cast.fern, "Bo")
+    _ = cast.add_reviewer("Bo")
     expect latest_mail(since, "ann").contains("Admin has invited bo@example.com")
   })
 }
@@ -56,10 +56,10 @@ test "each side hears of the other's objections, edits, comments and invitations
 test "a notice outlasts an outage and a restart, but doesn't go to someone who has left" {
   play(() => {
     cast = Cast()
-    _ = add_reviewer(cast.agency, cast.fern, "Bo")
+    _ = cast.add_reviewer("Bo")
     set_peer("smtp", :down)
     _ = cast.send("Rye")
-    cast.agency.send(Server.reviewers.set_disabled(reviewer_id(cast.agency, cast.fern, "Bo"), true))
+    cast.set_disabled("Bo", true)
     kill()
     since = checkpoint()
     set_peer("smtp", :ok)
@@ -111,7 +111,7 @@ test "a notice is tried for the whole of the longest wait, however the relay fai
 test "the agency hears of an objection to a post whose writer has left" {
   play(() => {
     (cast, (sam, sam_id)) = (Cast(), add_staff("sam"))
-    id = sam.send(Server.writing.send(cast.fern, content_for("Rye")))
+    id = sam.send(Server.writing.send(cast.client_id, content_for("Rye")))
     cast.agency.send(Server.people.set_disabled(sam_id, true))
     since = checkpoint()
     cast.object(id, "Too salty")
@@ -125,13 +125,13 @@ test "what a client says reaches the writer, or else the admins, and no outsider
     (_, _, (_, gone_id)) = (add_staff("kim", :admin), add_staff("lee"), add_staff("gone", :admin))
     cast.agency.send(Server.people.set_disabled(gone_id, true))
     cast.agency.send(Server.people.invite("Typo", "typo@example.com", :admin))
-    id = sam.send(Server.writing.send(cast.fern, content_for("Rye")))
+    id = sam.send(Server.writing.send(cast.client_id, content_for("Rye")))
     wait(5s)
 
     leaves = each("never", "first", "before the mail goes")
     set_peer("smtp", :down)
     if leaves == "first" { cast.agency.send(Server.people.set_disabled(sam_id, true)) }
-    cast.ann.send(each(Server.answers.object(id, 1, "No"), Server.posts.comment(id, "Hm")))
+    cast.reviewer.send(each(Server.answers.object(id, 1, "No"), Server.posts.comment(id, "Hm")))
     wait(5s)
     if leaves != "never" { cast.agency.send(Server.people.set_disabled(sam_id, true)) }
     since = checkpoint()
@@ -148,10 +148,11 @@ test "what a client says reaches the writer, or else the admins, and no outsider
 
 test "the agency can't add a reviewer unannounced by disabling the others meanwhile" {
   play(() => {
-    Cast { agency, fern, .. } = Cast()
-    (ann_id, since) = (reviewer_id(agency, fern, "Ann"), checkpoint())
+    cast = Cast()
+    Cast { agency, .. } = cast
+    (ann_id, since) = (cast.reviewer_id("Ann"), checkpoint())
     agency.send(Server.reviewers.set_disabled(ann_id, true))
-    _ = add_reviewer(agency, fern, "Mal")
+    _ = cast.add_reviewer("Mal")
     agency.send(Server.reviewers.set_disabled(ann_id, false))
     expect latest_mail(since, "ann").contains("mal@example.com")
   })
@@ -160,8 +161,8 @@ test "the agency can't add a reviewer unannounced by disabling the others meanwh
 test "a reviewer hears of each countdown and colleague, whenever they were disabled" {
   play(() => {
     cast = Cast.with_tips_after(3)
-    Cast { agency, fern, .. } = cast
-    (_, ann_id) = (add_reviewer(agency, fern, "Bo"), reviewer_id(agency, fern, "Ann"))
+    Cast { agency, client_id: fern, .. } = cast
+    (_, ann_id) = (cast.add_reviewer("Bo"), cast.reviewer_id("Ann"))
     tern = cast.add_tern()
     agency.send(Server.reviewers.invite(tern, "Tom", "tom@example.com"))
     since = checkpoint()
@@ -186,15 +187,13 @@ test "a reviewer hears of each countdown and colleague, whenever they were disab
 test "enabling sends nothing to someone who wasn't disabled, or never accepted" {
   play(() => {
     cast = Cast.with_tips_after(3)
-    Cast { agency, fern, .. } = cast
+    Cast { agency, client_id: fern, .. } = cast
     _ = cast.send("Rye")
     agency.send(Server.reviewers.invite(fern, "Typo", "typo@example.com"))
-    agency.send(Server.reviewers.set_disabled(reviewer_id(agency, fern, "Typo"), true))
+    cast.set_disabled("Typo", true)
     wait(5s)
     since = checkpoint()
-    for name in ["Ann", "Typo"] {
-      agency.send(Server.reviewers.set_disabled(reviewer_id(agency, fern, name), false))
-    }
+    for name in ["Ann", "Typo"] { cast.set_disabled(name, false) }
 
     wait(5s)
     expect since.outgoing_calls("MAIL").is_empty()
@@ -210,7 +209,7 @@ fn subjects(since: Checkpoint, name: Str) -> List<Text> {
 test "a delayed notice of a post that has an objection asks for a yes to its latest version" {
   play(() => {
     cast = Cast.with_tips_after(3)
-    bo = add_reviewer(cast.agency, cast.fern, "Bo")
+    bo = cast.add_reviewer("Bo")
     wait(5s)
     set_peer("smtp", :down)
     (rye, oat) = (cast.send("Rye"), cast.send("Oat"))
@@ -235,7 +234,7 @@ test "a delayed notice of a post that has an objection asks for a yes to its lat
 test "a delayed notice of a withdrawn post or a replaced version is dropped" {
   play(() => {
     cast = Cast.with_tips_after(3)
-    _ = add_reviewer(cast.agency, cast.fern, "Bo")
+    _ = cast.add_reviewer("Bo")
     wait(5s)
     set_peer("smtp", :down)
     (gone, id) = (cast.send("Gone"), cast.send("First"))
@@ -291,7 +290,7 @@ test "whatever becomes of a post while mail is down, its notices are true as the
   set_time_limit(5m)
   play(() => {
     (cast, kind) = (Cast.with_tips_after(3), if is_tip { Kind.tip } else { Kind.offer })
-    _ = add_reviewer(cast.agency, cast.fern, "Bo")
+    _ = cast.add_reviewer("Bo")
     set_peer("smtp", :down)
     id = cast.send("1", kind)
     var queue: List<Queued> = [queued_for(cast.card(id))]

@@ -7,8 +7,7 @@ import ./drafts
 import ./lists
 import ./main { play }
 import ./writing
-import ./helpers/accounts { add_reviewer }
-import ./helpers/cast { Cast, set_wait }
+import ./helpers/cast { Cast }
 import ./helpers/samples { content_for, file_a, file_b, file_c, padded }
 import ./helpers/screens { shown, verdict }
 
@@ -25,7 +24,7 @@ fn editor_at(cast: Cast, path: Str) -> BrowserTab {
 }
 
 fn new_tip(cast: Cast) -> BrowserTab {
-  tab = editor_at(cast, "/new?client={cast.fern}&day=2027-03-10")
+  tab = editor_at(cast, "/new?client={cast.client_id}&day=2027-03-10")
   tab.type("Title", "Rye")
   tab.type("Text", "Fresh today")
   tab.click("Tip")
@@ -46,7 +45,7 @@ fn move_up(tab: BrowserTab, number: Int) {
 
 // The pictures of each post that Ann has been sent.
 fn sent_pictures(cast: Cast) -> List<List<Picture>> {
-  cast.ann.send(Server.lists.in_progress()).map(card => card.content.pictures)
+  cast.reviewer.send(Server.lists.in_progress()).map(card => card.content.pictures)
 }
 
 fn errors(tab: BrowserTab) -> List<Text> { tab.texts(css(".field-error, .form-error")) }
@@ -73,7 +72,7 @@ test "a writer adds, describes and orders pictures, and sends them from a draft"
 test "a replaced picture changes nothing for the client until it's saved" {
   play(() => {
     cast = Cast.with_tips_after(3)
-    _ = add_reviewer(cast.agency, cast.fern, "Bo")
+    _ = cast.add_reviewer("Bo")
     (a, b) = (cast.upload(file_a), cast.upload(file_b))
     id = cast.send_with("Rye", [a, b])
     cast.approve(id)
@@ -82,13 +81,13 @@ test "a replaced picture changes nothing for the client until it's saved" {
     tab.type("Replace picture 2", "C")
     expect previewed(cast, tab) == [file_a, file_c]
     expect cast.card(id).status is :cleared(_) and sent_pictures(cast) == [[a, b]]
-    expect cast.ann.get(shown(tab)[1]).status() == 404
+    expect cast.reviewer.get(shown(tab)[1]).status() == 404
 
     tab.click("Send new version")
     expect tab.is_visible("Tip · Version 2, by Admin")
     expect verdict(tab)[1]
       == "Counts as approved from Fri, Mar 5, 9:00 AM, unless Fern Bakery objects."
-    expect cast.ann.get(shown(tab)[1]).bytes() == file_c
+    expect cast.reviewer.get(shown(tab)[1]).bytes() == file_c
     wait(5s)
     for name in ["ann", "bo"] {
       expect since.outgoing_calls("MAIL {name}@example.com").size == 1
@@ -198,7 +197,7 @@ test "no editor saves while an upload is unfinished" {
   play(() => {
     cast = Cast()
     (id, draft_id) =
-      (cast.send("Rye"), cast.agency.send(Server.drafts.add(cast.fern, content_for("Oats"))))
+      (cast.send("Rye"), cast.agency.send(Server.drafts.add(cast.client_id, content_for("Oats"))))
     (path, button) = each(
       ("/posts/{id}/edit", "Send new version"),
       ("/drafts/{draft_id}", "Save draft"),
@@ -256,9 +255,9 @@ test "a new text isn't put back beside a picture that had been replaced" {
     cast = Cast.with_tips_after(3)
     saved = Content { ..content_for("Rye"), body: "Loaves £5", pictures: [cast.upload(file_a)] }
     path = if each("post", "draft") == "post" {
-      "/posts/{cast.agency.send(Server.writing.send(cast.fern, saved))}/edit"
+      "/posts/{cast.agency.send(Server.writing.send(cast.client_id, saved))}/edit"
     } else {
-      "/drafts/{cast.agency.send(Server.drafts.add(cast.fern, saved))}"
+      "/drafts/{cast.agency.send(Server.drafts.add(cast.client_id, saved))}"
     }
 
     (tab, is_replaced) = (editor_at(cast, path), each(true, false))
@@ -387,7 +386,7 @@ test "an open editor hears of a new objection or rule" {
     (first, tab) = (cast.send("Oats"), new_tip(cast))
     tab.type("Text", "All about Oats.")
     expect forecast(tab) == counts_down
-    set_wait(cast.ann, cast.fern, :tip, :silence(4))
+    cast.set_wait(:tip, :silence(4))
     wait(3s)
     expect forecast(tab) == ["If you send it now, silence clears it on Fri, Mar 5, 9:00 AM."]
     cast.object(first, "Not true")
@@ -404,7 +403,7 @@ test "one press saves or sends, whatever the editor is still asking the server" 
     cast = Cast.with_tips_after(3)
     tern = cast.for_tern(tips_after: 3)
     (id, draft_id) =
-      (cast.send("Rye"), cast.agency.send(Server.drafts.add(cast.fern, content_for("Rye"))))
+      (cast.send("Rye"), cast.agency.send(Server.drafts.add(cast.client_id, content_for("Rye"))))
     (editor, button) = each(
       ("sent", "Send new version"),
       ("draft", "Save draft"),

@@ -16,7 +16,7 @@ test "a post's screen shows each picture and its description, and the agency can
     (a, b) = (cast.upload(file_a, "A rye loaf"), cast.upload(file_b))
     id = cast.send_with("Rye", [a, b])
     path = each("/posts/{id}", "/?post={id}")
-    tab = cast.ann.open_tab(path)
+    tab = cast.reviewer.open_tab(path)
     expect shown(tab) == addresses([a, b]) and tab.texts(css("figcaption"))[0] == "A rye loaf"
     expect not tab.is_visible("Download picture 1")
 
@@ -36,7 +36,7 @@ test "a yes from a screen whose picture has been replaced is refused" {
     cast = Cast()
     (a, b) = (cast.upload(file_a), cast.upload(file_b))
     id = cast.send_with("Half price", [a], :offer)
-    tab = cast.ann.open_tab("/posts/{id}")
+    tab = cast.reviewer.open_tab("/posts/{id}")
     is_cut_off = each(true, false)
     if is_cut_off { tab.set_network(:offline) }
     cast.set_pictures(id, [b])
@@ -57,7 +57,7 @@ test "the history shows both sides an edit's pictures before and after" {
     cast.set_pictures(id, [a, c])
     cast.revise(id, Content { ..cast.card(id).content, title: "Spelt" })
     move_clock(216h)
-    for reader in [copy cast.ann, copy cast.agency] {
+    for reader in [copy cast.reviewer, copy cast.agency] {
       tab = reader.open_tab("/posts/{id}")
       expect shown(tab, "[aria-label='Pictures before']") == addresses([a, b])
       expect shown(tab, "[aria-label='Pictures after']") == addresses([a, c])
@@ -74,7 +74,7 @@ test "the calendar, the lists and the record count a post's pictures, and load n
     cast = Cast.with_tips_after(3)
     id = cast.send_with("Rye", [cast.upload(file_a), cast.upload(file_b)])
     _ = (cast.send_with("Spelt", [cast.upload(file_c)]), cast.send("Oats"))
-    tab = cast.ann.open_tab("/")
+    tab = cast.reviewer.open_tab("/")
     expect tab.texts(css(".entry small span")) == ["Tip", "2 pictures", "Tip", "1 picture", "Tip"]
     expect tab.is_visible("Rye: Counting down · 2 pictures")
     expect tab.texts(css(".inbox .muted"))

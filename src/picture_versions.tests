@@ -10,10 +10,8 @@ import ./answers
 import ./drafts
 import ./main { play }
 import ./publishing
-import ./reviewers
 import ./waits
 import ./writing
-import ./helpers/accounts { add_reviewer, reviewer_id }
 import ./helpers/cast { Cast, fetch, upload_as }
 import ./helpers/samples { content_for, file_a, file_b, file_c, padded }
 
@@ -32,7 +30,7 @@ fn downloads(cast: Cast, reader: TestClient, id: Str) -> List<List<u8>> {
 test "a tip with two pictures clears, and after a restart the agency downloads just those" {
   play(() => {
     cast = Cast.with_tips_after(3)
-    _ = add_reviewer(cast.agency, cast.fern, "Bo")
+    _ = cast.add_reviewer("Bo")
     since = checkpoint()
     id = cast.send_with("Rye", [cast.upload(file_a, "A rye loaf"), cast.upload(file_b)])
     expect cast.card(id).stamp.version == 1 and mails_each(since) == [1, 1]
@@ -53,7 +51,7 @@ test "a tip with two pictures clears, and after a restart the agency downloads j
 test "each mail that quotes a post counts its pictures, if it has any" {
   play(() => {
     cast = Cast.with_tips_after(3)
-    bo = add_reviewer(cast.agency, cast.fern, "Bo")
+    bo = cast.add_reviewer("Bo")
     has_one = each(true, false)
     id = cast.send_with("Rye", if has_one { [cast.upload(file_a)] } else { [] })
     since = checkpoint()
@@ -76,7 +74,7 @@ test "each mail that quotes a post counts its pictures, if it has any" {
 test "any change to the pictures is one edit, which cancels the yes" {
   play(() => {
     cast = Cast.with_tips_after(3)
-    _ = add_reviewer(cast.agency, cast.fern, "Bo")
+    _ = cast.add_reviewer("Bo")
     (a, b, c) = (cast.upload(file_a), cast.upload(file_b), cast.upload(file_c))
     id = cast.send_with("Rye", [a, b])
     cast.approve(id)
@@ -112,9 +110,9 @@ test "a yes to a picture that has been replaced is refused, and its address stil
     id = cast.send_with("Half price", [a], :offer)
     old_screen = cast.seen(id)
     cast.set_pictures(id, [cast.upload(file_b)])
-    expect cast.ann.send(Server.answers.approve(old_screen)) fails e
+    expect cast.reviewer.send(Server.answers.approve(old_screen)) fails e
       and e.code == "changed_elsewhere"
-    expect fetch(cast.ann, a.id).bytes() == file_a
+    expect fetch(cast.reviewer, a.id).bytes() == file_a
     cast.approve(id)
     expect downloads(cast, cast.agency, id) == [file_b]
   })
@@ -125,7 +123,7 @@ test "a page from before there were pictures can't approve or publish them unsee
     cast = Cast()
     id = cast.send_with("Rye", [cast.upload(file_a)])
     for call in [
-      cast.ann.new_call(Server.answers.approve(cast.seen(id))),
+      cast.reviewer.new_call(Server.answers.approve(cast.seen(id))),
       cast.agency.new_call(Server.publishing.mark_published(cast.seen(id))),
     ] {
       uncounted = scenarios.Call { ..call, body: call.body.replace("\"picture_count\":1,", "") }
@@ -143,14 +141,14 @@ test "a yes that races a new picture is never a yes to that picture" {
     (_, editing, again) = simulate(
       only: [],
       () => tasks.all(
-        () => cast.ann.post_call(Server.answers.approve(seen)),
+        () => cast.reviewer.post_call(Server.answers.approve(seen)),
         () => cast.agency.post_call(Server.writing.revise(id, Edit.of(was, replaced))),
         () => upload_as(cast.agency, file_b),
       ),
     )
 
     expect editing.status() == 200 and again == replaced.pictures[0].id
-    expect cast.card(id).status is :needs_yes and downloads(cast, cast.ann, id) == [file_b]
+    expect cast.card(id).status is :needs_yes and downloads(cast, cast.reviewer, id) == [file_b]
   })
 }
 
@@ -162,8 +160,8 @@ fn is_refused_as_missing(reader: TestClient, id: Str) -> Bool {
 test "a reviewer fetches only what their own client was sent, and only while they can sign in" {
   play(() => {
     cast = Cast.with_tips_after(3)
-    Cast { agency, ann, fern } = cast
-    (bo, tom) = (add_reviewer(agency, fern, "Bo"), cast.for_tern(tips_after: 3).ann)
+    Cast { agency, reviewer: ann, client_id: fern } = cast
+    (bo, tom) = (cast.add_reviewer("Bo"), cast.for_tern(tips_after: 3).reviewer)
     (a, b) = (cast.upload(file_a), cast.upload(file_b))
     both = Content { ..content_for("Rye"), pictures: [a, b] }
     id = agency.send(Server.drafts.add(fern, both))
@@ -176,7 +174,7 @@ test "a reviewer fetches only what their own client was sent, and only while the
     // A browser has to ask again before it shows its own copy.
     first = fetch(bo, a.id)
     expect first.status() == 200 and first.header("cache-control") == "private, no-cache"
-    agency.send(Server.reviewers.set_disabled(reviewer_id(agency, fern, "Bo"), true))
+    cast.set_disabled("Bo", true)
     expect fetch(bo.with_header("if-none-match", first.header("etag")), a.id).status() == 401
   })
 }
@@ -187,10 +185,10 @@ test "a post has up to ten pictures of the largest size, with descriptions of 30
     files = List.filled_by(10, i => padded(5_000_000, u8(i)))
     ten = files.map(file => cast.upload(file, "é".repeat(300)))
     id = cast.send_with("Rye", ten)
-    expect downloads(cast, cast.ann, id) == files
+    expect downloads(cast, cast.reviewer, id) == files
 
     // The page's types can't hold these, so they're written into a request that would succeed.
-    call = cast.agency.new_call(Server.writing.send(cast.fern, cast.card(id).content))
+    call = cast.agency.new_call(Server.writing.send(cast.client_id, cast.card(id).content))
     eleventh = "\"pictures\":[\{\"id\":\"{ten[0].id}\",\"description\":\"\"},"
     for (from, to, reason) in [
       ("\"pictures\":[", eleventh, "up to 10 pictures"),
@@ -205,7 +203,7 @@ test "a post has up to ten pictures of the largest size, with descriptions of 30
 test "nothing is saved with a picture that isn't stored" {
   play(() => {
     cast = Cast()
-    (Cast { agency, fern, .. }, rye) = (copy cast, content_for("Rye"))
+    (Cast { agency, client_id: fern, .. }, rye) = (copy cast, content_for("Rye"))
     (id, draft_id) = (cast.send("Rye"), agency.send(Server.drafts.add(fern, rye)))
     broken = Content { ..rye, pictures: [cast.upload(file_a), Picture { id: "0".repeat(64) }] }
     for reply in [

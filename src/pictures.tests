@@ -47,7 +47,7 @@ test "a picture may have 5,000,000 bytes, and no more" {
 
 test "only the agency uploads a picture, or fetches one that hasn't been sent" {
   play(() => {
-    Cast { agency, ann, .. } = Cast()
+    Cast { agency, reviewer: ann, .. } = Cast()
     expect upload_as(ann, file_a) fails e and e.kind is :forbidden
     expect upload_as(anonymous(), file_a) fails e and e.kind is :signed_out
     a = upload_as(agency, file_a)
@@ -76,7 +76,7 @@ test "a picture that's taken out of a draft, or never saved, is gone within two 
     (a, b) = (cast.upload(marked("A")), cast.upload(marked("B")))
     _ = cast.upload(marked("C"))
     both = Content { ..content_for("Rye"), pictures: [a, b] }
-    id = cast.agency.send(Server.drafts.add(cast.fern, both))
+    id = cast.agency.send(Server.drafts.add(cast.client_id, both))
 
     // The worst time to take B out is just after it has been checked.
     pass_hours(each(0, 36))
@@ -96,13 +96,13 @@ test "a draft keeps its pictures until it's deleted, and a version for good" {
     cast.set_pictures(id, [])
     cast.withdraw(id)
     both = Content { ..content_for("Spelt"), pictures: [a, b] }
-    draft_id = cast.agency.send(Server.drafts.add(cast.fern, both))
+    draft_id = cast.agency.send(Server.drafts.add(cast.client_id, both))
     pass_hours(120)
     expect fetch(cast.agency, b.id).bytes() == marked("B")
 
     cast.agency.send(Server.drafts.delete(draft_id, Seen.of(both)))
     pass_hours(47)
-    expect fetch(cast.ann, a.id).bytes() == marked("A") and not is_on_disk("B")
+    expect fetch(cast.reviewer, a.id).bytes() == marked("A") and not is_on_disk("B")
   })
 }
 
@@ -127,7 +127,7 @@ test "a send that races its picture's deletion keeps the picture, or is refused"
       () => tasks.all(
         () => {
           wait(each(0s, 2s, 5s))
-          cast.agency.post_call(Server.writing.send(cast.fern, content))
+          cast.agency.post_call(Server.writing.send(cast.client_id, content))
         },
         () => move_clock(36h),
       ),

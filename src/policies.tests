@@ -1,14 +1,13 @@
 import test_tabs { css }
 import server/scenarios
 import ./main { play }
-import ./helpers/accounts { add_reviewer }
-import ./helpers/cast { Cast, set_wait }
+import ./helpers/cast { Cast }
 
 with scenarios
 
 test "a client chooses a period for one kind, and the agency can only read it" with test_tabs {
   play(() => {
-    Cast { agency, ann, fern } = Cast()
+    Cast { agency, reviewer: ann, client_id: fern } = Cast()
     tab = ann.open_tab("/clients/{fern}")
     tab.type("Rule for Stories", "silence")
     tab.type("Days for Stories", each("0", "91"))
@@ -29,8 +28,9 @@ test "a client chooses a period for one kind, and the agency can only read it" w
 test "neither the agency nor another client can change a client's rule" {
   play(() => {
     cast = Cast()
-    tom = cast.for_tern().ann
-    shortening = Server.policies.change(cast.fern, :offer, Edit.of(Wait.needs_yes, :silence(1)))
+    tom = cast.for_tern().reviewer
+    shortening =
+      Server.policies.change(cast.client_id, :offer, Edit.of(Wait.needs_yes, :silence(1)))
     expect cast.agency.send(shortening) fails e and e.message == "Only the client can do that."
     expect tom.send(shortening) fails e and e.kind is :not_found
   })
@@ -38,9 +38,10 @@ test "neither the agency nor another client can change a client's rule" {
 
 test "an old screen can't undo a colleague's stricter rule" {
   play(() => {
-    Cast { agency, ann, fern } = Cast()
-    set_wait(ann, fern, :tip, :silence(3))
-    set_wait(add_reviewer(agency, fern, "Bo"), fern, :tip, :needs_yes)
+    cast = Cast()
+    Cast { reviewer: ann, client_id: fern, .. } = cast
+    cast.set_wait(:tip, :silence(3))
+    cast.set_wait(:tip, :needs_yes, by: cast.add_reviewer("Bo"))
     stale = Server.policies.change(fern, :tip, Edit.of(Wait.silence(3), :silence(4)))
     expect ann.send(stale) fails e and e.code == "changed_elsewhere"
   })

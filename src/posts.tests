@@ -3,8 +3,8 @@ import server/scenarios { move_clock, wait }
 import ./answers
 import ./main { play }
 import ./reviewers
-import ./helpers/accounts { add_reviewer, signed_in }
-import ./helpers/cast { Cast, set_wait }
+import ./helpers/accounts { signed_in }
+import ./helpers/cast { Cast }
 import ./helpers/samples { content_for }
 import ./helpers/screens { verdict }
 
@@ -19,7 +19,7 @@ test "an open screen counts down, and then says that silence has cleared the pos
   set_time_limit(120s)
   play(() => {
     cast = Cast.with_tips_after(3)
-    tab = cast.ann.open_tab("/posts/{cast.send("Rye", day: "2027-03-03")}")
+    tab = cast.reviewer.open_tab("/posts/{cast.send("Rye", day: "2027-03-03")}")
     expect tab.is_visible("All about Rye.") and tab.is_visible("Instagram · Wed, Mar 3")
     expect verdict(tab) == [
       "Counting down",
@@ -45,7 +45,7 @@ test "both sides see the status beside the title, with the deadline while it's c
   play(() => {
     cast = Cast.with_tips_after(3)
     id = cast.send("Rye")
-    tab = each(copy cast.ann, copy cast.agency).open_tab(each("/posts/{id}", "/?post={id}"))
+    tab = each(copy cast.reviewer, copy cast.agency).open_tab(each("/posts/{id}", "/?post={id}"))
     standing = css("h1 + .standing > *")
     expect tab.texts(standing) == ["Counting down", "Counts as approved from Thu, Mar 4, 9:00 AM"]
     cast.object(id, "Too salty")
@@ -61,7 +61,7 @@ test "the history has every step, and shows what an edit changed" with test_tabs
   play(() => {
     cast = Cast.with_tips_after(3)
     id = cast.send("Rye")
-    set_wait(cast.ann, cast.fern, :tip, :silence(4))
+    cast.set_wait(:tip, :silence(4))
     cast.object(id, "Too salty")
     for title in ["Spelt", "Oats"] { cast.revise(id, content_for(title)) }
     move_clock(2h)
@@ -69,7 +69,7 @@ test "the history has every step, and shows what an edit changed" with test_tabs
     move_clock(24h)
     cast.publish(id)
 
-    tab = cast.ann.open_tab("/posts/{id}")
+    tab = cast.reviewer.open_tab("/posts/{id}")
     expect verdict(tab) == [
       "Published",
       "Admin marked it published on Tue, Mar 2, 11:00 AM.",
@@ -95,7 +95,7 @@ test "a comment reaches the other side, and doesn't stop the clock" with test_ta
     cast = Cast.with_tips_after(3)
     id = cast.send("Rye")
     before = cast.card(id)
-    (tab, office) = (cast.ann.open_tab("/posts/{id}"), cast.agency.open_tab("/posts/{id}"))
+    (tab, office) = (cast.reviewer.open_tab("/posts/{id}"), cast.agency.open_tab("/posts/{id}"))
     tab.type("Comment", "Which photo goes with it?")
     tab.click("Add comment")
     wait(3s)
@@ -109,10 +109,10 @@ test "a post is late from the day after its planned one, until it's published" w
     cast = Cast.with_tips_after(1)
     (yesterday, today) = (cast.send("Rye", day: "2027-03-01"), cast.send("Oats", day: "2027-03-02"))
     move_clock(25h)
-    expect cast.ann.open_tab("/posts/{today}").count(css(".late")) == 0
-    expect cast.ann.open_tab("/posts/{yesterday}").is_visible("Its planned day has passed.")
+    expect cast.reviewer.open_tab("/posts/{today}").count(css(".late")) == 0
+    expect cast.reviewer.open_tab("/posts/{yesterday}").is_visible("Its planned day has passed.")
     cast.publish(yesterday)
-    expect cast.ann.open_tab("/posts/{yesterday}").count(css(".late")) == 0
+    expect cast.reviewer.open_tab("/posts/{yesterday}").count(css(".late")) == 0
   })
 }
 
@@ -120,9 +120,8 @@ test "a yes from a namesake can't pass for Ann's" with test_tabs {
   play(() => {
     cast = Cast()
     id = cast.send("Rye")
-    add_reviewer(cast.agency, cast.fern, "other", shown_as: "Ann")
-      .send(Server.answers.approve(cast.seen(id)))
-    expect cast.ann.open_tab("/posts/{id}").has_text(css(".timeline"), "other@example.com")
+    cast.add_reviewer("other", shown_as: "Ann").send(Server.answers.approve(cast.seen(id)))
+    expect cast.reviewer.open_tab("/posts/{id}").has_text(css(".timeline"), "other@example.com")
   })
 }
 
@@ -130,20 +129,20 @@ test "all that a reviewer signs shows their address, whatever they're called" wi
   play(() => {
     cast = Cast.with_tips_after(3)
     (id, name) = (cast.send("Rye"), each("Ann", "\u{410}nn", "Admin", "Bo"))
-    other = add_reviewer(cast.agency, cast.fern, "other", shown_as: name)
-    set_wait(other, cast.fern, :tip, :silence(4))
-    set_wait(cast.ann, cast.fern, :story, :silence(4))
+    other = cast.add_reviewer("other", shown_as: name)
+    cast.set_wait(:tip, :silence(4), by: other)
+    cast.set_wait(:story, :silence(4))
     other.send(Server.answers.object(id, 1, "No"))
     cast.object(id, "Never")
     other.send(Server.answers.approve(cast.seen(id)))
     other.send(Server.posts.comment(id, "Lovely"))
-    other_id = cast.agency.send(Server.reviewers.list(cast.fern))[1].id
+    other_id = cast.agency.send(Server.reviewers.list(cast.client_id))[1].id
     cast.agency.send(Server.reviewers.set_disabled(other_id, true))
 
-    tab = (if each(true, false) { cast.ann } else { cast.agency }).open_tab("/posts/{id}")
+    tab = (if each(true, false) { cast.reviewer } else { cast.agency }).open_tab("/posts/{id}")
     (anns, theirs) = ("ann@example.com", "other@example.com")
     expect tab.texts(css(".timeline .address")) == [theirs, theirs, anns, theirs, theirs]
-    tab.visit("/clients/{cast.fern}")
+    tab.visit("/clients/{cast.client_id}")
     expect tab.texts(css(".chosen .address")) == [theirs, anns]
   })
 }
@@ -151,7 +150,7 @@ test "all that a reviewer signs shows their address, whatever they're called" wi
 test "a client can see that a post is planned for another year" with test_tabs {
   play(() => {
     cast = Cast()
-    tab = cast.ann.open_tab("/posts/{cast.send("Rye", day: "2028-03-10")}")
+    tab = cast.reviewer.open_tab("/posts/{cast.send("Rye", day: "2028-03-10")}")
     expect tab.is_visible("Instagram · Fri, Mar 10, 2028")
   })
 }
@@ -162,7 +161,7 @@ test "each day and time has its year, unless that's this one" with test_tabs {
     (id, done) = (cast.send("Rye", day: "2028-01-03"), cast.send("Oats"))
     cast.approve(done)
     cast.publish(done)
-    expect cast.ann.open_tab("/").is_visible("Tip · Mon, Jan 3, 2028")
+    expect cast.reviewer.open_tab("/").is_visible("Tip · Mon, Jan 3, 2028")
     expect cast.agency.open_tab("/posts/{id}/edit").is_visible("Instagram · Mon, Jan 3, 2028")
 
     move_clock(24h * 306)  // to New Year's Day

@@ -17,9 +17,9 @@ test "a post can't be published until it's cleared, and then only by the agency"
     move_clock(71h + 59m)
     expect cast.publish(tip) fails e and e.message.contains("waiting period hasn't ended")
     move_clock(1m)
-    expect cast.ann.send(Server.publishing.mark_published(cast.seen(tip))) fails e
+    expect cast.reviewer.send(Server.publishing.mark_published(cast.seen(tip))) fails e
       and e.kind is :forbidden
-    expect cast.ann.send(Server.publishing.withdraw(cast.seen(tip))) fails e
+    expect cast.reviewer.send(Server.publishing.withdraw(cast.seen(tip))) fails e
       and e.kind is :forbidden
     cast.publish(tip)
     expect cast.card(tip).status is :published(_, :silence(3, _))
@@ -55,7 +55,7 @@ test "when an objection and a publication race, just one of them succeeds" {
     (objecting, publishing) = simulate(
       only: [],
       () => tasks.all(
-        () => cast.ann.post_call(Server.answers.object(id, 1, "Wait!")),
+        () => cast.reviewer.post_call(Server.answers.object(id, 1, "Wait!")),
         () => cast.agency.post_call(Server.publishing.mark_published(seen)),
       ),
     )
@@ -74,7 +74,7 @@ test "an objection is saved once, even if the server crashes or its disk fails" 
     cast = Cast()
     id = cast.send("Rye")
     (ann, objecting) =
-      (cast.ann.with_header("idempotency-key", "k1"), Server.answers.object(id, 1, "No"))
+      (cast.reviewer.with_header("idempotency-key", "k1"), Server.answers.object(id, 1, "No"))
     _ = simulate(() => ann.post_call(objecting))
     ann.send(objecting)
     expect cast.card(id).status is :objected([_])

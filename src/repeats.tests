@@ -28,7 +28,7 @@ fn counts_down(cast: Cast, id: Str) -> Bool {
 test "the text of a withdrawn post that was objected to needs a yes, from that client alone" {
   play(() => {
     cast = Cast.with_tips_after(3)
-    Cast { agency, fern, .. } = cast
+    Cast { agency, client_id: fern, .. } = cast
     first = cast.send_content(tip_saying(month))
     cast.object(first, "Not true")
     cast.withdraw(first)
@@ -86,7 +86,7 @@ test "a copy that was sent before the objection is only caught once it's edited"
 
     // A later text of its own doesn't bring silence back, or take away the reason.
     if each(false, true) { cast.revise(second, tip_saying(week)) }
-    for reader in [copy cast.ann, copy cast.agency] {
+    for reader in [copy cast.reviewer, copy cast.agency] {
       expect verdict(reader.open_tab("/posts/{second}")) == [
         "Needs a yes",
         "This post waits for a yes from Fern Bakery, however long that takes.",
@@ -115,13 +115,13 @@ test "a copy that races an objection needs a yes just if it came second" {
     (objecting, sending) = simulate(
       only: [],
       () => tasks.all(
-        () => cast.ann.post_call(Server.answers.object(first, 1, "Not true")),
-        () => cast.agency.post_call(Server.writing.send(cast.fern, tip_saying(month))),
+        () => cast.reviewer.post_call(Server.answers.object(first, 1, "Not true")),
+        () => cast.agency.post_call(Server.writing.send(cast.client_id, tip_saying(month))),
       ),
     )
 
     expect objecting.status() == 200 and sending.status() == 200
-    expect cast.ann.send(Server.lists.in_progress()) is [original, second]
+    expect cast.reviewer.send(Server.lists.in_progress()) is [original, second]
       and original.status is :objected([objection])
       and (second.status is :needs_yes) == (objection.id < second.id)
   })
@@ -135,7 +135,7 @@ test "an objected text needs a yes in Turkish capitals" with test_tabs {
     }
 
     repeats = ["BÜYÜK İNDİRİM", "SICAK EKMEK"].map(body => {
-      tab = cast.agency.open_tab("/new?client={cast.fern}")
+      tab = cast.agency.open_tab("/new?client={cast.client_id}")
       tab.type("Text", body)
       expect tab.is_visible("It repeats the text of another post that they've objected to.")
       cast.send_content(tip_saying(body))
@@ -161,7 +161,7 @@ test "any picture of a withdrawn post that was objected to needs a yes, from tha
     cast.withdraw(first)
 
     again = cast.send_with("Spelt", [c, cast.upload(file_a, "Described afresh")])
-    for reader in [copy cast.ann, copy cast.agency] {
+    for reader in [copy cast.reviewer, copy cast.agency] {
       expect verdict(reader.open_tab("/posts/{again}")) == [
         "Needs a yes",
         "This post waits for a yes from Fern Bakery, however long that takes.",
@@ -170,7 +170,7 @@ test "any picture of a withdrawn post that was objected to needs a yes, from tha
     }
 
     with_b = Content { ..content_for("Oats"), pictures: [b] }
-    drafted = cast.agency.send(Server.drafts.add(cast.fern, with_b))
+    drafted = cast.agency.send(Server.drafts.add(cast.client_id, with_b))
     _ = cast.agency.send(Server.drafts.send(drafted, Edit.of(with_b, with_b)))
     expect cast.card(drafted).status is :needs_yes
     expect counts_down(cast, cast.send_with("Barley", [c]))

@@ -6,7 +6,7 @@ import ./main { play }
 import ./people
 import ./posts
 import ./reset
-import ./helpers/accounts { add_reviewer, add_staff, reviewer_id }
+import ./helpers/accounts { add_staff }
 import ./helpers/cast { Cast }
 import ./helpers/mailbox { mailed_code }
 
@@ -15,7 +15,7 @@ with scenarios
 test "the agency invites and disables reviewers, and the client sees who they are" with test_tabs {
   play(() => {
     cast = Cast()
-    Cast { agency, ann, fern } = cast
+    Cast { agency, reviewer: ann, client_id: fern } = cast
     _ = cast.for_tern()
     office = agency.open_tab("/clients/{fern}")
     office.type("Their name", "Bo")
@@ -38,7 +38,7 @@ test "the agency invites and disables reviewers, and the client sees who they ar
 test "a reviewer can't manage people, or see another client's" {
   play(() => {
     cast = Cast()
-    (ann, fern, tern) = (cast.ann, cast.fern, cast.add_tern())
+    (ann, fern, tern) = (cast.reviewer, cast.client_id, cast.add_tern())
     expect ann.send(Server.reviewers.invite(fern, "Bo", "bo@example.com")) fails e
       and e.kind is :forbidden
     expect ann.send(Server.clients.add("Mine")) fails e and e.kind is :forbidden
@@ -50,10 +50,10 @@ test "a reviewer can't manage people, or see another client's" {
 test "no account is ever on both sides, or with two clients" {
   play(() => {
     cast = Cast()
-    Cast { agency, fern, .. } = cast
+    Cast { agency, client_id: fern, .. } = cast
     (_, sam_id) = add_staff("sam")
     expect agency.send(Server.people.set_role(sam_id, :reviewer)) fails e and e.kind is :invalid
-    expect agency.send(Server.people.set_role(reviewer_id(agency, fern, "Ann"), :staff)) fails e
+    expect agency.send(Server.people.set_role(cast.reviewer_id("Ann"), :staff)) fails e
       and e.kind is :invalid
     expect agency.send(Server.reviewers.invite(fern, "Sam", "sam@example.com")) fails e
       and e.kind is :invalid
@@ -76,10 +76,10 @@ test "no account is ever on both sides, or with two clients" {
 
 test "someone who was invited by mistake can't use their link once they're disabled" {
   play(() => {
-    (Cast { agency, fern, .. }, since) = (Cast(), checkpoint())
-    agency.send(Server.reviewers.invite(fern, "Bo", "bo@example.com"))
+    (cast, since) = (Cast(), checkpoint())
+    cast.agency.send(Server.reviewers.invite(cast.client_id, "Bo", "bo@example.com"))
     code = mailed_code("bo", since)
-    agency.send(Server.reviewers.set_disabled(reviewer_id(agency, fern, "Bo"), true))
+    cast.set_disabled("Bo", true)
     expect anonymous().send(Server.reset.set_password(code, "a-password")) fails _
   })
 }
@@ -87,13 +87,11 @@ test "someone who was invited by mistake can't use their link once they're disab
 test "a second invitation can correct a name, but not once it could be on an answer" {
   play(() => {
     cast = Cast()
-    Cast { agency, fern, .. } = cast
+    Cast { agency, client_id: fern, .. } = cast
     agency.send(Server.reviewers.invite(fern, "Boo", "bo@example.com"))
-    (bo, id) = (add_reviewer(agency, fern, "Bo"), cast.send("Rye"))
+    (bo, id) = (cast.add_reviewer("Bo"), cast.send("Rye"))
     bo.send(Server.answers.approve(cast.seen(id)))
-    if each(false, true) {
-      agency.send(Server.reviewers.set_disabled(reviewer_id(agency, fern, "Bo"), true))
-    }
+    if each(false, true) { cast.set_disabled("Bo", true) }
 
     for email in ["bo@example.com", "Bo@Example.com"] {
       expect agency.send(Server.reviewers.invite(fern, "Ann", email)) fails e and e.code == "taken"

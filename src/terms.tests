@@ -7,8 +7,7 @@ import ./answers
 import ./main { play }
 import ./reviewers
 import ./waits
-import ./helpers/accounts { add_reviewer, reviewer_id }
-import ./helpers/cast { Cast, set_wait }
+import ./helpers/cast { Cast }
 
 with scenarios
 
@@ -28,7 +27,7 @@ fn mail_since(since: Checkpoint) -> List<Text> {
 test "a reviewer hears when a colleague lifts their objections or shortens a rule" {
   play(() => {
     cast = Cast.with_tips_after(3)
-    (bo, id) = (add_reviewer(cast.agency, cast.fern, "Bo"), cast.send("Rye"))
+    (bo, id) = (cast.add_reviewer("Bo"), cast.send("Rye"))
     for reason in ["Too salty", "Too dark"] { cast.object(id, reason) }
     bo.send(Server.answers.object(id, 1, "Too dear"))
 
@@ -40,7 +39,7 @@ test "a reviewer hears when a colleague lifts their objections or shortens a rul
     expect lifted.contains("All about Rye.") and lifted.contains("https://app.example/posts/{id}")
 
     since = from_now()
-    set_wait(bo, cast.fern, :offer, :silence(1))
+    cast.set_wait(:offer, :silence(1), by: bo)
     expect mail_since(since) == ["ann: A shorter wait: Offers"]
     expect since.outgoing_calls("MAIL")[0].body.lines()[..4] == [
       "Bo (bo@example.com) has shortened Fern Bakery's rule for offers.",
@@ -50,7 +49,7 @@ test "a reviewer hears when a colleague lifts their objections or shortens a rul
     ]
 
     since = from_now()
-    set_wait(bo, cast.fern, :tip, :silence(5))
+    cast.set_wait(:tip, :silence(5), by: bo)
     expect mail_since(since).is_empty()
   })
 }
@@ -58,7 +57,7 @@ test "a reviewer hears when a colleague lifts their objections or shortens a rul
 test "each reviewer hears once when the agency asks for a yes, unless they've given it" {
   play(() => {
     cast = Cast.with_tips_after(3)
-    _ = add_reviewer(cast.agency, cast.fern, "Bo")
+    _ = cast.add_reviewer("Bo")
     (counting, approved) = (cast.send("Rye"), cast.send("Spelt"))
     cast.approve(approved)
 
@@ -80,15 +79,10 @@ data Team { cast: Cast, bo: TestClient, cy: TestClient }
 
 fn Team.new() -> Team {
   cast = Cast.with_tips_after(3)
-  Cast { agency, fern, .. } = cast
+  Cast { agency, client_id: fern, .. } = cast
   _ = cast.for_tern()
   agency.send(Server.reviewers.invite(fern, "Typo", "typo@example.com"))
-  Team { bo: add_reviewer(agency, fern, "Bo"), cy: add_reviewer(agency, fern, "Cy"), cast }
-}
-
-fn Team.disable_cy(self) {
-  Cast { agency, fern, .. } = @cast
-  agency.send(Server.reviewers.set_disabled(reviewer_id(agency, fern, "Cy"), true))
+  Team { bo: cast.add_reviewer("Bo"), cy: cast.add_reviewer("Cy"), cast }
 }
 
 // The mail that `step` causes. It may have to outlast an outage and a restart.
@@ -117,7 +111,7 @@ test "a yes mails each other reviewer whose objection it lifts, if they can sign
     team.bo.send(Server.answers.object(id, 1, "No"))
     if has_cy_objected { team.cy.send(Server.answers.object(id, 1, "No")) }
     for _ in 0..anns { team.cast.object(id, "No") }
-    if is_cy_disabled { team.disable_cy() }
+    if is_cy_disabled { team.cast.set_disabled("Cy", true) }
 
     var told = List<Text>()
     if anns > 0 { told.push("ann: Objection lifted: Rye") }
@@ -129,12 +123,12 @@ test "a yes mails each other reviewer whose objection it lifts, if they can sign
 test "a new rule mails each other reviewer who can sign in, just if it's shorter" {
   play(() => {
     team = Team()
-    team.disable_cy()
+    team.cast.set_disabled("Cy", true)
     shortest_first: List<Wait> = [:silence(2), :silence(3), :needs_yes]
     (from, to) = (each(0..3), each(0..3))
-    set_wait(team.cast.ann, team.cast.fern, :story, shortest_first[from])
+    team.cast.set_wait(:story, shortest_first[from])
     told: List<Text> = if to < from { ["ann: A shorter wait: Stories"] } else { [] }
-    expect mail_from(() => set_wait(team.bo, team.cast.fern, :story, shortest_first[to])) == told
+    expect mail_from(() => team.cast.set_wait(:story, shortest_first[to], by: team.bo)) == told
   })
 }
 
@@ -144,7 +138,7 @@ test "asking for a yes mails each reviewer who can sign in, just if the post res
   play(() => {
     team = Team()
     (cast, standing) = (team.cast, each(Standing.all))
-    team.disable_cy()
+    team.cast.set_disabled("Cy", true)
     if standing is :never_told { set_peer("smtp", :down) }
     id = cast.send("Rye", if standing is :an_offer { :offer } else { :tip })
     match standing {

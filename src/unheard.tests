@@ -5,7 +5,6 @@ import ./main { play }
 import ./publishing
 import ./reviewers
 import ./writing
-import ./helpers/accounts { add_reviewer, reviewer_id }
 import ./helpers/cast { Cast }
 import ./helpers/samples { content_for }
 import ./helpers/screens { verdict }
@@ -89,7 +88,7 @@ test "open screens tell both sides why a tip has come to need a yes" with test_t
     cast = Cast.with_tips_after(3)
     set_peer("smtp", :down)
     id = cast.send("Rye")
-    tabs = [cast.ann.open_tab("/posts/{id}"), cast.agency.open_tab("/posts/{id}")]
+    tabs = [cast.reviewer.open_tab("/posts/{id}"), cast.agency.open_tab("/posts/{id}")]
     wait(11h + 59m)
     for tab in tabs { expect verdict(tab)[0] == "Counting down" }
     wait(2m)
@@ -120,9 +119,9 @@ test "a notice only counts if the relay takes it" {
 test "one reviewer's notice is enough, and one that's dropped for a disabled reviewer isn't" {
   play(() => {
     cast = Cast.with_tips_after(1)
-    Cast { agency, fern, .. } = cast
-    _ = add_reviewer(agency, fern, "Bo")
-    (ann_id, bo_id) = (reviewer_id(agency, fern, "Ann"), reviewer_id(agency, fern, "Bo"))
+    Cast { agency, .. } = cast
+    _ = cast.add_reviewer("Bo")
+    (ann_id, bo_id) = (cast.reviewer_id("Ann"), cast.reviewer_id("Bo"))
     agency.send(Server.reviewers.set_disabled(bo_id, true))
     set_peer("smtp", :down)
     id = cast.send("Rye")
@@ -174,7 +173,7 @@ test "whatever fails as a notice goes, it's tried again and counts" {
   play(() => {
     cast = Cast.with_tips_after(1)
     agency = cast.agency.with_header("idempotency-key", "k1")
-    (since, sending) = (checkpoint(), Server.writing.send(cast.fern, content_for("Rye")))
+    (since, sending) = (checkpoint(), Server.writing.send(cast.client_id, content_for("Rye")))
     simulate(() => {
       _ = agency.post_call(sending)
       wait(1s)

@@ -7,8 +7,7 @@ import ./people
 import ./policies
 import ./reviewers
 import ./writing
-import ./helpers/accounts { add_reviewer, reviewer_id }
-import ./helpers/cast { Cast, set_wait }
+import ./helpers/cast { Cast }
 import ./helpers/samples { content_for }
 
 with scenarios
@@ -17,7 +16,7 @@ test "a shorter period reaches later posts, but not an earlier one, even if it's
   play(() => {
     cast = Cast.with_tips_after(5)
     (tip, offer) = (cast.send("Rye"), cast.send("Half price", :offer))
-    for kind in [Kind.tip, Kind.offer] { set_wait(cast.ann, cast.fern, kind, :silence(1)) }
+    for kind in [Kind.tip, Kind.offer] { cast.set_wait(kind, :silence(1)) }
     later = cast.send("Spelt")
     if each(false, true) {
       cast.revise(tip, content_for("Dark rye"))
@@ -34,15 +33,15 @@ test "a shorter period reaches later posts, but not an earlier one, even if it's
 test "a longer period reaches only this client's posts of that kind that are counting down" {
   play(() => {
     cast = Cast.with_tips_after(2)
-    set_wait(cast.ann, cast.fern, :story, :silence(2))
+    cast.set_wait(:story, :silence(2))
     tern = cast.for_tern(tips_after: 2)
     cleared = cast.send("Rye")
     move_clock(49h)
     (tip, story, theirs) = (cast.send("Spelt"), cast.send("Dawn", :story), tern.send("Bells"))
 
-    set_wait(cast.ann, cast.fern, :tip, :silence(6))
+    cast.set_wait(:tip, :silence(6))
     expect cast.card(tip).status == :counting_down(cast.card(tip).written.at + 144h)
-    set_wait(cast.ann, cast.fern, :tip, :needs_yes)
+    cast.set_wait(:tip, :needs_yes)
     expect cast.card(tip).status is :needs_yes
     expect cast.card(cleared).status is :cleared(:silence(2, _))
     for id in [story, theirs] { expect cast.card(id).wait == :silence(2) }
@@ -53,7 +52,7 @@ test "the agency can make one post need a yes, which no edit undoes" {
   play(() => {
     cast = Cast.with_tips_after(1)
     id = cast.send("Rye")
-    expect cast.ann.send(Server.waits.require_yes(id)) fails e and e.kind is :forbidden
+    expect cast.reviewer.send(Server.waits.require_yes(id)) fails e and e.kind is :forbidden
     cast.agency.send(Server.waits.require_yes(id))
     cast.revise(id, content_for("Dark rye"))
     expect cast.card(id).status is :needs_yes
@@ -63,11 +62,10 @@ test "the agency can make one post need a yes, which no edit undoes" {
 test "the agency can't get silence by disabling all of a client's reviewers" {
   play(() => {
     cast = Cast.with_tips_after(1)
-    Cast { agency, fern, .. } = cast
-    (_, id) = (add_reviewer(agency, fern, "Bo"), cast.send("Rye"))
-    agency.send(Server.reviewers.set_disabled(reviewer_id(agency, fern, "Ann"), true))
+    (_, id) = (cast.add_reviewer("Bo"), cast.send("Rye"))
+    cast.set_disabled("Ann", true)
     expect cast.card(id).status is :counting_down(_)
-    agency.send(Server.reviewers.set_disabled(reviewer_id(agency, fern, "Bo"), true))
+    cast.set_disabled("Bo", true)
     expect cast.card(id).status is :needs_yes
     expect cast.revise(id, content_for("Dark rye")) fails e and e.message.contains("no reviewer")
   })
@@ -76,8 +74,8 @@ test "the agency can't get silence by disabling all of a client's reviewers" {
 test "an invitation that nobody has accepted doesn't keep silence going" {
   play(() => {
     cast = Cast.with_tips_after(1)
-    Cast { agency, fern, .. } = cast
-    (ann_id, cleared) = (reviewer_id(agency, fern, "Ann"), cast.send("Rye"))
+    Cast { agency, client_id: fern, .. } = cast
+    (ann_id, cleared) = (cast.reviewer_id("Ann"), cast.send("Rye"))
     move_clock(24h)
     waiting = cast.send("Spelt")
     agency.send(Server.reviewers.invite(fern, "Bo", "bo@example.com"))
@@ -92,7 +90,7 @@ test "an invitation that nobody has accepted doesn't keep silence going" {
 
 test "a stricter rule reaches a post that's sent at the same time" {
   play(() => {
-    Cast { agency, ann, fern } = Cast.with_tips_after(1)
+    Cast { agency, reviewer: ann, client_id: fern } = Cast.with_tips_after(1)
     stricter = Edit.of(Wait.silence(1), :silence(5))
     (changing, sending) = simulate(
       only: [],

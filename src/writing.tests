@@ -4,7 +4,7 @@ import ./answers
 import ./clients
 import ./main { play }
 import ./publishing
-import ./helpers/cast { Cast, set_wait }
+import ./helpers/cast { Cast }
 import ./helpers/samples { content_for }
 import ./helpers/screens { verdict }
 
@@ -74,7 +74,7 @@ test "after an edit, an old screen can object, but can't approve, publish or ove
     id = cast.send("Rye")
     old_screen = cast.seen(id)
     cast.revise(id, content_for("Spelt"))
-    expect cast.ann.send(Server.answers.approve(old_screen)) fails e
+    expect cast.reviewer.send(Server.answers.approve(old_screen)) fails e
       and e.code == "changed_elsewhere"
     overwriting = Server.writing.revise(id, Edit.of(content_for("Rye"), content_for("Oats")))
     expect cast.agency.send(overwriting) fails e and e.code == "changed_elsewhere"
@@ -82,7 +82,7 @@ test "after an edit, an old screen can object, but can't approve, publish or ove
     cast.approve(id)
     expect cast.agency.send(Server.publishing.mark_published(old_screen)) fails e
       and e.code == "changed_elsewhere"
-    cast.ann.send(Server.answers.object(id, 1, "Too salty"))
+    cast.reviewer.send(Server.answers.object(id, 1, "Too salty"))
     expect cast.card(id).status is :objected([objection]) and objection.version == 1
   })
 }
@@ -135,11 +135,11 @@ test "a writer sees when a post will clear, and sends it to the client they chos
 test "the editor offers no kind a shorter wait than the post already has" with test_tabs {
   play(() => {
     cast = Cast.with_tips_after(3)
-    set_wait(cast.ann, cast.fern, :story, :silence(1))
-    set_wait(cast.ann, cast.fern, :testimonial, :silence(5))
+    cast.set_wait(:story, :silence(1))
+    cast.set_wait(:testimonial, :silence(5))
     id = cast.send("Rye")
     cast.approve(id)
-    expect cast.ann.open_tab(each("/new", "/posts/{id}/edit"))
+    expect cast.reviewer.open_tab(each("/new", "/posts/{id}/edit"))
       .is_visible("Only the agency can do that.")
 
     tab = cast.agency.open_tab("/posts/{id}")

@@ -31,20 +31,13 @@ pub fn staff_id(asker: TestClient, name: Str) -> Text {
   copy (everyone.first_where(it => it.email == "{name}@example.com") else panic("not listed")).id
 }
 
-// Returns someone who has joined as a reviewer for this client. With `shown_as`, that's their name
-// on the screen, and `name` only gives their address.
-pub fn add_reviewer(
+pub fn join_as_reviewer(
   agency: TestClient,
   client_id: Str,
   name: Str,
-  shown_as: Str? = none,
+  shown_as: Str,
 ) -> TestClient {
-  (since, email) = (checkpoint(), "{name.lower_ascii()}@example.com")
-  agency.send(Server.reviewers.invite(client_id, shown_as else name, email))
+  since = checkpoint()
+  agency.send(Server.reviewers.invite(client_id, shown_as, "{name.lower_ascii()}@example.com"))
   accept_invitation(name, since)
-}
-
-pub fn reviewer_id(agency: TestClient, client_id: Str, name: Str) -> Text {
-  everyone = agency.send(Server.reviewers.list(client_id))
-  everyone.first_where(it => it.name == name)?.id else panic("not listed")
 }

@@ -1,4 +1,4 @@
-// The people that most scenes start with.
+// The people that most scenes start with, and the calls that they make.
 import calls { Edit, Seen }
 import server/scenarios { Reply, TestClient }
 import ../../share/content { Content, Kind }
@@ -11,36 +11,66 @@ import ../pictures
 import ../policies
 import ../posts
 import ../publishing
+import ../reviewers
 import ../writing
-import ./accounts { add_reviewer, signed_in }
+import ./accounts { join_as_reviewer, signed_in }
 import ./samples { content_for }
 
-// `fern` is the id of the client Fern Bakery, for which Ann reviews.
-pub data Cast { agency: TestClient, ann: TestClient, fern: Text }
+// The agency, one of its clients, and the reviewer who answers for that client.
+pub data Cast { agency: TestClient, reviewer: TestClient, client_id: Text }
 
+// The admin, and Fern Bakery, for which Ann reviews.
 pub fn Cast.new() -> Cast {
-  agency = signed_in("admin")
-  fern = agency.send(Server.clients.add("Fern Bakery"))
-  Cast { ann: add_reviewer(agency, fern, "Ann"), agency, fern }
+  Cast.for_new_client(signed_in("admin"), "Fern Bakery", "Ann")
 }
 
 // Ann lets tips go ahead on silence, and every other kind needs her yes.
 pub fn Cast.with_tips_after(days: Days) -> Cast {
   cast = Cast()
-  set_wait(cast.ann, cast.fern, :tip, :silence(days))
+  cast.set_wait(:tip, :silence(days))
   cast
 }
 
-// Adds a second client, Tern Cycles, with no reviewer, and returns its id.
-pub fn Cast.add_tern(self) -> Text { @agency.send(Server.clients.add("Tern Cycles")) }
-
-// The same agency with Tern Cycles, for which Tom reviews.
+// The same agency with a second client, Tern Cycles, for which Tom reviews.
 pub fn Cast.for_tern(self, tips_after: Days? = none) -> Cast {
-  tern = @add_tern()
-  tom = add_reviewer(@agency, tern, "Tom")
-  if tips_after is some(days) { set_wait(tom, tern, :tip, :silence(days)) }
-  Cast { agency: @agency, ann: tom, fern: tern }
+  tern = Cast.for_new_client(@agency, tern_name, "Tom")
+  if tips_after is some(days) { tern.set_wait(:tip, :silence(days)) }
+  tern
 }
+
+// Adds Tern Cycles with no reviewer, and returns its id.
+pub fn Cast.add_tern(self) -> Text { @agency.send(Server.clients.add(tern_name)) }
+
+const tern_name = "Tern Cycles"
+
+pub fn Cast.for_new_client(agency: TestClient, client: Str, reviewer: Str) -> Cast {
+  client_id = agency.send(Server.clients.add(client))
+  Cast { agency, reviewer: join_as_reviewer(agency, client_id, reviewer, reviewer), client_id }
+}
+
+// ## Reviewers and their rules
+
+// Returns another reviewer for this client. With `shown_as`, `name` only gives their address.
+pub fn Cast.add_reviewer(self, name: Str, shown_as: Str? = none) -> TestClient {
+  join_as_reviewer(@agency, @client_id, name, shown_as else name)
+}
+
+pub fn Cast.reviewer_id(self, name: Str) -> Text {
+  everyone = @agency.send(Server.reviewers.list(@client_id))
+  everyone.first_where(it => it.name == name)?.id else panic("not listed")
+}
+
+pub fn Cast.set_disabled(self, reviewer: Str, is_disabled: Bool) {
+  @agency.send(Server.reviewers.set_disabled(@reviewer_id(reviewer), is_disabled))
+}
+
+pub fn Cast.set_wait(self, kind: Kind, chosen: Wait, by: TestClient? = none) {
+  reviewer = by else @reviewer
+  was = reviewer.send(Server.policies.list(@client_id))[Int(kind)].wait
+  _ = reviewer.send(Server.policies.change(@client_id, kind, Edit.of(was, chosen)))
+}
+
+// ## Posts
 
 // Sends the client a post, and returns its id. This and `revise` give the notice time to go, which
 // it otherwise wouldn't before a scene moves the clock.
@@ -53,7 +83,7 @@ pub fn Cast.send_with(self, title: Str, pictures: Pictures, kind: Kind = :tip) -
 }
 
 pub fn Cast.send_content(self, content: Content) -> Text {
-  id = @agency.send(Server.writing.send(@fern, content))
+  id = @agency.send(Server.writing.send(@client_id, content))
   scenarios.wait(500ms)
   id
 }
@@ -67,35 +97,30 @@ pub fn Cast.set_pictures(self, id: Str, pictures: Pictures) {
   @revise(id, Content { ..@card(id).content, pictures })
 }
 
-pub fn Cast.upload(self, bytes: [u8], description: picture.Description = "") -> Picture {
-  Picture { id: upload_as(@agency, bytes), description }
-}
-
 pub fn Cast.card(self, id: Str) -> Card { @agency.send(Server.posts.one(id)).card }
 
 // What a screen that was drawn just now would send with a decision.
 pub fn Cast.seen(self, id: Str) -> Seen<Stamp> { Seen.of(@card(id).stamp) }
 
-pub fn Cast.approve(self, id: Str) { @ann.send(Server.answers.approve(@seen(id))) }
+pub fn Cast.approve(self, id: Str) { @reviewer.send(Server.answers.approve(@seen(id))) }
 
 pub fn Cast.stamps(self, ids: [Text]) -> List<Stamp> { ids.map(id => @card(id).stamp) }
 
 pub fn Cast.approve_all(self, ids: [Text]) -> List<Obstacle?> {
-  @ann.send(Server.answers.approve_all(@stamps(ids)))
+  @reviewer.send(Server.answers.approve_all(@stamps(ids)))
 }
 
 pub fn Cast.object(self, id: Str, reason: Str) {
-  @ann.send(Server.answers.object(id, @card(id).stamp.version, reason))
+  @reviewer.send(Server.answers.object(id, @card(id).stamp.version, reason))
 }
 
 pub fn Cast.publish(self, id: Str) { @agency.send(Server.publishing.mark_published(@seen(id))) }
 pub fn Cast.withdraw(self, id: Str) { @agency.send(Server.publishing.withdraw(@seen(id))) }
 
-pub fn set_wait(reviewer: TestClient, client_id: Str, kind: Kind, chosen: Wait) {
-  listed = reviewer.send(Server.policies.list(client_id))
-  _ = reviewer.send(
-    Server.policies.change(client_id, kind, Edit.of(listed[Int(kind)].wait, chosen))
-  )
+// ## Pictures
+
+pub fn Cast.upload(self, bytes: [u8], description: picture.Description = "") -> Picture {
+  Picture { id: upload_as(@agency, bytes), description }
 }
 
 pub fn upload_as(writer: TestClient, bytes: [u8], name: Str = "secret-plan.png") -> PictureId {
