@@ -12,6 +12,7 @@ import ./main { play }
 import ./posts
 import ./writing
 import ./helpers/cast { Cast }
+import ./helpers/mailbox { mail_since }
 import ./helpers/samples { content_for, file_a, file_b }
 import ./helpers/screens { addresses, shown, verdict }
 
@@ -183,7 +184,7 @@ test "Ann approves the offers that are waiting, and nothing else" with test_tabs
     expect tab.is_visible("3 posts were approved.") and tab.count(css("dialog")) == 0
     expect groups(tab) == ["Approved unless you object (2)", "Approve all"]
     wait(1m)
-    expect since.outgoing_calls("MAIL").is_empty()
+    expect mail_since(since).is_empty()
 
     office = cast.agency.open_tab("/")
     expect office.texts(css(".inbox :is(h3, strong)"))

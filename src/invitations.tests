@@ -13,6 +13,7 @@ import ./signature { Signature }
 import ./state { Reviewer }
 import ./helpers/accounts { add_staff, signed_in }
 import ./helpers/cast { Cast }
+import ./helpers/mailbox { code_in, mail_since }
 
 with scenarios
 
@@ -26,9 +27,8 @@ fn invite_reviewer(sender: TestClient, client_id: Str, name: Str) {
 
 // Whether any link that they've been mailed lets them choose a password.
 fn gets_in(name: Str, since: Checkpoint) -> Bool {
-  wait(5s)
-  for mail in since.outgoing_calls("MAIL {name}@example.com") {
-    code = mail.body.lines()[0].cut('#').1 else continue
+  for mail in mail_since(since, to: name) {
+    code = code_in(mail) else continue
     if anonymous().post_call(Server.reset.set_password(code, "a-password")).status() == 200 {
       return true
     }
@@ -57,7 +57,7 @@ test "disabling an admin ends the invitations that haven't been accepted, for go
         expect not gets_in(name, since)
         ask_for_reset(name)
         expect not gets_in(name, since)
-        expect since.outgoing_calls("MAIL {name}@example.com").size == 1
+        expect mail_since(since, to: name).size == 1
       }
 
       signed_in("di").send(Server.answers.approve(cast.seen(cast.send("Rye", :offer))))
@@ -98,8 +98,7 @@ test "an invitation that ends while mail is down is never mailed" {
     wait(1m)
     for name in ["jo", "cy"] {
       ask_for_reset(name)
-      wait(5s)
-      expect since.outgoing_calls("MAIL {name}@example.com").is_empty()
+      expect mail_since(since, to: name).is_empty()
     }
   })
 }

@@ -1,6 +1,4 @@
-import server/scenarios {
-  Checkpoint, Reply, checkpoint, kill, last_as_reply, move_clock, set_peer, start, wait,
-}
+import server/scenarios { checkpoint, kill, last_as_reply, move_clock, set_peer, start, wait }
 import ./answers
 import ./cards { Card }
 import ./main { play }
@@ -10,14 +8,10 @@ import ./waits
 import ./writing
 import ./helpers/accounts { add_staff }
 import ./helpers/cast { Cast }
+import ./helpers/mailbox { mail_since, subjects }
 import ./helpers/samples { content_for }
 
 with scenarios
-
-fn latest_mail(since: Checkpoint, name: Str) -> Reply {
-  wait(5s)
-  last_as_reply(since.outgoing_calls("MAIL {name}@example.com"))
-}
 
 test "each of a client's reviewers is told of a post and its deadline, and nobody else is" {
   play(() => {
@@ -26,13 +20,13 @@ test "each of a client's reviewers is told of a post and its deadline, and nobod
     _ = cast.for_tern()
     (since, id) = (checkpoint(), cast.send("Rye"))
     for name in ["ann", "bo"] {
-      sent = latest_mail(since, name)
+      sent = last_as_reply(mail_since(since, to: name))
       expect sent.header("subject") == "Approved unless you object: Rye"
       expect sent.contains("Unless you object by Thu 4 Mar at 09:00 UTC")
       expect sent.contains("All about Rye.") and sent.contains("https://app.example/posts/{id}")
     }
 
-    expect since.outgoing_calls("MAIL").size == 2
+    expect mail_since(since).size == 2
   })
 }
 
@@ -41,15 +35,15 @@ test "each side hears of the other's objections, edits, comments and invitations
     cast = Cast.with_tips_after(3)
     (since, id) = (checkpoint(), cast.send("Rye"))
     cast.object(id, "Too salty")
-    expect latest_mail(since, "admin").contains("Too salty")
+    expect last_as_reply(mail_since(since, to: "admin")).contains("Too salty")
     cast.revise(id, content_for("Spelt"))
-    expect latest_mail(since, "ann").header("subject") == "Needs your yes: Spelt"
+    expect last_as_reply(mail_since(since, to: "ann")).header("subject") == "Needs your yes: Spelt"
     cast.agency.send(Server.posts.comment(id, "Better?"))
     cast.reviewer.send(Server.posts.comment(id, "Much."))
-    expect latest_mail(since, "ann").contains("Better?")
-      and latest_mail(since, "admin").contains("Much.")
+    expect last_as_reply(mail_since(since, to: "ann")).contains("Better?")
+      and last_as_reply(mail_since(since, to: "admin")).contains("Much.")
     _ = cast.add_reviewer("Bo")
-    expect latest_mail(since, "ann").contains("Admin has invited bo@example.com")
+    expect last_as_reply(mail_since(since, to: "ann")).contains("Admin has invited bo@example.com")
   })
 }
 
@@ -65,8 +59,8 @@ test "a notice outlasts an outage and a restart, but doesn't go to someone who h
     set_peer("smtp", :ok)
     start([])
     wait(2m)
-    expect latest_mail(since, "ann").contains("All about Rye.")
-    expect since.outgoing_calls("MAIL").size == 1
+    expect last_as_reply(mail_since(since, to: "ann")).contains("All about Rye.")
+    expect mail_since(since).size == 1
   })
 }
 
@@ -74,8 +68,10 @@ test "no title can keep a client from being told" {
   play(() => {
     (cast, since) = (Cast(), checkpoint())
     _ = cast.send(each("Rye\r\nBcc: mal@example.com", "Rye\u{0}\u{7f}", "Rågbröd 🍞"))
-    expect latest_mail(since, "ann").header("subject").starts_with("Needs your yes: R")
-    expect since.outgoing_calls("MAIL").size == 1
+    expect last_as_reply(mail_since(since, to: "ann"))
+      .header("subject")
+      .starts_with("Needs your yes: R")
+    expect mail_since(since).size == 1
   })
 }
 
@@ -88,7 +84,7 @@ test "a client is told of a post even if mail was down for over three days" {
     since = checkpoint()
     set_peer("smtp", :ok)
     wait(15m)
-    expect since.outgoing_calls("MAIL ann@example.com").size == 1
+    expect mail_since(since, to: "ann").size == 1
   })
 }
 
@@ -104,7 +100,7 @@ test "a notice is tried for the whole of the longest wait, however the relay fai
     since = checkpoint()
     set_peer("smtp", :ok)
     wait(15m)
-    expect since.outgoing_calls("MAIL ann@example.com").size == 1
+    expect mail_since(since, to: "ann").size == 1
   })
 }
 
@@ -115,7 +111,7 @@ test "the agency hears of an objection to a post whose writer has left" {
     cast.agency.send(Server.people.set_disabled(sam_id, true))
     since = checkpoint()
     cast.object(id, "Too salty")
-    expect latest_mail(since, "admin").contains("Too salty")
+    expect last_as_reply(mail_since(since, to: "admin")).contains("Too salty")
   })
 }
 
@@ -138,11 +134,9 @@ test "what a client says reaches the writer, or else the admins, and no outsider
     set_peer("smtp", :ok)
     wait(2m)
     told: List<Text> = if leaves == "never" { ["sam"] } else { ["admin", "kim"] }
-    for name in told {
-      expect since.outgoing_calls("MAIL {name}@example.com").size == 1
-    }
+    for name in told { expect mail_since(since, to: name).size == 1 }
 
-    expect since.outgoing_calls("MAIL").size == told.size
+    expect mail_since(since).size == told.size
   })
 }
 
@@ -154,7 +148,7 @@ test "the agency can't add a reviewer unannounced by disabling the others meanwh
     agency.send(Server.reviewers.set_disabled(ann_id, true))
     _ = cast.add_reviewer("Mal")
     agency.send(Server.reviewers.set_disabled(ann_id, false))
-    expect latest_mail(since, "ann").contains("mal@example.com")
+    expect last_as_reply(mail_since(since, to: "ann")).contains("mal@example.com")
   })
 }
 
@@ -178,7 +172,7 @@ test "a reviewer hears of each countdown and colleague, whenever they were disab
 
     set_peer("smtp", :ok)
     wait(5m)
-    heard = since.outgoing_calls("MAIL ann@example.com")
+    heard = mail_since(since, to: "ann")
     for item in news { expect heard.any(it => it.contains(item)) }
     expect not heard.any(it => it.contains("tom@example.com"))
   })
@@ -195,16 +189,11 @@ test "enabling sends nothing to someone who wasn't disabled, or never accepted" 
     since = checkpoint()
     for name in ["Ann", "Typo"] { cast.set_disabled(name, false) }
 
-    wait(5s)
-    expect since.outgoing_calls("MAIL").is_empty()
+    expect mail_since(since).is_empty()
   })
 }
 
 // ## Notices that were delayed
-
-fn subjects(since: Checkpoint, name: Str) -> List<Text> {
-  since.outgoing_calls("MAIL {name}@example.com").map(it => it.header("subject")).sorted()
-}
 
 test "a delayed notice of a post that has an objection asks for a yes to its latest version" {
   play(() => {
@@ -222,12 +211,12 @@ test "a delayed notice of a post that has an objection asks for a yes to its lat
 
     // Each version had a notice of its own.
     for name in ["ann", "bo"] {
-      expect subjects(since, name)
+      expect subjects(mail_since(since, to: name)).sorted()
         == ["Needs your yes: Oat", "Needs your yes: Spelt", "Needs your yes: Spelt"]
     }
 
-    expect since.outgoing_calls("MAIL ann@").count(it => it.contains("version 2:")) == 2
-    expect subjects(since, "admin") == ["Objection: Oat", "Objection: Rye"]
+    expect mail_since(since, to: "ann").count(it => it.contains("version 2:")) == 2
+    expect subjects(mail_since(since, to: "admin")).sorted() == ["Objection: Oat", "Objection: Rye"]
   })
 }
 
@@ -247,10 +236,11 @@ test "a delayed notice of a withdrawn post or a replaced version is dropped" {
     set_peer("smtp", :ok)
     wait(15m)
     for name in ["ann", "bo"] {
-      expect subjects(since, name) == ["Approved unless you object: Second"]
+      expect subjects(mail_since(since, to: name)) == ["Approved unless you object: Second"]
     }
 
-    expect latest_mail(since, "ann").contains("Unless you object by Thu 4 Mar at 09:30 UTC")
+    expect last_as_reply(mail_since(since, to: "ann"))
+      .contains("Unless you object by Thu 4 Mar at 09:30 UTC")
     move_clock(72h)
     expect cast.card(id).status == :cleared(:silence(3, deadline))
   })
@@ -324,7 +314,7 @@ test "whatever becomes of a post while mail is down, its notices are true as the
     since = checkpoint()
     set_peer("smtp", :ok)
     wait(2m)
-    (card, mailed) = (cast.card(id), subjects(since, "bo"))
+    (card, mailed) = (cast.card(id), subjects(mail_since(since, to: "bo")))
     allowed = queue.filter_map(it => expected_subject(it, card))
     owed = queue.filter(it => not it.was_out_of_date).filter_map(it => expected_subject(it, card))
     for subject in mailed + allowed {

@@ -8,6 +8,7 @@ import ./lists
 import ./main { play }
 import ./writing
 import ./helpers/cast { Cast }
+import ./helpers/mailbox { mail_since }
 import ./helpers/samples { content_for, file_a, file_b, file_c, padded }
 import ./helpers/screens { shown, verdict }
 
@@ -88,10 +89,7 @@ test "a replaced picture changes nothing for the client until it's saved" {
     expect verdict(tab)[1]
       == "Counts as approved from Fri, Mar 5, 9:00 AM, unless Fern Bakery objects."
     expect cast.reviewer.get(shown(tab)[1]).bytes() == file_c
-    wait(5s)
-    for name in ["ann", "bo"] {
-      expect since.outgoing_calls("MAIL {name}@example.com").size == 1
-    }
+    for name in ["ann", "bo"] { expect mail_since(since, to: name).size == 1 }
   })
 }
 
@@ -180,8 +178,7 @@ test "nothing is sent without a picture whose upload failed, which keeps its pla
     tab.set_network(:ok)
     add(tab, ["C"])
     for button in ["Send to Fern Bakery", "Save draft"] { tab.click(button) }
-    wait(5s)
-    expect errors(tab) == [unfinished] and since.outgoing_calls("MAIL").is_empty()
+    expect mail_since(since).is_empty() and errors(tab) == [unfinished]
     expect cast.agency.send(Server.lists.in_progress()).is_empty()
 
     is_retried = each(true, false)

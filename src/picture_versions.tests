@@ -1,9 +1,7 @@
 // A post's pictures are part of the version that's approved, and only its own client gets them.
 import calls { Edit }
 import tasks
-import server/scenarios {
-  Checkpoint, TestClient, anonymous, checkpoint, kill, move_clock, start, wait,
-}
+import server/scenarios { TestClient, anonymous, checkpoint, kill, move_clock, start }
 import ../share/content { Content }
 import ../share/picture { Picture }
 import ./answers
@@ -13,14 +11,15 @@ import ./publishing
 import ./waits
 import ./writing
 import ./helpers/cast { Cast, fetch, upload_as }
+import ./helpers/mailbox { mail_since, subjects, summaries }
 import ./helpers/samples { content_for, file_a, file_b, file_c, padded }
 
 with scenarios
 
-fn mails_each(since: Checkpoint) -> List<Int> {
-  wait(5s)
-  ["ann", "bo"].map(name => since.outgoing_calls("MAIL {name}@example.com").size)
-}
+const one_notice_each: List<Text> = [
+  "ann: Approved unless you object: Rye",
+  "bo: Approved unless you object: Rye",
+]
 
 // The bytes that this reader gets for each of the post's pictures.
 fn downloads(cast: Cast, reader: TestClient, id: Str) -> List<List<u8>> {
@@ -33,8 +32,8 @@ test "a tip with two pictures clears, and after a restart the agency downloads j
     _ = cast.add_reviewer("Bo")
     since = checkpoint()
     id = cast.send_with("Rye", [cast.upload(file_a, "A rye loaf"), cast.upload(file_b)])
-    expect cast.card(id).stamp.version == 1 and mails_each(since) == [1, 1]
-    for mail in since.outgoing_calls("MAIL") {
+    expect cast.card(id).stamp.version == 1 and summaries(mail_since(since)) == one_notice_each
+    for mail in mail_since(since) {
       expect mail.contains("This version has 2 pictures, which the link below shows.")
       expect mail.header("content-type").starts_with("text/plain")
     }
@@ -58,9 +57,8 @@ test "each mail that quotes a post counts its pictures, if it has any" {
     cast.agency.send(Server.waits.require_yes(id))
     cast.object(id, "No")
     bo.send(Server.answers.approve(cast.seen(id)))
-    wait(5s)
-    mails = since.outgoing_calls("MAIL ann@example.com")
-    expect mails.map(it => it.header("subject")) == ["Needs your yes: Rye", "Objection lifted: Rye"]
+    mails = mail_since(since, to: "ann")
+    expect subjects(mails) == ["Needs your yes: Rye", "Objection lifted: Rye"]
     for mail in mails {
       expect if has_one {
         mail.contains("has 1 picture, which")
@@ -86,7 +84,7 @@ test "any change to the pictures is one edit, which cancels the yes" {
     )
     card = cast.card(id)
     expect card.stamp.version == 2 and card.status == :counting_down(card.written.at + 72h)
-    expect mails_each(since) == [1, 1]
+    expect summaries(mail_since(since)) == one_notice_each
   })
 }
 
@@ -99,7 +97,7 @@ test "the same bytes under another file name are no edit" {
     since = checkpoint()
     cast.set_pictures(id, [Picture { ..a, id: upload_as(cast.agency, file_a, "final.jpg") }, b])
     expect cast.card(id).stamp.version == 1 and cast.card(id).status is :cleared(:yes(_))
-    expect mails_each(since) == [0, 0]
+    expect mail_since(since).is_empty()
   })
 }
 

@@ -2,7 +2,7 @@
 import calls { Edit }
 import tasks
 import test_tabs
-import server/scenarios { checkpoint, move_clock, wait }
+import server/scenarios { checkpoint, move_clock }
 import ../share/content { Body, Content }
 import ./answers
 import ./drafts
@@ -10,6 +10,7 @@ import ./lists
 import ./main { play }
 import ./writing
 import ./helpers/cast { Cast }
+import ./helpers/mailbox { mail_since, subjects }
 import ./helpers/samples { content_for, file_a, file_b, file_c }
 import ./helpers/screens { verdict }
 
@@ -43,10 +44,8 @@ test "the text of a withdrawn post that was objected to needs a yes, from that c
       draft_id
     }
 
-    wait(5s)
     expect cast.card(id).status is :needs_yes
-    expect since.outgoing_calls("MAIL ann@example.com").map(it => it.header("subject"))
-      == ["Needs your yes: Loaves"]
+    expect subjects(mail_since(since, to: "ann")) == ["Needs your yes: Loaves"]
     expect counts_down(cast, cast.send_content(tip_saying(week)))
 
     tern = cast.for_tern(tips_after: 3)

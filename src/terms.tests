@@ -8,6 +8,7 @@ import ./main { play }
 import ./reviewers
 import ./waits
 import ./helpers/cast { Cast }
+import ./helpers/mailbox { mail_since, summaries }
 
 with scenarios
 
@@ -15,13 +16,6 @@ with scenarios
 fn from_now() -> Checkpoint {
   wait(5s)
   checkpoint()
-}
-
-// Each mail, as its reader's name and its subject.
-fn mail_since(since: Checkpoint) -> List<Text> {
-  wait(5s)
-  mails = since.outgoing_calls("MAIL")
-  mails.map(it => "{it.header("to").cut('@').0.replace("<", "")}: {it.header("subject")}").sorted()
 }
 
 test "a reviewer hears when a colleague lifts their objections or shortens a rule" {
@@ -33,15 +27,15 @@ test "a reviewer hears when a colleague lifts their objections or shortens a rul
 
     var since = from_now()
     bo.send(Server.answers.approve(cast.seen(id)))
-    expect mail_since(since) == ["ann: Objection lifted: Rye"]
-    lifted = since.outgoing_calls("MAIL")[0]
+    expect summaries(mail_since(since)) == ["ann: Objection lifted: Rye"]
+    lifted = mail_since(since)[0]
     expect lifted.contains("Bo (bo@example.com) has approved this post")
     expect lifted.contains("All about Rye.") and lifted.contains("https://app.example/posts/{id}")
 
     since = from_now()
     cast.set_wait(:offer, :silence(1), by: bo)
-    expect mail_since(since) == ["ann: A shorter wait: Offers"]
-    expect since.outgoing_calls("MAIL")[0].body.lines()[..4] == [
+    expect summaries(mail_since(since)) == ["ann: A shorter wait: Offers"]
+    expect mail_since(since)[0].body.lines()[..4] == [
       "Bo (bo@example.com) has shortened Fern Bakery's rule for offers.",
       "",
       "Old rule: Needs a yes",
@@ -50,7 +44,7 @@ test "a reviewer hears when a colleague lifts their objections or shortens a rul
 
     since = from_now()
     cast.set_wait(:tip, :silence(5), by: bo)
-    expect mail_since(since).is_empty()
+    expect summaries(mail_since(since)).is_empty()
   })
 }
 
@@ -63,11 +57,11 @@ test "each reviewer hears once when the agency asks for a yes, unless they've gi
 
     var since = from_now()
     cast.agency.send(Server.waits.require_yes(counting))
-    expect mail_since(since) == ["ann: Needs your yes: Rye", "bo: Needs your yes: Rye"]
+    expect summaries(mail_since(since)) == ["ann: Needs your yes: Rye", "bo: Needs your yes: Rye"]
 
     since = from_now()
     for id in [counting, copy approved] { cast.agency.send(Server.waits.require_yes(id)) }
-    expect mail_since(since).is_empty()
+    expect summaries(mail_since(since)).is_empty()
     expect cast.card(approved).status is :cleared(:yes(_))
   })
 }
@@ -100,7 +94,7 @@ fn mail_from(step: fn()) -> List<Text> {
     wait(2m)
   }
 
-  mail_since(since)
+  summaries(mail_since(since))
 }
 
 test "a yes mails each other reviewer whose objection it lifts, if they can sign in" {

@@ -6,6 +6,7 @@ import ./publishing
 import ./reviewers
 import ./writing
 import ./helpers/cast { Cast }
+import ./helpers/mailbox { mail_since, subjects }
 import ./helpers/samples { content_for }
 import ./helpers/screens { verdict }
 
@@ -26,8 +27,8 @@ test "a tip that nobody was told of needs a yes, which neither late mail nor an 
     since = checkpoint()
     set_peer("smtp", :ok)
     wait(15m)
-    mails = since.outgoing_calls("MAIL ann@example.com")
-    expect mails.map(it => it.header("subject")) == ["Needs your yes: Rye"]
+    mails = mail_since(since, to: "ann")
+    expect subjects(mails) == ["Needs your yes: Rye"]
     expect mails[0].contains("unless you approve it") and not mails[0].contains("you object")
 
     cast.revise(id, content_for("Spelt"))
@@ -47,8 +48,7 @@ test "a notice that goes late but in time keeps the deadline, even if the server
     since = checkpoint()
     set_peer("smtp", :ok)
     wait(13h)
-    expect since.outgoing_calls("MAIL ann@example.com").map(it => it.header("subject"))
-      == ["Approved unless you object: Rye"]
+    expect subjects(mail_since(since, to: "ann")) == ["Approved unless you object: Rye"]
     expect cast.card(id).status == :counting_down(deadline)
 
     if each(false, true) {
@@ -77,8 +77,7 @@ test "a tip needs a yes if the server stopped before its notice went" {
     start([])
     expect cast.agency.send(publishing) fails e and e.message.contains("needs the client's yes")
     wait(15m)
-    expect since.outgoing_calls("MAIL ann@example.com").map(it => it.header("subject"))
-      == ["Needs your yes: Rye"]
+    expect subjects(mail_since(since, to: "ann")) == ["Needs your yes: Rye"]
     expect cast.publish(id) fails e and e.message.contains("needs the client's yes")
   })
 }
@@ -164,7 +163,7 @@ test "a notice that the relay is still taking at 12 hours is put right" {
     move_clock(12h)
     wait(5m)
     expect cast.card(id).status is :needs_yes
-    expect since.outgoing_calls("MAIL ann@example.com").map(it => it.header("subject"))
+    expect subjects(mail_since(since, to: "ann"))
       == ["Approved unless you object: Rye", "Needs your yes: Rye"]
   })
 }
@@ -181,7 +180,7 @@ test "whatever fails as a notice goes, it's tried again and counts" {
 
     id = agency.send(sending)
     wait(30m)
-    expect not since.outgoing_calls("MAIL ann@example.com").is_empty()
+    expect not mail_since(since, to: "ann").is_empty()
     move_clock(24h)
     expect cast.card(id).status is :cleared(:silence(1, _))
   })

@@ -1,11 +1,32 @@
 // Reading the mail that the server has sent.
-import server/scenarios { Checkpoint, becomes_true, last_as_reply }
+import server/scenarios { Checkpoint, OutgoingCall, becomes_true, wait }
 
-// Returns the code in the newest mail to them, which starts with that or with a link that ends in
-// it.
+// Gives queued mail a moment to go, and returns all that has gone since then, oldest first. With a
+// name, it's just that person's.
+pub fn mail_since(since: Checkpoint, to: Str? = none) -> List<OutgoingCall> {
+  wait(5s)
+  sent_so_far(since, to)
+}
+
+fn sent_so_far(since: Checkpoint, to: Str?) -> List<OutgoingCall> {
+  name = to else return since.outgoing_calls("MAIL")
+  since.outgoing_calls("MAIL {name.lower_ascii()}@example.com")
+}
+
+pub fn subjects(mails: [OutgoingCall]) -> List<Text> { mails.map(it => it.header("subject")) }
+
+// Each mail as its reader's name and its subject, sorted, since the queue keeps no order.
+pub fn summaries(mails: [OutgoingCall]) -> List<Text> {
+  mails.map(it => "{it.header("to").cut('@').0.replace("<", "")}: {it.header("subject")}").sorted()
+}
+
+// The code for choosing a password, if this mail starts with a link that has one.
+pub fn code_in(mail: OutgoingCall) -> Text? { Text(try mail.body.lines()[0].cut('#').1) }
+
+// The code in the newest mail to them. This waits no longer than it has to, so that setting up a
+// scene hardly moves its clock.
 pub fn mailed_code(name: Str, since: Checkpoint) -> Text {
-  to_them: Text = "MAIL {name.lower_ascii()}@example.com"
-  expect becomes_true(20s, () => not since.outgoing_calls(to_them).is_empty())
-  line = copy last_as_reply(since.outgoing_calls(to_them)).body.lines()[0]
-  Text(line.cut('#').1 else line)
+  expect becomes_true(20s, () => not sent_so_far(since, name).is_empty())
+  mails = sent_so_far(since, name)
+  code_in(mails[mails.size - 1]) else panic("their newest mail has no code")
 }
