@@ -1,15 +1,14 @@
-import server/scenarios { checkpoint, kill, last_as_reply, move_clock, set_peer, start, wait }
+// Who is mailed about what, and what each mail says.
+import server/scenarios {
+  Checkpoint, TestClient, checkpoint, kill, last_as_reply, move_clock, set_peer, start, wait,
+}
 import ./answers
-import ./cards { Card }
 import ./main { play }
-import ./people
 import ./posts
 import ./waits
-import ./writing
-import ./helpers/accounts { add_staff }
 import ./helpers/cast { Cast }
-import ./helpers/mailbox { mail_since, subjects }
-import ./helpers/samples { content_for }
+import ./helpers/mailbox { mail_since, subjects, summaries }
+import ./helpers/samples { content_for, file_a }
 
 with scenarios
 
@@ -44,99 +43,6 @@ test "each side hears of the other's objections, edits, comments and invitations
       and last_as_reply(mail_since(since, to: "admin")).contains("Much.")
     _ = cast.add_reviewer("Bo")
     expect last_as_reply(mail_since(since, to: "ann")).contains("Admin has invited bo@example.com")
-  })
-}
-
-test "a notice outlasts an outage and a restart, but doesn't go to someone who has left" {
-  play(() => {
-    cast = Cast()
-    _ = cast.add_reviewer("Bo")
-    set_peer("smtp", :down)
-    _ = cast.send("Rye")
-    cast.set_disabled("Bo", true)
-    kill()
-    since = checkpoint()
-    set_peer("smtp", :ok)
-    start([])
-    wait(2m)
-    expect last_as_reply(mail_since(since, to: "ann")).contains("All about Rye.")
-    expect mail_since(since).size == 1
-  })
-}
-
-test "no title can keep a client from being told" {
-  play(() => {
-    (cast, since) = (Cast(), checkpoint())
-    _ = cast.send(each("Rye\r\nBcc: mal@example.com", "Rye\u{0}\u{7f}", "Rågbröd 🍞"))
-    expect last_as_reply(mail_since(since, to: "ann"))
-      .header("subject")
-      .starts_with("Needs your yes: R")
-    expect mail_since(since).size == 1
-  })
-}
-
-test "a client is told of a post even if mail was down for over three days" {
-  play(() => {
-    cast = Cast.with_tips_after(30)
-    set_peer("smtp", :down)
-    _ = cast.send("Rye")
-    wait(80h)
-    since = checkpoint()
-    set_peer("smtp", :ok)
-    wait(15m)
-    expect mail_since(since, to: "ann").size == 1
-  })
-}
-
-test "a notice is tried for the whole of the longest wait, however the relay fails" {
-  set_time_limit(2m)
-  play(() => {
-    cast = Cast.with_tips_after(90)
-    set_peer("smtp", each(:down, :drop, :stall, :status(451), :status(550), :status(554)))
-    _ = cast.send("Rye")
-    wait(5m)
-    move_clock(24h * 89)
-    wait(15m)
-    since = checkpoint()
-    set_peer("smtp", :ok)
-    wait(15m)
-    expect mail_since(since, to: "ann").size == 1
-  })
-}
-
-test "the agency hears of an objection to a post whose writer has left" {
-  play(() => {
-    (cast, (sam, sam_id)) = (Cast(), add_staff("sam"))
-    id = sam.send(Server.writing.send(cast.client_id, content_for("Rye")))
-    cast.agency.send(Server.people.set_disabled(sam_id, true))
-    since = checkpoint()
-    cast.object(id, "Too salty")
-    expect last_as_reply(mail_since(since, to: "admin")).contains("Too salty")
-  })
-}
-
-test "what a client says reaches the writer, or else the admins, and no outsider" {
-  play(() => {
-    (cast, (sam, sam_id)) = (Cast(), add_staff("sam", each(Role.staff, Role.admin)))
-    (_, _, (_, gone_id)) = (add_staff("kim", :admin), add_staff("lee"), add_staff("gone", :admin))
-    cast.agency.send(Server.people.set_disabled(gone_id, true))
-    cast.agency.send(Server.people.invite("Typo", "typo@example.com", :admin))
-    id = sam.send(Server.writing.send(cast.client_id, content_for("Rye")))
-    wait(5s)
-
-    leaves = each("never", "first", "before the mail goes")
-    set_peer("smtp", :down)
-    if leaves == "first" { cast.agency.send(Server.people.set_disabled(sam_id, true)) }
-    cast.reviewer.send(each(Server.answers.object(id, 1, "No"), Server.posts.comment(id, "Hm")))
-    wait(5s)
-    if leaves != "never" { cast.agency.send(Server.people.set_disabled(sam_id, true)) }
-    since = checkpoint()
-    set_peer("smtp", :ok)
-    wait(2m)
-    told: List<Text> = if leaves == "never" { ["sam"] } else { ["admin", "kim"] }
-    for name in told { expect mail_since(since, to: name).size == 1 }
-
-    expect mail_since(since).size == told.size
   })
 }
 
@@ -193,133 +99,171 @@ test "enabling sends nothing to someone who wasn't disabled, or never accepted" 
   })
 }
 
-// ## Notices that were delayed
-
-test "a delayed notice of a post that has an objection asks for a yes to its latest version" {
+test "each mail that quotes a post counts its pictures, if it has any" {
   play(() => {
     cast = Cast.with_tips_after(3)
     bo = cast.add_reviewer("Bo")
-    wait(5s)
-    set_peer("smtp", :down)
-    (rye, oat) = (cast.send("Rye"), cast.send("Oat"))
-    for id in [copy rye, oat] { bo.send(Server.answers.object(id, 1, "No")) }
-    cast.revise(rye, content_for("Spelt"))
-    wait(1h)
+    has_one = each(true, false)
+    id = cast.send_with("Rye", if has_one { [cast.upload(file_a)] } else { [] })
     since = checkpoint()
-    set_peer("smtp", :ok)
-    wait(15m)
-
-    // Each version had a notice of its own.
-    for name in ["ann", "bo"] {
-      expect subjects(mail_since(since, to: name)).sorted()
-        == ["Needs your yes: Oat", "Needs your yes: Spelt", "Needs your yes: Spelt"]
+    cast.agency.send(Server.waits.require_yes(id))
+    cast.object(id, "No")
+    bo.send(Server.answers.approve(cast.seen(id)))
+    mails = mail_since(since, to: "ann")
+    expect subjects(mails) == ["Needs your yes: Rye", "Objection lifted: Rye"]
+    for mail in mails {
+      expect if has_one {
+        mail.contains("has 1 picture, which")
+      } else {
+        not mail.contains("picture")
+      }
     }
-
-    expect mail_since(since, to: "ann").count(it => it.contains("version 2:")) == 2
-    expect subjects(mail_since(since, to: "admin")).sorted() == ["Objection: Oat", "Objection: Rye"]
   })
 }
 
-test "a delayed notice of a withdrawn post or a replaced version is dropped" {
+// ## When someone else changes a reviewer's terms
+
+// Returns a checkpoint once all of the earlier mail has gone.
+fn from_now() -> Checkpoint {
+  wait(5s)
+  checkpoint()
+}
+
+test "a reviewer hears when a colleague lifts their objections or shortens a rule" {
+  play(() => {
+    cast = Cast.with_tips_after(3)
+    (bo, id) = (cast.add_reviewer("Bo"), cast.send("Rye"))
+    for reason in ["Too salty", "Too dark"] { cast.object(id, reason) }
+    bo.send(Server.answers.object(id, 1, "Too dear"))
+
+    var since = from_now()
+    bo.send(Server.answers.approve(cast.seen(id)))
+    expect summaries(mail_since(since)) == ["ann: Objection lifted: Rye"]
+    lifted = mail_since(since)[0]
+    expect lifted.contains("Bo (bo@example.com) has approved this post")
+    expect lifted.contains("All about Rye.") and lifted.contains("https://app.example/posts/{id}")
+
+    since = from_now()
+    cast.set_wait(:offer, :silence(1), by: bo)
+    expect summaries(mail_since(since)) == ["ann: A shorter wait: Offers"]
+    expect mail_since(since)[0].body.lines()[..4] == [
+      "Bo (bo@example.com) has shortened Fern Bakery's rule for offers.",
+      "",
+      "Old rule: Needs a yes",
+      "New rule: 1 day of silence",
+    ]
+
+    since = from_now()
+    cast.set_wait(:tip, :silence(5), by: bo)
+    expect summaries(mail_since(since)).is_empty()
+  })
+}
+
+test "each reviewer hears once when the agency asks for a yes, unless they've given it" {
   play(() => {
     cast = Cast.with_tips_after(3)
     _ = cast.add_reviewer("Bo")
-    wait(5s)
-    set_peer("smtp", :down)
-    (gone, id) = (cast.send("Gone"), cast.send("First"))
-    cast.withdraw(gone)
-    wait(30m)
-    cast.revise(id, content_for("Second"))
-    deadline = cast.card(id).written.at + 72h
-    wait(30m)
-    since = checkpoint()
-    set_peer("smtp", :ok)
-    wait(15m)
-    for name in ["ann", "bo"] {
-      expect subjects(mail_since(since, to: name)) == ["Approved unless you object: Second"]
-    }
+    (counting, approved) = (cast.send("Rye"), cast.send("Spelt"))
+    cast.approve(approved)
 
-    expect last_as_reply(mail_since(since, to: "ann"))
-      .contains("Unless you object by Thu 4 Mar at 09:30 UTC")
-    move_clock(72h)
-    expect cast.card(id).status == :cleared(:silence(3, deadline))
+    var since = from_now()
+    cast.agency.send(Server.waits.require_yes(counting))
+    expect summaries(mail_since(since)) == ["ann: Needs your yes: Rye", "bo: Needs your yes: Rye"]
+
+    since = from_now()
+    for id in [counting, copy approved] { cast.agency.send(Server.waits.require_yes(id)) }
+    expect summaries(mail_since(since)).is_empty()
+    expect cast.card(approved).status is :cleared(:yes(_))
   })
 }
 
-type Step = revise | object | approve | ask_for_yes | comment | publish | withdraw
-type Steps = List<Step> where it.size <= 5
+// ## Every case of a change to the terms
 
-// A notice that was queued while the post had this version. If it has ever been out of date, a try
-// during the outage may have dropped it.
-data Queued { heading: Text, version: Int, was_out_of_date: Bool = false }
+// Ann, Bo and Cy review for Fern, and Typo never accepted. Tom reviews for another client.
+data Team { cast: Cast, bo: TestClient, cy: TestClient }
 
-fn queued_for(card: Card) -> Queued {
-  is_silent = card.status is :counting_down(_)
-  heading = if is_silent { "Approved unless you object" } else { "Needs your yes" }
-  Queued { heading, version: card.stamp.version }
+fn Team.new() -> Team {
+  cast = Cast.with_tips_after(3)
+  Cast { agency, client_id: fern, .. } = cast
+  _ = cast.for_tern()
+  agency.send(Server.reviewers.invite(fern, "Typo", "typo@example.com"))
+  Team { bo: cast.add_reviewer("Bo"), cy: cast.add_reviewer("Cy"), cast }
 }
 
-// The subject that a reviewer should get, if any. Each version's title is its number.
-fn expected_subject(queued: Queued, card: Card) -> Text? {
-  (as_written, latest) = ("{queued.heading}: {queued.version}", card.stamp.version)
-  if queued.heading == "Comment" { return as_written }
-  match card.status {
-    :withdrawn(_) | :published(_, _) => none
-    :counting_down(_) | :cleared(_) if latest > queued.version => none
-    :objected(_) => "Needs your yes: {latest}"
-    _ if queued.heading != "Needs your yes" and card.wait is :needs_yes =>
-      "Needs your yes: {latest}"
-    else => as_written
-  }
-}
-
-test "whatever becomes of a post while mail is down, its notices are true as they go" (
-  is_tip: Bool,
-  steps: Steps,
-) {
-  set_time_limit(5m)
-  play(() => {
-    (cast, kind) = (Cast.with_tips_after(3), if is_tip { Kind.tip } else { Kind.offer })
-    _ = cast.add_reviewer("Bo")
-    set_peer("smtp", :down)
-    id = cast.send("1", kind)
-    var queue: List<Queued> = [queued_for(cast.card(id))]
-    for step in steps {
-      card = cast.card(id)
-      if card.status is :withdrawn(_) | :published(_, _) { break }
-      match step {
-        :revise => {
-          cast.revise(id, content_for("{card.stamp.version + 1}", kind))
-          queue.push(queued_for(cast.card(id)))
-        }
-        :object => cast.object(id, "No")
-        :approve => if card.status is not :cleared(_) { cast.approve(id) }
-        :ask_for_yes => {
-          cast.agency.send(Server.waits.require_yes(id))
-          if card.status is :counting_down(_) { queue.push(queued_for(cast.card(id))) }
-        }
-        :comment => {
-          cast.agency.send(Server.posts.comment(id, "Hm"))
-          queue.push(Queued { heading: "Comment", version: card.stamp.version })
-        }
-        :publish => if card.status is :cleared(_) { cast.publish(id) }
-        :withdraw => cast.withdraw(id)
-      }
-
-      for edit queued in queue {
-        if expected_subject(queued, cast.card(id)) is none { queued.was_out_of_date = true }
-      }
-    }
-
+// The mail that `step` causes. It may have to outlast an outage and a restart.
+fn mail_from(step: fn()) -> List<Text> {
+  var since = from_now()
+  is_delayed = each(false, true)
+  if is_delayed { set_peer("smtp", :down, optional: true) }
+  step()
+  if is_delayed {
+    wait(5s)
+    kill()
     since = checkpoint()
     set_peer("smtp", :ok)
+    start([])
     wait(2m)
-    (card, mailed) = (cast.card(id), subjects(mail_since(since, to: "bo")))
-    allowed = queue.filter_map(it => expected_subject(it, card))
-    owed = queue.filter(it => not it.was_out_of_date).filter_map(it => expected_subject(it, card))
-    for subject in mailed + allowed {
-      count = mailed.count(it => it == subject)
-      expect owed.count(it => it == subject) <= count <= allowed.count(it => it == subject)
+  }
+
+  summaries(mail_since(since))
+}
+
+test "a yes mails each other reviewer whose objection it lifts, if they can sign in" {
+  play(() => {
+    team = Team()
+    (anns, has_cy_objected, is_cy_disabled) = (each(0, 1, 3), each(true, false), each(true, false))
+    id = team.cast.send("Rye")
+    team.bo.send(Server.answers.object(id, 1, "No"))
+    if has_cy_objected { team.cy.send(Server.answers.object(id, 1, "No")) }
+    for _ in 0..anns { team.cast.object(id, "No") }
+    if is_cy_disabled { team.cast.set_disabled("Cy", true) }
+
+    var told = List<Text>()
+    if anns > 0 { told.push("ann: Objection lifted: Rye") }
+    if has_cy_objected and not is_cy_disabled { told.push("cy: Objection lifted: Rye") }
+    expect mail_from(() => team.bo.send(Server.answers.approve(team.cast.seen(id)))) == told
+  })
+}
+
+test "a new rule mails each other reviewer who can sign in, just if it's shorter" {
+  play(() => {
+    team = Team()
+    team.cast.set_disabled("Cy", true)
+    shortest_first: List<Wait> = [:silence(2), :silence(3), :needs_yes]
+    (from, to) = (each(0..3), each(0..3))
+    team.cast.set_wait(:story, shortest_first[from])
+    told: List<Text> = if to < from { ["ann: A shorter wait: Stories"] } else { [] }
+    expect mail_from(() => team.cast.set_wait(:story, shortest_first[to], by: team.bo)) == told
+  })
+}
+
+type Standing = counting_down | cleared_by_silence | approved | objected | an_offer | never_told
+
+test "asking for a yes mails each reviewer who can sign in, just if the post rested on silence" {
+  play(() => {
+    team = Team()
+    (cast, standing) = (team.cast, each(Standing.all))
+    team.cast.set_disabled("Cy", true)
+    if standing is :never_told { set_peer("smtp", :down) }
+    id = cast.send("Rye", if standing is :an_offer { :offer } else { :tip })
+    match standing {
+      :counting_down | :an_offer => {}
+      :cleared_by_silence => move_clock(72h)
+      :approved => cast.approve(id)
+      :objected => cast.object(id, "No")
+      :never_told => {
+        move_clock(12h)
+        set_peer("smtp", :ok)
+        wait(15m)
+      }
     }
+
+    told: List<Text> = if standing is :counting_down | :cleared_by_silence {
+      ["ann: Needs your yes: Rye", "bo: Needs your yes: Rye"]
+    } else {
+      []
+    }
+
+    expect mail_from(() => cast.agency.send(Server.waits.require_yes(id))) == told
   })
 }

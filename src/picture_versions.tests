@@ -8,10 +8,9 @@ import ./answers
 import ./drafts
 import ./main { play }
 import ./publishing
-import ./waits
 import ./writing
 import ./helpers/cast { Cast, fetch, upload_as }
-import ./helpers/mailbox { mail_since, subjects, summaries }
+import ./helpers/mailbox { mail_since, summaries }
 import ./helpers/samples { content_for, file_a, file_b, file_c, padded }
 
 with scenarios
@@ -44,28 +43,6 @@ test "a tip with two pictures clears, and after a restart the agency downloads j
     kill()
     start([])
     expect downloads(cast, cast.agency, id) == [file_a, file_b]
-  })
-}
-
-test "each mail that quotes a post counts its pictures, if it has any" {
-  play(() => {
-    cast = Cast.with_tips_after(3)
-    bo = cast.add_reviewer("Bo")
-    has_one = each(true, false)
-    id = cast.send_with("Rye", if has_one { [cast.upload(file_a)] } else { [] })
-    since = checkpoint()
-    cast.agency.send(Server.waits.require_yes(id))
-    cast.object(id, "No")
-    bo.send(Server.answers.approve(cast.seen(id)))
-    mails = mail_since(since, to: "ann")
-    expect subjects(mails) == ["Needs your yes: Rye", "Objection lifted: Rye"]
-    for mail in mails {
-      expect if has_one {
-        mail.contains("has 1 picture, which")
-      } else {
-        not mail.contains("picture")
-      }
-    }
   })
 }
 
