@@ -1,4 +1,4 @@
-// An invitation ends when whoever sent it loses the right to.
+// An invitation ends when an admin withdraws it, or whoever sent it loses the right to.
 import tasks
 import server/scenarios {
   Checkpoint, TestClient, anonymous, checkpoint, move_clock, set_peer, wait,
@@ -11,9 +11,9 @@ import ./reset
 import ./reviewers
 import ./signature { Signature }
 import ./state { Reviewer }
-import ./helpers/accounts { add_staff, signed_in }
+import ./helpers/accounts { add_staff, signed_in, staff_id }
 import ./helpers/cast { Cast }
-import ./helpers/mailbox { code_in, mail_since }
+import ./helpers/mailbox { code_in, mail_since, mailed_code }
 
 with scenarios
 
@@ -41,6 +41,20 @@ fn gets_in(name: Str, since: Checkpoint) -> Bool {
 fn ask_for_reset(name: Str) {
   move_clock(11m)
   anonymous().send(Server.reset.send_link("{name}@example.com"))
+}
+
+test "an admin can withdraw an invitation, but only until it's accepted" {
+  play(() => {
+    (admin, since) = (signed_in("admin"), checkpoint())
+    admin.send(Server.people.invite("cy", "cy@example.com", :staff))
+    code = mailed_code("cy", since)
+    admin.send(Server.people.withdraw(staff_id(admin, "cy")))
+    expect anonymous().send(Server.reset.set_password(code, "a-password")) fails _
+
+    (_, ann_id) = add_staff("ann")
+    expect admin.send(Server.people.withdraw(ann_id)) fails e and e.code == "in_use"
+    expect admin.send(Server.people.list()).map(it => it.name).sorted() == ["Admin", "ann"]
+  })
 }
 
 test "disabling an admin ends the invitations that haven't been accepted, for good" {

@@ -1,9 +1,7 @@
 import test_tabs
-import server/scenarios { anonymous, checkpoint }
+import server/scenarios { checkpoint }
 import ./main { play }
-import ./reset
 import ./helpers/accounts { accept_invitation, add_staff, signed_in, staff_id }
-import ./helpers/mailbox { mailed_code }
 
 test "an admin invites someone as staff, promotes them, and disables them"
     with scenarios, test_tabs {
@@ -42,19 +40,5 @@ test "an admin can disable another, even the first, but not themselves" with sce
     ann.send(Server.people.set_disabled(staff_id(ann, "admin"), true))
     expect first.send(Server.people.list()) fails e and e.kind is :signed_out
     expect ann.send(Server.people.set_disabled(ann_id, true)) fails e and e.kind is :forbidden
-  })
-}
-
-test "an admin can withdraw an invitation, but only until it's accepted" with scenarios {
-  play(() => {
-    (admin, since) = (signed_in("admin"), checkpoint())
-    admin.send(Server.people.invite("cy", "cy@example.com", :staff))
-    code = mailed_code("cy", since)
-    admin.send(Server.people.withdraw(staff_id(admin, "cy")))
-    expect anonymous().send(Server.reset.set_password(code, "a-password")) fails _
-
-    (_, ann_id) = add_staff("ann")
-    expect admin.send(Server.people.withdraw(ann_id)) fails e and e.code == "in_use"
-    expect admin.send(Server.people.list()).map(it => it.name).sorted() == ["Admin", "ann"]
   })
 }

@@ -10,29 +10,9 @@ import ./writing
 import ./helpers/cast { Cast }
 import ./helpers/mailbox { mail_since }
 import ./helpers/samples { content_for, file_a, file_b, file_c, padded }
-import ./helpers/screens { shown, verdict }
+import ./helpers/screens { add_pictures, editor_at, errors, new_tip, shown, verdict }
 
 with scenarios, test_tabs
-
-// Opens an editor on a device that has the files A, B and C.
-fn editor_at(cast: Cast, path: Str) -> BrowserTab {
-  tab = cast.agency.open_tab(path)
-  for (name, bytes) in [("A", file_a), ("B", file_b), ("C", file_c)] {
-    tab.add_file(name, "image/png", bytes)
-  }
-
-  tab
-}
-
-fn new_tip(cast: Cast) -> BrowserTab {
-  tab = editor_at(cast, "/new?client={cast.client_id}&day=2027-03-10")
-  tab.type("Title", "Rye")
-  tab.type("Text", "Fresh today")
-  tab.click("Tip")
-  tab
-}
-
-fn add(tab: BrowserTab, names: [Str]) { tab.drop_files(css(".drop-zone"), names) }
 
 // The bytes of each picture in the editor's preview.
 fn previewed(cast: Cast, tab: BrowserTab) -> List<List<u8>> {
@@ -49,13 +29,11 @@ fn sent_pictures(cast: Cast) -> List<List<Picture>> {
   cast.reviewer.send(Server.lists.in_progress()).map(card => card.content.pictures)
 }
 
-fn errors(tab: BrowserTab) -> List<Text> { tab.texts(css(".field-error, .form-error")) }
-
 test "a writer adds, describes and orders pictures, and sends them from a draft" {
   play(() => {
     cast = Cast.with_tips_after(3)
     tab = new_tip(cast)
-    add(tab, ["B", "C"])
+    add_pictures(tab, ["B", "C"])
     tab.type("Add pictures", "A")
     tab.type("Description of picture 3", "A rye loaf")
     tab.click("Save draft")
@@ -102,7 +80,7 @@ test "the same bytes in the same place are no edit, however they got there" {
     if each(true, false) {
       tab.type("Replace picture 2", "A")
     } else {
-      add(tab, ["A"])
+      add_pictures(tab, ["A"])
       tab.type("Description of picture 3", "A rye loaf")
       tab.click("Remove picture 2")
     }
@@ -119,7 +97,7 @@ test "a file that's refused says why, and the editor keeps the rest" {
   play(() => {
     cast = Cast()
     tab = new_tip(cast)
-    add(tab, ["A"])
+    add_pictures(tab, ["A"])
     (bytes, reason) = each<(List<u8>, Str)>(
       (padded(5_000_001), "a.png is too large. A file can be up to 5 MB."),
       ([], "That file isn't a JPEG or a PNG."),
@@ -129,8 +107,13 @@ test "a file that's refused says why, and the editor keeps the rest" {
 
     tab.add_file("a.png", "image/png", bytes)
     tab.add_file("a.txt", "text/plain", file_b)
-    if each(true, false) { add(tab, ["a.png"]) } else { tab.type("Replace picture 1", "a.png") }
-    add(tab, ["a.txt"])
+    if each(true, false) {
+      add_pictures(tab, ["a.png"])
+    } else {
+      tab.type("Replace picture 1", "a.png")
+    }
+
+    add_pictures(tab, ["a.txt"])
     expect tab.has_text(css(".uploads"), reason)
     tab.click("Send to Fern Bakery")
     expect errors(tab) == [unfinished] and sent_pictures(cast).is_empty()
@@ -148,7 +131,7 @@ test "an eleventh picture, or a description of 301 characters, is refused" {
     tab = new_tip(cast)
     files = List.filled_by(11, i => padded(2_000, u8(i)))
     for i, file in files { tab.add_file("{i + 1}.png", "image/png", file) }
-    add(tab, [
+    add_pictures(tab, [
       "1.png", "2.png", "3.png", "4.png", "5.png", "6.png", "7.png", "8.png", "9.png", "10.png",
       "11.png",
     ])
@@ -171,12 +154,12 @@ test "nothing is sent without a picture whose upload failed, which keeps its pla
   play(() => {
     cast = Cast.with_tips_after(3)
     (since, tab) = (checkpoint(), new_tip(cast))
-    add(tab, ["A"])
+    add_pictures(tab, ["A"])
     tab.set_network(:offline)
-    add(tab, ["B"])
+    add_pictures(tab, ["B"])
     wait(2m)
     tab.set_network(:ok)
-    add(tab, ["C"])
+    add_pictures(tab, ["C"])
     for button in ["Send to Fern Bakery", "Save draft"] { tab.click(button) }
     expect mail_since(since).is_empty() and errors(tab) == [unfinished]
     expect cast.agency.send(Server.lists.in_progress()).is_empty()
@@ -204,7 +187,7 @@ test "no editor saves while an upload is unfinished" {
     (before, tab) = (cast.agency.send(Server.lists.in_progress()), editor_at(cast, path))
     tab.type("Text", "New words")
     tab.set_network(:late_reply(5s))
-    add(tab, ["A"])
+    add_pictures(tab, ["A"])
     tab.click(button)
     expect errors(tab) == [unfinished] and cast.agency.send(Server.lists.in_progress()) == before
 
@@ -221,7 +204,7 @@ test "a writer is asked before their pictures take the place of a colleague's" {
     (a, c) = (cast.upload(file_a), cast.upload(file_c))
     id = cast.send_with("Rye", [a])
     tab = editor_at(cast, "/posts/{id}/edit")
-    add(tab, ["B"])
+    add_pictures(tab, ["B"])
     cast.set_pictures(id, [c])
     tab.click("Send new version")
     expect sent_pictures(cast) == [[c]]
@@ -285,7 +268,7 @@ test "unsaved work comes back whole, or else it's quoted and none of it does" {
     if is_text_first { tab.type("Text", "Loaves £4") }
     change = PictureChange.all[each(0..PictureChange.all.size)]
     match change {
-      :add => add(tab, ["C"])
+      :add => add_pictures(tab, ["C"])
       :remove => tab.click("Remove picture 2")
       :move => move_up(tab, 2)
       :replace => tab.type("Replace picture 2", "C")
@@ -302,133 +285,5 @@ test "unsaved work comes back whole, or else it's quoted and none of it does" {
     is_typed = change is :describe
     expect work_in(tab) == if is_typed { unsaved } else { saved }
     expect notices(tab).contains(not_kept) != is_typed
-  })
-}
-
-// ## Warning of a repeat
-
-fn forecast(tab: BrowserTab) -> List<Text> { tab.texts(css(".forecast p")) }
-
-const counts_down: List<Text> = ["If you send it now, silence clears it on Thu, Mar 4, 9:00 AM."]
-
-fn warning_of(repeated: Str) -> List<Text> {
-  [
-    "This post will need a yes from Fern Bakery.",
-    "It repeats {repeated} of another post that they've objected to.",
-  ]
-}
-
-test "the editor warns of a repeated picture or text, in place of a deadline" {
-  play(() => {
-    cast = Cast.with_tips_after(3)
-    _ = cast.for_tern(tips_after: 3)
-    first = cast.send_with("Oats", [cast.upload(file_a)])
-    cast.object(first, "Not our loaf")
-    cast.set_pictures(first, [cast.upload(file_b)])
-    cast.withdraw(first)
-
-    tab = new_tip(cast)
-    add(tab, ["C"])
-    expect forecast(tab) == counts_down
-    add(tab, ["A"])
-    expect forecast(tab) == warning_of("a picture")
-      and tab.texts(css(".kinds small"))[0] == "Needs a yes"
-    tab.type("Client", "For Tern Cycles")
-    expect forecast(tab) == counts_down
-    tab.type("Client", "For Fern Bakery")
-    tab.click("Save draft")
-    expect forecast(tab) == warning_of("a picture")
-
-    for number in [2, 1] { tab.click("Remove picture {number}") }
-    expect forecast(tab) == counts_down
-    tab.type("Text", "all about  OATS.")
-    expect forecast(tab) == warning_of("the text")
-  })
-}
-
-test "the editor of a sent post warns of other posts' objections, and not of its own" {
-  play(() => {
-    cast = Cast.with_tips_after(3)
-    (first, second) = (cast.send_with("Oats", [cast.upload(file_a)]), cast.send("Rye"))
-    cast.object(first, "Not our loaf")
-    expect forecast(editor_at(cast, "/posts/{first}/edit"))
-      == ["This post will need a yes from Fern Bakery."]
-
-    tab = editor_at(cast, "/posts/{second}/edit")
-    expect forecast(tab) == counts_down
-    add(tab, ["A"])
-    expect forecast(tab) == warning_of("a picture")
-  })
-}
-
-test "the editor forecasts no deadline for a text that it couldn't check" {
-  play(() => {
-    cast = Cast.with_tips_after(3)
-    cast.object(cast.send("Oats"), "Not true")
-    tab = new_tip(cast)
-    tab.set_network(:offline)
-    tab.type("Text", "All about Oats.")
-    wait(10s)
-    expect forecast(tab).is_empty()
-    expect tab.is_visible("Can't check just now whether this repeats a post that was objected to.")
-    tab.set_network(:ok)
-    wait(30s)
-    expect forecast(tab) == warning_of("the text")
-  })
-}
-
-test "an open editor hears of a new objection or rule" {
-  play(() => {
-    cast = Cast.with_tips_after(3)
-    (first, tab) = (cast.send("Oats"), new_tip(cast))
-    tab.type("Text", "All about Oats.")
-    expect forecast(tab) == counts_down
-    cast.set_wait(:tip, :silence(4))
-    wait(3s)
-    expect forecast(tab) == ["If you send it now, silence clears it on Fri, Mar 5, 9:00 AM."]
-    cast.object(first, "Not true")
-    wait(3s)
-    expect forecast(tab) == warning_of("the text")
-  })
-}
-
-// ## A slow connection
-
-test "one press saves or sends, whatever the editor is still asking the server" {
-  set_time_limit(2m)
-  play(() => {
-    cast = Cast.with_tips_after(3)
-    tern = cast.for_tern(tips_after: 3)
-    (id, draft_id) =
-      (cast.send("Rye"), cast.agency.send(Server.drafts.add(cast.client_id, content_for("Rye"))))
-    (editor, button) = each(
-      ("sent", "Send new version"),
-      ("draft", "Save draft"),
-      ("draft", "Send to Fern Bakery"),
-      ("new", "Save draft"),
-      ("new", "Send to Fern Bakery"),
-    )
-
-    tab = match editor {
-      "sent" => editor_at(cast, "/posts/{id}")
-      "draft" => editor_at(cast, "/posts")
-      else => new_tip(tern)
-    }
-
-    // The reply that's held is asked for as the editor opens or changes client, or at the last key.
-    held = each("policies/list", "check_repeat", "Baked at dawn!")
-    tab.set_network(:late_reply(1900ms), only: held)
-    match editor {
-      "sent" => tab.click("Edit")
-      "draft" => tab.click(css("a[href='/drafts/{draft_id}']"))
-      else => tab.type("Client", "For Fern Bakery")
-    }
-
-    tab.type("Text", "Baked at dawn!")
-    tab.click(button)
-    expect errors(tab).is_empty()
-    wait(5s)
-    saved = cast.agency.send(Server.lists.in_progress())
-    expect saved.count(it => it.content.body == "Baked at dawn!") == 1
   })
 }

@@ -1,8 +1,8 @@
 // A text or a picture that the client has objected to can't clear on silence as another post.
 import calls { Edit }
 import tasks
-import test_tabs
-import server/scenarios { checkpoint, move_clock }
+import test_tabs { css }
+import server/scenarios { checkpoint, move_clock, wait }
 import ../share/content { Body, Content }
 import ./answers
 import ./drafts
@@ -12,7 +12,7 @@ import ./writing
 import ./helpers/cast { Cast }
 import ./helpers/mailbox { mail_since, subjects }
 import ./helpers/samples { content_for, file_a, file_b, file_c }
-import ./helpers/screens { verdict }
+import ./helpers/screens { add_pictures, editor_at, forecast, new_tip, verdict }
 
 with scenarios
 
@@ -198,5 +198,93 @@ test "an edit that repeats a picture needs a yes, even once the objection is lif
     // None of these was sent while another post's objection stood.
     cast.set_pictures(first, [a])
     for id in [first, earlier, cast.send_with("Barley", [a])] { expect counts_down(cast, id) }
+  })
+}
+
+// ## The editor's warning
+
+const clears_on_thursday: List<Text> = [
+  "If you send it now, silence clears it on Thu, Mar 4, 9:00 AM.",
+]
+
+fn warning_of(repeated: Str) -> List<Text> {
+  [
+    "This post will need a yes from Fern Bakery.",
+    "It repeats {repeated} of another post that they've objected to.",
+  ]
+}
+
+test "the editor warns of a repeated picture or text, in place of a deadline" with test_tabs {
+  play(() => {
+    cast = Cast.with_tips_after(3)
+    _ = cast.for_tern(tips_after: 3)
+    first = cast.send_with("Oats", [cast.upload(file_a)])
+    cast.object(first, "Not our loaf")
+    cast.set_pictures(first, [cast.upload(file_b)])
+    cast.withdraw(first)
+
+    tab = new_tip(cast)
+    add_pictures(tab, ["C"])
+    expect forecast(tab) == clears_on_thursday
+    add_pictures(tab, ["A"])
+    expect forecast(tab) == warning_of("a picture")
+      and tab.texts(css(".kinds small"))[0] == "Needs a yes"
+    tab.type("Client", "For Tern Cycles")
+    expect forecast(tab) == clears_on_thursday
+    tab.type("Client", "For Fern Bakery")
+    tab.click("Save draft")
+    expect forecast(tab) == warning_of("a picture")
+
+    for number in [2, 1] { tab.click("Remove picture {number}") }
+    expect forecast(tab) == clears_on_thursday
+    tab.type("Text", "all about  OATS.")
+    expect forecast(tab) == warning_of("the text")
+  })
+}
+
+test "the editor of a sent post warns of other posts' objections, and not of its own"
+    with test_tabs {
+  play(() => {
+    cast = Cast.with_tips_after(3)
+    (first, second) = (cast.send_with("Oats", [cast.upload(file_a)]), cast.send("Rye"))
+    cast.object(first, "Not our loaf")
+    expect forecast(editor_at(cast, "/posts/{first}/edit"))
+      == ["This post will need a yes from Fern Bakery."]
+
+    tab = editor_at(cast, "/posts/{second}/edit")
+    expect forecast(tab) == clears_on_thursday
+    add_pictures(tab, ["A"])
+    expect forecast(tab) == warning_of("a picture")
+  })
+}
+
+test "the editor forecasts no deadline for a text that it couldn't check" with test_tabs {
+  play(() => {
+    cast = Cast.with_tips_after(3)
+    cast.object(cast.send("Oats"), "Not true")
+    tab = new_tip(cast)
+    tab.set_network(:offline)
+    tab.type("Text", "All about Oats.")
+    wait(10s)
+    expect forecast(tab).is_empty()
+    expect tab.is_visible("Can't check just now whether this repeats a post that was objected to.")
+    tab.set_network(:ok)
+    wait(30s)
+    expect forecast(tab) == warning_of("the text")
+  })
+}
+
+test "an open editor hears of a new objection or rule" with test_tabs {
+  play(() => {
+    cast = Cast.with_tips_after(3)
+    (first, tab) = (cast.send("Oats"), new_tip(cast))
+    tab.type("Text", "All about Oats.")
+    expect forecast(tab) == clears_on_thursday
+    cast.set_wait(:tip, :silence(4))
+    wait(3s)
+    expect forecast(tab) == ["If you send it now, silence clears it on Fri, Mar 5, 9:00 AM."]
+    cast.object(first, "Not true")
+    wait(3s)
+    expect forecast(tab) == warning_of("the text")
   })
 }

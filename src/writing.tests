@@ -1,12 +1,9 @@
-import test_tabs { css }
 import server/scenarios { kill, move_clock, start }
 import ./answers
-import ./clients
 import ./main { play }
 import ./publishing
 import ./helpers/cast { Cast }
 import ./helpers/samples { content_for }
-import ./helpers/screens { verdict }
 
 with scenarios
 
@@ -94,62 +91,5 @@ test "a post that's overdue can be edited, but not moved to another day that has
     move_clock(120h)
     cast.revise(id, content_for("Spelt", day: "2027-03-01"))
     expect cast.revise(id, content_for("Spelt", day: "2027-03-02")) fails e and e.field == "day"
-  })
-}
-
-// ## Through the page
-
-test "a writer sees when a post will clear, and sends it to the client they chose" with test_tabs {
-  play(() => {
-    cast = Cast.with_tips_after(3)
-    _ = cast.agency.send(Server.clients.add("Acme"))
-    tab = cast.agency.open_tab("/new?day=2027-03-03")
-    tab.click("Acme")
-    tab.type("Title", "Rye")
-    tab.type("Client", "For Fern Bakery")
-    tab.type("Text", "Café rye")
-    expect tab.is_visible("8 characters") and tab.texts(css(".preview p")) == ["Café rye"]
-    tab.click("Send to Fern Bakery")
-    expect tab.texts(css("fieldset .field-error")) == ["This is required."]
-    tab.click("Offer")
-    expect tab.texts(css(".forecast p")) == ["This post will need a yes from Fern Bakery."]
-    tab.click("Tip")
-    expect tab.texts(css(".forecast p")) == [
-      "If you send it now, silence clears it on Thu, Mar 4, 9:00 AM.",
-      "That's after its planned day.",
-    ]
-
-    tab.type("Planned day", "2027-02-01")
-    tab.click("Send to Fern Bakery")
-    expect tab.is_visible("That day has passed.")
-    tab.type("Planned day", "2027-03-04")
-    expect tab.count(css(".late")) == 0
-    tab.click("Send to Fern Bakery")
-    expect verdict(tab) == [
-      "Counting down",
-      "Counts as approved from Thu, Mar 4, 9:00 AM, unless Fern Bakery objects.",
-    ]
-  })
-}
-
-test "the editor offers no kind a shorter wait than the post already has" with test_tabs {
-  play(() => {
-    cast = Cast.with_tips_after(3)
-    cast.set_wait(:story, :silence(1))
-    cast.set_wait(:testimonial, :silence(5))
-    id = cast.send("Rye")
-    cast.approve(id)
-    expect cast.reviewer.open_tab(each("/new", "/posts/{id}/edit"))
-      .is_visible("Only the agency can do that.")
-
-    tab = cast.agency.open_tab("/posts/{id}")
-    tab.click("Edit")
-    expect tab.texts(css(".kinds small"))[..4]
-      == ["3 days of silence", "3 days of silence", "5 days of silence", "Needs a yes"]
-    tab.click("Story")
-    tab.click("Send new version")
-    expect tab.is_visible("Story · Version 2, by Admin")
-    expect verdict(tab)[1]
-      == "Counts as approved from Thu, Mar 4, 9:00 AM, unless Fern Bakery objects."
   })
 }
