@@ -1,6 +1,6 @@
 // A notice that was delayed is true as it goes.
-import server/scenarios { checkpoint, last_as_reply, move_clock, set_peer, wait }
-import ../share/content { Kind }
+import server/scenarios { checkpoint, kill, last_as_reply, move_clock, set_peer, start, wait }
+import ../share/content { Content, Kind }
 import ./answers
 import ./cards { Card }
 import ./main { play }
@@ -60,6 +60,29 @@ test "a delayed notice of a withdrawn post or a replaced version is dropped" {
       .contains("Unless you object by Thu 4 Mar at 09:30 UTC")
     move_clock(72h)
     expect cast.card(id).status == :cleared(:silence(3, deadline))
+  })
+}
+
+test "after a restart, a comment still goes, and so does each notice of an offer that's waiting" {
+  play(() => {
+    cast = Cast.with_tips_after(3)
+    _ = cast.add_reviewer("Bo")
+    wait(5s)
+    set_peer("smtp", :down)
+    (gone, sale) = (cast.send("Gone", :offer), cast.send("Sale", :offer))
+    cast.agency.send(Server.posts.comment(gone, "Never mind"))
+    cast.withdraw(gone)
+    cast.revise(sale, Content { ..cast.card(sale).content, title: "Big sale" })
+
+    kill()
+    since = checkpoint()
+    set_peer("smtp", :ok)
+    start([])
+    wait(15m)
+    for name in ["ann", "bo"] {
+      expect subjects(mail_since(since, to: name)).sorted()
+        == ["Comment: Gone", "Needs your yes: Big sale", "Needs your yes: Sale"]
+    }
   })
 }
 

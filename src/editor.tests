@@ -67,6 +67,24 @@ test "the editor offers no kind a shorter wait than the post already has" {
   })
 }
 
+test "a title may have 80 characters and a text 2,200, however many bytes they take" {
+  play(() => {
+    cast = Cast.with_tips_after(3)
+    tab = new_tip(cast)
+    tab.type("Title", "é".repeat(81))
+    tab.type("Text", "é".repeat(2_201))
+    tab.click("Send to Fern Bakery")
+    expect errors(tab)
+      == ["Enter a title of up to 80 characters.", "Write the post, in up to 2,200 characters."]
+
+    for field in ["Title", "Text"] { tab.press_in(field, "backspace") }
+    tab.click("Send to Fern Bakery")
+    expect cast.reviewer.send(Server.lists.in_progress()) is [sent]
+      and sent.content.title == "é".repeat(80)
+      and sent.content.body == "é".repeat(2_200)
+  })
+}
+
 // ## A slow connection
 
 test "one press saves or sends, whatever the editor is still asking the server" {

@@ -86,6 +86,26 @@ test "disabling an admin ends the invitations that haven't been accepted, for go
   })
 }
 
+test "an ended invitation frees its address if it was for the team, but not if it was to review" {
+  play(() => {
+    (cast, (al, al_id), since) = (Cast(), add_staff("al", :admin), checkpoint())
+    (maya, tern) = (cast.agency, cast.add_tern())
+    invite_admin(al, "jo")
+    invite_reviewer(al, cast.client_id, "cy")
+    maya.send(Server.people.set_disabled(al_id, true))
+
+    invite_reviewer(maya, cast.client_id, "jo")
+    expect gets_in("jo", since)
+    jo = signed_in("jo").send(Server.account.me())
+    expect jo.client_id == cast.client_id and not jo.is_agency
+
+    expect invite_reviewer(maya, tern, "cy") fails e
+      and e.message == "That address was invited for another client."
+    expect maya.send(Server.people.invite("cy", "cy@example.com", :staff)) fails e
+      and e.message == "That person reviews for a client, so they can't be on the agency's team."
+  })
+}
+
 test "demoting an admin ends just the team's invitations whose latest link they sent" {
   play(() => {
     (Cast { agency: maya, client_id: fern, .. }, (al, al_id)) = (Cast(), add_staff("al", :admin))

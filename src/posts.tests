@@ -1,10 +1,11 @@
 import test_tabs { BrowserTab, becomes_true, css }
-import server/scenarios { move_clock, wait }
+import server/scenarios { checkpoint, move_clock, wait }
 import ./answers
 import ./main { play }
 import ./reviewers
 import ./helpers/accounts { signed_in }
 import ./helpers/cast { Cast }
+import ./helpers/mailbox { mail_since, summaries }
 import ./helpers/samples { content_for }
 import ./helpers/screens { verdict }
 
@@ -101,6 +102,27 @@ test "a comment reaches the other side, and doesn't stop the clock" with test_ta
     wait(3s)
     expect office.is_visible("Ann commented") and office.is_visible("Which photo goes with it?")
     expect cast.card(id) == before
+  })
+}
+
+test "a post that's published or withdrawn still takes comments, and doesn't change" {
+  play(() => {
+    cast = Cast.with_tips_after(3)
+    (_, rye, oat) = (cast.add_reviewer("Bo"), cast.send("Rye"), cast.send("Oat"))
+    cast.approve(rye)
+    cast.publish(rye)
+    cast.withdraw(oat)
+
+    since = checkpoint()
+    for (id, entries) in [(rye, 4), (oat, 3)] {
+      before = cast.card(id)
+      cast.reviewer.send(Server.posts.comment(id, "Thanks"))
+      details = cast.agency.send(Server.posts.one(id))
+      expect details.card == before and details.history.size == entries
+    }
+
+    expect summaries(mail_since(since))
+      == ["admin: Comment: Oat", "admin: Comment: Rye", "bo: Comment: Oat", "bo: Comment: Rye"]
   })
 }
 

@@ -288,3 +288,27 @@ test "an open editor hears of a new objection or rule" with test_tabs {
     expect forecast(tab) == warning_of("the text")
   })
 }
+
+test "if both the text and a picture are repeats, the text is named until it's changed"
+    with test_tabs {
+  play(() => {
+    cast = Cast.with_tips_after(3)
+    cast.object(cast.send_with("Oats", [cast.upload(file_a)]), "No")
+    tab = new_tip(cast)
+    tab.type("Text", "All about Oats.")
+    add_pictures(tab, ["A"])
+    expect forecast(tab) == warning_of("the text")
+    tab.click("Send to Fern Bakery")
+    expect verdict(tab)[2]
+      == "Silence doesn't count, since this post has repeated the text of another that was objected to."
+
+    tab.click("Edit")
+    tab.type("Text", "Other words")
+    tab.click("Send new version")
+    expect verdict(tab) == [
+      "Needs a yes",
+      "This post waits for a yes from Fern Bakery, however long that takes.",
+      "Silence doesn't count, since this post has repeated a picture from another that was objected to.",
+    ]
+  })
+}

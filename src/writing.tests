@@ -1,5 +1,7 @@
+import calls { Seen }
 import server/scenarios { kill, move_clock, start }
 import ./answers
+import ./drafts
 import ./main { play }
 import ./publishing
 import ./helpers/cast { Cast }
@@ -81,6 +83,28 @@ test "after an edit, an old screen can object, but can't approve, publish or ove
       and e.code == "changed_elsewhere"
     cast.reviewer.send(Server.answers.object(id, 1, "Too salty"))
     expect cast.card(id).status is :objected([objection]) and objection.version == 1
+  })
+}
+
+test "an old screen can't withdraw a post that's been edited, or delete a draft that's been saved" {
+  play(() => {
+    (cast, rye, spelt) = (Cast.with_tips_after(3), content_for("Rye"), content_for("Spelt"))
+    (id, draft_id) = (cast.send("Rye"), cast.agency.send(Server.drafts.add(cast.client_id, rye)))
+    old_screen = cast.seen(id)
+    cast.revise(id, spelt)
+    _ = cast.agency.send(Server.drafts.save(draft_id, Edit.of(rye, spelt)))
+
+    for request in [
+      Server.publishing.withdraw(old_screen),
+      Server.drafts.delete(draft_id, Seen.of(rye)),
+    ] {
+      expect cast.agency.send(request) fails e
+        and e.message
+          == "That didn't go through, because this has changed since you saw it. Please check it and try again."
+    }
+
+    expect cast.card(id).status is :counting_down(_)
+    expect cast.agency.send(Server.drafts.one(draft_id)).content == spelt
   })
 }
 
