@@ -142,12 +142,18 @@ pub State is saved_state.Stored {
     kept_short = tx.keeps_rule("no history grows without end", histories_stay_short(before, after))
     proved require kept_short
 
-    // ## Texts that were objected to
+    // ## Repeats, whose rules are in repeats_rule.stet
     kept_texts = tx.keeps_rule(
       "a text that's been objected to needs a yes",
-      repeats_need_yes(before, after, tx),
+      repeated_texts_need_yes(before, after, tx),
     )
     proved require kept_texts
+
+    kept_pictures = tx.keeps_rule(
+      "a picture that's been objected to needs a yes",
+      repeated_pictures_need_yes(before, after, tx),
+    )
+    proved require kept_pictures
 
     // ## Pictures
     kept_files = tx.keeps_rule(
@@ -161,12 +167,6 @@ pub State is saved_state.Stored {
       used_pictures_are_stored(before, after),
     )
     proved require kept_stored
-
-    kept_repeats = tx.keeps_rule(
-      "a picture that's been objected to needs a yes",
-      repeated_pictures_need_yes(before, after, tx),
-    )
-    proved require kept_repeats
 
     // This one isn't proved, since the prover can't tell which roles the library has set.
     tx.guard_rule("no account is on both sides", sides_stay_apart(before, after, tx))
@@ -283,41 +283,6 @@ fn objections_stand(before: State, after: State) -> Bool {
     (some(was), some(saved)) = (opened(old_row), opened(new_row)) else return true
     is_newly_approved(was, saved) or was.objections.all(it => saved.objections.has(it))
   })
-}
-
-// Since no wait gets shorter, it goes on needing one. A post's own objections are only lifted by a
-// yes, so this is about the others'.
-fn repeats_need_yes(before: State, after: State, tx: Tx) -> Bool {
-  // Nobody else can send a version, as `versions_start_afresh` says.
-  if not roles.is_agency(tx.role) { return true }
-
-  after.posts.all_changes(before.posts, (id, old_row, new_row) => {
-    (some(row), some(saved)) = (new_row, opened(new_row)) else return true
-    if opened(old_row) is some(was) and is_same_version(was, saved) { return true }
-    saved.wait is :needs_yes or not is_objected_text(before, row.owner, id, saved.content.body)
-  })
-}
-
-// With `any` in place of this loop, the proofs of every route get lost in how texts are compared.
-fn is_objected_text(db: State, client_id: Str, id: Str, text: Str) -> Bool {
-  claim result == db.has_objection_to(client_id, id, text)
-
-  keys = db.versions_saying(client_id, text)
-  for done, key in keys {
-    invariant every earlier in keys[..done] {
-      not (earlier.0 != id
-        and db.saved_post(earlier.0) is some(other)
-        and not other.objections.is_empty())
-    }
-
-    if key.0 != id
-        and opened(db.posts.get(key.0)) is some(other)
-        and not other.objections.is_empty() {
-      return true
-    }
-  }
-
-  false
 }
 
 // A second yes can't replace the first either, since the record says who gave it and when.
@@ -496,52 +461,22 @@ fn used_pictures_are_stored(before: State, after: State) -> Bool {
   after.history.all_changes(before.history, (_, _, new_row) => {
     entry = opened(new_row) else return true
     if entry.event is :sent(content, _) | :edited(content, _) {
-      after.has_pictures(content)
+      after.stores_pictures_of(content)
     } else {
       true
     }
   })
     and after.drafts.all_changes(before.drafts, (_, _, new_row) => {
       draft = opened(new_row) else return true
-      after.has_pictures(draft.content)
+      after.stores_pictures_of(draft.content)
     })
     and after.pictures.all_changes(before.pictures, (id, _, picture) => {
       picture is not none or not (after.is_in_a_version(id) or after.is_in_a_draft(id))
     })
 }
 
-fn State.has_pictures(self, content: Content) -> Bool {
+fn State.stores_pictures_of(self, content: Content) -> Bool {
   content.pictures.all(it => @pictures.has(it.id))
-}
-
-// This is `repeats_need_yes` for pictures.
-fn repeated_pictures_need_yes(before: State, after: State, tx: Tx) -> Bool {
-  if not roles.is_agency(tx.role) { return true }
-
-  after.posts.all_changes(before.posts, (id, old_row, new_row) => {
-    (some(row), some(saved)) = (new_row, opened(new_row)) else return true
-    if opened(old_row) is some(was) and is_same_version(was, saved) { return true }
-    saved.wait is :needs_yes
-      or not has_objected_picture(before, row.owner, id, saved.content.pictures)
-  })
-}
-
-fn has_objected_picture(db: State, client_id: Str, id: Str, pictures: [Picture]) -> Bool {
-  claim result == db.has_objection_to_pictures(client_id, id, pictures)
-
-  for picture in pictures {
-    if is_objected_picture(db, client_id, id, picture.id) { return true }
-  }
-
-  false
-}
-
-fn is_objected_picture(db: State, client_id: Str, id: Str, picture_id: Str) -> Bool {
-  claim result == db.has_objection_to_picture(client_id, id, picture_id)
-
-  db.versions_showing(client_id, picture_id).any(key => {
-    key.0 != id and opened(db.posts.get(key.0)) is some(other) and not other.objections.is_empty()
-  })
 }
 
 // Whether this change is being made by one of the client's own reviewers.

@@ -1,6 +1,6 @@
 // What the server saves. Rows are held in memory, and each change is synced to a log on disk before
 // the reply is sent. rules.stet says how they may change, and access.stet who may see them.
-part rules
+part rules, repeats_rule
 
 import calls
 import time
@@ -15,6 +15,7 @@ import ../share/picture { Picture }
 import ../share/wait { Wait }
 import ./history { Entry, Event, max_entries }
 import ./post { Post, max_objections_each }
+import ./repeats_spec
 import ./roles { Role }
 import ./signature { Signature }
 import ./wording { Fingerprint, fingerprint }
@@ -107,13 +108,14 @@ pub HistoryIndexes is store.Indexes<(Text, Text), Private<Entry>> {
       @version.add((row.owner, fingerprint(content.body)))
       for done, picture in content.pictures {
         invariant every id: Text {
-          @picture.has(id) == ((old @picture).has(id) or has_picture(content.pictures[..done], id))
+          @picture.has(id)
+            == ((old @picture).has(id) or lists_picture(content.pictures[..done], id))
         }
 
         invariant every key: (Text, Text) {
           @client_and_picture.has(key)
             == ((old @client_and_picture).has(key)
-              or (key.0 == row.owner and has_picture(content.pictures[..done], key.1)))
+              or (key.0 == row.owner and lists_picture(content.pictures[..done], key.1)))
         }
 
         @picture.add(picture.id)
@@ -172,10 +174,10 @@ spec fn version_in(row: Private<Entry>?) -> Content? {
 }
 
 spec fn shows(content: Content?, picture_id: Str) -> Bool {
-  content is some(found) and has_picture(found.pictures, picture_id)
+  content is some(found) and lists_picture(found.pictures, picture_id)
 }
 
-spec fn has_picture(pictures: [Picture], id: Str) -> Bool {
+spec fn lists_picture(pictures: [Picture], id: Str) -> Bool {
   any picture in pictures { picture.id == id }
 }
 
@@ -227,67 +229,35 @@ pub fn State.open_post_ids(self, client_id: Str) -> List<Text> {
   @posts.all_with_key(it => it.open, client_id).keys()
 }
 
-// The history's keys for each version that this client has been sent with this text.
-pub fn State.versions_saying(self, client_id: Str, text: Str) -> List<(Text, Text)> {
+// Where a version is in the history: its post's id, and then its entry's.
+pub type VersionKey = (Text, Text)
+
+// Each version that this client has been sent with this text.
+pub fn State.versions_saying(self, client_id: Str, text: Str) -> List<VersionKey> {
   // The rules and the code both call this, so only this claim would notice a mistake in it.
-  claim every key: (Text, Text) { result.has(key) == @is_version_saying(key, client_id, text) }
+  claim every key: VersionKey { result.has(key) == @is_version_saying(key, client_id, text) }
 
   @history.all_with_key(it => it.version, (client_id, fingerprint(text))).keys()
 }
 
-// Whether a post of this client's, other than `id`, has had this text and has a standing objection.
-pub spec fn State.has_objection_to(self, client_id: Str, id: Str, text: Str) -> Bool {
-  opaque
-
-  any key: (Text, Text) {
-    @is_version_saying(key, client_id, text)
-      and key.0 != id
-      and @saved_post(key.0) is some(other)
-      and not other.objections.is_empty()
-  }
-}
-
-spec fn State.is_version_saying(self, key: (Text, Text), client_id: Str, text: Str) -> Bool {
+pub spec fn State.is_version_saying(self, key: VersionKey, client_id: Str, text: Str) -> Bool {
   @history.row(key)?.owner == client_id
     and inside(@history.row(key))?.event is some(:sent(content, _) | :edited(content, _))
     and fingerprint(content.body) == fingerprint(text)
 }
 
-// The history's keys for each version that this client has been sent with this picture.
-pub fn State.versions_showing(self, client_id: Str, picture_id: Str) -> List<(Text, Text)> {
-  claim every key: (Text, Text) {
+// Each version that this client has been sent with this picture.
+pub fn State.versions_showing(self, client_id: Str, picture_id: Str) -> List<VersionKey> {
+  claim every key: VersionKey {
     result.has(key) == @is_version_showing(key, client_id, picture_id)
   }
 
   @history.all_with_key(it => it.client_and_picture, (client_id, picture_id)).keys()
 }
 
-// The same as `has_objection_to`, for any of these pictures.
-pub spec fn State.has_objection_to_pictures(
-  self,
-  client_id: Str,
-  id: Str,
-  pictures: [Picture],
-) -> Bool {
-  opaque
-
-  any picture in pictures { @has_objection_to_picture(client_id, id, picture.id) }
-}
-
-pub spec fn State.has_objection_to_picture(self, client_id: Str, id: Str, picture_id: Str) -> Bool {
-  opaque
-
-  any key: (Text, Text) {
-    @is_version_showing(key, client_id, picture_id)
-      and key.0 != id
-      and @saved_post(key.0) is some(other)
-      and not other.objections.is_empty()
-  }
-}
-
 pub spec fn State.is_version_showing(
   self,
-  key: (Text, Text),
+  key: VersionKey,
   client_id: Str,
   picture_id: Str,
 ) -> Bool {

@@ -9,6 +9,7 @@ import ./cards { Card }
 import ./notifications
 import ./pictures
 import ./post { Post, Reason }
+import ./repeats
 import ./reviewers
 import ./signature { Signature }
 import ./state { PostRow, State }
@@ -36,7 +37,7 @@ export query check_repeat(
   shown: List<Picture>,
 ) -> Repeat {
   _ = access.client(db, user, client_id, :act_as_agency)
-  Repeat { reason: find_repeat(db, user, client_id, id, text, shown) }
+  Repeat { reason: repeats.find(db, user, client_id, id, text, shown) }
 }
 
 export mutation send(
@@ -66,7 +67,7 @@ pub fn start_post(
   policy = db.wait_for(client_id, content.kind)
   sent = Post { content, wait: policy, sent: Signature.of(tx), is_told: false }
   var row = PostRow { id, client_id, post: sent }
-  hold_if_repeated(db, user, edit row)
+  repeats.hold_if_repeated(db, user, edit row)
   db.add_post(edit tx, row)
   notifications.version_sent(db, edit tx, row)
 }
@@ -88,71 +89,11 @@ export mutation revise(
   check_can_be_answered(db, tx, row.client_id)
 
   row.post.revise(content, db.wait_for(row.client_id, content.kind), Signature.of(tx))
-  hold_if_repeated(db, user, edit row)
+  repeats.hold_if_repeated(db, user, edit row)
   db.check_history_has_room(row.id)
   db.save(edit tx, row, :edited(content, row.post.wait))
   notifications.version_sent(db, edit tx, row)
   content
-}
-
-// Otherwise the agency could get round an objection by sending its text or a picture in another
-// post.
-fn hold_if_repeated(db: State, user: User, edit row: PostRow) {
-  content = copy row.post.content
-  if find_repeat(db, user, row.client_id, row.id, content.body, content.pictures) is some(reason) {
-    row.post.wait = :needs_yes
-    row.post.why_yes = reason
-  }
-}
-
-fn find_repeat(
-  db: State,
-  user: User,
-  client_id: Str,
-  id: Str,
-  text: Str,
-  shown: [Picture],
-) -> Reason? {
-  claim if succeeds {
-    if db.has_objection_to(client_id, id, text) {
-      result is some(:repeats_objected_text)
-    } else if db.has_objection_to_pictures(client_id, id, shown) {
-      result is some(:repeats_objected_picture)
-    } else {
-      result is none
-    }
-  }
-
-  if repeats_objected_text(db, user, client_id, id, text) { return :repeats_objected_text }
-  if shown.any(it => repeats_objected_picture(db, user, client_id, id, it.id)) {
-    return :repeats_objected_picture
-  }
-
-  none
-}
-
-fn repeats_objected_text(db: State, user: User, client_id: Str, id: Str, text: Str) -> Bool {
-  claim if succeeds { result == db.has_objection_to(client_id, id, text) }
-
-  db.versions_saying(client_id, text).any(key => {
-    key.0 != id and not access.post(db, user, key.0, :read).post.objections.is_empty()
-  })
-}
-
-fn repeats_objected_picture(
-  db: State,
-  user: User,
-  client_id: Str,
-  id: Str,
-  picture_id: Str,
-) -> Bool {
-  claim if succeeds {
-    result == db.has_objection_to_picture(client_id, id, picture_id)
-  }
-
-  db.versions_showing(client_id, picture_id).any(key => {
-    key.0 != id and not access.post(db, user, key.0, :read).post.objections.is_empty()
-  })
 }
 
 // The server doesn't know the writer's time zone, so it goes by the one that's furthest behind.
