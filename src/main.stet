@@ -18,7 +18,7 @@ import server/private_rows
 import server/saved_state
 import ./access
 import ./answers
-import ./notifications
+import ./outbox
 import ./people
 import ./pictures
 import ./post
@@ -32,8 +32,8 @@ import ./state { database }
 claim never uses private_rows.read_as except [access.open, access.post_for_mail, state.State.rules]
 
 // Only the mail queue reads a post with nobody signed in, or says that a client was told.
-claim never uses access.post_for_mail except [notifications.send_all]
-claim never uses state.State.mark_told except [notifications.send_all]
+claim never uses access.post_for_mail except [outbox.send_all]
+claim never uses state.State.mark_told except [outbox.send_all]
 
 // One route sends files, and it asks access.stet for each.
 claim never uses backend_uploads.send except [pictures.send]

@@ -1,40 +1,18 @@
-// The mail that tells one side what the other has done. Each is queued in the change that causes
-// it, so no clock starts without one.
-import error
-import json { Json }
-import smtp
+// Who is told what the other side has done, and in what words. Each notice is queued in the change
+// that causes it, so no clock starts without one. outbox.stet sends them.
 import zone
 import server/backend { User }
-import server/jobs
-import server/mail
-import server/members { Member }
 import server/saved_state { Tx }
 import ../share/content { Kind }
 import ../share/picture { pictures_text }
 import ../share/wait { Wait, wait_text }
 import ./access
 import ./account { name_of }
-import ./mail_settings
+import ./notice { Notice }
+import ./outbox { tell }
 import ./post { Objection }
 import ./reviewers
-import ./roles { Role }
-import ./state { database, PostRow, State }
-
-// The mail links to the screen at /SECTION/ID. If it says that silence will clear a post,
-// `silent_version` is the version that it's about.
-data Notice { subject: Text, text: Text, section: Text, id: Text, silent_version: Int? = none }
-
-data Letter { recipient_id: Text, notice: Notice }
-
-Notice is Json { is_saved = true }
-Letter is Json { is_saved = true }
-
-data Outbox {}
-
-Outbox is jobs.Queue {
-  name = "notices"
-  Value = Letter
-}
+import ./state { PostRow, State }
 
 pub fn version_sent(db: State, edit tx: Tx, row: PostRow) {
   tell_client(db, edit tx, row.client_id, version_notice(row, tx.now))
@@ -47,9 +25,9 @@ fn version_notice(row: PostRow, now: Moment) -> Notice {
   Notice { ..about(row, "Approved unless you object", text), silent_version: row.post.version }
 }
 
-const yes_heading = "Needs your yes"
+pub const yes_heading = "Needs your yes"
 
-fn yes_notice(row: PostRow) -> Notice {
+pub fn yes_notice(row: PostRow) -> Notice {
   about(row, yes_heading, "This won't be published unless you approve it.\n\n{quoted(row)}")
 }
 
@@ -133,111 +111,4 @@ fn about(row: PostRow, heading: Str, text: Str) -> Notice {
 
 fn tell_client(db: State, edit tx: Tx, client_id: Str, notice: Notice) {
   for id in reviewers.active(db, tx, client_id) { tell(edit tx, id, notice) }
-}
-
-// Nobody is told of what they did themselves.
-fn tell(edit tx: Tx, recipient_id: Str, notice: Notice) {
-  if recipient_id != tx.user_id {
-    Outbox {}.add(edit tx, recipient_id, Letter { recipient_id, notice })
-  }
-}
-
-// Sends the queued mail until the server stops. A clock may be running, and a relay's refusal may
-// only be a sending limit or a full mailbox, so this never gives up.
-pub fn send_all() {
-  Outbox {}.run(database, :one_peer, send, record_sent, jobs.Options { give_up: :not_ever })
-}
-
-// Returns whether the relay took the notice as it was written. If this fails, it's called again
-// later.
-fn send(job: jobs.Job<Letter>) -> Bool {
-  claim if succeeds and result { jobs.require_sent returned _ }
-
-  // No mail says that silence will approve a version that's objected to, replaced or withdrawn.
-  claim before send_mail(_, notice, _) {
-    if notice.silent_version is some(version) {
-      last access.post_for_mail(_, _, notice.id) returned some(row)
-        and row.post.version == version
-        and row.post.objections.is_empty()
-        and row.post.stage is :open
-        and row.post.wait is :silence(_)
-    }
-  }
-
-  to = readers_for(job.value.recipient_id).map(member => mailbox_of(member))
-  if to.is_empty() { return false }
-
-  notice = as_it_goes(database.state(), job.value, Clock.now()) else return false
-  is_as_written = notice == job.value.notice
-
-  // A mailbox may hide a second mail with the same key, so a correction has none.
-  send_mail(to, notice, if is_as_written { job.idempotency_key } else { "" })
-  is_as_written
-}
-
-// What to send for a notice that may have been delayed, or none if there's nothing left to ask.
-fn as_it_goes(db: State, letter: Letter, now: Moment) -> Notice? {
-  notice = letter.notice
-  if not notice.asks_for_answer() { return notice }
-  row = try access.post_for_mail(db, letter.recipient_id, notice.id)
-  if row.post.stage is not :open { return none }
-  if not row.post.objections.is_empty() { return yes_notice(row) }
-
-  needs_yes = row.post.wait_at(now) is :needs_yes
-  is_counting_or_cleared = not needs_yes or row.post.approval is not none
-  if is_counting_or_cleared and not notice.is_for_latest_version(row) { return none }
-  if needs_yes and notice.silent_version is not none { yes_notice(row) } else { notice }
-}
-
-// These two go by the words of a notice that asks for a yes, since nothing else is saved with one.
-fn Notice.asks_for_answer(self) -> Bool {
-  @silent_version is not none or @subject.starts_with("{yes_heading}: ")
-}
-
-fn Notice.is_for_latest_version(self, row: PostRow) -> Bool {
-  if @silent_version is some(version) {
-    version == row.post.version
-  } else {
-    self == yes_notice(row)
-  }
-}
-
-fn send_mail(take to: List<smtp.Mailbox>, notice: Notice, key: Str) {
-  mailer = mail_settings.mailer()
-  link: Href = "{mail_settings.site_url()}/{notice.section}/{notice.id}"
-  message = smtp.Mail {
-    sender: smtp.Mailbox { name: "", address: mailer.sender },
-    to,
-    subject: notice.subject,
-    text: "{notice.text}\n\n{link}\n",
-  }
-
-  jobs.require_sent(mail.try_send_smtp(mailer.relay, key, message))
-}
-
-fn record_sent(edit db: State, edit tx: Tx, letter: Letter, was_sent: Bool) {
-  claim if not was_sent { identical(db, old db) }
-
-  if not was_sent { return }
-  version = letter.notice.silent_version else return
-  row = access.post_for_mail(db, letter.recipient_id, letter.notice.id) else return
-  if row.post.awaits_notice(version, tx.now) { db.mark_told(row) }
-
-  // The time may have run out while the relay was taking the mail.
-  if row.post.has_missed_notice(tx.now) { tell(edit tx, letter.recipient_id, yes_notice(row)) }
-}
-
-// Mail for someone who has left the agency goes to its admins, since it may be an objection.
-fn readers_for(recipient_id: Str) -> List<Member> {
-  member = database.members().get(recipient_id) else return []
-  if not member.disabled { return [member] }
-  if not roles.is_agency(member.role) { return [] }
-  everyone = database.members().list().items
-  everyone.filter(it => it.role >= Role.admin.rank() and not it.disabled and not it.invited)
-}
-
-fn mailbox_of(member: Member) -> smtp.Mailbox {
-  address =
-    smtp.Address.parse_international(member.name) else fail jobs.give_up(error.other("bad address"))
-  smtp.Mailbox { name: "", address }
 }

@@ -8,7 +8,7 @@ import ./answers
 import ./clients
 import ./drafts
 import ./lists
-import ./notifications
+import ./outbox
 import ./people
 import ./pictures
 import ./policies
@@ -46,7 +46,7 @@ pub fn add(edit router: backend.Router) {
   router.stream("GET /pictures/:id", pictures.send)
   backend.add_sign_out(edit router, database)
   router.background(() => account_mail.send_links(database))
-  router.background(() => notifications.send_all())
+  router.background(() => outbox.send_all())
   router.background(() => pictures.delete_unused())
 }
 
