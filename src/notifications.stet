@@ -22,13 +22,12 @@ fn version_notice(row: PostRow, now: Moment) -> Notice {
   deadline = row.post.deadline(now) else return yes_notice(row)
   when = zone.format("%a %-d %b at %H:%M UTC", deadline)
   text = "Unless you object by {when}, this counts as approved.\n\n{quoted(row)}"
-  Notice { ..about(row, "Approved unless you object", text), silent_version: row.post.version }
+  Notice { ..about(row, "Approved unless you object", text), asks: :silence(row.post.version) }
 }
 
-pub const yes_heading = "Needs your yes"
-
 pub fn yes_notice(row: PostRow) -> Notice {
-  about(row, yes_heading, "This won't be published unless you approve it.\n\n{quoted(row)}")
+  text = "This won't be published unless you approve it.\n\n{quoted(row)}"
+  Notice { ..about(row, "Needs your yes", text), asks: :yes(row.post.version) }
 }
 
 fn quoted(row: PostRow) -> Text {

@@ -46,7 +46,7 @@ fn send(job: jobs.Job<Letter>) -> Bool {
 
   // No mail says that silence will approve a version that's objected to, replaced or withdrawn.
   claim before send_mail(_, notice, _) {
-    if notice.silent_version is some(version) {
+    if notice.asks is :silence(version) {
       last access.post_for_mail(_, _, notice.id) returned some(row)
         and row.post.version == version
         and row.post.objections.is_empty()
@@ -61,7 +61,7 @@ fn send(job: jobs.Job<Letter>) -> Bool {
 
   notice = delayed_notices.as_it_goes(database.state(), recipient_id, written, Clock.now())
     else return false
-  is_as_written = notice == written
+  is_as_written = notice.asks == written.asks
 
   // A mailbox may hide a second mail with the same key, so a correction has none.
   send_mail(to, notice, if is_as_written { job.idempotency_key } else { "" })
@@ -85,7 +85,7 @@ fn record_sent(edit db: State, edit tx: Tx, letter: Letter, was_sent: Bool) {
   claim if not was_sent { identical(db, old db) }
 
   if not was_sent { return }
-  version = letter.notice.silent_version else return
+  :silence(version) = letter.notice.asks else return
   row = access.post_for_mail(db, letter.recipient_id, letter.notice.id) else return
   if row.post.awaits_notice(version, tx.now) { db.mark_told(row) }
 
