@@ -1,5 +1,5 @@
 // Signing in, and a user's own account. Everyone joins by invitation.
-import server/backend { Password, Session, Tx, User }
+import server/backend { Password, Session, User }
 import ./access
 import ./roles { Role }
 import ./signature { Signature }
@@ -8,13 +8,6 @@ import ./state { database, State }
 pub type UserName = state.UserName
 
 pub fn name_of(db: State, user_id: Str) -> Text { db.names.get(user_id) else "" }
-
-// Inviting someone again can correct their name. The library won't invite anyone who has accepted,
-// but the proof of the rules can't see that.
-pub fn name_invitee(edit db: State, tx: Tx, user_id: Str, name: UserName) {
-  if tx.members.get(user_id)?.invited != true { panic("they've already accepted an invitation") }
-  db.names.put(user_id, name)
-}
 
 // A Signature as the page shows it.
 pub data Byline { user_id: Text, name: Text, at: Moment }

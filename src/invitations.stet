@@ -1,16 +1,70 @@
-// Who sent each invitation that hasn't been accepted, so that it can end when they lose the right.
+// An invitation's life: it's sent, and then it's accepted, expires or *ends*. It ends when an admin
+// withdraws it, or when its sender loses the right to send it. people.stet and reviewers.stet say
+// who may invite whom, and give each invitee their place.
 import server/backend { Staff, Tx }
 import server/jobs { Queue }
-import server/members
-import ./state { database, State }
+import server/members { Member }
+import server/password_reset
+import ./state { database, State, UserName }
 
-// Call this along with sending someone a link, which takes the place of their earlier ones.
-pub fn record_sender(edit db: State, tx: Tx, invitee_id: Str) {
-  db.invitations.put(invitee_id, :sent_by(tx.user_id))
+// Mails someone a link, which takes the place of their earlier ones and can correct their name.
+// They get an account if they have none.
+pub fn send(staff: Staff, edit db: State, edit tx: Tx, name: UserName, email: Str) -> Member {
+  invitee = password_reset.invite(edit tx, email, members.as_staff(staff), database)
+
+  // The library won't invite anyone who has accepted, but the proof of the rules can't see that.
+  if tx.members.get(invitee.id)?.invited != true { panic("they've already accepted an invitation") }
+  db.names.put(invitee.id, name)
+  db.invitations.put(invitee.id, :sent_by(tx.user_id))
+  invitee
+}
+
+// ## Ending
+
+// For a sender who has been disabled.
+pub fn end_all_sent_by(staff: Staff, edit db: State, edit tx: Tx, sender_id: Str) {
+  for id in sent_by(db, tx, sender_id) {
+    if db.reviewers.has(id) { end_for_reviewer(staff, edit db, edit tx, id) }
+  }
+
+  end_for_team_sent_by(staff, edit db, edit tx, sender_id)
+}
+
+// For a sender who is no longer an admin, but may still invite reviewers.
+pub fn end_for_team_sent_by(staff: Staff, edit db: State, edit tx: Tx, sender_id: Str) {
+  ids = sent_by(db, tx, sender_id).filter(id => not db.reviewers.has(id))
+  end_for_team(staff, edit db, edit tx, ids)
+}
+
+// Each of these invitees loses their account, which frees their address.
+pub fn end_for_team(staff: Staff, edit db: State, edit tx: Tx, ids: [Text]) {
+  claim if succeeds {
+    every id in ids { not db.reviewers.has(id) }
+  }
+
+  for id in ids {
+    db.check_not_reviewer(id)
+    members.withdraw_invitation(edit tx, id, members.as_staff(staff), database)
+  }
+
+  // The names go last, since a proof can't tell that the library brings no account back.
+  for id in ids {
+    if tx.members.get(id) is not none { panic("withdrawing an invitation removes its account") }
+    db.names.remove(id)
+    db.invitations.remove(id)
+  }
+}
+
+// A reviewer keeps their account, so this leaves it with no link, and none on its way. Nor will a
+// password reset send one, until they're invited again.
+fn end_for_reviewer(staff: Staff, edit db: State, edit tx: Tx, id: Str) {
+  members.end_sessions(edit tx, id, members.as_staff(staff), database)
+  members.ResetMails {}.remove_for(edit tx, id)
+  db.invitations.put(id, :ended)
 }
 
 // The ids of those who haven't accepted, and whose latest link came from this sender.
-pub fn sent_by(db: State, tx: Tx, sender_id: Str) -> List<Text> {
+fn sent_by(db: State, tx: Tx, sender_id: Str) -> List<Text> {
   invitees = tx.members.list().items.filter(member => member.invited)
   invitees.map(member => member.id).filter(id => sender_of(db, id) == sender_id)
 }
@@ -23,12 +77,4 @@ fn sender_of(db: State, invitee_id: Str) -> Text? {
     // Earlier releases only saved who first invited a reviewer, and nothing for the team.
     none => db.reviewers.get(invitee_id)?.invited.user_id
   }
-}
-
-// A reviewer's account is never removed, so this leaves it with no link, and none on its way. Nor
-// will a password reset send one, until they're invited again.
-pub fn end_for_reviewer(staff: Staff, edit db: State, edit tx: Tx, id: Str) {
-  members.end_sessions(edit tx, id, members.as_staff(staff), database)
-  members.ResetMails {}.remove_for(edit tx, id)
-  db.invitations.put(id, :ended)
 }

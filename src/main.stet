@@ -18,6 +18,7 @@ import server/private_rows
 import server/saved_state
 import ./access
 import ./answers
+import ./invitations
 import ./outbox
 import ./people
 import ./pictures
@@ -53,9 +54,12 @@ claim never uses members.set_name
 claim never uses members.set_password
 claim never uses password_reset.invite_by_hand
 
+// This function saves each link's sender, without which the link would outlive their right.
+claim never uses password_reset.invite except [invitations.send]
+
 // Removing an account would silence a reviewer too, and this function refuses to remove one.
-claim never uses members.remove_account except [people.remove_invitees]
-claim never uses members.withdraw_invitation except [people.remove_invitees]
+claim never uses members.remove_account except [invitations.end_for_team]
+claim never uses members.withdraw_invitation except [invitations.end_for_team]
 
 fn main() {
   system.private_file_modes()  // so that this machine's other users can't read what it saves

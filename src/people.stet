@@ -7,7 +7,6 @@ import calls
 import settings
 import server/backend { After, Staff, Tx }
 import server/members
-import server/password_reset
 import ./account
 import ./account { UserName }
 import ./account_mail
@@ -67,45 +66,27 @@ data Invitation { name: UserName, email: Text, role: Role }
 Invitation is backend.Change {
   fn save(self, staff: Staff, edit db: State, edit tx: Tx) {
     check_may_give(staff, @role)
-    member = password_reset.invite(edit tx, @email, members.as_staff(staff), database)
-    check_not_reviewer(db, member.id)
+    member = invitations.send(staff, edit db, edit tx, @name, @email)
+    db.check_not_reviewer(member.id)
     members.set_role(edit tx, member.id, @role.rank(), members.as_staff(staff), database)
-    account.name_invitee(edit db, tx, member.id, @name)
-    invitations.record_sender(edit db, tx, member.id)
   }
 }
 
-// Removes someone who hasn't accepted, which ends their link and frees their address.
+// Ends an invitation for the team that hasn't been accepted.
 export mutation withdraw(staff: Staff, edit db: State, edit tx: Tx, id: Text) {
   claim if succeeds { not db.reviewers.has(id) }
 
   roles.check_at_least(staff.role, :admin)
-  remove_invitees(staff, edit db, edit tx, [id])
-}
-
-pub fn remove_invitees(staff: Staff, edit db: State, edit tx: Tx, ids: [Text]) {
-  claim if succeeds {
-    every id in ids { not db.reviewers.has(id) }
-  }
-
-  for id in ids {
-    check_not_reviewer(db, id)
-    members.withdraw_invitation(edit tx, id, members.as_staff(staff), database)
-  }
-
-  // The names go last, since a proof can't tell that the library brings no account back.
-  for id in ids {
-    if tx.members.get(id) is not none { panic("withdrawing an invitation removes its account") }
-    db.names.remove(id)
-    db.invitations.remove(id)
-  }
+  invitations.end_for_team(staff, edit db, edit tx, [id])
 }
 
 export mutation set_role(staff: Staff, edit db: State, edit tx: Tx, id: Text, role: Role) {
   check_may_give(staff, role)
-  check_not_reviewer(db, id)
+  db.check_not_reviewer(id)
   members.set_role(edit tx, id, role.rank(), members.as_staff(staff), database)
-  if role is not :admin { withdraw_team_invitations(staff, edit db, edit tx, id) }
+  if role is not :admin {
+    invitations.end_for_team_sent_by(staff, edit db, edit tx, id)
+  }
 }
 
 // For someone who has left. They're signed out and can't sign in, and their rows stay. The
@@ -120,24 +101,12 @@ export mutation set_disabled(
   claim if succeeds { not db.reviewers.has(id) }
 
   roles.check_at_least(staff.role, :admin)
-  check_not_reviewer(db, id)
+  db.check_not_reviewer(id)
   if is_disabled {
     members.disable(edit tx, id, members.as_staff(staff), database)
-    end_reviewers_invitations(staff, edit db, edit tx, id)
-    withdraw_team_invitations(staff, edit db, edit tx, id)
+    invitations.end_all_sent_by(staff, edit db, edit tx, id)
   } else {
     members.enable(edit tx, id, members.as_staff(staff), database)
-  }
-}
-
-fn withdraw_team_invitations(staff: Staff, edit db: State, edit tx: Tx, sender_id: Str) {
-  ids = invitations.sent_by(db, tx, sender_id).filter(id => not db.reviewers.has(id))
-  remove_invitees(staff, edit db, edit tx, ids)
-}
-
-fn end_reviewers_invitations(staff: Staff, edit db: State, edit tx: Tx, sender_id: Str) {
-  for id in invitations.sent_by(db, tx, sender_id) {
-    if db.reviewers.has(id) { invitations.end_for_reviewer(staff, edit db, edit tx, id) }
   }
 }
 
@@ -145,11 +114,5 @@ fn check_may_give(staff: Staff, role: Role) {
   roles.check_at_least(staff.role, :admin)
   if role is :reviewer {
     fail calls.invalid("Reviewers are invited on their client's page.")
-  }
-}
-
-fn check_not_reviewer(db: State, id: Str) {
-  if db.reviewers.has(id) {
-    fail calls.invalid("That person reviews for a client, so they can't be on the agency's team.")
   }
 }

@@ -2,7 +2,6 @@
 import calls
 import server/backend { After, Staff, Tx, User }
 import server/members { Member }
-import server/password_reset
 import ../share/content { Kind }
 import ./access
 import ./account { UserName, name_of }
@@ -82,7 +81,7 @@ data Invitation { client_id: Text, name: UserName, email: Text }
 Invitation is backend.Change {
   fn save(self, staff: Staff, edit db: State, edit tx: Tx) {
     if not db.clients.has(@client_id) { fail calls.not_found() }
-    member = password_reset.invite(edit tx, @email, members.as_staff(staff), database)
+    member = invitations.send(staff, edit db, edit tx, @name, @email)
     if roles.is_agency(member.role) {
       fail calls.invalid("That address belongs to the agency's team.", field: "email")
     }
@@ -95,9 +94,6 @@ Invitation is backend.Change {
       db.reviewers.insert(member.id, Reviewer { client_id: @client_id, invited: Signature.of(tx) })
       notifications.reviewer_invited(db, edit tx, @client_id, member.name)
     }
-
-    account.name_invitee(edit db, tx, member.id, @name)
-    invitations.record_sender(edit db, tx, member.id)
   }
 }
 

@@ -201,6 +201,12 @@ pub fn State.reviewer_ids(self, client_id: Str) -> List<Text> {
   @reviewers.all_with_key(it => it.client, client_id).keys()
 }
 
+pub fn State.check_not_reviewer(self, user_id: Str) {
+  if @reviewers.has(user_id) {
+    fail calls.invalid("That person reviews for a client, so they can't be on the agency's team.")
+  }
+}
+
 pub fn State.put_draft(edit self, id: Str, draft: Unsent) {
   @drafts.put(id, Private("agency", draft))
 }
