@@ -14,4 +14,3 @@ textarea { min-height: 8rem }
 .kinds span { display: flex; align-items: center; gap: 0.4rem; font-weight: 500 }
 .kinds span, .kinds small { grid-column: 1 / -1 }
 .kinds small { min-height: 1lh }
-.forecast { display: grid; gap: 0.3rem; padding: 0.8rem 1rem; border-radius: var(--radius); background: var(--phase-soft) }

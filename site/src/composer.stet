@@ -1,21 +1,13 @@
 // The fields of a post, beside a preview and what will happen once it's sent.
 import editing { Draft }
-import icons { Icon }
-import tab
-import time
 import ../../share/content { Channel, Content, Kind }
 import ../../share/picture { Picture }
 import ../../share/wait { Wait, wait_text }
-import ../../src/policies { ListedPolicy }
-import ../../src/post { Reason }
-import ../../src/writing { Repeat }
-import ./clock
-import ./labels { KindIcon, day_text, moment_text }
+import ./forecast { Forecast, Outlook, OutlookUpdater }
+import ./labels { KindIcon, day_text }
 import ./layout { Field }
 import ./picture_picker { PicturePicker }
 import ./preview { Preview }
-
-const refresh_time = 2s
 
 // `post_id` and `at_least` are the id and the wait of a post that has already been sent. No edit
 // can shorten that wait. The children are the form's buttons.
@@ -27,48 +19,17 @@ pub view Composer(
   at_least: Wait? = none,
   children: view(),
 ) {
-  var rules_by_client = Map<Text, List<ListedPolicy>>()
-  var repeat: Repeat? = none
-  var has_check_failed = false
-
+  var outlook = Outlook()
   live uploaded = uploaded_in(@draft)
-  live rules = @rules_by_client.get(client_id) else []
-  live shortest: Wait? = if @repeat?.reason is none { at_least } else { :needs_yes }
-  live waits = Map.of(@rules, rule => (rule.kind, wait.longer(rule.wait, @shortest else rule.wait)))
+  live waits = @outlook.waits(client_id, at_least)
 
-  // These two aren't live queries, since Stet won't send this form while one of those is loading.
-  // They only feed the forecast, and the server decides for itself as it saves.
-  task follow_rules {
-    run while tab.visible
-    restart on client_id
-
-    loop {
-      // The last answer stays, and the other task says that the server can't be reached.
-      {
-        @rules_by_client[client_id] = await Server.policies.list(client_id)
-      } catch _ {}
-
-      await sleep(refresh_time)
-    }
-  }
-
-  task follow_repeats {
-    run while tab.visible
-    restart on client_id, @draft.body.text(), @uploaded
-
-    loop {
-      {
-        text = @draft.body.text()
-        @repeat = await Server.writing.check_repeat(client_id, post_id, text, @uploaded)
-        @has_check_failed = false
-      } catch _ {
-        @has_check_failed = true
-      }
-
-      await sleep(refresh_time)
-    }
-  }
-
+  <OutlookUpdater
+    outlook={edit @outlook}
+    client_id={client_id}
+    post_id={post_id}
+    text={@draft.body.text()}
+    pictures={@uploaded}
+  />
   <div class="composer">
     <div class="stack fields">
       <Field label="Title" value={edit @draft.title} required autocomplete="off"/>
@@ -97,17 +58,12 @@ pub view Composer(
         body={@draft.body.text()}
         pictures={@uploaded}
       />
-      if @has_check_failed {
-        <p class="muted">
-          "Can't check just now whether this repeats a post that was objected to."
-        </p>
-      } else if @repeat?.reason is some(reason) {
-        <RepeatWarning client={client} reason={reason}/>
-      } else if @repeat is not none
-          and @draft.kind.value() is some(kind)
-          and @waits.get(kind) is some(period) {
-        <Forecast client={client} period={period} day={@draft.day.value()}/>
-      }
+      <Forecast
+        outlook={@outlook}
+        client={client}
+        period={if @draft.kind.value() is some(kind) { @waits.get(kind) } else { none }}
+        day={@draft.day.value()}
+      />
       children()
     </div>
   </div>
@@ -141,26 +97,4 @@ view KindPicker(edit kind: Draft<Kind>, waits: Map<Kind, Wait>) {
       }
     </div>
   </fieldset>
-}
-
-view RepeatWarning(client: Str, reason: Reason) {
-  repeated = if reason is :repeats_objected_picture { "a picture" } else { "the text" }
-
-  <div class="forecast needs_yes" role="status">
-    <p>"This post will need a yes from {client}."</p>
-    <p>"It repeats {repeated} of another post that they've objected to."</p>
-  </div>
-}
-
-view Forecast(client: Str, period: Wait, day: time.Date?) {
-  if period.end_from(clock.now) is some(end) {
-    <div class="forecast counting_down">
-      <p>"If you send it now, silence clears it on " <strong>{moment_text(end)}</strong> "."</p>
-      if day is some(planned) and planned < clock.day_of(end) {
-        <p class="late"><Icon name={icons.triangle_alert}/>"That's after its planned day."</p>
-      }
-    </div>
-  } else {
-    <div class="forecast needs_yes"><p>"This post will need a yes from {client}."</p></div>
-  }
 }

@@ -1,0 +1,106 @@
+// What the editor expects to happen once a post is sent. The server decides for itself as it saves.
+import icons { Icon }
+import tab
+import time
+import ../../share/content { Kind }
+import ../../share/picture { Picture }
+import ../../share/wait { Wait }
+import ../../src/policies { ListedPolicy }
+import ../../src/post { Reason }
+import ../../src/writing { Repeat }
+import ./clock
+import ./labels { moment_text }
+
+// The server's latest answers. `repeat` is none until the first has come.
+pub type Outlook {
+  rules_by_client: Map<Text, List<ListedPolicy>> = Map(),
+  repeat: Repeat? = none,
+  has_check_failed: Bool = false,
+}
+
+pub fn Outlook.new() -> Outlook { Outlook {} }
+
+// The wait that the post would get as each kind. No edit shortens `at_least`, which is a sent
+// post's own wait.
+pub fn Outlook.waits(self, client_id: Str, at_least: Wait?) -> Map<Kind, Wait> {
+  rules = @rules_by_client.get(client_id) else return Map()
+  shortest: Wait? = if @repeat?.reason is none { at_least } else { :needs_yes }
+  Map.of(rules, rule => (rule.kind, wait.longer(rule.wait, shortest else rule.wait)))
+}
+
+// Keeps `outlook` up to date, and draws nothing. It has tasks in place of live queries, since Stet
+// won't send a form while one of those is loading. There are two, so that a key only asks about
+// repeats again, and neither question waits for the other.
+pub view OutlookUpdater(
+  edit outlook: Outlook,
+  client_id: Text,
+  post_id: Text,
+  text: Text,
+  pictures: List<Picture>,
+) {
+  task follow_rules {
+    run while tab.visible
+    restart on client_id
+
+    await keep_asking(() => {
+      // The last answer stays, and the other task says that the server can't be reached.
+      rules = await Server.policies.list(client_id) catch _ { return }
+      @outlook.rules_by_client[client_id] = rules
+    })
+  }
+
+  task follow_repeats {
+    run while tab.visible
+    restart on client_id, text, pictures
+
+    await keep_asking(() => {
+      repeat = await Server.writing.check_repeat(client_id, post_id, text, pictures) catch _ {
+        @outlook.has_check_failed = true
+        return
+      }
+
+      @outlook.repeat = repeat
+      @outlook.has_check_failed = false
+    })
+  }
+}
+
+fn keep_asking(ask: fn()) {
+  loop {
+    await ask()
+    await sleep(2s)
+  }
+}
+
+// `period` is the wait for the kind that's chosen, and `day` the day that the post is planned for.
+pub view Forecast(outlook: Outlook, client: Str, period: Wait?, day: time.Date?) {
+  if outlook.has_check_failed {
+    <p class="muted">"Can't check just now whether this repeats a post that was objected to."</p>
+  } else if outlook.repeat?.reason is some(reason) {
+    <RepeatWarning client={client} reason={reason}/>
+  } else if outlook.repeat is not none and period is some(known) {
+    <WaitForecast client={client} period={known} day={day}/>
+  }
+}
+
+view RepeatWarning(client: Str, reason: Reason) {
+  repeated = if reason is :repeats_objected_picture { "a picture" } else { "the text" }
+
+  <div class="forecast needs_yes" role="status">
+    <p>"This post will need a yes from {client}."</p>
+    <p>"It repeats {repeated} of another post that they've objected to."</p>
+  </div>
+}
+
+view WaitForecast(client: Str, period: Wait, day: time.Date?) {
+  if period.end_from(clock.now) is some(end) {
+    <div class="forecast counting_down">
+      <p>"If you send it now, silence clears it on " <strong>{moment_text(end)}</strong> "."</p>
+      if day is some(planned) and planned < clock.day_of(end) {
+        <p class="late"><Icon name={icons.triangle_alert}/>"That's after its planned day."</p>
+      }
+    </div>
+  } else {
+    <div class="forecast needs_yes"><p>"This post will need a yes from {client}."</p></div>
+  }
+}
