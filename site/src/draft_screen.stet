@@ -7,6 +7,7 @@ import widgets/toasts
 import ../../src/drafts
 import ./composer { Composer }
 import ./layout { Shell }
+import ./save_or_send { SaveOrSend }
 
 view DraftScreen(id: Text) at "/drafts/{id}" in Shell {
   live card = await Server.drafts.one(id)
@@ -43,11 +44,9 @@ view DraftScreen(id: Text) at "/drafts/{id}" in Shell {
       }
     >
       <Composer draft={edit @draft} client_id={@card.client_id} client={@card.client}>
-        <div class="row">
-          <button on.click={@is_sending = false}>"Save draft"</button>
-          <button class="primary" on.click={@is_sending = true}>"Send to {@card.client}"</button>
+        <SaveOrSend client={@card.client} is_sending={edit @is_sending}>
           <button type="button" class="ghost end" on.click={delete()}>"Delete"</button>
-        </div>
+        </SaveOrSend>
       </Composer>
     </form>
   </main>

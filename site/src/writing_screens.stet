@@ -9,6 +9,7 @@ import ../../src/drafts
 import ../../src/writing
 import ./composer { Composer }
 import ./layout { Shell }
+import ./save_or_send { SaveOrSend }
 
 view NewPostScreen(edit client: Text = "", day: time.Date? = none) at "/new" in Shell {
   live choices = await Server.clients.all()
@@ -22,7 +23,7 @@ view NewPostScreen(edit client: Text = "", day: time.Date? = none) at "/new" in 
           for choice in @choices { <option value={choice.id}>"For {choice.name}"</option> }
         </select>
       </header>
-      <NewPostForm key={1} client={chosen} day={day}/>
+      <NewPostForm client={chosen} day={day}/>
     } else {
       // There's no default, since a post that goes to the wrong client can't be taken back.
       <h1>"Who is this post for?"</h1>
@@ -45,6 +46,8 @@ view NewPostForm(client: ListedClient, day: time.Date?) {
     if day is some(planned) { blank.day.set(planned) }
   })
 
+  // A new post has no id to be its key. With a fixed one, what's typed stays when the client is
+  // changed, and comes back after a reload.
   <form
     edits={edit @draft}
     key={1}
@@ -59,11 +62,7 @@ view NewPostForm(client: ListedClient, day: time.Date?) {
     }
   >
     <Composer draft={edit @draft} client_id={client.id} client={client.name}>
-      <div class="row">
-        // Enter presses the first button, so that's the one that sends nothing to the client.
-        <button on.click={@is_sending = false}>"Save draft"</button>
-        <button class="primary" on.click={@is_sending = true}>"Send to {client.name}"</button>
-      </div>
+      <SaveOrSend client={client.name} is_sending={edit @is_sending}/>
     </Composer>
   </form>
 }
