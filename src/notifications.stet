@@ -49,13 +49,16 @@ pub fn objections_lifted(db: State, edit tx: Tx, row: PostRow, lifted: [Objectio
 
 // Only a shorter rule is news, since a longer one lets nothing go ahead sooner.
 pub fn rule_changed(db: State, edit tx: Tx, client_id: Str, kind: Kind, was: Wait, chosen: Wait) {
-  for id in reviewers.active(db, tx, client_id) {
-    if chosen.is_at_least(was) { continue }
-    rule = "{db.client_name(client_id)}'s rule for {kind.plural.lower_ascii()}"
-    change = "Old rule: {wait_text(was)}\nNew rule: {wait_text(chosen)}"
-    text = "{who(db, tx)} has shortened {rule}.\n\n{change}"
-    tell(edit tx, id, about_client(client_id, "A shorter wait: {kind.plural}", text))
-  }
+  if chosen.is_at_least(was) { return }
+  rule = "{db.client_name(client_id)}'s rule for {kind.plural.lower_ascii()}"
+  change = "Old rule: {wait_text(was)}\nNew rule: {wait_text(chosen)}"
+  text = "{who(db, tx)} has shortened {rule}.\n\n{change}"
+  tell_client(
+    db,
+    edit tx,
+    client_id,
+    about_client(client_id, "A shorter wait: {kind.plural}", text),
+  )
 }
 
 // It's only news if the post was resting on silence, and not on an answer.
