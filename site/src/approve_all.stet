@@ -63,35 +63,38 @@ pub view ApproveAllDialogs() {
 // "Your turn" has only titles, and nobody approves a version that wasn't on their screen.
 view Question(cards: List<Card>, on.answer: Bool) {
   live title = "Approve {cards.size} posts?"
-
-  // A reviewer may have read an earlier version of these, so they mustn't have to scroll to them.
-  live edited = cards.filter(is_edited).sorted_by(card => card.written.at).reversed()
-  live by_edit = @edited + cards.filter(card => not is_edited(card))
-
-  // These come first of all, since a colleague has turned them down once.
-  live repeats = @by_edit.filter(is_repeat)
+  live repeats = cards.count(is_repeat)
+  live edits = cards.count(is_edited)
 
   <dialog.Dialog class="approve-all" aria-label={@title} on.close={on.answer(false)}>
     <h2>{@title}</h2>
     <p>
       "Each gets your yes as it reads below. You can still object until it's published."
-      if not @repeats.is_empty() {
-        counted =
-          @repeats.size.with_noun("post repeats one that was", "posts repeat ones that were")
+      if @repeats > 0 {
+        counted = @repeats.with_noun("post repeats one that was", "posts repeat ones that were")
         " " <strong>"{counted} objected to."</strong>
       }
-      if not @edited.is_empty() {
-        " " <strong>"{@edited.size.with_noun("has", "have")} been edited."</strong>
+      if @edits > 0 {
+        " " <strong>"{@edits.with_noun("has", "have")} been edited."</strong>
       }
     </p>
     <ul tabindex="0" aria-label="Posts to approve">
-      for card in @repeats + @by_edit.filter(card => not is_repeat(card)) { <Listed card={card}/> }
+      for card in in_reading_order(cards) { <Listed card={card}/> }
     </ul>
     <footer>
       <button autofocus on.click={on.answer(false)}>"Cancel"</button>
       <button class="primary" on.click={on.answer(true)}>"Approve {cards.size} posts"</button>
     </footer>
   </dialog.Dialog>
+}
+
+// A reviewer mustn't have to scroll to a repeat, which a colleague has turned down once, or to an
+// edit, since they may have read an earlier version. So repeats come first. Among those, and among
+// the rest, edits do, the latest on top.
+fn in_reading_order(cards: [Card]) -> List<Card> {
+  edited = cards.filter(is_edited).sorted_by(card => card.written.at).reversed()
+  unedited = cards.filter(card => not is_edited(card))
+  (edited + unedited).sorted_by(card => not is_repeat(card))  // The sort is stable.
 }
 
 fn is_edited(card: Card) -> Bool { card.stamp.version > 1 }
