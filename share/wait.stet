@@ -28,10 +28,14 @@ pub fn longer(first: Wait, second: Wait) -> Wait {
 
 pub fn wait_text(period: Wait) -> Text {
   match period {
-    :silence(days) => "{days.with_noun("day", "days")} of silence"
+    :silence(days) => silence_text(days)
     :needs_yes => "Needs a yes"
   }
 }
+
+pub fn silence_text(days: Int) -> Text { "{days_text(days)} of silence" }
+
+pub fn days_text(days: Int) -> Text { days.with_noun("day", "days") }
 
 // The code and the rules both call `is_at_least`, so this checks it against the clock.
 pub proof fn a_longer_wait_never_ends_sooner(long: Wait, short: Wait, start: Moment) {

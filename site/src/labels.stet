@@ -4,9 +4,8 @@ import locale
 import time
 import ../../share/content { Content, Kind }
 import ../../share/picture { pictures_text }
+import ../../share/wait { days_text }
 import ./clock
-
-pub fn days_text(days: Int) -> Text { days.with_noun("day", "days") }
 
 pub fn day_text(day: time.Date) -> Text {
   date = locale.date(day, if day.year == clock.today.year { :month_and_day } else { :medium })

@@ -9,7 +9,7 @@ import ./client_actions { ClientActions }
 import ./labels { KindIcon, day_text, moment_text }
 import ./layout { Shell }
 import ./preview { Preview }
-import ./status { PhaseIcon, is_open, phase_of }
+import ./status { PhaseBadge, is_open, phase_of }
 import ./timeline { Timeline }
 import ./verdict { Verdict }
 
@@ -45,7 +45,7 @@ view PostPanel(details: PostDetails, is_agency: Bool) {
     <hgroup>
       <h1>{@shown.title}</h1>
       <p class="standing {phase_of(@card).name}">
-        <span class="badge phase"><PhaseIcon phase={phase_of(@card)}/>{phase_of(@card).label}</span>
+        <PhaseBadge phase={phase_of(@card)}/>
         if @card.status is :counting_down(deadline) {
           <span>"Counts as approved from " <strong>{moment_text(deadline)}</strong></span>
         }

@@ -9,7 +9,7 @@ import ../../src/cards { Card }
 import ./agency_actions { PublishButton }
 import ./clock
 import ./labels { picture_note }
-import ./status { Phase, PhaseIcon, cleared_since, grounds_text, lateness, phase_of }
+import ./status { Phase, PhaseBadge, cleared_since, grounds_text, lateness, phase_of }
 
 // `cleared_from` is in the future for a post that's counting down.
 pub data Line {
@@ -77,9 +77,7 @@ pub view PostTable(cards: List<Card>, phases: List<Phase>, is_agency: Bool, empt
       match field {
         "title" => <TitleCell line={line}/>
         "day" => <DayCell card={card}/>
-        "phase" => <span class="badge phase {line.phase.name}">
-          <PhaseIcon phase={line.phase}/>{line.phase.label}
-        </span>
+        "phase" => <PhaseBadge phase={line.phase}/>
         "cleared_from" => <MomentCell at={line.cleared_from}/>
         "published" => <MomentCell at={line.published}/>
         "actions" => if line.phase is :cleared { <PublishButton card={card} class="small"/> }

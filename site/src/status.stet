@@ -1,9 +1,9 @@
 // How a post's status is worded and drawn. style.css gives each phase its color.
 import icons { Icon }
 import time
+import ../../share/wait { silence_text }
 import ../../src/cards { Card, Grounds }
 import ./clock
-import ./labels { days_text }
 
 // A status without its details.
 pub table Phase | label: Str {
@@ -33,7 +33,7 @@ pub fn is_open(card: Card) -> Bool { phase_of(card) is not :published | :withdra
 pub fn grounds_text(grounds: Grounds) -> Text {
   match grounds {
     :yes(by) => "Yes from {by.name}"
-    :silence(days, _) => "{days_text(days)} of silence"
+    :silence(days, _) => silence_text(days)
   }
 }
 
@@ -52,6 +52,10 @@ pub fn lateness(card: Card, today: time.Date) -> Str? {
   }
 
   none
+}
+
+pub view PhaseBadge(phase: Phase) {
+  <span class="badge phase {phase.name}"><PhaseIcon phase={phase}/>{phase.label}</span>
 }
 
 pub view PhaseIcon(phase: Phase) {
