@@ -1,22 +1,65 @@
 // An invitation's life: it's sent, and then it's accepted, expires or *ends*. It ends when an admin
-// withdraws it, or when its sender loses the right to send it. people.stet and reviewers.stet say
-// who may invite whom, and give each invitee their place.
+// withdraws it, or when its sender loses the right to send it.
+import calls
 import server/backend { Staff, Tx }
 import server/jobs { Queue }
 import server/members { Member }
 import server/password_reset
-import ./state { database, State, UserName }
+import ./notifications
+import ./roles { Role }
+import ./signature { Signature }
+import ./state { database, Reviewer, State, UserName }
 
-// Mails someone a link, which takes the place of their earlier ones and can correct their name.
-// They get an account if they have none.
-pub fn send(staff: Staff, edit db: State, edit tx: Tx, name: UserName, email: Str) -> Member {
-  invitee = password_reset.invite(edit tx, email, members.as_staff(staff), database)
+// ## Sending
 
-  // The library won't invite anyone who has accepted, but the proof of the rules can't see that.
-  if tx.members.get(invitee.id)?.invited != true { panic("they've already accepted an invitation") }
-  db.names.put(invitee.id, name)
-  db.invitations.put(invitee.id, :sent_by(tx.user_id))
-  invitee
+pub type Place = team(Role) | client(id: Text)
+
+// Saving this mails someone a link, which takes the place of their earlier ones and can correct
+// their name. They get an account if they have none.
+pub data Invitation { name: UserName, email: Text, place: Place }
+
+pub Invitation is backend.Change {
+  fn save(self, staff: Staff, edit db: State, edit tx: Tx) {
+    match @place {
+      :team(role) => roles.check_may_give(staff.role, role)
+      :client(id) => if not db.clients.has(id) { fail calls.not_found() }
+    }
+
+    invitee = password_reset.invite(edit tx, @email, members.as_staff(staff), database)
+    match @place {
+      :team(role) => add_to_team(staff, db, edit tx, invitee, role)
+      :client(id) => add_to_reviewers(edit db, edit tx, invitee, id)
+    }
+
+    // The library won't invite anyone who has accepted, but the proof of the rules can't see that.
+    // Nor can it see past a change of role, so the name is saved last.
+    if tx.members.get(invitee.id)?.invited != true {
+      panic("they've already accepted an invitation")
+    }
+
+    db.names.put(invitee.id, @name)
+    db.invitations.put(invitee.id, :sent_by(tx.user_id))
+  }
+}
+
+fn add_to_team(staff: Staff, db: State, edit tx: Tx, invitee: Member, role: Role) {
+  db.check_not_reviewer(invitee.id)
+  members.set_role(edit tx, invitee.id, role.rank(), members.as_staff(staff), database)
+}
+
+fn add_to_reviewers(edit db: State, edit tx: Tx, invitee: Member, client_id: Str) {
+  if roles.is_agency(invitee.role) {
+    fail calls.invalid("That address belongs to the agency's team.", field: "email")
+  }
+
+  if db.reviewers.get(invitee.id) is some(earlier) {
+    if earlier.client_id != client_id {
+      fail calls.invalid("That address was invited for another client.", field: "email")
+    }
+  } else {
+    db.reviewers.insert(invitee.id, Reviewer { client_id, invited: Signature.of(tx) })
+    notifications.reviewer_invited(db, edit tx, client_id, invitee.name)
+  }
 }
 
 // ## Ending

@@ -55,7 +55,7 @@ claim never uses members.set_password
 claim never uses password_reset.invite_by_hand
 
 // This function saves each link's sender, without which the link would outlive their right.
-claim never uses password_reset.invite except [invitations.send]
+claim never uses password_reset.invite except [invitations.Invitation.save]
 
 // Removing an account would silence a reviewer too, and this function refuses to remove one.
 claim never uses members.remove_account except [invitations.end_for_team]

@@ -3,14 +3,13 @@
 //
 // Nothing here sets a password or an address, since whoever can do that can sign in as anyone, and
 // read what's private to them. People choose their own passwords, by a link that's mailed to them.
-import calls
 import settings
 import server/backend { After, Staff, Tx }
 import server/members
 import ./account
 import ./account { UserName }
 import ./account_mail
-import ./invitations
+import ./invitations { Invitation }
 import ./roles
 import ./roles { Role }
 import ./state { database, State }
@@ -58,18 +57,7 @@ export query list(staff: Staff) -> List<Person> {
 // and Invitation's `save` is the transaction.
 export mutation invite(_: Staff, name: UserName, email: Text, role: Role) -> After<Invitation, ()> {
   account_mail.check_can_send()
-  After(Invitation { name, email, role })
-}
-
-data Invitation { name: UserName, email: Text, role: Role }
-
-Invitation is backend.Change {
-  fn save(self, staff: Staff, edit db: State, edit tx: Tx) {
-    check_may_give(staff, @role)
-    member = invitations.send(staff, edit db, edit tx, @name, @email)
-    db.check_not_reviewer(member.id)
-    members.set_role(edit tx, member.id, @role.rank(), members.as_staff(staff), database)
-  }
+  After(Invitation { name, email, place: :team(role) })
 }
 
 // Ends an invitation for the team that hasn't been accepted.
@@ -81,7 +69,7 @@ export mutation withdraw(staff: Staff, edit db: State, edit tx: Tx, id: Text) {
 }
 
 export mutation set_role(staff: Staff, edit db: State, edit tx: Tx, id: Text, role: Role) {
-  check_may_give(staff, role)
+  roles.check_may_give(staff.role, role)
   db.check_not_reviewer(id)
   members.set_role(edit tx, id, role.rank(), members.as_staff(staff), database)
   if role is not :admin {
@@ -107,12 +95,5 @@ export mutation set_disabled(
     invitations.end_all_sent_by(staff, edit db, edit tx, id)
   } else {
     members.enable(edit tx, id, members.as_staff(staff), database)
-  }
-}
-
-fn check_may_give(staff: Staff, role: Role) {
-  roles.check_at_least(staff.role, :admin)
-  if role is :reviewer {
-    fail calls.invalid("Reviewers are invited on their client's page.")
   }
 }

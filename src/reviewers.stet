@@ -6,10 +6,8 @@ import ../share/content { Kind }
 import ./access
 import ./account { UserName, name_of }
 import ./account_mail
-import ./invitations
+import ./invitations { Invitation }
 import ./notifications
-import ./roles
-import ./signature { Signature }
 import ./state { database, Reviewer, State }
 import ./waits { lengthen_countdowns }
 
@@ -73,28 +71,7 @@ export mutation invite(
   email: Text,
 ) -> After<Invitation, ()> {
   account_mail.check_can_send()
-  After(Invitation { client_id, name, email })
-}
-
-data Invitation { client_id: Text, name: UserName, email: Text }
-
-Invitation is backend.Change {
-  fn save(self, staff: Staff, edit db: State, edit tx: Tx) {
-    if not db.clients.has(@client_id) { fail calls.not_found() }
-    member = invitations.send(staff, edit db, edit tx, @name, @email)
-    if roles.is_agency(member.role) {
-      fail calls.invalid("That address belongs to the agency's team.", field: "email")
-    }
-
-    if db.reviewers.get(member.id) is some(earlier) {
-      if earlier.client_id != @client_id {
-        fail calls.invalid("That address was invited for another client.", field: "email")
-      }
-    } else {
-      db.reviewers.insert(member.id, Reviewer { client_id: @client_id, invited: Signature.of(tx) })
-      notifications.reviewer_invited(db, edit tx, @client_id, member.name)
-    }
-  }
+  After(Invitation { name, email, place: :client(client_id) })
 }
 
 // For someone who has left, or was invited by mistake. Their answers stay, and so does their place

@@ -21,3 +21,11 @@ pub fn with_rank(rank: Int) -> Role {
 pub fn check_at_least(rank: Int, least: Role) {
   if rank < least.rank() { fail calls.forbidden("You aren't allowed to do that.") }
 }
+
+// Only an admin puts someone on the agency's team, or changes their role there.
+pub fn check_may_give(rank: Int, role: Role) {
+  check_at_least(rank, :admin)
+  if role is :reviewer {
+    fail calls.invalid("Reviewers are invited on their client's page.")
+  }
+}
