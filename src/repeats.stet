@@ -32,7 +32,7 @@ pub fn find(
   claim if succeeds {
     if repeats_spec.repeats_text(db, client_id, id, text) {
       result is some(:repeats_objected_text)
-    } else if repeats_spec.repeats_a_picture(db, client_id, id, shown) {
+    } else if repeats_spec.repeats_any_picture(db, client_id, id, shown) {
       result is some(:repeats_objected_picture)
     } else {
       result is none

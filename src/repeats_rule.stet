@@ -32,35 +32,30 @@ fn repeats_need_yes(
   })
 }
 
-// These two have claims of their own, so that the proof of each route needn't look inside them.
+// These two have loops, so that the proof of a route goes by their claims and doesn't look inside.
+// With `any` in place of the loops, it gets lost in how texts are compared.
 fn rule_finds_text(db: State, client_id: Str, id: Str, text: Str) -> Bool {
   claim result == repeats_spec.repeats_text(db, client_id, id, text)
 
-  rule_finds_objection(db, id, db.versions_saying(client_id, text))
+  for key in db.versions_saying(client_id, text) {
+    if rule_finds_objection(db, key, id) { return true }
+  }
+
+  false
 }
 
 fn rule_finds_picture(db: State, client_id: Str, id: Str, pictures: [Picture]) -> Bool {
-  claim result == repeats_spec.repeats_a_picture(db, client_id, id, pictures)
+  claim result == repeats_spec.repeats_any_picture(db, client_id, id, pictures)
 
   for picture in pictures {
-    if rule_finds_objection(db, id, db.versions_showing(client_id, picture.id)) { return true }
+    versions = db.versions_showing(client_id, picture.id)
+    if versions.any(key => rule_finds_objection(db, key, id)) { return true }
   }
 
   false
 }
 
-// A post's own objections are only lifted by a yes, so this looks for the others'. With `any` in
-// place of this loop, the proofs of every route get lost in how texts are compared.
-fn rule_finds_objection(db: State, id: Str, versions: [VersionKey]) -> Bool {
-  claim result == any key in versions { repeats_spec.is_of_objected_other(db, key, id) }
-
-  for key in versions {
-    if key.0 != id
-        and opened(db.posts.get(key.0)) is some(other)
-        and not other.objections.is_empty() {
-      return true
-    }
-  }
-
-  false
+// A post's own objections are only lifted by a yes, so this looks for another's.
+fn rule_finds_objection(db: State, key: VersionKey, id: Str) -> Bool {
+  key.0 != id and opened(db.posts.get(key.0)) is some(other) and not other.objections.is_empty()
 }

@@ -142,19 +142,6 @@ pub State is saved_state.Stored {
     kept_short = tx.keeps_rule("no history grows without end", histories_stay_short(before, after))
     proved require kept_short
 
-    // ## Repeats, whose rules are in repeats_rule.stet
-    kept_texts = tx.keeps_rule(
-      "a text that's been objected to needs a yes",
-      repeated_texts_need_yes(before, after, tx),
-    )
-    proved require kept_texts
-
-    kept_pictures = tx.keeps_rule(
-      "a picture that's been objected to needs a yes",
-      repeated_pictures_need_yes(before, after, tx),
-    )
-    proved require kept_pictures
-
     // ## Pictures
     kept_files = tx.keeps_rule(
       "only the agency adds a picture, and its bytes never change",
@@ -167,6 +154,19 @@ pub State is saved_state.Stored {
       used_pictures_are_stored(before, after),
     )
     proved require kept_stored
+
+    // ## Repeats, whose rules are in repeats_rule.stet
+    kept_texts = tx.keeps_rule(
+      "a text that's been objected to needs a yes",
+      repeated_texts_need_yes(before, after, tx),
+    )
+    proved require kept_texts
+
+    kept_pictures = tx.keeps_rule(
+      "a picture that's been objected to needs a yes",
+      repeated_pictures_need_yes(before, after, tx),
+    )
+    proved require kept_pictures
 
     // This one isn't proved, since the prover can't tell which roles the library has set.
     tx.guard_rule("no account is on both sides", sides_stay_apart(before, after, tx))
