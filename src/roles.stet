@@ -5,7 +5,7 @@ import calls
 // A reviewer answers for one client. Staff and admins work for the agency.
 pub type Role = reviewer | staff | admin
 
-// The gap is for roles that you add later, since a saved rank can't change its meaning.
+// These numbers are saved with each account, so none can change its meaning.
 pub table Role.rank(self) -> Int {
   :reviewer => 0
   :staff    => 1
