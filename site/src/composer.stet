@@ -3,7 +3,7 @@ import editing { Draft }
 import ../../share/content { Channel, Content, Kind }
 import ../../share/picture { Picture }
 import ../../share/wait { Wait, wait_text }
-import ./forecast { Forecast, Outlook, OutlookUpdater }
+import ./forecast { Forecast, Outlook }
 import ./labels { KindIcon, day_text }
 import ./layout { Field }
 import ./picture_picker { PicturePicker }
@@ -23,13 +23,6 @@ pub view Composer(
   live uploaded = uploaded_in(@draft)
   live waits = @outlook.waits(client_id, at_least)
 
-  <OutlookUpdater
-    outlook={edit @outlook}
-    client_id={client_id}
-    post_id={post_id}
-    text={@draft.body.text()}
-    pictures={@uploaded}
-  />
   <div class="composer">
     <div class="stack fields">
       <Field label="Title" value={edit @draft.title} required autocomplete="off"/>
@@ -59,8 +52,12 @@ pub view Composer(
         pictures={@uploaded}
       />
       <Forecast
-        outlook={@outlook}
+        outlook={edit @outlook}
+        client_id={client_id}
         client={client}
+        post_id={post_id}
+        text={@draft.body.text()}
+        pictures={@uploaded}
         period={if @draft.kind.value() is some(kind) { @waits.get(kind) } else { none }}
         day={@draft.day.value()}
       />

@@ -28,16 +28,20 @@ pub fn Outlook.waits(self, client_id: Str, at_least: Wait?) -> Map<Kind, Wait> {
   Map.of(rules, rule => (rule.kind, wait.longer(rule.wait, shortest else rule.wait)))
 }
 
-// Keeps `outlook` up to date, and draws nothing. It has tasks in place of live queries, since Stet
-// won't send a form while one of those is loading. There are two, so that a key only asks about
-// repeats again, and neither question waits for the other.
-pub view OutlookUpdater(
+// Keeps `outlook` up to date, and says what it means for this post. `period` is the wait for the
+// kind that's chosen, and `day` is the planned day.
+pub view Forecast(
   edit outlook: Outlook,
   client_id: Text,
+  client: Str,
   post_id: Text,
   text: Text,
   pictures: List<Picture>,
+  period: Wait?,
+  day: time.Date?,
 ) {
+  // These aren't live queries, since Stet won't send a form while one of those is loading. There
+  // are two, so that a key only asks about repeats again, and neither waits for the other.
   task follow_rules {
     run while tab.visible
     restart on client_id
@@ -63,23 +67,20 @@ pub view OutlookUpdater(
       @outlook.has_check_failed = false
     })
   }
+
+  if @outlook.has_check_failed {
+    <p class="muted">"Can't check just now whether this repeats a post that was objected to."</p>
+  } else if @outlook.repeat?.reason is some(reason) {
+    <RepeatWarning client={client} reason={reason}/>
+  } else if @outlook.repeat is not none and period is some(known) {
+    <WaitForecast client={client} period={known} day={day}/>
+  }
 }
 
 fn keep_asking(ask: fn()) {
   loop {
     await ask()
     await sleep(2s)
-  }
-}
-
-// `period` is the wait for the kind that's chosen, and `day` the day that the post is planned for.
-pub view Forecast(outlook: Outlook, client: Str, period: Wait?, day: time.Date?) {
-  if outlook.has_check_failed {
-    <p class="muted">"Can't check just now whether this repeats a post that was objected to."</p>
-  } else if outlook.repeat?.reason is some(reason) {
-    <RepeatWarning client={client} reason={reason}/>
-  } else if outlook.repeat is not none and period is some(known) {
-    <WaitForecast client={client} period={known} day={day}/>
   }
 }
 

@@ -23,7 +23,9 @@ view NewPostScreen(edit client: Text = "", day: time.Date? = none) at "/new" in 
           for choice in @choices { <option value={choice.id}>"For {choice.name}"</option> }
         </select>
       </header>
-      <NewPostForm client={chosen} day={day}/>
+      // Unsaved typing is stored under this key too, so without it a tab that's open across a
+      // release wouldn't get its fields back.
+      <NewPostForm key={1} client={chosen} day={day}/>
     } else {
       // There's no default, since a post that goes to the wrong client can't be taken back.
       <h1>"Who is this post for?"</h1>
