@@ -1,46 +1,63 @@
 # Approved Unless You Object
 
-An approval calendar for a marketing agency and its clients, written in Stet. Each client decides which kinds of post may go ahead after some days of silence, and which always need a yes. They approve or object from their own calendar, and can approve a whole group of posts at once. The agency sees what's cleared, on what grounds and from when, and marks it published by hand. Both sides share each post's history and a record of what went out. A post is a text and up to ten pictures, which the client approves together.
+This is an approval calendar for a marketing agency and its clients, written in Stet. It saves the agency from chasing a yes for every post, and it keeps the client in control of what goes out.
 
-NOTES.md has the rules, and the choices that were made where SPEC.md is silent.
+The agency writes a post, which is a text and up to ten pictures, and gives it a kind, such as tip or offer. For each kind, the client decides whether some days of silence count as approval, or whether a post always needs a yes. Every kind needs a yes until they decide otherwise. The client's *reviewers* approve or object from their own calendar, one post at a time or a whole group at once. The agency sees which posts are *cleared*, on what grounds and from when. It publishes them elsewhere, and marks them as published here. Both sides can read each post's history, and a record of what went out.
 
-## Trying it
+SPEC.md is the owner's brief, and NOTES.md has the rules in full.
+
+## From an empty server to a published post
+You need Stet, and Node 22.15 or later. Start the server from this folder:
 
     ADMIN_NAME=Maya ADMIN_EMAIL=maya@example.com ADMIN_PASSWORD=choose-your-own stet run --watch
 
-That needs Node 22.15 or later. Open http://127.0.0.1:8081, sign in, add a client and invite a reviewer. The mail is printed, so open its link in a private window to be the client.
+It saves its data in the folder data/, and prints each mail in place of sending it. You'll play two people: Maya, who works for the agency, and Ann, who reviews for a bakery.
 
-    stet prove    # proves the rules
-    stet test     # runs the tests, and with --scripts also opens the built page in Chromium
+1. **Sign in as Maya.** Open http://127.0.0.1:8081, and sign in with the address and the password above.
+2. **Add a client.** Open "Clients", type `Fern Bakery`, and press "Add client".
+3. **Invite its reviewer.** Open Fern Bakery, enter `Ann` and `ann@example.com`, and press "Invite reviewer". The server prints a mail with a link that has `/reset#` in it.
+4. **Become Ann.** Open that link in a private window, choose a password such as `fresh-rye-daily`, and press "Set password". Press "Sign in with it", and sign in as `ann@example.com`.
+5. **Set a rule, as Ann.** Open "Your rules". Beside "Tips", choose "Silence is a yes after", leave it at 3 days, and press "Save".
+6. **Send a post, as Maya.** Open "Calendar", press "New post", and choose Fern Bakery. Enter the title `Rye` and any text, choose "Tip", and plan it for today or any later day. Press "Send to Fern Bakery". The post is now "Counting down", and the server prints Ann's mail, "Approved unless you object: Rye".
+7. **Say yes, as Ann.** Open "Calendar", open Rye under "Your turn", and press "Approve". If she said nothing, it would clear in three days. If she pressed "Object", it couldn't be published until she approved it.
+8. **Mark it published, as Maya.** Her screen now says "Cleared". Press "Mark published", and then "It's published". Open "Record", which lists Rye with the grounds "Yes from Ann".
 
-The tests that show pictures or measure a screen need Chromium even without --scripts.
+## Known limits
+Being told:
+- A mail that bounces after the relay took it still counts as telling the client. So does a version that was saved before the server kept track of its notices.
+- A notice counts from when the server saves that it went. If the server stops just before that, and stays down until the post is 12 hours old, the post needs a yes.
+- A new reviewer isn't mailed what's already counting down. They find it on their calendar.
+- A delayed notice can come twice, or quote a deadline that has since been put back.
 
-## When silence doesn't count
-**The client wasn't told.** A version that's still counting down after 12 hours needs a yes, unless the relay has taken its notice for at least one reviewer.
-- Once a notice has gone in time, no outage of the server or the mail stops the clock.
-- A mail that bounces after the relay took it still counts.
-- Versions that were saved before this rule count as notified.
-- A notice counts from when the server saves that it went. If the server stops just before that, and stays down past the 12 hours, the post needs a yes.
+Repeating what the client turned down:
+- A reworded text isn't caught, even if only a comma has changed. Nor is a picture that has been cropped or re-saved.
+- A text that was turned down can clear on silence if it's restored after a yes, or copied with a curly apostrophe or an invisible character.
+- A post is only compared as it's sent or edited. So a copy keeps its wait if it was sent before the objection, or if an earlier release let it through.
+- A picture from a withdrawn, objected post, such as a logo, needs a yes for good.
 
-**The client already said no.** A post that's sent or edited needs a yes if its text or any of its pictures matches any version of another of that client's posts that has a standing objection, even a withdrawn post. Case and white space are ignored in a text, where I, İ, ı and i count as one letter, and a picture has to have the same bytes. The editor warns of either.
-- A reworded text isn't caught, even if only a comma has changed.
-- Nor is a picture that has been cropped or re-saved.
-- Nor is a copy that was sent before the objection, and hasn't been edited since.
-- A post is only compared as it's sent or edited, so one that an earlier release let through keeps its wait.
+Pictures:
+- Each has to be a JPEG or a PNG of up to 5,000,000 bytes, which is judged by how the file begins. A damaged one that begins properly is accepted. The screens then say that it didn't load, but that doesn't stop a yes or the clock.
+- A picture is kept byte for byte, so the client also gets whatever the file records, such as where a photo was taken.
+- There are no smaller copies, so a post's screen can load 50 MB, and "Approve all" loads the same files.
+- Nothing but the disk limits the pictures that are kept. One that has been deleted is still in earlier backups, and none is deleted while the server is down.
+- Lettering on a transparent PNG can be hard to read.
 
-## Pictures
-Each is a JPEG or a PNG of up to 5,000,000 bytes, and is known by the SHA-256 of its bytes.
-- Its format is judged by how the file begins. A damaged one that begins properly is accepted, and the editor's preview and the post's screen then say that it didn't load.
-- It's kept byte for byte, so the client also gets whatever the file records, such as where a photo was taken. There are no smaller copies, so a post's screen can load 50 MB. The question that "Approve all" asks draws the same files small, and loads them as they're scrolled near.
-- Sent pictures are kept for good, in DATA/blobs, and nothing but the disk limits them. One that nothing uses is deleted within two days if the server is running, though earlier backups still have it.
+Screens:
+- Hebrew is laid out from left to right.
+- A reviewer who opens another client's calendar link is told that nothing is waiting.
+- The history says "No changes" of a line break added at the end.
+- Escape discards an objection that's being typed over the calendar.
+- An ended reviewer's invitation still shows as "Invited".
 
 ## What's proved
+`stet prove` proves the rules below for every input. `stet test` runs the tests, and with `--scripts` it also opens the built page in Chromium. The tests that show pictures or measure a screen need Chromium either way.
+
 The proofs are about the server. What the page shows and sends is only tested, and so is turning away visitors and disabled accounts.
 
-A version is *told* once the server has saved that the mail relay took its notice.
+A *notice* is a mail about a post or a client. A version of a post is *told* once the server has saved that the mail relay took its notice.
 
 ### For every change that can be saved
-These are in src/rules.stet, and are checked again at each save.
+These are in src/rules.stet and src/repeats_rule.stet, and are checked again at each save.
 
 Publishing and answering:
 - A post with a standing objection is never marked published. Only the client's yes lifts an objection, and nobody can reword one.
@@ -75,11 +92,11 @@ These hold unless the call panics. A new route would need claims of its own.
 - **Fair requests succeed.** Until a post is published or withdrawn, each of its client's reviewers can object to it, unless ten of their own objections already stand. From a fresh screen, they can approve it if nobody has and its history isn't full, and the agency can publish it if it's cleared.
 - **Longer waits** (src/waits.stet). A stricter rule lengthens that client's posts of that kind which are counting down a shorter period. Disabling a client's last reviewer who can sign in makes each of its posts that's counting down need a yes. Neither touches any other post, such as one that silence has cleared.
 - **Deadlines** (src/post.stet). If nobody acts, a told post clears at its deadline and no sooner. Silence never clears an untold one. An edit never brings a deadline forward, unless the server's clock is set back.
-- **Being told** (src/notifications.stet). Only the mail queue makes a version told, and only after the relay has taken a mail. That it was this version's notice, to one of this client's reviewers, is only tested.
-- **Delayed notices** (src/notifications.stet). A notice that's marked as promising silence is only handed to the relay if its post, read just before, is still that version, waits on silence, has no objection, and is neither withdrawn nor published. That every mail which promises silence is so marked is only tested, and so is what's sent in its place. The post can still change while the relay is taking the mail.
+- **Being told** (src/outbox.stet). Only the mail queue makes a version told, and only after the relay has taken a mail. That it was this version's notice, to one of this client's reviewers, is only tested.
+- **Delayed notices** (src/outbox.stet). A notice that's marked as promising silence is only handed to the relay if its post, read just before, is still that version, waits on silence, has no objection, and is neither withdrawn nor published. That every mail which promises silence is so marked is only tested, and so is what's sent in its place. The post can still change while the relay is taking the mail.
 - **Privacy** (src/access.stet and src/secrets.stet). A saved post or history can be read only for the agency or that client's reviewers, or to write a mail to one of those reviewers. This doesn't cover copies, such as the mail itself. A reviewer who opens another client's post, or a draft, is refused as if it didn't exist.
 - **Pictures' privacy** (the same files). The check on a picture lets in the agency, and any reviewer whose client was sent it in some version, and finds them the right file. It refuses any other reviewer as if the picture didn't exist. Only one route sends files, and that it obeys this check is only tested.
-- **Accounts** (src/main.stet). No route uses the sign-in library's ways to set someone else's password or address, or to hand out their invitation code. None removes a reviewer's account, and only one disables it.
+- **Accounts** (src/main.stet). No route uses the sign-in library's ways to set someone else's password or address, or to hand out their invitation code. None removes a reviewer's account, and only one disables it. Only one function invites anyone.
 
 ### What the proofs take on trust
 They trust Stet's store, files and sign-in, and the server's clock. They assume that no two objections get the same id, and that no two pictures have the same SHA-256. The rules are about changes, so rows that another release saved aren't checked again.
@@ -91,6 +108,7 @@ They can't tell whether a reviewer really works for the client, whether a mail w
 - No reviewer gets in on an invitation that's saved as ended.
 
 ## What's only tested
+The tests check each of these, and no proof does.
 - All that the page shows, including which posts are in "Your turn", and that it sends back the version and the objections that it showed.
 - That a post's screen, the calendar, the lists and the record open for those who may see them. What's proved is that the server's reply is true if it gives one.
 - Which groups have "Approve all", the order and the counts in its question, that it sends just the posts that the question showed, and that it mails nobody.
@@ -106,11 +124,16 @@ They can't tell whether a reviewer really works for the client, whether a mail w
 - That the editor waits for its uploads, warns of a repeat and brings back all of someone's unsaved work or none, and that a post's screen shows and downloads that version's pictures. A scene's pictures never load, so test/pictures.mjs checks loading, layout and downloads in Chromium, and that the deadline beside the title needs no scrolling.
 - That disabling or demoting someone ends the right invitations, and no others. The tests compare drawn sequences of steps with a plain model.
 - That one press saves or sends on a slow connection. test/slow_connection.mjs tries that in Chromium, with 600 ms of delay.
-- Races, lost replies, crashes and restarts.
-- The mail: who gets it, what it says, and that it's retried.
+- What happens after races, lost replies, crashes and restarts.
+- Who gets each mail, what it says, and that it's retried.
+- That a notice which an earlier release queued is read as asking what it asked.
 
 ## Reading the code
 Start with src/post.stet, which has a post's life as plain functions. src/state.stet is what's saved, src/rules.stet how that may change, and src/access.stet who may see it. Most other files in src/ export what the screens in site/src/ call, and share/ has what both need.
+- **Repeats** are written three times on purpose. src/repeats.stet is the code, src/repeats_rule.stet is the store's rule, and src/repeats_spec.stet is the specification that both are proved against.
+- **Notices** are worded in src/notifications.stet, queued and sent by src/outbox.stet, and judged as they go by src/delayed_notices.stet. src/notice.stet is what's saved of one.
+- **Invitations** are sent and ended in src/invitations.stet.
+- **Tests** are in the .tests files, each of which is named for the module or the feature that it tests. Their shared helpers are in src/helpers/, and test/ has the scripts.
 
 The page uses Stet's look, data table, diff view, dialogs, menus, toasts, tooltips, avatars, icons and uploads, and extra/sortable for a post's pictures. It leaves out extra/zoomable, since a link opens a picture at full size in the browser's own viewer, which zooms too. The calendar doesn't use extra/sortable, since dragging a post to another day would be an edit, and a slip of the hand shouldn't cancel an approval. The month is a grid of days with nothing to sort, so it isn't a data table. A plain select is enough for an agency's clients, so there's no combobox. "Approve all" asks in a `Dialog`, since `dialog.confirm` takes only text and can't show the posts.
 
