@@ -55,7 +55,7 @@ Writing:
 - A change to the title, text, kind, channel, planned day or pictures is an edit, including their order and descriptions. Saving a post unchanged isn't, nor is uploading the same bytes again. File names aren't kept.
 - A draft or a post may have the same picture twice, and each has a description of up to 300 characters or none. Replacing a picture keeps its place and its description.
 - One press of the editor's button saves or sends, however soon it follows the last key, and even if the warning of a repeat hasn't come yet. The exception is while a picture is uploading, has failed or was refused, until it arrives or the writer removes it.
-- After a reload or Back, the editor refills its fields, unless a picture has been added, removed, moved or replaced since it opened. It then brings nothing back, and quotes any unsaved text.
+- After a reload or Back, the editor refills its fields, unless a picture has been added, removed, moved or replaced since it opened, or its last press was a "Send to" that was refused. It then brings nothing back, and quotes any unsaved text.
 - A picture that no draft or version uses is deleted within two days. An upload is kept for at least 36 hours, and an editor that's saved after it has gone is told which picture to upload again.
 
 Screens:
@@ -73,14 +73,14 @@ People:
 - A client can be renamed, which renames it in the record too, and leaves no trace.
 
 Notices:
-- Each of these causes one mail to each of its readers, and nothing else causes a notice. Nobody is mailed about what they did themselves, and only reviewers who can sign in are mailed.
+- Each of these causes one mail to each of its readers, and nothing else causes a notice. Nobody is mailed about what they did themselves, and a reviewer is only mailed if they can sign in.
 
   | When | Who is mailed |
   |-|-|
   | A post is sent or edited | The reviewers |
   | The agency asks for a yes on a post that's counting down or cleared by silence | The reviewers, with "Needs your yes" |
   | The client objects | Whoever sent the post's latest version |
-  | Someone comments | That person, and the reviewers |
+  | Someone comments | Whoever sent the post's latest version, and the reviewers |
   | A yes lifts objections | Each reviewer who made one, with the post and the approver's name and address |
   | A reviewer shortens a rule, or stops requiring a yes | The reviewers, with that one's name and address, the kind, and the old and new rule |
   | A new reviewer is invited | The reviewers |

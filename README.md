@@ -9,11 +9,11 @@ SPEC.md is the owner's brief, and NOTES.md has the rules in full.
 ## From an empty server to a published post
 You need Stet, and Node 22.15 or later. Start the server from this folder:
 
-    ADMIN_NAME=Maya ADMIN_EMAIL=maya@example.com ADMIN_PASSWORD=choose-your-own stet run --watch
+    ADMIN_NAME=Maya ADMIN_EMAIL=maya@example.com ADMIN_PASSWORD=choose-your-own stet run
 
 It saves its data in the folder data/, and prints each mail in place of sending it. You'll play two people: Maya, who works for the agency, and Ann, who reviews for a bakery.
 
-1. **Sign in as Maya.** Open http://127.0.0.1:8081, and sign in with the address and the password above.
+1. **Sign in as Maya.** Once the server prints "ready", open http://127.0.0.1:8080, and sign in with the address and the password above.
 2. **Add a client.** Open "Clients", type `Fern Bakery`, and press "Add client".
 3. **Invite its reviewer.** Open Fern Bakery, enter `Ann` and `ann@example.com`, and press "Invite reviewer". The server prints a mail with a link that has `/reset#` in it.
 4. **Become Ann.** Open that link in a private window, choose a password such as `fresh-rye-daily`, and press "Set password". Press "Sign in with it", and sign in as `ann@example.com`.
@@ -134,6 +134,8 @@ Start with src/post.stet, which has a post's life as plain functions. src/state.
 - **Notices** are worded in src/notifications.stet, queued and sent by src/outbox.stet, and judged as they go by src/delayed_notices.stet. src/notice.stet is what's saved of one.
 - **Invitations** are sent and ended in src/invitations.stet.
 - **Tests** are in the .tests files, each of which is named for the module or the feature that it tests. Their shared helpers are in src/helpers/, and test/ has the scripts.
+
+While you change the code, `stet run --watch` serves the page at http://127.0.0.1:8081. A mail's link still says 8080, so change that to 8081 before you open it.
 
 The page uses Stet's look, data table, diff view, dialogs, menus, toasts, tooltips, avatars, icons and uploads, and extra/sortable for a post's pictures. It leaves out extra/zoomable, since a link opens a picture at full size in the browser's own viewer, which zooms too. The calendar doesn't use extra/sortable, since dragging a post to another day would be an edit, and a slip of the hand shouldn't cancel an approval. The month is a grid of days with nothing to sort, so it isn't a data table. A plain select is enough for an agency's clients, so there's no combobox. "Approve all" asks in a `Dialog`, since `dialog.confirm` takes only text and can't show the posts.
 
